@@ -1,0 +1,31 @@
+# Notes
+
+## Open questions
+The brief is silent on these. Each says what the app does until the owner decides otherwise.
+
+- **Does a letter cover a share that its owner buys later?** Yes. A letter speaks for whatever its owner holds on the day, be that more or less than when they granted it.
+- **Does a letter come back if its owner sells everything and later buys in again?** No. They have to grant a new one.
+- **Can a filing be recorded for an earlier day?** No. It's dated the day that it's recorded, and needs its majority then. Otherwise an agent could reach back past a withdrawal.
+- **What if a sale is recorded late?** It counts from when it's recorded. A filing made in between keeps its authority, and its record points out the sale.
+- **Can a lot move to another agent?** No, since its letters name the first. The new agent records the lot afresh, and asks for her own letters.
+- **Who checks the deeds?** The agent. The app takes her word for who owns what, and for each owner's email address.
+
+## Rules that must always hold
+1. A lot's shares are exact fractions, and always total one.
+2. Shares only change by a recorded transfer, and a recorded transfer is never changed.
+3. Only an owner can grant or withdraw their letter. Nobody can do it for them, not even an admin.
+4. A letter is never reworded or deleted, and a withdrawal is never undone.
+5. A letter never passes to a buyer.
+6. A filing is only recorded while the owners of more than half of the lot have letters in force for its kind. Exactly half isn't enough, and nobody's share counts twice.
+7. A recorded filing keeps the authority that it had, whatever is sold or withdrawn later.
+8. Each person sees and does only this:
+
+| Who | Sees | Does |
+|-|-|-|
+| A visitor | The sign-in form | Joins or signs in |
+| An owner | The lots that they hold a share of, with their co-owners' names and shares. Their own letters, the requests sent to them, and the filings that relied on their letters. Never a co-owner's letters or email address | Grants and withdraws their own letters |
+| A former owner | Their own letters, and the filings that relied on them | Nothing more |
+| An agent | All about the lots that she recorded, and nothing about another agent's | Records lots and transfers, plans filings, asks owners and records filings |
+| An admin | What an agent does, and the list of accounts | What an agent does. Also invites people, gives roles and disables accounts |
+
+## Other rules

@@ -29,3 +29,4 @@ The brief is silent on these. Each says what the app does until the owner decide
 | An admin | What an agent does, and the list of accounts | What an agent does. Also invites people, gives roles and disables accounts |
 
 ## Other rules
+- A share is typed as a fraction or a percentage, and is taken exactly, so three of 33.33% don't total one. Shares whose common denominator is over 10^15 are refused, and never rounded.

@@ -1,0 +1,33 @@
+pub fn share(text: Str) -> Fraction { Fraction.read(text) else panic("that isn't a share") }
+
+test "a share is read exactly, and shown in its lowest terms" {
+  expect "{share(" 2 / 6 ")}" == "1/3"
+  expect "{share("12.5%")}" == "1/8"
+  expect "{share("33.33 %")}" == "3333/10000"
+  expect "{share(each("1", "7/7", "100%"))}" == "1"
+}
+
+test "what isn't a share of a lot is refused" {
+  expect Fraction.read(each("", "%", "half", "1/0", "3/2", "-1/2", "2", "101%", "1/2/3")) is none
+  expect Fraction.read(each("1/1000000000000001", "0.000000000000000000001%")) is none
+}
+
+test "a fraction reads back as it's shown" (a: Parts, b: Denominator) {
+  fraction = Fraction(min(a, b), max(a, b))
+  expect Fraction.read("{fraction}") == fraction
+}
+
+test "a percentage says when it's rounded" {
+  expect share("1/2").percent_text() == "50%"
+  expect share("1/8").percent_text() == "12.5%"
+  expect share("2/3").percent_text() == "about 66.7%"
+  expect share("500001/1000000").percent_text() == "about 50%"
+}
+
+test "shares are totalled without rounding" {
+  expect total(["1/2", "1/3", "1/6"].map(text => share(text))) is :one
+  expect total(List.filled(3, share("33.33%"))) == :short_by(share("1/10000"))
+  expect total([]) == :short_by(share("1"))
+  expect total([share("1/2"), share("2/3")]) is :over
+  expect total([share("1/999999999989"), share("1/999999999961")]) is :too_fine
+}

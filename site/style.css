@@ -26,3 +26,15 @@
 .sign-in-again > .row { order: -1 }
 .sign-in-again::backdrop { background: var(--background) }
 fieldset[name=code] { display: contents }
+
+/* Owners and their shares */
+.owner-fields { display: grid; grid-template-columns: 1fr 1fr 9rem auto; gap: .75rem; align-items: start }
+.owner-fields > button { margin-top: 1.6rem }
+.person { display: inline-flex; align-items: center; gap: .6rem }
+.person b { font-weight: 500 }
+.share { white-space: nowrap; font-variant-numeric: tabular-nums }
+
+@media (max-width: 40rem) {
+  .owner-fields { grid-template-columns: 1fr auto; padding-bottom: 1rem; border-bottom: 1px solid var(--border) }
+  .owner-fields > :nth-child(-n + 2) { grid-column: 1 / -1 }
+}

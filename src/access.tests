@@ -2,8 +2,10 @@ import server/access_test { Customer }
 import server/scenarios { anonymous }
 import server/two_worlds
 import ./account { joined, signed_in }
+import ./helpers { new_lot }
 import ./main { play }
 import ./people { agent, invited }
+import ./lots
 
 // This fails if a user can see or change what's another's, or use what's only for staff. It finds
 // each export by itself, and what's meant to be shared is listed here.
@@ -27,6 +29,9 @@ test "no other owner can tell what someone's email address is" with scenarios {
       () => admin.post_call(Server.people.invite("Ann", "ann@example.com", :owner)),
       () => admin.post_call(Server.people.invite("Ann", "amy@example.com", :owner)),
     )
+
+    expect bo.send(Server.lots.add(new_lot("Elm Row", [("ann", "1")]))) fails e
+      and e.kind is :forbidden
   })
 }
 
@@ -36,6 +41,7 @@ fn set_up_users(name: Str) -> Customer {
   (user, signed_out, admin) = (agent(name), joined("old-{name}"), signed_in("admin"))
   expect signed_out.post("/_calls/sign_out", "").status() == 204
   (leaver, leaver_id) = invited("left-{name}", :admin)
+  _ = user.send(Server.lots.add(new_lot("{name} Street", [("owner-{name}", "1")])))
   Customer {
     people: [user],
     staff: [copy admin],

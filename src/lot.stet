@@ -1,4 +1,5 @@
 // A lot, as it's saved.
+import ./ownership { Ownership }
 
 // A form shows the message that follows each `where`.
 pub type Address = Text
@@ -10,4 +11,4 @@ pub type Parcel = Text
 // Which piece of land a lot is.
 pub data Property { address: Address, parcel: Parcel }
 
-pub data Lot { property: Property }
+pub data Lot { property: Property, ownership: Ownership }

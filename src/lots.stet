@@ -1,29 +1,75 @@
 // An agent's register of lots.
 import calls
+import email { Email }
 import fields
 import unicode
-import server/backend { Tx, User }
+import server/backend { After, Tx, User }
 import server/private_rows { Private }
+import ../share/fraction { Fraction }
 import ./access
+import ./account_mail
 import ./lot { Lot, Property }
+import ./owner_accounts
+import ./ownership { Name, Owner, Ownership }
 import ./state { State }
 
-pub data ListedLot { key id: Text, address: Text, parcel: Text }
+pub data ListedLot { key id: Text, address: Text, parcel: Text, owners: Text }
 pub ListedLot is fields.Fields
 
 export query list(user: User, db: State) -> List<ListedLot> {
   access.kept_lots(db, user).map(kept => {
     Property { address, parcel } = kept.lot.property
-    ListedLot { id: kept.id, address, parcel }
+    names = kept.lot.ownership.largest_first().map(holding => Text(holding.owner.name))
+    ListedLot { id: kept.id, address, parcel, owners: names.join(", ") }
   })
 }
 
-export mutation add(user: User, edit db: State, edit tx: Tx, property: Property) -> Text {
+// `parts` is there to sort by.
+pub data ListedOwner { key id: Text, name: Text, email: Text, share: Fraction, parts: Int }
+pub ListedOwner is fields.Fields
+
+pub data ShownLot { id: Text, property: Property, owners: List<ListedOwner> }
+
+export query one(user: User, db: State, id: Text) -> ShownLot {
+  lot = access.kept_lot(db, user, id).lot
+  owners = lot.ownership.largest_first().map(holding => ListedOwner {
+    id: holding.owner.id,
+    name: holding.owner.name,
+    email: holding.owner.email,
+    share: lot.ownership.share_of(holding.owner.id),
+    parts: holding.parts,
+  })
+
+  ShownLot { id, property: lot.property, owners }
+}
+
+// `row` only tells the form's rows apart.
+pub data FirstOwner { key row: Int, name: Name, email: Email, share: Fraction }
+pub data NewLot { property: Property, owners: List<FirstOwner> }
+
+export mutation add(user: User, new_lot: NewLot) -> After<NewLot, Text> {
   access.check_agent(user)
-  id = tx.new_id()
-  check_parcel_is_new(db, user, id, property)
-  db.lots.insert(id, Private(user.id, Lot { property }))
-  id
+  account_mail.check_can_send()
+  After(new_lot)
+}
+
+NewLot is backend.Change {
+  fn save(self, user: User, edit db: State, edit tx: Tx) -> Text {
+    access.check_agent(user)
+    id = tx.new_id()
+    check_parcel_is_new(db, user, id, @property)
+
+    var shares = List<(Owner, Fraction)>()
+    for first in @owners {
+      shares.push(
+        (owner_accounts.find_or_invite(edit db, edit tx, first.name, first.email), first.share)
+      )
+    }
+
+    ownership = Ownership(shares) catch refusal { fail calls.invalid(refusal.sentence()) }
+    db.lots.insert(id, Private(user.id, Lot { property: @property, ownership }))
+    id
+  }
 }
 
 // A parcel that was recorded twice could have two sets of owners.

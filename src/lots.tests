@@ -1,30 +1,74 @@
-import test_tabs { css }
-import server/scenarios { anonymous }
-import ./account { joined }
+import test_tabs { BrowserTab, css }
+import server/scenarios { anonymous, checkpoint, wait }
+import ./account { joined, signed_in }
+import ./helpers { accepted, mill_lane, new_lot, table_rows }
 import ./main { play }
 import ./people { agent }
 
 with scenarios
 
-pub const mill_lane = Property { address: "12 Mill Lane", parcel: "Block 40, Lot 7" }
+fn type_owner(tab: BrowserTab, number: Int, name: Str, share: Str) {
+  tab.type("Name of owner {number}", name)
+  tab.type("Email of owner {number}", "{name}@example.com")
+  tab.type("Share of owner {number}", share)
+}
 
-test "each agent's register lists only her own lots" with test_tabs {
+test "an agent records a lot once its shares total one, which invites its owners" with test_tabs {
   play(() => {
-    (rita, sam) = (agent("rita"), agent("sam"))
-    _ = rita.send(Server.lots.add(mill_lane))
-    expect rita.open_tab("/lots").texts(css("tbody td")) == ["12 Mill Lane", "Block 40, Lot 7"]
+    (tab, since) = (agent("rita").open_tab("/lots"), checkpoint())
+    tab.click("Record a lot")
+    tab.type("Address", "12 Mill Lane")
+    tab.type("Parcel number", "40-7")
+    type_owner(tab, 1, "ann", "50%")
+    type_owner(tab, 2, "bo", "1/3")
+    expect tab.texts(css("output")) == ["The shares leave 1/6 of the lot without an owner."]
+    tab.click("Record lot")
+    expect tab.texts(css(".form-error")) == ["The shares leave 1/6 of the lot without an owner."]
+
+    tab.click("Add an owner")
+    type_owner(tab, 3, "cy", "1/2")
+    expect tab.texts(css("output")) == ["The shares total more than the whole lot."]
+    tab.click("Split equally")
+    expect tab.texts(css("output")) == ["The shares total exactly one."]
+    tab.click("Record lot")
+    expect tab.texts(css("td .share")) == List.filled(3, "1/3 about 33.3%")
+    expect accepted("cy", since).send(Server.account.me()).name == "cy"
+  })
+}
+
+test "each agent sees only her own lots, with the largest owner first" with test_tabs {
+  play(() => {
+    (mill, sam) = (mill_lane(), agent("sam"))
+    tab = mill.rita.open_tab("/lots")
+    expect table_rows(tab) == ["12 Mill Lane | Parcel of 12 Mill Lane | ann, bo, cy"]
+    tab.click("12 Mill Lane")
+    expect tab.texts(css("td b")) == ["ann", "1/2", "bo", "1/3", "cy", "1/6"]
     expect sam.open_tab("/lots").is_visible("No lots yet")
+    for other in [sam, signed_in("admin")] {
+      expect other.send(Server.lots.one(mill.id)) fails e and e.kind is :not_found
+    }
+
+    expect mill.ann.send(Server.lots.one(mill.id)) fails e and e.kind is :forbidden
   })
 }
 
 test "only an agent can record a lot, and only once" {
   play(() => {
-    (rita, adding) = (agent("rita"), Server.lots.add(mill_lane))
+    (rita, adding) = (agent("rita"), Server.lots.add(new_lot("Elm Row", [("ann", "1")])))
     expect anonymous().send(adding) fails e and e.kind is :signed_out
     expect joined("mal").send(adding) fails e and e.kind is :forbidden
     _ = rita.send(adding)
-    again = Property { address: "12 Mill Ln", parcel: " block 40, lot 7" }
-    expect rita.send(Server.lots.add(again)) fails e
-      and e.message == "You've already recorded that parcel, as 12 Mill Lane."
+    expect rita.send(Server.lots.add(new_lot("elm row ", [("bo", "1")]))) fails e
+      and e.message == "You've already recorded that parcel, as Elm Row."
+  })
+}
+
+test "one address can't be two owners, and a lot that's refused invites nobody" {
+  play(() => {
+    (rita, since) = (agent("rita"), checkpoint())
+    expect rita.send(Server.lots.add(new_lot("Elm Row", [("ann", "1/2"), ("Ann", "1/2")]))) fails e
+      and e.message.contains("is listed twice")
+    wait(1m)
+    expect since.outgoing_calls("MAIL ann@example.com").is_empty()
   })
 }

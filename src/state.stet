@@ -5,11 +5,8 @@ import server/private_rows { Private }
 import server/saved_state
 import server/store
 import ./lot { Lot }
+import ./ownership { Name }
 import ./roles { Role }
-
-// A form shows the message that follows each `where`.
-pub type UserName = Text
-  where not it.is_blank() and it.char_count() <= 100, "Enter a name of up to 100 characters."
 
 // A lot's row belongs to the agent who keeps it.
 pub data LotIndexes { agent: store.Index<Text> }
@@ -20,7 +17,7 @@ pub LotIndexes is store.Indexes<Text, Private<Lot>> {
 
 pub type State {
   // By user id. Show these to others, and not email addresses.
-  pub names: store.Table<Text, UserName> = store.Table(),
+  pub names: store.Table<Text, Name> = store.Table(),
   pub lots: store.Table<Text, Private<Lot>, store.InMemory, LotIndexes> = store.Table(),
 }
 
@@ -50,13 +47,15 @@ pub State is saved_state.Stored {
     // A new table won't compile until it's listed here. Give it a rule, or write `name: _`.
     State { names, lots } = after
 
-    only_own_name = names.all_changes(before.names, (member_id, _, _) => member_id == tx.user_id)
-    tx.guard_rule(
-      "only an admin can set someone else's name",
-      only_own_name or tx.role >= Role.admin.rank(),
-    )
-
     is_agent = tx.role >= Role.agent.rank()
+
+    // An agent names each new account that she invites.
+    only_own_name = names.all_changes(before.names, (member_id, old_name, _) => {
+      member_id == tx.user_id or (is_agent and old_name is none) or tx.role >= Role.admin.rank()
+    })
+
+    tx.guard_rule("only an admin can change someone else's name", only_own_name)
+
     only_own_lots = lots.all_old_rows(before.lots, row => is_agent and row.owner == tx.user_id)
       and lots.all_new_values(before.lots, row => row.owner, id => is_agent and id == tx.user_id)
     tx.guard_rule("only a lot's own agent can record or change it", only_own_lots)

@@ -1,13 +1,18 @@
 // These tests break each rule in `State.rules` on purpose. The mutations never do, so nothing else
 // would notice if a rule were weakened or removed.
+import ./ownership { owned_by }
 
 fn sample_lot() -> Lot {
-  Lot { property: lot.Property { address: "12 Mill Lane", parcel: "7" } }
+  Lot {
+    property: lot.Property { address: "12 Mill Lane", parcel: "7" },
+    ownership: owned_by([("ann", "1/2"), ("bo", "1/3"), ("cy", "1/6")]),
+  }
 }
 
 // Rita keeps one lot.
 fn sample_state() -> State {
   var db = State {}
+  db.names.insert("ann", "ann")
   db.lots.insert("lot", Private("rita", sample_lot()))
   db
 }
@@ -21,9 +26,11 @@ fn is_allowed(user_id: Str, role: Role, make_edit: fn(edit State)) -> Bool {
   tx.broken_rule is none
 }
 
-test "only an admin can set someone else's name" {
+test "only an admin can change someone else's name" {
   expect is_allowed("ann", :owner, db => db.names.put("ann", "Ann"))
   expect not is_allowed("bo", :agent, db => db.names.put("ann", "Ann"))
+  expect is_allowed("bo", :agent, db => db.names.put("di", "Di"))
+  expect not is_allowed("bo", :owner, db => db.names.put("di", "Di"))
   expect is_allowed("bo", :admin, db => db.names.put("ann", "Ann"))
 }
 

@@ -4,7 +4,9 @@ import calls { CallError }
 import site
 import ./layout { Layout, Shell }
 import ./account_screen
+import ./lot_screen
 import ./lots_screen
+import ./new_lot_screen
 import ./people_screen
 import ./reset_screens
 import ./sign_in { Welcome }

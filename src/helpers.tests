@@ -1,0 +1,56 @@
+// What the scenes share.
+import email { Email }
+import test_tabs { BrowserTab, css }
+import server/scenarios { Checkpoint, TestClient, anonymous, checkpoint }
+import ../share/fraction { share }
+import ./account { mailed_code, signed_in }
+import ./lot { Property }
+import ./lots { FirstOwner, NewLot }
+import ./people { agent }
+import ./reset
+
+pub fn email_of(name: Str) -> Email { Email.read("{name}@example.com") else panic("a bad name") }
+
+pub fn new_lot(address: Str, shares: [(Str, Str)]) -> NewLot {
+  var lot = NewLot { property: Property { address, parcel: "Parcel of {address}" }, owners: [] }
+  for row, (name, text) in shares {
+    lot.owners.push(FirstOwner { row, name, email: email_of(name), share: share(text) })
+  }
+
+  lot
+}
+
+// Follows the invitation that they were mailed, and signs them in.
+pub fn accepted(name: Str, since: Checkpoint) -> TestClient {
+  anonymous().send(Server.reset.set_password(mailed_code(name, since), "a-password"))
+  signed_in(name)
+}
+
+pub type MillLane {
+  pub id: Text,
+  pub rita: TestClient,
+  pub ann: TestClient,
+  pub bo: TestClient,
+  pub cy: TestClient,
+}
+
+// Rita is the agent for a lot of which Ann owns a half, Bo a third and Cy a sixth.
+pub fn mill_lane() -> MillLane {
+  (rita, since) = (agent("rita"), checkpoint())
+  lot = new_lot("12 Mill Lane", [("cy", "1/6"), ("ann", "1/2"), ("bo", "1/3")])
+  id = rita.send(Server.lots.add(lot))
+  MillLane {
+    id,
+    rita,
+    ann: accepted("ann", since),
+    bo: accepted("bo", since),
+    cy: accepted("cy", since),
+  }
+}
+
+// Each row of the screen's one table, with a bar between its cells.
+pub fn table_rows(tab: BrowserTab) -> List<Text> {
+  tab.texts(css("tbody td")).chunks(tab.count(css("thead th"))).map(cells => cells.join(" | "))
+}
+
+pub fn says(tab: BrowserTab, text: Str) -> Bool { tab.has_text(css("body"), text) }

@@ -1,0 +1,17 @@
+// An agent names an owner by email address. Their share belongs to the account with that address,
+// which only someone who can read its mail is able to sign in to.
+import email { Email }
+import server/backend { Tx }
+import server/members
+import server/password_reset
+import ./ownership { Name, Owner }
+import ./state { database, State }
+
+// Invites them if they have no account. An invitation that they already have is left to work.
+pub fn find_or_invite(edit db: State, edit tx: Tx, name: Name, address: Email) -> Owner {
+  member = tx.members.by_name("{address}")
+    else password_reset.invite(edit tx, "{address}", members.allowed_by_app(), database)
+
+  if not db.names.has(member.id) { db.names.insert(member.id, name) }
+  Owner { id: member.id, name, email: "{address}" }
+}

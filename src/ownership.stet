@@ -1,0 +1,53 @@
+// Who owns a lot. The lot is counted in equal parts, of which each owner has a whole number, so
+// shares are added and compared without rounding.
+import ../share/fraction { Denominator, Fraction, Parts }
+
+pub type Name = Text
+  where not it.is_blank() and it.char_count() <= 100, "Enter a name of up to 100 characters."
+
+// `id` is their account's, and `name` is as the deed has it.
+pub data Owner { id: Text, name: Name, email: Text }
+
+// `tenure` is the number of the transfer that made them an owner, or 0 for the lot's first owners.
+// Someone who sells everything and buys in again has a new one.
+pub data Holding { owner: Owner, parts: Parts, tenure: Int } where parts > 0
+
+pub data Ownership { whole: Denominator, holdings: Map<Text, Holding> }  // by the owner's id
+  where holdings.values().sum(parts_held) == whole
+
+fn parts_held(holding: Holding) -> Int { holding.parts }
+
+pub type Refusal = not_one(fraction.Total) | empty_share | listed_twice(Text)
+
+// A lot's first owners.
+pub fn Ownership.new(shares: [(Owner, Fraction)]) -> Ownership {
+  fractions = shares.map(((_, share)) => share)
+  total = fraction.total(fractions)
+  if total is not :one { fail Refusal.not_one(total) }
+
+  whole = fraction.common_denominator(fractions) else panic("they've just been totalled")
+  var holdings = Map<Text, Holding>()
+  for (owner, share) in shares {
+    if share.numerator == 0 { fail Refusal.empty_share }
+    if holdings.has(owner.id) { fail Refusal.listed_twice(owner.email) }
+    holdings[owner.id] = Holding { owner, parts: share.parts_of(whole), tenure: 0 }
+  }
+
+  Ownership { whole, holdings }
+}
+
+pub fn Ownership.parts_of(self, owner_id: Str) -> Parts { @holdings.get(owner_id)?.parts else 0 }
+pub fn Ownership.tenure_of(self, owner_id: Str) -> Int? { @holdings.get(owner_id)?.tenure }
+pub fn Ownership.share_of(self, owner_id: Str) -> Fraction { Fraction(@parts_of(owner_id), @whole) }
+
+pub fn Ownership.largest_first(self) -> List<Holding> {
+  @holdings.values().sorted_by(holding => (-holding.parts, holding.owner.name[..]))
+}
+
+pub fn Refusal.sentence(self) -> Text {
+  match self {
+    :not_one(total) => total.sentence()
+    :empty_share => "A share has to be more than nothing."
+    :listed_twice(email) => "{email} is listed twice. Each owner needs an address of their own."
+  }
+}

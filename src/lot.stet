@@ -1,5 +1,8 @@
 // A lot, as it's saved.
-import ./ownership { Ownership }
+import time { Date }
+import ../share/fraction { Fraction }
+import ../share/kinds { TransferKind }
+import ./ownership { Owner, Ownership }
 
 // A form shows the message that follows each `where`.
 pub type Address = Text
@@ -11,4 +14,22 @@ pub type Parcel = Text
 // Which piece of land a lot is.
 pub data Property { address: Address, parcel: Parcel }
 
-pub data Lot { property: Property, ownership: Ownership }
+// Seller and buyer stand for the two sides of a gift or an inheritance too. `share` is of the whole
+// lot, and `dated` is the date on the deed.
+pub data Transfer {
+  kind: TransferKind,
+  seller: Owner,
+  buyer: Owner,
+  share: Fraction,
+  dated: Date,
+  recorded_at: Moment,
+}
+
+// The transfers are in the order that they were recorded, and are numbered from 1.
+pub data Lot { property: Property, ownership: Ownership, transfers: List<Transfer> = [] }
+
+pub fn Lot.after(self, transfer: Transfer) -> Lot {
+  Transfer { seller, buyer, share, .. } = transfer
+  ownership = @ownership.after_transfer(seller.id, buyer, share, @transfers.size + 1)
+  Lot { property: @property, ownership, transfers: @transfers + [transfer] }
+}

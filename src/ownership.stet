@@ -17,7 +17,13 @@ pub data Ownership { whole: Denominator, holdings: Map<Text, Holding> }  // by t
 
 fn parts_held(holding: Holding) -> Int { holding.parts }
 
-pub type Refusal = not_one(fraction.Total) | empty_share | listed_twice(Text)
+pub type Refusal =
+  | not_one(fraction.Total)
+  | empty_share
+  | listed_twice(Text)
+  | same_person
+  | more_than_held(Fraction)
+  | too_fine
 
 // A lot's first owners.
 pub fn Ownership.new(shares: [(Owner, Fraction)]) -> Ownership {
@@ -44,10 +50,80 @@ pub fn Ownership.largest_first(self) -> List<Holding> {
   @holdings.values().sorted_by(holding => (-holding.parts, holding.owner.name[..]))
 }
 
+// Passes `share` of the whole lot from the seller to the buyer. `number` is the transfer's.
+pub fn Ownership.after_transfer(
+  self,
+  seller_id: Str,
+  buyer: Owner,
+  share: Fraction,
+  number: Int,
+) -> Ownership {
+  if seller_id == buyer.id { fail Refusal.same_person }
+  if share.numerator == 0 { fail Refusal.empty_share }
+
+  factor = share.denominator / share.denominator.gcd(@whole)
+  if factor > fraction.max_denominator / @whole { fail Refusal.too_fine }
+
+  finer = @split_parts(factor)
+  parts = share.parts_of(finer.whole)
+  if parts > finer.parts_of(seller_id) { fail Refusal.more_than_held(@share_of(seller_id)) }
+  finer.move_parts(seller_id, buyer, parts, number).in_fewest_parts()
+}
+
+// The same shares, with each part cut into `factor`.
+fn Ownership.split_parts(self, factor: Int) -> Ownership {
+  var holdings = copy @holdings
+  for id, holding in @holdings {
+    holdings[id] = Holding { ..holding, parts: holding.parts * factor }
+  }
+
+  Ownership { whole: @whole * factor, holdings }
+}
+
+fn Ownership.move_parts(
+  self,
+  seller_id: Str,
+  buyer: Owner,
+  parts: Parts,
+  number: Int,
+) -> Ownership {
+  var holdings = copy @holdings
+  selling = @holdings.get(seller_id) else panic("the seller has enough parts")
+  if selling.parts == parts {
+    _ = holdings.swap_remove(seller_id)
+  } else {
+    holdings[seller_id] = Holding { ..selling, parts: selling.parts - parts }
+  }
+
+  holdings[buyer.id] = match @holdings.get(buyer.id) {
+    some(held) => Holding { ..held, parts: held.parts + parts }
+    none => Holding { owner: buyer, parts, tenure: number }
+  }
+
+  Ownership { whole: @whole, holdings }
+}
+
+// The same shares, in parts that are as large as can be. Without this, a lot would go on getting
+// finer with each transfer, even once its odd shares had been bought up.
+fn Ownership.in_fewest_parts(self) -> Ownership {
+  var divisor: Int = @whole
+  for _, holding in @holdings { divisor = divisor.gcd(holding.parts) }
+
+  var holdings = copy @holdings
+  for id, holding in @holdings {
+    holdings[id] = Holding { ..holding, parts: holding.parts / divisor }
+  }
+
+  Ownership { whole: @whole / divisor, holdings }
+}
+
 pub fn Refusal.sentence(self) -> Text {
   match self {
     :not_one(total) => total.sentence()
     :empty_share => "A share has to be more than nothing."
     :listed_twice(email) => "{email} is listed twice. Each owner needs an address of their own."
+    :same_person => "A share has to pass to someone else."
+    :more_than_held(held) => "That's more than they own, which is {held} of the lot."
+    :too_fine => "That share would divide the lot too finely to be kept exactly."
   }
 }

@@ -32,3 +32,4 @@ The brief is silent on these. Each says what the app does until the owner decide
 - A share is typed as a fraction or a percentage, and is taken exactly, so three of 33.33% don't total one. Shares whose common denominator is over 10^15 are refused, and never rounded.
 - Each owner needs an email address of their own. Recording someone who has no account sends them an invitation.
 - An agent can't record the same parcel number twice.
+- A transfer is a sale, a gift, an inheritance or a correction, which all work alike. Its share is of the whole lot, and its deed can't be dated in the future. A mistaken one is put right by another.

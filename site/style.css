@@ -8,6 +8,7 @@
 }
 
 .hint { display: block; margin-top: .25rem }
+.pair { display: grid; grid-template-columns: repeat(auto-fit, minmax(11rem, 1fr)); gap: 1rem; align-items: start }
 .short-form { max-width: 30rem }
 
 /* Signing in */

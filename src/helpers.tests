@@ -1,6 +1,8 @@
 // What the scenes share.
+import calls { Seen }
 import email { Email }
 import test_tabs { BrowserTab, css }
+import time { Date }
 import server/scenarios { Checkpoint, TestClient, anonymous, checkpoint }
 import ../share/fraction { share }
 import ./account { mailed_code, signed_in }
@@ -8,6 +10,10 @@ import ./lot { Property }
 import ./lots { FirstOwner, NewLot }
 import ./people { agent }
 import ./reset
+import ./transfers { Deed }
+
+// A scene starts on 2027-03-01.
+pub fn day(text: Str) -> Date { Date.parse(text) else panic("a bad date") }
 
 pub fn email_of(name: Str) -> Email { Email.read("{name}@example.com") else panic("a bad name") }
 
@@ -46,6 +52,32 @@ pub fn mill_lane() -> MillLane {
     bo: accepted("bo", since),
     cy: accepted("cy", since),
   }
+}
+
+pub fn shown_lot(mill: MillLane) -> lots.ShownLot { mill.rita.send(Server.lots.one(mill.id)) }
+
+pub fn shares(mill: MillLane) -> Text {
+  shown_lot(mill).owners.map(owner => "{owner.name} {owner.share}").join(", ")
+}
+
+pub fn owner_id(mill: MillLane, name: Str) -> Text {
+  shown_lot(mill).owners.first_where(owner => owner.name == name)?.id else panic("not an owner")
+}
+
+pub fn sale(mill: MillLane, seller: Str, buyer: Str, sold: Str) -> Deed {
+  Deed {
+    kind: :sale,
+    seller_id: owner_id(mill, seller),
+    buyer_name: buyer,
+    buyer_email: email_of(buyer),
+    share: share(sold),
+    dated: day("2027-03-01"),
+  }
+}
+
+pub fn sell(mill: MillLane, seller: Str, buyer: Str, sold: Str) {
+  seen = Seen.of(Int(shown_lot(mill).transfers.size))
+  mill.rita.send(Server.transfers.record(mill.id, seen, sale(mill, seller, buyer, sold)))
 }
 
 // Each row of the screen's one table, with a bar between its cells.

@@ -2,13 +2,14 @@
 import calls
 import email { Email }
 import fields
+import time { Date }
 import unicode
-import server/backend { After, Tx, User }
+import server/backend { After, Now, Tx, User }
 import server/private_rows { Private }
 import ../share/fraction { Fraction }
 import ./access
 import ./account_mail
-import ./lot { Lot, Property }
+import ./lot { Lot, Property, Transfer }
 import ./owner_accounts
 import ./ownership { Name, Owner, Ownership }
 import ./state { State }
@@ -28,19 +29,58 @@ export query list(user: User, db: State) -> List<ListedLot> {
 pub data ListedOwner { key id: Text, name: Text, email: Text, share: Fraction, parts: Int }
 pub ListedOwner is fields.Fields
 
-pub data ShownLot { id: Text, property: Property, owners: List<ListedOwner> }
+pub data ListedTransfer {
+  number: Int,
+  kind: Text,
+  seller: Text,
+  buyer: Text,
+  share: Fraction,
+  dated: Date,
+}
 
-export query one(user: User, db: State, id: Text) -> ShownLot {
+pub ListedTransfer is fields.Fields
+
+pub data ShownLot {
+  id: Text,
+  property: Property,
+  today: Date,
+  owners: List<ListedOwner>,
+  transfers: List<ListedTransfer>,
+}
+
+export query one(user: User, db: State, now: Now, id: Text) -> ShownLot {
   lot = access.kept_lot(db, user, id).lot
-  owners = lot.ownership.largest_first().map(holding => ListedOwner {
+  ShownLot {
+    id,
+    property: lot.property,
+    today: db.today(now),
+    owners: listed_owners(lot),
+    transfers: listed_transfers(lot),
+  }
+}
+
+fn listed_owners(lot: Lot) -> List<ListedOwner> {
+  lot.ownership.largest_first().map(holding => ListedOwner {
     id: holding.owner.id,
     name: holding.owner.name,
     email: holding.owner.email,
     share: lot.ownership.share_of(holding.owner.id),
     parts: holding.parts,
   })
+}
 
-  ShownLot { id, property: lot.property, owners }
+fn listed_transfers(lot: Lot) -> List<ListedTransfer> {
+  List.filled_by(lot.transfers.size, i => {
+    Transfer { kind, seller, buyer, share, dated, .. } = lot.transfers[i]
+    ListedTransfer {
+      number: i + 1,
+      kind: kind.label,
+      seller: seller.name,
+      buyer: buyer.name,
+      share,
+      dated,
+    }
+  })
 }
 
 // `row` only tells the form's rows apart.

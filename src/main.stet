@@ -1,5 +1,5 @@
 // Starts the server, which embeds the built page. Its settings are HOST, PORT, HOSTS, DATA,
-// STET_BEHIND_PROXY, ADMIN_EMAIL, ADMIN_PASSWORD and those in mail_settings.stet.
+// STET_BEHIND_PROXY, ADMIN_EMAIL, ADMIN_PASSWORD, TIME_ZONE and those in mail_settings.stet.
 
 import cores
 import settings
@@ -13,12 +13,13 @@ import server/http
 import server/private_rows
 import server/saved_state
 import ./access
+import ./office_time
 import ./people
 import ./routes
 import ./state { database }
 
 // Only these can look inside a private row. This doesn't cover a copy of what's in one.
-claim never uses private_rows.read_as except [access.own]
+claim never uses private_rows.read_as except [access.own, state.State.rules]
 
 fn main() {
   system.private_file_modes()  // so that this machine's other users can't read what it saves
@@ -29,6 +30,7 @@ fn main() {
   with saved_state.Store = database.open(state.store_options) {
     // After a deploy, a returning visitor then downloads only what has changed in the scripts.
     earlier_pages.remember(edit page, database.upload_folder().path)
+    office_time.save_zone_from_settings()
     people.add_first_admin()
 
     // Up to four cores serve requests. They share what's provided above, and each has its own

@@ -1,9 +1,12 @@
 // What the server saves, and the rules that it follows. Rows are held in memory, and each change is
 // synced to a log on disk before the reply is sent.
+import time { Date }
+import tzdata
 import server/members
 import server/private_rows { Private }
 import server/saved_state
 import server/store
+import ./allowed_changes
 import ./lot { Lot }
 import ./ownership { Name }
 import ./roles { Role }
@@ -19,9 +22,17 @@ pub type State {
   // By user id. Show these to others, and not email addresses.
   pub names: store.Table<Text, Name> = store.Table(),
   pub lots: store.Table<Text, Private<Lot>, store.InMemory, LotIndexes> = store.Table(),
+  pub time_zone: Text = "UTC",
 }
 
 pub State is store.Tables
+
+pub fn State.today(self, now: Moment) -> Date { date_in(@time_zone, now) }
+
+fn date_in(zone_name: Str, moment: Moment) -> Date {
+  zone = tzdata.load(zone_name) else panic("the zone was checked before it was saved")
+  zone.to_local(moment).date
+}
 
 pub const database = saved_state.Database<State>.new()
 
@@ -42,10 +53,10 @@ pub State is saved_state.Stored {
   staff_role = Role.admin.rank()  // The lowest rank for an export that takes `Staff`.
 
   // This runs after every change, whichever mutation, job or sign-up made it. If a rule is broken,
-  // nothing is saved. To add a rule, copy one of these, and test it in state.tests.
+  // nothing is saved. state.tests breaks each of them.
   fn rules(before: State, after: State, edit tx: saved_state.Tx) {
     // A new table won't compile until it's listed here. Give it a rule, or write `name: _`.
-    State { names, lots } = after
+    State { names, lots, time_zone: _ } = after
 
     is_agent = tx.role >= Role.agent.rank()
 
@@ -59,5 +70,8 @@ pub State is saved_state.Stored {
     only_own_lots = lots.all_old_rows(before.lots, row => is_agent and row.owner == tx.user_id)
       and lots.all_new_values(before.lots, row => row.owner, id => is_agent and id == tx.user_id)
     tx.guard_rule("only a lot's own agent can record or change it", only_own_lots)
+
+    by_transfer = allowed_changes.shares_move_by_transfer(before, after)
+    tx.guard_rule("shares only change by a transfer, which stays on record", by_transfer)
   }
 }

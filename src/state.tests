@@ -1,12 +1,26 @@
 // These tests break each rule in `State.rules` on purpose. The mutations never do, so nothing else
 // would notice if a rule were weakened or removed.
-import ./ownership { owned_by }
+import ../share/fraction { share }
+import ./helpers { day }
+import ./ownership { owned_by, person }
 
-fn sample_lot() -> Lot {
-  Lot {
-    property: lot.Property { address: "12 Mill Lane", parcel: "7" },
-    ownership: owned_by([("ann", "1/2"), ("bo", "1/3"), ("cy", "1/6")]),
+fn sale(seller: Name, buyer: Name, sold: Str) -> lot.Transfer {
+  lot.Transfer {
+    kind: :sale,
+    seller: person(seller),
+    buyer: person(buyer),
+    share: share(sold),
+    dated: day("1970-01-01"),
+    recorded_at: Moment.epoch(),
   }
+}
+
+// Ann has a half, Bo a third and Cy a sixth.
+fn sample_lot() -> Lot {
+  property = lot.Property { address: "12 Mill Lane", parcel: "7" }
+  Lot { property, ownership: owned_by([("ann", "1/2"), ("bo", "1/2")]) }.after(
+    sale("bo", "cy", "1/6")
+  )
 }
 
 // Rita keeps one lot.
@@ -42,4 +56,18 @@ test "only a lot's own agent can record or change it" {
   expect not is_allowed("sam", :admin, db => db.lots.put("new", Private("rita", sample_lot())))
   expect not is_allowed("sam", :admin, db => db.lots.put("lot", Private("sam", sample_lot())))
   expect not is_allowed("sam", :admin, db => db.lots.remove("lot"))
+}
+
+fn may_save_lot(lot: Lot) -> Bool {
+  is_allowed("rita", :agent, db => db.lots.put("lot", Private("rita", lot)))
+}
+
+test "shares only change by a transfer, which stays on record" {
+  was = sample_lot()
+  sold = was.after(sale("ann", "di", "1/4"))
+  expect may_save_lot(sold)
+  expect not may_save_lot(Lot { ..was, ownership: sold.ownership })
+  expect not may_save_lot(Lot { ..sold, ownership: owned_by([("di", "1")]) })
+  expect not may_save_lot(Lot { ..sold, transfers: [sale("ann", "di", "1/4")] })
+  expect not may_save_lot(Lot { ..was, transfers: [] })
 }

@@ -3,6 +3,7 @@ import avatar { Avatar }
 import extra/data_table
 import ../../src/lots { ListedOwner }
 import ./shares { Share }
+import ./tables { Pages }
 
 pub view OwnersTable(owners: List<ListedOwner>) {
   live columns = [
@@ -21,5 +22,5 @@ pub view OwnersTable(owners: List<ListedOwner>) {
       }
     }
   </data_table.Table>
-  if @table.page_count > 1 { <data_table.Footer table={@table}/> }
+  <Pages table={@table}/>
 }

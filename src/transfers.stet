@@ -1,0 +1,75 @@
+// Recording that a share has changed hands.
+import calls { Seen }
+import email { Email }
+import time { Date }
+import unicode
+import server/backend { After, Tx, User }
+import server/private_rows { Private }
+import ../share/fraction { Fraction }
+import ../share/kinds { TransferKind }
+import ./access
+import ./account_mail
+import ./lot { Lot, Transfer }
+import ./owner_accounts
+import ./ownership { Name, Owner }
+import ./state { State }
+
+pub data Deed {
+  kind: TransferKind,
+  seller_id: Text,
+  buyer_name: Name,
+  buyer_email: Email,
+  share: Fraction,
+  dated: Date,
+}
+
+// `seen_count` is how many transfers the agent saw, so that she can't enter one again from a screen
+// that's out of date.
+export mutation record(
+  user: User,
+  lot_id: Text,
+  seen_count: Seen<Int>,
+  deed: Deed,
+) -> After<Recording, ()> {
+  access.check_agent(user)
+  account_mail.check_can_send()
+  After(Recording { lot_id, seen_count, deed })
+}
+
+data Recording { lot_id: Text, seen_count: Seen<Int>, deed: Deed }
+
+Recording is backend.Change {
+  fn save(self, user: User, edit db: State, edit tx: Tx) {
+    lot = access.kept_lot(db, user, @lot_id).lot
+    @seen_count.check_unchanged(
+      lot.transfers.size,
+      "Another transfer has just been recorded. Check the shares, and try again.",
+    )
+
+    Deed { kind, seller_id, buyer_name, buyer_email, share, dated } = @deed
+    if dated > db.today(tx.now) {
+      fail calls.invalid("Record a transfer once it has happened.", field: "dated")
+    }
+
+    seller = lot.ownership.holdings.get(seller_id)?.owner
+      else fail calls.invalid("They don't own any of this lot.", field: "seller_id")
+    buyer = owner_accounts.find_or_invite(edit db, edit tx, buyer_name, buyer_email)
+    check_address_is_theirs(lot, buyer)
+
+    transfer = Transfer { kind, seller, buyer, share, dated, recorded_at: tx.now }
+    sold = lot.after(transfer) catch refusal { fail calls.invalid(refusal.sentence()) }
+    db.lots.put(@lot_id, Private(user.id, sold))
+  }
+}
+
+// A couple may share an inbox, and the buyer's share would then join the other's, under their
+// letter.
+fn check_address_is_theirs(lot: Lot, buyer: Owner) {
+  holder = lot.ownership.holdings.get(buyer.id)?.owner else return
+  if unicode.name_key(holder.name) != unicode.name_key(buyer.name) {
+    fail calls.invalid(
+      "That's {holder.name}'s address. Each owner needs their own.",
+      field: "buyer_email",
+    )
+  }
+}

@@ -1,0 +1,73 @@
+import tasks
+import test_tabs { css }
+import server/scenarios { wait }
+import ./helpers { day, mill_lane, owner_id, sale, says, shares, table_rows }
+import ./main { play }
+import ./people { agent }
+
+with scenarios
+
+test "an agent records a sale to a newcomer, and a gift to a co-owner" with test_tabs {
+  play(() => {
+    mill = mill_lane()
+    tab = mill.rita.open_tab("/lots/{mill.id}")
+    tab.click("Record a transfer")
+    tab.type("From", "bo (1/3)")
+    expect tab.value("Share that changes hands") == "1/3"
+    tab.type("Share that changes hands", "1/2")
+    tab.type("Their name", "di")
+    tab.type("Their email", "di@example.com")
+    tab.type("Date of the deed", "2027-02-10")
+    tab.click("Record transfer")
+    expect says(tab, "That's more than they own, which is 1/3 of the lot.")
+    tab.type("Share that changes hands", "1/7")
+    tab.click("Record transfer")
+
+    tab.click("Record a transfer")
+    tab.type("From", "cy (1/6)")
+    tab.type("To", "ann")
+    tab.type("How", "Gift")
+    tab.click("Record transfer")
+    expect tab.texts(css("td b")) == ["ann", "2/3", "bo", "4/21", "di", "1/7"]
+    tab.click("Transfers")
+    expect table_rows(tab)
+      == ["Gift | cy | ann | 1/6 | Mar 1, 2027", "Sale | bo | di | 1/7 | Feb 10, 2027"]
+  })
+}
+
+test "a sale that's sent from three screens at once is recorded once" {
+  play(() => {
+    mill = mill_lane()
+    selling = Server.transfers.record(mill.id, Seen.of(0), sale(mill, "ann", "di", "1/8"))
+    replies = tasks.map_index(3, _ => mill.rita.post_call(selling))
+    expect replies.count(reply => reply.contains("Another transfer has just been recorded.")) == 2
+    expect shares(mill) == "ann 3/8, bo 1/3, cy 1/6, di 1/8"
+  })
+}
+
+test "only the lot's agent can record a transfer" {
+  play(() => {
+    mill = mill_lane()
+    selling = Server.transfers.record(mill.id, Seen.of(0), sale(mill, "ann", "bo", "1/2"))
+    expect mill.bo.send(selling) fails e and e.kind is :forbidden
+    expect agent("sam").send(selling) fails e and e.kind is :not_found
+  })
+}
+
+test "a deed that can't be right is refused, with the reason" {
+  play(() => {
+    mill = mill_lane()
+    deed = sale(mill, "ann", "bo", "1/4")
+    for (wrong, reason) in [
+      (Deed { ..deed, dated: day("2027-03-02") }, "Record a transfer once it has happened."),
+      (Deed { ..deed, seller_id: "nobody" }, "They don't own any of this lot."),
+      (Deed { ..deed, seller_id: owner_id(mill, "bo") }, "A share has to pass to someone else."),
+      (Deed { ..deed, buyer_name: "di" }, "That's bo's address. Each owner needs their own."),
+    ] {
+      expect mill.rita.send(Server.transfers.record(mill.id, Seen.of(0), wrong)) fails e
+        and e.message == reason
+    }
+
+    expect shares(mill) == "ann 1/2, bo 1/3, cy 1/6"
+  })
+}

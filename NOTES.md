@@ -33,3 +33,5 @@ The brief is silent on these. Each says what the app does until the owner decide
 - Each owner needs an email address of their own. Recording someone who has no account sends them an invitation.
 - An agent can't record the same parcel number twice.
 - A transfer is a sale, a gift, an inheritance or a correction, which all work alike. Its share is of the whole lot, and its deed can't be dated in the future. A mistaken one is put right by another.
+- A letter counts from when it's granted until the end of its last day, in the office's time zone.
+- An owner can have several letters. One that adds nothing to those in force is refused, so to authorize less, they withdraw first.

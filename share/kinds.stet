@@ -5,3 +5,22 @@ pub table TransferKind | label: Str {
   gift                 | "Gift"
   correction           | "Correction"
 }
+
+// What a letter can authorize. `meaning` explains it to an owner.
+pub table FilingKind | label: Str     | meaning: Str {
+  alteration         | "Alteration"   | "Repairs, remodeling and extensions"
+  new_building       | "New building" | "Putting up a new structure"
+  demolition         | "Demolition"   | "Taking down all or part of a structure"
+  electrical         | "Electrical"   | "Wiring, service upgrades and solar panels"
+  plumbing           | "Plumbing"     | "Water, drains, gas and heating"
+  zoning             | "Zoning"       | "Variances and changes of use"
+}
+
+pub fn labels(kinds: [FilingKind]) -> Text { kinds.map(kind => Text(kind.label)).join(", ") }
+
+pub table LetterStatus | label: Str {
+  in_force             | "In force"
+  expired              | "Expired"
+  withdrawn            | "Withdrawn"
+  sold                 | "Ended by transfer"
+}

@@ -3,7 +3,9 @@
 import calls
 import server/backend { User }
 import server/private_rows { Private }
+import ./letter { Letter }
 import ./lot { Lot }
+import ./ownership { Holding }
 import ./roles { Role }
 import ./state { State }
 
@@ -39,3 +41,65 @@ pub fn kept_lots(db: State, user: User) -> List<KeptLot> {
 }
 
 fn no_such_lot() -> calls.CallError { calls.not_found("You have no such lot.") }
+
+// ## Owners
+
+// A lot can be read by its agent and its present owners.
+pub fn visible_lot(db: State, user: User, id: Str) -> Lot? {
+  claim if result is some(shown) {
+    db.lots.row(id)?.owner == user.id or shown.ownership.holdings.has(user.id)
+  }
+
+  stored = try db.lots.get(id)
+  lot = try stored.read(private_rows.read_as(stored.owner))
+  if stored.owner == user.id or lot.ownership.holdings.has(user.id) { lot } else { none }
+}
+
+// A lot of which the caller owns `holding`.
+pub check OwnedLot {
+  pub readonly agent_id: Text,
+  pub readonly lot: Lot,
+  pub readonly holding: Holding,
+}
+
+pub fn owned_lot(db: State, user: User, id: Str) -> OwnedLot {
+  find_owned_lot(db, user, id) else fail calls.not_found("You don't own a share of that lot.")
+}
+
+pub fn find_owned_lot(db: State, user: User, id: Str) -> OwnedLot? {
+  lot = try visible_lot(db, user, id)
+  holding = try lot.ownership.holdings.get(user.id)
+  OwnedLot { agent_id: try db.lots.get(id)?.owner, lot, holding }
+}
+
+// ## Letters
+
+// A letter is between its owner and the agent whom it names.
+pub fn visible_letter(user: User, stored: Private<Letter>) -> Letter? {
+  claim if result is some(shown) { stored.owner == user.id or shown.agent_id == user.id }
+
+  found = try stored.read(private_rows.read_as(stored.owner))
+  if stored.owner == user.id or (found.agent_id == user.id and is_agent(user)) {
+    found
+  } else {
+    none
+  }
+}
+
+// A lot's agent gets all of its letters, and anyone else gets their own. The oldest is first.
+pub fn letters(db: State, user: User, lot_id: Str) -> List<Letter> {
+  db.letters.all().under(lot_id).values().filter_map(stored => visible_letter(user, stored))
+}
+
+pub fn letter(db: State, user: User, lot_id: Str, id: Str) -> Letter {
+  stored = db.letters.get((lot_id, id)) else fail no_such_letter()
+  visible_letter(user, stored) else fail no_such_letter()
+}
+
+pub fn own_letter(db: State, user: User, lot_id: Str, id: Str) -> Letter {
+  stored = db.letters.get((lot_id, id)) else fail no_such_letter()
+  if visible_letter(user, stored) is none { fail no_such_letter() }
+  own(user, stored) else fail calls.forbidden("Only its owner can withdraw a letter.")
+}
+
+fn no_such_letter() -> calls.CallError { calls.not_found("You have no such letter.") }

@@ -1,8 +1,8 @@
 import server/access_test { Customer }
-import server/scenarios { anonymous }
+import server/scenarios { TestClient, anonymous }
 import server/two_worlds
 import ./account { joined, signed_in }
-import ./helpers { new_lot }
+import ./helpers { MillLane, grant, new_lot, sell }
 import ./main { play }
 import ./people { agent, invited }
 import ./lots
@@ -41,12 +41,21 @@ fn set_up_users(name: Str) -> Customer {
   (user, signed_out, admin) = (agent(name), joined("old-{name}"), signed_in("admin"))
   expect signed_out.post("/_calls/sign_out", "").status() == 204
   (leaver, leaver_id) = invited("left-{name}", :admin)
-  _ = user.send(Server.lots.add(new_lot("{name} Street", [("owner-{name}", "1")])))
+  owner = joined("owner-{name}")
+  fill_register(name, user, owner)
   Customer {
-    people: [user],
+    people: [user, owner],
     staff: [copy admin],
     staff_only: ["/_calls/people/*"],
     refused: [(signed_out, "/_calls/account/me")],
     leavers: [(leaver, admin.new_call(Server.people.set_disabled(leaver_id, true)))],
   }
+}
+
+// Sends one working call to each export whose arguments the test can't make up.
+fn fill_register(name: Str, rita: TestClient, owner: TestClient) {
+  id = rita.send(Server.lots.add(new_lot("{name} Street", [("owner-{name}", "1")])))
+  mill = MillLane { id, rita, ann: owner, bo: owner, cy: owner }
+  sell(mill, "owner-{name}", "buyer-{name}", "1/8")
+  _ = grant(mill, owner, [:alteration], "2027-06-30")
 }

@@ -1,11 +1,14 @@
 // What the scenes share.
-import calls { Seen }
+import calls { ExportCall, Seen }
 import email { Email }
 import test_tabs { BrowserTab, css }
 import time { Date }
 import server/scenarios { Checkpoint, TestClient, anonymous, checkpoint }
 import ../share/fraction { share }
+import ../share/kinds { FilingKind }
 import ./account { mailed_code, signed_in }
+import ./letter { Terms }
+import ./letters
 import ./lot { Property }
 import ./lots { FirstOwner, NewLot }
 import ./people { agent }
@@ -78,6 +81,18 @@ pub fn sale(mill: MillLane, seller: Str, buyer: Str, sold: Str) -> Deed {
 pub fn sell(mill: MillLane, seller: Str, buyer: Str, sold: Str) {
   seen = Seen.of(Int(shown_lot(mill).transfers.size))
   mill.rita.send(Server.transfers.record(mill.id, seen, sale(mill, seller, buyer, sold)))
+}
+
+pub fn granting(mill: MillLane, kinds: [FilingKind], until: Str) -> ExportCall<Text> {
+  Server.letters.grant(mill.id, Seen.of(shown_lot(mill).property), Terms {
+    kinds,
+    until: day(until),
+  })
+}
+
+// Returns the letter's id.
+pub fn grant(mill: MillLane, owner: TestClient, kinds: [FilingKind], until: Str) -> Text {
+  owner.send(granting(mill, kinds, until))
 }
 
 // Each row of the screen's one table, with a bar between its cells.

@@ -7,6 +7,7 @@ import server/private_rows { Private }
 import server/saved_state
 import server/store
 import ./allowed_changes
+import ./letter { Letter }
 import ./lot { Lot }
 import ./ownership { Name }
 import ./roles { Role }
@@ -22,6 +23,10 @@ pub type State {
   // By user id. Show these to others, and not email addresses.
   pub names: store.Table<Text, Name> = store.Table(),
   pub lots: store.Table<Text, Private<Lot>, store.InMemory, LotIndexes> = store.Table(),
+
+  // By the lot's id and its own. A letter's row belongs to the owner who granted it.
+  pub letters: store.Table<(Text, Text), Private<Letter>> = store.Table(),
+
   pub time_zone: Text = "UTC",
 }
 
@@ -56,7 +61,7 @@ pub State is saved_state.Stored {
   // nothing is saved. state.tests breaks each of them.
   fn rules(before: State, after: State, edit tx: saved_state.Tx) {
     // A new table won't compile until it's listed here. Give it a rule, or write `name: _`.
-    State { names, lots, time_zone: _ } = after
+    State { names, lots, letters, time_zone: _ } = after
 
     is_agent = tx.role >= Role.agent.rank()
 
@@ -73,5 +78,12 @@ pub State is saved_state.Stored {
 
     by_transfer = allowed_changes.shares_move_by_transfer(before, after)
     tx.guard_rule("shares only change by a transfer, which stays on record", by_transfer)
+
+    only_own_letters = letters.all_old_rows(before.letters, row => row.owner == tx.user_id)
+      and letters.all_new_values(before.letters, row => row.owner, id => id == tx.user_id)
+    tx.guard_rule("only its owner can grant or withdraw a letter", only_own_letters)
+
+    as_signed = allowed_changes.letters_stay_as_signed(before, after, tx.now)
+    tx.guard_rule("a letter is from a present owner, and can then only be withdrawn", as_signed)
   }
 }

@@ -2,6 +2,7 @@
 // would notice if a rule were weakened or removed.
 import ../share/fraction { share }
 import ./helpers { day }
+import ./letter { letter_from }
 import ./ownership { owned_by, person }
 
 fn sale(seller: Name, buyer: Name, sold: Str) -> lot.Transfer {
@@ -23,11 +24,22 @@ fn sample_lot() -> Lot {
   )
 }
 
-// Rita keeps one lot.
+fn sample_letter(name: Name) -> Letter { letter_from(name, [:zoning], "1970-01-01") }
+
+fn put_letter(edit db: State, owner_id: Str, letter: Letter) {
+  db.letters.put(("lot", letter.id), Private(owner_id, letter))
+}
+
+fn withdrawn(letter: Letter) -> Letter { Letter { ..letter, withdrawn_at: Moment.epoch() } }
+
+// Rita keeps one lot. Ann's and Cy's letters are in force, and Bo has withdrawn his.
 fn sample_state() -> State {
   var db = State {}
   db.names.insert("ann", "ann")
   db.lots.insert("lot", Private("rita", sample_lot()))
+  put_letter(edit db, "ann", sample_letter("ann"))
+  put_letter(edit db, "bo", withdrawn(sample_letter("bo")))
+  put_letter(edit db, "cy", Letter { ..sample_letter("cy"), tenure: 1 })
   db
 }
 
@@ -70,4 +82,24 @@ test "shares only change by a transfer, which stays on record" {
   expect not may_save_lot(Lot { ..sold, ownership: owned_by([("di", "1")]) })
   expect not may_save_lot(Lot { ..sold, transfers: [sale("ann", "di", "1/4")] })
   expect not may_save_lot(Lot { ..was, transfers: [] })
+}
+
+fn may_save_letter(user_id: Str, letter: Letter) -> Bool {
+  is_allowed(user_id, :owner, db => put_letter(edit db, user_id, letter))
+}
+
+test "only its owner can grant or withdraw a letter" {
+  letter = each(Letter { ..sample_letter("ann"), id: "new" }, withdrawn(sample_letter("ann")))
+  expect may_save_letter("ann", letter)
+  expect not may_save_letter("bo", letter)
+  expect not is_allowed(each("bo", "rita"), :admin, db => put_letter(edit db, "ann", letter))
+}
+
+test "a letter is from a present owner, and can then only be withdrawn" {
+  expect not may_save_letter("mal", sample_letter("mal"))
+  expect not may_save_letter("ann", Letter { ..sample_letter("ann"), id: "new", tenure: 2 })
+  expect not may_save_letter("ann", Letter { ..sample_letter("ann"), id: "new", agent_id: "sam" })
+  expect not may_save_letter("ann", letter_from("ann", [:demolition], "1970-01-01"))
+  expect not may_save_letter("bo", sample_letter("bo"))
+  expect not is_allowed("ann", :owner, db => db.letters.remove(("lot", sample_letter("ann").id)))
 }

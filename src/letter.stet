@@ -1,0 +1,37 @@
+// A letter of authority, and when it counts.
+import time { Date }
+import ../share/kinds { FilingKind, LetterStatus }
+import ./lot { Property }
+import ./ownership { Holding, Name }
+
+// What an owner authorizes. `until` is the last day on which the letter counts.
+pub data Terms { kinds: List<FilingKind>, until: Date }
+
+// A letter has its own copy of the names and the property, so that it always reads as it was
+// signed.
+pub data Letter {
+  key id: Text,
+  owner_id: Text,
+  owner_name: Name,
+  tenure: Int,
+  agent_id: Text,
+  agent_name: Name,
+  property: Property,
+  terms: Terms,
+  granted_at: Moment,
+  withdrawn_at: Moment? = none,
+}
+
+// `tenure` is its owner's present one, or none if they own none of the lot.
+pub fn Letter.status(self, tenure: Int?, day: Date) -> LetterStatus {
+  if @withdrawn_at is not none { return :withdrawn }
+  if tenure != @tenure { return :sold }
+  if day > @terms.until { :expired } else { :in_force }
+}
+
+// Whether this letter puts that share behind a filing of that kind, on that day.
+pub fn Letter.covers(self, holding: Holding, kind: FilingKind, day: Date) -> Bool {
+  @owner_id == holding.owner.id
+    and @status(holding.tenure, day) is :in_force
+    and @terms.kinds.has(kind)
+}

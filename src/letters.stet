@@ -1,0 +1,92 @@
+// Granting, withdrawing and reading letters.
+import calls { Seen }
+import time { Date }
+import server/backend { Now, Tx, User }
+import server/private_rows { Private }
+import ../share/kinds { FilingKind, LetterStatus }
+import ./access
+import ./account
+import ./letter { Letter, Terms }
+import ./lot { Property }
+import ./ownership { Holding }
+import ./state { State }
+
+pub data ShownLetter {
+  key id: Text,
+  owner_name: Text,
+  agent_name: Text,
+  property: Property,
+  terms: Terms,
+  granted_at: Moment,
+  withdrawn_at: Moment?,
+  status: LetterStatus,
+}
+
+// `tenure` is the present one of the letter's owner.
+pub fn shown(letter: Letter, tenure: Int?, today: Date) -> ShownLetter {
+  Letter { id, owner_name, agent_name, property, terms, granted_at, withdrawn_at, .. } = letter
+  status = letter.status(tenure, today)
+  ShownLetter { id, owner_name, agent_name, property, terms, granted_at, withdrawn_at, status }
+}
+
+export query one(user: User, db: State, now: Now, lot_id: Text, id: Text) -> ShownLetter {
+  letter = access.letter(db, user, lot_id, id)
+  tenure = access.visible_lot(db, user, lot_id)?.ownership.tenure_of(letter.owner_id)
+  shown(letter, tenure, db.today(now))
+}
+
+// `seen` is the property as the owner read it, which its agent may have corrected since.
+export mutation grant(
+  user: User,
+  edit db: State,
+  edit tx: Tx,
+  lot_id: Text,
+  seen: Seen<Property>,
+  terms: Terms,
+) -> Text {
+  owned = access.owned_lot(db, user, lot_id)
+  seen.check_unchanged(owned.lot.property)
+  check_terms(terms, db.today(tx.now))
+  check_adds_something(terms, owned.holding, access.letters(db, user, lot_id))
+
+  letter = Letter {
+    id: tx.new_id(),
+    owner_id: user.id,
+    owner_name: owned.holding.owner.name,
+    tenure: owned.holding.tenure,
+    agent_id: owned.agent_id,
+    agent_name: account.name_of(db, owned.agent_id),
+    property: owned.lot.property,
+    terms: Terms { ..terms, kinds: FilingKind.all.filter(kind => terms.kinds.has(kind)) },
+    granted_at: tx.now,
+  }
+
+  db.letters.insert((lot_id, letter.id), Private(user.id, letter))
+  letter.id
+}
+
+fn check_terms(terms: Terms, today: Date) {
+  if terms.kinds.is_empty() {
+    fail calls.invalid("Choose at least one kind of filing.", field: "kinds")
+  }
+
+  if terms.until < today {
+    fail calls.invalid("That date has already passed.", field: "until")
+  }
+}
+
+// An owner might otherwise think that a shorter letter had replaced their longer one.
+fn check_adds_something(terms: Terms, holding: Holding, letters: [Letter]) {
+  if terms.kinds.all(kind => letters.any(letter => letter.covers(holding, kind, terms.until))) {
+    fail calls.invalid(
+      "Your letters already cover all of that. To authorize less, withdraw one first."
+    )
+  }
+}
+
+// This takes no `Seen`, since nothing that has happened meanwhile should hold up a withdrawal.
+export mutation withdraw(user: User, edit db: State, edit tx: Tx, lot_id: Text, id: Text) {
+  letter = access.own_letter(db, user, lot_id, id)
+  if letter.withdrawn_at is not none { return }
+  db.letters.put((lot_id, id), Private(user.id, Letter { ..letter, withdrawn_at: tx.now }))
+}

@@ -1,0 +1,80 @@
+import server/scenarios { TestClient, kill, start, wait }
+import ./account { joined, signed_in }
+import ./helpers { MillLane, grant, granting, mill_lane, sell }
+import ./main { play, play_in }
+
+with scenarios
+
+fn status(mill: MillLane, reader: TestClient, id: Str) -> LetterStatus {
+  reader.send(Server.letters.one(mill.id, id)).status
+}
+
+test "only someone who owns a share can grant a letter" {
+  play(() => {
+    mill = mill_lane()
+    sell(mill, "cy", "ann", "1/6")
+    call = granting(mill, [:alteration], "2027-06-30")
+    for other in [copy mill.rita, copy mill.cy, joined("mal"), signed_in("admin")] {
+      expect other.send(call) fails e and e.message == "You don't own a share of that lot."
+    }
+  })
+}
+
+test "only its owner can withdraw a letter, which stays withdrawn after a restart" {
+  play(() => {
+    mill = mill_lane()
+    id = grant(mill, mill.ann, [:alteration], "2027-06-30")
+    withdrawing = Server.letters.withdraw(mill.id, id)
+    expect mill.rita.send(withdrawing) fails e
+      and e.message == "Only its owner can withdraw a letter."
+    for other in [copy mill.bo, signed_in("admin")] {
+      expect other.send(withdrawing) fails e and e.kind is :not_found
+      expect other.send(Server.letters.one(mill.id, id)) fails e and e.kind is :not_found
+    }
+
+    expect status(mill, mill.rita, id) is :in_force
+    for _ in 0..2 { mill.ann.send(withdrawing) }
+    kill()
+    start([])
+    expect status(mill, mill.rita, id) is :withdrawn
+  })
+}
+
+test "a letter has to authorize something new, until a day that hasn't passed" {
+  play(() => {
+    mill = mill_lane()
+    expect grant(mill, mill.ann, [], "2027-06-30") fails e and e.message.contains("at least one")
+    expect grant(mill, mill.ann, [:zoning], "2027-02-28") fails e and e.message.contains("passed")
+    _ = grant(mill, mill.ann, [:zoning], "2027-03-01")
+    _ = grant(mill, mill.ann, [:zoning], "9999-12-31")
+    expect grant(mill, mill.ann, [:zoning], "2027-04-01") fails e
+      and e.message.contains("already cover")
+    _ = grant(mill, mill.ann, [:zoning, :plumbing], "2027-04-01")
+  })
+}
+
+test "a letter lasts while its owner keeps any share, and isn't revived if they buy back in" {
+  play(() => {
+    mill = mill_lane()
+    id = grant(mill, mill.ann, [:alteration], "2027-06-30")
+    sell(mill, "ann", "di", "1/4")
+    expect status(mill, mill.ann, id) is :in_force
+    sell(mill, "ann", "di", "1/4")
+    expect status(mill, mill.ann, id) is :sold
+    sell(mill, "di", "ann", "1/2")
+    expect status(mill, mill.rita, id) is :sold
+    expect status(mill, mill.rita, grant(mill, mill.ann, [:alteration], "2027-06-30")) is :in_force
+  })
+}
+
+test "a letter ends at midnight in the office's time zone" {
+  // The scene starts just after 04:00 there.
+  play_in("America/New_York", () => {
+    mill = mill_lane()
+    id = grant(mill, mill.ann, [:alteration], "2027-03-01")
+    wait(19h)
+    expect status(mill, mill.ann, id) is :in_force
+    wait(1h)
+    expect status(mill, mill.ann, id) is :expired
+  })
+}

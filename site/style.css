@@ -9,6 +9,8 @@
 
 .hint { display: block; margin-top: .25rem }
 .pair { display: grid; grid-template-columns: repeat(auto-fit, minmax(11rem, 1fr)); gap: 1rem; align-items: start }
+.cards { display: grid; grid-template-columns: repeat(auto-fill, minmax(min(20rem, 100%), 1fr)); gap: 1rem }
+.top { align-items: start }
 .short-form { max-width: 30rem }
 
 /* Signing in */
@@ -34,6 +36,23 @@ fieldset[name=code] { display: contents }
 .person { display: inline-flex; align-items: center; gap: .6rem }
 .person b { font-weight: 500 }
 .share { white-space: nowrap; font-variant-numeric: tabular-nums }
+
+.ledger { margin: 0 }
+.ledger > div { display: flex; justify-content: space-between; gap: 1rem; padding-block: .5rem; border-top: 1px solid var(--border) }
+.ledger dt { color: inherit; font: inherit }
+.ledger dd { margin: 0 }
+.kinds { display: grid; gap: .6rem }
+.kinds span small { display: block; font-weight: normal }
+
+/* Letters and records, which are made to be printed */
+.paper { width: 100%; max-width: 48rem; margin-inline: auto; padding: clamp(1.25rem, 5vw, 3rem); border-top: 4px solid var(--primary) }
+.paper > p, .paper > ul { font: 1.1rem/1.6 var(--font-heading) }
+.paper > footer { display: block; padding-top: 1rem; border-top: 1px solid var(--border); color: var(--muted-foreground) }
+.paper-actions { text-align: center }
+
+@media print {
+  .paper-actions { display: none }
+}
 
 @media (max-width: 40rem) {
   .owner-fields { grid-template-columns: 1fr auto; padding-bottom: 1rem; border-bottom: 1px solid var(--border) }

@@ -72,6 +72,16 @@ pub fn find_owned_lot(db: State, user: User, id: Str) -> OwnedLot? {
   OwnedLot { agent_id: try db.lots.get(id)?.owner, lot, holding }
 }
 
+// The lots that the caller owns a share of, or has ever granted a letter for.
+pub fn property_ids(db: State, user: User) -> List<Text> {
+  var ids = db.lots.all_with_key(it => it.owners, user.id).keys()
+  for (lot_id, _) in db.letters.all_with_key(it => it.owner, user.id).keys() {
+    if not ids.has(lot_id) { ids.push(lot_id) }
+  }
+
+  ids
+}
+
 // ## Letters
 
 // A letter is between its owner and the agent whom it names.
@@ -89,6 +99,10 @@ pub fn visible_letter(user: User, stored: Private<Letter>) -> Letter? {
 // A lot's agent gets all of its letters, and anyone else gets their own. The oldest is first.
 pub fn letters(db: State, user: User, lot_id: Str) -> List<Letter> {
   db.letters.all().under(lot_id).values().filter_map(stored => visible_letter(user, stored))
+}
+
+pub fn own_letters(db: State, user: User, lot_id: Str) -> List<Letter> {
+  letters(db, user, lot_id).filter(found => found.owner_id == user.id)
 }
 
 pub fn letter(db: State, user: User, lot_id: Str, id: Str) -> Letter {

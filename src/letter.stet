@@ -35,3 +35,8 @@ pub fn Letter.covers(self, holding: Holding, kind: FilingKind, day: Date) -> Boo
     and @status(holding.tenure, day) is :in_force
     and @terms.kinds.has(kind)
 }
+
+// Of the letters that cover that share, the one that lasts longest.
+pub fn longest_cover(letters: [Letter], holding: Holding, kind: FilingKind, day: Date) -> Letter? {
+  letters.filter(letter => letter.covers(holding, kind, day)).max_by(letter => letter.terms.until)
+}

@@ -47,7 +47,7 @@ export mutation grant(
   owned = access.owned_lot(db, user, lot_id)
   seen.check_unchanged(owned.lot.property)
   check_terms(terms, db.today(tx.now))
-  check_adds_something(terms, owned.holding, access.letters(db, user, lot_id))
+  check_adds_something(terms, owned.holding, access.own_letters(db, user, lot_id))
 
   letter = Letter {
     id: tx.new_id(),

@@ -13,10 +13,21 @@ import ./ownership { Name }
 import ./roles { Role }
 
 // A lot's row belongs to the agent who keeps it.
-pub data LotIndexes { agent: store.Index<Text> }
+pub data LotIndexes { agent: store.Index<Text>, owners: store.Index<Text> }
 
 pub LotIndexes is store.Indexes<Text, Private<Lot>> {
-  fn add_keys(edit self, _id: Text, stored: Private<Lot>) { @agent.add(stored.owner) }
+  fn add_keys(edit self, _id: Text, stored: Private<Lot>) {
+    @agent.add(stored.owner)
+    for owner_id in stored.read_for_index(@owners).ownership.holdings.keys() {
+      @owners.add(owner_id)
+    }
+  }
+}
+
+pub data LetterIndexes { owner: store.Index<Text> }
+
+pub LetterIndexes is store.Indexes<(Text, Text), Private<Letter>> {
+  fn add_keys(edit self, _key: (Text, Text), stored: Private<Letter>) { @owner.add(stored.owner) }
 }
 
 pub type State {
@@ -25,7 +36,8 @@ pub type State {
   pub lots: store.Table<Text, Private<Lot>, store.InMemory, LotIndexes> = store.Table(),
 
   // By the lot's id and its own. A letter's row belongs to the owner who granted it.
-  pub letters: store.Table<(Text, Text), Private<Letter>> = store.Table(),
+  pub letters: store.Table<(Text, Text), Private<Letter>, store.InMemory, LetterIndexes> =
+    store.Table(),
 
   pub time_zone: Text = "UTC",
 }

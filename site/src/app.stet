@@ -2,19 +2,21 @@
 // import that file here.
 import calls { CallError }
 import site
-import ./layout { Layout, Shell }
+import ./layout { Layout }
 import ./account_screen
+import ./home_screen
+import ./letter_screen
 import ./lot_screen
 import ./lots_screen
 import ./new_lot_screen
 import ./people_screen
+import ./properties_screen
+import ./property_screen
 import ./reset_screens
 import ./sign_in { Welcome }
 
 // The page's settings, which an ordinary app leaves as they are.
 const config = site.Config {}
-
-view Home() at "/" in Shell { <h1>"Letters of Authority"</h1> }
 
 // This takes a screen's place if there's no such address, or if a query that the screen awaits is
 // refused.

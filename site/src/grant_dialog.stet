@@ -1,0 +1,52 @@
+// The form in which an owner grants a letter.
+import calls
+import widgets/dialog
+import widgets/toasts
+import ../../share/kinds { FilingKind }
+import ../../src/letters
+import ../../src/properties { OwnProperty }
+import ./layout { Field }
+
+pub view GrantDialog(own: OwnProperty, agent_name: Str, on.close) {
+  live decision = calls.deciding_on(own.property)
+
+  <dialog.Dialog aria-label="New letter" on.close={on.close()}>
+    <form
+      on.submit={
+        _ = await Server.letters.grant(own.id, @decision.seen, form)
+        toasts.show("Your letter is in force.", kind: :success)
+        await on.close()
+      }
+    >
+      <h2>"New letter of authority"</h2>
+      <p>
+        "I authorize "
+        <b>{agent_name}</b>
+        " to make these filings for "
+        <b>{own.property.address}</b> ":"
+      </p>
+      <fieldset name="kinds" class="kinds" aria-label="Kinds of filing">
+        for kind in FilingKind.all {
+          <label>
+            <input type="checkbox" name="kinds" value={kind.name} aria-label={kind.label}/>
+            <span>{kind.label} <small class="muted">{kind.meaning}</small></span>
+          </label>
+        }
+      </fieldset>
+      <Field
+        label="Last day"
+        name="until"
+        type="date"
+        value="{own.today.plus_months(6) else own.today}"
+        required
+      />
+      <p class="muted">
+        "It speaks for whatever share you hold, and never passes to a buyer. You can withdraw it at any time, but that won't undo a filing that has been recorded."
+      </p>
+      <footer>
+        <button type="button" on.click={on.close()}>"Cancel"</button>
+        <button class="primary">"Grant letter"</button>
+      </footer>
+    </form>
+  </dialog.Dialog>
+}

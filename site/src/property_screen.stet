@@ -1,0 +1,92 @@
+// One lot, as an owner sees it.
+import icons { Icon }
+import locale
+import ../../share/kinds { FilingKind }
+import ../../src/letters { ShownLetter }
+import ../../src/properties { Stake }
+import ./grant_dialog { GrantDialog }
+import ./layout { Shell }
+import ./letter_screen { LetterBadge, WithdrawButton }
+import ./shares { Share }
+
+view PropertyScreen(id: Text) at "/properties/{id}" in Shell {
+  live own = await Server.properties.one(id)
+  var is_granting = false
+
+  <title>{@own.property.address}</title>
+  <header>
+    <hgroup><h1>{@own.property.address}</h1><p>{@own.property.parcel}</p></hgroup>
+    if @own.stake is not none {
+      <button class="primary" on.click={@is_granting = true}>
+        <Icon name={icons.signature}/>"Grant a letter"
+      </button>
+    }
+  </header>
+  if @own.stake is some(stake) {
+    <div class="columns top"><Authorized stake={stake}/><CoOwners stake={stake}/></div>
+    if @is_granting {
+      <GrantDialog own={@own} agent_name={stake.agent_name} on.close={@is_granting = false}/>
+    }
+  } else {
+    <p class="alert">
+      "You no longer own a share of this lot. Your letters have ended, and didn't pass to anyone."
+    </p>
+  }
+  <section>
+    <h2>"Your letters"</h2>
+    if @own.letters.is_empty() { <p class="muted">"You haven't granted any."</p> }
+    <ul class="list letters">
+      for letter in @own.letters { <LetterRow lot_id={id} letter={letter}/> }
+    </ul>
+  </section>
+}
+
+view Authorized(stake: Stake) {
+  <div class="card stack">
+    <h2>"What you authorize {stake.agent_name} to file"</h2>
+    <dl class="ledger authorized">
+      for kind in FilingKind.all {
+        <div>
+          <dt>{kind.label}</dt>
+          if stake.authorized.first_where(it => it.kind == kind) is some(authorized) {
+            <dd class="status success">"Through {locale.date(authorized.until)}"</dd>
+          } else {
+            <dd class="muted">"Not authorized"</dd>
+          }
+        </div>
+      }
+    </dl>
+  </div>
+}
+
+view CoOwners(stake: Stake) {
+  <div class="card stack">
+    <h2>"Who owns it"</h2>
+    <dl class="ledger co-owners">
+      for i, owner in stake.owners key i {
+        <div>
+          <dt>
+            {owner.name} if owner.is_me { " (you)" }
+          </dt>
+          <dd><Share share={owner.share}/></dd>
+        </div>
+      }
+    </dl>
+    <small class="muted">
+      "A filing needs more than half of the lot. Other owners can't see your letters."
+    </small>
+  </div>
+}
+
+view LetterRow(lot_id: Str, letter: ShownLetter) {
+  <li tabindex="-1">
+    <div>
+      <a href="/letters/{lot_id}/{letter.id}">{kinds.labels(letter.terms.kinds)}</a>
+      <small>
+        "Granted {locale.moment_date(letter.granted_at)}, through {locale.date(letter.terms.until)}"
+      </small>
+    </div>
+    <LetterBadge status={letter.status}/>
+    if letter.status is :in_force { <WithdrawButton lot_id={lot_id} letter={letter}/> }
+  </li>
+}

@@ -24,3 +24,10 @@ pub table LetterStatus | label: Str {
   withdrawn            | "Withdrawn"
   sold                 | "Ended by transfer"
 }
+
+// `file_sooner` has more than half today, but won't on the day that it's planned for.
+pub table Readiness | label: Str {
+  ready             | "Ready to file"
+  file_sooner       | "File sooner"
+  short             | "Not enough"
+}

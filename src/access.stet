@@ -3,6 +3,7 @@
 import calls
 import server/backend { User }
 import server/private_rows { Private }
+import ./filing { Plan }
 import ./letter { Letter }
 import ./lot { Lot }
 import ./ownership { Holding }
@@ -41,6 +42,15 @@ pub fn kept_lots(db: State, user: User) -> List<KeptLot> {
 }
 
 fn no_such_lot() -> calls.CallError { calls.not_found("You have no such lot.") }
+
+// Each comes with its id.
+pub fn plans(db: State, kept: KeptLot) -> List<(Text, Plan)> {
+  db.plans.all().under(kept.id).map(row => (row.key().1, row.value()))
+}
+
+pub fn plan(db: State, kept: KeptLot, id: Str) -> Plan {
+  db.plans.get((kept.id, id)) else fail calls.not_found("That filing is no longer planned.")
+}
 
 // ## Owners
 

@@ -7,11 +7,13 @@ import server/scenarios { Checkpoint, TestClient, anonymous, checkpoint }
 import ../share/fraction { share }
 import ../share/kinds { FilingKind }
 import ./account { mailed_code, signed_in }
+import ./filing { Work }
 import ./letter { Terms }
 import ./letters
 import ./lot { Property }
 import ./lots { FirstOwner, NewLot }
 import ./people { agent }
+import ./plans
 import ./reset
 import ./transfers { Deed }
 
@@ -93,6 +95,15 @@ pub fn granting(mill: MillLane, kinds: [FilingKind], until: Str) -> ExportCall<T
 // Returns the letter's id.
 pub fn grant(mill: MillLane, owner: TestClient, kinds: [FilingKind], until: Str) -> Text {
   owner.send(granting(mill, kinds, until))
+}
+
+pub fn work(kind: FilingKind, planned_for: Str) -> Work {
+  Work { title: "Rear extension", kind, planned_for: day(planned_for) }
+}
+
+// Returns the filing's id.
+pub fn plan(mill: MillLane, kind: FilingKind, planned_for: Str) -> Text {
+  mill.rita.send(Server.plans.add(mill.id, work(kind, planned_for)))
 }
 
 // Each row of the screen's one table, with a bar between its cells.

@@ -6,6 +6,7 @@ import ./account_mail
 import ./letters
 import ./lots
 import ./people
+import ./plans
 import ./properties
 import ./reset
 import ./state { database }
@@ -24,6 +25,7 @@ pub fn add(edit router: backend.Router) {
   letters.add_routes(edit router)
   lots.add_routes(edit router)
   people.add_routes(edit router)
+  plans.add_routes(edit router)
   properties.add_routes(edit router)
   reset.add_routes(edit router)
   transfers.add_routes(edit router)

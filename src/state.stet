@@ -7,6 +7,7 @@ import server/private_rows { Private }
 import server/saved_state
 import server/store
 import ./allowed_changes
+import ./filing { Plan }
 import ./letter { Letter }
 import ./lot { Lot }
 import ./ownership { Name }
@@ -39,6 +40,7 @@ pub type State {
   pub letters: store.Table<(Text, Text), Private<Letter>, store.InMemory, LetterIndexes> =
     store.Table(),
 
+  pub plans: store.Table<(Text, Text), Plan> = store.Table(),  // by the lot's id and its own
   pub time_zone: Text = "UTC",
 }
 
@@ -73,7 +75,7 @@ pub State is saved_state.Stored {
   // nothing is saved. state.tests breaks each of them.
   fn rules(before: State, after: State, edit tx: saved_state.Tx) {
     // A new table won't compile until it's listed here. Give it a rule, or write `name: _`.
-    State { names, lots, letters, time_zone: _ } = after
+    State { names, lots, letters, plans, time_zone: _ } = after
 
     is_agent = tx.role >= Role.agent.rank()
 
@@ -97,5 +99,9 @@ pub State is saved_state.Stored {
 
     as_signed = allowed_changes.letters_stay_as_signed(before, after, tx.now)
     tx.guard_rule("a letter is from a present owner, and can then only be withdrawn", as_signed)
+
+    only_own_plans =
+      plans.all_changes(before.plans, (key, _, _) => before.lots.get(key.0)?.owner == tx.user_id)
+    tx.guard_rule("only a lot's own agent can plan its filings", only_own_plans)
   }
 }

@@ -1,7 +1,7 @@
 // These tests break each rule in `State.rules` on purpose. The mutations never do, so nothing else
 // would notice if a rule were weakened or removed.
 import ../share/fraction { share }
-import ./helpers { day }
+import ./helpers { day, work }
 import ./letter { letter_from }
 import ./ownership { owned_by, person }
 
@@ -102,4 +102,10 @@ test "a letter is from a present owner, and can then only be withdrawn" {
   expect not may_save_letter("ann", letter_from("ann", [:demolition], "1970-01-01"))
   expect not may_save_letter("bo", sample_letter("bo"))
   expect not is_allowed("ann", :owner, db => db.letters.remove(("lot", sample_letter("ann").id)))
+}
+
+test "only a lot's own agent can plan its filings" {
+  plan = Plan { work: work(:zoning, "1970-01-01") }
+  expect is_allowed("rita", :agent, db => db.plans.put(("lot", "new"), plan))
+  expect not is_allowed(each("ann", "sam"), :admin, db => db.plans.put(("lot", "new"), plan))
 }

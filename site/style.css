@@ -5,6 +5,7 @@
 :root {
   --font-heading: "Iowan Old Style", Charter, "Palatino Linotype", Georgia, serif;
   --radius: 6px;
+  --behind: light-dark(#2b6a4d, #35805d);
 }
 
 .hint { display: block; margin-top: .25rem }
@@ -43,6 +44,21 @@ fieldset[name=code] { display: contents }
 .ledger dd { margin: 0 }
 .kinds { display: grid; gap: .6rem }
 .kinds span small { display: block; font-weight: normal }
+
+/* The shares behind a filing. The line down the middle is half of the lot. */
+.total strong { margin-inline-end: .25rem; font: 600 2.5rem/1 var(--font-heading); overflow-wrap: anywhere }
+.share-bar { position: relative; display: flex; height: 3.5rem; margin-block: 1.25rem .5rem; print-color-adjust: exact }
+.share-bar::before { content: "Half"; position: absolute; bottom: calc(100% + .4rem); left: 50%; translate: -50%; font-size: .75rem; font-weight: 600 }
+.share-bar::after, .meter::after { content: ""; position: absolute; inset: -.35rem auto -.35rem 50%; width: 2px; translate: -50%; background: var(--foreground) }
+.segment { container-type: inline-size; display: grid; align-items: center; background: var(--muted); box-shadow: inset 0 0 0 1px var(--border) }
+.segment.behind { background: var(--behind); color: white; box-shadow: inset -1px 0 #fff8 }
+.segment > span { display: grid; padding-inline: .6rem; line-height: 1.25 }
+.segment b, .segment small { overflow: hidden; color: inherit; text-overflow: ellipsis; white-space: nowrap }
+@container (max-width: 3rem) { .segment > span { display: none } }
+.metered { display: inline-flex; align-items: center; gap: .6rem }
+.meter { position: relative; width: 5.5rem; height: .5rem; background: var(--border) }
+.meter::after { inset-block: -.2rem }
+.meter > span { display: block; height: 100%; background: var(--behind) }
 
 /* Letters and records, which are made to be printed */
 .paper { width: 100%; max-width: 48rem; margin-inline: auto; padding: clamp(1.25rem, 5vw, 3rem); border-top: 4px solid var(--primary) }

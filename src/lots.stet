@@ -12,6 +12,7 @@ import ./account_mail
 import ./lot { Lot, Property, Transfer }
 import ./owner_accounts
 import ./ownership { Name, Owner, Ownership }
+import ./plans { ListedPlan }
 import ./state { State }
 
 pub data ListedLot { key id: Text, address: Text, parcel: Text, owners: Text }
@@ -46,16 +47,19 @@ pub data ShownLot {
   today: Date,
   owners: List<ListedOwner>,
   transfers: List<ListedTransfer>,
+  plans: List<ListedPlan>,
 }
 
 export query one(user: User, db: State, now: Now, id: Text) -> ShownLot {
-  lot = access.kept_lot(db, user, id).lot
+  kept = access.kept_lot(db, user, id)
+  (lot, today) = (kept.lot, db.today(now))
   ShownLot {
     id,
     property: lot.property,
-    today: db.today(now),
+    today,
     owners: listed_owners(lot),
     transfers: listed_transfers(lot),
+    plans: plans.listed(db, user, kept, today),
   }
 }
 

@@ -4,6 +4,7 @@ import calls { CallError }
 import site
 import ./layout { Layout }
 import ./account_screen
+import ./filing_screen
 import ./home_screen
 import ./letter_screen
 import ./lot_screen

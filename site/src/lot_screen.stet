@@ -5,15 +5,19 @@ import ../../src/lots
 import ./layout { Shell }
 import ./lot_owners { OwnersTable }
 import ./lot_transfers { TransfersTable }
+import ./plan_dialogs { NewPlanDialog }
+import ./plans_table { PlansTable }
 import ./transfer_dialog { TransferDialog }
 
 table Tab   | label: Str {
   owners    | "Owners"
+  planned   | "Planned"
   transfers | "Transfers"
 }
 
 view LotScreen(id: Text, edit tab: Tab = :owners) at "/lots/{id}" in Shell {
   live lot = await Server.lots.one(id)
+  var is_planning = false
   var is_transferring = false
 
   <title>{@lot.property.address}</title>
@@ -25,6 +29,9 @@ view LotScreen(id: Text, edit tab: Tab = :owners) at "/lots/{id}" in Shell {
     <button on.click={@is_transferring = true}>
       <Icon name={icons.arrow_right_left}/>"Record a transfer"
     </button>
+    <button class="primary" on.click={@is_planning = true}>
+      <Icon name={icons.plus}/>"Plan a filing"
+    </button>
   </header>
   <tabs.Tabs id="lot" aria-label="Records" items={Tab.all} selected={@tab} on.select={@tab = value}>
     view label(item) { "{item.label}" }
@@ -32,9 +39,13 @@ view LotScreen(id: Text, edit tab: Tab = :owners) at "/lots/{id}" in Shell {
   <tabs.Panel id="lot">
     match @tab {
       :owners => <OwnersTable owners={@lot.owners}/>
+      :planned => <PlansTable plans={@lot.plans} shows_lot={false}/>
       :transfers => <TransfersTable transfers={@lot.transfers}/>
     }
   </tabs.Panel>
+  if @is_planning {
+    <NewPlanDialog lot_id={id} today={@lot.today} on.close={@is_planning = false}/>
+  }
   if @is_transferring {
     <TransferDialog lot={@lot} on.close={@is_transferring = false}/>
   }

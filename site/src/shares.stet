@@ -1,8 +1,46 @@
 // How shares are drawn.
 import ../../share/fraction { Fraction }
+import ../../share/kinds { Readiness }
 
 pub view Share(share: Fraction) {
   <span class="share">
     <b>"{share}"</b> " " <small class="muted">{share.percent_text()}</small>
+  </span>
+}
+
+pub data Segment { name: Text, share: Fraction, is_behind: Bool }
+
+// The whole lot, owner by owner. Those behind the filing come first, so it can be made if they
+// reach past the line.
+pub view ShareBar(segments: List<Segment>) {
+  <div
+    class="share-bar"
+    role="img"
+    aria-label="The shares behind this filing, against half of the lot"
+  >
+    for i, segment in segments.sorted_by(it => not it.is_behind) key i {
+      <span
+        class="segment"
+        class.behind={segment.is_behind}
+        style.width="{segment.share.percent()}%"
+        data-tip="{segment.name}, {segment.share}"
+      >
+        <span><b>"{segment.share}"</b> " " <small>{segment.name}</small></span>
+      </span>
+    }
+  </div>
+}
+
+// The same in little, for a table's row.
+pub view Meter(behind: Fraction) {
+  <span class="metered">
+    <span class="meter" aria-hidden="true"><span style.width="{behind.percent()}%"></span></span>
+    <b>"{behind}"</b>
+  </span>
+}
+
+pub view ReadinessBadge(readiness: Readiness) {
+  <span class="badge" class.success={readiness is :ready} class.warning={readiness is :file_sooner}>
+    {readiness.label}
   </span>
 }

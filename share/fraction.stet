@@ -94,6 +94,7 @@ pub fn total(shares: [Fraction]) -> Total {
 pub fn Total.sentence(self) -> Text {
   match self {
     :one => "The shares total exactly one."
+    :short_by(left) if left.denominator == 1 => "The shares have to total one."
     :short_by(left) => "The shares leave {left} of the lot without an owner."
     :over => "The shares total more than the whole lot."
     :too_fine => "Those shares divide the lot too finely to be kept exactly."

@@ -4,6 +4,7 @@
 
 :root {
   --font-heading: "Iowan Old Style", Charter, "Palatino Linotype", Georgia, serif;
+  --font-size: 15px;
   --radius: 6px;
   --behind: light-dark(#2b6a4d, #35805d);
 }
@@ -12,7 +13,8 @@
 .pair { display: grid; grid-template-columns: repeat(auto-fit, minmax(11rem, 1fr)); gap: 1rem; align-items: start }
 .cards { display: grid; grid-template-columns: repeat(auto-fill, minmax(min(20rem, 100%), 1fr)); gap: 1rem }
 .top { align-items: start }
-.short-form { max-width: 30rem }
+.wide-form { max-width: 52rem }
+.list > li > * { align-self: center }
 
 /* Signing in */
 .welcome {
@@ -36,7 +38,8 @@ fieldset[name=code] { display: contents }
 .owner-fields > button { margin-top: 1.6rem }
 .person { display: inline-flex; align-items: center; gap: .6rem }
 .person b { font-weight: 500 }
-.share { white-space: nowrap; font-variant-numeric: tabular-nums }
+.share { display: inline-flex; align-items: baseline; white-space: nowrap; font-variant-numeric: tabular-nums }
+.share small { min-width: 6rem; margin: 0; text-align: end }
 
 .ledger { margin: 0 }
 .ledger > div { display: flex; justify-content: space-between; gap: 1rem; padding-block: .5rem; border-top: 1px solid var(--border) }
@@ -50,11 +53,10 @@ fieldset[name=code] { display: contents }
 .share-bar { position: relative; display: flex; height: 3.5rem; margin-block: 1.25rem .5rem; print-color-adjust: exact }
 .share-bar::before { content: "Half"; position: absolute; bottom: calc(100% + .4rem); left: 50%; translate: -50%; font-size: .75rem; font-weight: 600 }
 .share-bar::after, .meter::after { content: ""; position: absolute; inset: -.35rem auto -.35rem 50%; width: 2px; translate: -50%; background: var(--foreground) }
-.segment { container-type: inline-size; display: grid; align-items: center; background: var(--muted); box-shadow: inset 0 0 0 1px var(--border) }
+.segment { display: grid; min-width: 0; overflow: hidden; align-items: center; background: var(--muted); box-shadow: inset 0 0 0 1px var(--border) }
 .segment.behind { background: var(--behind); color: white; box-shadow: inset -1px 0 #fff8 }
 .segment > span { display: grid; padding-inline: .6rem; line-height: 1.25 }
 .segment b, .segment small { overflow: hidden; color: inherit; text-overflow: ellipsis; white-space: nowrap }
-@container (max-width: 3rem) { .segment > span { display: none } }
 .metered { display: inline-flex; align-items: center; gap: .6rem }
 .meter { position: relative; width: 5.5rem; height: .5rem; background: var(--border) }
 .meter::after { inset-block: -.2rem }

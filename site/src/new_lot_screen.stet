@@ -24,7 +24,7 @@ view NewLotScreen() at "/lots/new" in Shell {
     <p>"Enter the owners as the deed has them. Anyone without an account is invited by email."</p>
   </hgroup>
   <form
-    class="card"
+    class="card wide-form"
     edits={edit @draft}
     key={1}
     on.submit={

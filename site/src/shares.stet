@@ -25,7 +25,9 @@ pub view ShareBar(segments: List<Segment>) {
         style.width="{segment.share.percent()}%"
         data-tip="{segment.name}, {segment.share}"
       >
-        <span><b>"{segment.share}"</b> " " <small>{segment.name}</small></span>
+        if segment.share.percent() >= 8.0 {
+          <span><b>"{segment.share}"</b> " " <small>{segment.name}</small></span>
+        }
       </span>
     }
   </div>

@@ -3,7 +3,7 @@
 import calls
 import server/backend { User }
 import server/private_rows { Private }
-import ./filing { Plan }
+import ./filing { Filing, Plan }
 import ./letter { Letter }
 import ./lot { Lot }
 import ./ownership { Holding }
@@ -50,6 +50,10 @@ pub fn plans(db: State, kept: KeptLot) -> List<(Text, Plan)> {
 
 pub fn plan(db: State, kept: KeptLot, id: Str) -> Plan {
   db.plans.get((kept.id, id)) else fail calls.not_found("That filing is no longer planned.")
+}
+
+pub fn find_filing(db: State, user: User, lot_id: Str, id: Str) -> Filing? {
+  own(user, try db.filings.get((lot_id, id)))
 }
 
 // ## Owners

@@ -1,5 +1,6 @@
 // What `State.rules` asks of each change. A row is none before it's added, and after it's removed.
 import server/private_rows { Private }
+import ./filing { Filing }
 import ./letter { Letter }
 import ./state { State }
 
@@ -42,4 +43,29 @@ fn is_from_present_owner(db: State, lot_id: Str, stored: Private<Letter>) -> Boo
 
 fn is_withdrawal(was: Letter, letter: Letter, now: Moment) -> Bool {
   was.withdrawn_at is none and letter == Letter { ..was, withdrawn_at: now }
+}
+
+pub fn new_filings_are_authorized(before: State, after: State, user_id: Str, now: Moment) -> Bool {
+  after.filings.all_changes(before.filings, (key, _, new_row) => {
+    stored = new_row else return true
+    stored.owner == user_id
+      and before.lots.get(key.0)?.owner == user_id
+      and inside(stored).filed_on == before.today(now)
+      and is_authorized(before, key.0, inside(stored))
+  })
+}
+
+// The filing has the lot's real shares, and cites only its real letters, each of which covers it.
+fn is_authorized(db: State, lot_id: Str, filing: Filing) -> Bool {
+  stored_lot = db.lots.get(lot_id) else return false
+  (ownership, authority) = (inside(stored_lot).ownership, filing.authority)
+  stored_letters = db.letters.all().under(lot_id).values()
+  authority.exceeds_half()
+    and authority.whole == ownership.whole
+    and authority.lines.map(line => line.holding) == ownership.largest_first()
+    and authority.lines.all(line => {
+      cited = line.letter else return true
+      cited.covers(line.holding, filing.work.kind, filing.filed_on)
+        and stored_letters.any(stored => inside(stored) == cited)
+    })
 }

@@ -1,6 +1,9 @@
 // Filings, as they're saved.
 import time { Date }
 import ../share/kinds { FilingKind }
+import ./lot { Property }
+import ./ownership { Name }
+import ./tally { Tally }
 
 pub type Title = Text
   where not it.is_blank() and it.char_count() <= 200, "Describe the work in up to 200 characters."
@@ -13,3 +16,18 @@ pub fn Work.counted_on(self, today: Date) -> Date {
 }
 
 pub data Plan { work: Work }
+
+// The permit office's number for it, which may be blank.
+pub type Reference = Text where it.char_count() <= 60, "Keep the number to 60 characters."
+
+// `authority` is a copy of the shares and the letters as they stood, so nothing that happens to
+// those can reach it. `transfer_count` is how many transfers the lot had then.
+pub data Filing {
+  work: Work,
+  reference: Reference,
+  property: Property,
+  agent_name: Name,
+  filed_on: Date,
+  transfer_count: Size,
+  authority: Tally,
+}

@@ -8,6 +8,7 @@ import ../share/fraction { share }
 import ../share/kinds { FilingKind }
 import ./account { mailed_code, signed_in }
 import ./filing { Work }
+import ./filings
 import ./letter { Terms }
 import ./letters
 import ./lot { Property }
@@ -104,6 +105,12 @@ pub fn work(kind: FilingKind, planned_for: Str) -> Work {
 // Returns the filing's id.
 pub fn plan(mill: MillLane, kind: FilingKind, planned_for: Str) -> Text {
   mill.rita.send(Server.plans.add(mill.id, work(kind, planned_for)))
+}
+
+// The call that Rita's screen would send, if she opened it now.
+pub fn recording(mill: MillLane, id: Str) -> ExportCall<()> {
+  :planned(shown) = mill.rita.send(Server.filings.one(mill.id, id)) else panic("it's been recorded")
+  Server.filings.record(mill.id, id, Seen.of(shown.proposal), "B-1042")
 }
 
 // Each row of the screen's one table, with a bar between its cells.

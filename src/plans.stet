@@ -7,9 +7,11 @@ import ../share/fraction { Fraction }
 import ../share/kinds { Readiness }
 import ./access { KeptLot }
 import ./filing { Plan, Work }
+import ./filings { Authority, Proposal }
 import ./lot { Property }
 import ./state { State }
 import ./support { Support }
+import ./tally { Tally }
 
 pub data ListedPlan {
   key id: Text,
@@ -55,20 +57,21 @@ pub data ShownPlan {
   today: Date,
   counted_on: Date,
   support: Support,
+  proposal: Proposal,
 }
 
-export query one(user: User, db: State, now: Now, lot_id: Text, id: Text) -> ShownPlan {
-  kept = access.kept_lot(db, user, lot_id)
-  (work, today) = (access.plan(db, kept, id).work, db.today(now))
-  support = Support(kept.lot.ownership, access.letters(db, user, lot_id), work, today)
+pub fn shown(db: State, user: User, kept: KeptLot, id: Str, today: Date) -> ShownPlan {
+  (work, letters) = (access.plan(db, kept, id).work, access.letters(db, user, kept.id))
+  authority = Authority(Tally(kept.lot.ownership, letters, work.kind, today))
   ShownPlan {
     id,
-    lot_id,
+    lot_id: kept.id,
     property: kept.lot.property,
     work,
     today,
     counted_on: work.counted_on(today),
-    support,
+    support: Support(kept.lot.ownership, letters, work, today),
+    proposal: Proposal { work, authority },
   }
 }
 

@@ -16,7 +16,7 @@ test "only the lot's agent can plan a filing, or see, change or drop one" {
       (agent("sam"), "You have no such lot."),
     ] {
       expect other.post_call(Server.plans.add(mill.id, planned)).contains(refusal)
-      expect other.post_call(Server.plans.one(mill.id, id)).contains(refusal)
+      expect other.post_call(Server.filings.one(mill.id, id)).contains(refusal)
       expect other.post_call(Server.plans.update(mill.id, id, change)).contains(refusal)
       expect other.post_call(Server.plans.drop(mill.id, id, Seen.of(planned))).contains(refusal)
     }

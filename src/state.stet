@@ -7,7 +7,7 @@ import server/private_rows { Private }
 import server/saved_state
 import server/store
 import ./allowed_changes
-import ./filing { Plan }
+import ./filing { Filing, Plan }
 import ./letter { Letter }
 import ./lot { Lot }
 import ./ownership { Name }
@@ -41,6 +41,10 @@ pub type State {
     store.Table(),
 
   pub plans: store.Table<(Text, Text), Plan> = store.Table(),  // by the lot's id and its own
+
+  // A filing has the key that its plan had. Its row belongs to the agent who recorded it.
+  pub filings: store.Table<(Text, Text), Private<Filing>> = store.Table(),
+
   pub time_zone: Text = "UTC",
 }
 
@@ -75,7 +79,7 @@ pub State is saved_state.Stored {
   // nothing is saved. state.tests breaks each of them.
   fn rules(before: State, after: State, edit tx: saved_state.Tx) {
     // A new table won't compile until it's listed here. Give it a rule, or write `name: _`.
-    State { names, lots, letters, plans, time_zone: _ } = after
+    State { names, lots, letters, plans, filings, time_zone: _ } = after
 
     is_agent = tx.role >= Role.agent.rank()
 
@@ -103,5 +107,11 @@ pub State is saved_state.Stored {
     only_own_plans =
       plans.all_changes(before.plans, (key, _, _) => before.lots.get(key.0)?.owner == tx.user_id)
     tx.guard_rule("only a lot's own agent can plan its filings", only_own_plans)
+
+    authorized = allowed_changes.new_filings_are_authorized(before, after, tx.user_id, tx.now)
+    tx.guard_rule("a filing is recorded by its agent, with more than half behind her", authorized)
+
+    filings_are_fixed = filings.all_old_rows(before.filings, _ => false)
+    tx.guard_rule("a recorded filing is never changed or removed", filings_are_fixed)
   }
 }

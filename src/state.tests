@@ -4,6 +4,7 @@ import ../share/fraction { share }
 import ./helpers { day, work }
 import ./letter { letter_from }
 import ./ownership { owned_by, person }
+import ./tally { Tally }
 
 fn sale(seller: Name, buyer: Name, sold: Str) -> lot.Transfer {
   lot.Transfer {
@@ -32,14 +33,33 @@ fn put_letter(edit db: State, owner_id: Str, letter: Letter) {
 
 fn withdrawn(letter: Letter) -> Letter { Letter { ..letter, withdrawn_at: Moment.epoch() } }
 
-// Rita keeps one lot. Ann's and Cy's letters are in force, and Bo has withdrawn his.
+fn cys_letter() -> Letter { Letter { ..sample_letter("cy"), tenure: 1 } }
+
+fn filing_on(letters: [Letter], lot: Lot = sample_lot()) -> Filing {
+  filed_on = day("1970-01-01")
+  Filing {
+    work: work(:zoning, "1970-01-01"),
+    reference: "",
+    property: lot.property,
+    agent_name: "rita",
+    filed_on,
+    transfer_count: 1,
+    authority: Tally(lot.ownership, letters, :zoning, filed_on),
+  }
+}
+
+fn sample_filing() -> Filing { filing_on([sample_letter("ann"), cys_letter()]) }
+
+// Rita keeps one lot, with one filing. Ann's and Cy's letters are in force, and Bo has withdrawn
+// his.
 fn sample_state() -> State {
   var db = State {}
   db.names.insert("ann", "ann")
   db.lots.insert("lot", Private("rita", sample_lot()))
   put_letter(edit db, "ann", sample_letter("ann"))
   put_letter(edit db, "bo", withdrawn(sample_letter("bo")))
-  put_letter(edit db, "cy", Letter { ..sample_letter("cy"), tenure: 1 })
+  put_letter(edit db, "cy", cys_letter())
+  db.filings.insert(("lot", "filed"), Private("rita", sample_filing()))
   db
 }
 
@@ -108,4 +128,24 @@ test "only a lot's own agent can plan its filings" {
   plan = Plan { work: work(:zoning, "1970-01-01") }
   expect is_allowed("rita", :agent, db => db.plans.put(("lot", "new"), plan))
   expect not is_allowed(each("ann", "sam"), :admin, db => db.plans.put(("lot", "new"), plan))
+}
+
+fn may_file(filing: Filing, by: Str = "rita", id: Str = "new") -> Bool {
+  is_allowed(by, :agent, db => db.filings.put(("lot", id), Private(by, filing)))
+}
+
+test "a filing is recorded by its agent, with more than half behind her" {
+  (filing, anns_letter) = (sample_filing(), sample_letter("ann"))
+  expect may_file(filing)
+  expect not may_file(filing, by: "sam")
+  expect not may_file(Filing { ..filing, filed_on: day("1969-12-31") })
+  expect not may_file(Filing { ..filing, work: work(:demolition, "1970-01-01") })
+  expect not may_file(filing_on([anns_letter]))
+  expect not may_file(filing_on([anns_letter, sample_letter("bo")]))
+  expect not may_file(filing_on([anns_letter], lot: sample_lot().after(sale("bo", "ann", "1/6"))))
+}
+
+test "a recorded filing is never changed or removed" {
+  expect not may_file(Filing { ..sample_filing(), reference: "2" }, id: "filed")
+  expect not is_allowed("rita", :admin, db => db.filings.remove(("lot", "filed")))
 }

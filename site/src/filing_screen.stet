@@ -4,15 +4,16 @@ import icons { Icon }
 import locale
 import router
 import widgets/dialog
+import ../../src/filings
 import ../../src/plans { ShownPlan }
 import ./layout { Shell }
 import ./plan_dialogs { EditPlanDialog }
 import ./plan_support { Backers, Verdict, WorthAsking }
 
 view FilingScreen(lot_id: Text, id: Text) at "/filings/{lot_id}/{id}" in Shell {
-  live plan = await Server.plans.one(lot_id, id)
+  live filing = await Server.filings.one(lot_id, id)
 
-  <PlannedFiling plan={@plan}/>
+  if @filing is :planned(plan) { <PlannedFiling plan={plan}/> }
 }
 
 view PlannedFiling(plan: ShownPlan) {

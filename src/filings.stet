@@ -1,0 +1,107 @@
+// Recording a filing, and reading its record.
+import calls { Seen }
+import time { Date }
+import server/backend { Now, Tx, User }
+import server/private_rows { Private }
+import ../share/fraction { Fraction }
+import ../share/kinds { FilingKind }
+import ./access
+import ./account
+import ./filing { Filing, Reference, Work }
+import ./lot { Lot, Property }
+import ./plans { ShownPlan }
+import ./state { State }
+import ./tally { Tally }
+
+pub data CitedLetter { id: Text, granted_at: Moment, until: Date }
+pub data CountedOwner { name: Text, share: Fraction, letter: CitedLetter? }
+pub data Authority { behind: Fraction, owners: List<CountedOwner> }
+
+pub fn Authority.new(tally: Tally) -> Authority {
+  owners = tally.lines.map(line => CountedOwner {
+    name: line.holding.owner.name,
+    share: tally.share_of(line),
+    letter: line.letter.map(it => CitedLetter {
+      id: it.id,
+      granted_at: it.granted_at,
+      until: it.terms.until,
+    }),
+  })
+
+  Authority { behind: tally.behind(), owners }
+}
+
+// What an agent is shown before she records a filing, and so agrees to.
+pub data Proposal { work: Work, authority: Authority }
+
+export mutation record(
+  user: User,
+  edit db: State,
+  edit tx: Tx,
+  lot_id: Text,
+  id: Text,
+  seen: Seen<Proposal>,
+  reference: Reference,
+) {
+  kept = access.kept_lot(db, user, lot_id)
+  if db.filings.has((lot_id, id)) { fail calls.invalid("That filing has already been recorded.") }
+
+  (work, today) = (access.plan(db, kept, id).work, db.today(tx.now))
+  tally = Tally(kept.lot.ownership, access.letters(db, user, lot_id), work.kind, today)
+  if not tally.exceeds_half() {
+    fail calls.invalid(
+      "The shares behind you today total {tally.behind()}, and you need more than half."
+    )
+  }
+
+  seen.check_unchanged(Proposal { work, authority: Authority(tally) })
+  filing = Filing {
+    work,
+    reference,
+    property: kept.lot.property,
+    agent_name: account.name_of(db, user.id),
+    filed_on: today,
+    transfer_count: kept.lot.transfers.size,
+    authority: tally,
+  }
+
+  db.plans.remove((lot_id, id))
+  db.filings.insert((lot_id, id), Private(user.id, filing))
+}
+
+// `has_late_transfer` says that a deed from before the filing was only recorded after it.
+pub data Record {
+  title: Text,
+  kind: FilingKind,
+  reference: Text,
+  property: Property,
+  agent_name: Text,
+  filed_on: Date,
+  authority: Authority,
+  has_late_transfer: Bool,
+}
+
+fn Record.new(filing: Filing, lot: Lot) -> Record {
+  Filing { work, reference, property, agent_name, filed_on, transfer_count, authority } = filing
+  Record {
+    title: work.title,
+    kind: work.kind,
+    reference,
+    property,
+    agent_name,
+    filed_on,
+    authority: Authority(authority),
+    has_late_transfer: lot.transfers[transfer_count..].any(transfer => transfer.dated < filed_on),
+  }
+}
+
+// A filing keeps its id when it's recorded, so a screen that shows it follows along.
+pub type ShownFiling = planned(ShownPlan) | recorded(Record)
+
+export query one(user: User, db: State, now: Now, lot_id: Text, id: Text) -> ShownFiling {
+  kept = access.kept_lot(db, user, lot_id)
+  match access.find_filing(db, user, lot_id, id) {
+    some(filing) => :recorded(Record(filing, kept.lot))
+    none => :planned(plans.shown(db, user, kept, id, db.today(now)))
+  }
+}

@@ -44,6 +44,8 @@ fieldset[name=code] { display: contents }
 .ledger { margin: 0 }
 .ledger > div { display: flex; justify-content: space-between; gap: 1rem; padding-block: .5rem; border-top: 1px solid var(--border) }
 .ledger dt { color: inherit; font: inherit }
+.ledger dt small { display: block; color: var(--muted-foreground) }
+.ledger > .sum { border-top: 3px double var(--foreground); font-weight: 600 }
 .ledger dd { margin: 0 }
 .kinds { display: grid; gap: .6rem }
 .kinds span small { display: block; font-weight: normal }

@@ -1,8 +1,11 @@
 // Who may see and do what. Queries and mutations get their rows from these functions, and don't
 // test the user themselves.
 import calls
+import time { Date }
 import server/backend { User }
 import server/private_rows { Private }
+import ../share/fraction { Fraction }
+import ../share/kinds { FilingKind }
 import ./filing { Filing, Plan }
 import ./letter { Letter }
 import ./lot { Lot }
@@ -52,6 +55,14 @@ pub fn plan(db: State, kept: KeptLot, id: Str) -> Plan {
   db.plans.get((kept.id, id)) else fail calls.not_found("That filing is no longer planned.")
 }
 
+// Each comes with its id.
+pub fn filings(db: State, user: User, lot_id: Str) -> List<(Text, Filing)> {
+  db.filings.all()
+    .under(lot_id)
+    .keys()
+    .filter_map(((_, id)) => some((id, try find_filing(db, user, lot_id, id))))
+}
+
 pub fn find_filing(db: State, user: User, lot_id: Str, id: Str) -> Filing? {
   own(user, try db.filings.get((lot_id, id)))
 }
@@ -94,6 +105,33 @@ pub fn property_ids(db: State, user: User) -> List<Text> {
   }
 
   ids
+}
+
+// All that an owner may see of a filing. `share` is their own, as it was then.
+pub data Reliance {
+  title: Text,
+  kind: FilingKind,
+  reference: Text,
+  filed_on: Date,
+  share: Fraction,
+}
+
+// Returns none unless the filing relied on the caller's letter.
+pub fn reliance(user: User, stored: Private<Filing>) -> Reliance? {
+  Filing { work, reference, filed_on, authority, .. } =
+    try stored.read(private_rows.read_as(stored.owner))
+  line = try authority.lines.first_where(it => it.letter?.owner_id == user.id)
+  Reliance {
+    title: work.title,
+    kind: work.kind,
+    reference,
+    filed_on,
+    share: authority.share_of(line),
+  }
+}
+
+pub fn reliances(db: State, user: User, lot_id: Str) -> List<Reliance> {
+  db.filings.all().under(lot_id).values().filter_map(stored => reliance(user, stored))
 }
 
 // ## Letters

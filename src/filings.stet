@@ -1,5 +1,6 @@
 // Recording a filing, and reading its record.
 import calls { Seen }
+import fields
 import time { Date }
 import server/backend { Now, Tx, User }
 import server/private_rows { Private }
@@ -104,4 +105,34 @@ export query one(user: User, db: State, now: Now, lot_id: Text, id: Text) -> Sho
     some(filing) => :recorded(Record(filing, kept.lot))
     none => :planned(plans.shown(db, user, kept, id, db.today(now)))
   }
+}
+
+pub data ListedFiling {
+  key id: Text,
+  lot_id: Text,
+  address: Text,
+  title: Text,
+  kind: Text,
+  reference: Text,
+  filed_on: Date,
+  behind: Fraction,
+}
+
+pub ListedFiling is fields.Fields
+
+export query list(user: User, db: State) -> List<ListedFiling> {
+  access.kept_lots(db, user).flat_map(kept => listed(db, user, kept.id))
+}
+
+pub fn listed(db: State, user: User, lot_id: Str) -> List<ListedFiling> {
+  access.filings(db, user, lot_id).map(((id, filing)) => ListedFiling {
+    id,
+    lot_id,
+    address: filing.property.address,
+    title: filing.work.title,
+    kind: filing.work.kind.label,
+    reference: filing.reference,
+    filed_on: filing.filed_on,
+    behind: filing.authority.behind(),
+  })
 }

@@ -1,9 +1,13 @@
 import tasks
+import test_tabs { css }
 import server/scenarios { kill, start, wait }
-import ./helpers { MillLane, grant, mill_lane, plan, recording, sell }
+import ./helpers {
+  MillLane, day, grant, mill_lane, new_lot, plan, recording, sale, says, sell, table_rows,
+}
 import ./letters
 import ./main { play }
 import ./people { agent }
+import ./transfers { Deed }
 import ./lots
 
 with scenarios
@@ -69,7 +73,7 @@ test "letters for one lot do nothing for another with the same owners" {
     _ = ready_filing(mill)
     elm = MillLane {
       ..mill,
-      id: mill.rita.send(Server.lots.add(helpers.new_lot("Elm Row", [("ann", "1")]))),
+      id: mill.rita.send(Server.lots.add(new_lot("Elm Row", [("ann", "1")]))),
     }
 
     expect mill.rita.send(recording(elm, plan(elm, :zoning, "2027-03-01"))) fails e
@@ -115,5 +119,73 @@ test "a filing is recorded once, even if the server crashes or its disk fails" {
     _ = simulate(() => rita.post_call(call))
     rita.send(call)
     expect record_of(mill, id) is not none and mill.rita.send(Server.plans.list()).is_empty()
+  })
+}
+
+// ## Through the page
+
+test "an agent records a filing, and finds it in her lists" with test_tabs {
+  play(() => {
+    mill = mill_lane()
+    tab = mill.rita.open_tab("/filings/{mill.id}/{ready_filing(mill).0}")
+    tab.click("Record as filed")
+    expect tab.texts(css("dialog dt, dialog dd b")) == ["ann", "1/2", "cy", "1/6", "Total", "2/3"]
+    tab.type("Application number", "Z-77")
+    tab.set_network(:lost_reply(1))
+    tab.click("Record filing")
+    wait(45s)
+    expect says(tab, "rita filed this for 12 Mill Lane (Parcel of 12 Mill Lane) on March 1, 2027")
+    expect tab.texts(css("dd b")) == ["1/2", "1/6", "1/3", "2/3"]
+    expect tab.texts(css("dt small")) == [
+      "Letter of Mar 1, 2027, through Jun 30, 2027",
+      "Letter of Mar 1, 2027, through Mar 1, 2027",
+      "Not counted",
+    ]
+    expect tab.texts(css(".segment.behind small")) == ["ann", "cy"]
+
+    tab.click("Filings")
+    expect table_rows(tab) == ["Rear extension | 12 Mill Lane | Zoning | Z-77 | Mar 1, 2027 | 2/3"]
+    tab.visit("/lots/{mill.id}?tab=recorded")
+    expect table_rows(tab) == ["Rear extension | Zoning | Z-77 | Mar 1, 2027 | 2/3"]
+  })
+}
+
+test "an agent is stopped if a letter is withdrawn as she's about to record" with test_tabs {
+  play(() => {
+    mill = mill_lane()
+    (id, cys_letter) = ready_filing(mill)
+    tab = mill.rita.open_tab("/filings/{mill.id}/{id}")
+    tab.click("Record as filed")
+    tab.set_network(:late_request(5s))
+    tab.click("Record filing")
+    mill.cy.send(Server.letters.withdraw(mill.id, cys_letter))
+    wait(30s)
+    expect says(tab, "The shares behind you today total 1/2, and you need more than half.")
+    tab.click("Cancel")
+    expect tab.is_disabled("Record as filed")
+  })
+}
+
+test "an owner sees just the filings that relied on them, even after selling" with test_tabs {
+  play(() => {
+    mill = mill_lane()
+    mill.rita.send(recording(mill, ready_filing(mill).0))
+    sell(mill, "cy", "bo", "1/6")
+    expect mill.cy.open_tab("/properties/{mill.id}").texts(css(".reliances small, .reliances span"))
+      == ["Zoning · Filed Mar 1, 2027 · No. B-1042", "Your share then: 1/6"]
+    expect not says(mill.bo.open_tab("/properties/{mill.id}"), "Rear extension")
+  })
+}
+
+test "a record points out an earlier sale that was recorded late, and keeps its total"
+    with test_tabs {
+  play(() => {
+    mill = mill_lane()
+    id = ready_filing(mill).0
+    mill.rita.send(recording(mill, id))
+    deed = Deed { ..sale(mill, "cy", "di", "1/6"), dated: day("2027-02-28") }
+    mill.rita.send(Server.transfers.record(mill.id, Seen.of(0), deed))
+    tab = mill.rita.open_tab("/filings/{mill.id}/{id}")
+    expect says(tab, "was only recorded after it") and tab.texts(css(".sum b")) == ["2/3"]
   })
 }

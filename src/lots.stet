@@ -9,6 +9,7 @@ import server/private_rows { Private }
 import ../share/fraction { Fraction }
 import ./access
 import ./account_mail
+import ./filings { ListedFiling }
 import ./lot { Lot, Property, Transfer }
 import ./owner_accounts
 import ./ownership { Name, Owner, Ownership }
@@ -48,6 +49,7 @@ pub data ShownLot {
   owners: List<ListedOwner>,
   transfers: List<ListedTransfer>,
   plans: List<ListedPlan>,
+  filings: List<ListedFiling>,
 }
 
 export query one(user: User, db: State, now: Now, id: Text) -> ShownLot {
@@ -60,6 +62,7 @@ export query one(user: User, db: State, now: Now, id: Text) -> ShownLot {
     owners: listed_owners(lot),
     transfers: listed_transfers(lot),
     plans: plans.listed(db, user, kept, today),
+    filings: filings.listed(db, user, id),
   }
 }
 

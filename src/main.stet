@@ -23,6 +23,7 @@ claim never uses private_rows.read_as except [
   access.own,
   access.visible_lot,
   access.visible_letter,
+  access.reliance,
   state.State.rules,
 ]
 

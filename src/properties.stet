@@ -3,7 +3,7 @@ import time { Date }
 import server/backend { Now, User }
 import ../share/fraction { Fraction }
 import ../share/kinds { FilingKind }
-import ./access { OwnedLot }
+import ./access { OwnedLot, Reliance }
 import ./account
 import ./letter { Letter }
 import ./letters { ShownLetter }
@@ -22,13 +22,14 @@ pub data Stake {
   authorized: List<Authorized>,
 }
 
-// A former owner has no `stake`. The newest letter is first.
+// A former owner has no `stake`. The newest letters and filings are first.
 pub data OwnProperty {
   key id: Text,
   property: Property,
   today: Date,
   stake: Stake?,
   letters: List<ShownLetter>,
+  filings: List<Reliance>,
 }
 
 export query list(user: User, db: State, now: Now) -> List<OwnProperty> {
@@ -50,6 +51,7 @@ fn own_property(db: State, user: User, id: Str, today: Date) -> OwnProperty {
     today,
     stake: owned.map(lot => stake_in(db, lot, own_letters, today)),
     letters: own_letters.reversed().map(own => letters.shown(own, owned?.holding.tenure, today)),
+    filings: access.reliances(db, user, id).sorted_by(filing => filing.filed_on).reversed(),
   }
 }
 

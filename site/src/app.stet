@@ -5,6 +5,7 @@ import site
 import ./layout { Layout }
 import ./account_screen
 import ./filing_screen
+import ./filings_screen
 import ./home_screen
 import ./letter_screen
 import ./lot_screen

@@ -36,6 +36,7 @@ pub view Shell(children: view()) in Layout {
       if @me.is_agent {
         <nav>
           <NavLink section="lots"><Icon name={icons.land_plot}/>"Lots"</NavLink>
+          <NavLink section="filings"><Icon name={icons.archive}/>"Filings"</NavLink>
         </nav>
       }
       <div class="row end"><AccountMenu me={@me}/></div>

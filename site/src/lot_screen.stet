@@ -2,6 +2,7 @@
 import icons { Icon }
 import widgets/tabs
 import ../../src/lots
+import ./filings_screen { FilingsTable }
 import ./layout { Shell }
 import ./lot_owners { OwnersTable }
 import ./lot_transfers { TransfersTable }
@@ -12,6 +13,7 @@ import ./transfer_dialog { TransferDialog }
 table Tab   | label: Str {
   owners    | "Owners"
   planned   | "Planned"
+  recorded  | "Recorded"
   transfers | "Transfers"
 }
 
@@ -40,6 +42,7 @@ view LotScreen(id: Text, edit tab: Tab = :owners) at "/lots/{id}" in Shell {
     match @tab {
       :owners => <OwnersTable owners={@lot.owners}/>
       :planned => <PlansTable plans={@lot.plans} shows_lot={false}/>
+      :recorded => <FilingsTable recorded={@lot.filings} shows_lot={false}/>
       :transfers => <TransfersTable transfers={@lot.transfers}/>
     }
   </tabs.Panel>

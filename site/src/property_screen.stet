@@ -2,6 +2,7 @@
 import icons { Icon }
 import locale
 import ../../share/kinds { FilingKind }
+import ../../src/access { Reliance }
 import ../../src/letters { ShownLetter }
 import ../../src/properties { Stake }
 import ./grant_dialog { GrantDialog }
@@ -39,6 +40,7 @@ view PropertyScreen(id: Text) at "/properties/{id}" in Shell {
       for letter in @own.letters { <LetterRow lot_id={id} letter={letter}/> }
     </ul>
   </section>
+  if not @own.filings.is_empty() { <Reliances filings={@own.filings}/> }
 }
 
 view Authorized(stake: Stake) {
@@ -89,4 +91,24 @@ view LetterRow(lot_id: Str, letter: ShownLetter) {
     <LetterBadge status={letter.status}/>
     if letter.status is :in_force { <WithdrawButton lot_id={lot_id} letter={letter}/> }
   </li>
+}
+
+view Reliances(filings: List<Reliance>) {
+  <section>
+    <h2>"Filed with your letters"</h2>
+    <ul class="list reliances">
+      for i, filing in filings key i {
+        <li>
+          <div>
+            {filing.title}
+            <small>
+              "{filing.kind.label} · Filed {locale.date(filing.filed_on)}"
+              if not filing.reference.is_blank() { " · No. {filing.reference}" }
+            </small>
+          </div>
+          <span class="muted">"Your share then: {filing.share}"</span>
+        </li>
+      }
+    </ul>
+  </section>
 }

@@ -1,0 +1,37 @@
+// The last look before a filing is recorded.
+import calls
+import locale
+import widgets/dialog
+import ../../src/filings
+import ../../src/plans { ShownPlan }
+import ./layout { Field }
+import ./shares { Share }
+
+// It needn't close itself, since the filing's record takes the place of the whole screen.
+pub view RecordDialog(plan: ShownPlan, on.close) {
+  live decision = calls.deciding_on(plan.proposal)
+  live authority = plan.proposal.authority
+
+  <dialog.Dialog aria-label="Record this filing" on.close={on.close()}>
+    <form on.submit={await Server.filings.record(plan.lot_id, plan.id, @decision.seen, form)}>
+      <h2>"Record this filing"</h2>
+      <p>"It will be dated today, {locale.date(plan.today)}, and rest on these owners' letters."</p>
+      <dl class="ledger">
+        for i, owner in @authority.owners.filter(it => it.letter is not none) key i {
+          <div><dt>{owner.name}</dt><dd><Share share={owner.share}/></dd></div>
+        }
+        <div class="sum"><dt>"Total"</dt><dd><Share share={@authority.behind}/></dd></div>
+      </dl>
+      <Field
+        label="Application number"
+        name="reference"
+        hint="This is optional. A record can't be changed afterward."
+        autocomplete="off"
+      />
+      <footer>
+        <button type="button" on.click={on.close()}>"Cancel"</button>
+        <button class="primary">"Record filing"</button>
+      </footer>
+    </form>
+  </dialog.Dialog>
+}

@@ -37,3 +37,4 @@ The brief is silent on these. Each says what the app does until the owner decide
 - An owner can have several letters. One that adds nothing to those in force is refused, so to authorize less, they withdraw first.
 - A planned filing is totalled for its planned day, or for today once that has passed. If it has more than half today but won't on that day, it says "File sooner", and can be recorded now.
 - The owners worth asking are those whose share doesn't count on that day, largest first, including any who have withdrawn. Once the total exceeds half, they're listed as not needed.
+- An agent's overview warns of each letter that ends within 30 days, unless its owner has renewed it.

@@ -12,6 +12,7 @@
 .hint { display: block; margin-top: .25rem }
 .pair { display: grid; grid-template-columns: repeat(auto-fit, minmax(11rem, 1fr)); gap: 1rem; align-items: start }
 .cards { display: grid; grid-template-columns: repeat(auto-fill, minmax(min(20rem, 100%), 1fr)); gap: 1rem }
+.first-steps { padding-inline-start: 2.5rem; list-style: decimal }
 .top { align-items: start }
 .wide-form { max-width: 52rem }
 .list > li > * { align-self: center }
@@ -63,6 +64,9 @@ fieldset[name=code] { display: contents }
 .meter { position: relative; width: 5.5rem; height: .5rem; background: var(--border) }
 .meter::after { inset-block: -.2rem }
 .meter > span { display: block; height: 100%; background: var(--behind) }
+.standings { display: grid; grid-template-columns: repeat(auto-fit, minmax(9rem, 1fr)); gap: 1rem; margin: 0 }
+.standings dt { color: inherit; font-weight: 500 }
+.standings dd { margin: 0 }
 
 /* Letters and records, which are made to be printed */
 .paper { width: 100%; max-width: 48rem; margin-inline: auto; padding: clamp(1.25rem, 5vw, 3rem); border-top: 4px solid var(--primary) }

@@ -13,13 +13,14 @@ pub fn name_of(db: State, user_id: Str) -> UserName {
   db.names.get(user_id) else panic("every account is saved with a name")
 }
 
-pub data Me { name: UserName, is_agent: Bool, is_admin: Bool }
+pub data Me { name: UserName, is_agent: Bool, is_admin: Bool, has_properties: Bool }
 
 export query me(user: User, db: State) -> Me {
   Me {
     name: name_of(db, user.id),
     is_agent: access.is_agent(user),
     is_admin: access.is_admin(user),
+    has_properties: not access.property_ids(db, user).is_empty(),
   }
 }
 

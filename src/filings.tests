@@ -2,7 +2,8 @@ import tasks
 import test_tabs { css }
 import server/scenarios { kill, start, wait }
 import ./helpers {
-  MillLane, day, grant, mill_lane, new_lot, plan, recording, sale, says, sell, table_rows,
+  MillLane, day, grant, mill_lane, new_lot, plan, recording, sale, says, sell, shown_lot,
+  table_rows,
 }
 import ./letters
 import ./main { play }
@@ -118,7 +119,7 @@ test "a filing is recorded once, even if the server crashes or its disk fails" {
     (rita, call) = (mill.rita.with_header("idempotency-key", "filing"), recording(mill, id))
     _ = simulate(() => rita.post_call(call))
     rita.send(call)
-    expect record_of(mill, id) is not none and mill.rita.send(Server.plans.list()).is_empty()
+    expect record_of(mill, id) is not none and shown_lot(mill).plans.is_empty()
   })
 }
 

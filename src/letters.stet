@@ -1,5 +1,6 @@
 // Granting, withdrawing and reading letters.
 import calls { Seen }
+import fields
 import time { Date }
 import server/backend { Now, Tx, User }
 import server/private_rows { Private }
@@ -21,6 +22,8 @@ pub data ShownLetter {
   withdrawn_at: Moment?,
   status: LetterStatus,
 }
+
+pub ShownLetter is fields.Fields
 
 // `tenure` is the present one of the letter's owner.
 pub fn shown(letter: Letter, tenure: Int?, today: Date) -> ShownLetter {

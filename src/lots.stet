@@ -7,14 +7,18 @@ import unicode
 import server/backend { After, Now, Tx, User }
 import server/private_rows { Private }
 import ../share/fraction { Fraction }
+import ../share/kinds { FilingKind }
 import ./access
 import ./account_mail
 import ./filings { ListedFiling }
+import ./letter { Letter }
+import ./letters { ShownLetter }
 import ./lot { Lot, Property, Transfer }
 import ./owner_accounts
 import ./ownership { Name, Owner, Ownership }
 import ./plans { ListedPlan }
 import ./state { State }
+import ./tally { Tally }
 
 pub data ListedLot { key id: Text, address: Text, parcel: Text, owners: Text }
 pub ListedLot is fields.Fields
@@ -42,12 +46,17 @@ pub data ListedTransfer {
 
 pub ListedTransfer is fields.Fields
 
+// What today's letters come to for one kind of filing. `good_through` is none unless that's enough.
+pub data Standing { key kind: FilingKind, behind: Fraction, good_through: Date? }
+
 pub data ShownLot {
   id: Text,
   property: Property,
   today: Date,
   owners: List<ListedOwner>,
   transfers: List<ListedTransfer>,
+  standings: List<Standing>,
+  letters: List<ShownLetter>,
   plans: List<ListedPlan>,
   filings: List<ListedFiling>,
 }
@@ -55,15 +64,25 @@ pub data ShownLot {
 export query one(user: User, db: State, now: Now, id: Text) -> ShownLot {
   kept = access.kept_lot(db, user, id)
   (lot, today) = (kept.lot, db.today(now))
+  granted = access.letters(db, user, id)
   ShownLot {
     id,
     property: lot.property,
     today,
     owners: listed_owners(lot),
     transfers: listed_transfers(lot),
+    standings: standings(lot.ownership, granted, today),
+    letters: granted.map(it => letters.shown(it, lot.ownership.tenure_of(it.owner_id), today)),
     plans: plans.listed(db, user, kept, today),
     filings: filings.listed(db, user, id),
   }
+}
+
+fn standings(ownership: Ownership, granted: [Letter], today: Date) -> List<Standing> {
+  FilingKind.all.map(kind => {
+    tally = Tally(ownership, granted, kind, today)
+    Standing { kind, behind: tally.behind(), good_through: tally.good_through() }
+  })
 }
 
 fn listed_owners(lot: Lot) -> List<ListedOwner> {

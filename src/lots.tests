@@ -1,7 +1,7 @@
 import test_tabs { BrowserTab, css }
 import server/scenarios { anonymous, checkpoint, wait }
 import ./account { joined, signed_in }
-import ./helpers { accepted, mill_lane, new_lot, table_rows }
+import ./helpers { accepted, grant, mill_lane, new_lot, sell, table_rows }
 import ./main { play }
 import ./people { agent }
 
@@ -70,5 +70,26 @@ test "one address can't be two owners, and a lot that's refused invites nobody" 
       and e.message.contains("is listed twice")
     wait(1m)
     expect since.outgoing_calls("MAIL ann@example.com").is_empty()
+  })
+}
+
+test "a lot shows its letters, and what they come to for each kind of filing" with test_tabs {
+  play(() => {
+    mill = mill_lane()
+    _ = grant(mill, mill.ann, [:alteration, :zoning], "2027-06-30")
+    _ = grant(mill, mill.bo, [:zoning, :plumbing], "2027-04-30")
+    _ = grant(mill, mill.bo, [:demolition], "2027-03-01")
+    _ = grant(mill, mill.cy, [:alteration], "2027-06-30")
+    sell(mill, "cy", "di", "1/6")
+    wait(24h)
+    tab = mill.rita.open_tab("/lots/{mill.id}?tab=letters")
+    expect tab.texts(css(".standings b")) == ["1/2", "0", "0", "0", "1/3", "5/6"]
+    expect tab.texts(css(".standings .success")) == ["Enough through Apr 30, 2027"]
+    expect table_rows(tab) == [
+      "cy | Alteration | Mar 1, 2027 | Jun 30, 2027 | Ended by transfer",
+      "bo | Demolition | Mar 1, 2027 | Mar 1, 2027 | Expired",
+      "bo | Plumbing, Zoning | Mar 1, 2027 | Apr 30, 2027 | In force",
+      "ann | Alteration, Zoning | Mar 1, 2027 | Jun 30, 2027 | In force",
+    ]
   })
 }

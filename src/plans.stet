@@ -27,10 +27,6 @@ pub data ListedPlan {
 
 pub ListedPlan is fields.Fields
 
-export query list(user: User, db: State, now: Now) -> List<ListedPlan> {
-  access.kept_lots(db, user).flat_map(kept => listed(db, user, kept, db.today(now)))
-}
-
 pub fn listed(db: State, user: User, kept: KeptLot, today: Date) -> List<ListedPlan> {
   letters = access.letters(db, user, kept.id)
   access.plans(db, kept).map(((id, Plan { work, .. })) => {

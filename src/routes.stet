@@ -6,6 +6,7 @@ import ./account_mail
 import ./filings
 import ./letters
 import ./lots
+import ./overview
 import ./people
 import ./plans
 import ./properties
@@ -26,6 +27,7 @@ pub fn add(edit router: backend.Router) {
   filings.add_routes(edit router)
   letters.add_routes(edit router)
   lots.add_routes(edit router)
+  overview.add_routes(edit router)
   people.add_routes(edit router)
   plans.add_routes(edit router)
   properties.add_routes(edit router)

@@ -1,10 +1,79 @@
-// The first screen.
+// The first screen. An agent gets what needs her attention, and an owner gets their properties.
+import icons { Icon }
+import locale
+import ../../share/kinds
+import ../../src/overview { EndingLetter, Overview }
 import ../../src/properties
 import ./layout { Shell }
+import ./plans_table { PlansTable }
 import ./properties_screen { PropertyList }
 
 view HomeScreen() at "/" in Shell {
+  live desk = await Server.overview.mine()
   live owned = await Server.properties.list()
 
-  <PropertyList owned={@owned}/>
+  if @desk is some(desk) { <Desk desk={desk}/> } else { <PropertyList owned={@owned}/> }
+}
+
+view Desk(desk: Overview) {
+  <title>"Overview"</title>
+  <header>
+    <hgroup><h1>"Overview"</h1><p>{locale.date(desk.today, style: :full)}</p></hgroup>
+    <a class="button primary" href="/lots/new"><Icon name={icons.plus}/>"Record a lot"</a>
+  </header>
+  if desk.lot_count == 0 {
+    <FirstSteps/>
+  } else {
+    <dl class="stats">
+      <div><dt>"Ready to file"</dt><dd>"{desk.plans.count(it => it.readiness is :ready)}"</dd></div>
+      <div>
+        <dt>"To file sooner"</dt><dd>"{desk.plans.count(it => it.readiness is :file_sooner)}"</dd>
+      </div>
+      <div>
+        <dt>"Waiting for letters"</dt><dd>"{desk.plans.count(it => it.readiness is :short)}"</dd>
+      </div>
+      <div><dt>"Lots"</dt><dd>"{desk.lot_count}"</dd></div>
+    </dl>
+    <section>
+      <h2>"Planned filings"</h2>
+      if desk.plans.is_empty() {
+        <p class="muted">"Open one of " <a href="/lots">"your lots"</a> " to plan a filing."</p>
+      } else {
+        <PlansTable plans={desk.plans} shows_lot={true}/>
+      }
+    </section>
+    if not desk.ending.is_empty() { <EndingLetters ending={desk.ending}/> }
+  }
+}
+
+view FirstSteps() {
+  <ol class="card stack first-steps">
+    <li>
+      <b>"Record a lot. "</b> "Enter its owners and their shares. Each is invited to sign in."
+    </li>
+    <li>
+      <b>"Plan a filing. "</b> "See which owners are behind it, and ask the others for a letter."
+    </li>
+    <li>
+      <b>"Record it. "</b> "Once you have more than half, the filing keeps that authority for good."
+    </li>
+  </ol>
+}
+
+view EndingLetters(ending: List<EndingLetter>) {
+  <section>
+    <h2>"Letters that end soon"</h2>
+    <ul class="list ending">
+      for item in ending key item.letter.id {
+        letter = item.letter
+        <li>
+          <div>
+            <a href="/letters/{item.lot_id}/{letter.id}">{letter.owner_name}</a>
+            <small>"{letter.property.address} · {kinds.labels(letter.terms.kinds)}"</small>
+          </div>
+          <span class="badge warning">"Ends {locale.date(letter.terms.until)}"</span>
+        </li>
+      }
+    </ul>
+  </section>
 }

@@ -35,8 +35,12 @@ pub view Shell(children: view()) in Layout {
       <a class="brand" href="/"><Icon name={icons.stamp}/>"Letters of Authority"</a>
       if @me.is_agent {
         <nav>
+          <NavLink section=""><Icon name={icons.gauge}/>"Overview"</NavLink>
           <NavLink section="lots"><Icon name={icons.land_plot}/>"Lots"</NavLink>
           <NavLink section="filings"><Icon name={icons.archive}/>"Filings"</NavLink>
+          if @me.has_properties {
+            <NavLink section="properties"><Icon name={icons.house}/>"Your properties"</NavLink>
+          }
         </nav>
       }
       <div class="row end"><AccountMenu me={@me}/></div>

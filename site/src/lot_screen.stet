@@ -4,6 +4,7 @@ import widgets/tabs
 import ../../src/lots
 import ./filings_screen { FilingsTable }
 import ./layout { Shell }
+import ./lot_letters { LettersTable, Standings }
 import ./lot_owners { OwnersTable }
 import ./lot_transfers { TransfersTable }
 import ./plan_dialogs { NewPlanDialog }
@@ -12,6 +13,7 @@ import ./transfer_dialog { TransferDialog }
 
 table Tab   | label: Str {
   owners    | "Owners"
+  letters   | "Letters"
   planned   | "Planned"
   recorded  | "Recorded"
   transfers | "Transfers"
@@ -35,12 +37,14 @@ view LotScreen(id: Text, edit tab: Tab = :owners) at "/lots/{id}" in Shell {
       <Icon name={icons.plus}/>"Plan a filing"
     </button>
   </header>
+  <Standings standings={@lot.standings}/>
   <tabs.Tabs id="lot" aria-label="Records" items={Tab.all} selected={@tab} on.select={@tab = value}>
     view label(item) { "{item.label}" }
   </tabs.Tabs>
   <tabs.Panel id="lot">
     match @tab {
       :owners => <OwnersTable owners={@lot.owners}/>
+      :letters => <LettersTable lot_id={id} granted={@lot.letters}/>
       :planned => <PlansTable plans={@lot.plans} shows_lot={false}/>
       :recorded => <FilingsTable recorded={@lot.filings} shows_lot={false}/>
       :transfers => <TransfersTable transfers={@lot.transfers}/>

@@ -1,0 +1,48 @@
+import test_tabs { css }
+import server/scenarios { wait }
+import ./helpers { grant, mill_lane, new_lot, plan, says, table_rows }
+import ./lots
+import ./main { play }
+import ./people { agent }
+
+with scenarios
+
+test "the overview counts and lists the planned filings, soonest first" with test_tabs {
+  play(() => {
+    mill = mill_lane()
+    _ = grant(mill, mill.ann, [:zoning, :plumbing], "2027-06-30")
+    _ = grant(mill, mill.bo, [:zoning], "2027-04-30")
+    for day in ["2027-05-02", "2027-05-01", "2027-03-01"] { _ = plan(mill, :zoning, day) }
+    wait(24h)
+    tab = mill.rita.open_tab("/")
+    expect tab.texts(css(".stats dd")) == ["1", "2", "0", "1"]
+    expect table_rows(tab) == [
+      "Rear extension | 12 Mill Lane | Zoning | Mar 1, 2027 (overdue) | 5/6 | Ready to file",
+      "Rear extension | 12 Mill Lane | Zoning | May 1, 2027 | 1/2 | File sooner",
+      "Rear extension | 12 Mill Lane | Zoning | May 2, 2027 | 1/2 | File sooner",
+    ]
+  })
+}
+
+test "the overview warns of a letter that ends within 30 days, unless it's renewed" with test_tabs {
+  play(() => {
+    mill = mill_lane()
+    _ = grant(mill, mill.ann, [:zoning], "2027-03-31")
+    _ = grant(mill, mill.bo, [:zoning], "2027-03-10")
+    _ = grant(mill, mill.bo, [:zoning], "2027-04-01")
+    mill.cy.send(Server.letters.withdraw(mill.id, grant(mill, mill.cy, [:zoning], "2027-03-10")))
+    tab = mill.rita.open_tab("/")
+    expect tab.texts(css(".ending a, .ending .badge")) == ["ann", "Ends Mar 31, 2027"]
+  })
+}
+
+test "a new agent is shown how to begin, and can be an owner too" with test_tabs {
+  play(() => {
+    (rita, sam) = (agent("rita"), agent("sam"))
+    _ = rita.send(Server.lots.add(new_lot("Elm Row", [("sam", "2/5"), ("ann", "3/5")])))
+    tab = sam.open_tab("/")
+    expect says(tab, "Plan a filing.") and not says(tab, "Elm Row")
+    tab.click("Your properties")
+    expect says(tab, "Your share is 2/5 (40%).")
+  })
+}

@@ -48,6 +48,7 @@ fieldset[name=code] { display: contents }
 .ledger dt small { display: block; color: var(--muted-foreground) }
 .ledger > .sum { border-top: 3px double var(--foreground); font-weight: 600 }
 .ledger dd { margin: 0 }
+.request { border-inline-start: 4px solid var(--primary) }
 .kinds { display: grid; gap: .6rem }
 .kinds span small { display: block; font-weight: normal }
 

@@ -6,7 +6,7 @@ import server/backend { User }
 import server/private_rows { Private }
 import ../share/fraction { Fraction }
 import ../share/kinds { FilingKind }
-import ./filing { Filing, Plan }
+import ./filing { Filing, Plan, Work }
 import ./letter { Letter }
 import ./lot { Lot }
 import ./ownership { Holding }
@@ -82,6 +82,7 @@ pub fn visible_lot(db: State, user: User, id: Str) -> Lot? {
 
 // A lot of which the caller owns `holding`.
 pub check OwnedLot {
+  pub readonly id: Text,
   pub readonly agent_id: Text,
   pub readonly lot: Lot,
   pub readonly holding: Holding,
@@ -94,7 +95,7 @@ pub fn owned_lot(db: State, user: User, id: Str) -> OwnedLot {
 pub fn find_owned_lot(db: State, user: User, id: Str) -> OwnedLot? {
   lot = try visible_lot(db, user, id)
   holding = try lot.ownership.holdings.get(user.id)
-  OwnedLot { agent_id: try db.lots.get(id)?.owner, lot, holding }
+  OwnedLot { id, agent_id: try db.lots.get(id)?.owner, lot, holding }
 }
 
 // The lots that the caller owns a share of, or has ever granted a letter for.
@@ -105,6 +106,15 @@ pub fn property_ids(db: State, user: User) -> List<Text> {
   }
 
   ids
+}
+
+// An owner sees only the plans that they've been asked about. Each comes with its id.
+pub fn asked_about(db: State, owned: OwnedLot) -> List<(Text, Work)> {
+  db.plans.all()
+    .under(owned.id)
+    .to_list()
+    .filter(((_, found)) => found.asked.has(owned.holding.owner.id))
+    .map(((key, found)) => (key.1, found.work))
 }
 
 // All that an owner may see of a filing. `share` is their own, as it was then.

@@ -15,7 +15,8 @@ pub fn Work.counted_on(self, today: Date) -> Date {
   if @planned_for < today { today } else { @planned_for }
 }
 
-pub data Plan { work: Work }
+// `asked` has the day on which each owner was last asked for a letter, by their id.
+pub data Plan { work: Work, asked: Map<Text, Date> = Map() }
 
 // The permit office's number for it, which may be blank.
 pub type Reference = Text where it.char_count() <= 60, "Keep the number to 60 characters."

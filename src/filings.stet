@@ -10,6 +10,7 @@ import ./access
 import ./account
 import ./filing { Filing, Reference, Work }
 import ./lot { Lot, Property }
+import ./notices
 import ./plans { ShownPlan }
 import ./state { State }
 import ./tally { Tally }
@@ -68,6 +69,22 @@ export mutation record(
 
   db.plans.remove((lot_id, id))
   db.filings.insert((lot_id, id), Private(user.id, filing))
+  tell_backers(edit tx, filing)
+}
+
+fn tell_backers(edit tx: Tx, filing: Filing) {
+  text = """
+    {filing.agent_name} has recorded a filing for {filing.property.address}, which relies on your letter.
+
+    Work: {filing.work.title}
+    Kind of filing: {filing.work.kind.label}
+    Filed on: {filing.filed_on}
+    """
+  for line in filing.authority.lines {
+    if line.letter is some(letter) {
+      notices.send(edit tx, letter.owner_id, "A filing has relied on your letter", text)
+    }
+  }
 }
 
 // `has_late_transfer` says that a deed from before the filing was only recorded after it.

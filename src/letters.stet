@@ -9,6 +9,7 @@ import ./access
 import ./account
 import ./letter { Letter, Terms }
 import ./lot { Property }
+import ./notices
 import ./ownership { Holding }
 import ./state { State }
 
@@ -65,6 +66,7 @@ export mutation grant(
   }
 
   db.letters.insert((lot_id, letter.id), Private(user.id, letter))
+  tell_agent(edit tx, letter, "granted")
   letter.id
 }
 
@@ -92,4 +94,15 @@ export mutation withdraw(user: User, edit db: State, edit tx: Tx, lot_id: Text, 
   letter = access.own_letter(db, user, lot_id, id)
   if letter.withdrawn_at is not none { return }
   db.letters.put((lot_id, id), Private(user.id, Letter { ..letter, withdrawn_at: tx.now }))
+  tell_agent(edit tx, letter, "withdrawn")
+}
+
+fn tell_agent(edit tx: Tx, letter: Letter, done: Str) {
+  text = """
+    {letter.owner_name} has {done} a letter of authority for {letter.property.address}.
+
+    Kinds of filing: {kinds.labels(letter.terms.kinds)}
+    Last day: {letter.terms.until}
+    """
+  notices.send(edit tx, letter.agent_id, "A letter has been {done}", text)
 }

@@ -15,3 +15,11 @@ pub fn find_or_invite(edit db: State, edit tx: Tx, name: Name, address: Email) -
   if not db.names.has(member.id) { db.names.insert(member.id, name) }
   Owner { id: member.id, name, email: "{address}" }
 }
+
+// An invitation only lasts a week, and an owner may have no reason to use it for months.
+pub fn renew_invitation(edit tx: Tx, owner_id: Str) {
+  member = tx.members.get(owner_id) else return
+  if member.invited and not member.disabled {
+    _ = password_reset.invite(edit tx, member.name, members.allowed_by_app(), database)
+  }
+}

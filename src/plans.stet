@@ -53,11 +53,13 @@ pub data ShownPlan {
   today: Date,
   counted_on: Date,
   support: Support,
+  asked: Map<Text, Date>,
   proposal: Proposal,
 }
 
 pub fn shown(db: State, user: User, kept: KeptLot, id: Str, today: Date) -> ShownPlan {
-  (work, letters) = (access.plan(db, kept, id).work, access.letters(db, user, kept.id))
+  Plan { work, asked } = access.plan(db, kept, id)
+  letters = access.letters(db, user, kept.id)
   authority = Authority(Tally(kept.lot.ownership, letters, work.kind, today))
   ShownPlan {
     id,
@@ -67,6 +69,7 @@ pub fn shown(db: State, user: User, kept: KeptLot, id: Str, today: Date) -> Show
     today,
     counted_on: work.counted_on(today),
     support: Support(kept.lot.ownership, letters, work, today),
+    asked,
     proposal: Proposal { work, authority },
   }
 }
@@ -90,6 +93,7 @@ export mutation update(
   var plan = access.plan(db, access.kept_lot(db, user, lot_id), id)
   work = change.over(plan.work)
   if work.planned_for != plan.work.planned_for { check_not_past(work.planned_for, db.today(now)) }
+  if work.kind != plan.work.kind { plan.asked = Map() }
   plan.work = work
   db.plans.put((lot_id, id), plan)
   work

@@ -5,6 +5,7 @@ import ../share/fraction { Fraction }
 import ../share/kinds { FilingKind }
 import ./access { OwnedLot, Reliance }
 import ./account
+import ./filing { Work }
 import ./letter { Letter }
 import ./letters { ShownLetter }
 import ./lot { Property }
@@ -15,11 +16,15 @@ pub data CoOwner { name: Text, share: Fraction, is_me: Bool }
 // What an owner's letters come to for one kind of filing.
 pub data Authorized { key kind: FilingKind, until: Date }
 
+// A planned filing that they've been asked about, and that none of their letters covers.
+pub data Request { key id: Text, work: Work, needed_on: Date }
+
 pub data Stake {
   share: Fraction,
   agent_name: Text,
   owners: List<CoOwner>,
   authorized: List<Authorized>,
+  requests: List<Request>,
 }
 
 // A former owner has no `stake`. The newest letters and filings are first.
@@ -69,5 +74,12 @@ fn stake_in(db: State, owned: OwnedLot, own_letters: [Letter], today: Date) -> S
       longest = try letter.longest_cover(own_letters, owned.holding, kind, today)
       some(Authorized { kind, until: longest.terms.until })
     }),
+    requests: access.asked_about(db, owned)
+      .filter(
+        ((_, work)) => not own_letters.any(
+          it => it.covers(owned.holding, work.kind, work.counted_on(today))
+        )
+      )
+      .map(((id, work)) => Request { id, work, needed_on: work.counted_on(today) }),
   }
 }

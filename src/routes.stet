@@ -6,10 +6,12 @@ import ./account_mail
 import ./filings
 import ./letters
 import ./lots
+import ./notices
 import ./overview
 import ./people
 import ./plans
 import ./properties
+import ./requests
 import ./reset
 import ./state { database }
 import ./transfers
@@ -31,11 +33,13 @@ pub fn add(edit router: backend.Router) {
   people.add_routes(edit router)
   plans.add_routes(edit router)
   properties.add_routes(edit router)
+  requests.add_routes(edit router)
   reset.add_routes(edit router)
   transfers.add_routes(edit router)
   backend.add_sign_out(edit router, database)
   router.background(() => account_mail.send_codes(database))
   router.background(() => account_mail.send_links(database))
+  router.background(() => notices.send_queued())
 }
 
 // Says who sent each request.

@@ -4,11 +4,17 @@ import widgets/dialog
 import widgets/toasts
 import ../../share/kinds { FilingKind }
 import ../../src/letters
-import ../../src/properties { OwnProperty }
+import ../../src/properties { OwnProperty, Request }
 import ./layout { Field }
 
-pub view GrantDialog(own: OwnProperty, agent_name: Str, on.close) {
+pub view GrantDialog(own: OwnProperty, agent_name: Str, request: Request? = none, on.close) {
   live decision = calls.deciding_on(own.property)
+
+  // A letter that's asked for allows a month for the filing to slip.
+  live last_day = match request {
+    some(asked) => asked.needed_on.plus_months(1) else asked.needed_on
+    none => own.today.plus_months(6) else own.today
+  }
 
   <dialog.Dialog aria-label="New letter" on.close={on.close()}>
     <form
@@ -28,18 +34,18 @@ pub view GrantDialog(own: OwnProperty, agent_name: Str, on.close) {
       <fieldset name="kinds" class="kinds" aria-label="Kinds of filing">
         for kind in FilingKind.all {
           <label>
-            <input type="checkbox" name="kinds" value={kind.name} aria-label={kind.label}/>
+            <input
+              type="checkbox"
+              name="kinds"
+              value={kind.name}
+              checked={request?.work.kind == kind}
+              aria-label={kind.label}
+            />
             <span>{kind.label} <small class="muted">{kind.meaning}</small></span>
           </label>
         }
       </fieldset>
-      <Field
-        label="Last day"
-        name="until"
-        type="date"
-        value="{own.today.plus_months(6) else own.today}"
-        required
-      />
+      <Field label="Last day" name="until" type="date" value="{@last_day}" required/>
       <p class="muted">
         "It speaks for whatever share you hold, and never passes to a buyer. You can withdraw it at any time, but that won't undo a filing that has been recorded."
       </p>

@@ -2,6 +2,7 @@
 import avatar { Avatar }
 import locale
 import ../../src/plans { ShownPlan }
+import ../../src/requests
 import ../../src/support { OwnerStance, Stance, Support }
 import ./shares { ReadinessBadge, Segment, ShareBar }
 
@@ -74,10 +75,28 @@ pub view WorthAsking(plan: ShownPlan) {
       for owner in @others {
         <OwnerRow owner={owner}>
           if owner.is_enough { <span class="badge primary">"Would be enough"</span> }
+          <AskButton plan={plan} owner={owner}/>
         </OwnerRow>
       }
     </ul>
   </section>
+}
+
+view AskButton(plan: ShownPlan, owner: OwnerStance) {
+  live asked_on = plan.asked.get(owner.id)
+
+  if @asked_on == plan.today {
+    <span class="muted">"Asked today"</span>
+  } else {
+    <button
+      class="small"
+      aria-label="Ask {owner.name}"
+      data-tip={@asked_on.map(day => "Last asked on {locale.date(day)}")}
+      on.click={await Server.requests.ask(plan.lot_id, plan.id, owner.id)}
+    >
+      if @asked_on is none { "Ask" } else { "Ask again" }
+    </button>
+  }
 }
 
 pub view Backers(support: Support) {

@@ -3,6 +3,7 @@ import icons { Icon }
 import ../../share/kinds
 import ../../src/properties { OwnProperty }
 import ./layout { Shell }
+import ./owner_requests { Requests }
 
 view PropertiesScreen() at "/properties" in Shell {
   live owned = await Server.properties.list()
@@ -23,6 +24,7 @@ pub view PropertyList(owned: List<OwnProperty>) {
       <p>"One will appear here when a permit agent records your share under this email address."</p>
     </div>
   }
+  for own in owned { <Requests own={own}/> }
   <div class="cards">
     for own in owned { <PropertyCard own={own}/> }
   </div>

@@ -8,6 +8,7 @@ import ../../src/properties { Stake }
 import ./grant_dialog { GrantDialog }
 import ./layout { Shell }
 import ./letter_screen { LetterBadge, WithdrawButton }
+import ./owner_requests { Requests }
 import ./shares { Share }
 
 view PropertyScreen(id: Text) at "/properties/{id}" in Shell {
@@ -23,6 +24,7 @@ view PropertyScreen(id: Text) at "/properties/{id}" in Shell {
       </button>
     }
   </header>
+  <Requests own={@own}/>
   if @own.stake is some(stake) {
     <div class="columns top"><Authorized stake={stake}/><CoOwners stake={stake}/></div>
     if @is_granting {

@@ -1,0 +1,42 @@
+// The letters that an owner has been asked for.
+import locale
+import ../../src/properties { OwnProperty, Request }
+import ./grant_dialog { GrantDialog }
+
+pub view Requests(own: OwnProperty) {
+  stake = own.stake else return
+
+  for request in stake.requests {
+    <RequestCard own={own} agent_name={stake.agent_name} request={request}/>
+  }
+}
+
+view RequestCard(own: OwnProperty, agent_name: Str, request: Request) {
+  live work = request.work
+  var is_granting = false
+
+  <div class="card row request">
+    <div>
+      <small class="muted">"{agent_name} asks for your letter"</small>
+      <h2>{@work.title}</h2>
+      <p>
+        "{@work.kind.label} filing for {own.property.address}, planned for {locale.date(@work.planned_for)}"
+      </p>
+    </div>
+    <button
+      class="primary end"
+      aria-label="Review the letter for {@work.title}"
+      on.click={@is_granting = true}
+    >
+      "Review the letter"
+    </button>
+  </div>
+  if @is_granting {
+    <GrantDialog
+      own={own}
+      agent_name={agent_name}
+      request={request}
+      on.close={@is_granting = false}
+    />
+  }
+}

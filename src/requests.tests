@@ -1,0 +1,79 @@
+import test_tabs { css }
+import server/scenarios { Checkpoint, checkpoint, last_as_reply, wait }
+import ./helpers { grant, mill_lane, owner_id, plan, recording, says, sell }
+import ./letters
+import ./main { play }
+import ./people { agent }
+
+with scenarios
+
+// The text of each mail that they've been sent.
+fn mail_to(name: Str, since: Checkpoint) -> List<Text> {
+  wait(30s)
+  sent = since.outgoing_calls("MAIL {name}@example.com")
+  List.filled_by(sent.size, i => Text(last_as_reply(sent[..i + 1]).body))
+}
+
+test "an owner who is asked gets a mail, and can grant just that letter" with test_tabs {
+  play(() => {
+    (mill, since) = (mill_lane(), checkpoint())
+    office = mill.rita.open_tab("/filings/{mill.id}/{plan(mill, :zoning, "2027-12-01")}")
+    office.click("Ask bo")
+    expect office.is_visible("Asked today") and not office.is_visible("Ask bo")
+    expect mail_to("bo", since) is [text] and text.contains("Work: Rear extension")
+    expect not says(mill.cy.open_tab("/"), "Rear extension")
+
+    tab = mill.bo.open_tab("/")
+    expect says(tab, "Zoning filing for 12 Mill Lane, planned for Dec 1, 2027")
+    tab.click("Review the letter for Rear extension")
+    expect tab.is_checked("Zoning") and not tab.is_checked("Demolition")
+    expect tab.value("Last day") == "2028-01-01"
+    tab.click("Grant letter")
+    expect not says(tab, "Rear extension")
+    expect mail_to("rita", since) is [news] and news.contains("bo has granted")
+    expect office.texts(css(".backers .who")) == ["bo · 1/3"]
+  })
+}
+
+test "only the lot's agent can ask, once a day, and only an owner who isn't yet behind her" {
+  play(() => {
+    mill = mill_lane()
+    asking = Server.requests.ask(mill.id, plan(mill, :zoning, "2027-04-15"), owner_id(mill, "bo"))
+    expect mill.ann.send(asking) fails e and e.kind is :forbidden
+    expect agent("sam").send(asking) fails e and e.kind is :not_found
+    mill.rita.send(asking)
+    expect mill.rita.send(asking) fails e and e.message == "You've already asked bo today."
+    wait(24h)
+    mill.rita.send(asking)
+    _ = grant(mill, mill.bo, [:zoning], "2027-04-15")
+    expect mill.rita.send(asking) fails e and e.message == "bo is already behind this filing."
+    sell(mill, "bo", "ann", "1/3")
+    expect mill.rita.send(asking) fails e and e.message == "They no longer own a share of this lot."
+  })
+}
+
+test "asking an owner who has never signed in sends them a fresh invitation" {
+  play(() => {
+    mill = mill_lane()
+    sell(mill, "bo", "di", "1/3")
+    wait(1h)
+    since = checkpoint()
+    mill.rita.send(
+      Server.requests.ask(mill.id, plan(mill, :zoning, "2027-04-15"), owner_id(mill, "di"))
+    )
+    expect mail_to("di", since).count(text => text.contains("/reset#")) == 1
+  })
+}
+
+test "owners hear of a filing that relied on them, and the agent hears of a withdrawal" {
+  play(() => {
+    mill = mill_lane()
+    _ = grant(mill, mill.ann, [:zoning], "2027-06-30")
+    (cys_letter, since) = (grant(mill, mill.cy, [:zoning], "2027-06-30"), checkpoint())
+    mill.rita.send(recording(mill, plan(mill, :zoning, "2027-03-01")))
+    mill.cy.send(Server.letters.withdraw(mill.id, cys_letter))
+    expect mail_to("cy", since) is [text] and text.contains("Work: Rear extension")
+    expect mail_to("bo", since).is_empty()
+    expect mail_to("rita", since).any(it => it.contains("cy has withdrawn"))
+  })
+}

@@ -2,6 +2,7 @@
 import server/private_rows { Private }
 import ./filing { Filing }
 import ./letter { Letter }
+import ./ownership { Ownership }
 import ./state { State }
 
 // The rules read everyone's rows. A claim in main.stet keeps any other code from using them to.
@@ -15,10 +16,28 @@ pub fn shares_move_by_transfer(before: State, after: State) -> Bool {
   after.lots.all_changes(before.lots, (_, old_row, new_row) => {
     (some(old_stored), some(new_stored)) = (old_row, new_row) else return true
     (was, lot) = (inside(old_stored), inside(new_stored))
-    if lot.transfers == was.transfers { return lot.ownership == was.ownership }
+    if lot.transfers == was.transfers { return has_same_shares(lot.ownership, was.ownership) }
 
     transfer = lot.transfers.last() else return false
     lot == (was.after(transfer) catch _ { return false })
+  })
+}
+
+// The shares total one, so nobody can be missing if the others' are the same.
+fn has_same_shares(ownership: Ownership, was: Ownership) -> Bool {
+  ownership.whole == was.whole and ownership.holdings.all((id, holding) => {
+    held = was.holdings.get(id) else return false
+    holding.owner.id == held.owner.id
+      and holding.parts == held.parts
+      and holding.tenure == held.tenure
+  })
+}
+
+pub fn lots_with_letters_stay(before: State, after: State) -> Bool {
+  after.lots.all_changes(before.lots, (id, old_row, new_row) => {
+    was = old_row else return true
+    before.letters.count_under(id) == 0
+      or (new_row is some(stored) and inside(stored).property == inside(was).property)
   })
 }
 

@@ -32,7 +32,7 @@ export query list(user: User, db: State) -> List<ListedLot> {
 }
 
 // `parts` is there to sort by.
-pub data ListedOwner { key id: Text, name: Text, email: Text, share: Fraction, parts: Int }
+pub data ListedOwner { key id: Text, name: Name, email: Text, share: Fraction, parts: Int }
 pub ListedOwner is fields.Fields
 
 pub data ListedTransfer {
@@ -139,7 +139,7 @@ NewLot is backend.Change {
 }
 
 // A parcel that was recorded twice could have two sets of owners.
-fn check_parcel_is_new(db: State, user: User, id: Str, property: Property) {
+pub fn check_parcel_is_new(db: State, user: User, id: Str, property: Property) {
   parcel = unicode.name_key(property.parcel)
   for other in access.kept_lots(db, user) {
     if other.id != id and unicode.name_key(other.lot.property.parcel) == parcel {

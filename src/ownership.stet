@@ -50,6 +50,13 @@ pub fn Ownership.largest_first(self) -> List<Holding> {
   @holdings.values().sorted_by(holding => (-holding.parts, holding.owner.name[..]))
 }
 
+pub fn Ownership.with_name(self, owner_id: Str, name: Name) -> Ownership {
+  holding = @holdings.get(owner_id) else return self
+  var holdings = copy @holdings
+  holdings[owner_id] = Holding { ..holding, owner: Owner { ..holding.owner, name } }
+  Ownership { whole: @whole, holdings }
+}
+
 // Passes `share` of the whole lot from the seller to the buyer. `number` is the transfer's.
 pub fn Ownership.after_transfer(
   self,

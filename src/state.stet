@@ -97,6 +97,9 @@ pub State is saved_state.Stored {
     by_transfer = allowed_changes.shares_move_by_transfer(before, after)
     tx.guard_rule("shares only change by a transfer, which stays on record", by_transfer)
 
+    lots_stay = allowed_changes.lots_with_letters_stay(before, after)
+    tx.guard_rule("a lot that has had a letter keeps its address, and isn't removed", lots_stay)
+
     only_own_letters = letters.all_old_rows(before.letters, row => row.owner == tx.user_id)
       and letters.all_new_values(before.letters, row => row.owner, id => id == tx.user_id)
     tx.guard_rule("only its owner can grant or withdraw a letter", only_own_letters)

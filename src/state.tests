@@ -50,12 +50,12 @@ fn filing_on(letters: [Letter], lot: Lot = sample_lot()) -> Filing {
 
 fn sample_filing() -> Filing { filing_on([sample_letter("ann"), cys_letter()]) }
 
-// Rita keeps one lot, with one filing. Ann's and Cy's letters are in force, and Bo has withdrawn
-// his.
+// Rita keeps two lots. The first has a filing, Ann's and Cy's letters are in force, and Bo has
+// withdrawn his.
 fn sample_state() -> State {
   var db = State {}
   db.names.insert("ann", "ann")
-  db.lots.insert("lot", Private("rita", sample_lot()))
+  for id in ["lot", "spare"] { db.lots.insert(id, Private("rita", sample_lot())) }
   put_letter(edit db, "ann", sample_letter("ann"))
   put_letter(edit db, "bo", withdrawn(sample_letter("bo")))
   put_letter(edit db, "cy", cys_letter())
@@ -82,12 +82,12 @@ test "only an admin can change someone else's name" {
 
 test "only a lot's own agent can record or change it" {
   expect is_allowed("rita", :agent, db => db.lots.put("new", Private("rita", sample_lot())))
-  expect is_allowed("rita", :agent, db => db.lots.remove("lot"))
-  expect not is_allowed("rita", :owner, db => db.lots.remove("lot"))
+  expect is_allowed("rita", :agent, db => db.lots.remove("spare"))
+  expect not is_allowed("rita", :owner, db => db.lots.remove("spare"))
   expect not is_allowed("ann", :owner, db => db.lots.put("new", Private("ann", sample_lot())))
   expect not is_allowed("sam", :admin, db => db.lots.put("new", Private("rita", sample_lot())))
   expect not is_allowed("sam", :admin, db => db.lots.put("lot", Private("sam", sample_lot())))
-  expect not is_allowed("sam", :admin, db => db.lots.remove("lot"))
+  expect not is_allowed("sam", :admin, db => db.lots.remove("spare"))
 }
 
 fn may_save_lot(lot: Lot) -> Bool {
@@ -102,6 +102,13 @@ test "shares only change by a transfer, which stays on record" {
   expect not may_save_lot(Lot { ..sold, ownership: owned_by([("di", "1")]) })
   expect not may_save_lot(Lot { ..sold, transfers: [sale("ann", "di", "1/4")] })
   expect not may_save_lot(Lot { ..was, transfers: [] })
+}
+
+test "a lot that has had a letter keeps its address, and isn't removed" {
+  moved = Lot { ..sample_lot(), property: lot.Property { address: "Elm Row", parcel: "7" } }
+  expect is_allowed("rita", :agent, db => db.lots.put("spare", Private("rita", moved)))
+  expect not may_save_lot(moved)
+  expect not is_allowed("rita", :agent, db => db.lots.remove("lot"))
 }
 
 fn may_save_letter(user_id: Str, letter: Letter) -> Bool {

@@ -2,6 +2,7 @@
 import icons { Icon }
 import widgets/tabs
 import ../../src/lots
+import ./correction_dialogs { PropertyDialog, RemoveLotButton }
 import ./filings_screen { FilingsTable }
 import ./layout { Shell }
 import ./lot_letters { LettersTable, Standings }
@@ -21,6 +22,7 @@ table Tab   | label: Str {
 
 view LotScreen(id: Text, edit tab: Tab = :owners) at "/lots/{id}" in Shell {
   live lot = await Server.lots.one(id)
+  var is_correcting = false
   var is_planning = false
   var is_transferring = false
 
@@ -30,6 +32,10 @@ view LotScreen(id: Text, edit tab: Tab = :owners) at "/lots/{id}" in Shell {
       <h1>{@lot.property.address}</h1>
       <p>"{@lot.property.parcel} · {@lot.owners.size.with_noun("owner", "owners")}"</p>
     </hgroup>
+    if @lot.letters.is_empty() {
+      <button class="ghost" on.click={@is_correcting = true}>"Correct"</button>
+      <RemoveLotButton lot={@lot}/>
+    }
     <button on.click={@is_transferring = true}>
       <Icon name={icons.arrow_right_left}/>"Record a transfer"
     </button>
@@ -43,13 +49,16 @@ view LotScreen(id: Text, edit tab: Tab = :owners) at "/lots/{id}" in Shell {
   </tabs.Tabs>
   <tabs.Panel id="lot">
     match @tab {
-      :owners => <OwnersTable owners={@lot.owners}/>
+      :owners => <OwnersTable lot_id={id} owners={@lot.owners}/>
       :letters => <LettersTable lot_id={id} granted={@lot.letters}/>
       :planned => <PlansTable plans={@lot.plans} shows_lot={false}/>
       :recorded => <FilingsTable recorded={@lot.filings} shows_lot={false}/>
       :transfers => <TransfersTable transfers={@lot.transfers}/>
     }
   </tabs.Panel>
+  if @is_correcting {
+    <PropertyDialog lot={@lot} on.close={@is_correcting = false}/>
+  }
   if @is_planning {
     <NewPlanDialog lot_id={id} today={@lot.today} on.close={@is_planning = false}/>
   }

@@ -41,3 +41,5 @@ The brief is silent on these. Each says what the app does until the owner decide
 - An agent can ask each owner about a filing once a day. That mails them, renews their invitation if they've never signed in, and stays on their first screen until they grant a letter or the plan is recorded, dropped or given another kind.
 - The agent is mailed when a letter is granted or withdrawn, and an owner when a filing relies on theirs.
 - Until a lot has had a letter, its agent can correct its address and parcel number, or remove it with its transfers and plans. She can always correct the spelling of an owner's name, which leaves letters and records as they read.
+- An account can't be disabled or deleted while it owns a share, so an owner is always able to withdraw.
+- Anyone can join and change their own account's name. They see nothing until an agent records their share.

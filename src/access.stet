@@ -2,7 +2,7 @@
 // test the user themselves.
 import calls
 import time { Date }
-import server/backend { User }
+import server/backend { Staff, User }
 import server/private_rows { Private }
 import ../share/fraction { Fraction }
 import ../share/kinds { FilingKind }
@@ -26,6 +26,11 @@ pub fn own<T>(user: User, stored: Private<T>) -> read T? {
   claim if result is not none { stored.owner == user.id }
 
   stored.read(private_rows.read_as(user.id))
+}
+
+// This is all that an admin can learn about another agent's lots.
+pub fn owns_a_share(db: State, _admin: Staff, account_id: Str) -> Bool {
+  db.lots.count_by(it => it.owners, account_id) > 0
 }
 
 // ## Agents

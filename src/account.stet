@@ -1,5 +1,5 @@
 // Joining, signing in, and a user's own account.
-import calls
+import calls { Edit }
 import server/backend { Password, Session, User }
 import ../share/joining { anyone_may_join }
 import ./access
@@ -22,6 +22,13 @@ export query me(user: User, db: State) -> Me {
     is_admin: access.is_admin(user),
     has_properties: not access.property_ids(db, user).is_empty(),
   }
+}
+
+// Letters name their agent, so the first admin needs to be called something other than "Admin".
+export mutation set_name(user: User, edit db: State, change: Edit<UserName>) -> UserName {
+  name = change.over(name_of(db, user.id))
+  db.names.put(user.id, name)
+  name
 }
 
 // The page calls this twice: the first call mails a code, and the second brings it. Without that, a

@@ -1,6 +1,7 @@
 import test_tabs { open_tab }
 import server/scenarios { TestClient, anonymous, checkpoint }
 import ./account { mailed_code, signed_in }
+import ./helpers { mill_lane, owner_id, sell }
 import ./main { play }
 import ./people
 import ./reset
@@ -57,5 +58,17 @@ test "an admin can disable another, even the first, but not themselves" with sce
     ann.send(Server.people.set_disabled(id_of(ann, "admin"), true))
     expect first.send(Server.people.list()) fails e and e.kind is :signed_out
     expect ann.send(Server.people.set_disabled(ann_id, true)) fails e and e.kind is :forbidden
+  })
+}
+
+test "an admin can't lock someone out while they own a share" with scenarios {
+  play(() => {
+    (mill, admin) = (mill_lane(), signed_in("admin"))
+    disabling = Server.people.set_disabled(owner_id(mill, "cy"), true)
+    expect admin.send(disabling) fails e and e.message.starts_with("They own a share")
+    sell(mill, "cy", "di", "1/6")
+    admin.send(disabling)
+    expect admin.send(Server.people.withdraw(owner_id(mill, "di"))) fails e
+      and e.message.starts_with("They own a share")
   })
 }

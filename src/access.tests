@@ -1,11 +1,16 @@
+import calls { Edit }
 import server/access_test { Customer }
 import server/scenarios { TestClient, anonymous }
 import server/two_worlds
 import ./account { joined, signed_in }
-import ./helpers { MillLane, grant, new_lot, sell }
+import ./helpers { MillLane, grant, granting, mill_lane, new_lot, owner_id, recording, sell }
 import ./main { play }
 import ./people { agent, invited }
+import ./letters
+import ./lot { Property }
 import ./lots
+import ./requests
+import ./corrections
 
 // This fails if a user can see or change what's another's, or use what's only for staff. It finds
 // each export by itself, and what's meant to be shared is listed here.
@@ -35,6 +40,22 @@ test "no other owner can tell what someone's email address is" with scenarios {
   })
 }
 
+test "a co-owner or another agent can't tell what an owner's letter says" with scenarios {
+  set_time_limit(5m)
+  two_worlds.run(play, worlds => {
+    (mill, sam) = (mill_lane(), agent("sam"))
+    id = helpers.plan(mill, :zoning, "2027-04-15")
+    mill.rita.send(Server.requests.ask(mill.id, id, owner_id(mill, "bo")))
+    _ = grant(mill, mill.cy, [:zoning], "2027-06-30")
+    _ = worlds.secretly_either(
+      owner: mill.ann,
+      outsiders: [copy mill.bo, sam],
+      () => mill.ann.post_call(granting(mill, [:zoning], "2027-06-30")),
+      () => mill.ann.post_call(granting(mill, [:plumbing], "2027-03-31")),
+    )
+  })
+}
+
 // This is called for each of two users, on one server. If the test can't make an export work, it
 // prints a line to add here, and a release waits for that.
 fn set_up_users(name: Str) -> Customer {
@@ -54,8 +75,24 @@ fn set_up_users(name: Str) -> Customer {
 
 // Sends one working call to each export whose arguments the test can't make up.
 fn fill_register(name: Str, rita: TestClient, owner: TestClient) {
-  id = rita.send(Server.lots.add(new_lot("{name} Street", [("owner-{name}", "1")])))
+  id = rita.send(Server.lots.add(new_lot("{name} Street", [
+    ("owner-{name}", "7/8"),
+    (name, "1/8"),
+  ])))
   mill = MillLane { id, rita, ann: owner, bo: owner, cy: owner }
   sell(mill, "owner-{name}", "buyer-{name}", "1/8")
+  owner.send(Server.letters.withdraw(id, grant(mill, owner, [:zoning], "2027-06-30")))
   _ = grant(mill, owner, [:alteration], "2027-06-30")
+  rita.send(recording(mill, helpers.plan(mill, :alteration, "2027-04-15")))
+  rita.send(
+    Server.requests.ask(
+      id,
+      helpers.plan(mill, :zoning, "2027-04-15"),
+      owner_id(mill, "owner-{name}"),
+    )
+  )
+
+  spare = new_lot("{name} Yard", [("owner-{name}", "1")])
+  change = Edit.of(spare.property, Property { ..spare.property, address: "{name} Court" })
+  _ = rita.send(Server.corrections.set_property(rita.send(Server.lots.add(spare)), change))
 }

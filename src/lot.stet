@@ -29,6 +29,10 @@ pub data Transfer {
 pub data Lot { property: Property, ownership: Ownership, transfers: List<Transfer> = [] }
 
 pub fn Lot.after(self, transfer: Transfer) -> Lot {
+  claim if succeeds {
+    result.property == @property and result.transfers == @transfers + [transfer]
+  }
+
   Transfer { seller, buyer, share, .. } = transfer
   ownership = @ownership.after_transfer(seller.id, buyer, share, @transfers.size + 1)
   Lot { property: @property, ownership, transfers: @transfers + [transfer] }

@@ -1,5 +1,7 @@
 // Who owns a lot. The lot is counted in equal parts, of which each owner has a whole number, so
 // shares are added and compared without rounding.
+part ownership_transfer
+
 import ../share/fraction { Denominator, Fraction, Parts }
 
 pub type Name = Text
@@ -55,73 +57,6 @@ pub fn Ownership.with_name(self, owner_id: Str, name: Name) -> Ownership {
   var holdings = copy @holdings
   holdings[owner_id] = Holding { ..holding, owner: Owner { ..holding.owner, name } }
   Ownership { whole: @whole, holdings }
-}
-
-// Passes `share` of the whole lot from the seller to the buyer. `number` is the transfer's.
-pub fn Ownership.after_transfer(
-  self,
-  seller_id: Str,
-  buyer: Owner,
-  share: Fraction,
-  number: Int,
-) -> Ownership {
-  if seller_id == buyer.id { fail Refusal.same_person }
-  if share.numerator == 0 { fail Refusal.empty_share }
-
-  factor = share.denominator / share.denominator.gcd(@whole)
-  if factor > fraction.max_denominator / @whole { fail Refusal.too_fine }
-
-  finer = @split_parts(factor)
-  parts = share.parts_of(finer.whole)
-  if parts > finer.parts_of(seller_id) { fail Refusal.more_than_held(@share_of(seller_id)) }
-  finer.move_parts(seller_id, buyer, parts, number).in_fewest_parts()
-}
-
-// The same shares, with each part cut into `factor`.
-fn Ownership.split_parts(self, factor: Int) -> Ownership {
-  var holdings = copy @holdings
-  for id, holding in @holdings {
-    holdings[id] = Holding { ..holding, parts: holding.parts * factor }
-  }
-
-  Ownership { whole: @whole * factor, holdings }
-}
-
-fn Ownership.move_parts(
-  self,
-  seller_id: Str,
-  buyer: Owner,
-  parts: Parts,
-  number: Int,
-) -> Ownership {
-  var holdings = copy @holdings
-  selling = @holdings.get(seller_id) else panic("the seller has enough parts")
-  if selling.parts == parts {
-    _ = holdings.swap_remove(seller_id)
-  } else {
-    holdings[seller_id] = Holding { ..selling, parts: selling.parts - parts }
-  }
-
-  holdings[buyer.id] = match @holdings.get(buyer.id) {
-    some(held) => Holding { ..held, parts: held.parts + parts }
-    none => Holding { owner: buyer, parts, tenure: number }
-  }
-
-  Ownership { whole: @whole, holdings }
-}
-
-// The same shares, in parts that are as large as can be. Without this, a lot would go on getting
-// finer with each transfer, even once its odd shares had been bought up.
-fn Ownership.in_fewest_parts(self) -> Ownership {
-  var divisor: Int = @whole
-  for _, holding in @holdings { divisor = divisor.gcd(holding.parts) }
-
-  var holdings = copy @holdings
-  for id, holding in @holdings {
-    holdings[id] = Holding { ..holding, parts: holding.parts / divisor }
-  }
-
-  Ownership { whole: @whole / divisor, holdings }
 }
 
 pub fn Refusal.sentence(self) -> Text {

@@ -88,33 +88,47 @@ pub State is saved_state.Stored {
       member_id == tx.user_id or (is_agent and old_name is none) or tx.role >= Role.admin.rank()
     })
 
-    tx.guard_rule("only an admin can change someone else's name", only_own_name)
+    kept_only_own_name =
+      tx.keeps_rule("only an admin can change someone else's name", only_own_name)
+    proved require kept_only_own_name
 
     only_own_lots = lots.all_old_rows(before.lots, row => is_agent and row.owner == tx.user_id)
       and lots.all_new_values(before.lots, row => row.owner, id => is_agent and id == tx.user_id)
-    tx.guard_rule("only a lot's own agent can record or change it", only_own_lots)
+    kept_only_own_lots =
+      tx.keeps_rule("only a lot's own agent can record or change it", only_own_lots)
+    proved require kept_only_own_lots
 
     by_transfer = allowed_changes.shares_move_by_transfer(before, after)
     tx.guard_rule("shares only change by a transfer, which stays on record", by_transfer)
 
     lots_stay = allowed_changes.lots_with_letters_stay(before, after)
-    tx.guard_rule("a lot that has had a letter keeps its address, and isn't removed", lots_stay)
+    kept_lots_stay =
+      tx.keeps_rule("a lot that has had a letter keeps its address, and isn't removed", lots_stay)
+    proved require kept_lots_stay
 
     only_own_letters = letters.all_old_rows(before.letters, row => row.owner == tx.user_id)
       and letters.all_new_values(before.letters, row => row.owner, id => id == tx.user_id)
-    tx.guard_rule("only its owner can grant or withdraw a letter", only_own_letters)
+    kept_only_own_letters =
+      tx.keeps_rule("only its owner can grant or withdraw a letter", only_own_letters)
+    proved require kept_only_own_letters
 
     as_signed = allowed_changes.letters_stay_as_signed(before, after, tx.now)
-    tx.guard_rule("a letter is from a present owner, and can then only be withdrawn", as_signed)
+    kept_as_signed =
+      tx.keeps_rule("a letter is from a present owner, and can then only be withdrawn", as_signed)
+    proved require kept_as_signed
 
     only_own_plans =
       plans.all_changes(before.plans, (key, _, _) => before.lots.get(key.0)?.owner == tx.user_id)
-    tx.guard_rule("only a lot's own agent can plan its filings", only_own_plans)
+    kept_only_own_plans =
+      tx.keeps_rule("only a lot's own agent can plan its filings", only_own_plans)
+    proved require kept_only_own_plans
 
     authorized = allowed_changes.new_filings_are_authorized(before, after, tx.user_id, tx.now)
     tx.guard_rule("a filing is recorded by its agent, with more than half behind her", authorized)
 
     filings_are_fixed = filings.all_old_rows(before.filings, _ => false)
-    tx.guard_rule("a recorded filing is never changed or removed", filings_are_fixed)
+    kept_filings_are_fixed =
+      tx.keeps_rule("a recorded filing is never changed or removed", filings_are_fixed)
+    proved require kept_filings_are_fixed
   }
 }

@@ -12,10 +12,40 @@ pub data Line { holding: Holding, letter: Letter? }
 pub data Tally { whole: Denominator, lines: List<Line> }
 
 pub fn Tally.new(ownership: Ownership, letters: [Letter], kind: FilingKind, day: Date) -> Tally {
+  // The total is that of the present owners who have authorized the filing, each counted once.
+  claim result.whole == ownership.whole
+  claim result.lines.sum(parts_behind) == ownership.holdings.values().sum(holding => {
+    if has_authorized(holding, letters, kind, day) { holding.parts } else { 0 }
+  })
+
+  // Nobody's share is ever counted on someone else's word, or after they've taken theirs back.
+  claim every line in result.lines {
+    if line.letter is some(cited) {
+      cited.owner_id == line.holding.owner.id and cited.withdrawn_at is none
+    }
+  }
+
+  // `State.rules` asks these of a recorded filing.
+  claim result.lines.map(line => line.holding) == ownership.largest_first()
+  claim every line in result.lines {
+    if line.letter is some(cited) { letters.has(cited) and cited.covers(line.holding, kind, day) }
+  }
+
   lines = ownership.largest_first()
     .map(holding => Line { holding, letter: letter.longest_cover(letters, holding, kind, day) })
 
   Tally { whole: ownership.whole, lines }
+}
+
+// This is the rule in the brief's words. It's kept apart from `Letter.covers`, which it checks.
+spec fn has_authorized(holding: Holding, letters: [Letter], kind: FilingKind, day: Date) -> Bool {
+  any granted in letters {
+    granted.owner_id == holding.owner.id
+      and granted.tenure == holding.tenure
+      and granted.withdrawn_at is none
+      and granted.terms.kinds.has(kind)
+      and day <= granted.terms.until
+  }
 }
 
 fn parts_behind(line: Line) -> Int {
@@ -24,7 +54,13 @@ fn parts_behind(line: Line) -> Int {
 
 pub fn Tally.behind(self) -> Fraction { Fraction(@lines.sum(parts_behind), @whole) }
 pub fn Tally.share_of(self, line: Line) -> Fraction { Fraction(line.holding.parts, @whole) }
-pub fn Tally.exceeds_half(self) -> Bool { 2 * @lines.sum(parts_behind) > @whole }
+
+pub fn Tally.exceeds_half(self) -> Bool {
+  // Those behind it own more than all the rest, so a tie loses.
+  claim result == (@lines.sum(parts_behind) > @whole - @lines.sum(parts_behind))
+
+  2 * @lines.sum(parts_behind) > @whole
+}
 
 // The last day on which these letters still make more than half.
 pub fn Tally.good_through(self) -> Date? {

@@ -53,7 +53,18 @@ view NameForm(me: account.Me) {
       toasts.show("Your name is saved.", kind: :success)
     }
   >
-    <Field label="Your name" value={edit @draft} hint={if me.is_agent { "New letters will authorize you by this name." } else { "Your letters use the name on the deed." }} required/>
+    <Field
+      label="Your name"
+      value={edit @draft}
+      hint={
+        if me.is_agent {
+          "New letters will authorize you by this name."
+        } else {
+          "Your letters use the name on the deed."
+        }
+      }
+      required
+    />
     <button>"Save name"</button>
   </form>
 }

@@ -13,6 +13,7 @@
 .pair { display: grid; grid-template-columns: repeat(auto-fit, minmax(11rem, 1fr)); gap: 1rem; align-items: start }
 .cards { display: grid; grid-template-columns: repeat(auto-fill, minmax(min(20rem, 100%), 1fr)); gap: 1rem }
 .first-steps { padding-inline-start: 2.5rem; list-style: decimal }
+article.stack > :is(p, ul, header, footer), .request h2 { margin-block: 0 }
 .top { align-items: start }
 .wide-form { max-width: 52rem }
 .list > li > * { align-self: center }
@@ -49,6 +50,8 @@ fieldset[name=code] { display: contents }
 .ledger > .sum { border-top: 3px double var(--foreground); font-weight: 600 }
 .ledger dd { margin: 0 }
 .request { border-inline-start: 4px solid var(--primary) }
+.who { margin-inline-end: .5rem }
+.list small { white-space: normal }
 .kinds { display: grid; gap: .6rem }
 .kinds span small { display: block; font-weight: normal }
 
@@ -57,6 +60,7 @@ fieldset[name=code] { display: contents }
 .share-bar { position: relative; display: flex; height: 3.5rem; margin-block: 1.25rem .5rem; print-color-adjust: exact }
 .share-bar::before { content: "Half"; position: absolute; bottom: calc(100% + .4rem); left: 50%; translate: -50%; font-size: .75rem; font-weight: 600 }
 .share-bar::after, .meter::after { content: ""; position: absolute; inset: -.35rem auto -.35rem 50%; width: 2px; translate: -50%; background: var(--foreground) }
+.share-bar::after { inset-block: -.4rem; background: linear-gradient(var(--foreground) .8rem, #8885 0 calc(100% - .8rem), var(--foreground) 0) }
 .segment { display: grid; min-width: 0; overflow: hidden; align-items: center; background: var(--muted); box-shadow: inset 0 0 0 1px var(--border) }
 .segment.behind { background: var(--behind); color: white; box-shadow: inset -1px 0 #fff8 }
 .segment > span { display: grid; padding-inline: .6rem; line-height: 1.25 }
@@ -81,5 +85,8 @@ fieldset[name=code] { display: contents }
 
 @media (max-width: 40rem) {
   .owner-fields { grid-template-columns: 1fr auto; padding-bottom: 1rem; border-bottom: 1px solid var(--border) }
+  .segment.slim > span { display: none }
+  td .share small { min-width: 0; margin-inline-start: .5rem }
+  [role=tablist] { gap: .85rem }
   .owner-fields > :nth-child(-n + 2) { grid-column: 1 / -1 }
 }

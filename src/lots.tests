@@ -84,7 +84,7 @@ test "a lot shows its letters, and what they come to for each kind of filing" wi
     wait(24h)
     tab = mill.rita.open_tab("/lots/{mill.id}?tab=letters")
     expect tab.texts(css(".standings b")) == ["1/2", "0", "0", "0", "1/3", "5/6"]
-    expect tab.texts(css(".standings .success")) == ["Enough through Apr 30, 2027"]
+    expect tab.texts(css(".standings .success")) == ["Good to Apr 30, 2027"]
     expect table_rows(tab) == [
       "cy | Alteration | Mar 1, 2027 | Jun 30, 2027 | Ended by transfer",
       "bo | Demolition | Mar 1, 2027 | Mar 1, 2027 | Expired",

@@ -17,7 +17,7 @@ pub view Standings(standings: List<Standing>) {
           <dt>{standing.kind.label}</dt>
           <dd><Meter behind={standing.behind}/></dd>
           if standing.good_through is some(day) {
-            <dd><small class="success">"Enough through {locale.date(day)}"</small></dd>
+            <dd><small class="success">"Good to {locale.date(day)}"</small></dd>
           } else {
             <dd><small class="muted">"Not enough"</small></dd>
           }

@@ -74,7 +74,6 @@ pub view WorthAsking(plan: ShownPlan) {
     <ul class="list">
       for owner in @others {
         <OwnerRow owner={owner}>
-          if owner.is_enough { <span class="badge primary">"Would be enough"</span> }
           <AskButton plan={plan} owner={owner}/>
         </OwnerRow>
       }
@@ -116,6 +115,7 @@ view OwnerRow(owner: OwnerStance, children: view()) {
     <Avatar name={owner.name}/>
     <div>
       <span class="who">"{owner.name} · " <b>"{owner.share}"</b></span>
+      if owner.is_enough { <span class="badge primary">"Would be enough"</span> }
       <small>{describe(owner.stance)}</small>
     </div>
     children()

@@ -21,6 +21,7 @@ pub view ShareBar(segments: List<Segment>) {
     for i, segment in segments.sorted_by(it => not it.is_behind) key i {
       <span
         class="segment"
+        class.slim={segment.share.percent() < 24.0}
         class.behind={segment.is_behind}
         style.width="{segment.share.percent()}%"
         data-tip="{segment.name}, {segment.share}"

@@ -11,7 +11,7 @@ pub view Welcome() {
       <Icon name={icons.stamp} class="seal"/>
       <h1>"Letters of Authority"</h1>
       <p>
-        "When a property has several owners, a building filing needs more than half of it behind it."
+        "When a property has several owners, those who own more than half of it have to authorize a building filing."
       </p>
       <p class="muted">
         "Owners say here what their permit agent may file, and until when. If your agent has invited you, begin with the link in that email."

@@ -1,6 +1,6 @@
 import test_tabs { css }
 import server/scenarios
-import ./helpers { grant, granting, mill_lane, owner_id, plan, shares, shown_lot }
+import ./helpers { grant, granting, mill_lane, owner_id, plan, recording, says, shares, shown_lot }
 import ./letters
 import ./main { play }
 import ./properties
@@ -53,5 +53,12 @@ test "correcting an owner's name leaves their share and their letter as they wer
     expect shares(mill) == "ann 1/2, Beau 1/3, cy 1/6"
     letter = mill.rita.send(Server.letters.one(mill.id, id))
     expect letter.owner_name == "bo" and letter.status is :in_force
+
+    // A new name mustn't make the letter look like someone else's.
+    (_, filing_id) =
+      (grant(mill, mill.ann, [:zoning], "2027-06-30"), plan(mill, :zoning, "2027-03-01"))
+    mill.rita.send(recording(mill, filing_id))
+    tab.visit("/filings/{mill.id}/{filing_id}")
+    expect says(tab, "granted as bo")
   })
 }

@@ -15,7 +15,7 @@ import ./plans { ShownPlan }
 import ./state { State }
 import ./tally { Tally }
 
-pub data CitedLetter { id: Text, granted_at: Moment, until: Date }
+pub data CitedLetter { id: Text, signed_as: Text, granted_at: Moment, until: Date }
 pub data CountedOwner { name: Text, share: Fraction, letter: CitedLetter? }
 pub data Authority { behind: Fraction, owners: List<CountedOwner> }
 
@@ -25,6 +25,7 @@ pub fn Authority.new(tally: Tally) -> Authority {
     share: tally.share_of(line),
     letter: line.letter.map(it => CitedLetter {
       id: it.id,
+      signed_as: it.owner_name,
       granted_at: it.granted_at,
       until: it.terms.until,
     }),
@@ -34,7 +35,7 @@ pub fn Authority.new(tally: Tally) -> Authority {
 }
 
 // What an agent is shown before she records a filing, and so agrees to.
-pub data Proposal { work: Work, authority: Authority }
+pub data Proposal { work: Work, day: Date, authority: Authority }
 
 export mutation record(
   user: User,
@@ -56,7 +57,7 @@ export mutation record(
     )
   }
 
-  seen.check_unchanged(Proposal { work, authority: Authority(tally) })
+  seen.check_unchanged(Proposal { work, day: today, authority: Authority(tally) })
   filing = Filing {
     work,
     reference,

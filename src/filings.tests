@@ -68,6 +68,16 @@ test "a filing isn't recorded on other letters than the agent saw" {
   })
 }
 
+test "a screen that was left open overnight can't record a filing under yesterday's date" {
+  play(() => {
+    mill = mill_lane()
+    for owner in [copy mill.ann, copy mill.bo] { _ = grant(mill, owner, [:zoning], "2027-06-30") }
+    call = recording(mill, plan(mill, :zoning, "2027-03-01"))
+    wait(15h)
+    expect mill.rita.send(call) fails e and e.code == "changed_elsewhere"
+  })
+}
+
 test "letters for one lot do nothing for another with the same owners" {
   play(() => {
     mill = mill_lane()

@@ -1,5 +1,6 @@
 // An agent names an owner by email address. Their share belongs to the account with that address,
 // which only someone who can read its mail is able to sign in to.
+import calls
 import email { Email }
 import server/backend { Tx }
 import server/members
@@ -11,6 +12,8 @@ import ./state { database, State }
 pub fn find_or_invite(edit db: State, edit tx: Tx, name: Name, address: Email) -> Owner {
   member = tx.members.by_name("{address}")
     else password_reset.invite(edit tx, "{address}", members.allowed_by_app(), database)
+
+  if member.disabled { fail calls.invalid("The account of {address} is disabled. Ask an admin to enable it first.") }
 
   if not db.names.has(member.id) { db.names.insert(member.id, name) }
   Owner { id: member.id, name, email: "{address}" }

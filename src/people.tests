@@ -68,6 +68,7 @@ test "an admin can't lock someone out while they own a share" with scenarios {
     expect admin.send(disabling) fails e and e.message.starts_with("They own a share")
     sell(mill, "cy", "di", "1/6")
     admin.send(disabling)
+    expect sell(mill, "bo", "cy", "1/6") fails e and e.message.contains("is disabled")
     expect admin.send(Server.people.withdraw(owner_id(mill, "di"))) fails e
       and e.message.starts_with("They own a share")
   })

@@ -70,7 +70,7 @@ pub fn shown(db: State, user: User, kept: KeptLot, id: Str, today: Date) -> Show
     counted_on: work.counted_on(today),
     support: Support(kept.lot.ownership, letters, work, today),
     asked,
-    proposal: Proposal { work, authority },
+    proposal: Proposal { work, day: today, authority },
   }
 }
 

@@ -63,6 +63,7 @@ view OwnerLine(lot_id: Str, owner: CountedOwner) {
             "Letter of {locale.moment_date(letter.granted_at)}"
           </a>
           ", through {locale.date(letter.until)}"
+          if letter.signed_as != owner.name { ", granted as {letter.signed_as}" }
         } else {
           "Not counted"
         }

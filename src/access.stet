@@ -165,10 +165,6 @@ pub fn visible_letter(user: User, stored: Private<Letter>) -> Letter? {
 
 // A lot's agent gets all of its letters, and anyone else gets their own. The oldest is first.
 pub fn letters(db: State, user: User, lot_id: Str) -> List<Letter> {
-  claim every found in result {
-    any stored in db.letters.all().under(lot_id).values() { visible_letter(user, stored) == found }
-  }
-
   db.letters.all().under(lot_id).values().filter_map(stored => visible_letter(user, stored))
 }
 

@@ -64,27 +64,43 @@ fn is_withdrawal(was: Letter, letter: Letter, now: Moment) -> Bool {
   was.withdrawn_at is none and letter == Letter { ..was, withdrawn_at: now }
 }
 
-pub fn new_filings_are_authorized(before: State, after: State, user_id: Str, now: Moment) -> Bool {
+pub fn new_filings_are_authorized(before: State, after: State, user_id: Str) -> Bool {
   after.filings.all_changes(before.filings, (key, _, new_row) => {
     stored = new_row else return true
+    stored_lot = before.lots.get(key.0) else return false
     stored.owner == user_id
-      and before.lots.get(key.0)?.owner == user_id
-      and inside(stored).filed_on == before.today(now)
-      and is_authorized(before, key.0, inside(stored))
+      and stored_lot.owner == user_id
+      and is_authorized(inside(stored), inside(stored_lot).ownership)
   })
 }
 
-// The filing has the lot's real shares, and cites only its real letters, each of which covers it.
-fn is_authorized(db: State, lot_id: Str, filing: Filing) -> Bool {
-  stored_lot = db.lots.get(lot_id) else return false
-  (ownership, authority) = (inside(stored_lot).ownership, filing.authority)
-  stored_letters = db.letters.all().under(lot_id).values()
+// The filing has the lot's real shares, and each letter that it cites covers it.
+fn is_authorized(filing: Filing, ownership: Ownership) -> Bool {
+  Filing { authority, work, filed_on, .. } = filing
   authority.exceeds_half()
     and authority.whole == ownership.whole
     and authority.lines.map(line => line.holding) == ownership.largest_first()
     and authority.lines.all(line => {
       cited = line.letter else return true
-      cited.covers(line.holding, filing.work.kind, filing.filed_on)
-        and stored_letters.any(stored => inside(stored) == cited)
+      cited.covers(line.holding, work.kind, filed_on)
     })
+}
+
+pub fn new_filings_cite_real_letters(before: State, after: State) -> Bool {
+  after.filings.all_changes(before.filings, (key, _, new_row) => {
+    filing = inside(new_row else return true)
+    stored_letters = before.letters.all().under(key.0).values()
+    filing.authority.lines.all(line => {
+      cited = line.letter else return true
+      stored_letters.any(stored => inside(stored) == cited)
+    })
+  })
+}
+
+pub fn new_filings_are_dated_today(before: State, after: State, now: Moment) -> Bool {
+  after.filings.all_new_values(
+    before.filings,
+    stored => inside(stored).filed_on,
+    day => day == before.today(now),
+  )
 }

@@ -13,7 +13,9 @@ pub fn find_or_invite(edit db: State, edit tx: Tx, name: Name, address: Email) -
   member = tx.members.by_name("{address}")
     else password_reset.invite(edit tx, "{address}", members.allowed_by_app(), database)
 
-  if member.disabled { fail calls.invalid("The account of {address} is disabled. Ask an admin to enable it first.") }
+  if member.disabled {
+    fail calls.invalid("The account of {address} is disabled. Ask an admin to enable it first.")
+  }
 
   if not db.names.has(member.id) { db.names.insert(member.id, name) }
   Owner { id: member.id, name, email: "{address}" }

@@ -76,7 +76,8 @@ pub State is saved_state.Stored {
   staff_role = Role.admin.rank()  // The lowest rank for an export that takes `Staff`.
 
   // This runs after every change, whichever mutation, job or sign-up made it. If a rule is broken,
-  // nothing is saved. state.tests breaks each of them.
+  // nothing is saved. Those with a `proved require` are proved too, and state.tests breaks each
+  // rule.
   fn rules(before: State, after: State, edit tx: saved_state.Tx) {
     // A new table won't compile until it's listed here. Give it a rule, or write `name: _`.
     State { names, lots, letters, plans, filings, time_zone: _ } = after
@@ -123,8 +124,17 @@ pub State is saved_state.Stored {
       tx.keeps_rule("only a lot's own agent can plan its filings", only_own_plans)
     proved require kept_only_own_plans
 
-    authorized = allowed_changes.new_filings_are_authorized(before, after, tx.user_id, tx.now)
-    tx.guard_rule("a filing is recorded by its agent, with more than half behind her", authorized)
+    authorized = allowed_changes.new_filings_are_authorized(before, after, tx.user_id)
+    kept_authorized =
+      tx.keeps_rule("a filing is recorded by its agent, with more than half behind her", authorized)
+    proved require kept_authorized
+
+    real_letters = allowed_changes.new_filings_cite_real_letters(before, after)
+    tx.guard_rule("a filing cites only letters that its lot has", real_letters)
+
+    dated_today = allowed_changes.new_filings_are_dated_today(before, after, tx.now)
+    kept_dated_today = tx.keeps_rule("a filing is dated the day that it's recorded", dated_today)
+    proved require kept_dated_today
 
     filings_are_fixed = filings.all_old_rows(before.filings, _ => false)
     kept_filings_are_fixed =

@@ -17,6 +17,7 @@ Open http://127.0.0.1:8081 and sign in as that admin, who is also an agent. Give
 ## What's proved, and what's only tested
 Proved of every change that the server can make, and checked again as each is saved:
 - Only its owner can grant or withdraw a letter. It's granted by a present owner, and is never reworded, deleted or restored.
+- A filing is only recorded by the lot's agent, on its shares as they stand, and the letters that it cites cover more than half.
 - A recorded filing is never changed or removed.
 - Only a lot's own agent can change it or its plans. Once it has had a letter, it keeps its address and isn't removed.
 
@@ -26,7 +27,7 @@ Proved of the functions that do the sums:
 
 Checked on every save, and tested, but not proved:
 - A new lot's shares total one, and only change by a transfer that stays on record.
-- A filing is recorded by the lot's agent, for today, on the real shares and letters, with more than half behind it.
+- The letters that a filing cites are the lot's own, as they're saved.
 
 Only tested: who can see what, whom to ask, how long a majority lasts, reading a typed share, the mail, the accounts and everything on the page. Lots, letters and filings are private rows, and the compiler checks that only the rules and four functions in src/access.stet can get a reader for one.
 
@@ -47,4 +48,4 @@ For a hosting service, run `stet release --verify --target x86_64-linux-gnu` and
 - DATA is the folder that it saves in, which has to be on a disk that lasts. After the first start, set DATA_THERE=1, so that it won't start empty if that disk is missing. Back it up with `out/backup --from FOLDER --to NEW_FOLDER`, and never with cp.
 - ADMIN_EMAIL and ADMIN_PASSWORD add an admin. Use an address that's yours, since its mail can reset the password. If no admin can sign in, a new address adds another.
 - TIME_ZONE is the office's, such as America/New_York, and decides when a letter's last day ends. It's UTC until it's first set, and is then remembered.
-- SMTP is the mail relay's HOST:PORT, and SMTP_LOGIN is user:password@HOST if it needs a login. MAIL_FROM is the sender's address, and SITE_URL is where a mail's links lead.
+- SMTP is the mail relay's HOST:PORT, and SMTP_LOGIN is user:password@HOST if it needs a login. MAIL_FROM is the sender's address, and SITE_URL is where a mail's links lead. Owners can't get in without mail, so until it's set up, recording a lot or a transfer is refused. To try a built server, SMTP=log prints each mail.

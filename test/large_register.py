@@ -1,0 +1,69 @@
+#!/usr/bin/env python3
+"""Gives the built server a busy agent's register: 300 lots, and one that has 300 owners."""
+import http.cookiejar, json, os, socket, subprocess, tempfile, time, urllib.request
+
+with socket.socket() as probe:
+    probe.bind(("127.0.0.1", 0))
+    port = probe.getsockname()[1]
+site = f"http://127.0.0.1:{port}"
+browser = urllib.request.build_opener(
+    urllib.request.ProxyHandler({}), urllib.request.HTTPCookieProcessor(http.cookiejar.CookieJar())
+)
+
+
+def call(export, **arguments):
+    headers = {"content-type": "application/json", "origin": site}
+    request = urllib.request.Request(f"{site}/_calls/{export}", json.dumps(arguments).encode(), headers)
+    try:
+        return json.loads(browser.open(request, timeout=30).read() or "null")
+    except urllib.error.HTTPError as refusal:
+        raise SystemExit(f"{export}: {refusal.code} {refusal.read()}")
+
+
+def wait_until_serving():
+    for _ in range(300):
+        try:
+            return browser.open(f"{site}/healthz", timeout=5)
+        except OSError:
+            time.sleep(0.1)
+    raise SystemExit("The server didn't start.")
+
+
+def add_lot(number, owner_count):
+    owners = [
+        {"row": i, "name": f"Heir {i}", "email": f"heir{i}@example.com", "share": f"1/{owner_count}"}
+        for i in range(owner_count)
+    ]
+    place = {"address": f"{number} Long Road", "parcel": str(number)}
+    lot_id = call("lots/add", new_lot={"property": place, "owners": owners})
+    call("plans/add", lot_id=lot_id, work={"title": "Roof", "kind": "zoning", "planned_for": "9999-01-01"})
+    return lot_id
+
+
+def fill_and_read_back():
+    call("account/sign_in", email="admin@example.com", password="a-password")
+    for number in range(300):
+        add_lot(number, 4)
+    lot_id = add_lot(300, 300)
+    seller_id = call("lots/one", id=lot_id)["owners"][0]["id"]
+    call("transfers/record", lot_id=lot_id, seen_count=0, deed={
+        "kind": "sale", "seller_id": seller_id, "buyer_name": "Di", "buyer_email": "di@example.com",
+        "share": "1/301", "dated": "2000-01-01",
+    })
+    shares = [owner["share"] for owner in call("lots/one", id=lot_id)["owners"]]
+    assert shares == ["1/300"] * 299 + ["1/301", "1/90300"], shares
+    assert len(call("overview/mine")["plans"]) == len(call("lots/list")) == 301
+
+
+with tempfile.TemporaryDirectory() as folder:
+    settings = {
+        "PORT": str(port), "DATA": f"{folder}/data", "SMTP": "log",
+        "ADMIN_EMAIL": "admin@example.com", "ADMIN_PASSWORD": "a-password",
+    }
+    server = subprocess.Popen([os.environ["PROGRAM"]], env=os.environ | settings, stdout=subprocess.DEVNULL, stderr=subprocess.DEVNULL)
+    try:
+        wait_until_serving()
+        fill_and_read_back()
+    finally:
+        server.kill()
+        server.wait()

@@ -200,3 +200,15 @@ test "a record points out an earlier sale that was recorded late, and keeps its 
     expect says(tab, "was only recorded after it") and tab.texts(css(".sum b")) == ["2/3"]
   })
 }
+
+test "a sale isn't called late if the filing counted it, or if it came afterward" {
+  play(() => {
+    mill = mill_lane()
+    deed = Deed { ..sale(mill, "bo", "di", "1/6"), dated: day("2027-02-01") }
+    mill.rita.send(Server.transfers.record(mill.id, Seen.of(0), deed))
+    id = ready_filing(mill).0
+    mill.rita.send(recording(mill, id))
+    sell(mill, "cy", "di", "1/6")
+    expect record_of(mill, id)?.has_late_transfer == false
+  })
+}

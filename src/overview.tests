@@ -1,6 +1,6 @@
 import test_tabs { css }
 import server/scenarios { wait }
-import ./helpers { grant, mill_lane, new_lot, plan, says, table_rows }
+import ./helpers { grant, mill_lane, new_lot, plan, says, sell, table_rows }
 import ./lots
 import ./main { play }
 import ./people { agent }
@@ -44,5 +44,17 @@ test "a new agent is shown how to begin, and can be an owner too" with test_tabs
     expect says(tab, "Plan a filing.") and not says(tab, "Elm Row")
     tab.click("Your properties")
     expect says(tab, "Your share is 2/5 (40%).")
+  })
+}
+
+test "a filing that's short is counted as waiting, and drawn to scale" with test_tabs {
+  play(() => {
+    mill = mill_lane()
+    _ = grant(mill, mill.ann, [:zoning], "2027-06-30")
+    sell(mill, "ann", "bo", "1/4")
+    _ = plan(mill, :zoning, "2027-04-15")
+    tab = mill.rita.open_tab("/")
+    expect tab.texts(css(".stats dd")) == ["0", "0", "1", "1"]
+    expect tab.attribute(css(".meter > span"), "style") == "width: 25%;"
   })
 }

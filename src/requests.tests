@@ -1,9 +1,12 @@
+import calls { Edit }
 import test_tabs { css }
 import server/scenarios { Checkpoint, checkpoint, last_as_reply, wait }
-import ./helpers { grant, mill_lane, owner_id, plan, recording, says, sell }
+import ./helpers { grant, mill_lane, owner_id, plan, recording, says, sell, work }
 import ./letters
 import ./main { play }
 import ./people { agent }
+import ./plans
+import ./properties
 
 with scenarios
 
@@ -75,5 +78,17 @@ test "owners hear of a filing that relied on them, and the agent hears of a with
     expect mail_to("cy", since) is [text] and text.contains("Work: Rear extension")
     expect mail_to("bo", since).is_empty()
     expect mail_to("rita", since).any(it => it.contains("cy has withdrawn"))
+  })
+}
+
+test "a request goes when its plan is given another kind" {
+  play(() => {
+    mill = mill_lane()
+    id = plan(mill, :zoning, "2027-04-15")
+    mill.rita.send(Server.requests.ask(mill.id, id, owner_id(mill, "bo")))
+    change = Edit.of(work(:zoning, "2027-04-15"), work(:demolition, "2027-04-15"))
+    _ = mill.rita.send(Server.plans.update(mill.id, id, change))
+    expect mill.bo.send(Server.properties.one(mill.id)).stake is some(stake)
+      and stake.requests.is_empty()
   })
 }

@@ -45,7 +45,7 @@ pub fn letters_stay_as_signed(before: State, after: State, now: Moment) -> Bool 
   after.letters.all_changes(before.letters, (key, old_row, new_row) => {
     stored = new_row else return false
     match old_row {
-      none => is_from_present_owner(before, key.0, stored)
+      none => is_from_present_owner(before, key.0, stored) and is_new(inside(stored), key.1, now)
       some(old_stored) => is_withdrawal(inside(old_stored), inside(stored), now)
     }
   })
@@ -54,10 +54,17 @@ pub fn letters_stay_as_signed(before: State, after: State, now: Moment) -> Bool 
 fn is_from_present_owner(db: State, lot_id: Str, stored: Private<Letter>) -> Bool {
   stored_lot = db.lots.get(lot_id) else return false
   (lot, letter) = (inside(stored_lot), inside(stored))
+  holding = lot.ownership.holdings.get(stored.owner) else return false
   letter.owner_id == stored.owner
-    and lot.ownership.tenure_of(stored.owner) == letter.tenure
+    and letter.owner_name == holding.owner.name
+    and letter.tenure == holding.tenure
     and letter.agent_id == stored_lot.owner
+    and db.names.get(letter.agent_id) == letter.agent_name
     and letter.property == lot.property
+}
+
+fn is_new(letter: Letter, id: Str, now: Moment) -> Bool {
+  letter.id == id and letter.granted_at == now and letter.withdrawn_at is none
 }
 
 fn is_withdrawal(was: Letter, letter: Letter, now: Moment) -> Bool {
@@ -94,6 +101,17 @@ pub fn new_filings_cite_real_letters(before: State, after: State) -> Bool {
       cited = line.letter else return true
       stored_letters.any(stored => inside(stored) == cited)
     })
+  })
+}
+
+pub fn new_filings_match_the_register(before: State, after: State) -> Bool {
+  after.filings.all_changes(before.filings, (key, _, new_row) => {
+    stored = new_row else return true
+    (filing, lot) = (inside(stored), inside(before.lots.get(key.0) else return false))
+    filing.property == lot.property
+      and filing.transfer_count == lot.transfers.size
+      and before.names.get(stored.owner) == filing.agent_name
+      and before.plans.get(key)?.work == filing.work
   })
 }
 

@@ -132,6 +132,11 @@ pub State is saved_state.Stored {
     real_letters = allowed_changes.new_filings_cite_real_letters(before, after)
     tx.guard_rule("a filing cites only letters that its lot has", real_letters)
 
+    as_registered = allowed_changes.new_filings_match_the_register(before, after)
+    kept_as_registered =
+      tx.keeps_rule("a filing describes its lot, agent and plan as they stand", as_registered)
+    proved require kept_as_registered
+
     dated_today = allowed_changes.new_filings_are_dated_today(before, after, tx.now)
     kept_dated_today = tx.keeps_rule("a filing is dated the day that it's recorded", dated_today)
     proved require kept_dated_today

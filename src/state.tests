@@ -25,6 +25,8 @@ fn sample_lot() -> Lot {
   )
 }
 
+const elm_row = lot.Property { address: "Elm Row", parcel: "7" }
+
 fn sample_letter(name: Name) -> Letter { letter_from(name, [:zoning], "1970-01-01") }
 
 fn put_letter(edit db: State, owner_id: Str, letter: Letter) {
@@ -50,16 +52,23 @@ fn filing_on(letters: [Letter], lot: Lot = sample_lot()) -> Filing {
 
 fn sample_filing() -> Filing { filing_on([sample_letter("ann"), cys_letter()]) }
 
-// Rita keeps two lots. The first has a filing, Ann's and Cy's letters are in force, and Bo has
-// withdrawn his.
+// Rita keeps two lots. The first has a filing and some plans, Ann's and Cy's letters are in force,
+// and Bo has withdrawn his.
 fn sample_state() -> State {
   var db = State {}
-  db.names.insert("ann", "ann")
+  for name in ["ann", "rita", "sam"] { db.names.insert(name, name) }
   for id in ["lot", "spare"] { db.lots.insert(id, Private("rita", sample_lot())) }
   put_letter(edit db, "ann", sample_letter("ann"))
   put_letter(edit db, "bo", withdrawn(sample_letter("bo")))
   put_letter(edit db, "cy", cys_letter())
   db.filings.insert(("lot", "filed"), Private("rita", sample_filing()))
+
+  // The filing's plan is left, so that only the rule against changing a filing can refuse that.
+  for id in ["filed", "new"] {
+    db.plans.insert(("lot", id), Plan { work: sample_filing().work })
+  }
+
+  db.plans.insert(("lot", "razing"), Plan { work: work(:demolition, "1970-01-01") })
   db
 }
 
@@ -105,7 +114,7 @@ test "shares only change by a transfer, which stays on record" {
 }
 
 test "a lot that has had a letter keeps its address, and isn't removed" {
-  moved = Lot { ..sample_lot(), property: lot.Property { address: "Elm Row", parcel: "7" } }
+  moved = Lot { ..sample_lot(), property: elm_row }
   expect is_allowed("rita", :agent, db => db.lots.put("spare", Private("rita", moved)))
   expect not may_save_lot(moved)
   expect not is_allowed("rita", :agent, db => db.lots.remove("lot"))
@@ -131,10 +140,34 @@ test "a letter is from a present owner, and can then only be withdrawn" {
   expect not is_allowed("ann", :owner, db => db.letters.remove(("lot", sample_letter("ann").id)))
 }
 
+test "a new letter says truly who granted it, to whom, for what and when" {
+  letter = Letter { ..sample_letter("ann"), id: "new" }
+  expect may_save_letter("ann", letter)
+  expect not may_save_letter(
+    "ann",
+    each(
+      Letter { ..letter, granted_at: Moment.epoch() - 1s },
+      Letter { ..letter, granted_at: Moment.epoch() + 1s },
+      Letter { ..letter, owner_id: "bo" },
+      Letter { ..letter, owner_name: "bo" },
+      Letter { ..letter, agent_name: "sam" },
+      Letter { ..letter, agent_id: "sam", agent_name: "sam" },
+      Letter { ..letter, property: elm_row },
+      withdrawn(letter),
+    ),
+  )
+
+  expect not is_allowed(
+    "ann",
+    :owner,
+    db => db.letters.put(("lot", "other"), Private("ann", letter)),
+  )
+}
+
 test "only a lot's own agent can plan its filings" {
   plan = Plan { work: work(:zoning, "1970-01-01") }
-  expect is_allowed("rita", :agent, db => db.plans.put(("lot", "new"), plan))
-  expect not is_allowed(each("ann", "sam"), :admin, db => db.plans.put(("lot", "new"), plan))
+  expect is_allowed("rita", :agent, db => db.plans.put(("lot", "next"), plan))
+  expect not is_allowed(each("ann", "sam"), :admin, db => db.plans.put(("lot", "next"), plan))
 }
 
 fn may_file(filing: Filing, by: Str = "rita", id: Str = "new") -> Bool {
@@ -146,10 +179,18 @@ test "a filing is recorded by its agent, with more than half behind her" {
   expect may_file(filing)
   expect not may_file(filing, by: "sam")
   expect not may_file(Filing { ..filing, filed_on: day("1969-12-31") })
-  expect not may_file(Filing { ..filing, work: work(:demolition, "1970-01-01") })
+  expect not may_file(Filing { ..filing, work: work(:demolition, "1970-01-01") }, id: "razing")
   expect not may_file(filing_on([anns_letter]))
   expect not may_file(filing_on([anns_letter, sample_letter("bo")]))
   expect not may_file(filing_on([anns_letter], lot: sample_lot().after(sale("bo", "ann", "1/6"))))
+}
+
+test "a filing describes its lot, agent and plan as they stand" {
+  filing = sample_filing()
+  expect not may_file(Filing { ..filing, property: elm_row })
+  expect not may_file(Filing { ..filing, transfer_count: each(0, 2) })
+  expect not may_file(Filing { ..filing, agent_name: "sam" })
+  expect not may_file(filing, id: each("razing", "unplanned"))
 }
 
 test "a recorded filing is never changed or removed" {

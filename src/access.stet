@@ -6,6 +6,7 @@ import server/backend { Staff, User }
 import server/private_rows { Private }
 import ../share/fraction { Fraction }
 import ../share/kinds { FilingKind }
+import ./allowed_changes
 import ./filing { Filing, Plan, Work }
 import ./letter { Letter }
 import ./lot { Lot }
@@ -165,6 +166,9 @@ pub fn visible_letter(user: User, stored: Private<Letter>) -> Letter? {
 
 // A lot's agent gets all of its letters, and anyone else gets their own. The oldest is first.
 pub fn letters(db: State, user: User, lot_id: Str) -> List<Letter> {
+  // Each is a saved letter of this lot, as it stands.
+  claim every found in result { allowed_changes.has_letter(db, lot_id, found) }
+
   db.letters.all().under(lot_id).values().filter_map(stored => visible_letter(user, stored))
 }
 

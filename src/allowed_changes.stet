@@ -96,12 +96,15 @@ fn is_authorized(filing: Filing, ownership: Ownership) -> Bool {
 pub fn new_filings_cite_real_letters(before: State, after: State) -> Bool {
   after.filings.all_changes(before.filings, (key, _, new_row) => {
     filing = inside(new_row else return true)
-    stored_letters = before.letters.all().under(key.0).values()
     filing.authority.lines.all(line => {
       cited = line.letter else return true
-      stored_letters.any(stored => inside(stored) == cited)
+      has_letter(before, key.0, cited)
     })
   })
+}
+
+pub fn has_letter(db: State, lot_id: Str, letter: Letter) -> Bool {
+  db.letters.all().under(lot_id).values().any(stored => inside(stored) == letter)
 }
 
 pub fn new_filings_match_the_register(before: State, after: State) -> Bool {

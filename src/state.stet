@@ -130,7 +130,8 @@ pub State is saved_state.Stored {
     proved require kept_authorized
 
     real_letters = allowed_changes.new_filings_cite_real_letters(before, after)
-    tx.guard_rule("a filing cites only letters that its lot has", real_letters)
+    kept_real_letters = tx.keeps_rule("a filing cites only letters that its lot has", real_letters)
+    proved require kept_real_letters
 
     as_registered = allowed_changes.new_filings_match_the_register(before, after)
     kept_as_registered =

@@ -52,8 +52,8 @@ fn filing_on(letters: [Letter], lot: Lot = sample_lot()) -> Filing {
 
 fn sample_filing() -> Filing { filing_on([sample_letter("ann"), cys_letter()]) }
 
-// Rita keeps two lots. The first has a filing and some plans, Ann's and Cy's letters are in force,
-// and Bo has withdrawn his.
+// Rita keeps two lots, and has plans for both. The first has a filing, Ann's and Cy's letters are
+// in force, and Bo has withdrawn his.
 fn sample_state() -> State {
   var db = State {}
   for name in ["ann", "rita", "sam"] { db.names.insert(name, name) }
@@ -64,8 +64,8 @@ fn sample_state() -> State {
   db.filings.insert(("lot", "filed"), Private("rita", sample_filing()))
 
   // The filing's plan is left, so that only the rule against changing a filing can refuse that.
-  for id in ["filed", "new"] {
-    db.plans.insert(("lot", id), Plan { work: sample_filing().work })
+  for key in [("lot", "filed"), ("lot", "new"), ("spare", "new")] {
+    db.plans.insert(key, Plan { work: sample_filing().work })
   }
 
   db.plans.insert(("lot", "razing"), Plan { work: work(:demolition, "1970-01-01") })
@@ -181,8 +181,24 @@ test "a filing is recorded by its agent, with more than half behind her" {
   expect not may_file(Filing { ..filing, filed_on: day("1969-12-31") })
   expect not may_file(Filing { ..filing, work: work(:demolition, "1970-01-01") }, id: "razing")
   expect not may_file(filing_on([anns_letter]))
-  expect not may_file(filing_on([anns_letter, sample_letter("bo")]))
   expect not may_file(filing_on([anns_letter], lot: sample_lot().after(sale("bo", "ann", "1/6"))))
+}
+
+test "a filing cites only letters that its lot has" {
+  expect not may_file(filing_on([
+    sample_letter("ann"),
+    each(
+      sample_letter("bo"),
+      Letter { ..cys_letter(), id: "never granted" },
+      Letter { ..cys_letter(), terms: letter.Terms { kinds: [:zoning], until: day("1999-01-01") } },
+    ),
+  ]))
+}
+
+test "a filing can't cite the letters of another lot with the same owners" {
+  expect not is_allowed("rita", :agent, db => {
+    db.filings.put(("spare", "new"), Private("rita", sample_filing()))
+  })
 }
 
 test "a filing describes its lot, agent and plan as they stand" {

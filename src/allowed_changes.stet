@@ -23,6 +23,19 @@ pub fn shares_move_by_transfer(before: State, after: State) -> Bool {
   })
 }
 
+// The same rule, as it's proved. The guard above has to make the transfer again, since the numbers
+// that this compares are too large to work out.
+pub spec fn shares_move_as_recorded(before: State, after: State) -> Bool {
+  every id: Text {
+    if before.lots.row(id) is some(old_stored) and after.lots.row(id) is some(new_stored) {
+      (was, lot) = (inside(old_stored), inside(new_stored))
+      lot.is_one_transfer_after(was)
+        or (lot.transfers == was.transfers
+          and ownership.moves_nothing(lot.ownership, was.ownership))
+    }
+  }
+}
+
 // The shares total one, so nobody can be missing if the others' are the same.
 fn has_same_shares(ownership: Ownership, was: Ownership) -> Bool {
   ownership.whole == was.whole and ownership.holdings.all((id, holding) => {

@@ -33,7 +33,20 @@ pub fn Lot.after(self, transfer: Transfer) -> Lot {
     result.property == @property and result.transfers == @transfers + [transfer]
   }
 
+  claim if succeeds { result.is_one_transfer_after(self) }
+
   Transfer { seller, buyer, share, .. } = transfer
   ownership = @ownership.after_transfer(seller.id, buyer, share, @transfers.size + 1)
   Lot { property: @property, ownership, transfers: @transfers + [transfer] }
+}
+
+// One transfer has been added to the record, and the shares have moved just as it says.
+pub spec fn Lot.is_one_transfer_after(self, was: Lot) -> Bool {
+  opaque
+
+  transfer = @transfers.last() else return false
+  Transfer { seller, buyer, share, .. } = transfer
+  @transfers == was.transfers + [transfer]
+    and ownership.moves_exactly(@ownership, was.ownership, seller.id, buyer.id, share)
+    and ownership.keeps_tenures(@ownership, was.ownership, buyer, @transfers.size)
 }

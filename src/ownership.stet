@@ -53,10 +53,19 @@ pub fn Ownership.largest_first(self) -> List<Holding> {
 }
 
 pub fn Ownership.with_name(self, owner_id: Str, name: Name) -> Ownership {
+  claim never panics
+  claim moves_nothing(result, self)
+
   holding = @holdings.get(owner_id) else return self
   var holdings = copy @holdings
   holdings[owner_id] = Holding { ..holding, owner: Owner { ..holding.owner, name } }
   Ownership { whole: @whole, holdings }
+}
+
+pub spec fn moves_nothing(after: Ownership, before: Ownership) -> Bool {
+  after.whole == before.whole and every id: Text {
+    after.parts_of(id) == before.parts_of(id) and after.tenure_of(id) == before.tenure_of(id)
+  }
 }
 
 pub fn Refusal.sentence(self) -> Text {

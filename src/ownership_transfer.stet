@@ -13,18 +13,7 @@ pub fn Ownership.after_transfer(
   // In particular, the shares never fail the test that they total one.
   claim never panics
 
-  // The seller loses exactly that share, the buyer gains it, and everyone else has what they had.
-  // Both sides are multiplied by all three denominators.
-  claim if succeeds {
-    every id: Text {
-      result.parts_of(id) * @whole * share.denominator
-        == (
-          @parts_of(id) * share.denominator
-            + direction(id, seller_id, buyer.id) * share.numerator * @whole
-        ) * result.whole
-    }
-  }
-
+  claim if succeeds { moves_exactly(result, self, seller_id, buyer.id, share) }
   claim if succeeds { keeps_tenures(result, self, buyer, number) }
 
   if seller_id == buyer.id { fail Refusal.same_person }
@@ -39,8 +28,28 @@ pub fn Ownership.after_transfer(
   finer.move_parts(seller_id, buyer, parts, number).in_fewest_parts()
 }
 
+// The seller loses exactly that share, the buyer gains it, and everyone else has what they had.
+// Both sides are multiplied by all three denominators.
+pub spec fn moves_exactly(
+  after: Ownership,
+  before: Ownership,
+  seller_id: Str,
+  buyer_id: Str,
+  share: Fraction,
+) -> Bool {
+  opaque
+
+  every id: Text {
+    after.parts_of(id) * before.whole * share.denominator
+      == (
+        before.parts_of(id) * share.denominator
+          + direction(id, seller_id, buyer_id) * share.numerator * before.whole
+      ) * after.whole
+  }
+}
+
 // Those who stay keep their tenure, and a newcomer holds in their own name, with a new one.
-spec fn keeps_tenures(after: Ownership, before: Ownership, buyer: Owner, number: Int) -> Bool {
+pub spec fn keeps_tenures(after: Ownership, before: Ownership, buyer: Owner, number: Int) -> Bool {
   every id, holding in after.holdings {
     match before.holdings.get(id) {
       some(held) => holding.owner == held.owner and holding.tenure == held.tenure

@@ -146,5 +146,10 @@ pub State is saved_state.Stored {
     kept_filings_are_fixed =
       tx.keeps_rule("a recorded filing is never changed or removed", filings_are_fixed)
     proved require kept_filings_are_fixed
+
+    // This never runs. It comes last, since its facts only get in the way of the proofs above.
+    if not tx.skips_proof {
+      proved require allowed_changes.shares_move_as_recorded(before, after)
+    }
   }
 }

@@ -111,6 +111,9 @@ test "shares only change by a transfer, which stays on record" {
   expect not may_save_lot(Lot { ..sold, ownership: owned_by([("di", "1")]) })
   expect not may_save_lot(Lot { ..sold, transfers: [sale("ann", "di", "1/4")] })
   expect not may_save_lot(Lot { ..was, transfers: [] })
+  expect not may_save_lot(Lot { ..was, transfers: [sale("ann", "cy", "1/6")] })
+  expect not may_save_lot(Lot { ..was, transfers: sold.transfers })
+  expect may_save_lot(Lot { ..was, ownership: was.ownership.with_name("bo", "Beau") })
 }
 
 test "a lot that has had a letter keeps its address, and isn't removed" {

@@ -12,6 +12,14 @@ fn inside<T>(stored: Private<T>) -> read T {
   stored.read(private_rows.read_as(stored.owner)) else panic("its owner can read it")
 }
 
+pub fn new_lots_have_no_past(before: State, after: State) -> Bool {
+  after.lots.all_changes(before.lots, (_, old_row, new_row) => {
+    (none, some(stored)) = (old_row, new_row) else return true
+    lot = inside(stored)
+    lot.transfers.is_empty() and lot.ownership.holdings.all((_, holding) => holding.tenure == 0)
+  })
+}
+
 pub fn shares_move_by_transfer(before: State, after: State) -> Bool {
   after.lots.all_changes(before.lots, (_, old_row, new_row) => {
     (some(old_stored), some(new_stored)) = (old_row, new_row) else return true

@@ -2,6 +2,7 @@
 // shares are added and compared without rounding.
 part ownership_transfer
 
+import server/store
 import ../share/fraction { Denominator, Fraction, Parts }
 
 pub type Name = Text
@@ -14,8 +15,12 @@ pub data Owner { id: Text, name: Name, email: Text }
 // Someone who sells everything and buys in again has a new one.
 pub data Holding { owner: Owner, parts: Parts, tenure: Int } where parts > 0
 
-pub data Ownership { whole: Denominator, holdings: Map<Text, Holding> }  // by the owner's id
+pub type Ownership { pub readonly whole: Denominator, pub readonly holdings: Map<Text, Holding> }
   where holdings.values().sum(parts_held) == whole
+  // Otherwise one person's letter could speak for another's share, or for two.
+  claim every id, holding in @holdings { holding.owner.id == id }
+
+pub Ownership is store.Row
 
 fn parts_held(holding: Holding) -> Int { holding.parts }
 
@@ -29,6 +34,8 @@ pub type Refusal =
 
 // A lot's first owners.
 pub fn Ownership.new(shares: [(Owner, Fraction)]) -> Ownership {
+  claim if succeeds { every _, holding in result.holdings { holding.tenure == 0 } }
+
   fractions = shares.map(((_, share)) => share)
   total = fraction.total(fractions)
   if total is not :one { fail Refusal.not_one(total) }

@@ -99,6 +99,10 @@ pub State is saved_state.Stored {
       tx.keeps_rule("only a lot's own agent can record or change it", only_own_lots)
     proved require kept_only_own_lots
 
+    no_past = allowed_changes.new_lots_have_no_past(before, after)
+    kept_no_past = tx.keeps_rule("a new lot has only first owners, and no transfers", no_past)
+    proved require kept_no_past
+
     by_transfer = allowed_changes.shares_move_by_transfer(before, after)
     tx.guard_rule("shares only change by a transfer, which stays on record", by_transfer)
 

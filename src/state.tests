@@ -17,13 +17,13 @@ fn sale(seller: Name, buyer: Name, sold: Str) -> lot.Transfer {
   }
 }
 
-// Ann has a half, Bo a third and Cy a sixth.
-fn sample_lot() -> Lot {
+fn new_lot() -> Lot {
   property = lot.Property { address: "12 Mill Lane", parcel: "7" }
-  Lot { property, ownership: owned_by([("ann", "1/2"), ("bo", "1/2")]) }.after(
-    sale("bo", "cy", "1/6")
-  )
+  Lot { property, ownership: owned_by([("ann", "1/2"), ("bo", "1/2")]) }
 }
+
+// Ann has a half, Bo a third and Cy a sixth.
+fn sample_lot() -> Lot { new_lot().after(sale("bo", "cy", "1/6")) }
 
 const elm_row = lot.Property { address: "Elm Row", parcel: "7" }
 
@@ -90,13 +90,18 @@ test "only an admin can change someone else's name" {
 }
 
 test "only a lot's own agent can record or change it" {
-  expect is_allowed("rita", :agent, db => db.lots.put("new", Private("rita", sample_lot())))
+  expect is_allowed("rita", :agent, db => db.lots.put("new", Private("rita", new_lot())))
   expect is_allowed("rita", :agent, db => db.lots.remove("spare"))
   expect not is_allowed("rita", :owner, db => db.lots.remove("spare"))
-  expect not is_allowed("ann", :owner, db => db.lots.put("new", Private("ann", sample_lot())))
-  expect not is_allowed("sam", :admin, db => db.lots.put("new", Private("rita", sample_lot())))
+  expect not is_allowed("ann", :owner, db => db.lots.put("new", Private("ann", new_lot())))
+  expect not is_allowed("sam", :admin, db => db.lots.put("new", Private("rita", new_lot())))
   expect not is_allowed("sam", :admin, db => db.lots.put("lot", Private("sam", sample_lot())))
   expect not is_allowed("sam", :admin, db => db.lots.remove("spare"))
+}
+
+test "a new lot has only first owners, and no transfers" {
+  lot = each(Lot { ..sample_lot(), transfers: [] }, new_lot().after(sale("ann", "bo", "1/4")))
+  expect not is_allowed("rita", :agent, db => db.lots.put("new", Private("rita", lot)))
 }
 
 fn may_save_lot(lot: Lot) -> Bool {

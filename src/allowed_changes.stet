@@ -1,4 +1,6 @@
 // What `State.rules` asks of each change. A row is none before it's added, and after it's removed.
+part tenures
+
 import server/private_rows { Private }
 import ./filing { Filing }
 import ./letter { Letter }

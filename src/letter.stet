@@ -31,9 +31,15 @@ pub fn Letter.status(self, tenure: Int?, day: Date) -> LetterStatus {
 
 // Whether this letter puts that share behind a filing of that kind, on that day.
 pub fn Letter.covers(self, holding: Holding, kind: FilingKind, day: Date) -> Bool {
+  claim result == (@speaks_for(holding) and @terms.kinds.has(kind) and day <= @terms.until)
+
   @owner_id == holding.owner.id
     and @status(holding.tenure, day) is :in_force
     and @terms.kinds.has(kind)
+}
+
+pub spec fn Letter.speaks_for(self, holding: Holding) -> Bool {
+  @owner_id == holding.owner.id and @tenure == holding.tenure and @withdrawn_at is none
 }
 
 // Of the letters that cover that share, the one that lasts longest.

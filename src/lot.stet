@@ -28,12 +28,20 @@ pub data Transfer {
 // The transfers are in the order that they were recorded, and are numbered from 1.
 pub data Lot { property: Property, ownership: Ownership, transfers: List<Transfer> = [] }
 
+// If so, the next transfer's number is a tenure that none of its owners has.
+pub fn Lot.has_only_past_tenures(self) -> Bool {
+  claim result == every _, holding in @ownership.holdings { holding.tenure <= @transfers.size }
+
+  @ownership.holdings.all((_, holding) => holding.tenure <= @transfers.size)
+}
+
 pub fn Lot.after(self, transfer: Transfer) -> Lot {
   claim if succeeds {
     result.property == @property and result.transfers == @transfers + [transfer]
   }
 
   claim if succeeds { result.is_one_transfer_after(self) }
+  claim if succeeds and @has_only_past_tenures() { result.has_only_past_tenures() }
 
   Transfer { seller, buyer, share, .. } = transfer
   ownership = @ownership.after_transfer(seller.id, buyer, share, @transfers.size + 1)

@@ -25,6 +25,7 @@ claim never uses private_rows.read_as except [
   access.visible_letter,
   access.reliance,
   state.State.rules,
+  state.State.invariants,
 ]
 
 fn main() {

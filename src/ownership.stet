@@ -34,7 +34,9 @@ pub type Refusal =
 
 // A lot's first owners.
 pub fn Ownership.new(shares: [(Owner, Fraction)]) -> Ownership {
-  claim if succeeds { every _, holding in result.holdings { holding.tenure == 0 } }
+  claim if succeeds {
+    every _, holding in result.holdings { holding.tenure == 0 }
+  }
 
   fractions = shares.map(((_, share)) => share)
   total = fraction.total(fractions)

@@ -6,7 +6,7 @@ import server/members
 import server/private_rows { Private }
 import server/saved_state
 import server/store
-import ./allowed_changes
+import ./allowed_changes { has_only_past_tenures }
 import ./filing { Filing, Plan }
 import ./letter { Letter }
 import ./lot { Lot }
@@ -151,9 +151,25 @@ pub State is saved_state.Stored {
       tx.keeps_rule("a recorded filing is never changed or removed", filings_are_fixed)
     proved require kept_filings_are_fixed
 
-    // This never runs. It comes last, since its facts only get in the way of the proofs above.
+    // These never run. They come last, since their facts only get in the way of the proofs above.
     if not tx.skips_proof {
       proved require allowed_changes.shares_move_as_recorded(before, after)
+      proved require if has_only_past_tenures(before) { has_only_past_tenures(after) }
+
+      proof allowed_changes.follows_from_the_rules(before, after)
+      proved require if has_only_past_tenures(before) {
+        allowed_changes.letters_never_pass_or_revive(before, after)
+      }
+    }
+  }
+
+  // A start runs this with an empty `before`, to test the rows that another build may have saved.
+  // From there, it's proved of each change.
+  fn invariants(before: State, after: State, edit checks: saved_state.Checks) {
+    are_past = before.lots.size() > 0 or allowed_changes.finds_only_past_tenures(after)
+    checks.guard_rule("no owner or letter has a tenure that's still to come", are_past)
+    if are_past and checks.have_passed() {
+      proved require if has_only_past_tenures(before) { has_only_past_tenures(after) }
     }
   }
 }

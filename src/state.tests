@@ -221,3 +221,22 @@ test "a recorded filing is never changed or removed" {
   expect not may_file(Filing { ..sample_filing(), reference: "2" }, id: "filed")
   expect not is_allowed("rita", :admin, db => db.filings.remove(("lot", "filed")))
 }
+
+// Returns whether a start would accept the sample, had another build made this edit to it.
+fn may_start(make_edit: fn(edit State)) -> Bool {
+  var db = sample_state()
+  make_edit(edit db)
+  allowed_changes.finds_only_past_tenures(db)
+}
+
+test "a start refuses rows in which a letter could pass or come back" {
+  expect may_start(_ => {})
+  expect not may_start(db => db.lots.put("spare", Private("rita", Lot {
+    ..sample_lot(),
+    transfers: [],
+  })))
+
+  expect not may_start(db => put_letter(edit db, "di", Letter { ..sample_letter("di"), tenure: 2 }))
+  expect not may_start(db => put_letter(edit db, "bo", sample_letter("ann")))
+  expect not may_start(db => db.lots.remove("lot"))
+}

@@ -70,6 +70,11 @@ pub fn Fraction.parts_of(self, whole: Denominator) -> Parts {
 
 // The least number of equal parts in which each of these can be counted, unless that's too many.
 pub fn common_denominator(fractions: [Fraction]) -> Denominator? {
+  claim never panics
+  claim if result is some(whole) {
+    every fraction in fractions { whole % fraction.denominator == 0 }
+  }
+
   var common: Denominator = 1
   for fraction in fractions {
     factor = fraction.denominator / fraction.denominator.gcd(common)
@@ -79,12 +84,24 @@ pub fn common_denominator(fractions: [Fraction]) -> Denominator? {
   common
 }
 
+// What the shares come to, if the lot is cut into `whole` parts that suit them all.
+pub spec fn total_parts(shares: [Fraction], whole: Denominator) -> Int {
+  shares.sum(share => Int(share.numerator) * (whole / share.denominator))
+}
+
 pub type Total = one | short_by(Fraction) | over | too_fine
 
 pub fn total(shares: [Fraction]) -> Total {
+  claim never panics
+  claim (result is :one)
+    == (common_denominator(shares) is some(common) and total_parts(shares, common) == common)
+
   whole = common_denominator(shares) else return :too_fine
   var left: Parts = whole
-  for share in shares {
+  for at, share in shares {
+    invariant left == whole - total_parts(shares[..at], whole)
+
+    prove total_parts(shares[..at + 1], whole) <= total_parts(shares, whole)
     left = Parts.of(left - share.parts_of(whole)) else return :over
   }
 

@@ -31,3 +31,16 @@ test "shares are totalled without rounding" {
   expect total([share("1/2"), share("2/3")]) is :over
   expect total([share("1/999999999989"), share("1/999999999961")]) is :too_fine
 }
+
+type Small = Int where 1 <= it <= 24
+
+test "a common denominator is the least that suits every share" (a: Small, b: Small, c: Small) {
+  var least = 1
+  while least % a != 0 or least % b != 0 or least % c != 0 { least += 1 }
+  expect common_denominator([Fraction(1, a), Fraction(1, b), Fraction(1, c)]) == least
+}
+
+test "shares are only too fine if their common denominator is over 10^15" {
+  expect total([share("1/1000000000000000"), share("999999999999999/1000000000000000")]) is :one
+  expect total([share("1/1000000000000000"), share("1/3")]) is :too_fine
+}

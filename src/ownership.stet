@@ -34,9 +34,33 @@ pub type Refusal =
 
 // A lot's first owners.
 pub fn Ownership.new(shares: [(Owner, Fraction)]) -> Ownership {
+  // In particular, the shares never fail the test that they total one.
+  claim never panics
+
+  // Each has exactly the share that was entered, and nobody else has any.
   claim if succeeds {
-    every _, holding in result.holdings { holding.tenure == 0 }
+    every (owner, share) in shares {
+      result.holdings.get(owner.id) is some(holding)
+        and holding.owner == owner
+        and holding.parts * share.denominator == share.numerator * result.whole
+    }
   }
+
+  claim if succeeds {
+    every id, holding in result.holdings {
+      holding.tenure == 0 and any (owner, _) in shares { owner.id == id }
+    }
+  }
+
+  spec are_distinct = every i in 0..shares.size {
+    every j in 0..i { shares[i].0.id != shares[j].0.id }
+  }
+
+  spec none_is_empty = every (_, share) in shares { share.numerator > 0 }
+  claim succeeds
+    == (are_distinct
+      and none_is_empty
+      and fraction.total(shares.map(((_, share)) => share)) is :one)
 
   fractions = shares.map(((_, share)) => share)
   total = fraction.total(fractions)
@@ -44,7 +68,23 @@ pub fn Ownership.new(shares: [(Owner, Fraction)]) -> Ownership {
 
   whole = fraction.common_denominator(fractions) else panic("they've just been totalled")
   var holdings = Map<Text, Holding>()
-  for (owner, share) in shares {
+  for at, (owner, share) in shares {
+    invariant holdings.values().sum(parts_held) == fraction.total_parts(fractions[..at], whole)
+    invariant every id, _ in holdings {
+      any i in 0..at { shares[i].0.id == id }
+    }
+
+    invariant every i in 0..at {
+      holdings.get(shares[i].0.id) is some(held)
+        and held.owner == shares[i].0
+        and held.parts * shares[i].1.denominator == shares[i].1.numerator * whole
+        and shares[i].1.numerator > 0
+    }
+
+    invariant every i in 0..at {
+      every j in 0..i { shares[i].0.id != shares[j].0.id }
+    }
+
     if share.numerator == 0 { fail Refusal.empty_share }
     if holdings.has(owner.id) { fail Refusal.listed_twice(owner.email) }
     holdings[owner.id] = Holding { owner, parts: share.parts_of(whole), tenure: 0 }

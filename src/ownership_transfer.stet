@@ -13,6 +13,14 @@ pub fn Ownership.after_transfer(
   // In particular, the shares never fail the test that they total one.
   claim never panics
 
+  // Any share that the seller has can go to anyone else, if it and the lot's parts have a common
+  // denominator of up to 10^15.
+  claim succeeds
+    == (seller_id != buyer.id
+      and share.numerator > 0
+      and share.numerator * @whole <= @parts_of(seller_id) * share.denominator
+      and @whole * share.denominator <= 1_000_000_000_000_000 * share.denominator.gcd(@whole))
+
   claim if succeeds { moves_exactly(result, self, seller_id, buyer.id, share) }
   claim if succeeds { keeps_tenures(result, self, buyer, number) }
 
@@ -20,10 +28,13 @@ pub fn Ownership.after_transfer(
   if share.numerator == 0 { fail Refusal.empty_share }
 
   factor = share.denominator / share.denominator.gcd(@whole)
+  prove factor * share.denominator.gcd(@whole) == share.denominator
+  prove (factor > fraction.max_denominator / @whole) == (@whole * factor > fraction.max_denominator)
   if factor > fraction.max_denominator / @whole { fail Refusal.too_fine }
 
   finer = @split_parts(factor)
   parts = share.parts_of(finer.whole)
+  proof compares_alike(parts, @parts_of(seller_id), factor, @whole, share)
   if parts > finer.parts_of(seller_id) { fail Refusal.more_than_held(@share_of(seller_id)) }
   finer.move_parts(seller_id, buyer, parts, number).in_fewest_parts()
 }
@@ -184,4 +195,12 @@ proof fn divides_in_turn(number: Int, divisor: Int, smaller: Int) {
   if number % divisor == 0 {
     prove number == (number / divisor) * (divisor / smaller) * smaller
   }
+}
+
+proof fn compares_alike(parts: Int, held: Int, factor: Int, whole: Int, share: Fraction) {
+  require factor > 0 and parts * share.denominator == share.numerator * whole * factor
+  claim (parts <= held * factor) == (share.numerator * whole <= held * share.denominator)
+
+  prove (parts - held * factor) * share.denominator
+    == (share.numerator * whole - held * share.denominator) * factor
 }

@@ -56,10 +56,18 @@ fn has_same_shares(ownership: Ownership, was: Ownership) -> Bool {
   })
 }
 
+pub fn new_transfers_are_truly_dated(before: State, after: State, now: Moment) -> Bool {
+  after.lots.all_changes(before.lots, (_, old_row, new_row) => {
+    (some(old_stored), some(new_stored)) = (old_row, new_row) else return true
+    transfer = inside(new_stored).transfers.get(inside(old_stored).transfers.size) else return true
+    transfer.recorded_at == now and transfer.dated <= before.today(now)
+  })
+}
+
 pub fn lots_with_letters_stay(before: State, after: State) -> Bool {
   after.lots.all_changes(before.lots, (id, old_row, new_row) => {
     was = old_row else return true
-    before.letters.count_under(id) == 0
+    after.letters.count_under(id) == 0
       or (new_row is some(stored) and inside(stored).property == inside(was).property)
   })
 }

@@ -106,6 +106,11 @@ pub State is saved_state.Stored {
     by_transfer = allowed_changes.shares_move_by_transfer(before, after)
     tx.guard_rule("shares only change by a transfer, which stays on record", by_transfer)
 
+    truly_dated = allowed_changes.new_transfers_are_truly_dated(before, after, tx.now)
+    kept_truly_dated =
+      tx.keeps_rule("a transfer has already happened, and says when it was recorded", truly_dated)
+    proved require kept_truly_dated
+
     lots_stay = allowed_changes.lots_with_letters_stay(before, after)
     kept_lots_stay =
       tx.keeps_rule("a lot that has had a letter keeps its address, and isn't removed", lots_stay)

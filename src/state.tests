@@ -73,8 +73,12 @@ fn sample_state() -> State {
 }
 
 // Returns whether the rules let `user_id` make this edit to the sample.
-fn is_allowed(user_id: Str, role: Role, make_edit: fn(edit State)) -> Bool {
-  before = sample_state()
+fn is_allowed(
+  user_id: Str,
+  role: Role,
+  before: State = sample_state(),
+  make_edit: fn(edit State),
+) -> Bool {
   var after = copy before, tx = saved_state.fake_tx(user_id, Moment.epoch(), role.rank())
   make_edit(edit after)
   saved_state.run_rules(before, after, edit tx)
@@ -121,11 +125,32 @@ test "shares only change by a transfer, which stays on record" {
   expect may_save_lot(Lot { ..was, ownership: was.ownership.with_name("bo", "Beau") })
 }
 
+test "a transfer has already happened, and says when it was recorded" {
+  (was, sold) = (sample_lot(), sale("ann", "di", "1/4"))
+  expect may_save_lot(was.after(lot.Transfer { ..sold, dated: day("1969-12-31") }))
+  expect not may_save_lot(was.after(lot.Transfer { ..sold, dated: day("1970-01-02") }))
+  expect not may_save_lot(was.after(lot.Transfer { ..sold, recorded_at: Moment.epoch() - 1s }))
+}
+
 test "a lot that has had a letter keeps its address, and isn't removed" {
   moved = Lot { ..sample_lot(), property: elm_row }
   expect is_allowed("rita", :agent, db => db.lots.put("spare", Private("rita", moved)))
   expect not may_save_lot(moved)
   expect not is_allowed("rita", :agent, db => db.lots.remove("lot"))
+}
+
+test "an agent who owns a share can't grant a letter and move its lot in one change" {
+  var before = State {}
+  own_lot = Lot { ..new_lot(), ownership: owned_by([("rita", "1")]) }
+  before.names.insert("rita", "rita")
+  before.lots.insert("lot", Private("rita", own_lot))
+  is_moved = each(false, true)
+  expect is_moved != is_allowed("rita", :agent, before: before, db => {
+    put_letter(edit db, "rita", sample_letter("rita"))
+    if is_moved {
+      db.lots.put("lot", Private("rita", Lot { ..own_lot, property: elm_row }))
+    }
+  })
 }
 
 fn may_save_letter(user_id: Str, letter: Letter) -> Bool {

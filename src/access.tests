@@ -1,9 +1,9 @@
-import calls { Edit }
+import calls { Edit, Seen }
 import server/access_test { Customer }
 import server/scenarios { TestClient, anonymous }
 import server/two_worlds
 import ./account { joined, signed_in }
-import ./helpers { MillLane, grant, granting, mill_lane, new_lot, owner_id, recording, sell }
+import ./helpers { MillLane, grant, granting, mill_lane, new_lot, owner_id, recording, sale, sell }
 import ./main { play }
 import ./people { agent, invited }
 import ./letters
@@ -11,6 +11,8 @@ import ./lot { Property }
 import ./lots
 import ./requests
 import ./corrections
+import ./filings
+import ./transfers
 
 // This fails if a user can see or change what's another's, or use what's only for staff. It finds
 // each export by itself, and what's meant to be shared is listed here.
@@ -47,12 +49,123 @@ test "a co-owner or another agent can't tell what an owner's letter says" with s
     id = helpers.plan(mill, :zoning, "2027-04-15")
     mill.rita.send(Server.requests.ask(mill.id, id, owner_id(mill, "bo")))
     _ = grant(mill, mill.cy, [:zoning], "2027-06-30")
-    _ = worlds.secretly_either(
+    outsiders = [copy mill.bo, sam]
+    reply = worlds.secretly_either(
       owner: mill.ann,
-      outsiders: [copy mill.bo, sam],
+      outsiders: outsiders,
       () => mill.ann.post_call(granting(mill, [:zoning], "2027-06-30")),
       () => mill.ann.post_call(granting(mill, [:plumbing], "2027-03-31")),
     )
+
+    pry(mill, id, reply.text_at(""), outsiders)
+  })
+}
+
+// Cy's letter backed a filing, and he has since sold his share to Ann, whose letters now decide
+// alone. Another filing is planned, which Bo has been asked about. Returns that one's id too.
+fn after_cy_has_left() -> (MillLane, Text) {
+  mill = mill_lane()
+  for owner in [copy mill.ann, copy mill.cy] { _ = grant(mill, owner, [:plumbing], "2027-06-30") }
+  mill.rita.send(recording(mill, helpers.plan(mill, :plumbing, "2027-03-01")))
+  sell(mill, "cy", "ann", "1/6")
+  id = helpers.plan(mill, :zoning, "2027-04-15")
+  mill.rita.send(Server.requests.ask(mill.id, id, owner_id(mill, "bo")))
+  (mill, id)
+}
+
+// Sends what two_worlds can't make up. These refusals could name a letter, a total or a share.
+fn pry(mill: MillLane, plan_id: Str, letter_id: Str, outsiders: [TestClient]) {
+  filing = recording(mill, plan_id)
+  seen = Seen.of(Int(helpers.shown_lot(mill).transfers.size))
+  selling = Server.transfers.record(mill.id, seen, sale(mill, "ann", "bo", "1"))
+  for outsider in outsiders {
+    expect outsider.send(Server.letters.one(mill.id, letter_id)) fails _
+    expect outsider.send(Server.letters.withdraw(mill.id, letter_id)) fails _
+    expect outsider.send(Server.filings.one(mill.id, plan_id)) fails _
+    expect outsider.send(filing) fails _
+    expect outsider.send(selling) fails _
+  }
+}
+
+test "a co-owner, a former owner or another agent can't tell that an owner has granted"
+    with scenarios {
+  set_time_limit(10m)
+  two_worlds.run(play, worlds => {
+    (mill, id) = after_cy_has_left()
+    outsiders = [copy mill.bo, copy mill.cy, agent("sam")]
+    call = granting(mill, [:zoning], "2027-06-30")
+    reply = worlds.secretly(owner: mill.ann, outsiders: outsiders, () => mill.ann.post_call(call))
+    _ = grant(mill, mill.bo, [:zoning], "2027-06-30")  // Its id mustn't count the letters.
+    pry(mill, id, reply.text_at(""), outsiders)
+  })
+}
+
+test "a co-owner, a former owner or another agent can't tell that an owner has withdrawn"
+    with scenarios {
+  set_time_limit(10m)
+  two_worlds.run(play, worlds => {
+    (mill, id) = after_cy_has_left()
+    outsiders = [copy mill.bo, copy mill.cy, agent("sam")]
+    letter_id = grant(mill, mill.ann, [:zoning], "2027-06-30")
+    call = Server.letters.withdraw(mill.id, letter_id)
+    _ = worlds.secretly(owner: mill.ann, outsiders: outsiders, () => mill.ann.post_call(call))
+    _ = grant(mill, mill.bo, [:zoning], "2027-06-30")
+    pry(mill, id, letter_id, outsiders)
+  })
+}
+
+test "a former owner can't tell of a later sale" with scenarios {
+  set_time_limit(10m)
+  two_worlds.run(play, worlds => {
+    (mill, id) = after_cy_has_left()
+    letter_id = grant(mill, mill.ann, [:zoning], "2027-06-30")
+    call = Server.transfers.record(mill.id, Seen.of(1), sale(mill, "ann", "di", "1/6"))
+    _ = worlds.secretly(
+      owner: mill.rita,
+      outsiders: [copy mill.cy],
+      () => mill.rita.post_call(call),
+    )
+    pry(mill, id, letter_id, [copy mill.cy])
+  })
+}
+
+test "an owner or a former one can't tell of a filing or a request that left them out"
+    with scenarios {
+  set_time_limit(10m)
+  is_filing = each(true, false)
+  two_worlds.run(play, worlds => {
+    (mill, id) = after_cy_has_left()
+    outsiders = [copy mill.bo, copy mill.cy]
+    letter_id = grant(mill, mill.ann, [:zoning], "2027-06-30")
+    hidden_id = helpers.plan(mill, if is_filing { :plumbing } else { :demolition }, "2027-03-01")
+    call = if is_filing {
+      recording(mill, hidden_id)
+    } else {
+      Server.requests.ask(mill.id, hidden_id, owner_id(mill, "ann"))
+    }
+
+    _ = worlds.secretly(owner: mill.rita, outsiders: outsiders, () => mill.rita.post_call(call))
+    for outsider in outsiders { expect outsider.send(call) fails _ }
+    pry(mill, id, letter_id, outsiders)
+  })
+}
+
+test "an owner can't tell a co-owner's email address" with scenarios {
+  set_time_limit(10m)
+  two_worlds.run(play, worlds => {
+    mill = mill_lane()
+    (id, letter_id) =
+      (helpers.plan(mill, :zoning, "2027-04-15"), grant(mill, mill.ann, [:zoning], "2027-06-30"))
+    deed = sale(mill, "cy", "di", "1/6")
+    other_deed = transfers.Deed { ..deed, buyer_email: helpers.email_of("dy") }
+    _ = worlds.secretly_either(
+      owner: mill.rita,
+      outsiders: [copy mill.bo],
+      () => mill.rita.post_call(Server.transfers.record(mill.id, Seen.of(0), deed)),
+      () => mill.rita.post_call(Server.transfers.record(mill.id, Seen.of(0), other_deed)),
+    )
+
+    pry(mill, id, letter_id, [copy mill.bo])
   })
 }
 

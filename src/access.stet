@@ -134,6 +134,12 @@ pub data Reliance {
 
 // Returns none unless the filing relied on the caller's letter.
 pub fn reliance(user: User, stored: Private<Filing>) -> Reliance? {
+  claim (result is not none)
+    == (stored.read(private_rows.read_as(stored.owner)) is some(filed)
+      and any counted in filed.authority.lines {
+        counted.letter is some(cited) and cited.owner_id == user.id
+      })
+
   Filing { work, reference, filed_on, authority, .. } =
     try stored.read(private_rows.read_as(stored.owner))
   line = try authority.lines.first_where(it => it.letter?.owner_id == user.id)
@@ -155,6 +161,10 @@ pub fn reliances(db: State, user: User, lot_id: Str) -> List<Reliance> {
 // A letter is between its owner and the agent whom it names.
 pub fn visible_letter(user: User, stored: Private<Letter>) -> Letter? {
   claim if result is some(shown) { stored.owner == user.id or shown.agent_id == user.id }
+  spec saved = stored.read(private_rows.read_as(stored.owner))
+  claim if stored.owner == user.id or (saved?.agent_id == user.id and is_agent(user)) {
+    result == saved
+  }
 
   found = try stored.read(private_rows.read_as(stored.owner))
   if stored.owner == user.id or (found.agent_id == user.id and is_agent(user)) {
@@ -168,6 +178,14 @@ pub fn visible_letter(user: User, stored: Private<Letter>) -> Letter? {
 pub fn letters(db: State, user: User, lot_id: Str) -> List<Letter> {
   // Each is a saved letter of this lot, as it stands.
   claim every found in result { allowed_changes.has_letter(db, lot_id, found) }
+
+  // None that they may see is missed, and so left out of a total.
+  claim every id: Text {
+    if db.letters.row((lot_id, id)) is some(stored)
+        and visible_letter(user, stored) is some(found) {
+      result.has(found)
+    }
+  }
 
   db.letters.all().under(lot_id).values().filter_map(stored => visible_letter(user, stored))
 }

@@ -99,6 +99,8 @@ pub fn owned_lot(db: State, user: User, id: Str) -> OwnedLot {
 }
 
 pub fn find_owned_lot(db: State, user: User, id: Str) -> OwnedLot? {
+  claim (result is not none) == allowed_changes.has_owner(db, id, user.id)
+
   lot = try visible_lot(db, user, id)
   holding = try lot.ownership.holdings.get(user.id)
   OwnedLot { id, agent_id: try db.lots.get(id)?.owner, lot, holding }

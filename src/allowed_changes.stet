@@ -98,6 +98,10 @@ fn is_new(letter: Letter, id: Str, now: Moment) -> Bool {
   letter.id == id and letter.granted_at == now and letter.withdrawn_at is none
 }
 
+pub fn has_owner(db: State, lot_id: Str, owner_id: Str) -> Bool {
+  db.lots.get(lot_id) is some(stored) and inside(stored).ownership.holdings.has(owner_id)
+}
+
 fn is_withdrawal(was: Letter, letter: Letter, now: Moment) -> Bool {
   was.withdrawn_at is none and letter == Letter { ..was, withdrawn_at: now }
 }

@@ -89,10 +89,14 @@ fn check_adds_something(terms: Terms, holding: Holding, letters: [Letter]) {
   }
 }
 
-// This takes no `Seen`, since nothing that has happened meanwhile should hold up a withdrawal.
+// This takes no `Seen`, since nothing that has happened meanwhile should keep a letter in force.
 export mutation withdraw(user: User, edit db: State, edit tx: Tx, lot_id: Text, id: Text) {
   letter = access.own_letter(db, user, lot_id, id)
   if letter.withdrawn_at is not none { return }
+  if access.find_owned_lot(db, user, lot_id) is none {
+    fail calls.invalid("That letter has already ended, since you no longer own a share.")
+  }
+
   db.letters.put((lot_id, id), Private(user.id, Letter { ..letter, withdrawn_at: tx.now }))
   tell_agent(edit tx, letter, "withdrawn")
 }

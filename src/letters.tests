@@ -67,6 +67,17 @@ test "a letter lasts while its owner keeps any share, and isn't revived if they 
   })
 }
 
+test "a former owner can read their letter, but can't change its record" {
+  play(() => {
+    mill = mill_lane()
+    id = grant(mill, mill.cy, [:alteration], "2027-06-30")
+    sell(mill, "cy", "di", "1/6")
+    expect mill.cy.send(Server.letters.withdraw(mill.id, id)) fails e
+      and e.message == "That letter has already ended, since you no longer own a share."
+    expect status(mill, mill.cy, id) is :sold
+  })
+}
+
 test "a letter ends at midnight in the office's time zone" {
   // The scene starts just after 04:00 there.
   play_in("America/New_York", () => {

@@ -173,6 +173,16 @@ test "a letter is from a present owner, and can then only be withdrawn" {
   expect not is_allowed("ann", :owner, db => db.letters.remove(("lot", sample_letter("ann").id)))
 }
 
+test "a withdrawal is a present owner's, is truly dated and changes nothing else" {
+  letter = withdrawn(sample_letter("ann"))
+  expect not may_save_letter("ann", Letter { ..letter, withdrawn_at: Moment.epoch() - 1s })
+  expect not may_save_letter("ann", Letter { ..letter, property: elm_row })
+
+  var before = sample_state()
+  before.lots.put("lot", Private("rita", sample_lot().after(sale("ann", "di", "1/2"))))
+  expect not is_allowed("ann", :owner, before: before, db => put_letter(edit db, "ann", letter))
+}
+
 test "a new letter says truly who granted it, to whom, for what and when" {
   letter = Letter { ..sample_letter("ann"), id: "new" }
   expect may_save_letter("ann", letter)

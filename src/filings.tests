@@ -2,7 +2,7 @@ import tasks
 import test_tabs { css }
 import server/scenarios { kill, start, wait }
 import ./helpers {
-  MillLane, day, grant, mill_lane, new_lot, plan, recording, sale, says, sell, shown_lot,
+  MillLane, day, grant, granting, mill_lane, new_lot, plan, recording, sale, says, sell, shown_lot,
   table_rows,
 }
 import ./letters
@@ -130,6 +130,132 @@ test "a filing is recorded once, even if the server crashes or its disk fails" {
     _ = simulate(() => rita.post_call(call))
     rita.send(call)
     expect record_of(mill, id) is not none and shown_lot(mill).plans.is_empty()
+  })
+}
+
+// ## Against a plain model
+
+type Person = ann | bo | cy
+type Kind = FilingKind where it is :zoning | :plumbing
+type Sixths = Int where 1 <= it <= 3
+type Days = Int where 0 <= it <= 2
+
+type Step =
+  | sell(Person, Person, Sixths)
+  | sell_all(Person, Person)
+  | grant(Person, Kind, Days)
+  | withdraw_newest(Person)
+  | next_day
+
+type Steps = List<Step> where it.size <= 14
+
+data ModelLetter { id: Text, owner: Person, kind: Kind, last_day: Int, has_ended: Bool = false }
+
+// It knows nothing of tenures, and just ends a person's letters when they've sold everything.
+data Model { sixths: List<Int> = [3, 2, 1], letters: List<ModelLetter> = [], today: Int = 1 }
+
+fn Model.authorizes(self, person: Person, kind: Kind, on_day: Int) -> Bool {
+  @letters.any(
+    it => it.owner == person and it.kind == kind and on_day <= it.last_day and not it.has_ended
+  )
+}
+
+fn Model.sixths_behind(self, kind: Kind) -> Int {
+  Person.all.sum(person => if @authorizes(person, kind, @today) { @sixths[Int(person)] } else { 0 })
+}
+
+// Takes the step on the server too.
+fn Model.follow(edit self, mill: MillLane, step: Step) {
+  clients = [copy mill.ann, copy mill.bo, copy mill.cy]
+  match step {
+    :sell(seller, buyer, sixths) => @sell(mill, seller, buyer, sixths)
+    :sell_all(seller, buyer) => @sell(mill, seller, buyer, @sixths[Int(seller)])
+    :grant(owner, kind, days) => {
+      last_day = @today + days
+      call = granting(mill, [kind], "2027-03-{last_day.zero_pad(2)}")
+      if @sixths[Int(owner)] == 0 or @authorizes(owner, kind, last_day) {
+        expect clients[Int(owner)].send(call) fails e and e.kind is :invalid | :not_found
+      } else {
+        @letters.push(ModelLetter { id: clients[Int(owner)].send(call), owner, kind, last_day })
+      }
+    }
+    :withdraw_newest(owner) => {
+      at = @letters.find_last_where(it => it.owner == owner and not it.has_ended) else return
+      clients[Int(owner)].send(Server.letters.withdraw(mill.id, @letters[at].id))
+      @letters[at].has_ended = true
+    }
+    :next_day => {
+      wait(24h)
+      @today += 1
+    }
+  }
+}
+
+fn Model.sell(edit self, mill: MillLane, seller: Person, buyer: Person, sixths: Int) {
+  held = @sixths[Int(seller)]
+  if held == 0 { return }
+  if seller == buyer or sixths > held {
+    expect sell(mill, seller.name, buyer.name, "{sixths}/6") fails e and e.kind is :invalid
+    return
+  }
+
+  sell(mill, seller.name, buyer.name, "{sixths}/6")
+  @sixths[Int(seller)] -= sixths
+  @sixths[Int(buyer)] += sixths
+  for edit letter in @letters {
+    if letter.owner == seller and sixths == held { letter.has_ended = true }
+  }
+}
+
+// After each step, Rita tries to record a zoning filing. Returns how many she recorded.
+fn compare_with_model(steps: [Step]) -> Int {
+  mill = mill_lane()
+  var model = Model {}, records = Map<Text, Record>()
+  for step in steps {
+    sixths_before = model.sixths
+    model.follow(mill, step)
+
+    // Every deed is dated March 1, so it comes late for the filings of later days.
+    if model.sixths != sixths_before {
+      for _, edit earlier in records { earlier.has_late_transfer = earlier.filed_on.day > 1 }
+    }
+
+    (id, sixths) = (plan(mill, :zoning, "2027-04-15"), model.sixths_behind(:zoning))
+    if sixths > 3 {
+      mill.rita.send(recording(mill, id))
+      records[id] = record_of(mill, id) else panic("it was recorded")
+      expect records[id].authority.behind == Fraction(sixths, 6)
+    } else {
+      expect mill.rita.send(recording(mill, id)) fails e
+        and e.message.contains("total {Fraction(sixths, 6)},")
+    }
+  }
+
+  for id, as_filed in records { expect record_of(mill, id) == as_filed }
+
+  records.size
+}
+
+test "after any history, a filing is recorded just when a plain model has more than half" (
+  steps: Steps,
+) {
+  set_time_limit(5m)
+
+  // With these in force from the start, most steps change the total.
+  first: List<Step> = [:grant(:ann, :zoning, 2), :grant(:cy, :zoning, 1)]
+  play(() => { _ = compare_with_model(first + steps) })
+}
+
+test "a majority that's sold and bought back needs a new letter" {
+  play(() => {
+    expect compare_with_model([
+      :sell_all(:cy, :ann),
+      :grant(:ann, :zoning, 0),
+      :sell_all(:ann, :bo),
+      :sell_all(:bo, :ann),
+      :grant(:ann, :zoning, 0),
+      :next_day,
+    ]) == 2
   })
 }
 

@@ -1,7 +1,9 @@
+import tasks
 import server/scenarios { TestClient, kill, start, wait }
 import ./account { joined, signed_in }
-import ./helpers { MillLane, grant, granting, mill_lane, sell }
+import ./helpers { MillLane, grant, granting, mill_lane, sale, sell, shown_lot }
 import ./main { play, play_in }
+import ./transfers
 
 with scenarios
 
@@ -64,6 +66,28 @@ test "a letter lasts while its owner keeps any share, and isn't revived if they 
     sell(mill, "di", "ann", "1/2")
     expect status(mill, mill.rita, id) is :sold
     expect status(mill, mill.rita, grant(mill, mill.ann, [:alteration], "2027-06-30")) is :in_force
+  })
+}
+
+test "a letter that races its owner's sale is refused, or ends with the sale" {
+  play(() => {
+    mill = mill_lane()
+    letter_call = granting(mill, [:zoning], "2027-06-30")
+    sale_call = Server.transfers.record(mill.id, Seen.of(0), sale(mill, "ann", "bo", "1/2"))
+    simulate(only: [], () => {
+      replies = tasks.map_index(2, i => if i == 0 {
+        mill.rita.post_call(sale_call)
+      } else {
+        mill.ann.post_call(letter_call)
+      })
+
+      expect replies[0].status() == 200
+      sell(mill, "bo", "ann", "5/6")
+      match shown_lot(mill).letters.first() {
+        some(granted) => expect replies[1].status() == 200 and granted.status is :sold
+        none => expect replies[1].contains("You don't own a share of that lot.")
+      }
+    })
   })
 }
 

@@ -125,6 +125,14 @@ test "shares only change by a transfer, which stays on record" {
   expect may_save_lot(Lot { ..was, ownership: was.ownership.with_name("bo", "Beau") })
 }
 
+test "nobody's parts or tenure can change without a transfer, even among the same owners" {
+  ownership = each(
+    sample_lot().after(sale("ann", "bo", "1/6")).ownership,
+    new_lot().ownership.after_transfer("bo", person("cy"), share("1/6"), 0),
+  )
+  expect not may_save_lot(Lot { ..sample_lot(), ownership })
+}
+
 test "a transfer has already happened, and says when it was recorded" {
   (was, sold) = (sample_lot(), sale("ann", "di", "1/4"))
   expect may_save_lot(was.after(lot.Transfer { ..sold, dated: day("1969-12-31") }))
@@ -220,10 +228,12 @@ fn may_file(filing: Filing, by: Str = "rita", id: Str = "new") -> Bool {
 test "a filing is recorded by its agent, with more than half behind her" {
   (filing, anns_letter) = (sample_filing(), sample_letter("ann"))
   expect may_file(filing)
-  expect not may_file(filing, by: "sam")
+  expect not may_file(Filing { ..filing, agent_name: each("rita", "sam") }, by: "sam")
   expect not may_file(Filing { ..filing, filed_on: day("1969-12-31") })
   expect not may_file(Filing { ..filing, work: work(:demolition, "1970-01-01") }, id: "razing")
-  expect not may_file(filing_on([anns_letter]))
+  half = filing_on([anns_letter])
+  expect not may_file(half)
+  expect not may_file(Filing { ..half, authority: Tally { ..half.authority, whole: 5 } })
   expect not may_file(filing_on([anns_letter], lot: sample_lot().after(sale("bo", "ann", "1/6"))))
 }
 

@@ -14,10 +14,10 @@ The brief is silent on these. Each says what the app does until the owner decide
 1. A lot's shares are exact fractions, and always total one.
 2. Shares only change by a recorded transfer, and a recorded transfer is never changed.
 3. Only an owner can grant or withdraw their letter. Nobody can do it for them, not even an admin.
-4. A letter is never reworded or deleted, and a withdrawal is never undone.
-5. A letter never passes to a buyer.
+4. A letter says truly who granted it, to whom and when. It's never reworded or deleted, and a withdrawal is never undone.
+5. A letter never passes to a buyer, or comes back to someone who buys in again.
 6. A filing is only recorded while the owners of more than half of the lot have letters in force for its kind. Exactly half isn't enough, and nobody's share counts twice.
-7. A recorded filing keeps the authority that it had, whatever is sold or withdrawn later.
+7. A recorded filing describes its lot and its letters as they stood, and keeps the authority that it had, whatever is sold or withdrawn later.
 8. Each person sees and does only this:
 
 | Who | Sees | Does |

@@ -58,6 +58,7 @@ spec fn speaks_for(db: State, key: (Text, Text), id: Text) -> Bool {
     and inside(stored).speaks_for(holding)
 }
 
+// It's enough that shares only move by transfer, and that a letter is only edited to withdraw it.
 pub proof fn follows_from_the_rules(before: State, after: State) {
   require shares_move_as_recorded(before, after)
   require every key: (Text, Text) {

@@ -1,12 +1,14 @@
 import calls { Edit }
 import test_tabs { css }
 import server/scenarios { Checkpoint, checkpoint, last_as_reply, wait }
+import ./account { signed_in }
 import ./helpers { grant, mill_lane, owner_id, plan, recording, says, sell, work }
 import ./letters
 import ./main { play }
 import ./people { agent }
 import ./plans
 import ./properties
+import ./roles { Role }
 
 with scenarios
 
@@ -65,6 +67,20 @@ test "asking an owner who has never signed in sends them a fresh invitation" {
       Server.requests.ask(mill.id, plan(mill, :zoning, "2027-04-15"), owner_id(mill, "di"))
     )
     expect mail_to("di", since).count(text => text.contains("/reset#")) == 1
+  })
+}
+
+test "an agent can't bring back an invitation to be an agent or an admin" {
+  play(() => {
+    (mill, role) = (mill_lane(), each(Role.agent, Role.admin))
+    signed_in("admin").send(Server.people.invite("eve", "eve@example.com", role))
+    wait(200h)
+    since = checkpoint()
+    sell(mill, "bo", "eve", "1/3")
+    mill.rita.send(
+      Server.requests.ask(mill.id, plan(mill, :zoning, "2027-04-15"), owner_id(mill, "eve"))
+    )
+    expect mail_to("eve", since) is [text] and text.starts_with("rita asks for your letter")
   })
 }
 

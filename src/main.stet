@@ -10,10 +10,12 @@ import server/compression
 import server/config
 import server/earlier_pages
 import server/http
+import server/members
 import server/private_rows
 import server/saved_state
 import ./access
 import ./office_time
+import ./owner_accounts
 import ./people
 import ./privacy
 import ./routes
@@ -28,6 +30,9 @@ claim never uses private_rows.read_as except [
   state.State.rules,
   state.State.invariants,
 ]
+
+// Any other change to someone else's account needs an admin's permission.
+claim never uses members.allowed_by_app except [owner_accounts.invite_owner]
 
 fn main() {
   system.private_file_modes()  // so that this machine's other users can't read what it saves

@@ -6,13 +6,12 @@ import server/backend { Tx }
 import server/members
 import server/password_reset
 import ./ownership { Name, Owner }
+import ./roles { Role }
 import ./state { database, State }
 
 // Invites them if they have no account. An invitation that they already have is left to work.
 pub fn find_or_invite(edit db: State, edit tx: Tx, name: Name, address: Email) -> Owner {
-  member = tx.members.by_name("{address}")
-    else password_reset.invite(edit tx, "{address}", members.allowed_by_app(), database)
-
+  member = tx.members.by_name("{address}") else invite_owner(edit tx, "{address}")
   if member.disabled {
     fail calls.invalid("The account of {address} is disabled. Ask an admin to enable it first.")
   }
@@ -24,7 +23,12 @@ pub fn find_or_invite(edit db: State, edit tx: Tx, name: Name, address: Email) -
 // An invitation only lasts a week, and an owner may have no reason to use it for months.
 pub fn renew_invitation(edit tx: Tx, owner_id: Str) {
   member = tx.members.get(owner_id) else return
-  if member.invited and not member.disabled {
-    _ = password_reset.invite(edit tx, member.name, members.allowed_by_app(), database)
-  }
+  if member.invited and not member.disabled { _ = invite_owner(edit tx, member.name) }
+}
+
+// An invitation gives its account's role to whoever opens it, and only an admin may give a higher.
+pub type InvitedOwner = members.Member where it.role == Role.owner.rank()
+
+pub fn invite_owner(edit tx: Tx, address: Str) -> InvitedOwner {
+  password_reset.invite(edit tx, address, members.allowed_by_app(), database)
 }

@@ -23,10 +23,13 @@ pub fn find_or_invite(edit db: State, edit tx: Tx, name: Name, address: Email) -
 // An invitation only lasts a week, and an owner may have no reason to use it for months.
 pub fn renew_invitation(edit tx: Tx, owner_id: Str) {
   member = tx.members.get(owner_id) else return
-  if member.invited and not member.disabled { _ = invite_owner(edit tx, member.name) }
+  if member.invited and not member.disabled and member.role == Role.owner.rank() {
+    _ = invite_owner(edit tx, member.name)
+  }
 }
 
-// An invitation gives its account's role to whoever opens it, and only an admin may give a higher.
+// An invitation gives its account's role to whoever opens it, and only an admin may give a higher
+// one.
 pub type InvitedOwner = members.Member where it.role == Role.owner.rank()
 
 pub fn invite_owner(edit tx: Tx, address: Str) -> InvitedOwner {

@@ -1,8 +1,11 @@
-import test_tabs { css }
+import calls { Edit }
+import test_tabs { BrowserTab, css }
 import server/scenarios { becomes_true, wait }
 import ./account { joined }
-import ./helpers { grant, mill_lane, says, sell }
+import ./helpers { MillLane, grant, mill_lane, owner_id, plan, says, sell, shown_lot, work }
 import ./main { play }
+import ./plans
+import ./requests
 
 with scenarios
 
@@ -62,6 +65,38 @@ test "a letter is granted once, whatever the network does" with test_tabs {
     tab.click("Grant letter")
     wait(45s)
     expect tab.texts(css(".letters .badge")) == ["In force"] and not tab.is_visible("Grant letter")
+  })
+}
+
+// Bo has been asked about a filing, and is reading the letter for it. Returns the filing's id too.
+fn reviewing(mill: MillLane) -> (BrowserTab, Text) {
+  id = plan(mill, :zoning, "2027-04-15")
+  mill.rita.send(Server.requests.ask(mill.id, id, owner_id(mill, "bo")))
+  tab = mill.bo.open_tab("/")
+  tab.click("Review the letter for Rear extension")
+  (tab, id)
+}
+
+test "an agent can't lengthen a letter by putting its filing off as the owner reads"
+    with test_tabs {
+  play(() => {
+    mill = mill_lane()
+    (tab, id) = reviewing(mill)
+    change = Edit.of(work(:zoning, "2027-04-15"), work(:zoning, "2037-04-15"))
+    _ = mill.rita.send(Server.plans.update(mill.id, id, change))
+    wait(15s)
+    tab.click("Grant letter")
+    expect shown_lot(mill).letters.map(it => "{it.terms.until}") == ["2027-05-15"]
+  })
+}
+
+test "an owner is stopped if the agent changes her name as they read" with test_tabs {
+  play(() => {
+    mill = mill_lane()
+    (tab, _) = reviewing(mill)
+    _ = mill.rita.send(Server.account.set_name(Edit.of("rita", "Wreckers Ltd")))
+    tab.click("Grant letter")
+    expect shown_lot(mill).letters.is_empty()
   })
 }
 

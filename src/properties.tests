@@ -2,7 +2,10 @@ import calls { Edit }
 import test_tabs { BrowserTab, css }
 import server/scenarios { becomes_true, wait }
 import ./account { joined }
-import ./helpers { MillLane, grant, mill_lane, owner_id, plan, says, sell, shown_lot, work }
+import ./corrections
+import ./filings
+import ./helpers { MillLane, day, grant, mill_lane, owner_id, plan, says, sell, shown_lot, work }
+import ./letter { Terms }
 import ./main { play }
 import ./plans
 import ./requests
@@ -97,6 +100,75 @@ test "an owner is stopped if the agent changes her name as they read" with test_
     _ = mill.rita.send(Server.account.set_name(Edit.of("rita", "Wreckers Ltd")))
     tab.click("Grant letter")
     expect shown_lot(mill).letters.is_empty()
+  })
+}
+
+// All that an agent can change of what goes into a letter.
+type Meddling = address | parcel | agent_name | owner_name | planned_day | planned_kind
+type Meddlings = List<Meddling> where it.size <= 3
+
+fn meddle(mill: MillLane, plan_id: Str, bo_id: Str, meddling: Meddling) {
+  :planned(shown) = mill.rita.send(Server.filings.one(mill.id, plan_id)) else panic("it's planned")
+  (property, planned) = (shown.property, shown.work)
+  match meddling {
+    :address | :parcel => {
+      moved = if meddling is :address {
+        Property { ..property, address: "Elm Row" }
+      } else {
+        Property { ..property, parcel: "99" }
+      }
+
+      _ = mill.rita.send(Server.corrections.set_property(mill.id, Edit.of(property, moved)))
+    }
+    :agent_name => {
+      name = mill.rita.send(Server.account.me()).name
+      _ = mill.rita.send(Server.account.set_name(Edit.of(name, "Wreckers Ltd")))
+    }
+    :owner_name => {
+      name = shown_lot(mill).owners.first_where(it => it.id == bo_id)?.name else panic("he owns")
+      _ = mill.rita.send(Server.corrections.set_owner_name(mill.id, bo_id, Edit.of(name, "Zed")))
+    }
+    :planned_day => {
+      later = work(planned.kind, "2037-04-15")
+      _ = mill.rita.send(Server.plans.update(mill.id, plan_id, Edit.of(planned, later)))
+    }
+    :planned_kind => {
+      if planned.kind is :demolition { return }
+      razing = work(:demolition, "{planned.planned_for}")
+      _ = mill.rita.send(Server.plans.update(mill.id, plan_id, Edit.of(planned, razing)))
+      mill.rita.send(Server.requests.ask(mill.id, plan_id, bo_id))
+    }
+  }
+}
+
+test "whatever the agent changes meanwhile, a letter says just what its owner read" (
+  meddlings: Meddlings,
+  has_screen_caught_up: Bool,
+) with test_tabs {
+  set_time_limit(5m)
+  play(() => {
+    mill = mill_lane()
+    ((tab, id), bo_id) = (reviewing(mill), owner_id(mill, "bo"))
+    var wording = tab.texts(css("dialog p b"))
+    tab.set_network(:offline)
+    for meddling in meddlings { meddle(mill, id, bo_id, meddling) }
+    tab.set_network(:ok)
+    if has_screen_caught_up { wait(1m) }
+    tab.click("Grant letter")
+
+    // He's stopped just if it has been reworded, and can then read it again and go on.
+    is_reworded = meddlings.any(it => it is not (:planned_day | :planned_kind))
+    expect shown_lot(mill).letters.is_empty() == is_reworded
+    if is_reworded {
+      wait(1m)
+      wording = tab.texts(css("dialog p b"))
+      tab.click("Grant letter")
+    }
+
+    [letter] = shown_lot(mill).letters else panic("he granted one")
+    Property { address, parcel } = letter.property
+    expect wording == [letter.owner_name, letter.agent_name, "{address} ({parcel})"]
+    expect letter.terms == Terms { kinds: [:zoning], until: day("2027-05-15") }
   })
 }
 

@@ -34,6 +34,7 @@ The brief is silent on these. Each says what the app does until the owner decide
 - An agent can't record the same parcel number twice.
 - A transfer is a sale, a gift, an inheritance or a correction, which all work alike. Its share is of the whole lot, and its deed can't be dated in the future. A mistaken one is put right by another.
 - A letter counts from when it's granted until the end of its last day, in the office's time zone.
+- An owner is stopped if their name, the agent's or the property changes as they read a new letter. A change to the plan doesn't touch the terms that they were offered.
 - An owner can have several letters. One that adds nothing to those in force is refused, so to authorize less, they withdraw first.
 - Someone who has sold all of their share can't withdraw a letter, since it has already ended for good.
 - A planned filing is totalled for its planned day, or for today once that has passed. If it has more than half today but won't on that day, it says "File sooner", and can be recorded now.

@@ -53,8 +53,8 @@ test "a co-owner or another agent can't tell what an owner's letter says" with s
     reply = worlds.secretly_either(
       owner: mill.ann,
       outsiders: outsiders,
-      () => mill.ann.post_call(granting(mill, [:zoning], "2027-06-30")),
-      () => mill.ann.post_call(granting(mill, [:plumbing], "2027-03-31")),
+      () => mill.ann.post_call(granting(mill, mill.ann, [:zoning], "2027-06-30")),
+      () => mill.ann.post_call(granting(mill, mill.ann, [:plumbing], "2027-03-31")),
     )
 
     pry(mill, id, reply.text_at(""), outsiders)
@@ -93,7 +93,7 @@ test "a co-owner, a former owner or another agent can't tell that an owner has g
   two_worlds.run(play, worlds => {
     (mill, id) = after_cy_has_left()
     outsiders = [copy mill.bo, copy mill.cy, agent("sam")]
-    call = granting(mill, [:zoning], "2027-06-30")
+    call = granting(mill, mill.ann, [:zoning], "2027-06-30")
     reply = worlds.secretly(owner: mill.ann, outsiders: outsiders, () => mill.ann.post_call(call))
     _ = grant(mill, mill.bo, [:zoning], "2027-06-30")  // Its id mustn't count the letters.
     pry(mill, id, reply.text_at(""), outsiders)

@@ -11,7 +11,7 @@ test "an agent corrects a lot that has no letters, and then removes it" with tes
   play(() => {
     mill = mill_lane()
     (_, for_old_address) =
-      (plan(mill, :zoning, "2027-04-15"), granting(mill, [:zoning], "2027-06-30"))
+      (plan(mill, :zoning, "2027-04-15"), granting(mill, mill.ann, [:zoning], "2027-06-30"))
     tab = mill.rita.open_tab("/lots/{mill.id}")
     tab.click("Correct")
     tab.type("Address", "21 Mill Lane")

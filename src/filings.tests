@@ -172,7 +172,7 @@ fn Model.follow(edit self, mill: MillLane, step: Step) {
     :sell_all(seller, buyer) => @sell(mill, seller, buyer, @sixths[Int(seller)])
     :grant(owner, kind, days) => {
       last_day = @today + days
-      call = granting(mill, [kind], "2027-03-{last_day.zero_pad(2)}")
+      call = granting(mill, clients[Int(owner)], [kind], "2027-03-{last_day.zero_pad(2)}")
       if @sixths[Int(owner)] == 0 or @authorizes(owner, kind, last_day) {
         expect clients[Int(owner)].send(call) fails e and e.kind is :invalid | :not_found
       } else {

@@ -10,7 +10,7 @@ import ./account { mailed_code, signed_in }
 import ./filing { Work }
 import ./filings
 import ./letter { Terms }
-import ./letters
+import ./letters { Wording }
 import ./lot { Property }
 import ./lots { FirstOwner, NewLot }
 import ./people { agent }
@@ -86,16 +86,25 @@ pub fn sell(mill: MillLane, seller: Str, buyer: Str, sold: Str) {
   mill.rita.send(Server.transfers.record(mill.id, seen, sale(mill, seller, buyer, sold)))
 }
 
-pub fn granting(mill: MillLane, kinds: [FilingKind], until: Str) -> ExportCall<Text> {
-  Server.letters.grant(mill.id, Seen.of(shown_lot(mill).property), Terms {
-    kinds,
-    until: day(until),
-  })
+// The call that this person's screen would send, if they owned a share under their account's name.
+pub fn granting(
+  mill: MillLane,
+  owner: TestClient,
+  kinds: [FilingKind],
+  until: Str,
+) -> ExportCall<Text> {
+  wording = Wording {
+    owner_name: owner.send(Server.account.me()).name,
+    agent_name: mill.rita.send(Server.account.me()).name,
+    property: shown_lot(mill).property,
+  }
+
+  Server.letters.grant(mill.id, Seen.of(wording), Terms { kinds, until: day(until) })
 }
 
 // Returns the letter's id.
 pub fn grant(mill: MillLane, owner: TestClient, kinds: [FilingKind], until: Str) -> Text {
-  owner.send(granting(mill, kinds, until))
+  owner.send(granting(mill, owner, kinds, until))
 }
 
 pub fn work(kind: FilingKind, planned_for: Str) -> Work {

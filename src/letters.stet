@@ -5,12 +5,12 @@ import time { Date }
 import server/backend { Now, Tx, User }
 import server/private_rows { Private }
 import ../share/kinds { FilingKind, LetterStatus }
-import ./access
+import ./access { OwnedLot }
 import ./account
 import ./letter { Letter, Terms }
 import ./lot { Property }
 import ./notices
-import ./ownership { Holding }
+import ./ownership { Holding, Name }
 import ./state { State }
 
 pub data ShownLetter {
@@ -39,28 +39,39 @@ export query one(user: User, db: State, now: Now, lot_id: Text, id: Text) -> Sho
   shown(letter, tenure, db.today(now))
 }
 
-// `seen` is the property as the owner read it, which its agent may have corrected since.
+// What a new letter says besides its terms. The agent can change each of these.
+pub data Wording { owner_name: Name, agent_name: Name, property: Property }
+
+pub fn Wording.new(db: State, owned: OwnedLot) -> Wording {
+  Wording {
+    owner_name: owned.holding.owner.name,
+    agent_name: account.name_of(db, owned.agent_id),
+    property: owned.lot.property,
+  }
+}
+
 export mutation grant(
   user: User,
   edit db: State,
   edit tx: Tx,
   lot_id: Text,
-  seen: Seen<Property>,
+  seen: Seen<Wording>,
   terms: Terms,
 ) -> Text {
   owned = access.owned_lot(db, user, lot_id)
-  seen.check_unchanged(owned.lot.property)
+  wording = Wording(db, owned)
+  seen.check_unchanged(wording)
   check_terms(terms, db.today(tx.now))
   check_adds_something(terms, owned.holding, access.own_letters(db, user, lot_id))
 
   letter = Letter {
     id: tx.new_id(),
     owner_id: user.id,
-    owner_name: owned.holding.owner.name,
+    owner_name: wording.owner_name,
     tenure: owned.holding.tenure,
     agent_id: owned.agent_id,
-    agent_name: account.name_of(db, owned.agent_id),
-    property: owned.lot.property,
+    agent_name: wording.agent_name,
+    property: wording.property,
     terms: Terms { ..terms, kinds: FilingKind.all.filter(kind => terms.kinds.has(kind)) },
     granted_at: tx.now,
   }

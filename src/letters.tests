@@ -15,7 +15,7 @@ test "only someone who owns a share can grant a letter" {
   play(() => {
     mill = mill_lane()
     sell(mill, "cy", "ann", "1/6")
-    call = granting(mill, [:alteration], "2027-06-30")
+    call = granting(mill, mill.ann, [:alteration], "2027-06-30")
     for other in [copy mill.rita, copy mill.cy, joined("mal"), signed_in("admin")] {
       expect other.send(call) fails e and e.message == "You don't own a share of that lot."
     }
@@ -72,7 +72,7 @@ test "a letter lasts while its owner keeps any share, and isn't revived if they 
 test "a letter that races its owner's sale is refused, or ends with the sale" {
   play(() => {
     mill = mill_lane()
-    letter_call = granting(mill, [:zoning], "2027-06-30")
+    letter_call = granting(mill, mill.ann, [:zoning], "2027-06-30")
     sale_call = Server.transfers.record(mill.id, Seen.of(0), sale(mill, "ann", "bo", "1/2"))
     simulate(only: [], () => {
       replies = tasks.map_index(2, i => if i == 0 {

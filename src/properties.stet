@@ -7,7 +7,7 @@ import ./access { OwnedLot, Reliance }
 import ./account
 import ./filing { Work }
 import ./letter { Letter }
-import ./letters { ShownLetter }
+import ./letters { ShownLetter, Wording }
 import ./lot { Property }
 import ./state { State }
 
@@ -22,6 +22,7 @@ pub data Request { key id: Text, work: Work, needed_on: Date }
 pub data Stake {
   share: Fraction,
   agent_name: Text,
+  wording: Wording,
   owners: List<CoOwner>,
   authorized: List<Authorized>,
   requests: List<Request>,
@@ -65,6 +66,7 @@ fn stake_in(db: State, owned: OwnedLot, own_letters: [Letter], today: Date) -> S
   Stake {
     share: ownership.share_of(owned.holding.owner.id),
     agent_name: account.name_of(db, owned.agent_id),
+    wording: Wording(db, owned),
     owners: ownership.largest_first().map(holding => CoOwner {
       name: holding.owner.name,
       share: ownership.share_of(holding.owner.id),

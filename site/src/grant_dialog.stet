@@ -3,15 +3,17 @@ import calls
 import widgets/dialog
 import widgets/toasts
 import ../../share/kinds { FilingKind }
-import ../../src/letters
+import ../../src/letters { Wording }
 import ../../src/properties { OwnProperty, Request }
 import ./layout { Field }
 
-pub view GrantDialog(own: OwnProperty, agent_name: Str, request: Request? = none, on.close) {
-  live decision = calls.deciding_on(own.property)
+pub view GrantDialog(own: OwnProperty, wording: Wording, request: Request? = none, on.close) {
+  live decision = calls.deciding_on(wording)
 
-  // A letter that's asked for allows a month for the filing to slip.
-  live last_day = match request {
+  // These don't follow the plan, or the agent could change the terms as the owner reads them. A
+  // letter that's asked for allows a month for the filing to slip.
+  var asked_kind = request?.work.kind
+  var last_day = match request {
     some(asked) => asked.needed_on.plus_months(1) else asked.needed_on
     none => own.today.plus_months(6) else own.today
   }
@@ -26,10 +28,10 @@ pub view GrantDialog(own: OwnProperty, agent_name: Str, request: Request? = none
     >
       <h2>"New letter of authority"</h2>
       <p>
-        "I authorize "
-        <b>{agent_name}</b>
+        "I, " <b>{wording.owner_name}</b> ", authorize "
+        <b>{wording.agent_name}</b>
         " to make these filings for "
-        <b>{own.property.address}</b> ":"
+        <b>"{wording.property.address} ({wording.property.parcel})"</b> ":"
       </p>
       <fieldset name="kinds" class="kinds" aria-label="Kinds of filing">
         for kind in FilingKind.all {
@@ -38,7 +40,7 @@ pub view GrantDialog(own: OwnProperty, agent_name: Str, request: Request? = none
               type="checkbox"
               name="kinds"
               value={kind.name}
-              checked={request?.work.kind == kind}
+              checked={@asked_kind == kind}
               aria-label={kind.label}
             />
             <span>{kind.label} <small class="muted">{kind.meaning}</small></span>

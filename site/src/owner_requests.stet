@@ -1,5 +1,6 @@
 // The letters that an owner has been asked for.
 import locale
+import ../../src/letters { Wording }
 import ../../src/properties { OwnProperty, Request }
 import ./grant_dialog { GrantDialog }
 
@@ -7,17 +8,17 @@ pub view Requests(own: OwnProperty) {
   stake = own.stake else return
 
   for request in stake.requests {
-    <RequestCard own={own} agent_name={stake.agent_name} request={request}/>
+    <RequestCard own={own} wording={stake.wording} request={request}/>
   }
 }
 
-view RequestCard(own: OwnProperty, agent_name: Str, request: Request) {
+view RequestCard(own: OwnProperty, wording: Wording, request: Request) {
   live work = request.work
   var is_granting = false
 
   <div class="card row request">
     <div>
-      <small class="muted">"{agent_name} asks for your letter"</small>
+      <small class="muted">"{wording.agent_name} asks for your letter"</small>
       <h2>{@work.title}</h2>
       <p>
         "{@work.kind.label} filing for {own.property.address}, planned for {locale.date(@work.planned_for)}"
@@ -32,11 +33,6 @@ view RequestCard(own: OwnProperty, agent_name: Str, request: Request) {
     </button>
   </div>
   if @is_granting {
-    <GrantDialog
-      own={own}
-      agent_name={agent_name}
-      request={request}
-      on.close={@is_granting = false}
-    />
+    <GrantDialog own={own} wording={wording} request={request} on.close={@is_granting = false}/>
   }
 }

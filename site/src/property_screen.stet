@@ -28,7 +28,7 @@ view PropertyScreen(id: Text) at "/properties/{id}" in Shell {
   if @own.stake is some(stake) {
     <div class="columns top"><Authorized stake={stake}/><CoOwners stake={stake}/></div>
     if @is_granting {
-      <GrantDialog own={@own} agent_name={stake.agent_name} on.close={@is_granting = false}/>
+      <GrantDialog key={id} own={@own} wording={stake.wording} on.close={@is_granting = false}/>
     }
   } else {
     <p class="alert">

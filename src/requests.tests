@@ -2,10 +2,10 @@ import calls { Edit }
 import test_tabs { css }
 import server/scenarios { Checkpoint, checkpoint, last_as_reply, wait }
 import ./account { signed_in }
-import ./helpers { grant, mill_lane, owner_id, plan, recording, says, sell, work }
+import ./helpers { grant, granting, mill_lane, owner_id, plan, recording, says, sell, work }
 import ./letters
 import ./main { play }
-import ./people { agent }
+import ./people { agent, id_of }
 import ./plans
 import ./properties
 import ./roles { Role }
@@ -94,6 +94,17 @@ test "owners hear of a filing that relied on them, and the agent hears of a with
     expect mail_to("cy", since) is [text] and text.contains("Work: Rear extension")
     expect mail_to("bo", since).is_empty()
     expect mail_to("rita", since).any(it => it.contains("cy has withdrawn"))
+  })
+}
+
+test "a demoted agent isn't mailed a co-owner's letter" {
+  play(() => {
+    (mill, admin) = (mill_lane(), signed_in("admin"))
+    sell(mill, "cy", "rita", "1/6")
+    (call, since) = (granting(mill, mill.ann, [:zoning], "2027-06-30"), checkpoint())
+    admin.send(Server.people.set_role(id_of(admin, "rita"), :owner))
+    _ = mill.ann.send(call)
+    expect mail_to("rita", since).is_empty()
   })
 }
 

@@ -108,6 +108,26 @@ test "a demoted agent isn't mailed a co-owner's letter" {
   })
 }
 
+test "mail about a letter goes to just those others who can open it" {
+  (role, is_disabled) = (each(Role.owner, Role.agent, Role.admin), each(false, true))
+  play(() => {
+    (mill, sam, admin) = (mill_lane(), agent("sam"), signed_in("admin"))
+    call = granting(mill, mill.ann, [:zoning], "2027-06-30")
+    admin.send(Server.people.set_role(id_of(admin, "rita"), role))
+    if is_disabled {
+      admin.send(Server.people.set_disabled(id_of(admin, "rita"), true))
+    }
+
+    since = checkpoint()
+    id = mill.ann.send(call)
+    mill.ann.send(Server.letters.withdraw(mill.id, id))
+    for (name, other) in [("rita", mill.rita), ("bo", mill.bo), ("sam", sam), ("admin", admin)] {
+      can_open = other.post_call(Server.letters.one(mill.id, id)).status() == 200
+      expect mail_to(name, since).size == if can_open { 2 } else { 0 }
+    }
+  })
+}
+
 test "a request goes when its plan is given another kind" {
   play(() => {
     mill = mill_lane()

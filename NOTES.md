@@ -42,7 +42,7 @@ The brief is silent on these. Each says what the app does until the owner decide
 - An agent's overview warns of each letter that ends within 30 days, unless its owner has renewed it.
 - An agent can ask each owner about a filing once a day. That mails them, renews their invitation if they've never signed in, and shows on their first screen while no letter of theirs covers it, until the plan is recorded, dropped or given another kind.
 - Only an admin can renew an invitation to be an agent or an admin, even for someone who owns a share.
-- The agent is mailed when a letter is granted or withdrawn, and an owner when a filing relies on theirs.
+- The agent is mailed when a letter is granted or withdrawn, unless she has been demoted or disabled, and an owner when a filing relies on theirs.
 - Until a lot has had a letter, its agent can correct its address and parcel number, or remove it with its transfers and plans. She can always correct the spelling of an owner's name, which leaves letters and records as they read.
 - An account can't be disabled or deleted while it owns a share, so an owner is always able to withdraw. Nor can a disabled one be given a share.
 - Anyone can join and change their own account's name. They see nothing until an agent records their share.

@@ -2,7 +2,7 @@
 // test the user themselves.
 import calls
 import time { Date }
-import server/backend { Staff, User }
+import server/backend { Staff, Tx, User }
 import server/private_rows { Private }
 import ../share/fraction { Fraction }
 import ../share/kinds { FilingKind }
@@ -174,6 +174,11 @@ pub fn visible_letter(user: User, stored: Private<Letter>) -> Letter? {
   } else {
     none
   }
+}
+
+// Mail mustn't tell an agent of a letter that she can no longer open.
+pub fn agent_may_read(tx: Tx, granted: Letter) -> Bool {
+  tx.members.get(granted.agent_id) is some(member) and member.role >= Role.agent.rank()
 }
 
 // A lot's agent gets all of its letters, and anyone else gets their own. The oldest is first.

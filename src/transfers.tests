@@ -1,7 +1,8 @@
 import tasks
-import test_tabs { css }
+import test_tabs { BrowserTab, css }
 import server/scenarios { wait }
-import ./helpers { day, mill_lane, owner_id, sale, says, shares, table_rows }
+import ./helpers { day, mill_lane, new_lot, owner_id, sale, says, shares, table_rows }
+import ./lots
 import ./main { play }
 import ./people { agent }
 
@@ -32,6 +33,24 @@ test "an agent records a sale to a newcomer, and a gift to a co-owner" with test
     tab.click("Transfers")
     expect table_rows(tab)
       == ["Gift | cy | ann | 1/6 | Mar 1, 2027", "Sale | bo | di | 1/7 | Feb 10, 2027"]
+  })
+}
+
+// Ann, Bo and Cy own a third each, under these names. Returns Rita's form for a transfer.
+fn transfer_form_for(names: [Name]) -> BrowserTab {
+  var lot = new_lot("Elm Row", [("ann", "1/3"), ("bo", "1/3"), ("cy", "1/3")])
+  for i, name in names { lot.owners[i].name = name }
+
+  rita = agent("rita")
+  tab = rita.open_tab("/lots/{rita.send(Server.lots.add(lot))}")
+  tab.click("Record a transfer")
+  tab
+}
+
+test "an agent can tell a father from a son of the same name" with test_tabs {
+  play(() => {
+    choices = transfer_form_for(["John Smith", "John Smith", "Cy"]).texts(css("option"))
+    expect Set.of(choices).size == choices.size
   })
 }
 

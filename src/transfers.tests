@@ -54,6 +54,32 @@ test "an agent can tell a father from a son of the same name" with test_tabs {
   })
 }
 
+type Namesake = john | jo
+type Heir = ann | bo | cy
+
+test "whatever the owners are called, a share passes between the two whose addresses are chosen" (
+  called: (Namesake, Namesake, Namesake),
+  seller: Heir,
+  buyer: Heir,
+) with test_tabs {
+  set_time_limit(5m)
+  if seller == buyer { return }
+
+  play(() => {
+    tab = transfer_form_for([called.0.name, called.1.name, called.2.name])
+    for (field, heir, side) in [("From", seller, 0), ("To", buyer, 1)] {
+      choices = tab.texts(css("option")).filter(it => it.contains("{heir.name}@example.com"))
+      expect choices.size == 2
+      tab.type(field, choices[side])
+    }
+
+    tab.click("Record transfer")
+    rows = table_rows(tab)
+    expect rows.size == 2 and rows[0].contains("| {buyer.name}@example.com | 2/3")
+    expect not rows[1].contains("{seller.name}@example.com")
+  })
+}
+
 test "a sale that's sent from three screens at once is recorded once" {
   play(() => {
     mill = mill_lane()

@@ -13,7 +13,7 @@ test "an agent records a sale to a newcomer, and a gift to a co-owner" with test
     mill = mill_lane()
     tab = mill.rita.open_tab("/lots/{mill.id}")
     tab.click("Record a transfer")
-    tab.type("From", "bo (1/3)")
+    tab.type("From", "bo, bo@example.com (1/3)")
     expect tab.value("Share that changes hands") == "1/3"
     tab.type("Share that changes hands", "1/2")
     tab.type("Their name", "di")
@@ -25,8 +25,8 @@ test "an agent records a sale to a newcomer, and a gift to a co-owner" with test
     tab.click("Record transfer")
 
     tab.click("Record a transfer")
-    tab.type("From", "cy (1/6)")
-    tab.type("To", "ann")
+    tab.type("From", "cy, cy@example.com (1/6)")
+    tab.type("To", "ann, ann@example.com")
     tab.type("How", "Gift")
     tab.click("Record transfer")
     expect tab.texts(css("td b")) == ["ann", "2/3", "bo", "4/21", "di", "1/7"]

@@ -26,7 +26,7 @@ pub view TransferDialog(lot: ShownLot, on.close) {
         <select name="seller_id" required on.change={@seller_id = value}>
           <option value="">"Choose an owner"</option>
           for owner in lot.owners {
-            <option value={owner.id}>"{owner.name} ({owner.share})"</option>
+            <option value={owner.id}>"{label_of(owner)} ({owner.share})"</option>
           }
         </select>
       </label>
@@ -58,6 +58,9 @@ pub view TransferDialog(lot: ShownLot, on.close) {
   </dialog.Dialog>
 }
 
+// Two owners can have the same name, but not the same address.
+fn label_of(owner: ListedOwner) -> Text { "{owner.name}, {owner.email}" }
+
 view BuyerFields(owners: List<ListedOwner>) {
   var buyer_id = ""
 
@@ -65,7 +68,7 @@ view BuyerFields(owners: List<ListedOwner>) {
     "To"
     <select value={edit @buyer_id}>
       <option value="">"A new owner"</option>
-      for owner in owners { <option value={owner.id}>{owner.name}</option> }
+      for owner in owners { <option value={owner.id}>{label_of(owner)}</option> }
     </select>
   </label>
   if owners.first_where(owner => owner.id == @buyer_id) is some(buyer) {

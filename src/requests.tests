@@ -40,6 +40,17 @@ test "an owner who is asked gets a mail, and can grant just that letter" with te
   })
 }
 
+test "an owner who is also an agent sees a request on their first screen" with test_tabs {
+  play(() => {
+    (mill, sam) = (mill_lane(), agent("sam"))
+    sell(mill, "cy", "sam", "1/6")
+    mill.rita.send(
+      Server.requests.ask(mill.id, plan(mill, :zoning, "2027-04-15"), owner_id(mill, "sam"))
+    )
+    expect says(sam.open_tab("/"), "rita asks for your letter")
+  })
+}
+
 test "only the lot's agent can ask, once a day, and only an owner who isn't yet behind her" {
   play(() => {
     mill = mill_lane()

@@ -2,8 +2,11 @@ import calls { Edit }
 import test_tabs { css }
 import server/scenarios { Checkpoint, checkpoint, last_as_reply, wait }
 import ./account { signed_in }
-import ./helpers { grant, granting, mill_lane, owner_id, plan, recording, says, sell, work }
+import ./helpers {
+  grant, granting, mill_lane, new_lot, owner_id, plan, recording, says, sell, shown_lot, work,
+}
 import ./letters
+import ./lots
 import ./main { play }
 import ./people { agent, id_of }
 import ./plans
@@ -48,6 +51,29 @@ test "an owner who is also an agent sees a request on their first screen" with t
       Server.requests.ask(mill.id, plan(mill, :zoning, "2027-04-15"), owner_id(mill, "sam"))
     )
     expect says(sam.open_tab("/"), "rita asks for your letter")
+  })
+}
+
+test "whatever their role, an owner's first screen has a request until they grant it"
+    with test_tabs {
+  (role, has_lots) = (each(Role.owner, Role.agent, Role.admin), each(false, true))
+  play(() => {
+    (mill, sam, admin) = (mill_lane(), agent("sam"), signed_in("admin"))
+    if has_lots {
+      _ = sam.send(Server.lots.add(new_lot("Elm Row", [("ann", "1")])))
+    }
+
+    admin.send(Server.people.set_role(id_of(admin, "sam"), role))
+    sell(mill, "cy", "sam", "1/6")
+    mill.rita.send(
+      Server.requests.ask(mill.id, plan(mill, :zoning, "2027-04-15"), owner_id(mill, "sam"))
+    )
+
+    tab = sam.open_tab("/")
+    expect tab.texts(css(".request h2")) == ["Rear extension"]
+    tab.click("Review the letter for Rear extension")
+    tab.click("Grant letter")
+    expect tab.count(css(".request")) == 0 and shown_lot(mill).letters.size == 1
   })
 }
 

@@ -3,8 +3,9 @@ import icons { Icon }
 import locale
 import ../../share/kinds
 import ../../src/overview { EndingLetter, Overview }
-import ../../src/properties
+import ../../src/properties { OwnProperty }
 import ./layout { Shell }
+import ./owner_requests { Requests }
 import ./plans_table { PlansTable }
 import ./properties_screen { PropertyList }
 
@@ -12,15 +13,16 @@ view HomeScreen() at "/" in Shell {
   live desk = await Server.overview.mine()
   live owned = await Server.properties.list()
 
-  if @desk is some(desk) { <Desk desk={desk}/> } else { <PropertyList owned={@owned}/> }
+  if @desk is some(desk) { <Desk desk={desk} owned={@owned}/> } else { <PropertyList owned={@owned}/> }
 }
 
-view Desk(desk: Overview) {
+view Desk(desk: Overview, owned: List<OwnProperty>) {
   <title>"Overview"</title>
   <header>
     <hgroup><h1>"Overview"</h1><p>{locale.date(desk.today, style: :full)}</p></hgroup>
     <a class="button primary" href="/lots/new"><Icon name={icons.plus}/>"Record a lot"</a>
   </header>
+  for own in owned { <Requests own={own}/> }
   if desk.lot_count == 0 {
     <FirstSteps/>
   } else {

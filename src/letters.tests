@@ -102,6 +102,17 @@ test "a former owner can read their letter, but can't change its record" {
   })
 }
 
+test "someone who buys in again can't change the record of a letter that ended with their sale" {
+  play(() => {
+    mill = mill_lane()
+    id = grant(mill, mill.cy, [:alteration], "2027-06-30")
+    sell(mill, "cy", "bo", "1/6")
+    sell(mill, "bo", "cy", "1/6")
+    expect mill.cy.send(Server.letters.withdraw(mill.id, id)) fails e and e.kind is :invalid
+    expect status(mill, mill.rita, id) is :sold
+  })
+}
+
 test "a letter ends at midnight in the office's time zone" {
   // The scene starts just after 04:00 there.
   play_in("America/New_York", () => {

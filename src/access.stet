@@ -99,7 +99,7 @@ pub fn owned_lot(db: State, user: User, id: Str) -> OwnedLot {
 }
 
 pub fn find_owned_lot(db: State, user: User, id: Str) -> OwnedLot? {
-  claim (result is not none) == allowed_changes.has_owner(db, id, user.id)
+  claim result?.holding.tenure == allowed_changes.tenure_of(db, id, user.id)
 
   lot = try visible_lot(db, user, id)
   holding = try lot.ownership.holdings.get(user.id)

@@ -98,8 +98,15 @@ fn is_new(letter: Letter, id: Str, now: Moment) -> Bool {
   letter.id == id and letter.granted_at == now and letter.withdrawn_at is none
 }
 
-pub fn has_owner(db: State, lot_id: Str, owner_id: Str) -> Bool {
-  db.lots.get(lot_id) is some(stored) and inside(stored).ownership.holdings.has(owner_id)
+pub fn letters_change_in_their_tenure(before: State, after: State, user_id: Str) -> Bool {
+  after.letters.all_changes(before.letters, (key, _, new_row) => {
+    tenure_of(before, key.0, user_id) == inside(new_row else return true).tenure
+  })
+}
+
+// This is none unless they own a share of the lot.
+pub fn tenure_of(db: State, lot_id: Str, owner_id: Str) -> Int? {
+  inside(try db.lots.get(lot_id)).ownership.tenure_of(owner_id)
 }
 
 fn is_withdrawal(was: Letter, letter: Letter, now: Moment) -> Bool {

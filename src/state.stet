@@ -122,11 +122,8 @@ pub State is saved_state.Stored {
       tx.keeps_rule("only its owner can grant or withdraw a letter", only_own_letters)
     proved require kept_only_own_letters
 
-    while_owning = letters.all_changes(
-      before.letters,
-      (key, _, _) => allowed_changes.has_owner(before, key.0, tx.user_id),
-    )
-    kept_while_owning = tx.keeps_rule("a former owner can't change a letter", while_owning)
+    while_owning = allowed_changes.letters_change_in_their_tenure(before, after, tx.user_id)
+    kept_while_owning = tx.keeps_rule("a letter that a sale has ended can't change", while_owning)
     proved require kept_while_owning
 
     as_signed = allowed_changes.letters_stay_as_signed(before, after, tx.now)

@@ -187,7 +187,8 @@ test "a withdrawal is a present owner's, is truly dated and changes nothing else
   expect not may_save_letter("ann", Letter { ..letter, property: elm_row })
 
   var before = sample_state()
-  before.lots.put("lot", Private("rita", sample_lot().after(sale("ann", "di", "1/2"))))
+  sold = sample_lot().after(sale("ann", "di", "1/2"))
+  before.lots.put("lot", Private("rita", each(copy sold, sold.after(sale("di", "ann", "1/2")))))
   expect not is_allowed("ann", :owner, before: before, db => put_letter(edit db, "ann", letter))
 }
 

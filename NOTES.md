@@ -36,7 +36,7 @@ The brief is silent on these. Each says what the app does until the owner decide
 - A letter counts from when it's granted until the end of its last day, in the office's time zone.
 - An owner is stopped if their name, the agent's or the property changes as they read a new letter. A change to the plan doesn't touch the terms that they were offered.
 - An owner can have several letters. One that adds nothing to those in force is refused, so to authorize less, they withdraw first.
-- Someone who has sold all of their share can't withdraw a letter, since it has already ended for good.
+- Someone who has sold all of their share can't withdraw a letter, even after buying in again, since it has already ended for good.
 - A planned filing is totalled for its planned day, or for today once that has passed. If it has more than half today but won't on that day, it says "File sooner", and can be recorded now.
 - The owners worth asking are those whose share doesn't count on that day, largest first, including any who have withdrawn. Once the total exceeds half, they're listed as not needed.
 - An agent's overview warns of each letter that ends within 30 days, unless its owner has renewed it.

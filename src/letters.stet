@@ -104,8 +104,8 @@ fn check_adds_something(terms: Terms, holding: Holding, letters: [Letter]) {
 export mutation withdraw(user: User, edit db: State, edit tx: Tx, lot_id: Text, id: Text) {
   letter = access.own_letter(db, user, lot_id, id)
   if letter.withdrawn_at is not none { return }
-  if access.find_owned_lot(db, user, lot_id) is none {
-    fail calls.invalid("That letter has already ended, since you no longer own a share.")
+  if access.find_owned_lot(db, user, lot_id)?.holding.tenure != letter.tenure {
+    fail calls.invalid("That letter ended when all of your share was transferred.")
   }
 
   db.letters.put((lot_id, id), Private(user.id, Letter { ..letter, withdrawn_at: tx.now }))

@@ -97,7 +97,7 @@ test "a former owner can read their letter, but can't change its record" {
     id = grant(mill, mill.cy, [:alteration], "2027-06-30")
     sell(mill, "cy", "di", "1/6")
     expect mill.cy.send(Server.letters.withdraw(mill.id, id)) fails e
-      and e.message == "That letter has already ended, since you no longer own a share."
+      and e.message == "That letter ended when all of your share was transferred."
     expect status(mill, mill.cy, id) is :sold
   })
 }

@@ -2,6 +2,7 @@ import calls { Edit, Seen }
 import server/access_test { Customer }
 import server/scenarios { TestClient, anonymous }
 import server/two_worlds
+import ../share/kinds { FilingKind }
 import ./account { joined, signed_in }
 import ./helpers { MillLane, grant, granting, mill_lane, new_lot, owner_id, recording, sale, sell }
 import ./main { play }
@@ -29,16 +30,20 @@ test "each route keeps users apart" with scenarios {
 test "no other owner can tell what someone's email address is" with scenarios {
   set_time_limit(5m)
   two_worlds.run(play, worlds => {
-    (admin, (bo, _)) = (signed_in("admin"), invited("bo"))
+    (admin, mill) = (signed_in("admin"), mill_lane())
+    (id, letter_id) =
+      (helpers.plan(mill, :zoning, "2027-04-15"), grant(mill, mill.ann, [:zoning], "2027-06-30"))
+    outsiders = [copy mill.bo, anonymous()]
     _ = worlds.secretly_either(
       owner: admin,
-      outsiders: [bo, anonymous()],
-      () => admin.post_call(Server.people.invite("Ann", "ann@example.com", :owner)),
-      () => admin.post_call(Server.people.invite("Ann", "amy@example.com", :owner)),
+      outsiders: outsiders,
+      () => admin.post_call(Server.people.invite("Di", "di@example.com", :owner)),
+      () => admin.post_call(Server.people.invite("Di", "dy@example.com", :owner)),
     )
 
-    expect bo.send(Server.lots.add(new_lot("Elm Row", [("ann", "1")]))) fails e
+    expect mill.bo.send(Server.lots.add(new_lot("Elm Row", [("di", "1")]))) fails e
       and e.kind is :forbidden
+    pry(mill, id, letter_id, outsiders)
   })
 }
 
@@ -177,6 +182,11 @@ fn set_up_users(name: Str) -> Customer {
   (leaver, leaver_id) = invited("left-{name}", :admin)
   owner = joined("owner-{name}")
   fill_register(name, user, owner)
+
+  // The one who leaves is an agent, and holds a letter from this owner.
+  id = leaver.send(Server.lots.add(new_lot("{name} Close", [("owner-{name}", "1")])))
+  close = MillLane { id, rita: leaver, ann: owner, bo: owner, cy: owner }
+  _ = owner.send(Server.letters.one(id, grant(close, owner, FilingKind.all, "2027-06-30")))
   Customer {
     people: [user, owner],
     staff: [copy admin],
@@ -194,7 +204,7 @@ fn fill_register(name: Str, rita: TestClient, owner: TestClient) {
   ])))
   mill = MillLane { id, rita, ann: owner, bo: owner, cy: owner }
   sell(mill, "owner-{name}", "buyer-{name}", "1/8")
-  owner.send(Server.letters.withdraw(id, grant(mill, owner, [:zoning], "2027-06-30")))
+  owner.send(Server.letters.withdraw(id, grant(mill, owner, FilingKind.all, "2027-06-30")))
   _ = grant(mill, owner, [:alteration], "2027-06-30")
   rita.send(recording(mill, helpers.plan(mill, :alteration, "2027-04-15")))
   rita.send(
@@ -205,7 +215,12 @@ fn fill_register(name: Str, rita: TestClient, owner: TestClient) {
     )
   )
 
-  spare = new_lot("{name} Yard", [("owner-{name}", "1")])
+  var spare = new_lot("{name} Yard", [("owner-{name}", "1")])
+  spare.owners[0].name = "Pat"  // The test would take a name with the customer's in it for an id.
+  yard = MillLane { ..mill, id: rita.send(Server.lots.add(spare)) }
   change = Edit.of(spare.property, Property { ..spare.property, address: "{name} Court" })
-  _ = rita.send(Server.corrections.set_property(rita.send(Server.lots.add(spare)), change))
+  _ = rita.send(Server.corrections.set_property(yard.id, change))
+  _ = rita.send(
+    Server.corrections.set_owner_name(yard.id, owner_id(yard, "Pat"), Edit.of("Pat", "Pat"))
+  )
 }

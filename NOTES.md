@@ -9,6 +9,14 @@ The brief is silent on these. Each says what the app does until the owner decide
 - **What if a sale is recorded late?** It counts from when it's recorded. A filing made in between keeps its authority, and its record points out the sale.
 - **Can a lot move to another agent?** No, since its letters name the first. The new agent records the lot afresh, and asks for her own letters.
 - **Who checks the deeds?** The agent. The app takes her word for who owns what, and for each owner's email address.
+- **Should owners hear when their share moves?** They don't. So an agent can transfer a majority to herself, grant her own letter, record a filing and transfer it back. Only she can see that record, and the owners get no mail. The app could mail both sides of each transfer, or show owners their lot's transfers.
+- **Is a sale late if its deed has the filing's own date?** No, even if it's recorded days afterward, so that record has no warning. It could warn, at the cost of some false alarms.
+- **Can two people use one email address?** It's only refused while both would own the same lot. Otherwise they share an account, and each can read and grant the other's letters. The app could refuse any new name for a known address, which would also stop someone who has married.
+- **Should an admin be able to disable an account that owns a share?** They can't, even if it's been stolen, and an agent can keep her own open by recording a share for herself. An admin can still demote her. Disabling could be allowed if it also ended that account's letters.
+- **What happens to the lots of an agent who has been demoted or disabled?** They stand still. Their owners still see her requests, can still grant her letters, and aren't told that she has gone. Her letters count again if she's given the role back.
+- **How does an owner get in once their invitation has expired, after a week?** An agent has to ask them for a letter, or an admin has to invite them again. They can't join or reset a password, and recording another share of theirs sends nothing. That could renew it too.
+- **Is there a limit on letters?** No. An owner who keeps granting and withdrawing adds a letter for good each time, and mails the agent twice.
+- **Is it all right that an owner can work out how others stood?** An owner whose letter backed a filing is told so, and so knows that enough of the others did. Among few owners, that can say who.
 
 ## Rules that must always hold
 1. A lot's shares are exact fractions, and always total one.

@@ -16,8 +16,8 @@ Open http://127.0.0.1:8081 and sign in as that admin, who is also an agent. Give
 
 ## What's proved, and what's only tested
 Proved of every change that the server can make, and checked again as each is saved:
-- Only its owner can grant or withdraw a letter, and only while they own a share. It's never reworded, deleted or restored.
-- A new letter has the true moment of granting, and its owner's name, its agent and its property as they stand.
+- Only its owner can grant or withdraw a letter, and only while they own a share. It's never reworded, deleted or restored, and can't be withdrawn once its owner has sold everything, even if they buy back in.
+- A new letter has the true moment of granting, and its owner's name, its agent and its property as they stand. That it says just what its owner read and chose is only tested.
 - A new lot has no transfers. Its shares then only change by a transfer that stays on record, and exactly as that says. A transfer has the true moment of recording, and its deed isn't dated in the future.
 - A filing is only recorded by the lot's agent, on its shares as they stand. The letters that it cites are the lot's own, as they're saved, are in force that day for its kind, and cover more than half.
 - A new filing has that day's date, its plan's work, its agent's name, and the lot's address and count of transfers. It's never changed or removed.
@@ -31,14 +31,17 @@ Those proofs are about this build's changes. Of rows that another build saved, a
 Proved of the functions that do the sums:
 - A lot's first owners get exactly the shares that were entered, and nobody else gets any. They're accepted just when they total one over their common denominator, none is empty and nobody is listed twice. That a common denominator is found whenever there's one of up to 10^15 is only tested.
 - A transfer takes exactly its share from the seller and gives it to the buyer. Nobody else's share changes, and they still total one. It's accepted just when it passes something that the seller has to someone else, and needs the lot's present parts cut into no more than 10^15. That a lot is kept in as few parts as can be is only tested.
-- Given a lot's letters and a day, the total is that of the present owners who have a letter of their own in force for that kind of filing, each counted once. Exactly half isn't enough. The letters that are fetched are all the lot's own, and include each one that the caller may see. Which day it is in the office is only tested.
+- Given a lot's letters and a day, the total is that of the present owners who have a letter of their own in force for that kind of filing, each counted once. Exactly half isn't enough. The letters that are fetched are all the lot's own, and include each one that the caller may see. Which day it is in the office is only tested, and so are the total and the "Ready to file" that a screen shows.
 
 Proved of who can see what:
 - Whichever letter someone opens, they get the same reply or refusal whether or not a letter exists of which they're neither the owner nor the agent. That covers the one query, and not how long it takes.
-- Lots, letters and filings are private rows, and the compiler checks that only the rules, the check at a start and four functions in src/access.stet can look inside one. Those give a lot only to its agent and present owners, a letter only to its owner and agent, and a filing only to its agent, with a summary for those whose letters it cites.
+- Lots, letters and filings are private rows, and the compiler checks that only the rules, the check at a start and four functions in src/access.stet can look inside one. Those give a lot only to its agent and present owners, a letter only to its owner and agent, and a filing only to its agent, with a summary for those whose letters it cites. This doesn't cover plans, or the indexes of who owns each lot and who has granted a letter for it, which any query could read.
+
+Checked on every call:
+- An invitation that an agent causes is only ever to be an owner. The compiler checks that any other change to someone else's account takes an admin, apart from a password that's set by a mailed link.
 
 Only tested:
-- That the other replies keep secrets. Scenes are played twice, varying whether an owner has granted or withdrawn, a letter's terms, an email address, a later sale, a request or a filing, and those whom it's kept from have to be sent the same. They include co-owners, a former owner and another agent. Timing and mail aren't compared. An owner whose letter backed a filing can still work out that enough of the others did.
+- That the other replies keep secrets. Scenes are played twice, varying whether an owner has granted or withdrawn, a letter's terms, an email address, a later sale, a request or a filing, and those whom it's kept from have to be sent the same. They include co-owners, a former owner and another agent. Timing and mail aren't compared, but mail about a letter is tested to go to just those who can open it. An owner whose letter backed a filing can still work out that enough of the others did.
 - That the server accepts a valid request, and saves what was asked for. Generated histories of sales, letters and filings are compared with a plain model.
 - How a record is shown and its warning about a late sale, whom to ask, how long a majority lasts, reading a typed share, the mail, the accounts and everything on the page.
 

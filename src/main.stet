@@ -31,7 +31,7 @@ claim never uses private_rows.read_as except [
   state.State.invariants,
 ]
 
-// Any other change to someone else's account needs an admin's permission.
+// This permission covers every account and role, so only inviting an owner may use it.
 claim never uses members.allowed_by_app except [owner_accounts.invite_owner]
 
 fn main() {

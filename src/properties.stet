@@ -4,7 +4,6 @@ import server/backend { Now, User }
 import ../share/fraction { Fraction }
 import ../share/kinds { FilingKind }
 import ./access { OwnedLot, Reliance }
-import ./account
 import ./filing { Work }
 import ./letter { Letter }
 import ./letters { ShownLetter, Wording }
@@ -21,7 +20,6 @@ pub data Request { key id: Text, work: Work, needed_on: Date }
 
 pub data Stake {
   share: Fraction,
-  agent_name: Text,
   wording: Wording,
   owners: List<CoOwner>,
   authorized: List<Authorized>,
@@ -65,7 +63,6 @@ fn stake_in(db: State, owned: OwnedLot, own_letters: [Letter], today: Date) -> S
   ownership = owned.lot.ownership
   Stake {
     share: ownership.share_of(owned.holding.owner.id),
-    agent_name: account.name_of(db, owned.agent_id),
     wording: Wording(db, owned),
     owners: ownership.largest_first().map(holding => CoOwner {
       name: holding.owner.name,

@@ -13,7 +13,11 @@ view HomeScreen() at "/" in Shell {
   live desk = await Server.overview.mine()
   live owned = await Server.properties.list()
 
-  if @desk is some(desk) { <Desk desk={desk} owned={@owned}/> } else { <PropertyList owned={@owned}/> }
+  if @desk is some(desk) {
+    <Desk desk={desk} owned={@owned}/>
+  } else {
+    <PropertyList owned={@owned}/>
+  }
 }
 
 view Desk(desk: Overview, owned: List<OwnProperty>) {

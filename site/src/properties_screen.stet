@@ -39,10 +39,10 @@ view PropertyCard(own: OwnProperty) {
     if own.stake is some(stake) {
       <p>"Your share is " <b>"{stake.share}"</b> " ({stake.share.percent_text()})."</p>
       if stake.authorized.is_empty() {
-        <p class="muted">"{stake.agent_name} has no letter in force from you."</p>
+        <p class="muted">"{stake.wording.agent_name} has no letter in force from you."</p>
       } else {
         <p class="success">
-          "You authorize {stake.agent_name} for: {kinds.labels(stake.authorized.map(it => it.kind))}."
+          "You authorize {stake.wording.agent_name} for: {kinds.labels(stake.authorized.map(it => it.kind))}."
         </p>
       }
     } else {

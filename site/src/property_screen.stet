@@ -47,7 +47,7 @@ view PropertyScreen(id: Text) at "/properties/{id}" in Shell {
 
 view Authorized(stake: Stake) {
   <div class="card stack">
-    <h2>"What you authorize {stake.agent_name} to file"</h2>
+    <h2>"What you authorize {stake.wording.agent_name} to file"</h2>
     <dl class="ledger authorized">
       for kind in FilingKind.all {
         <div>

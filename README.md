@@ -38,7 +38,7 @@ Proved of who can see what:
 - Lots, letters and filings are private rows, and the compiler checks that only the rules, the check at a start and four functions in src/access.stet can look inside one. Those give a lot only to its agent and present owners, a letter only to its owner and agent, and a filing only to its agent, with a summary for those whose letters it cites. This doesn't cover plans, or the indexes of who owns each lot and who has granted a letter for it, which any query could read.
 
 Checked on every call:
-- An invitation that an agent causes is only ever to be an owner. The compiler checks that any other change to someone else's account takes an admin, apart from a password that's set by a mailed link.
+- The one function by which an agent invites someone only invites them as an owner. The compiler checks that no other code gives itself permission over accounts.
 
 Only tested:
 - That the other replies keep secrets. Scenes are played twice, varying whether an owner has granted or withdrawn, a letter's terms, an email address, a later sale, a request or a filing, and those whom it's kept from have to be sent the same. They include co-owners, a former owner and another agent. Timing and mail aren't compared, but mail about a letter is tested to go to just those who can open it. An owner whose letter backed a filing can still work out that enough of the others did.

@@ -3,20 +3,9 @@
 ## Open questions
 The brief is silent on these. Each says what the app does until the owner decides otherwise.
 
-- **Does a letter cover a share that its owner buys later?** Yes. A letter speaks for whatever its owner holds on the day, be that more or less than when they granted it.
-- **Does a letter come back if its owner sells everything and later buys in again?** No. They have to grant a new one.
-- **Can a filing be recorded for an earlier day?** No. It's dated the day that it's recorded, and needs its majority then. Otherwise an agent could reach back past a withdrawal.
-- **What if a sale is recorded late?** It counts from when it's recorded. A filing made in between keeps its authority, and its record points out the sale.
-- **Can a lot move to another agent?** No, since its letters name the first. The new agent records the lot afresh, and asks for her own letters.
-- **Who checks the deeds?** The agent. The app takes her word for who owns what, and for each owner's email address.
 - **Should owners hear when their share moves?** They don't. So an agent can transfer a majority to herself, grant her own letter, record a filing and transfer it back. Only she can see that record, and the owners get no mail. The app could mail both sides of each transfer, or show owners their lot's transfers.
 - **Is a sale late if its deed has the filing's own date?** No, even if it's recorded days afterward, so that record has no warning. It could warn, at the cost of some false alarms.
-- **Can two people use one email address?** It's only refused while both would own the same lot. Otherwise they share an account, and each can read and grant the other's letters. The app could refuse any new name for a known address, which would also stop someone who has married.
-- **Should an admin be able to disable an account that owns a share?** They can't, even if it's been stolen, and an agent can keep her own open by recording a share for herself. An admin can still demote her. Disabling could be allowed if it also ended that account's letters.
-- **What happens to the lots of an agent who has been demoted or disabled?** They stand still. Their owners still see her requests, can still grant her letters, and aren't told that she has gone. Her letters count again if she's given the role back.
 - **How does an owner get in once their invitation has expired, after a week?** An agent has to ask them for a letter, or an admin has to invite them again. They can't join or reset a password, and recording another share of theirs sends nothing. That could renew it too.
-- **Is there a limit on letters?** No. An owner who keeps granting and withdrawing adds a letter for good each time, and mails the agent twice.
-- **Is it all right that an owner can work out how others stood?** An owner whose letter backed a filing is told so, and so knows that enough of the others did. Among few owners, that can say who.
 
 ## Rules that must always hold
 1. A lot's shares are exact fractions, and always total one.
@@ -38,19 +27,26 @@ The brief is silent on these. Each says what the app does until the owner decide
 
 ## Other rules
 - A share is typed as a fraction or a percentage, and is taken exactly, so three of 33.33% don't total one. Shares whose common denominator is over 10^15 are refused, and never rounded.
-- Each owner needs an email address of their own. Recording someone who has no account sends them an invitation.
+- The agent checks the deeds. The app takes her word for who owns what, and for each owner's email address.
+- Recording someone who has no account sends them an invitation.
+- Two people are only refused one email address while both would own the same lot. Otherwise they share an account, and each can read and grant the other's letters.
 - An agent can't record the same parcel number twice.
+- A lot can't move to another agent, since its letters name the first. The new agent records it afresh, and asks for her own letters.
+- The lots of an agent who has been demoted or disabled stand still. Their owners still see her requests, can still grant her letters, and aren't told that she has gone. Her letters count again if she's given the role back.
 - A transfer is a sale, a gift, an inheritance or a correction, which all work alike. Its share is of the whole lot, and its deed can't be dated in the future. A mistaken one is put right by another.
-- A letter counts from when it's granted until the end of its last day, in the office's time zone.
+- A transfer counts from when it's recorded, whatever its deed's date. A filing made in between keeps its authority, and its record points out the transfer.
+- A letter counts from when it's granted until the end of its last day, in the office's time zone. It speaks for whatever its owner holds on the day, be that more or less than when they granted it.
 - An owner is stopped if their name, the agent's or the property changes as they read a new letter. A change to the plan doesn't touch the terms that they were offered.
-- An owner can have several letters. One that adds nothing to those in force is refused, so to authorize less, they withdraw first.
-- Someone who has sold all of their share can't withdraw a letter, even after buying in again, since it has already ended for good.
+- An owner can have any number of letters, and each stays on record for good. One that adds nothing to those in force is refused, so to authorize less, they withdraw first.
+- Someone who has sold all of their share can't withdraw a letter, even after buying in again, since it has already ended for good. They have to grant a new one.
 - A planned filing is totalled for its planned day, or for today once that has passed. If it has more than half today but won't on that day, it says "File sooner", and can be recorded now.
+- A filing is dated the day that it's recorded, and needs its majority then, so an agent can't reach back past a withdrawal.
+- An owner whose letter backed a filing is told so, and so knows that enough of the others did. Among few owners, that can say who.
 - The owners worth asking are those whose share doesn't count on that day, largest first, including any who have withdrawn. Once the total exceeds half, they're listed as not needed.
 - An agent's overview warns of each letter that ends within 30 days, unless its owner has renewed it.
 - An agent can ask each owner about a filing once a day. That mails them, renews their invitation if they've never signed in, and shows on their first screen while no letter of theirs covers it, until the plan is recorded, dropped or given another kind.
 - Only an admin can renew an invitation to be an agent or an admin, even for someone who owns a share.
 - The agent is mailed when a letter is granted or withdrawn, unless she has been demoted or disabled, and an owner when a filing relies on theirs.
 - Until a lot has had a letter, its agent can correct its address and parcel number, or remove it with its transfers and plans. She can always correct the spelling of an owner's name, which leaves letters and records as they read.
-- An account can't be disabled or deleted while it owns a share, so an owner is always able to withdraw. Nor can a disabled one be given a share.
+- An account can't be disabled or deleted while it owns a share, even if it's been stolen, so an owner is always able to withdraw. Nor can a disabled one be given a share. An agent can so keep her own account open by recording a share for herself, but an admin can still demote her.
 - Anyone can join and change their own account's name. They see nothing until an agent records their share.

@@ -3,7 +3,7 @@ import calls { ExportCall, Seen }
 import email { Email }
 import test_tabs { BrowserTab, css }
 import time { Date }
-import server/scenarios { Checkpoint, TestClient, anonymous, checkpoint }
+import server/scenarios { Checkpoint, TestClient, anonymous, checkpoint, last_as_reply, wait }
 import ../share/fraction { share }
 import ../share/kinds { FilingKind }
 import ./account { mailed_code, signed_in }
@@ -36,6 +36,13 @@ pub fn new_lot(address: Str, shares: [(Str, Str)]) -> NewLot {
 pub fn accepted(name: Str, since: Checkpoint) -> TestClient {
   anonymous().send(Server.reset.set_password(mailed_code(name, since), "a-password"))
   signed_in(name)
+}
+
+// The text of each mail that they've been sent.
+pub fn mail_to(name: Str, since: Checkpoint) -> List<Text> {
+  wait(30s)
+  sent = since.outgoing_calls("MAIL {name}@example.com")
+  List.filled_by(sent.size, i => Text(last_as_reply(sent[..i + 1]).body))
 }
 
 pub type MillLane {
@@ -81,9 +88,13 @@ pub fn sale(mill: MillLane, seller: Str, buyer: Str, sold: Str) -> Deed {
   }
 }
 
-pub fn sell(mill: MillLane, seller: Str, buyer: Str, sold: Str) {
+pub fn record_deed(mill: MillLane, deed: Deed) {
   seen = Seen.of(Int(shown_lot(mill).transfers.size))
-  mill.rita.send(Server.transfers.record(mill.id, seen, sale(mill, seller, buyer, sold)))
+  mill.rita.send(Server.transfers.record(mill.id, seen, deed))
+}
+
+pub fn sell(mill: MillLane, seller: Str, buyer: Str, sold: Str) {
+  record_deed(mill, sale(mill, seller, buyer, sold))
 }
 
 // The call that this person's screen would send, if they owned a share under their account's name.

@@ -1,9 +1,9 @@
 import calls { Edit }
 import test_tabs { css }
-import server/scenarios { Checkpoint, checkpoint, last_as_reply, wait }
+import server/scenarios { checkpoint, wait }
 import ./account { signed_in }
 import ./helpers {
-  grant, granting, mill_lane, new_lot, owner_id, plan, recording, says, sell, shown_lot, work,
+  grant, granting, mail_to, mill_lane, new_lot, owner_id, plan, recording, says, sell, shown_lot, work,
 }
 import ./letters
 import ./lots
@@ -14,13 +14,6 @@ import ./properties
 import ./roles { Role }
 
 with scenarios
-
-// The text of each mail that they've been sent.
-fn mail_to(name: Str, since: Checkpoint) -> List<Text> {
-  wait(30s)
-  sent = since.outgoing_calls("MAIL {name}@example.com")
-  List.filled_by(sent.size, i => Text(last_as_reply(sent[..i + 1]).body))
-}
 
 test "an owner who is asked gets a mail, and can grant just that letter" with test_tabs {
   play(() => {

@@ -1,10 +1,15 @@
 import tasks
 import test_tabs { BrowserTab, css }
-import server/scenarios { wait }
-import ./helpers { day, mill_lane, new_lot, owner_id, sale, says, shares, table_rows }
+import server/scenarios { checkpoint, wait }
+import ./account { signed_in }
+import ./helpers {
+  MillLane, accepted, day, grant, mail_to, mill_lane, new_lot, owner_id, plan, record_deed,
+  recording, sale, says, sell, shares, table_rows,
+}
 import ./lots
 import ./main { play }
 import ./people { agent }
+import ./roles { Role }
 
 with scenarios
 
@@ -114,5 +119,73 @@ test "a deed that can't be right is refused, with the reason" {
     }
 
     expect shares(mill) == "ann 1/2, bo 1/3, cy 1/6"
+  })
+}
+
+// ## Telling both sides
+
+// Rita takes a majority, files on her own letter, and gives it back.
+fn borrow_a_majority(mill: MillLane) {
+  sell(mill, "ann", "rita", "2/5")
+  sell(mill, "bo", "rita", "1/5")
+  _ = grant(mill, mill.rita, [:zoning], "2027-06-30")
+  mill.rita.send(recording(mill, plan(mill, :zoning, "2027-03-01")))
+  sell(mill, "rita", "ann", "2/5")
+  sell(mill, "rita", "bo", "1/5")
+}
+
+// What each mail says that its reader holds.
+fn holdings_in(mails: [Text]) -> List<Text> {
+  mails.filter_map(text => some(Text(try text.cut_text("You now hold ").1?.cut(' ').0)))
+}
+
+test "an agent can't borrow a majority without its owners being mailed" {
+  play(() => {
+    (mill, since) = (mill_lane(), checkpoint())
+    borrow_a_majority(mill)
+    expect holdings_in(mail_to("ann", since)) == ["1/10", "1/2"]
+    expect holdings_in(mail_to("bo", since)) == ["2/15", "1/3"]
+    expect mail_to("cy", since).is_empty()
+  })
+}
+
+test "a buyer is told that their letter speaks for more, and the seller isn't" {
+  has_granted = each(true, false)
+  play(() => {
+    mill = mill_lane()
+    if has_granted { _ = grant(mill, mill.cy, [:alteration], "2027-06-30") }
+    since = checkpoint()
+    record_deed(mill, Deed { ..sale(mill, "bo", "cy", "1/3"), dated: day("2027-02-10") })
+    facts = """
+      rita has recorded a transfer of a share of 12 Mill Lane (Parcel of 12 Mill Lane).
+
+      Kind of transfer: Sale
+      From: bo
+      To: cy
+      Share of the whole lot: 1/3
+      Date of the deed: 2027-02-10
+      """
+    news = if has_granted {
+      " Your letter of authority now speaks for this larger share."
+    } else {
+      ""
+    }
+
+    closing = "Sign in at https://app.example/"
+    expect mail_to("cy", since) == ["{facts}\n\nYou now hold 1/2 of the lot.{news}\n\n{closing}\n"]
+    expect mail_to("bo", since) == ["{facts}\n\nYou now hold none of the lot.\n\n{closing}\n"]
+  })
+}
+
+test "a seller whose invitation has expired gets a fresh one with the mail" with test_tabs {
+  play(() => {
+    mill = mill_lane()
+    record_deed(mill, Deed { ..sale(mill, "ann", "ed", "1/4"), kind: :gift })
+    wait(216h)
+    since = checkpoint()
+    sell(mill, "ed", "bo", "1/8")
+    mails = mail_to("ed", since)
+    expect mails.size == 2 and holdings_in(mails) == ["1/8"]
+    expect accepted("ed", since).open_tab("/").screen().contains("Your share is 1/8")
   })
 }

@@ -1,0 +1,161 @@
+// Plays drawn histories of one lot, and compares what each person is told with a plain model.
+import calls { CallError }
+import server/scenarios { TestClient, checkpoint, wait }
+import ../share/fraction { Fraction }
+import ./helpers { MillLane, day, email_of, grant, mail_to, mill_lane, owner_id, record_deed }
+import ./letters
+import ./main { play }
+import ./transfers { Deed }
+
+with scenarios
+
+// Di starts with no account, and never signs in.
+type Person = ann | bo | cy | di
+type Member = Person where it is not :di
+type Twelfths = Int where 1 <= it <= 5
+type Days = Int where 0 <= it <= 2
+
+type Step =
+  | sell(Person, Person, Twelfths)
+  | sell_all(Person, Person)
+  | grant(Member, Days)
+  | withdraw_newest(Member)
+  | next_day
+
+type Steps = List<Step> where it.size <= 12
+
+// Days are those of March.
+data ModelLetter {
+  id: Text,
+  owner: Person,
+  last_day: Int,
+  is_withdrawn: Bool = false,
+  sold_on: Int? = none,
+}
+
+data Model { twelfths: List<Int> = [6, 4, 2, 0], letters: List<ModelLetter> = [], today: Int = 1 }
+
+fn client_of(mill: MillLane, member: Member) -> TestClient {
+  [copy mill.ann, copy mill.bo, copy mill.cy][Int(member)]
+}
+
+fn march(number: Int) -> Text { "2027-03-{number.zero_pad(2)}" }
+
+fn ModelLetter.lasts_to(self, on_day: Int) -> Bool {
+  not @is_withdrawn and @sold_on is none and on_day <= @last_day
+}
+
+// Takes the step on the server too.
+fn Model.follow(edit self, mill: MillLane, step: Step) {
+  match step {
+    :sell(seller, buyer, twelfths) => @sell(mill, seller, buyer, twelfths)
+    :sell_all(seller, buyer) => @sell(mill, seller, buyer, @twelfths[Int(seller)])
+    :grant(owner, days) => {
+      last_day = @today + days
+      if @twelfths[Int(owner)] == 0 { return }
+      if @letters.any(it => it.owner == owner and it.lasts_to(last_day)) { return }
+      id = grant(mill, client_of(mill, owner), [:zoning], march(last_day))
+      @letters.push(ModelLetter { id, owner, last_day })
+    }
+    :withdraw_newest(owner) => {
+      at = @letters.find_last_where(it => it.owner == owner and it.lasts_to(@today)) else return
+      client_of(mill, owner).send(Server.letters.withdraw(mill.id, @letters[at].id))
+      @letters[at].is_withdrawn = true
+    }
+    :next_day => {
+      wait(24h)
+      @today += 1
+    }
+  }
+}
+
+fn Model.sell(edit self, mill: MillLane, seller: Person, buyer: Person, twelfths: Int) {
+  held = copy @twelfths[Int(seller)]
+  if held == 0 { return }
+
+  deed = Deed {
+    kind: :gift,
+    seller_id: owner_id(mill, seller.name),
+    buyer_name: buyer.name,
+    buyer_email: email_of(buyer.name),
+    share: Fraction(twelfths, 12),
+    dated: day("2027-02-10"),
+  }
+
+  since = checkpoint()
+  is_refused = seller == buyer or twelfths > held
+  if is_refused {
+    expect record_deed(mill, deed) fails e and e.kind is :invalid
+  } else {
+    record_deed(mill, deed)
+    @twelfths[Int(seller)] -= twelfths
+    @twelfths[Int(buyer)] += twelfths
+    for edit letter in @letters {
+      if letter.owner == seller and twelfths == held and letter.sold_on is none {
+        letter.sold_on = @today
+      }
+    }
+  }
+
+  for reader in Person.all {
+    mails = mail_to(reader.name, since)
+    if is_refused or (reader != seller and reader != buyer) {
+      expect mails.is_empty()
+    } else {
+      @check_mail(mails, reader, seller, deed)
+    }
+  }
+}
+
+fn Model.check_mail(self, mails: [Text], reader: Person, seller: Person, deed: Deed) {
+  expect mails.count(it => it.contains("/reset#")) == if reader is :di { 1 } else { 0 }
+  notices = mails.filter(it => not it.contains("/reset#"))
+  expect notices.size == 1
+
+  (text, held) = (notices[0], @twelfths[Int(reader)])
+  holding: Text = if held == 0 {
+    "none"
+  } else if held == 12 {
+    "all"
+  } else {
+    "{Fraction(held, 12)}"
+  }
+
+  for fact in [
+    "rita has recorded",
+    "12 Mill Lane",
+    ": Gift\n",
+    "From: {seller.name}\n",
+    "To: {deed.buyer_name}\n",
+    ": {deed.share}\n",
+    ": 2027-02-10\n",
+    "You now hold {holding} of the lot.",
+  ] {
+    expect text.contains(fact)
+  }
+
+  has_letter = @letters.any(it => it.owner == reader and it.lasts_to(@today))
+  expect text.contains("letter") == (reader != seller and has_letter)
+  expect not text.contains("@")
+}
+
+fn compare_with_model(steps: [Step]) {
+  play(() => {
+    mill = mill_lane()
+    var model = Model {}
+    for step in steps { model.follow(mill, step) }
+  })
+}
+
+test "in any history, each person is told of just their own transfers" (steps: Steps) {
+  set_time_limit(5m)
+
+  // With these from the start, most transfers meet a letter.
+  first: List<Step> = [:grant(:bo, 0), :grant(:cy, 1)]
+  compare_with_model(first + steps)
+}
+
+test "a letter that was withdrawn, has expired or ended with a sale doesn't speak for a purchase" {
+  ending: Step = each(:withdraw_newest(:cy), :next_day, :sell_all(:cy, :di))
+  compare_with_model([:grant(:cy, 0), ending, :sell(:bo, :cy, 1), :sell(:ann, :cy, 1)])
+}

@@ -5,7 +5,6 @@ The brief is silent on these. Each says what the app does until the owner decide
 
 - **Should owners hear when their share moves?** They don't. So an agent can transfer a majority to herself, grant her own letter, record a filing and transfer it back. Only she can see that record, and the owners get no mail. The app could mail both sides of each transfer, or show owners their lot's transfers.
 - **Is a sale late if its deed has the filing's own date?** No, even if it's recorded days afterward, so that record has no warning. It could warn, at the cost of some false alarms.
-- **How does an owner get in once their invitation has expired, after a week?** An agent has to ask them for a letter, or an admin has to invite them again. They can't join or reset a password, and recording another share of theirs sends nothing. That could renew it too.
 
 ## Rules that must always hold
 1. A lot's shares are exact fractions, and always total one.
@@ -15,7 +14,8 @@ The brief is silent on these. Each says what the app does until the owner decide
 5. A letter never passes to a buyer, or comes back to someone who buys in again.
 6. A filing is only recorded while the owners of more than half of the lot have letters in force for its kind. Exactly half isn't enough, and nobody's share counts twice.
 7. A recorded filing describes its lot and its letters as they stood, and keeps the authority that it had, whatever is sold or withdrawn later.
-8. Each person sees and does only this:
+8. No share moves without both sides being mailed. A refused transfer mails nobody, and no transfer's mail gives away another person's email address or letters.
+9. Each person sees and does only this:
 
 | Who | Sees | Does |
 |-|-|-|
@@ -34,6 +34,8 @@ The brief is silent on these. Each says what the app does until the owner decide
 - A lot can't move to another agent, since its letters name the first. The new agent records it afresh, and asks for her own letters.
 - The lots of an agent who has been demoted or disabled stand still. Their owners still see her requests, can still grant her letters, and aren't told that she has gone. Her letters count again if she's given the role back.
 - A transfer is a sale, a gift, an inheritance or a correction, which all work alike. Its share is of the whole lot, and its deed can't be dated in the future. A mistaken one is put right by another.
+- A transfer's mail gives the property, the agent, the kind, both names, the share, the deed's date and what its reader now holds. A buyer who has a letter in force is told that it now speaks for the larger share. The mail is tried until the relay takes it.
+- An invitation lasts a week. A seller or buyer who has never signed in gets one fresh one with each transfer's mail.
 - A transfer counts from when it's recorded, whatever its deed's date. A filing made in between keeps its authority, and its record points out the transfer.
 - A letter counts from when it's granted until the end of its last day, in the office's time zone. It speaks for whatever its owner holds on the day, be that more or less than when they granted it.
 - An owner is stopped if their name, the agent's or the property changes as they read a new letter. A change to the plan doesn't touch the terms that they were offered.

@@ -20,6 +20,13 @@ Outbox is jobs.Queue {
   Value = Notice
 }
 
+data LastingOutbox {}
+
+LastingOutbox is jobs.Queue {
+  name = "lasting_notices"
+  Value = Notice
+}
+
 pub fn send(edit tx: Tx, user_id: Str, subject: Str, text: Str) {
   member = tx.members.get(user_id) else return
   if not member.disabled {
@@ -27,10 +34,22 @@ pub fn send(edit tx: Tx, user_id: Str, subject: Str, text: Str) {
   }
 }
 
-// Runs until the server stops.
+// `send` gives up after three days, or once the relay refuses. This is for mail that has to arrive.
+pub fn send_without_fail(edit tx: Tx, user_id: Str, subject: Str, text: Str) {
+  member = tx.members.get(user_id) else panic("they have an account")
+  LastingOutbox {}.add(edit tx, user_id, Notice { to: member.name, subject, text })
+}
+
+// These two run until the server stops.
 pub fn send_queued() {
   (mailer, site_url) = account_mail.read_settings() catch _ { return }
   Outbox {}.run_calls(database, :one_peer, job => deliver(mailer, site_url, job))
+}
+
+pub fn send_lasting() {
+  (mailer, site_url) = account_mail.read_settings() catch _ { return }
+  options = jobs.Options { give_up: :not_ever }
+  LastingOutbox {}.run_calls(database, :one_peer, job => deliver(mailer, site_url, job), options: options)
 }
 
 fn deliver(mailer: Mailer, site_url: Href, job: jobs.Job<Notice>) {

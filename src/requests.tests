@@ -3,7 +3,8 @@ import test_tabs { css }
 import server/scenarios { checkpoint, wait }
 import ./account { signed_in }
 import ./helpers {
-  grant, granting, mail_to, mill_lane, new_lot, owner_id, plan, recording, says, sell, shown_lot, work,
+  grant, granting, mail_to, mill_lane, new_lot, owner_id, plan, recording, says, sell, shown_lot,
+  work,
 }
 import ./letters
 import ./lots
@@ -107,10 +108,11 @@ test "an agent can't bring back an invitation to be an agent or an admin" {
     wait(200h)
     since = checkpoint()
     sell(mill, "bo", "eve", "1/3")
+    expect mail_to("eve", since) is [news] and news.starts_with("rita has recorded a transfer")
     mill.rita.send(
       Server.requests.ask(mill.id, plan(mill, :zoning, "2027-04-15"), owner_id(mill, "eve"))
     )
-    expect mail_to("eve", since) is [text] and text.starts_with("rita asks for your letter")
+    expect mail_to("eve", since) is [_, text] and text.starts_with("rita asks for your letter")
   })
 }
 
@@ -131,6 +133,7 @@ test "a demoted agent isn't mailed a co-owner's letter" {
   play(() => {
     (mill, admin) = (mill_lane(), signed_in("admin"))
     sell(mill, "cy", "rita", "1/6")
+    wait(1m)  // for the transfer's own mail
     (call, since) = (granting(mill, mill.ann, [:zoning], "2027-06-30"), checkpoint())
     admin.send(Server.people.set_role(id_of(admin, "rita"), :owner))
     _ = mill.ann.send(call)

@@ -8,8 +8,10 @@ import server/private_rows { Private }
 import ../share/fraction { Fraction }
 import ../share/kinds { TransferKind }
 import ./access
+import ./account
 import ./account_mail
 import ./lot { Lot, Transfer }
+import ./notices
 import ./owner_accounts
 import ./ownership { Name, Owner }
 import ./state { State }
@@ -53,12 +55,60 @@ Recording is backend.Change {
 
     seller = lot.ownership.holdings.get(seller_id)?.owner
       else fail calls.invalid("They don't own any of this lot.", field: "seller_id")
+
+    // This comes first, or a buyer who is new would be invited twice.
+    if tx.members.by_name("{buyer_email}") is some(known) {
+      owner_accounts.renew_invitation(edit tx, known.id)
+    }
+
+    owner_accounts.renew_invitation(edit tx, seller.id)
     buyer = owner_accounts.find_or_invite(edit db, edit tx, buyer_name, buyer_email)
     check_address_is_theirs(lot, buyer)
 
     transfer = Transfer { kind, seller, buyer, share, dated, recorded_at: tx.now }
     sold = lot.after(transfer) catch refusal { fail calls.invalid(refusal.sentence()) }
     db.lots.put(@lot_id, Private(user.id, sold))
+
+    (tenure, today) = (sold.ownership.tenure_of(buyer.id), db.today(tx.now))
+    buyer_has_letter = access.letters(db, user, @lot_id)
+      .any(it => it.owner_id == buyer.id and it.status(tenure, today) is :in_force)
+    tell_both_sides(edit tx, account.name_of(db, user.id), sold, transfer, buyer_has_letter)
+  }
+}
+
+fn tell_both_sides(
+  edit tx: Tx,
+  agent_name: Str,
+  sold: Lot,
+  transfer: Transfer,
+  buyer_has_letter: Bool,
+) {
+  Transfer { kind, seller, buyer, share, dated, .. } = transfer
+  facts = """
+    {agent_name} has recorded a transfer of a share of {sold.property.address} ({sold.property.parcel}).
+
+    Kind of transfer: {kind.label}
+    From: {seller.name}
+    To: {buyer.name}
+    Share of the whole lot: {share}
+    Date of the deed: {dated}
+    """
+  to_seller = "{facts}\n\n{holding_sentence(sold.ownership.share_of(seller.id))}"
+  var to_buyer = "{facts}\n\n{holding_sentence(sold.ownership.share_of(buyer.id))}"
+  if buyer_has_letter {
+    to_buyer.add(" Your letter of authority now speaks for this larger share.")
+  }
+
+  notices.send_without_fail(edit tx, seller.id, "A share has been transferred from you", to_seller)
+  notices.send_without_fail(edit tx, buyer.id, "A share has been transferred to you", to_buyer)
+}
+
+fn holding_sentence(held: Fraction) -> Text {
+  if held.numerator == 0 { return "You now hold none of the lot." }
+  if held.denominator == 1 {
+    "You now hold all of the lot."
+  } else {
+    "You now hold {held} of the lot."
   }
 }
 

@@ -1,6 +1,6 @@
 import tasks
 import test_tabs { BrowserTab, css }
-import server/scenarios { checkpoint, wait }
+import server/scenarios { checkpoint, kill, set_peer, start, wait }
 import ./account { signed_in }
 import ./helpers {
   MillLane, accepted, day, grant, mail_to, mill_lane, new_lot, owner_id, plan, record_deed,
@@ -8,6 +8,7 @@ import ./helpers {
 }
 import ./lots
 import ./main { play }
+import ./people
 import ./people { agent }
 import ./roles { Role }
 
@@ -87,11 +88,12 @@ test "whatever the owners are called, a share passes between the two whose addre
 
 test "a sale that's sent from three screens at once is recorded once" {
   play(() => {
-    mill = mill_lane()
+    (mill, since) = (mill_lane(), checkpoint())
     selling = Server.transfers.record(mill.id, Seen.of(0), sale(mill, "ann", "di", "1/8"))
     replies = tasks.map_index(3, _ => mill.rita.post_call(selling))
     expect replies.count(reply => reply.contains("Another transfer has just been recorded.")) == 2
     expect shares(mill) == "ann 3/8, bo 1/3, cy 1/6, di 1/8"
+    expect mail_to("ann", since).size == 1 and mail_to("di", since).size == 2
   })
 }
 
@@ -106,7 +108,7 @@ test "only the lot's agent can record a transfer" {
 
 test "a deed that can't be right is refused, with the reason" {
   play(() => {
-    mill = mill_lane()
+    (mill, since) = (mill_lane(), checkpoint())
     deed = sale(mill, "ann", "bo", "1/4")
     for (wrong, reason) in [
       (Deed { ..deed, dated: day("2027-03-02") }, "Record a transfer once it has happened."),
@@ -119,6 +121,7 @@ test "a deed that can't be right is refused, with the reason" {
     }
 
     expect shares(mill) == "ann 1/2, bo 1/3, cy 1/6"
+    expect mail_to("ann", since).is_empty() and mail_to("bo", since).is_empty()
   })
 }
 
@@ -171,7 +174,7 @@ test "a buyer is told that their letter speaks for more, and the seller isn't" {
       ""
     }
 
-    closing = "Sign in at https://app.example/"
+    closing = "Sign in at https://app.example"
     expect mail_to("cy", since) == ["{facts}\n\nYou now hold 1/2 of the lot.{news}\n\n{closing}\n"]
     expect mail_to("bo", since) == ["{facts}\n\nYou now hold none of the lot.\n\n{closing}\n"]
   })
@@ -187,5 +190,33 @@ test "a seller whose invitation has expired gets a fresh one with the mail" with
     mails = mail_to("ed", since)
     expect mails.size == 2 and holdings_in(mails) == ["1/8"]
     expect accepted("ed", since).open_tab("/").screen().contains("Your share is 1/8")
+  })
+}
+
+test "a transfer doesn't renew an invitation to be an agent or an admin, for either side" {
+  role = each(Role.agent, Role.admin)
+  play(() => {
+    mill = mill_lane()
+    signed_in("admin").send(Server.people.invite("ed", "ed@example.com", role))
+    wait(216h)
+    since = checkpoint()
+    sell(mill, "ann", "ed", "1/4")
+    sell(mill, "ed", "bo", "1/8")
+    mails = mail_to("ed", since)
+    expect mails.size == 2 and holdings_in(mails) == ["1/4", "1/8"]
+  })
+}
+
+test "a transfer's mail outlasts a restart, and a relay that's down for days" {
+  play(() => {
+    (mill, since) = (mill_lane(), checkpoint())
+    set_peer("smtp", :down)
+    sell(mill, "ann", "bo", "1/2")
+    kill()
+    start([])
+    wait(100h)
+    set_peer("smtp", :ok)
+    wait(15m)
+    expect holdings_in(mail_to("ann", since) + mail_to("bo", since)) == ["none", "5/6"]
   })
 }

@@ -1,6 +1,6 @@
 import tasks
 import test_tabs { BrowserTab, css }
-import server/scenarios { checkpoint, kill, set_peer, start, wait }
+import server/scenarios { TestClient, checkpoint, kill, set_peer, start, wait }
 import ./account { signed_in }
 import ./helpers {
   MillLane, accepted, day, grant, mail_to, mill_lane, new_lot, owner_id, plan, record_deed,
@@ -189,7 +189,13 @@ test "a seller whose invitation has expired gets a fresh one with the mail" with
     sell(mill, "ed", "bo", "1/8")
     mails = mail_to("ed", since)
     expect mails.size == 2 and holdings_in(mails) == ["1/8"]
-    expect accepted("ed", since).open_tab("/").screen().contains("Your share is 1/8")
+    tab = accepted("ed", since).open_tab("/")
+    expect says(tab, "Your share is 1/8")
+    tab.click("12 Mill Lane")
+    expect table_rows(tab) == [
+      "Sale | ed | bo | 1/8 | Mar 1, 2027 | Mar 10, 2027",
+      "Gift | ann | ed | 1/4 | Mar 1, 2027 | Mar 1, 2027",
+    ]
   })
 }
 
@@ -218,5 +224,50 @@ test "a transfer's mail outlasts a restart, and a relay that's down for days" {
     set_peer("smtp", :ok)
     wait(15m)
     expect holdings_in(mail_to("ann", since) + mail_to("bo", since)) == ["none", "5/6"]
+  })
+}
+
+// ## An owner's own transfers
+
+fn own_page(mill: MillLane, owner: TestClient) -> BrowserTab {
+  owner.open_tab("/properties/{mill.id}")
+}
+
+test "an owner's page lists their own transfers, with the newest first" with test_tabs {
+  play(() => {
+    mill = mill_lane()
+    borrow_a_majority(mill)
+    expect table_rows(own_page(mill, mill.ann)) == [
+      "Sale | rita | ann | 2/5 | Mar 1, 2027 | Mar 1, 2027",
+      "Sale | ann | rita | 2/5 | Mar 1, 2027 | Mar 1, 2027",
+    ]
+    expect table_rows(own_page(mill, mill.bo)) == [
+      "Sale | rita | bo | 1/5 | Mar 1, 2027 | Mar 1, 2027",
+      "Sale | bo | rita | 1/5 | Mar 1, 2027 | Mar 1, 2027",
+    ]
+    tab = own_page(mill, mill.cy)
+    expect says(tab, "No share has been transferred to or from you.") and not says(tab, "Sale")
+  })
+}
+
+test "a former owner who granted nothing keeps the lot, and sees only their own transfer"
+    with test_tabs {
+  play(() => {
+    (mill, since) = (mill_lane(), checkpoint())
+    sell(mill, "bo", "di", "1/3")
+    mails = mail_to("di", since)
+    expect mails.size == 2 and mails.count(it => it.contains("/reset#")) == 1
+    expect holdings_in(mails + mail_to("bo", since)) == ["1/3", "none"]
+
+    tab = mill.bo.open_tab("/")
+    expect says(tab, "You no longer own a share.")
+    tab.click("12 Mill Lane")
+    expect table_rows(tab) == ["Sale | bo | di | 1/3 | Mar 1, 2027 | Mar 1, 2027"]
+    expect not tab.is_visible("Who owns it") and not says(tab, "Your letters have ended")
+
+    as_it_was = tab.screen()
+    sell(mill, "di", "cy", "1/6")
+    expect mail_to("bo", since).size == 1
+    expect own_page(mill, mill.bo).screen() == as_it_was
   })
 }

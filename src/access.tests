@@ -155,7 +155,7 @@ test "an owner or a former one can't tell of a filing or a request that left the
   })
 }
 
-test "an owner can't tell a co-owner's email address" with scenarios {
+test "an owner can't tell a co-owner's email address, nor a seller their buyer's" with scenarios {
   set_time_limit(10m)
   two_worlds.run(play, worlds => {
     mill = mill_lane()
@@ -165,12 +165,12 @@ test "an owner can't tell a co-owner's email address" with scenarios {
     other_deed = transfers.Deed { ..deed, buyer_email: helpers.email_of("dy") }
     _ = worlds.secretly_either(
       owner: mill.rita,
-      outsiders: [copy mill.bo],
+      outsiders: [copy mill.bo, copy mill.cy],
       () => mill.rita.post_call(Server.transfers.record(mill.id, Seen.of(0), deed)),
       () => mill.rita.post_call(Server.transfers.record(mill.id, Seen.of(0), other_deed)),
     )
 
-    pry(mill, id, letter_id, [copy mill.bo])
+    pry(mill, id, letter_id, [copy mill.bo, copy mill.cy])
   })
 }
 

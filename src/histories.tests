@@ -1,13 +1,16 @@
 // Plays drawn histories of one lot, and compares what each person is told with a plain model.
-import calls { CallError }
+import test_tabs
 import server/scenarios { TestClient, checkpoint, wait }
 import ../share/fraction { Fraction }
-import ./helpers { MillLane, day, email_of, grant, mail_to, mill_lane, owner_id, record_deed }
+import ./helpers {
+  MillLane, day, email_of, grant, mail_to, mill_lane, owner_id, record_deed, says, table_rows,
+}
 import ./letters
 import ./main { play }
+import ./properties
 import ./transfers { Deed }
 
-with scenarios
+with scenarios, test_tabs
 
 // Di starts with no account, and never signs in.
 type Person = ann | bo | cy | di
@@ -33,7 +36,14 @@ data ModelLetter {
   sold_on: Int? = none,
 }
 
-data Model { twelfths: List<Int> = [6, 4, 2, 0], letters: List<ModelLetter> = [], today: Int = 1 }
+data ModelTransfer { seller: Person, buyer: Person, twelfths: Int, recorded_on: Int }
+
+data Model {
+  twelfths: List<Int> = [6, 4, 2, 0],
+  letters: List<ModelLetter> = [],
+  transfers: List<ModelTransfer> = [],
+  today: Int = 1,
+}
 
 fn client_of(mill: MillLane, member: Member) -> TestClient {
   [copy mill.ann, copy mill.bo, copy mill.cy][Int(member)]
@@ -88,6 +98,7 @@ fn Model.sell(edit self, mill: MillLane, seller: Person, buyer: Person, twelfths
     expect record_deed(mill, deed) fails e and e.kind is :invalid
   } else {
     record_deed(mill, deed)
+    @transfers.push(ModelTransfer { seller, buyer, twelfths, recorded_on: @today })
     @twelfths[Int(seller)] -= twelfths
     @twelfths[Int(buyer)] += twelfths
     for edit letter in @letters {
@@ -139,11 +150,25 @@ fn Model.check_mail(self, mails: [Text], reader: Person, seller: Person, deed: D
   expect not text.contains("@")
 }
 
+fn Model.check_page(self, mill: MillLane, reader: Member) {
+  rows = @transfers.reversed().filter(it => it.seller == reader or it.buyer == reader).map(it => {
+    share = Fraction(it.twelfths, 12)
+    "Gift | {it.seller.name} | {it.buyer.name} | {share} | Feb 10, 2027 | Mar {it.recorded_on}, 2027"
+  })
+
+  tab = client_of(mill, reader).open_tab("/")
+  tab.click("12 Mill Lane")
+  expect if rows.is_empty() { not says(tab, "Gift") } else { table_rows(tab) == rows }
+  expect tab.is_visible("Who owns it") == (@twelfths[Int(reader)] > 0)
+  expect not client_of(mill, reader).post_call(Server.properties.one(mill.id)).contains("@")
+}
+
 fn compare_with_model(steps: [Step]) {
   play(() => {
     mill = mill_lane()
     var model = Model {}
     for step in steps { model.follow(mill, step) }
+    for reader in [Person.ann, :bo, :cy] { model.check_page(mill, reader) }
   })
 }
 

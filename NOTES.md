@@ -3,7 +3,6 @@
 ## Open questions
 The brief is silent on these. Each says what the app does until the owner decides otherwise.
 
-- **Should owners hear when their share moves?** They don't. So an agent can transfer a majority to herself, grant her own letter, record a filing and transfer it back. Only she can see that record, and the owners get no mail. The app could mail both sides of each transfer, or show owners their lot's transfers.
 - **Is a sale late if its deed has the filing's own date?** No, even if it's recorded days afterward, so that record has no warning. It could warn, at the cost of some false alarms.
 
 ## Rules that must always hold
@@ -14,14 +13,15 @@ The brief is silent on these. Each says what the app does until the owner decide
 5. A letter never passes to a buyer, or comes back to someone who buys in again.
 6. A filing is only recorded while the owners of more than half of the lot have letters in force for its kind. Exactly half isn't enough, and nobody's share counts twice.
 7. A recorded filing describes its lot and its letters as they stood, and keeps the authority that it had, whatever is sold or withdrawn later.
-8. No share moves without both sides being mailed. A refused transfer mails nobody, and no transfer's mail gives away another person's email address or letters.
-9. Each person sees and does only this:
+8. No share moves without both sides being mailed, and being able to read the transfer for as long as the lot is kept. A refused transfer mails nobody.
+9. An owner sees only the transfers that they were party to, and nothing in them or their mail gives away another person's email address or letters.
+10. Each person sees and does only this:
 
 | Who | Sees | Does |
 |-|-|-|
 | A visitor | The sign-in form | Joins or signs in |
-| An owner | The lots that they hold a share of, with their co-owners' names and shares. Their own letters, the requests sent to them, and the filings that relied on their letters. Never a co-owner's letters or email address | Grants and withdraws their own letters |
-| A former owner | Their own letters, and the filings that relied on them | Nothing more |
+| An owner | The lots that they hold a share of, with their co-owners' names and shares. Their own letters and transfers, the requests sent to them, and the filings that relied on their letters. Never a co-owner's letters or email address | Grants and withdraws their own letters |
+| A former owner | The lot's address and parcel number, their own letters and transfers, and the filings that relied on those letters. Nothing of who owns it now | Nothing more |
 | An agent | All about the lots that she recorded, and nothing about another agent's | Records lots and transfers, plans filings, asks owners and records filings |
 | An admin | What an agent does, and the list of accounts | What an agent does. Also invites people, gives roles and disables accounts |
 
@@ -35,6 +35,7 @@ The brief is silent on these. Each says what the app does until the owner decide
 - The lots of an agent who has been demoted or disabled stand still. Their owners still see her requests, can still grant her letters, and aren't told that she has gone. Her letters count again if she's given the role back.
 - A transfer is a sale, a gift, an inheritance or a correction, which all work alike. Its share is of the whole lot, and its deed can't be dated in the future. A mistaken one is put right by another.
 - A transfer's mail gives the property, the agent, the kind, both names, the share, the deed's date and what its reader now holds. A buyer who has a letter in force is told that it now speaks for the larger share. The mail is tried until the relay takes it.
+- An owner's page for a lot lists their own transfers, newest first, with the kind, both names as they were recorded, the share, the deed's date and the office's day of recording.
 - An invitation lasts a week. A seller or buyer who has never signed in gets one fresh one with each transfer's mail.
 - A transfer counts from when it's recorded, whatever its deed's date. A filing made in between keeps its authority, and its record points out the transfer.
 - A letter counts from when it's granted until the end of its last day, in the office's time zone. It speaks for whatever its owner holds on the day, be that more or less than when they granted it.

@@ -9,7 +9,7 @@ import ../share/kinds { FilingKind }
 import ./allowed_changes
 import ./filing { Filing, Plan, Work }
 import ./letter { Letter }
-import ./lot { Lot }
+import ./lot { Lot, Property, Transfer }
 import ./ownership { Holding }
 import ./roles { Role }
 import ./state { State }
@@ -95,8 +95,10 @@ pub check OwnedLot {
 }
 
 pub fn owned_lot(db: State, user: User, id: Str) -> OwnedLot {
-  find_owned_lot(db, user, id) else fail calls.not_found("You don't own a share of that lot.")
+  find_owned_lot(db, user, id) else fail not_an_owner()
 }
+
+fn not_an_owner() -> calls.CallError { calls.not_found("You don't own a share of that lot.") }
 
 pub fn find_owned_lot(db: State, user: User, id: Str) -> OwnedLot? {
   claim result?.holding.tenure == allowed_changes.tenure_of(db, id, user.id)
@@ -106,14 +108,46 @@ pub fn find_owned_lot(db: State, user: User, id: Str) -> OwnedLot? {
   OwnedLot { id, agent_id: try db.lots.get(id)?.owner, lot, holding }
 }
 
-// The lots that the caller owns a share of, or has ever granted a letter for.
+// The lots that the caller owns a share of, or ever has.
 pub fn property_ids(db: State, user: User) -> List<Text> {
-  var ids = db.lots.all_with_key(it => it.owners, user.id).keys()
-  for (lot_id, _) in db.letters.all_with_key(it => it.owner, user.id).keys() {
-    if not ids.has(lot_id) { ids.push(lot_id) }
+  db.lots.all_with_key(it => it.ever_owners, user.id).keys()
+}
+
+// All that someone may see of a lot once they've left it. The oldest transfer is first.
+pub data History { property: Property, transfers: List<Transfer> }
+
+pub fn history(db: State, user: User, id: Str) -> History {
+  find_history(user, db.lots.get(id) else fail not_an_owner()) else fail not_an_owner()
+}
+
+// Returns none unless the caller owns a share, or ever has.
+pub fn find_history(user: User, stored: Private<Lot>) -> History? {
+  spec saved = stored.read(private_rows.read_as(stored.owner))
+
+  // They're given no transfer between other people.
+  claim if result is some(found) {
+    every shown in found.transfers { shown.seller.id == user.id or shown.buyer.id == user.id }
   }
 
-  ids
+  // They're given each of their own, whatever has become of their share.
+  claim if saved is some(kept) {
+    every made in kept.transfers {
+      if made.seller.id == user.id or made.buyer.id == user.id {
+        result is some(found) and found.transfers.has(made)
+      }
+    }
+  }
+
+  // A stranger is given nothing.
+  claim if result is some(found) and saved is some(kept) {
+    kept.ownership.holdings.has(user.id)
+      or any made in kept.transfers { made.seller.id == user.id or made.buyer.id == user.id }
+  }
+
+  lot = try stored.read(private_rows.read_as(stored.owner))
+  transfers = lot.transfers.filter(it => it.seller.id == user.id or it.buyer.id == user.id)
+  if transfers.is_empty() and not lot.ownership.holdings.has(user.id) { return none }
+  History { property: lot.property, transfers }
 }
 
 // An owner sees only the plans that they've been asked about. Each comes with its id.

@@ -25,6 +25,7 @@ import ./state { database }
 claim never uses private_rows.read_as except [
   access.own,
   access.visible_lot,
+  access.find_history,
   access.visible_letter,
   access.reliance,
   state.State.rules,

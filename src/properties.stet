@@ -1,4 +1,5 @@
 // Lots as their owners see them. Nothing here depends on another owner's letters.
+import fields
 import time { Date }
 import server/backend { Now, User }
 import ../share/fraction { Fraction }
@@ -7,7 +8,7 @@ import ./access { OwnedLot, Reliance }
 import ./filing { Work }
 import ./letter { Letter }
 import ./letters { ShownLetter, Wording }
-import ./lot { Property }
+import ./lot { Property, Transfer }
 import ./state { State }
 
 pub data CoOwner { name: Text, share: Fraction, is_me: Bool }
@@ -26,7 +27,20 @@ pub data Stake {
   requests: List<Request>,
 }
 
-// A former owner has no `stake`. The newest letters and filings are first.
+// `number` counts only their own transfers, since the lot's numbers would give away the others.
+pub data OwnTransfer {
+  number: Int,
+  kind: Text,
+  seller: Text,
+  buyer: Text,
+  share: Fraction,
+  dated: Date,
+  recorded_on: Date,
+}
+
+pub OwnTransfer is fields.Fields
+
+// A former owner has no `stake`. The newest letters, filings and transfers are first.
 pub data OwnProperty {
   key id: Text,
   property: Property,
@@ -34,6 +48,7 @@ pub data OwnProperty {
   stake: Stake?,
   letters: List<ShownLetter>,
   filings: List<Reliance>,
+  transfers: List<OwnTransfer>,
 }
 
 export query list(user: User, db: State, now: Now) -> List<OwnProperty> {
@@ -47,16 +62,33 @@ export query one(user: User, db: State, now: Now, id: Text) -> OwnProperty {
 }
 
 fn own_property(db: State, user: User, id: Str, today: Date) -> OwnProperty {
+  history = access.history(db, user, id)
   owned = access.find_owned_lot(db, user, id)
   own_letters = access.own_letters(db, user, id)
   OwnProperty {
     id,
-    property: own_letters.first()?.property else access.owned_lot(db, user, id).lot.property,
+    property: history.property,
     today,
     stake: owned.map(lot => stake_in(db, lot, own_letters, today)),
     letters: own_letters.reversed().map(own => letters.shown(own, owned?.holding.tenure, today)),
     filings: access.reliances(db, user, id).sorted_by(filing => filing.filed_on).reversed(),
+    transfers: own_transfers(db, history.transfers).reversed(),
   }
+}
+
+fn own_transfers(db: State, transfers: [Transfer]) -> List<OwnTransfer> {
+  List.filled_by(transfers.size, i => {
+    Transfer { kind, seller, buyer, share, dated, recorded_at } = transfers[i]
+    OwnTransfer {
+      number: i + 1,
+      kind: kind.label,
+      seller: seller.name,
+      buyer: buyer.name,
+      share,
+      dated,
+      recorded_on: db.today(recorded_at),
+    }
+  })
 }
 
 fn stake_in(db: State, owned: OwnedLot, own_letters: [Letter], today: Date) -> Stake {

@@ -172,7 +172,7 @@ test "whatever the agent changes meanwhile, a letter says just what its owner re
   })
 }
 
-test "a former owner keeps only their letters, and a stranger sees nothing" with test_tabs {
+test "a former owner keeps their letters, and a stranger sees nothing" with test_tabs {
   play(() => {
     (mill, mal) = (mill_lane(), joined("mal"))
     _ = grant(mill, mill.cy, [:zoning], "2027-06-30")

@@ -13,22 +13,19 @@ import ./lot { Lot }
 import ./ownership { Name }
 import ./roles { Role }
 
-// A lot's row belongs to the agent who keeps it.
-pub data LotIndexes { agent: store.Index<Text>, owners: store.Index<Text> }
+// A lot's row belongs to the agent who keeps it. `ever_owners` has the former owners too.
+pub data LotIndexes { agent: store.Index<Text>, owners: store.Index<Text>, ever_owners: store.Index<Text> }
 
 pub LotIndexes is store.Indexes<Text, Private<Lot>> {
   fn add_keys(edit self, _id: Text, stored: Private<Lot>) {
     @agent.add(stored.owner)
-    for owner_id in stored.read_for_index(@owners).ownership.holdings.keys() {
-      @owners.add(owner_id)
+    lot = stored.read_for_index(@owners)
+    present = lot.ownership.holdings.keys()
+    for owner_id in present { @owners.add(owner_id) }
+    for owner_id in Set.of(present + lot.transfers.map(it => it.seller.id)) {
+      @ever_owners.add(owner_id)
     }
   }
-}
-
-pub data LetterIndexes { owner: store.Index<Text> }
-
-pub LetterIndexes is store.Indexes<(Text, Text), Private<Letter>> {
-  fn add_keys(edit self, _key: (Text, Text), stored: Private<Letter>) { @owner.add(stored.owner) }
 }
 
 pub type State {
@@ -37,8 +34,7 @@ pub type State {
   pub lots: store.Table<Text, Private<Lot>, store.InMemory, LotIndexes> = store.Table(),
 
   // By the lot's id and its own. A letter's row belongs to the owner who granted it.
-  pub letters: store.Table<(Text, Text), Private<Letter>, store.InMemory, LetterIndexes> =
-    store.Table(),
+  pub letters: store.Table<(Text, Text), Private<Letter>> = store.Table(),
 
   pub plans: store.Table<(Text, Text), Plan> = store.Table(),  // by the lot's id and its own
 

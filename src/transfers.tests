@@ -4,10 +4,12 @@ import server/scenarios { TestClient, checkpoint, kill, set_peer, start, wait }
 import ./account { signed_in }
 import ./helpers {
   MillLane, accepted, day, grant, mail_to, mill_lane, new_lot, owner_id, plan, record_deed,
-  recording, sale, says, sell, shares, table_rows,
+  recording, sale, says, sell, shares, shown_lot, table_rows,
 }
+import ./corrections
 import ./lots
-import ./main { play }
+import ./properties
+import ./main { play, play_in }
 import ./people
 import ./people { agent }
 import ./roles { Role }
@@ -269,5 +271,28 @@ test "a former owner who granted nothing keeps the lot, and sees only their own 
     sell(mill, "di", "cy", "1/6")
     expect mail_to("bo", since).size == 1
     expect own_page(mill, mill.bo).screen() == as_it_was
+  })
+}
+
+test "a transfer is recorded on the office's day" {
+  // The scene starts just after 04:00 there, so it's then past midnight only in UTC.
+  play_in("America/New_York", () => {
+    mill = mill_lane()
+    wait(19h)
+    sell(mill, "ann", "bo", "1/4")
+    own = mill.bo.send(Server.properties.one(mill.id))
+    expect own.transfers.map(it => it.recorded_on) == [day("2027-03-01")]
+  })
+}
+
+test "a lot that has had no letter is removed with its transfers" {
+  play(() => {
+    mill = mill_lane()
+    sell(mill, "bo", "ann", "1/3")
+    mill.rita.send(Server.corrections.remove_lot(mill.id, Seen.of(shown_lot(mill).property)))
+    for owner in [copy mill.ann, copy mill.bo] {
+      expect owner.send(Server.properties.list()).is_empty()
+      expect owner.send(Server.properties.one(mill.id)) fails e and e.kind is :not_found
+    }
   })
 }

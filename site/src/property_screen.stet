@@ -1,15 +1,17 @@
 // One lot, as an owner sees it.
 import icons { Icon }
 import locale
+import extra/data_table
 import ../../share/kinds { FilingKind }
 import ../../src/access { Reliance }
 import ../../src/letters { ShownLetter }
-import ../../src/properties { Stake }
+import ../../src/properties { OwnTransfer, Stake }
 import ./grant_dialog { GrantDialog }
 import ./layout { Shell }
 import ./letter_screen { LetterBadge, WithdrawButton }
 import ./owner_requests { Requests }
 import ./shares { Share }
+import ./tables { Pages }
 
 view PropertyScreen(id: Text) at "/properties/{id}" in Shell {
   live own = await Server.properties.one(id)
@@ -32,7 +34,8 @@ view PropertyScreen(id: Text) at "/properties/{id}" in Shell {
     }
   } else {
     <p class="alert">
-      "You no longer own a share of this lot. Your letters have ended, and didn't pass to anyone."
+      "You no longer own a share of this lot."
+      if not @own.letters.is_empty() { " Your letters have ended, and didn't pass to anyone." }
     </p>
   }
   <section>
@@ -43,6 +46,7 @@ view PropertyScreen(id: Text) at "/properties/{id}" in Shell {
     </ul>
   </section>
   if not @own.filings.is_empty() { <Reliances filings={@own.filings}/> }
+  <OwnTransfers transfers={@own.transfers}/>
 }
 
 view Authorized(stake: Stake) {
@@ -112,5 +116,35 @@ view Reliances(filings: List<Reliance>) {
         </li>
       }
     </ul>
+  </section>
+}
+
+view OwnTransfers(transfers: List<OwnTransfer>) {
+  live columns = [
+    data_table.column("kind", "Transfer"),
+    data_table.column("seller", "From"),
+    data_table.column("buyer", "To"),
+    data_table.column("share", "Share", sortable: false),
+    data_table.column("dated", "Deed dated"),
+    data_table.column("recorded_on", "Recorded"),
+  ]
+  live table = data_table.table(transfers, row => "{row.number}", @columns)
+
+  <section>
+    <h2>"Your transfers"</h2>
+    if transfers.is_empty() {
+      <p class="muted">"No share has been transferred to or from you."</p>
+    } else {
+      <data_table.Table table={@table} label="Your transfers">
+        view cell(transfer, field) {
+          match field {
+            "dated" => "{locale.date(transfer.dated)}"
+            "recorded_on" => "{locale.date(transfer.recorded_on)}"
+            else => "{@table.cell_text(transfer, field)}"
+          }
+        }
+      </data_table.Table>
+      <Pages table={@table}/>
+    }
   </section>
 }

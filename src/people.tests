@@ -73,3 +73,12 @@ test "an admin can't lock someone out while they own a share" with scenarios {
       and e.message.starts_with("They own a share")
   })
 }
+
+test "an admin can't delete a seller before they've read of their transfer" with scenarios {
+  play(() => {
+    (mill, admin) = (mill_lane(), signed_in("admin"))
+    sell(mill, "cy", "di", "1/6")
+    sell(mill, "di", "ann", "1/6")
+    expect admin.send(Server.people.withdraw(id_of(admin, "di"))) fails e and e.kind is :invalid
+  })
+}

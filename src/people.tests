@@ -1,9 +1,12 @@
+import calls { Seen }
 import test_tabs { open_tab }
-import server/scenarios { TestClient, anonymous, checkpoint }
+import server/scenarios { TestClient, anonymous, checkpoint, wait }
 import ./account { mailed_code, signed_in }
-import ./helpers { mill_lane, owner_id, sell }
+import ./helpers { accepted, mill_lane, owner_id, sell, shown_lot }
+import ./corrections
 import ./main { play }
 import ./people
+import ./properties
 import ./reset
 import ./roles { Role }
 import ./lots
@@ -80,5 +83,46 @@ test "an admin can't delete a seller before they've read of their transfer" with
     sell(mill, "cy", "di", "1/6")
     sell(mill, "di", "ann", "1/6")
     expect admin.send(Server.people.withdraw(id_of(admin, "di"))) fails e and e.kind is :invalid
+  })
+}
+
+type Measure = delete | disable | enable | promote | demote
+type Measures = List<Measure> where it.size <= 4
+
+test "nothing that an admin does takes a transfer from either side for good" (
+  measures: Measures,
+  has_sold_all: Bool,
+) with scenarios {
+  set_time_limit(5m)
+  play(() => {
+    (mill, admin) = (mill_lane(), signed_in("admin"))
+    sell(mill, "cy", "di", "1/6")
+    sell(mill, "di", "ann", if has_sold_all { "1/6" } else { "1/12" })
+    id = id_of(admin, "di")
+    for measure in measures + [Measure.enable] {
+      _ = admin.post_call(match measure {
+        :delete => Server.people.withdraw(id)
+        :disable => Server.people.set_disabled(id, true)
+        :enable => Server.people.set_disabled(id, false)
+        :promote => Server.people.set_role(id, :agent)
+        :demote => Server.people.set_role(id, :owner)
+      })
+    }
+
+    wait(1m)
+    since = checkpoint()
+    admin.send(Server.people.invite("di", "di@example.com", :owner))
+    expect accepted("di", since).send(Server.properties.list()).map(it => it.transfers.size) == [2]
+  })
+}
+
+test "an invitation can be withdrawn once its lot has been removed" with scenarios {
+  play(() => {
+    (mill, admin) = (mill_lane(), signed_in("admin"))
+    sell(mill, "cy", "di", "1/6")
+    sell(mill, "di", "ann", "1/6")
+    mill.rita.send(Server.corrections.remove_lot(mill.id, Seen.of(shown_lot(mill).property)))
+    admin.send(Server.people.withdraw(id_of(admin, "di")))
+    expect not admin.send(Server.people.list()).any(it => it.name == "di")
   })
 }

@@ -29,9 +29,13 @@ pub fn own<T>(user: User, stored: Private<T>) -> read T? {
   stored.read(private_rows.read_as(user.id))
 }
 
-// This is all that an admin can learn about another agent's lots.
+// These two are all that an admin can learn about another agent's lots.
 pub fn owns_a_share(db: State, _admin: Staff, account_id: Str) -> Bool {
   db.lots.count_by(it => it.owners, account_id) > 0
+}
+
+pub fn ever_owned_a_share(db: State, _admin: Staff, account_id: Str) -> Bool {
+  db.lots.count_by(it => it.ever_owners, account_id) > 0
 }
 
 // ## Agents

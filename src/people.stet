@@ -70,6 +70,10 @@ Invitation is backend.Change {
 // Removes someone who hasn't accepted, which ends their link and frees their address.
 export mutation withdraw(staff: Staff, edit db: State, edit tx: Tx, id: Text) {
   check_owns_nothing(db, staff, id)
+  if access.ever_owned_a_share(db, staff, id) {
+    fail calls.invalid("They once owned a share, so they need their account to read its transfers.")
+  }
+
   members.withdraw_invitation(edit tx, id, members.as_staff(staff), database)
   db.names.remove(id)
 }

@@ -2,8 +2,8 @@ import tasks
 import test_tabs { css }
 import server/scenarios { kill, start, wait }
 import ./helpers {
-  MillLane, day, grant, granting, mill_lane, new_lot, plan, recording, sale, says, sell, shown_lot,
-  table_rows,
+  MillLane, day, grant, granting, mill_lane, new_lot, plan, record_deed, recording, sale, says,
+  sell, shown_lot, table_rows,
 }
 import ./letters
 import ./main { play }
@@ -336,5 +336,22 @@ test "a sale isn't called late if the filing counted it, or if it came afterward
     mill.rita.send(recording(mill, id))
     sell(mill, "cy", "di", "1/6")
     expect record_of(mill, id)?.has_late_transfer == false
+  })
+}
+
+test "a record warns of a deed with its own date that's recorded later, and not of the next day's"
+    with test_tabs {
+  (dated, is_late) = each(("2027-03-01", true), ("2027-03-02", false))
+  play(() => {
+    mill = mill_lane()
+    id = ready_filing(mill).0
+    mill.rita.send(recording(mill, id))
+    wait(48h)
+    record_deed(mill, Deed { ..sale(mill, "ann", "di", "1/2"), dated: day(dated) })
+    tab = mill.rita.open_tab("/filings/{mill.id}/{id}")
+    expect tab.texts(css(".sum b")) == ["2/3"]
+    expect tab.count(css(".alert.warning")) == if is_late { 1 } else { 0 }
+    expect says(tab, "dated on or before the day of this filing was only recorded after it")
+      == is_late
   })
 }

@@ -32,8 +32,8 @@ test "a recorded filing keeps its authority through sales, withdrawals, expiry a
     expect "{as_filed.authority.behind}" == "2/3"
 
     mill.cy.send(Server.letters.withdraw(mill.id, cys_letter))
-    sell(mill, "ann", "di", "1/2")
     wait(24h)
+    record_deed(mill, Deed { ..sale(mill, "ann", "di", "1/2"), dated: day("2027-03-02") })
     kill()
     start([])
     expect record_of(mill, id) == as_filed
@@ -215,9 +215,9 @@ fn compare_with_model(steps: [Step]) -> Int {
     sixths_before = model.sixths
     model.follow(mill, step)
 
-    // Every deed is dated March 1, so it comes late for the filings of later days.
+    // Every deed is dated March 1, so it comes late for each filing that has been recorded.
     if model.sixths != sixths_before {
-      for _, edit earlier in records { earlier.has_late_transfer = earlier.filed_on.day > 1 }
+      for _, edit earlier in records { earlier.has_late_transfer = true }
     }
 
     (id, sixths) = (plan(mill, :zoning, "2027-04-15"), model.sixths_behind(:zoning))
@@ -333,8 +333,10 @@ test "a sale isn't called late if the filing counted it, or if it came afterward
     deed = Deed { ..sale(mill, "bo", "di", "1/6"), dated: day("2027-02-01") }
     mill.rita.send(Server.transfers.record(mill.id, Seen.of(0), deed))
     id = ready_filing(mill).0
+    sell(mill, "bo", "di", "1/12")  // Its deed has the filing's own date.
     mill.rita.send(recording(mill, id))
-    sell(mill, "cy", "di", "1/6")
+    wait(24h)
+    record_deed(mill, Deed { ..sale(mill, "cy", "di", "1/6"), dated: day("2027-03-02") })
     expect record_of(mill, id)?.has_late_transfer == false
   })
 }
@@ -354,4 +356,30 @@ test "a record warns of a deed with its own date that's recorded later, and not 
     expect says(tab, "dated on or before the day of this filing was only recorded after it")
       == is_late
   })
+}
+
+type DaysAfter = Int where -2 <= it <= 2
+type DeedDays = List<DaysAfter> where it.size <= 3
+
+test "a record warns just if it missed a deed that may have been signed before it" (
+  counted: DeedDays,
+  missed: DeedDays,
+) {
+  set_time_limit(5m)
+  play(() => {
+    mill = mill_lane()
+    id = ready_filing(mill).0
+    for days in counted { sell_by_deed_of(mill, -days.abs()) }
+    mill.rita.send(recording(mill, id))
+    wait(48h)
+    for days in missed { sell_by_deed_of(mill, days) }
+
+    // Only a deed from a later day was surely signed after the filing.
+    expect record_of(mill, id)?.has_late_transfer == (not missed.all(days => days >= 1))
+  })
+}
+
+fn sell_by_deed_of(mill: MillLane, days_after_filing: Int) {
+  dated = day("2027-03-01").plus_days(days_after_filing) else panic("it's a near day")
+  record_deed(mill, Deed { ..sale(mill, "bo", "di", "1/60"), dated })
 }

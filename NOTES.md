@@ -1,9 +1,7 @@
 # Notes
 
 ## Open questions
-The brief is silent on these. Each says what the app does until the owner decides otherwise.
-
-- **Is a sale late if its deed has the filing's own date?** No, even if it's recorded days afterward, so that record has no warning. It could warn, at the cost of some false alarms.
+None.
 
 ## Rules that must always hold
 1. A lot's shares are exact fractions, and always total one.
@@ -37,7 +35,7 @@ The brief is silent on these. Each says what the app does until the owner decide
 - A transfer's mail gives the property, the agent, the kind, both names, the share, the deed's date and what its reader now holds. A buyer who has a letter in force is told that it now speaks for the larger share. The mail is tried until the relay takes it.
 - An owner's page for a lot lists their own transfers, newest first, with the kind, both names as they were recorded, the share, the deed's date and the office's day of recording.
 - An invitation lasts a week. A seller or buyer who has never signed in gets one fresh one with each transfer's mail.
-- A transfer counts from when it's recorded, whatever its deed's date. A filing made in between keeps its authority, and its record points out the transfer.
+- A transfer counts from when it's recorded, whatever its deed's date. A filing's record keeps its authority, but warns of any transfer that's recorded after it and dated on or before its day.
 - A letter counts from when it's granted until the end of its last day, in the office's time zone. It speaks for whatever its owner holds on the day, be that more or less than when they granted it.
 - An owner is stopped if their name, the agent's or the property changes as they read a new letter. A change to the plan doesn't touch the terms that they were offered.
 - An owner can have any number of letters, and each stays on record for good. One that adds nothing to those in force is refused, so to authorize less, they withdraw first.

@@ -88,7 +88,8 @@ fn tell_backers(edit tx: Tx, filing: Filing) {
   }
 }
 
-// `has_late_transfer` says that a deed from before the filing was only recorded after it.
+// `has_late_transfer` says that a deed which may have been signed before the filing was only
+// recorded after it. A deed has no time of day, so that includes one with the filing's own date.
 pub data Record {
   title: Text,
   kind: FilingKind,
@@ -110,7 +111,7 @@ fn Record.new(filing: Filing, lot: Lot) -> Record {
     agent_name,
     filed_on,
     authority: Authority(authority),
-    has_late_transfer: lot.transfers[transfer_count..].any(transfer => transfer.dated < filed_on),
+    has_late_transfer: lot.transfers[transfer_count..].any(transfer => transfer.dated <= filed_on),
   }
 }
 

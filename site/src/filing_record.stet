@@ -42,7 +42,7 @@ pub view FilingRecord(lot_id: Str, record: Record) {
       <div class="alert warning">
         <span>
           <a href="/lots/{lot_id}?tab=transfers">"A transfer"</a>
-          " that's dated before this filing was only recorded after it, so these shares don't include it."
+          " that's dated on or before the day of this filing was only recorded after it, so these shares don't include it."
         </span>
       </div>
     }

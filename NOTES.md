@@ -44,6 +44,7 @@ None.
 - A filing is dated the day that it's recorded, and needs its majority then, so an agent can't reach back past a withdrawal.
 - An owner whose letter backed a filing is told so, and so knows that enough of the others did. Among few owners, that can say who.
 - The owners worth asking are those whose share doesn't count on that day, largest first, including any who have withdrawn. Once the total exceeds half, they're listed as not needed.
+- A plan's screen and the lot's list of transfers show the agent the email address of anyone who has the same name as another person there, whatever its capitals and spaces. The list counts the lot's present owners too.
 - An agent's overview warns of each letter that ends within 30 days, unless its owner has renewed it.
 - An agent can ask each owner about a filing once a day. That mails them, renews their invitation if they've never signed in, and shows on their first screen while no letter of theirs covers it, until the plan is recorded, dropped or given another kind.
 - Only an admin can renew an invitation to be an agent or an admin, even for someone who owns a share.

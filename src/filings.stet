@@ -10,18 +10,21 @@ import ./access
 import ./account
 import ./filing { Filing, Reference, Work }
 import ./lot { Lot, Property }
+import ./namesakes { Namesakes }
 import ./notices
 import ./plans { ShownPlan }
 import ./state { State }
 import ./tally { Tally }
 
 pub data CitedLetter { id: Text, signed_as: Text, granted_at: Moment, until: Date }
-pub data CountedOwner { name: Text, share: Fraction, letter: CitedLetter? }
+pub data CountedOwner { name: Text, label: Text, share: Fraction, letter: CitedLetter? }
 pub data Authority { behind: Fraction, owners: List<CountedOwner> }
 
 pub fn Authority.new(tally: Tally) -> Authority {
+  namesakes = Namesakes(tally.lines.map(line => line.holding.owner))
   owners = tally.lines.map(line => CountedOwner {
     name: line.holding.owner.name,
+    label: namesakes.label(line.holding.owner),
     share: tally.share_of(line),
     letter: line.letter.map(it => CitedLetter {
       id: it.id,

@@ -14,6 +14,7 @@ import ./filings { ListedFiling }
 import ./letter { Letter }
 import ./letters { ShownLetter }
 import ./lot { Lot, Property, Transfer }
+import ./namesakes { Namesakes }
 import ./owner_accounts
 import ./ownership { Name, Owner, Ownership }
 import ./plans { ListedPlan }
@@ -96,13 +97,15 @@ fn listed_owners(lot: Lot) -> List<ListedOwner> {
 }
 
 fn listed_transfers(lot: Lot) -> List<ListedTransfer> {
+  parties = lot.transfers.flat_map(transfer => [transfer.seller, transfer.buyer])
+  namesakes = Namesakes(parties + lot.ownership.holdings.values().map(holding => holding.owner))
   List.filled_by(lot.transfers.size, i => {
     Transfer { kind, seller, buyer, share, dated, .. } = lot.transfers[i]
     ListedTransfer {
       number: i + 1,
       kind: kind.label,
-      seller: seller.name,
-      buyer: buyer.name,
+      seller: namesakes.label(seller),
+      buyer: namesakes.label(buyer),
       share,
       dated,
     }

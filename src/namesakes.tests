@@ -1,9 +1,9 @@
 import calls { Edit, Seen }
 import test_tabs { BrowserTab, css }
-import server/scenarios
+import server/scenarios { checkpoint }
 import ../share/fraction { share }
 import ./helpers {
-  MillLane, day, email_of, mill_lane, owner_id, plan, record_deed, sale, says, table_rows,
+  MillLane, day, email_of, mail_to, mill_lane, owner_id, plan, record_deed, sale, says, table_rows,
 }
 import ./corrections
 import ./letter { Terms }
@@ -33,6 +33,9 @@ test "an agent can tell a father from a son on a plan's screen and in the list o
       "ann · 1/8",
     ]
     expect says(tab, "Letters from bo and John Smith (john@example.com) would do it.")
+    since = checkpoint()
+    tab.click("Ask John Smith (jr@example.com)")
+    expect mail_to("jr", since).any(it => it.contains("asks for your letter"))
 
     tab.visit("/lots/{mill.id}?tab=transfers")
     expect table_rows(tab) == [
@@ -101,5 +104,14 @@ test "whatever the owners are called, their agent is shown the address of each n
     }
 
     check_mentions(mill.rita.open_tab("/lots/{mill.id}?tab=transfers"), called)
+  })
+}
+
+test "a buyer is told apart from an owner of the same name who is in no transfer" {
+  play(() => {
+    mill = mill_lane()
+    give(mill, "cy", "jr", "1/4")
+    expect table_rows(mill.rita.open_tab("/lots/{mill.id}?tab=transfers"))
+      == ["Gift | ann | cy (jr@example.com) | 1/4 | Mar 1, 2027"]
   })
 }

@@ -4,6 +4,7 @@ import ../share/fraction { Fraction }
 import ../share/kinds { FilingKind, Readiness }
 import ./filing { Work }
 import ./letter { Letter }
+import ./namesakes { Namesakes }
 import ./ownership { Holding, Ownership }
 import ./tally { Tally }
 
@@ -15,8 +16,16 @@ pub type Stance =
   | other_kinds
   | no_letter
 
-// `is_enough` says that their letter alone would take the total over half.
-pub data OwnerStance { key id: Text, name: Text, share: Fraction, stance: Stance, is_enough: Bool }
+// `label` tells them from a namesake. `is_enough` says that their letter alone would take the total
+// over half.
+pub data OwnerStance {
+  key id: Text,
+  name: Text,
+  label: Text,
+  share: Fraction,
+  stance: Stance,
+  is_enough: Bool,
+}
 
 // `good_through` is the last day on which today's letters make more than half.
 pub data Support {
@@ -30,6 +39,7 @@ pub data Support {
 pub fn Support.new(ownership: Ownership, letters: [Letter], work: Work, today: Date) -> Support {
   on_the_day = Tally(ownership, letters, work.kind, work.counted_on(today))
   as_of_today = Tally(ownership, letters, work.kind, today)
+  namesakes = Namesakes(on_the_day.lines.map(line => line.holding.owner))
   is_short = not on_the_day.exceeds_half()
   Support {
     behind: on_the_day.behind(),
@@ -38,6 +48,7 @@ pub fn Support.new(ownership: Ownership, letters: [Letter], work: Work, today: D
     owners: on_the_day.lines.map(line => OwnerStance {
       id: line.holding.owner.id,
       name: line.holding.owner.name,
+      label: namesakes.label(line.holding.owner),
       share: on_the_day.share_of(line),
       stance: match line.letter {
         some(found) => :behind(found.terms.until)
@@ -47,7 +58,7 @@ pub fn Support.new(ownership: Ownership, letters: [Letter], work: Work, today: D
         and line.letter is none
         and on_the_day.would_exceed_half(line.holding.parts),
     }),
-    quickest_to_ask: on_the_day.quickest_to_ask().map(holding => Text(holding.owner.name)),
+    quickest_to_ask: on_the_day.quickest_to_ask().map(holding => namesakes.label(holding.owner)),
   }
 }
 

@@ -9,7 +9,7 @@ import ./shares { ReadinessBadge, Segment, ShareBar }
 pub view Verdict(plan: ShownPlan) {
   live behind = plan.support.behind
   live segments = plan.support.owners.map(owner => Segment {
-    name: owner.name,
+    name: owner.label,
     share: owner.share,
     is_behind: owner.stance is :behind(_),
   })
@@ -89,7 +89,7 @@ view AskButton(plan: ShownPlan, owner: OwnerStance) {
   } else {
     <button
       class="small"
-      aria-label="Ask {owner.name}"
+      aria-label="Ask {owner.label}"
       data-tip={@asked_on.map(day => "Last asked on {locale.date(day)}")}
       on.click={await Server.requests.ask(plan.lot_id, plan.id, owner.id)}
     >
@@ -112,9 +112,9 @@ pub view Backers(support: Support) {
 
 view OwnerRow(owner: OwnerStance, children: view()) {
   <li>
-    <Avatar name={owner.name}/>
+    <Avatar name={owner.name} aria-hidden="true"/>
     <div>
-      <span class="who">"{owner.name} · " <b>"{owner.share}"</b></span>
+      <span class="who">"{owner.label} · " <b>"{owner.share}"</b></span>
       if owner.is_enough { <span class="badge primary">"Would be enough"</span> }
       <small>{describe(owner.stance)}</small>
     </div>

@@ -18,7 +18,7 @@ pub view RecordDialog(plan: ShownPlan, on.close) {
       <p>"It will be dated today, {locale.date(plan.today)}, and rest on these owners' letters."</p>
       <dl class="ledger">
         for i, owner in @authority.owners.filter(it => it.letter is not none) key i {
-          <div><dt>{owner.name}</dt><dd><Share share={owner.share}/></dd></div>
+          <div><dt>{owner.label}</dt><dd><Share share={owner.share}/></dd></div>
         }
         <div class="sum"><dt>"Total"</dt><dd><Share share={@authority.behind}/></dd></div>
       </dl>

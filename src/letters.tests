@@ -1,9 +1,10 @@
 import tasks
+import test_tabs { css }
 import server/scenarios { TestClient, kill, start, wait }
 import ./account { joined, signed_in }
-import ./helpers { MillLane, grant, granting, mill_lane, sale, sell, shown_lot }
+import ./helpers { MillLane, day, grant, granting, mill_lane, record_deed, sale, sell, shown_lot }
 import ./main { play, play_in }
-import ./transfers
+import ./transfers { Deed }
 
 with scenarios
 
@@ -122,5 +123,43 @@ test "a letter ends at midnight in the office's time zone" {
     expect status(mill, mill.ann, id) is :in_force
     wait(1h)
     expect status(mill, mill.ann, id) is :expired
+  })
+}
+
+test "a letter only reads as ended by a transfer that was recorded by its last day" with test_tabs {
+  (days_to_sale, label) = each((5, "Expired"), (4, "Ended by transfer"))
+  play(() => {
+    mill = mill_lane()
+    id = grant(mill, mill.cy, [:alteration], "2027-03-05")
+    wait(24h * days_to_sale)
+    record_deed(mill, Deed { ..sale(mill, "cy", "bo", "1/6"), dated: day("2027-03-02") })
+    for stage in ["that day", "later", "bought in again"] {
+      if stage == "later" { wait(48h) }
+      if stage == "bought in again" { sell(mill, "bo", "cy", "1/6") }
+      for (reader, address) in [
+        (mill.cy, "/properties/{mill.id}"),
+        (mill.cy, "/letters/{mill.id}/{id}"),
+        (mill.rita, "/lots/{mill.id}?tab=letters"),
+        (mill.rita, "/letters/{mill.id}/{id}"),
+      ] {
+        tab = reader.open_tab(address)
+        expect tab.texts(css(".badge")) == [label]
+        tab.close()
+      }
+
+      expect mill.cy.send(Server.letters.withdraw(mill.id, id)) fails e and e.kind is :invalid
+    }
+  })
+}
+
+test "a sale is on a letter's last day until midnight in the office's time zone" {
+  (hours, expected) = each((19, LetterStatus.sold), (20, LetterStatus.expired))
+  play_in("America/New_York", () => {
+    mill = mill_lane()
+    id = grant(mill, mill.ann, [:alteration], "2027-03-01")
+    wait(1h * hours)
+    sell(mill, "ann", "bo", "1/2")
+    wait(48h)
+    expect status(mill, mill.ann, id) == expected
   })
 }

@@ -2,8 +2,10 @@
 import test_tabs
 import server/scenarios { TestClient, checkpoint, wait }
 import ../share/fraction { Fraction }
+import ../share/kinds { LetterStatus }
 import ./helpers {
-  MillLane, day, email_of, grant, mail_to, mill_lane, owner_id, record_deed, says, table_rows,
+  MillLane, day, email_of, grant, mail_to, mill_lane, owner_id, record_deed, says, shown_lot,
+  table_rows,
 }
 import ./letters
 import ./main { play }
@@ -150,6 +152,34 @@ fn Model.check_mail(self, mails: [Text], reader: Person, seller: Person, deed: D
   expect not text.contains("@")
 }
 
+// A letter is known by whatever ended it first.
+fn ModelLetter.status_on(self, today: Int) -> LetterStatus {
+  if @is_withdrawn { return :withdrawn }
+  for number in 1..=today {
+    if number > @last_day { return :expired }
+    if @sold_on == number { return :sold }
+  }
+
+  :in_force
+}
+
+fn Model.check_letters(self, mill: MillLane) {
+  expect shown_lot(mill).letters.map(it => it.status) == @letters.map(it => it.status_on(@today))
+  for letter in @letters {
+    (owner, expected) = (client_of(mill, letter.owner), letter.status_on(@today))
+    for reader in [copy owner, copy mill.rita] {
+      expect reader.send(Server.letters.one(mill.id, letter.id)).status == expected
+    }
+
+    listed = owner.send(Server.properties.one(mill.id)).letters
+    expect listed.first_where(it => it.id == letter.id)?.status == expected
+    if letter.sold_on is not none and not letter.is_withdrawn {
+      expect owner.send(Server.letters.withdraw(mill.id, letter.id)) fails e
+        and e.message.contains("expired") == (expected is :expired)
+    }
+  }
+}
+
 fn Model.check_page(self, mill: MillLane, reader: Member) {
   rows = @transfers.reversed().filter(it => it.seller == reader or it.buyer == reader).map(it => {
     share = Fraction(it.twelfths, 12)
@@ -167,12 +197,18 @@ fn compare_with_model(steps: [Step]) {
   play(() => {
     mill = mill_lane()
     var model = Model {}
-    for step in steps { model.follow(mill, step) }
+    for step in steps {
+      model.follow(mill, step)
+      model.check_letters(mill)
+    }
+
     for reader in [Person.ann, :bo, :cy] { model.check_page(mill, reader) }
   })
 }
 
-test "in any history, each person is told of just their own transfers" (steps: Steps) {
+test "in any history, each person is told of just their own transfers, and what ended each letter" (
+  steps: Steps,
+) {
   set_time_limit(5m)
 
   // With these from the start, most transfers meet a letter.
@@ -183,4 +219,24 @@ test "in any history, each person is told of just their own transfers" (steps: S
 test "a letter that was withdrawn, has expired or ended with a sale doesn't speak for a purchase" {
   ending: Step = each(:withdraw_newest(:cy), :next_day, :sell_all(:cy, :di))
   compare_with_model([:grant(:cy, 0), ending, :sell(:bo, :cy, 1), :sell(:ann, :cy, 1)])
+}
+
+test "each letter goes by the sale that ended its own tenure, and not by another" {
+  compare_with_model([
+    :grant(:cy, 0),
+    :sell(:cy, :ann, 1),
+    :next_day,
+    :sell_all(:cy, :bo),
+    :sell(:bo, :cy, 3),
+    :grant(:cy, 0),
+    :sell(:ann, :cy, 1),
+    :sell_all(:cy, :di),
+    :next_day,
+    :sell(:di, :cy, 1),
+    :grant(:cy, 0),
+    :next_day,
+    :sell_all(:cy, :ann),
+    :sell_all(:di, :cy),
+    :grant(:cy, 0),
+  ])
 }

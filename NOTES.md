@@ -40,6 +40,7 @@ None.
 - An owner is stopped if their name, the agent's or the property changes as they read a new letter. A change to the plan doesn't touch the terms that they were offered.
 - An owner can have any number of letters, and each stays on record for good. One that adds nothing to those in force is refused, so to authorize less, they withdraw first.
 - Someone who has sold all of their share can't withdraw a letter, even after buying in again, since it has already ended for good. They have to grant a new one.
+- A letter reads "Ended by transfer" only if the transfer of the last of its owner's share was recorded on or before its last day, in the office's time zone. If that came later, it reads "Expired".
 - A planned filing is totalled for its planned day, or for today once that has passed. If it has more than half today but won't on that day, it says "File sooner", and can be recorded now.
 - A filing is dated the day that it's recorded, and needs its majority then, so an agent can't reach back past a withdrawal.
 - An owner whose letter backed a filing is told so, and so knows that enough of the others did. Among few owners, that can say who.

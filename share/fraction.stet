@@ -84,6 +84,18 @@ pub fn common_denominator(fractions: [Fraction]) -> Denominator? {
   common
 }
 
+// These two are none if the answer isn't from 0 to 1, or the common denominator is too large.
+pub fn Fraction.plus(self, other: Fraction) -> Fraction? {
+  whole = try common_denominator([self, other])
+  parts = try Parts.of(Int(@parts_of(whole)) + other.parts_of(whole))
+  if parts <= whole { Fraction(parts, whole) } else { none }
+}
+
+pub fn Fraction.minus(self, other: Fraction) -> Fraction? {
+  whole = try common_denominator([self, other])
+  Fraction(try Parts.of(Int(@parts_of(whole)) - other.parts_of(whole)), whole)
+}
+
 // What the shares come to, if the lot is cut into `whole` parts that suit them all.
 pub spec fn total_parts(shares: [Fraction], whole: Denominator) -> Int {
   shares.sum(share => Int(share.numerator) * (whole / share.denominator))

@@ -44,3 +44,10 @@ test "shares are only too fine if their common denominator is over 10^15" {
   expect total([share("1/1000000000000000"), share("999999999999999/1000000000000000")]) is :one
   expect total([share("1/1000000000000000"), share("1/3")]) is :too_fine
 }
+
+test "shares are added and taken away exactly, or not at all" {
+  expect share("1/3").plus(share("1/6")) == share("1/2")
+  expect share("1/2").minus(share("1/3")) == share("1/6")
+  expect share("2/3").plus(share("1/2")) is none and share("1/3").minus(share("1/2")) is none
+  expect share("1/1000000000000000").plus(share("1/3")) is none
+}

@@ -9,7 +9,7 @@ import ../share/kinds { FilingKind }
 import ./allowed_changes
 import ./filing { Filing, Plan, Work }
 import ./letter { Letter }
-import ./lot { Lot, Property, Transfer }
+import ./lot { Lot, Property, TenureEnds, Transfer }
 import ./ownership { Holding }
 import ./roles { Role }
 import ./state { State }
@@ -118,7 +118,7 @@ pub fn property_ids(db: State, user: User) -> List<Text> {
 }
 
 // All that someone may see of a lot once they've left it. The oldest transfer is first.
-pub data History { property: Property, transfers: List<Transfer> }
+pub data History { property: Property, transfers: List<Transfer>, tenure_ends: TenureEnds }
 
 pub fn history(db: State, user: User, id: Str) -> History {
   find_history(user, db.lots.get(id) else fail not_an_owner()) else fail not_an_owner()
@@ -151,7 +151,10 @@ pub fn find_history(user: User, stored: Private<Lot>) -> History? {
   lot = try stored.read(private_rows.read_as(stored.owner))
   transfers = lot.transfers.filter(it => it.seller.id == user.id or it.buyer.id == user.id)
   if transfers.is_empty() and not lot.ownership.holdings.has(user.id) { return none }
-  History { property: lot.property, transfers }
+
+  var own_ends = lot.tenure_ends()
+  own_ends.retain((key, _) => key.0 == user.id)
+  History { property: lot.property, transfers, tenure_ends: own_ends }
 }
 
 // An owner sees only the plans that they've been asked about. Each comes with its id.
@@ -233,6 +236,13 @@ pub fn letters(db: State, user: User, lot_id: Str) -> List<Letter> {
   }
 
   db.letters.all().under(lot_id).values().filter_map(stored => visible_letter(user, stored))
+}
+
+// A lot's agent gets everyone's, and anyone else gets their own, as with its letters.
+pub fn tenure_ends(db: State, user: User, lot_id: Str) -> TenureEnds {
+  stored = db.lots.get(lot_id) else fail not_an_owner()
+  if own(user, stored) is some(kept) { return kept.tenure_ends() }
+  find_history(user, stored)?.tenure_ends else fail not_an_owner()
 }
 
 pub fn own_letters(db: State, user: User, lot_id: Str) -> List<Letter> {

@@ -23,10 +23,15 @@ pub data Letter {
 }
 
 // `tenure` is its owner's present one, or none if they own none of the lot.
-pub fn Letter.status(self, tenure: Int?, day: Date) -> LetterStatus {
+pub fn Letter.is_in_force(self, tenure: Int?, day: Date) -> Bool {
+  @withdrawn_at is none and tenure == @tenure and day <= @terms.until
+}
+
+// `sold_on` is the day on which the transfer that ended its tenure was recorded, if one has.
+pub fn Letter.status(self, sold_on: Date?, today: Date) -> LetterStatus {
   if @withdrawn_at is not none { return :withdrawn }
-  if tenure != @tenure { return :sold }
-  if day > @terms.until { :expired } else { :in_force }
+  if sold_on is some(day) { return if day <= @terms.until { :sold } else { :expired } }
+  if today > @terms.until { :expired } else { :in_force }
 }
 
 // Whether this letter puts that share behind a filing of that kind, on that day.
@@ -34,7 +39,7 @@ pub fn Letter.covers(self, holding: Holding, kind: FilingKind, day: Date) -> Boo
   claim result == (@speaks_for(holding) and @terms.kinds.has(kind) and day <= @terms.until)
 
   @owner_id == holding.owner.id
-    and @status(holding.tenure, day) is :in_force
+    and @is_in_force(holding.tenure, day)
     and @terms.kinds.has(kind)
 }
 

@@ -8,7 +8,7 @@ import ../share/kinds { FilingKind, LetterStatus }
 import ./access { OwnedLot }
 import ./account
 import ./letter { Letter, Terms }
-import ./lot { Property }
+import ./lot { Property, TenureEnds }
 import ./notices
 import ./ownership { Holding, Name }
 import ./state { State }
@@ -26,17 +26,18 @@ pub data ShownLetter {
 
 pub ShownLetter is fields.Fields
 
-// `tenure` is the present one of the letter's owner.
-pub fn shown(letter: Letter, tenure: Int?, today: Date) -> ShownLetter {
+pub fn shown(letter: Letter, status: LetterStatus) -> ShownLetter {
   Letter { id, owner_name, agent_name, property, terms, granted_at, withdrawn_at, .. } = letter
-  status = letter.status(tenure, today)
   ShownLetter { id, owner_name, agent_name, property, terms, granted_at, withdrawn_at, status }
+}
+
+pub fn status_of(db: State, letter: Letter, ends: TenureEnds, today: Date) -> LetterStatus {
+  letter.status(ends.get((letter.owner_id, letter.tenure)).map(moment => db.today(moment)), today)
 }
 
 export query one(user: User, db: State, now: Now, lot_id: Text, id: Text) -> ShownLetter {
   letter = access.letter(db, user, lot_id, id)
-  tenure = access.visible_lot(db, user, lot_id)?.ownership.tenure_of(letter.owner_id)
-  shown(letter, tenure, db.today(now))
+  shown(letter, status_of(db, letter, access.tenure_ends(db, user, lot_id), db.today(now)))
 }
 
 // What a new letter says besides its terms. The agent can change each of these.
@@ -105,7 +106,14 @@ export mutation withdraw(user: User, edit db: State, edit tx: Tx, lot_id: Text, 
   letter = access.own_letter(db, user, lot_id, id)
   if letter.withdrawn_at is not none { return }
   if access.find_owned_lot(db, user, lot_id)?.holding.tenure != letter.tenure {
-    fail calls.invalid("That letter ended when all of your share was transferred.")
+    status = status_of(db, letter, access.tenure_ends(db, user, lot_id), db.today(tx.now))
+    fail calls.invalid(
+      if status is :expired {
+        "That letter had expired before all of your share was transferred."
+      } else {
+        "That letter ended when all of your share was transferred."
+      }
+    )
   }
 
   db.letters.put((lot_id, id), Private(user.id, Letter { ..letter, withdrawn_at: tx.now }))

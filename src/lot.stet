@@ -58,3 +58,27 @@ pub spec fn Lot.is_one_transfer_after(self, was: Lot) -> Bool {
     and ownership.moves_exactly(@ownership, was.ownership, seller.id, buyer.id, share)
     and ownership.keeps_tenures(@ownership, was.ownership, buyer, @transfers.size)
 }
+
+// When the transfer was recorded that took the last of an owner's share, by their id and tenure.
+pub type TenureEnds = Map<(Text, Int), Moment>
+
+// A transfer doesn't say what its seller had left, so this undoes each in turn, from the newest.
+pub fn Lot.tenure_ends(self) -> TenureEnds {
+  var ends: TenureEnds = Map(), left_at = Map<Text, Moment>(), shares = Map<Text, Fraction>()
+  for i, transfer in reverse @transfers {
+    Transfer { seller, buyer, share, recorded_at, .. } = transfer
+    sellers_share = shares.get(seller.id) else @ownership.share_of(seller.id)
+    buyers_share = shares.get(buyer.id) else @ownership.share_of(buyer.id)
+    if sellers_share.numerator == 0 { left_at[seller.id] = recorded_at }
+    if buyers_share == share and left_at.swap_remove(buyer.id) is some(moment) {
+      ends[(buyer.id, i + 1)] = moment
+    }
+
+    shares[seller.id] = sellers_share.plus(share) else panic("the lot had that share")
+    shares[buyer.id] = buyers_share.minus(share) else panic("the lot had that share")
+  }
+
+  for first_owner_id, moment in left_at { ends[(first_owner_id, 0)] = moment }
+
+  ends
+}

@@ -65,7 +65,7 @@ pub data ShownLot {
 export query one(user: User, db: State, now: Now, id: Text) -> ShownLot {
   kept = access.kept_lot(db, user, id)
   (lot, today) = (kept.lot, db.today(now))
-  granted = access.letters(db, user, id)
+  (granted, ends) = (access.letters(db, user, id), lot.tenure_ends())
   ShownLot {
     id,
     property: lot.property,
@@ -73,7 +73,7 @@ export query one(user: User, db: State, now: Now, id: Text) -> ShownLot {
     owners: listed_owners(lot),
     transfers: listed_transfers(lot),
     standings: standings(lot.ownership, granted, today),
-    letters: granted.map(it => letters.shown(it, lot.ownership.tenure_of(it.owner_id), today)),
+    letters: granted.map(it => letters.shown(it, letters.status_of(db, it, ends, today))),
     plans: plans.listed(db, user, kept, today),
     filings: filings.listed(db, user, id),
   }

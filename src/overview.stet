@@ -38,11 +38,10 @@ fn ending_letters(db: State, user: User, kept: KeptLot, today: Date) -> List<End
   granted = access.letters(db, user, kept.id)
   granted.filter_map(letter => {
     holding = try kept.lot.ownership.holdings.get(letter.owner_id)
-    shown = letters.shown(letter, holding.tenure, today)
     days_left = letter.terms.until.day_number() - today.day_number()
-    if shown.status is not :in_force or days_left > days_of_warning { return none }
+    if not letter.is_in_force(holding.tenure, today) or days_left > days_of_warning { return none }
     if is_renewed(letter, holding, granted) { return none }
-    some(EndingLetter { lot_id: kept.id, letter: shown })
+    some(EndingLetter { lot_id: kept.id, letter: letters.shown(letter, :in_force) })
   })
 }
 

@@ -78,7 +78,7 @@ fn why_not_behind(letters: [Letter], holding: Holding, kind: FilingKind, today: 
     return if latest.withdrawn_at is none { :expired(latest.terms.until) } else { :withdrew }
   }
 
-  if theirs.any(it => it.status(holding.tenure, today) is :in_force) {
+  if theirs.any(it => it.is_in_force(holding.tenure, today)) {
     :other_kinds
   } else {
     :no_letter

@@ -71,7 +71,7 @@ Recording is backend.Change {
 
     (tenure, today) = (sold.ownership.tenure_of(buyer.id), db.today(tx.now))
     buyer_has_letter = access.letters(db, user, @lot_id)
-      .any(it => it.owner_id == buyer.id and it.status(tenure, today) is :in_force)
+      .any(it => it.owner_id == buyer.id and it.is_in_force(tenure, today))
     tell_both_sides(edit tx, account.name_of(db, user.id), sold, transfer, buyer_has_letter)
   }
 }

@@ -93,3 +93,15 @@ test "a lot shows its letters, and what they come to for each kind of filing" wi
     ]
   })
 }
+
+const unreadable = "A share can't be read. Give it as a fraction or a percentage."
+
+test "the form gives no total while a share can't be read" with test_tabs {
+  play(() => {
+    tab = agent("rita").open_tab("/lots/new")
+    type_owner(tab, 1, "ann", "1")
+    type_owner(tab, 2, "bo", "half")
+    expect tab.texts(css("output")) == [unreadable]
+    expect tab.count(css("output.success")) == 0
+  })
+}

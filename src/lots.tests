@@ -105,3 +105,40 @@ test "the form gives no total while a share can't be read" with test_tabs {
     expect tab.count(css("output.success")) == 0
   })
 }
+
+// `sixths` is none for what can't be read.
+table Entry  | typed: Str | sixths: Int? {
+  blank      | " "        | 0
+  third      | "1/3"      | 2
+  half       | "50%"      | 3
+  whole      | "1"        | 6
+  word       | "half"     | none
+  unfinished | "1/"       | none
+  too_much   | "3/2"      | none
+}
+
+type Entries = List<(Bool, Entry)> where it.size <= 5
+
+test "whatever is typed, the form only gives a total that counts all of it" (entries: Entries)
+    with test_tabs {
+  set_time_limit(5m)
+  play(() => {
+    tab = agent("rita").open_tab("/lots/new")
+    var fields = [Entry.blank, Entry.blank]
+    for (is_first, entry) in entries {
+      at = if is_first { 0 } else { 1 }
+      fields[at] = entry
+      tab.type("Share of owner {at + 1}", entry.typed)
+      expected: Text = match (fields[0].sixths, fields[1].sixths) {
+        (some(0), some(0)) => "The shares have to total one."
+        (some(a), some(b)) if a + b < 6 =>
+          "The shares leave {Fraction(6 - a - b, 6)} of the lot without an owner."
+        (some(a), some(b)) if a + b == 6 => "The shares total exactly one."
+        (some(_), some(_)) => "The shares total more than the whole lot."
+        else => unreadable
+      }
+
+      expect tab.texts(css("output")) == [expected]
+    }
+  })
+}

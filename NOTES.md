@@ -25,6 +25,7 @@ None.
 
 ## Other rules
 - A share is typed as a fraction or a percentage, and is taken exactly, so three of 33.33% don't total one. Shares whose common denominator is over 10^15 are refused, and never rounded.
+- The new-lot form totals the shares as they're typed, leaving out any that's blank. While one can't be read, it says so and gives no total.
 - The agent checks the deeds. The app takes her word for who owns what, and for each owner's email address.
 - Recording someone who has no account sends them an invitation.
 - Two people are only refused one email address while both would own the same lot. Otherwise they share an account, and each can read and grant the other's letters.

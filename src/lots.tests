@@ -94,7 +94,7 @@ test "a lot shows its letters, and what they come to for each kind of filing" wi
   })
 }
 
-const unreadable = "A share can't be read. Give it as a fraction or a percentage."
+const unreadable = "A share can't be read. Give it as a part of the lot, such as 1/3."
 
 test "the form gives no total while a share can't be read" with test_tabs {
   play(() => {

@@ -11,7 +11,10 @@ view NewLotScreen() at "/lots/new" in Shell {
     for row in 0..2 { new.owners.add().row.set(row) }
   })
 
-  live total = fraction.total(@draft.owners.filter_map(owner => owner.share.value()))
+  // A blank share is still to come, but one that can't be read leaves no total.
+  live typed = @draft.owners.filter(owner => not owner.share.text().is_blank())
+  live shares = @typed.filter_map(owner => owner.share.value())
+  live total = if @shares.size == @typed.size { some(fraction.total(@shares)) } else { none }
 
   fn split_equally() {
     count = fraction.Denominator.of(@draft.owners.size) else return
@@ -49,8 +52,8 @@ view NewLotScreen() at "/lots/new" in Shell {
         <Icon name={icons.plus}/>"Add an owner"
       </button>
       <button type="button" class="ghost" on.click={split_equally()}>"Split equally"</button>
-      <output class="status end" class.success={@total is :one} class.warning={@total is not :one}>
-        {@total.sentence()}
+      <output class="status end" class.success={@total is some(:one)} class.warning={@total is not some(:one)}>
+        {@total?.sentence() else "A share can't be read. Give it as a part of the lot, such as 1/3."}
       </output>
     </div>
     <footer>

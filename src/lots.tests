@@ -96,13 +96,22 @@ test "a lot shows its letters, and what they come to for each kind of filing" wi
 
 const unreadable = "A share can't be read. Give it as a part of the lot, such as 1/3."
 
-test "the form gives no total while a share can't be read" with test_tabs {
+test "the form gives no total while a share can't be read, and reads one with many zeros"
+    with test_tabs {
   play(() => {
     tab = agent("rita").open_tab("/lots/new")
     type_owner(tab, 1, "ann", "1")
     type_owner(tab, 2, "bo", "half")
     expect tab.texts(css("output")) == [unreadable]
     expect tab.count(css("output.success")) == 0
+
+    tab.type("Share of owner 1", "50.00000000000000%")
+    tab.type("Share of owner 2", "1/2")
+    expect tab.texts(css("output")) == ["The shares total exactly one."]
+    tab.type("Address", "12 Mill Lane")
+    tab.type("Parcel number", "40-7")
+    tab.click("Record lot")
+    expect tab.texts(css("td .share")) == List.filled(2, "1/2 50%")
   })
 }
 

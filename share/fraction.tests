@@ -17,6 +17,21 @@ test "a fraction reads back as it's shown" (a: Parts, b: Denominator) {
   expect Fraction.read("{fraction}") == fraction
 }
 
+type Places = Int where 0 <= it <= 13
+type Zeros = Int where 0 <= it <= 60
+
+test "a percentage is read by its value, however many zeros end it" (
+  digits: Parts,
+  places: Places,
+  zeros: Zeros,
+) {
+  scale = 10.pow(places)
+  parts = digits % (100 * scale + 1)
+  decimals = if places == 0 { "" } else { (parts % scale).zero_pad(places) }
+  expect Fraction.read("{parts / scale}.{decimals}{"0".repeat(zeros)}%")
+    == Fraction(parts, 100 * scale)
+}
+
 test "a percentage says when it's rounded" {
   expect share("1/2").percent_text() == "50%"
   expect share("1/8").percent_text() == "12.5%"

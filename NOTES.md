@@ -24,7 +24,7 @@ None.
 | An admin | What an agent does, and the list of accounts | What an agent does. Also invites people, gives roles and disables accounts |
 
 ## Other rules
-- A share is typed as a fraction or a percentage, and is taken exactly, so three of 33.33% don't total one. Shares whose common denominator is over 10^15 are refused, and never rounded.
+- A share is typed as a fraction or a percentage, and is taken exactly, so three of 33.33% don't total one. Zeros at the end of a percentage's decimals count for nothing. Shares whose common denominator is over 10^15 are refused, and never rounded.
 - The new-lot form totals the shares as they're typed, leaving out any that's blank. While one can't be read, it says so and gives no total.
 - The agent checks the deeds. The app takes her word for who owns what, and for each owner's email address.
 - Recording someone who has no account sends them an invitation.

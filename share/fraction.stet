@@ -46,7 +46,11 @@ fn read_ratio(text: Str) -> (Int, Int)? {
 
 fn read_percentage(text: Str) -> (Int, Int)? {
   (units, after_point) = text.cut('.')
-  decimals = after_point else ""
+  var decimals = after_point else ""
+
+  // Zeros at the end would only make the denominator too large. One digit stays, for ".0".
+  while decimals.size > 1 and decimals.strip_suffix("0") is some(shorter) { decimals = shorter }
+
   (try "{units}{decimals}".parse_digits(10), try "100{"0".repeat(decimals.size)}".parse_digits(10))
 }
 

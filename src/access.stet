@@ -143,7 +143,7 @@ pub fn find_history(user: User, stored: Private<Lot>) -> History? {
   }
 
   // A stranger is given nothing.
-  claim if result is some(found) and saved is some(kept) {
+  claim if result is not none and saved is some(kept) {
     kept.ownership.holdings.has(user.id)
       or any made in kept.transfers { made.seller.id == user.id or made.buyer.id == user.id }
   }

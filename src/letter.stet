@@ -30,7 +30,10 @@ pub fn Letter.is_in_force(self, tenure: Int?, day: Date) -> Bool {
 // `sold_on` is the day on which the transfer that ended its tenure was recorded, if one has.
 pub fn Letter.status(self, sold_on: Date?, today: Date) -> LetterStatus {
   if @withdrawn_at is not none { return :withdrawn }
-  if sold_on is some(day) { return if day <= @terms.until { :sold } else { :expired } }
+  if sold_on is some(day) {
+    return if day <= @terms.until { :sold } else { :expired }
+  }
+
   if today > @terms.until { :expired } else { :in_force }
 }
 
@@ -38,9 +41,7 @@ pub fn Letter.status(self, sold_on: Date?, today: Date) -> LetterStatus {
 pub fn Letter.covers(self, holding: Holding, kind: FilingKind, day: Date) -> Bool {
   claim result == (@speaks_for(holding) and @terms.kinds.has(kind) and day <= @terms.until)
 
-  @owner_id == holding.owner.id
-    and @is_in_force(holding.tenure, day)
-    and @terms.kinds.has(kind)
+  @owner_id == holding.owner.id and @is_in_force(holding.tenure, day) and @terms.kinds.has(kind)
 }
 
 pub spec fn Letter.speaks_for(self, holding: Holding) -> Bool {

@@ -49,7 +49,12 @@ pub fn send_queued() {
 pub fn send_lasting() {
   (mailer, site_url) = account_mail.read_settings() catch _ { return }
   options = jobs.Options { give_up: :not_ever }
-  LastingOutbox {}.run_calls(database, :one_peer, job => deliver(mailer, site_url, job), options: options)
+  LastingOutbox {}.run_calls(
+    database,
+    :one_peer,
+    job => deliver(mailer, site_url, job),
+    options: options,
+  )
 }
 
 fn deliver(mailer: Mailer, site_url: Href, job: jobs.Job<Notice>) {

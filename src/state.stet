@@ -14,7 +14,11 @@ import ./ownership { Name }
 import ./roles { Role }
 
 // A lot's row belongs to the agent who keeps it. `ever_owners` has the former owners too.
-pub data LotIndexes { agent: store.Index<Text>, owners: store.Index<Text>, ever_owners: store.Index<Text> }
+pub data LotIndexes {
+  agent: store.Index<Text>,
+  owners: store.Index<Text>,
+  ever_owners: store.Index<Text>,
+}
 
 pub LotIndexes is store.Indexes<Text, Private<Lot>> {
   fn add_keys(edit self, _id: Text, stored: Private<Lot>) {

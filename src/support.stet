@@ -78,9 +78,5 @@ fn why_not_behind(letters: [Letter], holding: Holding, kind: FilingKind, today: 
     return if latest.withdrawn_at is none { :expired(latest.terms.until) } else { :withdrew }
   }
 
-  if theirs.any(it => it.is_in_force(holding.tenure, today)) {
-    :other_kinds
-  } else {
-    :no_letter
-  }
+  if theirs.any(it => it.is_in_force(holding.tenure, today)) { :other_kinds } else { :no_letter }
 }

@@ -42,6 +42,18 @@ data Recording { lot_id: Text, seen_count: Seen<Int>, deed: Deed }
 
 Recording is backend.Change {
   fn save(self, user: User, edit db: State, edit tx: Tx) {
+    // If a share moves, mail is queued for each side, and none of it is for anyone else.
+    claim after Lot.after(_, made) returned _ {
+      notices.send_without_fail(user_id: made.seller.id) called
+        and notices.send_without_fail(user_id: made.buyer.id) called
+    }
+
+    claim before notices.send_without_fail(_, reader_id, _, _) {
+      any Lot.after(_, made) returned _ {
+        reader_id == made.seller.id or reader_id == made.buyer.id
+      }
+    }
+
     lot = access.kept_lot(db, user, @lot_id).lot
     @seen_count.check_unchanged(
       lot.transfers.size,

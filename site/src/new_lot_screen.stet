@@ -52,8 +52,15 @@ view NewLotScreen() at "/lots/new" in Shell {
         <Icon name={icons.plus}/>"Add an owner"
       </button>
       <button type="button" class="ghost" on.click={split_equally()}>"Split equally"</button>
-      <output class="status end" class.success={@total is some(:one)} class.warning={@total is not some(:one)}>
-        {@total?.sentence() else "A share can't be read. Give it as a part of the lot, such as 1/3."}
+      <output
+        class="status end"
+        class.success={@total is some(:one)}
+        class.warning={@total is not some(:one)}
+      >
+        {
+          @total?.sentence()
+            else "A share can't be read. Give it as a part of the lot, such as 1/3."
+        }
       </output>
     </div>
     <footer>

@@ -1,5 +1,5 @@
 #!/usr/bin/env python3
-"""Gives the built server a busy agent's register: 300 lots, and one that has 300 owners."""
+"""Gives the built server a busy agent's register: 300 lots, one with 300 owners, and one with 300 transfers."""
 import http.cookiejar, json, os, socket, subprocess, tempfile, time, urllib.request
 
 with socket.socket() as probe:
@@ -55,6 +55,23 @@ def fill_and_read_back():
     assert len(call("overview/mine")["plans"]) == len(call("lots/list")) == 301
 
 
+def pass_a_lot_to_and_fro():
+    """The admin grants a letter each time she owns the lot, and ends as a former owner."""
+    lot_id = add_lot(301, 1)
+    for count in range(300):
+        name = "heir0" if count % 2 else "admin"
+        if count % 2:
+            wording = call("properties/one", id=lot_id)["stake"]["wording"]
+            call("letters/grant", lot_id=lot_id, seen=wording, terms={"kinds": ["zoning"], "until": "9999-01-01"})
+        call("transfers/record", lot_id=lot_id, seen_count=count, deed={
+            "kind": "gift", "seller_id": call("lots/one", id=lot_id)["owners"][0]["id"], "buyer_name": name,
+            "buyer_email": f"{name}@example.com", "share": "1", "dated": "2000-01-01",
+        })
+    [own] = call("properties/list")
+    assert own.get("stake") is None and len(own["transfers"]) == 300
+    assert [letter["status"] for letter in own["letters"]] == ["sold"] * 150
+
+
 with tempfile.TemporaryDirectory() as folder:
     settings = {
         "PORT": str(port), "DATA": f"{folder}/data", "SMTP": "log",
@@ -64,6 +81,7 @@ with tempfile.TemporaryDirectory() as folder:
     try:
         wait_until_serving()
         fill_and_read_back()
+        pass_a_lot_to_and_fro()
     finally:
         server.kill()
         server.wait()

@@ -16,6 +16,7 @@
 article.stack > :is(p, ul, header, footer), .request h2 { margin-block: 0 }
 .top { align-items: start }
 .wide-form { max-width: 52rem }
+.wide-form output { white-space: normal }
 .list > li > * { align-self: center }
 
 /* Signing in */

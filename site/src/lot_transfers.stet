@@ -7,8 +7,8 @@ import ./tables { Pages }
 pub view TransfersTable(transfers: List<ListedTransfer>) {
   live columns = [
     data_table.column("kind", "Transfer"),
-    data_table.column("seller", "From"),
-    data_table.column("buyer", "To"),
+    data_table.column("seller", "From", cell_class: "wrap"),
+    data_table.column("buyer", "To", cell_class: "wrap"),
     data_table.column("share", "Share", sortable: false),
     data_table.column("dated", "Deed dated"),
   ]

@@ -52,6 +52,6 @@ None.
 - Only an admin can renew an invitation to be an agent or an admin, even for someone who owns a share.
 - The agent is mailed when a letter is granted or withdrawn, unless she has been demoted or disabled, and an owner when a filing relies on theirs.
 - Until a lot has had a letter, its agent can correct its address and parcel number, or remove it with its transfers and plans. She can always correct the spelling of an owner's name, which leaves letters and records as they read.
-- An account can't be disabled or deleted while it owns a share, even if it's been stolen, so an owner is always able to withdraw. Nor can a disabled one be given a share. An agent can so keep her own account open by recording a share for herself, but an admin can still demote her.
+- An account can't be disabled or deleted while it owns a share, even if it's been stolen, so an owner is always able to withdraw. Nor can a disabled one be given a share. So an agent can keep her own account open by recording a share for herself, but an admin can still demote her.
 - A former owner's account can't be deleted while the lot is kept, since a new one couldn't read their transfers. An admin can disable it, and they read them again once it's enabled.
 - Anyone can join and change their own account's name. They see nothing until an agent records their share.

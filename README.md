@@ -2,7 +2,7 @@
 
 A register that tells a permit agent whether enough of a property's owners have authorized a filing, as shares change hands.
 
-The agent records each lot's owners, their exact shares and any sales. Owners sign in to grant or withdraw letters, for certain kinds of filing until a date. For a planned filing, the agent sees the shares behind her, whether they exceed half, and whom to ask. Once they do, she records it, and it keeps that authority for good. NOTES.md has the rules and the open questions.
+The agent records each lot's owners, their exact shares and any sales. Both sides of a sale are mailed, and can read it on their page for the lot. Owners sign in to grant or withdraw letters, for certain kinds of filing until a date. For a planned filing, the agent sees the shares behind her, whether they exceed half, and whom to ask. Once they do, she records it, and it keeps that authority for good. NOTES.md has the rules.
 
 ## Starting it
 It's written in Stet. Its tests and `--watch` need Node 22.15 or later.
@@ -33,22 +33,26 @@ Proved of the functions that do the sums:
 - A transfer takes exactly its share from the seller and gives it to the buyer. Nobody else's share changes, and they still total one. It's accepted just when it passes something that the seller has to someone else, and needs the lot's present parts cut into no more than 10^15. That a lot is kept in as few parts as can be is only tested.
 - Given a lot's letters and a day, the total is that of the present owners who have a letter of their own in force for that kind of filing, each counted once. Exactly half isn't enough. The letters that are fetched are all the lot's own, and include each one that the caller may see. Which day it is in the office is only tested, and so are the total and the "Ready to file" that a screen shows.
 
+Proved of the function that records a transfer:
+- Whenever it moves a share, it calls for a mail to the seller and one to the buyer, and for no such mail to anyone else. What they say, that they arrive and that a refused transfer sends none are only tested.
+
 Proved of who can see what:
+- The function that picks someone's transfers from a lot gives each one in which they were seller or buyer, whatever they own now, and none in which they weren't. It gives nothing to someone who neither owns a share nor was in a transfer. That the lot is in their list, and that the page gets those transfers without anyone's address, are only tested.
 - Whichever letter someone opens, they get the same reply or refusal whether or not a letter exists of which they're neither the owner nor the agent. That covers the one query, and not how long it takes.
-- Lots, letters and filings are private rows, and the compiler checks that only the rules, the check at a start and four functions in src/access.stet can look inside one. Those give a lot only to its agent and present owners, a letter only to its owner and agent, and a filing only to its agent, with a summary for those whose letters it cites. This doesn't cover plans, or the indexes of who owns each lot and who has granted a letter for it, which any query could read.
+- Lots, letters and filings are private rows, and the compiler checks that only the rules, the check at a start and five functions in src/access.stet can look inside one. Those give a lot only to its agent and present owners, its address and their own transfers to a former owner, a letter only to its owner and agent, and a filing only to its agent, with a summary for those whose letters it cites. This doesn't cover plans, or the indexes of who owns each lot and who ever has, or whose row a letter is, which any query could read.
 
 Checked on every call:
 - The one function by which an agent invites someone only invites them as an owner. The compiler checks that no other code gives itself permission over accounts.
 
 Only tested:
-- That the other replies keep secrets. Scenes are played twice, varying whether an owner has granted or withdrawn, a letter's terms, an email address, a later sale, a request or a filing, and those whom it's kept from have to be sent the same. They include co-owners, a former owner and another agent. Timing and mail aren't compared, but mail about a letter is tested to go to just those who can open it. An owner whose letter backed a filing can still work out that enough of the others did.
-- That the server accepts a valid request, and saves what was asked for. Generated histories of sales, letters and filings are compared with a plain model.
-- How a record is shown and its warning about a late sale, whom to ask, how long a majority lasts, reading a typed share, the mail, the accounts and everything on the page.
+- That the other replies keep secrets. Scenes are played twice, varying whether an owner has granted or withdrawn, a letter's terms, an email address, a later sale, a request or a filing, and those whom it's kept from have to be sent the same. They include co-owners, a former owner and another agent. Timing and mail aren't compared, but mail about a letter is tested to go to just those who can open it, and a transfer's to have no address and nothing of the other side's letters. An owner whose letter backed a filing can still work out that enough of the others did.
+- That the server accepts a valid request, and saves what was asked for. Generated histories of sales, letters and filings are compared with plain models, for the totals, each transfer's mail and invitations, each owner's list of transfers and what each letter's status reads.
+- How a record is shown and its warning about a late sale, whom to ask, telling namesakes apart, how long a majority lasts, reading a typed share, the mail, the accounts and everything on the page.
 
 ## Reading the code
 - share/fraction.stet, and ownership, lot, letter, tally and filing in src/, are the data and the sums.
 - src/state.stet has the tables and the rules for every change, and src/access.stet says who may see what. src/tenures.stet proves that a letter never passes on, and src/privacy.stet that opening one gives nothing away.
-- The files that src/routes.stet lists have the queries and mutations, and the .tests beside them have the scenes.
+- The files that src/routes.stet lists have the queries and mutations, and the .tests beside them have the scenes. src/histories.tests follows transfers and letters as each person is told of them.
 - site/src/app.stet lists the screens.
 
 The page uses Stet's look, data_table, dialog, tabs, menus, toasts, tooltips, avatar and icons. It leaves out combobox, since each choice is among a few kinds or one lot's owners, and an owner should see every kind, with its meaning, before ticking it.
@@ -62,4 +66,4 @@ For a hosting service, run `stet release --verify --target x86_64-linux-gnu` and
 - DATA is the folder that it saves in, which has to be on a disk that lasts. After the first start, set DATA_THERE=1, so that it won't start empty if that disk is missing. Back it up with `out/backup --from FOLDER --to NEW_FOLDER`, and never with cp.
 - ADMIN_EMAIL and ADMIN_PASSWORD add an admin. Use an address that's yours, since its mail can reset the password. If no admin can sign in, a new address adds another.
 - TIME_ZONE is the office's, such as America/New_York, and decides when a letter's last day ends. It's UTC until it's first set, and is then remembered.
-- SMTP is the mail relay's HOST:PORT, and SMTP_LOGIN is user:password@HOST if it needs a login. MAIL_FROM is the sender's address, and SITE_URL is where a mail's links lead. Owners can't get in without mail, so until it's set up, recording a lot or a transfer is refused. To try a built server, SMTP=log prints each mail.
+- SMTP is the mail relay's HOST:PORT, and SMTP_LOGIN is user:password@HOST if it needs a login. MAIL_FROM is the sender's address, and SITE_URL is where a mail's links lead. Owners can't get in without mail, so until it's set up, recording a lot or a transfer is refused. A transfer's mail is tried until the relay takes it, so one to an address that the relay refuses goes on being tried. To try a built server, SMTP=log prints each mail.

@@ -4,6 +4,7 @@ part tenures
 import server/private_rows { Private }
 import ./filing { Filing }
 import ./letter { Letter }
+import ./lot { Lot }
 import ./ownership { Ownership }
 import ./state { State }
 
@@ -12,6 +13,10 @@ fn inside<T>(stored: Private<T>) -> read T {
   from stored
 
   stored.read(private_rows.read_as(stored.owner)) else panic("its owner can read it")
+}
+
+pub spec fn has_lot(db: State, id: Str, lot: Lot) -> Bool {
+  db.lots.row(id) is some(stored) and identical(inside(stored), lot)
 }
 
 pub fn new_lots_have_no_past(before: State, after: State) -> Bool {

@@ -2,8 +2,6 @@
 // is over its lot's count of transfers, so the next transfer's number is one that no letter has.
 part of allowed_changes
 
-import ./lot { Lot }
-
 // Reads every row, so it's only for a start.
 pub fn finds_only_past_tenures(db: State) -> Bool {
   claim if result { has_only_past_tenures(db) }

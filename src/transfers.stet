@@ -10,6 +10,7 @@ import ../share/kinds { TransferKind }
 import ./access
 import ./account
 import ./account_mail
+import ./allowed_changes
 import ./lot { Lot, Transfer }
 import ./notices
 import ./owner_accounts
@@ -79,23 +80,27 @@ Recording is backend.Change {
 
     transfer = Transfer { kind, seller, buyer, share, dated, recorded_at: tx.now }
     sold = lot.after(transfer) catch refusal { fail calls.invalid(refusal.sentence()) }
-    db.lots.put(@lot_id, Private(user.id, sold))
+    (to_seller, to_buyer) = mail_texts(db, user, @lot_id, sold, transfer)
+    notices.send_without_fail(
+      edit tx,
+      seller.id,
+      "A share has been transferred from you",
+      to_seller,
+    )
+    notices.send_without_fail(edit tx, buyer.id, "A share has been transferred to you", to_buyer)
 
-    (tenure, today) = (sold.ownership.tenure_of(buyer.id), db.today(tx.now))
-    buyer_has_letter = access.letters(db, user, @lot_id)
-      .any(it => it.owner_id == buyer.id and it.is_in_force(tenure, today))
-    tell_both_sides(edit tx, account.name_of(db, user.id), sold, transfer, buyer_has_letter)
+    // Without these two steps, the search for a proof of `State.rules` may not find one.
+    prove allowed_changes.has_lot(old db, @lot_id, lot)
+    spec saved = sold
+    db.lots.put(@lot_id, Private(user.id, sold))
+    prove allowed_changes.has_lot(db, @lot_id, saved)
   }
 }
 
-fn tell_both_sides(
-  edit tx: Tx,
-  agent_name: Str,
-  sold: Lot,
-  transfer: Transfer,
-  buyer_has_letter: Bool,
-) {
-  Transfer { kind, seller, buyer, share, dated, .. } = transfer
+// The seller's and the buyer's. `sold` is the lot after the transfer.
+fn mail_texts(db: State, agent: User, lot_id: Str, sold: Lot, transfer: Transfer) -> (Text, Text) {
+  Transfer { kind, seller, buyer, share, dated, recorded_at } = transfer
+  agent_name = account.name_of(db, agent.id)
   facts = """
     {agent_name} has recorded a transfer of a share of {sold.property.address} ({sold.property.parcel}).
 
@@ -107,12 +112,13 @@ fn tell_both_sides(
     """
   to_seller = "{facts}\n\n{holding_sentence(sold.ownership.share_of(seller.id))}"
   var to_buyer = "{facts}\n\n{holding_sentence(sold.ownership.share_of(buyer.id))}"
-  if buyer_has_letter {
+  (tenure, today) = (sold.ownership.tenure_of(buyer.id), db.today(recorded_at))
+  buyers_letters = access.letters(db, agent, lot_id).filter(it => it.owner_id == buyer.id)
+  if buyers_letters.any(it => it.is_in_force(tenure, today)) {
     to_buyer.add(" Your letter of authority now speaks for this larger share.")
   }
 
-  notices.send_without_fail(edit tx, seller.id, "A share has been transferred from you", to_seller)
-  notices.send_without_fail(edit tx, buyer.id, "A share has been transferred to you", to_buyer)
+  (to_seller, to_buyer)
 }
 
 fn holding_sentence(held: Fraction) -> Text {

@@ -1,7 +1,8 @@
 # Notes
 
 ## Open questions
-None.
+- If a filing is removed from a job, or recorded, and its kind is then added again, have the owners been asked about the new one? The ticket only says that a no stays. For now they haven't, so it's off their cards until the agent asks again.
+- A job has a total for each filing, and the ticket gives its row in a list none. For now the row keeps its meter, which shows the lowest of them.
 
 ## Rules that must always hold
 1. A lot's shares are exact fractions, and always total one.
@@ -9,18 +10,20 @@ None.
 3. Only an owner can grant or withdraw their letter. Nobody can do it for them, not even an admin.
 4. A letter says truly who granted it, to whom and when. It's never reworded or deleted, and a withdrawal is never undone.
 5. A letter never passes to a buyer, or comes back to someone who buys in again.
-6. A filing is only recorded while the owners of more than half of the lot have letters in force for its kind. Exactly half isn't enough, and nobody's share counts twice.
-7. A recorded filing describes its lot and its letters as they stood, and keeps the authority that it had, whatever is sold or withdrawn later.
-8. No share moves without both sides being mailed, and being able to read the transfer for as long as the lot is kept. A refused transfer mails nobody.
+6. A filing is only recorded while the owners of more than half of the lot have letters in force for its own kind, whatever the rest of its job has. Exactly half isn't enough, and nobody's share counts twice.
+7. A recorded filing describes its lot and its letters as they stood, and keeps the authority that it had, whatever is sold or withdrawn later, and whatever becomes of its job.
+8. No share moves without both sides being mailed, and being able to read the transfer for as long as the lot is kept. The exception is a former owner whom an admin has disabled, who can't read theirs until they're enabled again. A refused transfer mails nobody.
 9. An owner sees only the transfers that they were party to, and nothing in them or their mail gives away another person's email address or letters.
-10. Each person sees and does only this:
+10. Only an owner can give or take back their no. Nobody else but their agent sees it. It never passes to a buyer, or comes back to someone who buys in again.
+11. Nobody is asked about a filing that they've declined, and a request gives away nothing of another owner's letters or answers.
+12. Each person sees and does only this:
 
 | Who | Sees | Does |
 |-|-|-|
 | A visitor | The sign-in form | Joins or signs in |
-| An owner | The lots that they hold a share of, with their co-owners' names and shares. Their own letters and transfers, the requests sent to them, and the filings that relied on their letters. Never a co-owner's letters or email address | Grants and withdraws their own letters |
+| An owner | The lots that they hold a share of, with their co-owners' names and shares. Their own letters and transfers, the requests sent to them, their own noes, and the filings that relied on their letters. Never a co-owner's letters, noes or email address | Grants and withdraws their own letters. Declines a filing, and takes that back |
 | A former owner | The lot's address and parcel number, their own letters and transfers, and the filings that relied on those letters. Nothing of who owns it now | Nothing more |
-| An agent | All about the lots that she recorded, and nothing about another agent's | Records lots and transfers, plans filings, asks owners and records filings |
+| An agent | All about the lots that she recorded, and nothing about another agent's | Records lots and transfers, plans jobs, asks owners and records filings |
 | An admin | What an agent does, and the list of accounts | What an agent does. Also invites people, gives roles and disables accounts |
 
 ## Other rules
@@ -31,27 +34,40 @@ None.
 - Two people are only refused one email address while both would own the same lot. Otherwise they share an account, and each can read and grant the other's letters.
 - An agent can't record the same parcel number twice.
 - A lot can't move to another agent, since its letters name the first. The new agent records it afresh, and asks for her own letters.
-- The lots of an agent who has been demoted or disabled stand still. Their owners still see her requests, can still grant her letters, and aren't told that she has gone. Her letters count again if she's given the role back.
+- The lots of an agent who has been demoted or disabled stand still. Their owners still see her requests, can still grant her letters or say no, and aren't told that she has gone. Her letters count again if she's given the role back.
 - A transfer is a sale, a gift, an inheritance or a correction, which all work alike. Its share is of the whole lot, and its deed can't be dated in the future. A mistaken one is put right by another.
 - A transfer's mail gives the property, the agent, the kind, both names, the share, the deed's date and what its reader now holds. A buyer who has a letter in force is told that it now speaks for the larger share. The mail is tried until the relay takes it.
 - An owner's page for a lot lists their own transfers, newest first, with the kind, both names as they were recorded, the share, the deed's date and the office's day of recording.
 - An invitation lasts a week. A seller or buyer who has never signed in gets one fresh one with each transfer's mail.
 - A transfer counts from when it's recorded, whatever its deed's date. A filing's record keeps its authority, but warns of any transfer that's recorded after it and dated on or before its day.
 - A letter counts from when it's granted until the end of its last day, in the office's time zone. It speaks for whatever its owner holds on the day, be that more or less than when they granted it.
-- An owner is stopped if their name, the agent's or the property changes as they read a new letter. A change to the plan doesn't touch the terms that they were offered.
+- An owner is stopped if their name, the agent's or the property changes as they read a new letter. A change to the job doesn't touch the terms that they were offered.
 - An owner can have any number of letters, and each stays on record for good. One that adds nothing to those in force is refused, so to authorize less, they withdraw first.
 - Someone who has sold all of their share can't withdraw a letter, even after buying in again, since it has already ended for good. They have to grant a new one.
 - A letter reads "Ended by transfer" only if the transfer of the last of its owner's share was recorded on or before its last day, in the office's time zone. If that came later, it reads "Expired".
-- A planned filing is totalled for its planned day, or for today once that has passed. If it has more than half today but won't on that day, it says "File sooner", and can be recorded now.
+- A job has a title and one to six planned filings of different kinds, each with its own day. Its agent can retitle or drop it, and add, redate or remove its filings, leaving at least one. A filing can't be added for a day that has passed, or moved to one.
+- A job's filings are totalled and recorded each on its own, in any order. Recording takes one off the job, and its kind can then be added again. The job ends with the last, and its link then opens that one's record.
+- A plan from before there were jobs is a job of one filing, with the same link and requests.
+- A planned filing is totalled for its day, which is today once the planned day has passed. If it has more than half today but won't on its day, it reads "File sooner", and can be recorded now.
+- A filing is blocked if the owners whose no stands hold half or more. It then reads "Out of reach", or "File sooner" while it can be recorded today.
+- A job reads as its worst filing: "Out of reach", then "Not enough", "File sooner" and "Ready to file". A list has one row for each job, with that, its kinds, its earliest day and its lowest total. The overview counts jobs by how they read.
 - A filing is dated the day that it's recorded, and needs its majority then, so an agent can't reach back past a withdrawal.
 - An owner whose letter backed a filing is told so, and so knows that enough of the others did. Among few owners, that can say who.
-- The owners worth asking are those whose share doesn't count on that day, largest first, including any who have withdrawn. Once the total exceeds half, they're listed as not needed.
-- A plan's screen and the lot's list of transfers show the agent the email address of anyone who has the same name as another person there, whatever its capitals and spaces. The list counts the lot's present owners too.
+- An owner is worth asking about each filing that they haven't declined, and that no letter of theirs covers on its day, even if they've withdrawn one. A job's screen lists them largest first, with those filings. Once the job is ready, they're listed as not needed.
+- To suggest whom to ask, the app goes down that list, supposing that each one taken agrees. It takes each who would add to an unblocked filing that still lacks more than half on its day.
+- While a job isn't ready, "Would be enough" marks anyone who would make it so, by granting all that they're worth asking about.
+- A job's screen and the lot's list of transfers show the agent the email address of anyone who has the same name as another person there, whatever its capitals and spaces. The list counts the lot's present owners too.
 - An agent's overview warns of each letter that ends within 30 days, unless its owner has renewed it.
-- An agent can ask each owner about a filing once a day. That mails them, renews their invitation if they've never signed in, and shows on their first screen while no letter of theirs covers it, until the plan is recorded, dropped or given another kind.
+- An agent can ask each owner about a job once a day, even if she changes its filings. A request is one mail, which names just the filings that they're worth asking about, whatever other owners have done. With none to name, it's refused. It renews their invitation if they've never signed in.
+- "Ask all" asks everyone worth asking who hasn't been asked about the job today, whether or not they're suggested or needed.
+- An owner has one card for a job, with the filings that they've been asked about and are still worth asking about. The letter that it offers has those kinds ticked, and ends a month after the latest of their days.
+- An owner can decline any of the filings on their card, with an optional reason of up to 300 characters. If one of those chosen isn't on it, none is declined. The job's screen shows the agent who declined what, when and why.
+- A no changes no total and ends no letter. While a letter of theirs covers the filing's day, it counts and the no is set aside.
+- A no is for that kind in that job alone, and stays if the filing is redated, or is removed or recorded and then added again. It speaks for whatever its owner holds, and ends for good once they've sold everything. Neither they nor the agent sees it after that.
+- While the job lasts, an owner sees each no of theirs on their page for the lot, even if its filing has left the job, and can take it back. It's deleted with the job.
 - Only an admin can renew an invitation to be an agent or an admin, even for someone who owns a share.
-- The agent is mailed when a letter is granted or withdrawn, unless she has been demoted or disabled, and an owner when a filing relies on theirs.
-- Until a lot has had a letter, its agent can correct its address and parcel number, or remove it with its transfers and plans. She can always correct the spelling of an owner's name, which leaves letters and records as they read.
+- The agent is mailed once when a letter is granted or withdrawn, when an owner declines some filings and when they take back a no, unless she has been demoted or disabled, and an owner is mailed when a filing relies on theirs.
+- Until a lot has had a letter, its agent can correct its address and parcel number, or remove it with its transfers and jobs. She can always correct the spelling of an owner's name, which leaves letters and records as they read.
 - An account can't be disabled or deleted while it owns a share, even if it's been stolen, so an owner is always able to withdraw. Nor can a disabled one be given a share. So an agent can keep her own account open by recording a share for herself, but an admin can still demote her.
-- A former owner's account can't be deleted while the lot is kept, since a new one couldn't read their transfers. An admin can disable it, and they read them again once it's enabled.
+- A former owner's account can't be deleted while the lot is kept, since a new one couldn't read their transfers. An admin can disable it.
 - Anyone can join and change their own account's name. They see nothing until an agent records their share.

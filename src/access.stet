@@ -7,7 +7,8 @@ import server/private_rows { Private }
 import ../share/fraction { Fraction }
 import ../share/kinds { FilingKind }
 import ./allowed_changes
-import ./filing { Filing, Plan, Work }
+import ./filing { Filing, Work }
+import ./job { Job }
 import ./letter { Letter }
 import ./lot { Lot, Property, TenureEnds, Transfer }
 import ./ownership { Holding }
@@ -57,12 +58,12 @@ pub fn kept_lots(db: State, user: User) -> List<KeptLot> {
 fn no_such_lot() -> calls.CallError { calls.not_found("You have no such lot.") }
 
 // Each comes with its id.
-pub fn plans(db: State, kept: KeptLot) -> List<(Text, Plan)> {
-  db.plans.all().under(kept.id).map(row => (row.key().1, row.value()))
+pub fn jobs(db: State, kept: KeptLot) -> List<(Text, Job)> {
+  db.jobs.all().under(kept.id).map(row => (row.key().1, row.value()))
 }
 
-pub fn plan(db: State, kept: KeptLot, id: Str) -> Plan {
-  db.plans.get((kept.id, id)) else fail calls.not_found("That filing is no longer planned.")
+pub fn job(db: State, kept: KeptLot, id: Str) -> Job {
+  db.jobs.get((kept.id, id)) else fail calls.not_found("That job is no longer planned.")
 }
 
 // Each comes with its id.
@@ -157,13 +158,11 @@ pub fn find_history(user: User, stored: Private<Lot>) -> History? {
   History { property: lot.property, transfers, tenure_ends: own_ends }
 }
 
-// An owner sees only the plans that they've been asked about. Each comes with its id.
+// An owner sees only the filings that they've been asked about. Each comes with its job's id.
 pub fn asked_about(db: State, owned: OwnedLot) -> List<(Text, Work)> {
-  db.plans.all()
-    .under(owned.id)
-    .to_list()
-    .filter(((_, found)) => found.asked.has(owned.holding.owner.id))
-    .map(((key, found)) => (key.1, found.work))
+  db.jobs.all().under(owned.id).to_list().flat_map(((key, found)) => {
+    found.asked_of(owned.holding.owner.id).map(work => (key.1, work))
+  })
 }
 
 // All that an owner may see of a filing. `share` is their own, as it was then.

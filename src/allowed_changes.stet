@@ -161,7 +161,8 @@ pub fn new_filings_match_the_register(before: State, after: State) -> Bool {
     filing.property == lot.property
       and filing.transfer_count == lot.transfers.size
       and before.names.get(stored.owner) == filing.agent_name
-      and before.plans.get(key)?.work == filing.work
+      and filing.job_id is some(job_id)
+      and before.jobs.get((key.0, job_id))?.work(filing.work.kind) == filing.work
   })
 }
 

@@ -15,14 +15,12 @@ pub fn Work.counted_on(self, today: Date) -> Date {
   if @planned_for < today { today } else { @planned_for }
 }
 
-// `asked` has the day on which each owner was last asked for a letter, by their id.
-pub data Plan { work: Work, asked: Map<Text, Date> = Map() }
-
 // The permit office's number for it, which may be blank.
 pub type Reference = Text where it.char_count() <= 60, "Keep the number to 60 characters."
 
 // `authority` is a copy of the shares and the letters as they stood, so nothing that happens to
-// those can reach it. `transfer_count` is how many transfers the lot had then.
+// those can reach it. `transfer_count` is how many transfers the lot had then. `job_id` is none if
+// it was recorded before there were jobs.
 pub data Filing {
   work: Work,
   reference: Reference,
@@ -31,4 +29,5 @@ pub data Filing {
   filed_on: Date,
   transfer_count: Size,
   authority: Tally,
+  job_id: Text? = none,
 }

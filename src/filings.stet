@@ -52,7 +52,7 @@ export mutation record(
   kept = access.kept_lot(db, user, lot_id)
   if db.filings.has((lot_id, id)) { fail calls.invalid("That filing has already been recorded.") }
 
-  (work, today) = (access.plan(db, kept, id).work, db.today(tx.now))
+  (work, today) = (access.job(db, kept, id).works()[0], db.today(tx.now))
   tally = Tally(kept.lot.ownership, access.letters(db, user, lot_id), work.kind, today)
   if not tally.exceeds_half() {
     fail calls.invalid(
@@ -69,9 +69,10 @@ export mutation record(
     filed_on: today,
     transfer_count: kept.lot.transfers.size,
     authority: tally,
+    job_id: id,
   }
 
-  db.plans.remove((lot_id, id))
+  db.jobs.remove((lot_id, id))
   db.filings.insert((lot_id, id), Private(user.id, filing))
   tell_backers(edit tx, filing)
 }
@@ -105,7 +106,7 @@ pub data Record {
 }
 
 fn Record.new(filing: Filing, lot: Lot) -> Record {
-  Filing { work, reference, property, agent_name, filed_on, transfer_count, authority } = filing
+  Filing { work, reference, property, agent_name, filed_on, transfer_count, authority, .. } = filing
   Record {
     title: work.title,
     kind: work.kind,

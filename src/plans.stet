@@ -6,7 +6,8 @@ import server/backend { Now, Tx, User }
 import ../share/fraction { Fraction }
 import ../share/kinds { Readiness }
 import ./access { KeptLot }
-import ./filing { Plan, Work }
+import ./filing { Work }
+import ./job { Job, PlannedFiling }
 import ./filings { Authority, Proposal }
 import ./lot { Property }
 import ./state { State }
@@ -29,7 +30,8 @@ pub ListedPlan is fields.Fields
 
 pub fn listed(db: State, user: User, kept: KeptLot, today: Date) -> List<ListedPlan> {
   letters = access.letters(db, user, kept.id)
-  access.plans(db, kept).map(((id, Plan { work, .. })) => {
+  access.jobs(db, kept).map(((id, job)) => {
+    work = job.works()[0]
     support = Support(kept.lot.ownership, letters, work, today)
     ListedPlan {
       id,
@@ -58,7 +60,8 @@ pub data ShownPlan {
 }
 
 pub fn shown(db: State, user: User, kept: KeptLot, id: Str, today: Date) -> ShownPlan {
-  Plan { work, asked } = access.plan(db, kept, id)
+  job = access.job(db, kept, id)
+  work = job.works()[0]
   letters = access.letters(db, user, kept.id)
   authority = Authority(Tally(kept.lot.ownership, letters, work.kind, today))
   ShownPlan {
@@ -69,7 +72,7 @@ pub fn shown(db: State, user: User, kept: KeptLot, id: Str, today: Date) -> Show
     today,
     counted_on: work.counted_on(today),
     support: Support(kept.lot.ownership, letters, work, today),
-    asked,
+    asked: job.last_asked,
     proposal: Proposal { work, day: today, authority },
   }
 }
@@ -78,7 +81,7 @@ export mutation add(user: User, edit db: State, edit tx: Tx, lot_id: Text, work:
   kept = access.kept_lot(db, user, lot_id)
   check_not_past(work.planned_for, db.today(tx.now))
   id = tx.new_id()
-  db.plans.insert((kept.id, id), Plan { work })
+  db.jobs.insert((kept.id, id), job_for(work))
   id
 }
 
@@ -90,18 +93,23 @@ export mutation update(
   id: Text,
   change: Edit<Work>,
 ) -> Work {
-  var plan = access.plan(db, access.kept_lot(db, user, lot_id), id)
-  work = change.over(plan.work)
-  if work.planned_for != plan.work.planned_for { check_not_past(work.planned_for, db.today(now)) }
-  if work.kind != plan.work.kind { plan.asked = Map() }
-  plan.work = work
-  db.plans.put((lot_id, id), plan)
+  was = access.job(db, access.kept_lot(db, user, lot_id), id)
+  planned = was.works()[0]
+  work = change.over(planned)
+  if work.planned_for != planned.planned_for { check_not_past(work.planned_for, db.today(now)) }
+  asked = was.filings.get(work.kind)?.asked else Map()
+  db.jobs.put((lot_id, id), Job { ..job_for(work, asked: asked), last_asked: asked })
   work
 }
 
+pub fn job_for(work: Work, asked: Map<Text, Date> = Map()) -> Job {
+  filings = Map.of([work], it => (it.kind, PlannedFiling { planned_for: it.planned_for, asked }))
+  Job { title: work.title, filings }
+}
+
 export mutation drop(user: User, edit db: State, lot_id: Text, id: Text, seen: Seen<Work>) {
-  seen.check_unchanged(access.plan(db, access.kept_lot(db, user, lot_id), id).work)
-  db.plans.remove((lot_id, id))
+  seen.check_unchanged(access.job(db, access.kept_lot(db, user, lot_id), id).works()[0])
+  db.jobs.remove((lot_id, id))
 }
 
 fn check_not_past(day: Date, today: Date) {

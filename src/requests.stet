@@ -16,21 +16,21 @@ export mutation ask(
   owner_id: Text,
 ) {
   kept = access.kept_lot(db, user, lot_id)
-  var plan = access.plan(db, kept, id)
+  var job = access.job(db, kept, id)
   holding = kept.lot.ownership.holdings.get(owner_id)
     else fail calls.invalid("They no longer own a share of this lot.")
 
-  (work, today, letters) = (plan.work, db.today(tx.now), access.letters(db, user, lot_id))
+  (work, today, letters) = (job.works()[0], db.today(tx.now), access.letters(db, user, lot_id))
   if letters.any(it => it.covers(holding, work.kind, work.counted_on(today))) {
     fail calls.invalid("{holding.owner.name} is already behind this filing.")
   }
 
-  if plan.asked.get(owner_id) == today {
+  if job.last_asked.get(owner_id) == today {
     fail calls.invalid("You've already asked {holding.owner.name} today.")
   }
 
-  plan.asked[owner_id] = today
-  db.plans.put((lot_id, id), plan)
+  job.note_request(owner_id, [work], today)
+  db.jobs.put((lot_id, id), job)
   owner_accounts.renew_invitation(edit tx, owner_id)
   text = """
     {account.name_of(db, user.id)} asks for your letter of authority, as an owner of {kept.lot.property.address}.

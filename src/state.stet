@@ -7,7 +7,8 @@ import server/private_rows { Private }
 import server/saved_state
 import server/store
 import ./allowed_changes { has_only_past_tenures }
-import ./filing { Filing, Plan }
+import ./filing { Filing }
+import ./job { Job }
 import ./letter { Letter }
 import ./lot { Lot }
 import ./ownership { Name }
@@ -40,15 +41,15 @@ pub type State {
   // By the lot's id and its own. A letter's row belongs to the owner who granted it.
   pub letters: store.Table<(Text, Text), Private<Letter>> = store.Table(),
 
-  pub plans: store.Table<(Text, Text), Plan> = store.Table(),  // by the lot's id and its own
+  pub jobs: store.Table<(Text, Text), Job> = store.Table(),  // by the lot's id and its own
 
-  // A filing has the key that its plan had. Its row belongs to the agent who recorded it.
+  // By the lot's id and its own. A filing's row belongs to the agent who recorded it.
   pub filings: store.Table<(Text, Text), Private<Filing>> = store.Table(),
 
   pub time_zone: Text = "UTC",
 }
 
-pub State is store.Tables
+pub State is store.Tables { jobs as "plans" }
 
 pub fn State.today(self, now: Moment) -> Date { date_in(@time_zone, now) }
 
@@ -80,7 +81,7 @@ pub State is saved_state.Stored {
   // rule.
   fn rules(before: State, after: State, edit tx: saved_state.Tx) {
     // A new table won't compile until it's listed here. Give it a rule, or write `name: _`.
-    State { names, lots, letters, plans, filings, time_zone: _ } = after
+    State { names, lots, letters, jobs, filings, time_zone: _ } = after
 
     is_agent = tx.role >= Role.agent.rank()
 
@@ -131,11 +132,10 @@ pub State is saved_state.Stored {
       tx.keeps_rule("a letter is from a present owner, and can then only be withdrawn", as_signed)
     proved require kept_as_signed
 
-    only_own_plans =
-      plans.all_changes(before.plans, (key, _, _) => before.lots.get(key.0)?.owner == tx.user_id)
-    kept_only_own_plans =
-      tx.keeps_rule("only a lot's own agent can plan its filings", only_own_plans)
-    proved require kept_only_own_plans
+    only_own_jobs =
+      jobs.all_changes(before.jobs, (key, _, _) => before.lots.get(key.0)?.owner == tx.user_id)
+    kept_only_own_jobs = tx.keeps_rule("only a lot's own agent can plan its filings", only_own_jobs)
+    proved require kept_only_own_jobs
 
     authorized = allowed_changes.new_filings_are_authorized(before, after, tx.user_id)
     kept_authorized =
@@ -148,7 +148,7 @@ pub State is saved_state.Stored {
 
     as_registered = allowed_changes.new_filings_match_the_register(before, after)
     kept_as_registered =
-      tx.keeps_rule("a filing describes its lot, agent and plan as they stand", as_registered)
+      tx.keeps_rule("a filing describes its lot, agent and job as they stand", as_registered)
     proved require kept_as_registered
 
     dated_today = allowed_changes.new_filings_are_dated_today(before, after, tx.now)

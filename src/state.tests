@@ -4,6 +4,7 @@ import ../share/fraction { share }
 import ./helpers { day, work }
 import ./letter { letter_from }
 import ./ownership { owned_by, person }
+import ./plans { job_for }
 import ./tally { Tally }
 
 fn sale(seller: Name, buyer: Name, sold: Str) -> lot.Transfer {
@@ -47,12 +48,13 @@ fn filing_on(letters: [Letter], lot: Lot = sample_lot()) -> Filing {
     filed_on,
     transfer_count: 1,
     authority: Tally(lot.ownership, letters, :zoning, filed_on),
+    job_id: "new",
   }
 }
 
 fn sample_filing() -> Filing { filing_on([sample_letter("ann"), cys_letter()]) }
 
-// Rita keeps two lots, and has plans for both. The first has a filing, Ann's and Cy's letters are
+// Rita keeps two lots, and has jobs for both. The first has a filing, Ann's and Cy's letters are
 // in force, and Bo has withdrawn his.
 fn sample_state() -> State {
   var db = State {}
@@ -63,12 +65,12 @@ fn sample_state() -> State {
   put_letter(edit db, "cy", cys_letter())
   db.filings.insert(("lot", "filed"), Private("rita", sample_filing()))
 
-  // The filing's plan is left, so that only the rule against changing a filing can refuse that.
-  for key in [("lot", "filed"), ("lot", "new"), ("spare", "new")] {
-    db.plans.insert(key, Plan { work: sample_filing().work })
+  // The filing's job is left, so that only the rule against changing a filing can refuse that.
+  for key in [("lot", "new"), ("spare", "new")] {
+    db.jobs.insert(key, job_for(sample_filing().work))
   }
 
-  db.plans.insert(("lot", "razing"), Plan { work: work(:demolition, "1970-01-01") })
+  db.jobs.insert(("lot", "razing"), job_for(work(:demolition, "1970-01-01")))
   db
 }
 
@@ -217,9 +219,9 @@ test "a new letter says truly who granted it, to whom, for what and when" {
 }
 
 test "only a lot's own agent can plan its filings" {
-  plan = Plan { work: work(:zoning, "1970-01-01") }
-  expect is_allowed("rita", :agent, db => db.plans.put(("lot", "next"), plan))
-  expect not is_allowed(each("ann", "sam"), :admin, db => db.plans.put(("lot", "next"), plan))
+  job = job_for(work(:zoning, "1970-01-01"))
+  expect is_allowed("rita", :agent, db => db.jobs.put(("lot", "next"), job))
+  expect not is_allowed(each("ann", "sam"), :admin, db => db.jobs.put(("lot", "next"), job))
 }
 
 fn may_file(filing: Filing, by: Str = "rita", id: Str = "new") -> Bool {
@@ -231,7 +233,7 @@ test "a filing is recorded by its agent, with more than half behind her" {
   expect may_file(filing)
   expect not may_file(Filing { ..filing, agent_name: each("rita", "sam") }, by: "sam")
   expect not may_file(Filing { ..filing, filed_on: day("1969-12-31") })
-  expect not may_file(Filing { ..filing, work: work(:demolition, "1970-01-01") }, id: "razing")
+  expect not may_file(Filing { ..filing, work: work(:demolition, "1970-01-01"), job_id: "razing" })
   half = filing_on([anns_letter])
   expect not may_file(half)
   expect not may_file(Filing { ..half, authority: Tally { ..half.authority, whole: 5 } })
@@ -255,12 +257,13 @@ test "a filing can't cite the letters of another lot with the same owners" {
   })
 }
 
-test "a filing describes its lot, agent and plan as they stand" {
+test "a filing describes its lot, agent and job as they stand" {
   filing = sample_filing()
   expect not may_file(Filing { ..filing, property: elm_row })
   expect not may_file(Filing { ..filing, transfer_count: each(0, 2) })
   expect not may_file(Filing { ..filing, agent_name: "sam" })
-  expect not may_file(filing, id: each("razing", "unplanned"))
+  expect not may_file(Filing { ..filing, job_id: each(some("razing"), some("unplanned"), none) })
+  expect not may_file(Filing { ..filing, work: work(:zoning, "1970-01-02") })
 }
 
 test "a recorded filing is never changed or removed" {

@@ -1,0 +1,45 @@
+import test_tabs { css }
+import server/scenarios
+import ./account { signed_in }
+import ./helpers { MillLane, says }
+import ./main { play_in }
+
+// The last build before jobs saved these, in a scene at 12 Mill Lane. Ann granted zoning and
+// plumbing through June 30, and Cy plumbing through March 31. Rita recorded a plumbing filing,
+// planned a zoning one for April 15, and asked Bo about that.
+const old_journal: [u8] = embed "before_jobs/state.0"
+const old_spare_journal: [u8] = embed "before_jobs/state.1"
+const old_lot_id = "0668a13e0befe8b4d87bc0078897fee0"
+const old_plan_id = "0668a13e0fd7e8a2f03030ad5f312e7e"
+const old_filing_id = "0668a13e0f8db0e7dfeaea92b8fb7fec"
+
+fn play_on_old_data(scene: fn(MillLane)) {
+  files: [(Str, [u8])] = [("data/state.0", old_journal), ("data/state.1", old_spare_journal)]
+  play_in("UTC", files: files, () => scene(MillLane {
+    id: old_lot_id,
+    rita: signed_in("rita"),
+    ann: signed_in("ann"),
+    bo: signed_in("bo"),
+    cy: signed_in("cy"),
+  }))
+}
+
+test "an old plan is a job of one filing, at its old link and with its request"
+    with scenarios, test_tabs {
+  play_on_old_data(mill => {
+    office = mill.rita.open_tab("/filings/{mill.id}/{old_plan_id}")
+    expect office.texts(css("h1, .total strong")) == ["Rear extension", "1/2"]
+    expect office.is_visible("Asked today") and office.is_visible("Ask cy")
+    expect mill.bo.open_tab("/").texts(css(".request h2")) == ["Rear extension"]
+    expect mill.cy.open_tab("/").count(css(".request")) == 0
+  })
+}
+
+test "an old record reads as it did, at its old link" with scenarios, test_tabs {
+  play_on_old_data(mill => {
+    tab = mill.rita.open_tab("/filings/{mill.id}/{old_filing_id}")
+    expect says(tab, "Plumbing filing · No. B-1042")
+    expect says(tab, "rita filed this for 12 Mill Lane (Parcel of 12 Mill Lane) on March 1, 2027")
+    expect tab.texts(css("dd b")) == ["1/2", "1/6", "1/3", "2/3"]
+  })
+}

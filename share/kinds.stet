@@ -25,7 +25,8 @@ pub table LetterStatus | label: Str {
   sold                 | "Ended by transfer"
 }
 
-// `file_sooner` has more than half today, but won't on the day that it's planned for.
+// `file_sooner` has more than half today, but won't on the day that it's planned for. The
+// worst is last.
 pub table Readiness | label: Str {
   ready             | "Ready to file"
   file_sooner       | "File sooner"

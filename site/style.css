@@ -57,6 +57,9 @@ fieldset[name=code] { display: contents }
 .kinds span small { display: block; font-weight: normal }
 
 /* The shares behind a filing. The line down the middle is half of the lot. */
+.verdicts { display: grid; gap: 1rem }
+.verdict h2 { margin-block: 0 }
+.list .badge + .badge { margin-inline-start: .35rem }
 .total strong { margin-inline-end: .25rem; font: 600 2.5rem/1 var(--font-heading); overflow-wrap: anywhere }
 .share-bar { position: relative; display: flex; height: 3.5rem; margin-block: 1.25rem .5rem; print-color-adjust: exact }
 .share-bar::before { content: "Half"; position: absolute; bottom: calc(100% + .4rem); left: 50%; translate: -50%; font-size: .75rem; font-weight: 600 }

@@ -12,7 +12,7 @@ import ./filing { Filing, Reference, Work }
 import ./lot { Lot, Property }
 import ./namesakes { Namesakes }
 import ./notices
-import ./plans { ShownPlan }
+import ./jobs { ShownJob }
 import ./state { State }
 import ./tally { Tally }
 
@@ -120,13 +120,13 @@ fn Record.new(filing: Filing, lot: Lot) -> Record {
 }
 
 // A filing keeps its id when it's recorded, so a screen that shows it follows along.
-pub type ShownFiling = planned(ShownPlan) | recorded(Record)
+pub type ShownFiling = planned(ShownJob) | recorded(Record)
 
 export query one(user: User, db: State, now: Now, lot_id: Text, id: Text) -> ShownFiling {
   kept = access.kept_lot(db, user, lot_id)
   match access.find_filing(db, user, lot_id, id) {
     some(filing) => :recorded(Record(filing, kept.lot))
-    none => :planned(plans.shown(db, user, kept, id, db.today(now)))
+    none => :planned(jobs.shown(db, user, kept, id, db.today(now)))
   }
 }
 

@@ -129,7 +129,7 @@ test "a filing is recorded once, even if the server crashes or its disk fails" {
     (rita, call) = (mill.rita.with_header("idempotency-key", "filing"), recording(mill, id))
     _ = simulate(() => rita.post_call(call))
     rita.send(call)
-    expect record_of(mill, id) is not none and shown_lot(mill).plans.is_empty()
+    expect record_of(mill, id) is not none and shown_lot(mill).jobs.is_empty()
   })
 }
 
@@ -265,7 +265,7 @@ test "an agent records a filing, and finds it in her lists" with test_tabs {
   play(() => {
     mill = mill_lane()
     tab = mill.rita.open_tab("/filings/{mill.id}/{ready_filing(mill).0}")
-    tab.click("Record as filed")
+    tab.click("Record as filed: Zoning")
     expect tab.texts(css("dialog dt, dialog dd b")) == ["ann", "1/2", "cy", "1/6", "Total", "2/3"]
     tab.type("Application number", "Z-77")
     tab.set_network(:lost_reply(1))
@@ -292,14 +292,14 @@ test "an agent is stopped if a letter is withdrawn as she's about to record" wit
     mill = mill_lane()
     (id, cys_letter) = ready_filing(mill)
     tab = mill.rita.open_tab("/filings/{mill.id}/{id}")
-    tab.click("Record as filed")
+    tab.click("Record as filed: Zoning")
     tab.set_network(:late_request(5s))
     tab.click("Record filing")
     mill.cy.send(Server.letters.withdraw(mill.id, cys_letter))
     wait(30s)
     expect says(tab, "The shares behind you today total 1/2, and you need more than half.")
     tab.click("Cancel")
-    expect tab.is_disabled("Record as filed")
+    expect tab.is_disabled("Record as filed: Zoning")
   })
 }
 

@@ -9,12 +9,13 @@ import ../share/kinds { FilingKind }
 import ./account { mailed_code, signed_in }
 import ./filing { Work }
 import ./filings
+import ./job { Job, PlannedFiling }
 import ./letter { Terms }
 import ./letters { Wording }
 import ./lot { Property }
 import ./lots { FirstOwner, NewLot }
 import ./people { agent }
-import ./plans
+import ./jobs
 import ./reset
 import ./transfers { Deed }
 
@@ -122,15 +123,22 @@ pub fn work(kind: FilingKind, planned_for: Str) -> Work {
   Work { title: "Rear extension", kind, planned_for: day(planned_for) }
 }
 
-// Returns the filing's id.
+pub fn job_of(filings: [(FilingKind, Str)]) -> Job {
+  Job {
+    title: "Rear extension",
+    filings: Map.of(filings, ((kind, on)) => (kind, PlannedFiling { planned_for: day(on) })),
+  }
+}
+
+// Plans a job of one filing, and returns its id.
 pub fn plan(mill: MillLane, kind: FilingKind, planned_for: Str) -> Text {
-  mill.rita.send(Server.plans.add(mill.id, work(kind, planned_for)))
+  mill.rita.send(Server.jobs.add(mill.id, work(kind, planned_for)))
 }
 
 // The call that Rita's screen would send, if she opened it now.
 pub fn recording(mill: MillLane, id: Str) -> ExportCall<()> {
   :planned(shown) = mill.rita.send(Server.filings.one(mill.id, id)) else panic("it's been recorded")
-  Server.filings.record(mill.id, id, Seen.of(shown.proposal), "B-1042")
+  Server.filings.record(mill.id, id, Seen.of(shown.proposals[0]), "B-1042")
 }
 
 // Each row of the screen's one table, with a bar between its cells.

@@ -17,7 +17,7 @@ import ./lot { Lot, Property, Transfer }
 import ./namesakes { Namesakes }
 import ./owner_accounts
 import ./ownership { Name, Owner, Ownership }
-import ./plans { ListedPlan }
+import ./jobs { ListedJob }
 import ./state { State }
 import ./tally { Tally }
 
@@ -58,7 +58,7 @@ pub data ShownLot {
   transfers: List<ListedTransfer>,
   standings: List<Standing>,
   letters: List<ShownLetter>,
-  plans: List<ListedPlan>,
+  jobs: List<ListedJob>,
   filings: List<ListedFiling>,
 }
 
@@ -74,7 +74,7 @@ export query one(user: User, db: State, now: Now, id: Text) -> ShownLot {
     transfers: listed_transfers(lot),
     standings: standings(lot.ownership, granted, today),
     letters: granted.map(it => letters.shown(it, letters.status_of(db, it, ends, today))),
-    plans: plans.listed(db, user, kept, today),
+    jobs: jobs.listed(db, user, kept, today),
     filings: filings.listed(db, user, id),
   }
 }

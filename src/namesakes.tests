@@ -88,7 +88,7 @@ test "whatever the owners are called, their agent is shown the address of each n
     }
 
     tab.reload()
-    tab.click("Record as filed")
+    tab.click("Record as filed: Zoning")
     check_mentions(tab, called)
 
     // Ann is in both transfers, and Cy is then a former owner.

@@ -5,17 +5,12 @@ import ./access { KeptLot }
 import ./letter { Letter }
 import ./letters { ShownLetter }
 import ./ownership { Holding }
-import ./plans { ListedPlan }
+import ./jobs { ListedJob }
 import ./state { State }
 
 pub data EndingLetter { lot_id: Text, letter: ShownLetter }
 
-pub data Overview {
-  today: Date,
-  lot_count: Int,
-  plans: List<ListedPlan>,
-  ending: List<EndingLetter>,
-}
+pub data Overview { today: Date, lot_count: Int, jobs: List<ListedJob>, ending: List<EndingLetter> }
 
 const days_of_warning = 30
 
@@ -27,7 +22,7 @@ export query mine(user: User, db: State, now: Now) -> Overview? {
   Overview {
     today,
     lot_count: lots.size,
-    plans: lots.flat_map(kept => plans.listed(db, user, kept, today)),
+    jobs: lots.flat_map(kept => jobs.listed(db, user, kept, today)),
     ending: lots
       .flat_map(kept => ending_letters(db, user, kept, today))
       .sorted_by(it => it.letter.terms.until),

@@ -41,7 +41,7 @@ test "a new agent is shown how to begin, and can be an owner too" with test_tabs
     (rita, sam) = (agent("rita"), agent("sam"))
     _ = rita.send(Server.lots.add(new_lot("Elm Row", [("sam", "2/5"), ("ann", "3/5")])))
     tab = sam.open_tab("/")
-    expect says(tab, "Plan a filing.") and not says(tab, "Elm Row")
+    expect says(tab, "Plan a job.") and not says(tab, "Elm Row")
     tab.click("Your properties")
     expect says(tab, "Your share is 2/5 (40%).")
   })

@@ -7,7 +7,7 @@ import ./filings
 import ./helpers { MillLane, day, grant, mill_lane, owner_id, plan, says, sell, shown_lot, work }
 import ./letter { Terms }
 import ./main { play }
-import ./plans
+import ./jobs
 import ./requests
 
 with scenarios
@@ -86,7 +86,7 @@ test "an agent can't lengthen a letter by putting its filing off as the owner re
     mill = mill_lane()
     (tab, id) = reviewing(mill)
     change = Edit.of(work(:zoning, "2027-04-15"), work(:zoning, "2037-04-15"))
-    _ = mill.rita.send(Server.plans.update(mill.id, id, change))
+    _ = mill.rita.send(Server.jobs.update(mill.id, id, change))
     wait(15s)
     tab.click("Grant letter")
     expect shown_lot(mill).letters.map(it => "{it.terms.until}") == ["2027-05-15"]
@@ -130,12 +130,12 @@ fn meddle(mill: MillLane, plan_id: Str, bo_id: Str, meddling: Meddling) {
     }
     :planned_day => {
       later = work(planned.kind, "2037-04-15")
-      _ = mill.rita.send(Server.plans.update(mill.id, plan_id, Edit.of(planned, later)))
+      _ = mill.rita.send(Server.jobs.update(mill.id, plan_id, Edit.of(planned, later)))
     }
     :planned_kind => {
       if planned.kind is :demolition { return }
       razing = work(:demolition, "{planned.planned_for}")
-      _ = mill.rita.send(Server.plans.update(mill.id, plan_id, Edit.of(planned, razing)))
+      _ = mill.rita.send(Server.jobs.update(mill.id, plan_id, Edit.of(planned, razing)))
       mill.rita.send(Server.requests.ask(mill.id, plan_id, bo_id))
     }
   }

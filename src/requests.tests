@@ -10,7 +10,7 @@ import ./letters
 import ./lots
 import ./main { play }
 import ./people { agent, id_of }
-import ./plans
+import ./jobs
 import ./properties
 import ./roles { Role }
 
@@ -167,7 +167,7 @@ test "a request goes when its plan is given another kind" {
     id = plan(mill, :zoning, "2027-04-15")
     mill.rita.send(Server.requests.ask(mill.id, id, owner_id(mill, "bo")))
     change = Edit.of(work(:zoning, "2027-04-15"), work(:demolition, "2027-04-15"))
-    _ = mill.rita.send(Server.plans.update(mill.id, id, change))
+    _ = mill.rita.send(Server.jobs.update(mill.id, id, change))
     expect mill.bo.send(Server.properties.one(mill.id)).stake is some(stake)
       and stake.requests.is_empty()
   })

@@ -5,12 +5,12 @@ import ./account
 import ./account_mail
 import ./corrections
 import ./filings
+import ./jobs
 import ./letters
 import ./lots
 import ./notices
 import ./overview
 import ./people
-import ./plans
 import ./properties
 import ./requests
 import ./reset
@@ -29,11 +29,11 @@ pub fn add(edit router: backend.Router) {
   account.add_routes(edit router)
   corrections.add_routes(edit router)
   filings.add_routes(edit router)
+  jobs.add_routes(edit router)
   letters.add_routes(edit router)
   lots.add_routes(edit router)
   overview.add_routes(edit router)
   people.add_routes(edit router)
-  plans.add_routes(edit router)
   properties.add_routes(edit router)
   requests.add_routes(edit router)
   reset.add_routes(edit router)

@@ -4,7 +4,7 @@ import ../share/fraction { share }
 import ./helpers { day, work }
 import ./letter { letter_from }
 import ./ownership { owned_by, person }
-import ./plans { job_for }
+import ./jobs { job_for }
 import ./tally { Tally }
 
 fn sale(seller: Name, buyer: Name, sold: Str) -> lot.Transfer {

@@ -1,8 +1,9 @@
-// Where each owner stands on a planned filing, as its agent is shown it.
+// Where each owner stands on a job, as its agent is shown it.
 import time { Date }
 import ../share/fraction { Fraction }
 import ../share/kinds { FilingKind, Readiness }
 import ./filing { Work }
+import ./job { Job }
 import ./letter { Letter }
 import ./namesakes { Namesakes }
 import ./ownership { Holding, Ownership }
@@ -16,50 +17,102 @@ pub type Stance =
   | other_kinds
   | no_letter
 
-// `label` tells them from a namesake. `is_enough` says that their letter alone would take the total
-// over half.
+pub data KindStance { kind: FilingKind, stance: Stance }
+
+// `label` tells them from a namesake. `is_enough` says that the job would be ready if they granted
+// all of `to_ask`.
 pub data OwnerStance {
   key id: Text,
   name: Text,
   label: Text,
   share: Fraction,
-  stance: Stance,
+  behind: List<KindStance>,
+  to_ask: List<KindStance>,
+  is_suggested: Bool,
   is_enough: Bool,
 }
 
 // `good_through` is the last day on which today's letters make more than half.
-pub data Support {
+pub data FilingSupport {
+  key kind: FilingKind,
+  planned_for: Date,
+  counted_on: Date,
   behind: Fraction,
   readiness: Readiness,
   good_through: Date?,
-  owners: List<OwnerStance>,
-  quickest_to_ask: List<Text>,
 }
 
-pub fn Support.new(ownership: Ownership, letters: [Letter], work: Work, today: Date) -> Support {
+// The earliest filing is first, and so is the largest owner.
+pub data Support { readiness: Readiness, filings: List<FilingSupport>, owners: List<OwnerStance> }
+
+pub fn Support.new(ownership: Ownership, letters: [Letter], job: Job, today: Date) -> Support {
+  holdings = ownership.largest_first()
+  counts = job.works().map(work => Count(ownership, letters, work, today))
+  worst = counts.map(it => it.shown.readiness).max_by(it => Int(it)) else panic("it has a filing")
+  (namesakes, suggested) = (Namesakes(holdings.map(it => it.owner)), suggest(counts, holdings))
+  owners = List.filled_by(holdings.size, i => {
+    Holding { owner, parts, .. } = holdings[i]
+    stances = counts.map(count => KindStance { kind: count.shown.kind, stance: count.stances[i] })
+    OwnerStance {
+      id: owner.id,
+      name: owner.name,
+      label: namesakes.label(owner),
+      share: ownership.share_of(owner.id),
+      behind: stances.filter(it => it.stance is :behind(_)),
+      to_ask: stances.filter(it => it.stance.is_worth_asking()),
+      is_suggested: suggested.has(owner.id),
+      is_enough: worst is not :ready
+        and counts.all(count => count.parts_lacking <= count.parts_to_gain(i, parts)),
+    }
+  })
+
+  Support { readiness: worst, filings: counts.map(count => count.shown), owners }
+}
+
+fn Stance.is_worth_asking(self) -> Bool { self is not :behind(_) }
+
+// One filing on its day. It has a stance for each owner, from the largest down.
+data Count { shown: FilingSupport, parts_lacking: Int, stances: List<Stance> }
+
+fn Count.new(ownership: Ownership, letters: [Letter], work: Work, today: Date) -> Count {
   on_the_day = Tally(ownership, letters, work.kind, work.counted_on(today))
   as_of_today = Tally(ownership, letters, work.kind, today)
-  namesakes = Namesakes(on_the_day.lines.map(line => line.holding.owner))
-  is_short = not on_the_day.exceeds_half()
-  Support {
+  stances = on_the_day.lines.map(line => match line.letter {
+    some(found) => Stance.behind(found.terms.until)
+    none => why_not_behind(letters, line.holding, work.kind, today)
+  })
+
+  shown = FilingSupport {
+    kind: work.kind,
+    planned_for: work.planned_for,
+    counted_on: work.counted_on(today),
     behind: on_the_day.behind(),
-    readiness: readiness(not is_short, as_of_today.exceeds_half()),
+    readiness: readiness(on_the_day.exceeds_half(), as_of_today.exceeds_half()),
     good_through: as_of_today.good_through(),
-    owners: on_the_day.lines.map(line => OwnerStance {
-      id: line.holding.owner.id,
-      name: line.holding.owner.name,
-      label: namesakes.label(line.holding.owner),
-      share: on_the_day.share_of(line),
-      stance: match line.letter {
-        some(found) => :behind(found.terms.until)
-        none => why_not_behind(letters, line.holding, work.kind, today)
-      },
-      is_enough: is_short
-        and line.letter is none
-        and on_the_day.would_exceed_half(line.holding.parts),
-    }),
-    quickest_to_ask: on_the_day.quickest_to_ask().map(holding => namesakes.label(holding.owner)),
   }
+
+  Count { shown, parts_lacking: on_the_day.parts_lacking(), stances }
+}
+
+// What the owner at that place, who holds `parts`, would add by agreeing.
+fn Count.parts_to_gain(self, place: Int, parts: Int) -> Int {
+  if @stances[place].is_worth_asking() { parts } else { 0 }
+}
+
+// Goes down the owners, supposing that each one who is taken agrees. Returns their ids.
+fn suggest(counts: [Count], holdings: [Holding]) -> Set<Text> {
+  var lacking = counts.map(count => count.parts_lacking), taken = Set<Text>()
+  for place, holding in holdings {
+    for i, count in counts {
+      gain = count.parts_to_gain(place, holding.parts)
+      if gain > 0 and lacking[i] > 0 {
+        taken.add(holding.owner.id)
+        lacking[i] -= gain
+      }
+    }
+  }
+
+  taken
 }
 
 table readiness(is_enough_on_the_day: Bool, is_enough_today: Bool) -> Readiness {

@@ -76,19 +76,5 @@ fn Tally.parts_lasting(self, day: Date) -> Int {
   })
 }
 
-pub fn Tally.would_exceed_half(self, more_parts: Int) -> Bool {
-  2 * (@lines.sum(parts_behind) + more_parts) > @whole
-}
-
-// The fewest owners whose letters would take the total over half.
-pub fn Tally.quickest_to_ask(self) -> List<Holding> {
-  var chosen = List<Holding>(), more_parts = 0
-  for line in @lines {
-    if @would_exceed_half(more_parts) { break }
-    if line.letter is not none { continue }
-    chosen.push(line.holding)
-    more_parts += line.holding.parts
-  }
-
-  chosen
-}
+// How many more parts would take the total over half.
+pub fn Tally.parts_lacking(self) -> Int { max(0, @whole / 2 + 1 - @lines.sum(parts_behind)) }

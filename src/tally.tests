@@ -10,10 +10,6 @@ fn tally_of(letters: [Letter], ownership: Ownership = three_owners()) -> Tally {
   Tally(ownership, letters, :zoning, day("2027-03-01"))
 }
 
-fn quickest(letters: [Letter]) -> Text {
-  tally_of(letters).quickest_to_ask().map(holding => holding.owner.id).join(" ")
-}
-
 test "exactly half isn't enough, and the least sliver more is" {
   expect not tally_of([]).exceeds_half()
   expect not tally_of([zoning("bo"), zoning("cy")]).exceeds_half()
@@ -38,9 +34,9 @@ test "a majority lasts until a letter that it can't do without has ended" {
   expect tally_of(letters[..1]).good_through() is none
 }
 
-test "the quickest way over half is to ask the largest owners who aren't yet behind it" {
-  expect quickest([]) == "ann bo"
-  expect quickest([zoning("cy")]) == "ann"
-  expect quickest([zoning("ann")]) == "bo"
-  expect quickest([zoning("ann"), zoning("cy")]) == ""
+test "a total lacks the fewest parts that would take it over half" {
+  expect tally_of([]).parts_lacking() == 4
+  expect tally_of([zoning("ann")]).parts_lacking() == 1
+  expect tally_of([zoning("ann"), zoning("bo")]).parts_lacking() == 0
+  expect tally_of([], ownership: owned_by([("ann", "2/5"), ("bo", "3/5")])).parts_lacking() == 3
 }

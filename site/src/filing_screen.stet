@@ -1,73 +1,64 @@
-// One filing, as its agent sees it.
+// A job or a recorded filing, as its agent sees it.
 import calls
 import icons { Icon }
-import locale
 import router
 import widgets/dialog
 import ../../src/filings
-import ../../src/plans { ShownPlan }
+import ../../src/jobs { ShownJob }
 import ./filing_record { FilingRecord }
 import ./layout { Shell }
-import ./plan_dialogs { EditPlanDialog }
-import ./plan_support { Backers, Verdict, WorthAsking }
-import ./record_dialog { RecordDialog }
+import ./job_dialogs { EditJobDialog }
+import ./job_support { Backers, Verdict, WorthAsking }
+import ./shares { ReadinessBadge }
 
 view FilingScreen(lot_id: Text, id: Text) at "/filings/{lot_id}/{id}" in Shell {
   live filing = await Server.filings.one(lot_id, id)
 
   match @filing {
-    :planned(plan) => <PlannedFiling plan={plan}/>
+    :planned(job) => <JobScreen job={job}/>
     :recorded(record) => <FilingRecord lot_id={lot_id} record={record}/>
   }
 }
 
-view PlannedFiling(plan: ShownPlan) {
+view JobScreen(job: ShownJob) {
   var is_editing = false
-  var is_recording = false
 
-  <title>{plan.work.title}</title>
+  <title>{job.work.title}</title>
   <header>
     <hgroup>
-      <h1>{plan.work.title}</h1>
-      <p>
-        <a href="/lots/{plan.lot_id}">{plan.property.address}</a>
-        " · {plan.work.kind.label} · Planned for {locale.date(plan.work.planned_for)}"
+      <h1>{job.work.title}</h1>
+      <p class="job-status">
+        <a href="/lots/{job.lot_id}">{job.property.address}</a>
+        " · {job.support.filings.size.with_noun("filing", "filings")} · "
+        <ReadinessBadge readiness={job.support.readiness}/>
       </p>
     </hgroup>
     <button class="ghost" on.click={@is_editing = true}><Icon name={icons.pencil}/>"Change"</button>
-    <DropButton plan={plan}/>
-    <button
-      class="primary"
-      disabled={plan.support.readiness is :short}
-      on.click={@is_recording = true}
-    >
-      <Icon name={icons.stamp}/>"Record as filed"
-    </button>
+    <DropButton job={job}/>
   </header>
-  <Verdict plan={plan}/>
-  <div class="columns top"><WorthAsking plan={plan}/><Backers support={plan.support}/></div>
-  if @is_recording {
-    <RecordDialog plan={plan} on.close={@is_recording = false}/>
-  }
+  <div class="verdicts">
+    for filing in job.support.filings { <Verdict job={job} filing={filing}/> }
+  </div>
+  <div class="columns top"><WorthAsking job={job}/><Backers support={job.support}/></div>
   if @is_editing {
-    <EditPlanDialog plan={plan} on.close={@is_editing = false}/>
+    <EditJobDialog job={job} on.close={@is_editing = false}/>
   }
 }
 
-view DropButton(plan: ShownPlan) {
-  live decision = calls.deciding_on(plan.work)
+view DropButton(job: ShownJob) {
+  live decision = calls.deciding_on(job.work)
 
   <button
     class="ghost"
     on.click={
       if await dialog.confirm(
-        "Drop this filing?",
-        detail: "The owners' letters stay in force.",
-        accept: "Drop filing",
+        "Drop this job?",
+        detail: "The owners' letters stay in force, and so does any filing that you've recorded.",
+        accept: "Drop job",
         is_destructive: true,
       ) {
-        await Server.plans.drop(plan.lot_id, plan.id, @decision.seen)
-        router.replace("/lots/{plan.lot_id}")
+        await Server.jobs.drop(job.lot_id, job.id, @decision.seen)
+        router.replace("/lots/{job.lot_id}")
       }
     }
   >

@@ -6,7 +6,7 @@ import ../../src/overview { EndingLetter, Overview }
 import ../../src/properties { OwnProperty }
 import ./layout { Shell }
 import ./owner_requests { Requests }
-import ./plans_table { PlansTable }
+import ./jobs_table { JobsTable }
 import ./properties_screen { PropertyList }
 
 view HomeScreen() at "/" in Shell {
@@ -31,21 +31,21 @@ view Desk(desk: Overview, owned: List<OwnProperty>) {
     <FirstSteps/>
   } else {
     <dl class="stats">
-      <div><dt>"Ready to file"</dt><dd>"{desk.plans.count(it => it.readiness is :ready)}"</dd></div>
+      <div><dt>"Ready to file"</dt><dd>"{desk.jobs.count(it => it.readiness is :ready)}"</dd></div>
       <div>
-        <dt>"To file sooner"</dt><dd>"{desk.plans.count(it => it.readiness is :file_sooner)}"</dd>
+        <dt>"To file sooner"</dt><dd>"{desk.jobs.count(it => it.readiness is :file_sooner)}"</dd>
       </div>
       <div>
-        <dt>"Waiting for letters"</dt><dd>"{desk.plans.count(it => it.readiness is :short)}"</dd>
+        <dt>"Waiting for letters"</dt><dd>"{desk.jobs.count(it => it.readiness is :short)}"</dd>
       </div>
       <div><dt>"Lots"</dt><dd>"{desk.lot_count}"</dd></div>
     </dl>
     <section>
-      <h2>"Planned filings"</h2>
-      if desk.plans.is_empty() {
-        <p class="muted">"Open one of " <a href="/lots">"your lots"</a> " to plan a filing."</p>
+      <h2>"Planned jobs"</h2>
+      if desk.jobs.is_empty() {
+        <p class="muted">"Open one of " <a href="/lots">"your lots"</a> " to plan a job."</p>
       } else {
-        <PlansTable plans={desk.plans} shows_lot={true}/>
+        <JobsTable jobs={desk.jobs} shows_lot={true}/>
       }
     </section>
     if not desk.ending.is_empty() { <EndingLetters ending={desk.ending}/> }
@@ -58,10 +58,10 @@ view FirstSteps() {
       <b>"Record a lot. "</b> "Enter its owners and their shares. Each is invited to sign in."
     </li>
     <li>
-      <b>"Plan a filing. "</b> "See which owners are behind it, and ask the others for a letter."
+      <b>"Plan a job. "</b> "See which owners are behind each of its filings, and ask the others for a letter."
     </li>
     <li>
-      <b>"Record it. "</b> "Once you have more than half, the filing keeps that authority for good."
+      <b>"Record each filing. "</b> "Once you have more than half, it keeps that authority for good."
     </li>
   </ol>
 }

@@ -8,8 +8,8 @@ import ./layout { Shell }
 import ./lot_letters { LettersTable, Standings }
 import ./lot_owners { OwnersTable }
 import ./lot_transfers { TransfersTable }
-import ./plan_dialogs { NewPlanDialog }
-import ./plans_table { PlansTable }
+import ./job_dialogs { NewJobDialog }
+import ./jobs_table { JobsTable }
 import ./transfer_dialog { TransferDialog }
 
 table Tab   | label: Str {
@@ -51,7 +51,7 @@ view LotScreen(id: Text, edit tab: Tab = :owners) at "/lots/{id}" in Shell {
     match @tab {
       :owners => <OwnersTable lot_id={id} owners={@lot.owners}/>
       :letters => <LettersTable lot_id={id} granted={@lot.letters}/>
-      :planned => <PlansTable plans={@lot.plans} shows_lot={false}/>
+      :planned => <JobsTable jobs={@lot.jobs} shows_lot={false}/>
       :recorded => <FilingsTable recorded={@lot.filings} shows_lot={false}/>
       :transfers => <TransfersTable transfers={@lot.transfers}/>
     }
@@ -60,7 +60,7 @@ view LotScreen(id: Text, edit tab: Tab = :owners) at "/lots/{id}" in Shell {
     <PropertyDialog lot={@lot} on.close={@is_correcting = false}/>
   }
   if @is_planning {
-    <NewPlanDialog lot_id={id} today={@lot.today} on.close={@is_planning = false}/>
+    <NewJobDialog lot_id={id} today={@lot.today} on.close={@is_planning = false}/>
   }
   if @is_transferring {
     <TransferDialog lot={@lot} on.close={@is_transferring = false}/>

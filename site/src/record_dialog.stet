@@ -2,20 +2,20 @@
 import calls
 import locale
 import widgets/dialog
-import ../../src/filings
-import ../../src/plans { ShownPlan }
+import ../../src/filings { Proposal }
+import ../../src/jobs { ShownJob }
 import ./layout { Field }
 import ./shares { Share }
 
 // It needn't close itself, since the filing's record takes the place of the whole screen.
-pub view RecordDialog(plan: ShownPlan, on.close) {
-  live decision = calls.deciding_on(plan.proposal)
-  live authority = plan.proposal.authority
+pub view RecordDialog(job: ShownJob, proposal: Proposal, on.close) {
+  live decision = calls.deciding_on(proposal)
+  live authority = proposal.authority
 
   <dialog.Dialog aria-label="Record this filing" on.close={on.close()}>
-    <form on.submit={await Server.filings.record(plan.lot_id, plan.id, @decision.seen, form)}>
+    <form on.submit={await Server.filings.record(job.lot_id, job.id, @decision.seen, form)}>
       <h2>"Record this filing"</h2>
-      <p>"It will be dated today, {locale.date(plan.today)}, and rest on these owners' letters."</p>
+      <p>"It will be dated today, {locale.date(job.today)}, and rest on these owners' letters."</p>
       <dl class="ledger">
         for i, owner in @authority.owners.filter(it => it.letter is not none) key i {
           <div><dt>{owner.label}</dt><dd><Share share={owner.share}/></dd></div>

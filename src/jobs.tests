@@ -15,10 +15,10 @@ test "only the lot's agent can plan a filing, or see, change or drop one" {
       (copy mill.ann, "Only a permit agent can do that."),
       (agent("sam"), "You have no such lot."),
     ] {
-      expect other.post_call(Server.plans.add(mill.id, planned)).contains(refusal)
+      expect other.post_call(Server.jobs.add(mill.id, planned)).contains(refusal)
       expect other.post_call(Server.filings.one(mill.id, id)).contains(refusal)
-      expect other.post_call(Server.plans.update(mill.id, id, change)).contains(refusal)
-      expect other.post_call(Server.plans.drop(mill.id, id, Seen.of(planned))).contains(refusal)
+      expect other.post_call(Server.jobs.update(mill.id, id, change)).contains(refusal)
+      expect other.post_call(Server.jobs.drop(mill.id, id, Seen.of(planned))).contains(refusal)
     }
   })
 }
@@ -30,13 +30,15 @@ test "a filing can't be planned for the past, or moved there" {
       and e.message == "That date has already passed."
     id = plan(mill, :zoning, "2027-03-01")
     change = Edit.of(work(:zoning, "2027-03-01"), work(:zoning, "2027-02-28"))
-    expect mill.rita.send(Server.plans.update(mill.id, id, change)) fails e and e.kind is :invalid
+    expect mill.rita.send(Server.jobs.update(mill.id, id, change)) fails e and e.kind is :invalid
   })
 }
 
 // ## Through the page
 
-fn verdict(tab: BrowserTab) -> List<Text> { tab.texts(css(".verdict p, .verdict .badge")) }
+fn verdict(tab: BrowserTab) -> List<Text> {
+  tab.texts(css(".verdict p, .verdict .badge, .suggestion"))
+}
 
 test "the total, the bar and the owners to ask follow each letter and sale" with test_tabs {
   play(() => {
@@ -45,7 +47,8 @@ test "the total, the bar and the owners to ask follow each letter and sale" with
     expect verdict(tab) == [
       "None of the lot is behind you on Apr 15, 2027",
       "Not enough",
-      "You need more than half. Letters from ann and bo would do it.",
+      "You need more than half.",
+      "Letters from ann and bo would do it.",
     ]
     expect not tab.is_visible("Would be enough")
 
@@ -54,10 +57,11 @@ test "the total, the bar and the owners to ask follow each letter and sale" with
     expect verdict(tab) == [
       "1/2 of the lot (50%) is behind you on Apr 15, 2027",
       "Not enough",
-      "Exactly half isn't enough. A letter from bo would do it.",
+      "Exactly half isn't enough.",
+      "A letter from bo would do it.",
     ]
     expect tab.texts(css(".to-ask .who")) == ["bo · 1/3", "cy · 1/6"]
-    expect tab.count(css(".to-ask .badge")) == 2
+    expect tab.count(css(".to-ask .badge.primary")) == 2
 
     _ = grant(mill, mill.cy, [:zoning], "2027-05-31")
     wait(15s)
@@ -93,8 +97,9 @@ test "an agent plans a filing, is told to file sooner, moves it and drops it" wi
     expect verdict(tab)[1..] == [
       "File sooner",
       "You have more than half today, but only through Mar 31, 2027. File by then, or ask for longer letters.",
+      "A letter from bo would do it.",
     ]
-    expect tab.is_visible("Letter ends too soon, on Mar 31, 2027")
+    expect tab.is_visible("Plumbing: Letter ends too soon, on Mar 31, 2027")
 
     tab.click("Change")
     tab.type("Day to file", "2027-03-31")
@@ -104,8 +109,8 @@ test "an agent plans a filing, is told to file sooner, moves it and drops it" wi
 
     tab.click("New boiler")
     tab.click("Drop")
-    tab.click("Drop filing")
+    tab.click("Drop job")
     tab.click("Planned")
-    expect tab.is_visible("No filing is planned.")
+    expect tab.is_visible("No job is planned.")
   })
 }

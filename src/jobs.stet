@@ -1,4 +1,4 @@
-// The filings that an agent means to make.
+// The jobs that an agent plans, each with the filings that she means to make.
 import calls { Edit, Seen }
 import fields
 import time { Date }
@@ -14,66 +14,66 @@ import ./state { State }
 import ./support { Support }
 import ./tally { Tally }
 
-pub data ListedPlan {
+// `planned_for` is its earliest day, and `behind` is its lowest total.
+pub data ListedJob {
   key id: Text,
   lot_id: Text,
   address: Text,
   title: Text,
-  kind: Text,
+  kinds: Text,
   planned_for: Date,
   is_overdue: Bool,
   behind: Fraction,
   readiness: Readiness,
 }
 
-pub ListedPlan is fields.Fields
+pub ListedJob is fields.Fields
 
-pub fn listed(db: State, user: User, kept: KeptLot, today: Date) -> List<ListedPlan> {
-  letters = access.letters(db, user, kept.id)
+pub fn listed(db: State, user: User, kept: KeptLot, today: Date) -> List<ListedJob> {
+  (ownership, letters) = (kept.lot.ownership, access.letters(db, user, kept.id))
   access.jobs(db, kept).map(((id, job)) => {
-    work = job.works()[0]
-    support = Support(kept.lot.ownership, letters, work, today)
-    ListedPlan {
+    Support { readiness, filings, .. } = Support(ownership, letters, job, today)
+    weakest = filings.min_by(it => it.behind.parts_of(ownership.whole)) else panic("it has one")
+    ListedJob {
       id,
       lot_id: kept.id,
       address: kept.lot.property.address,
-      title: work.title,
-      kind: work.kind.label,
-      planned_for: work.planned_for,
-      is_overdue: work.planned_for < today,
-      behind: support.behind,
-      readiness: support.readiness,
+      title: job.title,
+      kinds: kinds.labels(filings.map(it => it.kind)),
+      planned_for: filings[0].planned_for,
+      is_overdue: filings[0].planned_for < today,
+      behind: weakest.behind,
+      readiness,
     }
   })
 }
 
-pub data ShownPlan {
+pub data ShownJob {
   id: Text,
   lot_id: Text,
   property: Property,
   work: Work,
   today: Date,
-  counted_on: Date,
   support: Support,
   asked: Map<Text, Date>,
-  proposal: Proposal,
+  proposals: List<Proposal>,
 }
 
-pub fn shown(db: State, user: User, kept: KeptLot, id: Str, today: Date) -> ShownPlan {
-  job = access.job(db, kept, id)
-  work = job.works()[0]
-  letters = access.letters(db, user, kept.id)
-  authority = Authority(Tally(kept.lot.ownership, letters, work.kind, today))
-  ShownPlan {
+pub fn shown(db: State, user: User, kept: KeptLot, id: Str, today: Date) -> ShownJob {
+  (job, letters) = (access.job(db, kept, id), access.letters(db, user, kept.id))
+  ShownJob {
     id,
     lot_id: kept.id,
     property: kept.lot.property,
-    work,
+    work: job.works()[0],
     today,
-    counted_on: work.counted_on(today),
-    support: Support(kept.lot.ownership, letters, work, today),
+    support: Support(kept.lot.ownership, letters, job, today),
     asked: job.last_asked,
-    proposal: Proposal { work, day: today, authority },
+    proposals: job.works().map(work => Proposal {
+      work,
+      day: today,
+      authority: Authority(Tally(kept.lot.ownership, letters, work.kind, today)),
+    }),
   }
 }
 

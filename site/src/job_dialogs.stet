@@ -5,10 +5,10 @@ import time { Date }
 import widgets/dialog
 import ../../share/kinds { FilingKind }
 import ../../src/filing { Work }
-import ../../src/plans { ShownPlan }
+import ../../src/jobs { ShownJob }
 import ./layout { Field }
 
-pub view NewPlanDialog(lot_id: Str, today: Date, on.close) {
+pub view NewJobDialog(lot_id: Str, today: Date, on.close) {
   var draft = Draft<Work>.blank().preset((edit new) => {
     new.kind.set(:alteration)
     new.planned_for.set(today)
@@ -19,7 +19,7 @@ pub view NewPlanDialog(lot_id: Str, today: Date, on.close) {
       edits={edit @draft}
       key={lot_id}
       on.submit={
-        id = await Server.plans.add(lot_id, form)
+        id = await Server.jobs.add(lot_id, form)
         router.push("/filings/{lot_id}/{id}")
       }
     >
@@ -33,15 +33,15 @@ pub view NewPlanDialog(lot_id: Str, today: Date, on.close) {
   </dialog.Dialog>
 }
 
-pub view EditPlanDialog(plan: ShownPlan, on.close) {
-  var draft = Draft.of(plan.work)
+pub view EditJobDialog(job: ShownJob, on.close) {
+  var draft = Draft.of(job.work)
 
   <dialog.Dialog aria-label="Change the plan" on.close={on.close()}>
     <form
       edits={edit @draft}
-      key={plan.id}
+      key={job.id}
       on.submit={
-        await Server.plans.update(plan.lot_id, plan.id, form)
+        await Server.jobs.update(job.lot_id, job.id, form)
         await on.close()
       }
     >

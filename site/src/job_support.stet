@@ -1,0 +1,164 @@
+// Whether each of a job's filings has enough of the owners behind it, and whom to ask if it doesn't.
+import avatar { Avatar }
+import icons { Icon }
+import locale
+import ../../share/kinds { FilingKind }
+import ../../src/jobs { ShownJob }
+import ../../src/requests
+import ../../src/support { FilingSupport, KindStance, OwnerStance, Stance, Support }
+import ./record_dialog { RecordDialog }
+import ./shares { ReadinessBadge, Segment, ShareBar }
+
+pub view Verdict(job: ShownJob, filing: FilingSupport) {
+  var is_recording = false
+  live behind = filing.behind
+  live segments = job.support.owners.map(owner => Segment {
+    name: owner.label,
+    share: owner.share,
+    is_behind: owner.behind.any(it => it.kind == filing.kind),
+  })
+
+  live day = if filing.counted_on == job.today {
+    "today"
+  } else {
+    "on {locale.date(filing.counted_on)}"
+  }
+
+  <div class="card stack verdict">
+    <div class="row">
+      <h2>{filing.kind.label}</h2>
+      <span class="muted">"Planned for {locale.date(filing.planned_for)}"</span>
+      <button
+        class="end"
+        class.primary={filing.readiness is :ready | :file_sooner}
+        aria-label="Record as filed: {filing.kind.label}"
+        disabled={filing.readiness is not (:ready | :file_sooner)}
+        on.click={@is_recording = true}
+      >
+        <Icon name={icons.stamp}/>"Record as filed"
+      </button>
+    </div>
+    <div class="row">
+      <p class="total">
+        if @behind.numerator == 0 {
+          <strong>"None"</strong> " of the lot is behind you {@day}"
+        } else if @behind.denominator == 1 {
+          <strong>"All"</strong> " of the lot is behind you {@day}"
+        } else {
+          <strong>"{@behind}"</strong> " of the lot ({@behind.percent_text()}) is behind you {@day}"
+        }
+      </p>
+      <span class="end"><ReadinessBadge readiness={filing.readiness}/></span>
+    </div>
+    <ShareBar segments={@segments}/>
+    <p role="status">{advice(filing)}</p>
+  </div>
+  if @is_recording and job.proposals.first_where(it => it.work.kind == filing.kind) is some(shown) {
+    <RecordDialog job={job} proposal={shown} on.close={@is_recording = false}/>
+  }
+}
+
+fn advice(filing: FilingSupport) -> Text {
+  last_day = locale.date(filing.good_through else return advice_while_short(filing))
+  if filing.readiness is :ready {
+    "That's more than half, and the letters keep it so through {last_day}."
+  } else {
+    "You have more than half today, but only through {last_day}. File by then, or ask for longer letters."
+  }
+}
+
+fn advice_while_short(filing: FilingSupport) -> Text {
+  if filing.behind.denominator == 2 { "Exactly half isn't enough." } else { "You need more than half." }
+}
+
+pub view WorthAsking(job: ShownJob) {
+  live others = job.support.owners.filter(owner => not owner.to_ask.is_empty())
+
+  <section class="to-ask">
+    <h2>
+      if job.support.readiness is :ready { "Not needed" } else { "Still worth asking" }
+    </h2>
+    if @others.is_empty() { <p class="muted">"There's nobody left to ask."</p> }
+    if suggestion(job.support) is some(text) { <p class="suggestion">{text}</p> }
+    <ul class="list">
+      for owner in @others {
+        <li>
+          <OwnerLines owner={owner} stances={owner.to_ask}>
+            if owner.is_suggested { <span class="badge suggested">"Suggested"</span> }
+            if owner.is_enough { <span class="badge primary">"Would be enough"</span> }
+          </OwnerLines>
+          <AskButton job={job} owner={owner}/>
+        </li>
+      }
+    </ul>
+  </section>
+}
+
+fn suggestion(support: Support) -> Text? {
+  labels = support.owners.filter(owner => owner.is_suggested).map(owner => owner.label)
+  whose = match labels {
+    [] => return none
+    [only] => "A letter from {only}"
+    [first, second] => "Letters from {first} and {second}"
+    else => "Letters from the {labels.size} suggested owners"
+  }
+
+  "{whose} would do it."
+}
+
+view AskButton(job: ShownJob, owner: OwnerStance) {
+  live asked_on = job.asked.get(owner.id)
+
+  if @asked_on == job.today {
+    <span class="muted">"Asked today"</span>
+  } else {
+    <button
+      class="small"
+      aria-label="Ask {owner.label}"
+      data-tip={@asked_on.map(day => "Last asked on {locale.date(day)}")}
+      on.click={await Server.requests.ask(job.lot_id, job.id, owner.id)}
+    >
+      if @asked_on is none { "Ask" } else { "Ask again" }
+    </button>
+  }
+}
+
+pub view Backers(support: Support) {
+  live backers = support.owners.filter(owner => not owner.behind.is_empty())
+
+  <section class="backers">
+    <h2>"Behind you"</h2>
+    if @backers.is_empty() { <p class="muted">"No letter covers any of this job yet."</p> }
+    <ul class="list">
+      for owner in @backers { <li><OwnerLines owner={owner} stances={owner.behind}/></li> }
+    </ul>
+  </section>
+}
+
+view OwnerLines(owner: OwnerStance, stances: List<KindStance>, children: view()) {
+  <Avatar name={owner.name} aria-hidden="true"/>
+  <div>
+    <span class="who">"{owner.label} · " <b>"{owner.share}"</b></span>
+    children()
+    for line in lines_for(stances) { <small>{line}</small> }
+  </div>
+}
+
+// Filings on which an owner stands alike share a line.
+fn lines_for(stances: [KindStance]) -> List<Text> {
+  var alike = Map<Text, List<FilingKind>>()
+  for item in stances { alike.get_or_insert(describe(item.stance), []).push(item.kind) }
+
+  alike.map((reason, named) => "{kinds.labels(named)}: {reason}")
+}
+
+fn describe(stance: Stance) -> Text {
+  match stance {
+    :behind(until) => "Letter runs through {locale.date(until)}"
+    :ends_too_soon(until) => "Letter ends too soon, on {locale.date(until)}"
+    :expired(until) => "Letter ended on {locale.date(until)}"
+    :withdrew => "Withdrew their letter"
+    :other_kinds => "Letter is for other kinds of filing"
+    :no_letter => "No letter in force"
+  }
+}

@@ -57,6 +57,8 @@ fieldset[name=code] { display: contents }
 .kinds span small { display: block; font-weight: normal }
 
 /* The shares behind a filing. The line down the middle is half of the lot. */
+.filing-fields { display: grid; grid-template-columns: 1fr auto; gap: .75rem; align-items: start }
+.filing-fields > button { margin-top: 1.6rem }
 .verdicts { display: grid; gap: 1rem }
 .verdict h2 { margin-block: 0 }
 .list .badge + .badge { margin-inline-start: .35rem }

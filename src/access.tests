@@ -1,4 +1,4 @@
-import calls { Edit, Seen }
+import calls { Edit, ExportCall, Seen }
 import server/access_test { Customer }
 import server/scenarios { TestClient, anonymous }
 import server/two_worlds
@@ -71,7 +71,7 @@ test "a co-owner or another agent can't tell what an owner's letter says" with s
 fn after_cy_has_left() -> (MillLane, Text) {
   mill = mill_lane()
   for owner in [copy mill.ann, copy mill.cy] { _ = grant(mill, owner, [:plumbing], "2027-06-30") }
-  mill.rita.send(recording(mill, helpers.plan(mill, :plumbing, "2027-03-01")))
+  _ = mill.rita.send(recording(mill, helpers.plan(mill, :plumbing, "2027-03-01")))
   sell(mill, "cy", "ann", "1/6")
   id = helpers.plan(mill, :zoning, "2027-04-15")
   mill.rita.send(Server.requests.ask(mill.id, id, owner_id(mill, "bo")))
@@ -134,6 +134,17 @@ test "a former owner can't tell of a later sale" with scenarios {
   })
 }
 
+// The outsiders then try the same call, and are refused.
+fn send_secretly<T: Owned>(
+  edit worlds: two_worlds.Worlds,
+  sender: TestClient,
+  outsiders: [TestClient],
+  call: ExportCall<T>,
+) {
+  _ = worlds.secretly(owner: sender, outsiders: outsiders, () => sender.post_call(call))
+  for outsider in outsiders { expect outsider.send(call) fails _ }
+}
+
 test "an owner or a former one can't tell of a filing or a request that left them out"
     with scenarios {
   set_time_limit(10m)
@@ -143,14 +154,13 @@ test "an owner or a former one can't tell of a filing or a request that left the
     outsiders = [copy mill.bo, copy mill.cy]
     letter_id = grant(mill, mill.ann, [:zoning], "2027-06-30")
     hidden_id = helpers.plan(mill, if is_filing { :plumbing } else { :demolition }, "2027-03-01")
-    call = if is_filing {
-      recording(mill, hidden_id)
+    if is_filing {
+      send_secretly(edit worlds, mill.rita, outsiders, recording(mill, hidden_id))
     } else {
-      Server.requests.ask(mill.id, hidden_id, owner_id(mill, "ann"))
+      asking = Server.requests.ask(mill.id, hidden_id, owner_id(mill, "ann"))
+      send_secretly(edit worlds, mill.rita, outsiders, asking)
     }
 
-    _ = worlds.secretly(owner: mill.rita, outsiders: outsiders, () => mill.rita.post_call(call))
-    for outsider in outsiders { expect outsider.send(call) fails _ }
     pry(mill, id, letter_id, outsiders)
   })
 }
@@ -206,7 +216,7 @@ fn fill_register(name: Str, rita: TestClient, owner: TestClient) {
   sell(mill, "owner-{name}", "buyer-{name}", "1/8")
   owner.send(Server.letters.withdraw(id, grant(mill, owner, FilingKind.all, "2027-06-30")))
   _ = grant(mill, owner, [:alteration], "2027-06-30")
-  rita.send(recording(mill, helpers.plan(mill, :alteration, "2027-04-15")))
+  _ = rita.send(recording(mill, helpers.plan(mill, :alteration, "2027-04-15")))
   rita.send(
     Server.requests.ask(
       id,

@@ -57,7 +57,7 @@ test "correcting an owner's name leaves their share and their letter as they wer
     // A new name mustn't make the letter look like someone else's.
     (_, filing_id) =
       (grant(mill, mill.ann, [:zoning], "2027-06-30"), plan(mill, :zoning, "2027-03-01"))
-    mill.rita.send(recording(mill, filing_id))
+    _ = mill.rita.send(recording(mill, filing_id))
     tab.visit("/filings/{mill.id}/{filing_id}")
     expect says(tab, "granted as bo")
   })

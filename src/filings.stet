@@ -40,19 +40,24 @@ pub fn Authority.new(tally: Tally) -> Authority {
 // What an agent is shown before she records a filing, and so agrees to.
 pub data Proposal { work: Work, day: Date, authority: Authority }
 
+// Returns the record's id.
 export mutation record(
   user: User,
   edit db: State,
   edit tx: Tx,
   lot_id: Text,
-  id: Text,
+  job_id: Text,
+  kind: FilingKind,
   seen: Seen<Proposal>,
   reference: Reference,
-) {
+) -> Text {
   kept = access.kept_lot(db, user, lot_id)
-  if db.filings.has((lot_id, id)) { fail calls.invalid("That filing has already been recorded.") }
+  if db.filings.has((lot_id, job_id)) {
+    fail calls.invalid("That filing has already been recorded.")
+  }
 
-  (work, today) = (access.job(db, kept, id).works()[0], db.today(tx.now))
+  (job, today) = (access.job(db, kept, job_id), db.today(tx.now))
+  work = job.work(kind) else fail calls.not_found("That filing is no longer planned.")
   tally = Tally(kept.lot.ownership, access.letters(db, user, lot_id), work.kind, today)
   if not tally.exceeds_half() {
     fail calls.invalid(
@@ -69,12 +74,19 @@ export mutation record(
     filed_on: today,
     transfer_count: kept.lot.transfers.size,
     authority: tally,
-    job_id: id,
+    job_id,
   }
 
-  db.jobs.remove((lot_id, id))
+  rest = job.without(kind)
+  id = if rest is none { job_id } else { tx.new_id() }
   db.filings.insert((lot_id, id), Private(user.id, filing))
+  match rest {
+    some(left) => db.jobs.put((lot_id, job_id), left)
+    none => db.jobs.remove((lot_id, job_id))
+  }
+
   tell_backers(edit tx, filing)
+  id
 }
 
 fn tell_backers(edit tx: Tx, filing: Filing) {
@@ -119,7 +131,8 @@ fn Record.new(filing: Filing, lot: Lot) -> Record {
   }
 }
 
-// A filing keeps its id when it's recorded, so a screen that shows it follows along.
+// The record of a job's last filing takes over its id, so a screen that shows the job follows
+// along.
 pub type ShownFiling = planned(ShownJob) | recorded(Record)
 
 export query one(user: User, db: State, now: Now, lot_id: Text, id: Text) -> ShownFiling {

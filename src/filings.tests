@@ -27,7 +27,7 @@ test "a recorded filing keeps its authority through sales, withdrawals, expiry a
   play(() => {
     mill = mill_lane()
     (id, cys_letter) = ready_filing(mill)
-    mill.rita.send(recording(mill, id))
+    _ = mill.rita.send(recording(mill, id))
     as_filed = record_of(mill, id) else panic("it was recorded")
     expect "{as_filed.authority.behind}" == "2/3"
 
@@ -98,7 +98,7 @@ test "only the lot's agent can record a filing, and only once" {
     call = recording(mill, ready_filing(mill).0)
     expect mill.ann.send(call) fails e and e.kind is :forbidden
     expect agent("sam").send(call) fails e and e.kind is :not_found
-    mill.rita.send(call)
+    _ = mill.rita.send(call)
     expect mill.rita.send(call) fails e and e.message == "That filing has already been recorded."
   })
 }
@@ -108,11 +108,11 @@ test "a withdrawal that races a filing always works, and the filing is whole or 
     mill = mill_lane()
     (id, cys_letter) = ready_filing(mill)
     racers = [
-      (mill.rita, recording(mill, id)),
-      (mill.cy, Server.letters.withdraw(mill.id, cys_letter)),
+      mill.rita.new_call(recording(mill, id)),
+      mill.cy.new_call(Server.letters.withdraw(mill.id, cys_letter)),
     ]
     simulate(only: [], () => {
-      replies = tasks.map_index(2, i => racers[i].0.post_call(racers[i].1))
+      replies = tasks.map_index(2, i => racers[i].send())
       expect mill.cy.send(Server.letters.one(mill.id, cys_letter)).status is :withdrawn
       match record_of(mill, id) {
         some(found) => expect replies[0].status() == 200 and "{found.authority.behind}" == "2/3"
@@ -128,7 +128,7 @@ test "a filing is recorded once, even if the server crashes or its disk fails" {
     id = ready_filing(mill).0
     (rita, call) = (mill.rita.with_header("idempotency-key", "filing"), recording(mill, id))
     _ = simulate(() => rita.post_call(call))
-    rita.send(call)
+    _ = rita.send(call)
     expect record_of(mill, id) is not none and shown_lot(mill).jobs.is_empty()
   })
 }
@@ -222,7 +222,7 @@ fn compare_with_model(steps: [Step]) -> Int {
 
     (id, sixths) = (plan(mill, :zoning, "2027-04-15"), model.sixths_behind(:zoning))
     if sixths > 3 {
-      mill.rita.send(recording(mill, id))
+      _ = mill.rita.send(recording(mill, id))
       records[id] = record_of(mill, id) else panic("it was recorded")
       expect records[id].authority.behind == Fraction(sixths, 6)
     } else {
@@ -306,7 +306,7 @@ test "an agent is stopped if a letter is withdrawn as she's about to record" wit
 test "an owner sees just the filings that relied on them, even after selling" with test_tabs {
   play(() => {
     mill = mill_lane()
-    mill.rita.send(recording(mill, ready_filing(mill).0))
+    _ = mill.rita.send(recording(mill, ready_filing(mill).0))
     sell(mill, "cy", "bo", "1/6")
     expect mill.cy.open_tab("/properties/{mill.id}").texts(css(".reliances small, .reliances span"))
       == ["Zoning · Filed Mar 1, 2027 · No. B-1042", "Your share then: 1/6"]
@@ -319,7 +319,7 @@ test "a record points out an earlier sale that was recorded late, and keeps its 
   play(() => {
     mill = mill_lane()
     id = ready_filing(mill).0
-    mill.rita.send(recording(mill, id))
+    _ = mill.rita.send(recording(mill, id))
     deed = Deed { ..sale(mill, "cy", "di", "1/6"), dated: day("2027-02-28") }
     mill.rita.send(Server.transfers.record(mill.id, Seen.of(0), deed))
     tab = mill.rita.open_tab("/filings/{mill.id}/{id}")
@@ -334,7 +334,7 @@ test "a sale isn't called late if the filing counted it, or if it came afterward
     mill.rita.send(Server.transfers.record(mill.id, Seen.of(0), deed))
     id = ready_filing(mill).0
     sell(mill, "bo", "di", "1/12")  // Its deed has the filing's own date.
-    mill.rita.send(recording(mill, id))
+    _ = mill.rita.send(recording(mill, id))
     wait(24h)
     record_deed(mill, Deed { ..sale(mill, "cy", "di", "1/6"), dated: day("2027-03-02") })
     expect record_of(mill, id)?.has_late_transfer == false
@@ -347,7 +347,7 @@ test "a record warns of a deed with its own date that's recorded later, and not 
   play(() => {
     mill = mill_lane()
     id = ready_filing(mill).0
-    mill.rita.send(recording(mill, id))
+    _ = mill.rita.send(recording(mill, id))
     wait(48h)
     record_deed(mill, Deed { ..sale(mill, "ann", "di", "1/2"), dated: day(dated) })
     tab = mill.rita.open_tab("/filings/{mill.id}/{id}")
@@ -370,7 +370,7 @@ test "a record warns just if it missed a deed that may have been signed before i
     mill = mill_lane()
     id = ready_filing(mill).0
     for days in counted { sell_by_deed_of(mill, -days.abs()) }
-    mill.rita.send(recording(mill, id))
+    _ = mill.rita.send(recording(mill, id))
     wait(48h)
     for days in missed { sell_by_deed_of(mill, days) }
 

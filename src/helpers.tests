@@ -1,5 +1,5 @@
 // What the scenes share.
-import calls { ExportCall, Seen }
+import calls { Edit, ExportCall, Seen }
 import email { Email }
 import test_tabs { BrowserTab, css }
 import time { Date }
@@ -15,7 +15,7 @@ import ./letters { Wording }
 import ./lot { Property }
 import ./lots { FirstOwner, NewLot }
 import ./people { agent }
-import ./jobs
+import ./jobs { FilingDay, Plan, ShownJob }
 import ./reset
 import ./transfers { Deed }
 
@@ -130,15 +130,48 @@ pub fn job_of(filings: [(FilingKind, Str)]) -> Job {
   }
 }
 
-// Plans a job of one filing, and returns its id.
-pub fn plan(mill: MillLane, kind: FilingKind, planned_for: Str) -> Text {
-  mill.rita.send(Server.jobs.add(mill.id, work(kind, planned_for)))
+pub fn plan_of(filings: [(FilingKind, Str)]) -> Plan {
+  Plan {
+    title: "Rear extension",
+    filings: filings.map(((kind, on)) => FilingDay { kind, planned_for: day(on) }),
+  }
 }
 
-// The call that Rita's screen would send, if she opened it now.
-pub fn recording(mill: MillLane, id: Str) -> ExportCall<()> {
-  :planned(shown) = mill.rita.send(Server.filings.one(mill.id, id)) else panic("it's been recorded")
-  Server.filings.record(mill.id, id, Seen.of(shown.proposals[0]), "B-1042")
+// These three return the job's id.
+pub fn plan_job(mill: MillLane, filings: [(FilingKind, Str)]) -> Text {
+  mill.rita.send(Server.jobs.add(mill.id, plan_of(filings)))
+}
+
+pub fn plan(mill: MillLane, kind: FilingKind, planned_for: Str) -> Text {
+  plan_job(mill, [(kind, planned_for)])
+}
+
+pub fn rear_extension(mill: MillLane) -> Text {
+  plan_job(mill, [(:alteration, "2027-03-15"), (:plumbing, "2027-04-15"), (:electrical, "2027-05-10")])
+}
+
+pub const all_three: List<FilingKind> = [:alteration, :plumbing, :electrical]
+
+pub fn shown_job(mill: MillLane, id: Str) -> ShownJob {
+  :planned(shown) = mill.rita.send(Server.filings.one(mill.id, id)) else panic("it has ended")
+  shown
+}
+
+pub fn replan(mill: MillLane, id: Str, filings: [(FilingKind, Str)]) {
+  change = Edit.of(shown_job(mill, id).plan, plan_of(filings))
+  _ = mill.rita.send(Server.jobs.update(mill.id, id, change))
+}
+
+pub fn totals(mill: MillLane, id: Str) -> Text {
+  shown_job(mill, id).support.filings.map(it => "{it.behind}").join(" ")
+}
+
+// The call that Rita's screen would send, if she opened it now. With no kind, it's for the job's
+// earliest filing.
+pub fn recording(mill: MillLane, id: Str, kind: FilingKind? = none) -> ExportCall<Text> {
+  proposal = shown_job(mill, id).proposals.first_where(it => kind is none or it.work.kind == kind)
+    else panic("the job has no such filing")
+  Server.filings.record(mill.id, id, proposal.work.kind, Seen.of(proposal), "B-1042")
 }
 
 // Each row of the screen's one table, with a bar between its cells.

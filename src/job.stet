@@ -6,19 +6,17 @@ import ./filing { Title, Work }
 
 // `asked` has the day on which each owner was last asked about this filing, by their id.
 pub data PlannedFiling { planned_for: Date, asked: Map<Text, Date> = Map() }
+pub type Filings = Map<FilingKind, PlannedFiling>
 
 // `last_asked` is like `asked` for the whole job, and outlasts the filings that a request named.
-pub data Job {
-  title: Title,
-  filings: Map<FilingKind, PlannedFiling>,
-  last_asked: Map<Text, Date> = Map(),
-} where filings.size > 0
+pub data Job { title: Title, filings: Filings, last_asked: Map<Text, Date> = Map() }
+  where filings.size > 0
 
 pub Job is store.Row {
   version = 2
 
   fn upgrade(take old: JobV1) -> Job {
-    var filings = Map<FilingKind, PlannedFiling>()
+    var filings: Filings = Map()
     filings[old.work.kind] = PlannedFiling { planned_for: old.work.planned_for, asked: old.asked }
     Job { title: old.work.title, filings, last_asked: old.asked }
   }
@@ -35,6 +33,13 @@ pub fn Job.work(self, kind: FilingKind) -> Work? {
 // The earliest is first.
 pub fn Job.works(self) -> List<Work> {
   FilingKind.all.filter_map(kind => @work(kind)).sorted_by(work => work.planned_for)
+}
+
+// Returns none if that's its last filing, with which it ends.
+pub fn Job.without(self, kind: FilingKind) -> Job? {
+  var rest = copy @filings
+  _ = rest.swap_remove(kind)
+  if rest.is_empty() { none } else { Job { ..self, filings: rest } }
 }
 
 pub fn Job.asked_of(self, owner_id: Str) -> List<Work> {

@@ -4,10 +4,10 @@ import fields
 import time { Date }
 import server/backend { Now, Tx, User }
 import ../share/fraction { Fraction }
-import ../share/kinds { Readiness }
+import ../share/kinds { FilingKind, Readiness }
 import ./access { KeptLot }
-import ./filing { Work }
-import ./job { Job, PlannedFiling }
+import ./filing { Title }
+import ./job { Filings, Job, PlannedFiling }
 import ./filings { Authority, Proposal }
 import ./lot { Property }
 import ./state { State }
@@ -48,11 +48,20 @@ pub fn listed(db: State, user: User, kept: KeptLot, today: Date) -> List<ListedJ
   })
 }
 
+// What an agent can change of a job.
+pub data FilingDay { key kind: FilingKind, planned_for: Date }
+pub data Plan { title: Title, filings: List<FilingDay> }
+
+fn Plan.new(job: Job) -> Plan {
+  filings = job.works().map(work => FilingDay { kind: work.kind, planned_for: work.planned_for })
+  Plan { title: job.title, filings }
+}
+
 pub data ShownJob {
   id: Text,
   lot_id: Text,
   property: Property,
-  work: Work,
+  plan: Plan,
   today: Date,
   support: Support,
   asked: Map<Text, Date>,
@@ -65,7 +74,7 @@ pub fn shown(db: State, user: User, kept: KeptLot, id: Str, today: Date) -> Show
     id,
     lot_id: kept.id,
     property: kept.lot.property,
-    work: job.works()[0],
+    plan: Plan(job),
     today,
     support: Support(kept.lot.ownership, letters, job, today),
     asked: job.last_asked,
@@ -77,11 +86,11 @@ pub fn shown(db: State, user: User, kept: KeptLot, id: Str, today: Date) -> Show
   }
 }
 
-export mutation add(user: User, edit db: State, edit tx: Tx, lot_id: Text, work: Work) -> Text {
+export mutation add(user: User, edit db: State, edit tx: Tx, lot_id: Text, plan: Plan) -> Text {
   kept = access.kept_lot(db, user, lot_id)
-  check_not_past(work.planned_for, db.today(tx.now))
+  job = Job { title: plan.title, filings: planned_filings(plan, Map(), db.today(tx.now)) }
   id = tx.new_id()
-  db.jobs.insert((kept.id, id), job_for(work))
+  db.jobs.insert((kept.id, id), job)
   id
 }
 
@@ -91,27 +100,36 @@ export mutation update(
   now: Now,
   lot_id: Text,
   id: Text,
-  change: Edit<Work>,
-) -> Work {
+  change: Edit<Plan>,
+) -> Plan {
   was = access.job(db, access.kept_lot(db, user, lot_id), id)
-  planned = was.works()[0]
-  work = change.over(planned)
-  if work.planned_for != planned.planned_for { check_not_past(work.planned_for, db.today(now)) }
-  asked = was.filings.get(work.kind)?.asked else Map()
-  db.jobs.put((lot_id, id), Job { ..job_for(work, asked: asked), last_asked: asked })
-  work
+  plan = change.over(Plan(was))
+  job = Job { ..was, title: plan.title, filings: planned_filings(plan, was.filings, db.today(now)) }
+  db.jobs.put((lot_id, id), job)
+  Plan(job)
 }
 
-pub fn job_for(work: Work, asked: Map<Text, Date> = Map()) -> Job {
-  filings = Map.of([work], it => (it.kind, PlannedFiling { planned_for: it.planned_for, asked }))
-  Job { title: work.title, filings }
-}
-
-export mutation drop(user: User, edit db: State, lot_id: Text, id: Text, seen: Seen<Work>) {
-  seen.check_unchanged(access.job(db, access.kept_lot(db, user, lot_id), id).works()[0])
+export mutation drop(user: User, edit db: State, lot_id: Text, id: Text, seen: Seen<Plan>) {
+  seen.check_unchanged(Plan(access.job(db, access.kept_lot(db, user, lot_id), id)))
   db.jobs.remove((lot_id, id))
 }
 
-fn check_not_past(day: Date, today: Date) {
-  if day < today { fail calls.invalid("That date has already passed.") }
+// A filing that the job had already keeps its requests, and may stay overdue.
+fn planned_filings(plan: Plan, earlier: Filings, today: Date) -> Filings {
+  var planned: Filings = Map()
+  for FilingDay { kind, planned_for } in plan.filings {
+    if planned.has(kind) {
+      fail calls.invalid("A job can only have one filing of each kind.")
+    }
+
+    was = earlier.get(kind)
+    if planned_for < today and was?.planned_for != planned_for {
+      fail calls.invalid("That date has already passed.")
+    }
+
+    planned[kind] = PlannedFiling { planned_for, asked: was?.asked else Map() }
+  }
+
+  if planned.is_empty() { fail calls.invalid("A job needs at least one filing.") }
+  planned
 }

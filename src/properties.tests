@@ -3,11 +3,11 @@ import test_tabs { BrowserTab, css }
 import server/scenarios { becomes_true, wait }
 import ./account { joined }
 import ./corrections
-import ./filings
-import ./helpers { MillLane, day, grant, mill_lane, owner_id, plan, says, sell, shown_lot, work }
+import ./helpers {
+  MillLane, day, grant, mill_lane, owner_id, plan, replan, says, sell, shown_job, shown_lot,
+}
 import ./letter { Terms }
 import ./main { play }
-import ./jobs
 import ./requests
 
 with scenarios
@@ -75,6 +75,7 @@ test "a letter is granted once, whatever the network does" with test_tabs {
 fn reviewing(mill: MillLane) -> (BrowserTab, Text) {
   id = plan(mill, :zoning, "2027-04-15")
   mill.rita.send(Server.requests.ask(mill.id, id, owner_id(mill, "bo")))
+  wait(24h)  // so that he can be asked again
   tab = mill.bo.open_tab("/")
   tab.click("Review the letter for Rear extension")
   (tab, id)
@@ -85,8 +86,7 @@ test "an agent can't lengthen a letter by putting its filing off as the owner re
   play(() => {
     mill = mill_lane()
     (tab, id) = reviewing(mill)
-    change = Edit.of(work(:zoning, "2027-04-15"), work(:zoning, "2037-04-15"))
-    _ = mill.rita.send(Server.jobs.update(mill.id, id, change))
+    replan(mill, id, [(:zoning, "2037-04-15")])
     wait(15s)
     tab.click("Grant letter")
     expect shown_lot(mill).letters.map(it => "{it.terms.until}") == ["2027-05-15"]
@@ -108,8 +108,8 @@ type Meddling = address | parcel | agent_name | owner_name | planned_day | plann
 type Meddlings = List<Meddling> where it.size <= 3
 
 fn meddle(mill: MillLane, plan_id: Str, bo_id: Str, meddling: Meddling) {
-  :planned(shown) = mill.rita.send(Server.filings.one(mill.id, plan_id)) else panic("it's planned")
-  (property, planned) = (shown.property, shown.work)
+  shown = shown_job(mill, plan_id)
+  (property, planned) = (shown.property, shown.plan.filings[0])
   match meddling {
     :address | :parcel => {
       moved = if meddling is :address {
@@ -128,14 +128,10 @@ fn meddle(mill: MillLane, plan_id: Str, bo_id: Str, meddling: Meddling) {
       name = shown_lot(mill).owners.first_where(it => it.id == bo_id)?.name else panic("he owns")
       _ = mill.rita.send(Server.corrections.set_owner_name(mill.id, bo_id, Edit.of(name, "Zed")))
     }
-    :planned_day => {
-      later = work(planned.kind, "2037-04-15")
-      _ = mill.rita.send(Server.jobs.update(mill.id, plan_id, Edit.of(planned, later)))
-    }
+    :planned_day => replan(mill, plan_id, [(planned.kind, "2037-04-15")])
     :planned_kind => {
       if planned.kind is :demolition { return }
-      razing = work(:demolition, "{planned.planned_for}")
-      _ = mill.rita.send(Server.jobs.update(mill.id, plan_id, Edit.of(planned, razing)))
+      replan(mill, plan_id, [(:demolition, "{planned.planned_for}")])
       mill.rita.send(Server.requests.ask(mill.id, plan_id, bo_id))
     }
   }

@@ -1,16 +1,14 @@
-import calls { Edit }
 import test_tabs { css }
 import server/scenarios { checkpoint, wait }
 import ./account { signed_in }
 import ./helpers {
   grant, granting, mail_to, mill_lane, new_lot, owner_id, plan, recording, says, sell, shown_lot,
-  work,
+  replan,
 }
 import ./letters
 import ./lots
 import ./main { play }
 import ./people { agent, id_of }
-import ./jobs
 import ./properties
 import ./roles { Role }
 
@@ -121,7 +119,7 @@ test "owners hear of a filing that relied on them, and the agent hears of a with
     mill = mill_lane()
     _ = grant(mill, mill.ann, [:zoning], "2027-06-30")
     (cys_letter, since) = (grant(mill, mill.cy, [:zoning], "2027-06-30"), checkpoint())
-    mill.rita.send(recording(mill, plan(mill, :zoning, "2027-03-01")))
+    _ = mill.rita.send(recording(mill, plan(mill, :zoning, "2027-03-01")))
     mill.cy.send(Server.letters.withdraw(mill.id, cys_letter))
     expect mail_to("cy", since) is [text] and text.contains("Work: Rear extension")
     expect mail_to("bo", since).is_empty()
@@ -161,13 +159,12 @@ test "mail about a letter goes to just those others who can open it" {
   })
 }
 
-test "a request goes when its plan is given another kind" {
+test "a request goes when its filing is replaced by one of another kind" {
   play(() => {
     mill = mill_lane()
     id = plan(mill, :zoning, "2027-04-15")
     mill.rita.send(Server.requests.ask(mill.id, id, owner_id(mill, "bo")))
-    change = Edit.of(work(:zoning, "2027-04-15"), work(:demolition, "2027-04-15"))
-    _ = mill.rita.send(Server.jobs.update(mill.id, id, change))
+    replan(mill, id, [(:demolition, "2027-04-15")])
     expect mill.bo.send(Server.properties.one(mill.id)).stake is some(stake)
       and stake.requests.is_empty()
   })

@@ -1,10 +1,9 @@
 // These tests break each rule in `State.rules` on purpose. The mutations never do, so nothing else
 // would notice if a rule were weakened or removed.
 import ../share/fraction { share }
-import ./helpers { day, work }
+import ./helpers { day, job_of, work }
 import ./letter { letter_from }
 import ./ownership { owned_by, person }
-import ./jobs { job_for }
 import ./tally { Tally }
 
 fn sale(seller: Name, buyer: Name, sold: Str) -> lot.Transfer {
@@ -67,10 +66,10 @@ fn sample_state() -> State {
 
   // The filing's job is left, so that only the rule against changing a filing can refuse that.
   for key in [("lot", "new"), ("spare", "new")] {
-    db.jobs.insert(key, job_for(sample_filing().work))
+    db.jobs.insert(key, job_of([(:plumbing, "1970-01-01"), (:zoning, "1970-01-01")]))
   }
 
-  db.jobs.insert(("lot", "razing"), job_for(work(:demolition, "1970-01-01")))
+  db.jobs.insert(("lot", "razing"), job_of([(:demolition, "1970-01-01")]))
   db
 }
 
@@ -219,7 +218,7 @@ test "a new letter says truly who granted it, to whom, for what and when" {
 }
 
 test "only a lot's own agent can plan its filings" {
-  job = job_for(work(:zoning, "1970-01-01"))
+  job = job_of([(:zoning, "1970-01-01")])
   expect is_allowed("rita", :agent, db => db.jobs.put(("lot", "next"), job))
   expect not is_allowed(each("ann", "sam"), :admin, db => db.jobs.put(("lot", "next"), job))
 }
@@ -234,6 +233,7 @@ test "a filing is recorded by its agent, with more than half behind her" {
   expect not may_file(Filing { ..filing, agent_name: each("rita", "sam") }, by: "sam")
   expect not may_file(Filing { ..filing, filed_on: day("1969-12-31") })
   expect not may_file(Filing { ..filing, work: work(:demolition, "1970-01-01"), job_id: "razing" })
+  expect not may_file(Filing { ..filing, work: work(:plumbing, "1970-01-01") })
   half = filing_on([anns_letter])
   expect not may_file(half)
   expect not may_file(Filing { ..half, authority: Tally { ..half.authority, whole: 5 } })

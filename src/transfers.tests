@@ -134,7 +134,7 @@ fn borrow_a_majority(mill: MillLane) {
   sell(mill, "ann", "rita", "2/5")
   sell(mill, "bo", "rita", "1/5")
   _ = grant(mill, mill.rita, [:zoning], "2027-06-30")
-  mill.rita.send(recording(mill, plan(mill, :zoning, "2027-03-01")))
+  _ = mill.rita.send(recording(mill, plan(mill, :zoning, "2027-03-01")))
   sell(mill, "rita", "ann", "2/5")
   sell(mill, "rita", "bo", "1/5")
 }

@@ -36,7 +36,7 @@ def add_lot(number, owner_count):
     ]
     place = {"address": f"{number} Long Road", "parcel": str(number)}
     lot_id = call("lots/add", new_lot={"property": place, "owners": owners})
-    call("plans/add", lot_id=lot_id, work={"title": "Roof", "kind": "zoning", "planned_for": "9999-01-01"})
+    call("jobs/add", lot_id=lot_id, plan={"title": "Roof", "filings": [{"kind": "zoning", "planned_for": "9999-01-01"}]})
     return lot_id
 
 
@@ -52,7 +52,7 @@ def fill_and_read_back():
     })
     shares = [owner["share"] for owner in call("lots/one", id=lot_id)["owners"]]
     assert shares == ["1/300"] * 299 + ["1/301", "1/90300"], shares
-    assert len(call("overview/mine")["plans"]) == len(call("lots/list")) == 301
+    assert len(call("overview/mine")["jobs"]) == len(call("lots/list")) == 301
 
 
 def pass_a_lot_to_and_fro():

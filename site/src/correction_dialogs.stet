@@ -39,7 +39,7 @@ pub view RemoveLotButton(lot: ShownLot) {
     on.click={
       if await dialog.confirm(
         "Remove {lot.property.address}?",
-        detail: "Its shares, transfers and planned filings go with it.",
+        detail: "Its shares, transfers and planned jobs go with it.",
         accept: "Remove lot",
         is_destructive: true,
       ) {

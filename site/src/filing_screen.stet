@@ -23,10 +23,10 @@ view FilingScreen(lot_id: Text, id: Text) at "/filings/{lot_id}/{id}" in Shell {
 view JobScreen(job: ShownJob) {
   var is_editing = false
 
-  <title>{job.work.title}</title>
+  <title>{job.plan.title}</title>
   <header>
     <hgroup>
-      <h1>{job.work.title}</h1>
+      <h1>{job.plan.title}</h1>
       <p class="job-status">
         <a href="/lots/{job.lot_id}">{job.property.address}</a>
         " · {job.support.filings.size.with_noun("filing", "filings")} · "
@@ -46,7 +46,7 @@ view JobScreen(job: ShownJob) {
 }
 
 view DropButton(job: ShownJob) {
-  live decision = calls.deciding_on(job.work)
+  live decision = calls.deciding_on(job.plan)
 
   <button
     class="ghost"

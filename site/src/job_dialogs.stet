@@ -1,20 +1,19 @@
-// Planning a filing, and changing the plan.
+// Planning a job, and changing the plan.
 import editing { Draft }
+import icons { Icon }
 import router
 import time { Date }
 import widgets/dialog
 import ../../share/kinds { FilingKind }
-import ../../src/filing { Work }
-import ../../src/jobs { ShownJob }
+import ../../src/jobs { FilingDay, Plan, ShownJob }
 import ./layout { Field }
 
 pub view NewJobDialog(lot_id: Str, today: Date, on.close) {
-  var draft = Draft<Work>.blank().preset((edit new) => {
-    new.kind.set(:alteration)
-    new.planned_for.set(today)
+  var draft = Draft<Plan>.blank().preset((edit new) => {
+    new.filings.add().set(FilingDay { kind: :alteration, planned_for: today })
   })
 
-  <dialog.Dialog aria-label="New filing" on.close={on.close()}>
+  <dialog.Dialog aria-label="New job" on.close={on.close()}>
     <form
       edits={edit @draft}
       key={lot_id}
@@ -23,20 +22,20 @@ pub view NewJobDialog(lot_id: Str, today: Date, on.close) {
         router.push("/filings/{lot_id}/{id}")
       }
     >
-      <h2>"New filing"</h2>
-      <WorkFields work={edit @draft}/>
+      <h2>"New job"</h2>
+      <PlanFields plan={edit @draft}/>
       <footer>
         <button type="button" on.click={on.close()}>"Cancel"</button>
-        <button class="primary">"Plan filing"</button>
+        <button class="primary">"Plan job"</button>
       </footer>
     </form>
   </dialog.Dialog>
 }
 
 pub view EditJobDialog(job: ShownJob, on.close) {
-  var draft = Draft.of(job.work)
+  var draft = Draft.of(job.plan)
 
-  <dialog.Dialog aria-label="Change the plan" on.close={on.close()}>
+  <dialog.Dialog aria-label="Change the job" on.close={on.close()}>
     <form
       edits={edit @draft}
       key={job.id}
@@ -45,8 +44,8 @@ pub view EditJobDialog(job: ShownJob, on.close) {
         await on.close()
       }
     >
-      <h2>"Change the plan"</h2>
-      <WorkFields work={edit @draft}/>
+      <h2>"Change the job"</h2>
+      <PlanFields plan={edit @draft}/>
       <footer>
         <button type="button" on.click={on.close()}>"Cancel"</button>
         <button class="primary">"Save"</button>
@@ -55,21 +54,40 @@ pub view EditJobDialog(job: ShownJob, on.close) {
   </dialog.Dialog>
 }
 
-view WorkFields(edit work: Draft<Work>) {
+view PlanFields(edit plan: Draft<Plan>) {
+  live unused = FilingKind.all.filter(kind => not @plan.filings.any(it => it.kind.value() == kind))
+
   <Field
     label="Work"
-    value={edit @work.title}
+    value={edit @plan.title}
     hint="The owners whom you ask will read this."
     required
     autofocus
   />
-  <div class="pair">
-    <label>
-      "Kind of filing"
-      <select value={edit @work.kind}>
-        for kind in FilingKind.all { <option value={kind.name}>{kind.label}</option> }
-      </select>
-    </label>
-    <Field label="Day to file" type="date" value={edit @work.planned_for} required/>
+  for i, filing in @plan.filings {
+    label = filing.kind.value()?.label else continue
+    <div class="filing-fields">
+      <Field label="{label}: day to file" type="date" value={edit @plan.filings[i].planned_for} required/>
+      <button
+        type="button"
+        class="ghost icon"
+        aria-label="Remove {label}"
+        on.click={_ = @plan.filings.remove(i)}
+      >
+        <Icon name={icons.x}/>
+      </button>
+    </div>
+  }
+  <div class="row" role="group" aria-label="Add a filing">
+    for kind in @unused {
+      <button
+        type="button"
+        class="small"
+        aria-label="Add {kind.label}"
+        on.click={@plan.filings.add().kind.set(kind)}
+      >
+        <Icon name={icons.plus}/>{kind.label}
+      </button>
+    }
   </div>
 }

@@ -40,7 +40,7 @@ view LotScreen(id: Text, edit tab: Tab = :owners) at "/lots/{id}" in Shell {
       <Icon name={icons.arrow_right_left}/>"Record a transfer"
     </button>
     <button class="primary" on.click={@is_planning = true}>
-      <Icon name={icons.plus}/>"Plan a filing"
+      <Icon name={icons.plus}/>"Plan a job"
     </button>
   </header>
   <Standings standings={@lot.standings}/>

@@ -158,11 +158,18 @@ pub fn find_history(user: User, stored: Private<Lot>) -> History? {
   History { property: lot.property, transfers, tenure_ends: own_ends }
 }
 
-// An owner sees only the filings that they've been asked about. Each comes with its job's id.
-pub fn asked_about(db: State, owned: OwnedLot) -> List<(Text, Work)> {
-  db.jobs.all().under(owned.id).to_list().flat_map(((key, found)) => {
-    found.asked_of(owned.holding.owner.id).map(work => (key.1, work))
-  })
+// All that an owner may see of a job: its title, and the filings that they've been asked about.
+pub data AskedJob { id: Text, title: Text, works: List<Work> }
+
+// A job only reaches an owner by a request.
+pub fn asked_about(db: State, owned: OwnedLot) -> List<AskedJob> {
+  db.jobs.all().under(owned.id).keys().filter_map(((_, id)) => find_asked_job(db, owned, id))
+}
+
+pub fn find_asked_job(db: State, owned: OwnedLot, id: Str) -> AskedJob? {
+  (found, owner_id) = (try db.jobs.get((owned.id, id)), owned.holding.owner.id)
+  if not found.last_asked.has(owner_id) { return none }
+  AskedJob { id, title: found.title, works: found.asked_of(owner_id) }
 }
 
 // All that an owner may see of a filing. `share` is their own, as it was then.

@@ -16,6 +16,8 @@ import ./lot { Property }
 import ./lots { FirstOwner, NewLot }
 import ./people { agent }
 import ./jobs { FilingDay, Plan, ShownJob }
+import ./properties
+import ./requests
 import ./reset
 import ./transfers { Deed }
 
@@ -164,6 +166,22 @@ pub fn replan(mill: MillLane, id: Str, filings: [(FilingKind, Str)]) {
 
 pub fn totals(mill: MillLane, id: Str) -> Text {
   shown_job(mill, id).support.filings.map(it => "{it.behind}").join(" ")
+}
+
+pub fn ask_all(mill: MillLane, id: Str) -> Int { mill.rita.send(Server.requests.ask_all(mill.id, id)) }
+
+// The kinds on each of their cards for the lot.
+pub fn cards(mill: MillLane, owner: TestClient) -> List<Text> {
+  stake = owner.send(Server.properties.one(mill.id)).stake else return []
+  stake.requests.map(card => kinds.labels(card.filings.map(it => it.kind)))
+}
+
+// The kinds that each request which they've been mailed names.
+pub fn requests_to(name: Str, since: Checkpoint) -> List<Text> {
+  mail_to(name, since).filter(text => text.contains("asks for your letter")).map(text => {
+    named = text.lines().map(line => line.cut_text(" filing, planned for "))
+    named.filter(it => it.1 is not none).map(it => Text(it.0)).join(", ")
+  })
 }
 
 // The call that Rita's screen would send, if she opened it now. With no kind, it's for the job's

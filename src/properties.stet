@@ -5,7 +5,7 @@ import server/backend { Now, User }
 import ../share/fraction { Fraction }
 import ../share/kinds { FilingKind }
 import ./access { OwnedLot, Reliance }
-import ./filing { Work }
+import ./asking
 import ./letter { Letter }
 import ./letters { ShownLetter, Wording }
 import ./lot { Property, Transfer }
@@ -16,8 +16,11 @@ pub data CoOwner { name: Text, share: Fraction, is_me: Bool }
 // What an owner's letters come to for one kind of filing.
 pub data Authorized { key kind: FilingKind, until: Date }
 
-// A planned filing that they've been asked about, and that none of their letters covers.
-pub data Request { key id: Text, work: Work, needed_on: Date }
+pub data AskedFiling { key kind: FilingKind, planned_for: Date }
+
+// A job's card, with the filings that they've been asked about and are still worth asking about.
+// `needed_on` is the latest of their days.
+pub data Request { key id: Text, title: Text, filings: List<AskedFiling>, needed_on: Date }
 
 pub data Stake {
   share: Fraction,
@@ -106,12 +109,14 @@ fn stake_in(db: State, owned: OwnedLot, own_letters: [Letter], today: Date) -> S
       longest = try letter.longest_cover(own_letters, owned.holding, kind, today)
       some(Authorized { kind, until: longest.terms.until })
     }),
-    requests: access.asked_about(db, owned)
-      .filter(
-        ((_, work)) => not own_letters.any(
-          it => it.covers(owned.holding, work.kind, work.counted_on(today))
-        )
-      )
-      .map(((id, work)) => Request { id, work, needed_on: work.counted_on(today) }),
+    requests: access.asked_about(db, owned).filter_map(job => {
+      works = asking.worth_asking(job.works, owned.holding, own_letters, today)
+      some(Request {
+        id: job.id,
+        title: job.title,
+        filings: works.map(work => AskedFiling { kind: work.kind, planned_for: work.planned_for }),
+        needed_on: try works.map(work => work.counted_on(today)).max(),
+      })
+    }),
   }
 }

@@ -1,8 +1,12 @@
-// Asking an owner for a letter.
+// Asking owners for the letters that a job needs.
 import calls
 import server/backend { Tx, User }
 import ./access
 import ./account
+import ./asking
+import ./filing { Work }
+import ./job { Job }
+import ./lot { Property }
 import ./notices
 import ./owner_accounts
 import ./state { State }
@@ -20,26 +24,51 @@ export mutation ask(
   holding = kept.lot.ownership.holdings.get(owner_id)
     else fail calls.invalid("They no longer own a share of this lot.")
 
-  (work, today, letters) = (job.works()[0], db.today(tx.now), access.letters(db, user, lot_id))
-  if letters.any(it => it.covers(holding, work.kind, work.counted_on(today))) {
-    fail calls.invalid("{holding.owner.name} is already behind this filing.")
+  (today, letters) = (db.today(tx.now), access.letters(db, user, lot_id))
+  named = asking.worth_asking(job.works(), holding, letters, today)
+  if named.is_empty() {
+    fail calls.invalid("There's nothing to ask {holding.owner.name} about in this job.")
   }
 
   if job.last_asked.get(owner_id) == today {
     fail calls.invalid("You've already asked {holding.owner.name} today.")
   }
 
-  job.note_request(owner_id, [work], today)
+  job.note_request(owner_id, named, today)
+  send(edit tx, owner_id, mail_text(account.name_of(db, user.id), kept.lot.property, job, named))
   db.jobs.put((lot_id, id), job)
-  owner_accounts.renew_invitation(edit tx, owner_id)
-  text = """
-    {account.name_of(db, user.id)} asks for your letter of authority, as an owner of {kept.lot.property.address}.
+}
 
-    Work: {work.title}
-    Kind of filing: {work.kind.label}
-    Planned for: {work.planned_for}
+// Returns how many were asked.
+export mutation ask_all(user: User, edit db: State, edit tx: Tx, lot_id: Text, id: Text) -> Int {
+  kept = access.kept_lot(db, user, lot_id)
+  var job = access.job(db, kept, id), count = 0
+  (works, today, letters) = (job.works(), db.today(tx.now), access.letters(db, user, lot_id))
+  for owner_id, holding in kept.lot.ownership.holdings {
+    named = asking.worth_asking(works, holding, letters, today)
+    if named.is_empty() or job.last_asked.get(owner_id) == today { continue }
+    job.note_request(owner_id, named, today)
+    send(edit tx, owner_id, mail_text(account.name_of(db, user.id), kept.lot.property, job, named))
+    count += 1
+  }
+
+  db.jobs.put((lot_id, id), job)
+  count
+}
+
+fn send(edit tx: Tx, owner_id: Str, text: Str) {
+  owner_accounts.renew_invitation(edit tx, owner_id)
+  notices.send(edit tx, owner_id, "A request for your letter of authority", text)
+}
+
+fn mail_text(agent_name: Str, property: Property, job: Job, named: [Work]) -> Text {
+  lines = named.map(work => "{work.kind.label} filing, planned for {work.planned_for}")
+  """
+    {agent_name} asks for your letter of authority, as an owner of {property.address}.
+
+    Work: {job.title}
+    {lines.join("\n")}
 
     It's your choice, and you needn't do anything to say no.
     """
-  notices.send(edit tx, owner_id, "A request for your letter of authority", text)
 }

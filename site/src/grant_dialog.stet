@@ -10,9 +10,9 @@ import ./layout { Field }
 pub view GrantDialog(own: OwnProperty, wording: Wording, request: Request? = none, on.close) {
   live decision = calls.deciding_on(wording)
 
-  // These don't follow the plan, or the agent could change the terms as the owner reads them. A
-  // letter that's asked for allows a month for the filing to slip.
-  var asked_kind = request?.work.kind
+  // These don't follow the job, or the agent could change the terms as the owner reads them. A
+  // letter that's asked for allows a month for its last filing to slip.
+  var asked_kinds = request?.filings.map(it => it.kind) else []
   var last_day = match request {
     some(asked) => asked.needed_on.plus_months(1) else asked.needed_on
     none => own.today.plus_months(6) else own.today
@@ -40,7 +40,7 @@ pub view GrantDialog(own: OwnProperty, wording: Wording, request: Request? = non
               type="checkbox"
               name="kinds"
               value={kind.name}
-              checked={@asked_kind == kind}
+              checked={@asked_kinds.has(kind)}
               aria-label={kind.label}
             />
             <span>{kind.label} <small class="muted">{kind.meaning}</small></span>

@@ -2,6 +2,7 @@
 import avatar { Avatar }
 import icons { Icon }
 import locale
+import widgets/toasts
 import ../../share/kinds { FilingKind }
 import ../../src/jobs { ShownJob }
 import ../../src/requests
@@ -75,9 +76,21 @@ pub view WorthAsking(job: ShownJob) {
   live others = job.support.owners.filter(owner => not owner.to_ask.is_empty())
 
   <section class="to-ask">
-    <h2>
-      if job.support.readiness is :ready { "Not needed" } else { "Still worth asking" }
-    </h2>
+    <header>
+      <h2>
+        if job.support.readiness is :ready { "Not needed" } else { "Still worth asking" }
+      </h2>
+      <button
+        class="small"
+        disabled={@others.all(owner => job.asked.get(owner.id) == job.today)}
+        on.click={
+          count = await Server.requests.ask_all(job.lot_id, job.id)
+          toasts.show("You've asked {count.with_noun("owner", "owners")}.", kind: :success)
+        }
+      >
+        "Ask all"
+      </button>
+    </header>
     if @others.is_empty() { <p class="muted">"There's nobody left to ask."</p> }
     if suggestion(job.support) is some(text) { <p class="suggestion">{text}</p> }
     <ul class="list">

@@ -13,20 +13,21 @@ pub view Requests(own: OwnProperty) {
 }
 
 view RequestCard(own: OwnProperty, wording: Wording, request: Request) {
-  live work = request.work
   var is_granting = false
 
   <div class="card row request">
     <div>
       <small class="muted">"{wording.agent_name} asks for your letter"</small>
-      <h2>{@work.title}</h2>
-      <p>
-        "{@work.kind.label} filing for {own.property.address}, planned for {locale.date(@work.planned_for)}"
-      </p>
+      <h2>{request.title}</h2>
+      for filing in request.filings {
+        <p>
+          "{filing.kind.label} filing for {own.property.address}, planned for {locale.date(filing.planned_for)}"
+        </p>
+      }
     </div>
     <button
       class="primary end"
-      aria-label="Review the letter for {@work.title}"
+      aria-label="Review the letter for {request.title}"
       on.click={@is_granting = true}
     >
       "Review the letter"

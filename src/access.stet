@@ -7,6 +7,7 @@ import server/private_rows { Private }
 import ../share/fraction { Fraction }
 import ../share/kinds { FilingKind }
 import ./allowed_changes
+import ./decline { Decline }
 import ./filing { Filing, Work }
 import ./job { Job }
 import ./letter { Letter }
@@ -223,9 +224,9 @@ pub fn visible_letter(user: User, stored: Private<Letter>) -> Letter? {
   }
 }
 
-// Mail mustn't tell an agent of a letter that she can no longer open.
-pub fn agent_may_read(tx: Tx, granted: Letter) -> Bool {
-  tx.members.get(granted.agent_id) is some(member) and member.role >= Role.agent.rank()
+// Mail mustn't tell an agent of a letter or a no that she can no longer see.
+pub fn agent_may_read(tx: Tx, agent_id: Str) -> Bool {
+  tx.members.get(agent_id) is some(member) and member.role >= Role.agent.rank()
 }
 
 // A lot's agent gets all of its letters, and anyone else gets their own. The oldest is first.
@@ -267,3 +268,28 @@ pub fn own_letter(db: State, user: User, lot_id: Str, id: Str) -> Letter {
 }
 
 fn no_such_letter() -> calls.CallError { calls.not_found("You have no such letter.") }
+
+// ## Noes
+
+// A no is between its owner and the agent whom it names.
+pub fn visible_decline(user: User, stored: Private<Decline>) -> Decline? {
+  spec saved = stored.read(private_rows.read_as(stored.owner))
+  claim if stored.owner == user.id or (saved?.agent_id == user.id and is_agent(user)) {
+    result == saved
+  } else {
+    result is none
+  }
+
+  found = try stored.read(private_rows.read_as(stored.owner))
+  if stored.owner == user.id or (found.agent_id == user.id and is_agent(user)) {
+    found
+  } else {
+    none
+  }
+}
+
+// One owner's, including any that a sale has ended.
+pub fn declines_of(db: State, user: User, lot_id: Str, job_id: Str, owner_id: Str) -> List<Decline> {
+  rows = db.declines.all().under((lot_id, job_id, owner_id)).values()
+  rows.filter_map(stored => visible_decline(user, stored))
+}

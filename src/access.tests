@@ -217,13 +217,9 @@ fn fill_register(name: Str, rita: TestClient, owner: TestClient) {
   owner.send(Server.letters.withdraw(id, grant(mill, owner, FilingKind.all, "2027-06-30")))
   _ = grant(mill, owner, [:alteration], "2027-06-30")
   _ = rita.send(recording(mill, helpers.plan(mill, :alteration, "2027-04-15")))
-  rita.send(
-    Server.requests.ask(
-      id,
-      helpers.plan(mill, :zoning, "2027-04-15"),
-      owner_id(mill, "owner-{name}"),
-    )
-  )
+  job_id = helpers.rear_extension(mill)
+  rita.send(Server.requests.ask(id, job_id, owner_id(mill, "owner-{name}")))
+  helpers.say_no(mill, owner, job_id, [:plumbing])
 
   var spare = new_lot("{name} Yard", [("owner-{name}", "1")])
   spare.owners[0].name = "Pat"  // The test would take a name with the customer's in it for an id.

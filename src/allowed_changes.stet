@@ -118,6 +118,38 @@ fn is_withdrawal(was: Letter, letter: Letter, now: Moment) -> Bool {
   was.withdrawn_at is none and letter == Letter { ..was, withdrawn_at: now }
 }
 
+// A request shows as a new day beside the owner, in each filing that it names.
+pub fn requests_leave_out_noes(before: State, after: State) -> Bool {
+  after.jobs.all_changes(before.jobs, (key, old_row, new_row) => {
+    (job, stored_lot) = (new_row else return true, before.lots.get(key.0) else return true)
+    job.filings.all((kind, planned) => planned.asked.all((owner_id, day) => {
+      if old_row?.filings.get(kind)?.asked.get(owner_id) == day { return true }
+      stored = before.declines.get((key.0, key.1, owner_id, kind.name)) else return true
+      inside(stored_lot).ownership.tenure_of(owner_id) != inside(stored).tenure
+    }))
+  })
+}
+
+// Anyone else can only remove one along with its job.
+pub fn only_owners_change_noes(before: State, after: State, user_id: Str) -> Bool {
+  after.declines.all_changes(before.declines, (key, _, new_row) => {
+    key.2 == user_id or (new_row is none and not after.jobs.has((key.0, key.1)))
+  })
+}
+
+pub fn new_noes_are_true(before: State, after: State, now: Moment) -> Bool {
+  after.declines.all_changes(before.declines, (key, _, new_row) => {
+    stored = new_row else return true
+    no = inside(stored)
+    stored.owner == key.2
+      and no.owner_id == key.2
+      and no.kind.name == key.3
+      and tenure_of(before, key.0, key.2) == no.tenure
+      and before.lots.get(key.0)?.owner == no.agent_id
+      and no.declined_at == now
+  })
+}
+
 pub fn new_filings_are_authorized(before: State, after: State, user_id: Str) -> Bool {
   after.filings.all_changes(before.filings, (key, _, new_row) => {
     stored = new_row else return true

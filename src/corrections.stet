@@ -25,7 +25,7 @@ export mutation set_property(
 export mutation remove_lot(user: User, edit db: State, id: Text, seen: Seen<Property>) {
   seen.check_unchanged(access.kept_lot(db, user, id).lot.property)
   check_has_no_letters(db, id)
-  for key in db.jobs.all().under(id).keys() { db.jobs.remove(key) }
+  for (_, job_id) in db.jobs.all().under(id).keys() { db.remove_job(id, job_id) }
 
   db.lots.remove(id)
 }

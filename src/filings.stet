@@ -82,7 +82,7 @@ export mutation record(
   db.filings.insert((lot_id, id), Private(user.id, filing))
   match rest {
     some(left) => db.jobs.put((lot_id, job_id), left)
-    none => db.jobs.remove((lot_id, job_id))
+    none => db.remove_job(lot_id, job_id)
   }
 
   tell_backers(edit tx, filing)

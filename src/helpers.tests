@@ -7,6 +7,8 @@ import server/scenarios { Checkpoint, TestClient, anonymous, checkpoint, last_as
 import ../share/fraction { share }
 import ../share/kinds { FilingKind }
 import ./account { mailed_code, signed_in }
+import ./decline { Reason }
+import ./declines
 import ./filing { Work }
 import ./filings
 import ./job { Job, PlannedFiling }
@@ -169,6 +171,10 @@ pub fn totals(mill: MillLane, id: Str) -> Text {
 }
 
 pub fn ask_all(mill: MillLane, id: Str) -> Int { mill.rita.send(Server.requests.ask_all(mill.id, id)) }
+
+pub fn say_no(mill: MillLane, owner: TestClient, id: Str, declined: [FilingKind], reason: Reason = "") {
+  owner.send(Server.declines.add(mill.id, id, declined, reason))
+}
 
 // The kinds on each of their cards for the lot.
 pub fn cards(mill: MillLane, owner: TestClient) -> List<Text> {

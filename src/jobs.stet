@@ -111,7 +111,7 @@ export mutation update(
 
 export mutation drop(user: User, edit db: State, lot_id: Text, id: Text, seen: Seen<Plan>) {
   seen.check_unchanged(Plan(access.job(db, access.kept_lot(db, user, lot_id), id)))
-  db.jobs.remove((lot_id, id))
+  db.remove_job(lot_id, id)
 }
 
 // A filing that the job had already keeps its requests, and may stay overdue.

@@ -121,7 +121,7 @@ export mutation withdraw(user: User, edit db: State, edit tx: Tx, lot_id: Text, 
 }
 
 fn tell_agent(edit tx: Tx, letter: Letter, done: Str) {
-  if not access.agent_may_read(tx, letter) { return }
+  if not access.agent_may_read(tx, letter.agent_id) { return }
 
   text = """
     {letter.owner_name} has {done} a letter of authority for {letter.property.address}.

@@ -27,6 +27,7 @@ claim never uses private_rows.read_as except [
   access.visible_lot,
   access.find_history,
   access.visible_letter,
+  access.visible_decline,
   access.reliance,
   state.State.rules,
   state.State.invariants,

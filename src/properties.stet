@@ -1,4 +1,4 @@
-// Lots as their owners see them. Nothing here depends on another owner's letters.
+// Lots as their owners see them. Nothing here depends on another owner's letters or answers.
 import fields
 import time { Date }
 import server/backend { Now, User }
@@ -72,7 +72,7 @@ fn own_property(db: State, user: User, id: Str, today: Date) -> OwnProperty {
     id,
     property: history.property,
     today,
-    stake: owned.map(lot => stake_in(db, lot, own_letters, today)),
+    stake: owned.map(lot => stake_in(db, user, lot, own_letters, today)),
     letters: own_letters.reversed()
       .map(own => letters.shown(own, letters.status_of(db, own, history.tenure_ends, today))),
     filings: access.reliances(db, user, id).sorted_by(filing => filing.filed_on).reversed(),
@@ -95,7 +95,7 @@ fn own_transfers(db: State, transfers: [Transfer]) -> List<OwnTransfer> {
   })
 }
 
-fn stake_in(db: State, owned: OwnedLot, own_letters: [Letter], today: Date) -> Stake {
+fn stake_in(db: State, user: User, owned: OwnedLot, own_letters: [Letter], today: Date) -> Stake {
   ownership = owned.lot.ownership
   Stake {
     share: ownership.share_of(owned.holding.owner.id),
@@ -110,7 +110,8 @@ fn stake_in(db: State, owned: OwnedLot, own_letters: [Letter], today: Date) -> S
       some(Authorized { kind, until: longest.terms.until })
     }),
     requests: access.asked_about(db, owned).filter_map(job => {
-      works = asking.worth_asking(job.works, owned.holding, own_letters, today)
+      declines = access.declines_of(db, user, owned.id, job.id, user.id)
+      works = asking.worth_asking(job.works, owned.holding, own_letters, declines, today)
       some(Request {
         id: job.id,
         title: job.title,

@@ -25,7 +25,8 @@ export mutation ask(
     else fail calls.invalid("They no longer own a share of this lot.")
 
   (today, letters) = (db.today(tx.now), access.letters(db, user, lot_id))
-  named = asking.worth_asking(job.works(), holding, letters, today)
+  declines = access.declines_of(db, user, lot_id, id, owner_id)
+  named = asking.worth_asking(job.works(), holding, letters, declines, today)
   if named.is_empty() {
     fail calls.invalid("There's nothing to ask {holding.owner.name} about in this job.")
   }
@@ -45,7 +46,8 @@ export mutation ask_all(user: User, edit db: State, edit tx: Tx, lot_id: Text, i
   var job = access.job(db, kept, id), count = 0
   (works, today, letters) = (job.works(), db.today(tx.now), access.letters(db, user, lot_id))
   for owner_id, holding in kept.lot.ownership.holdings {
-    named = asking.worth_asking(works, holding, letters, today)
+    declines = access.declines_of(db, user, lot_id, id, owner_id)
+    named = asking.worth_asking(works, holding, letters, declines, today)
     if named.is_empty() or job.last_asked.get(owner_id) == today { continue }
     job.note_request(owner_id, named, today)
     send(edit tx, owner_id, mail_text(account.name_of(db, user.id), kept.lot.property, job, named))
@@ -69,6 +71,6 @@ fn mail_text(agent_name: Str, property: Property, job: Job, named: [Work]) -> Te
     Work: {job.title}
     {lines.join("\n")}
 
-    It's your choice, and you needn't do anything to say no.
+    It's your choice. You can grant a letter, say no to any of these, or do nothing.
     """
 }

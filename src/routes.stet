@@ -4,6 +4,7 @@ import server/http
 import ./account
 import ./account_mail
 import ./corrections
+import ./declines
 import ./filings
 import ./jobs
 import ./letters
@@ -28,6 +29,7 @@ pub fn config() -> http.Config {
 pub fn add(edit router: backend.Router) {
   account.add_routes(edit router)
   corrections.add_routes(edit router)
+  declines.add_routes(edit router)
   filings.add_routes(edit router)
   jobs.add_routes(edit router)
   letters.add_routes(edit router)

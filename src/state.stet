@@ -7,6 +7,7 @@ import server/private_rows { Private }
 import server/saved_state
 import server/store
 import ./allowed_changes { has_only_past_tenures }
+import ./decline { Decline }
 import ./filing { Filing }
 import ./job { Job }
 import ./letter { Letter }
@@ -43,6 +44,9 @@ pub type State {
 
   pub jobs: store.Table<(Text, Text), Job> = store.Table(),  // by the lot's id and its own
 
+  // By the ids of the lot, the job and the owner, and the kind's name. A no's row is its owner's.
+  pub declines: store.Table<(Text, Text, Text, Text), Private<Decline>> = store.Table(),
+
   // By the lot's id and its own. A filing's row belongs to the agent who recorded it.
   pub filings: store.Table<(Text, Text), Private<Filing>> = store.Table(),
 
@@ -50,6 +54,13 @@ pub type State {
 }
 
 pub State is store.Tables { jobs as "plans" }
+
+// Its noes go with it.
+pub fn State.remove_job(edit self, lot_id: Str, id: Str) {
+  for key in @declines.all().under((lot_id, id)).keys() { @declines.remove(key) }
+
+  @jobs.remove((lot_id, id))
+}
 
 pub fn State.today(self, now: Moment) -> Date { date_in(@time_zone, now) }
 
@@ -81,7 +92,7 @@ pub State is saved_state.Stored {
   // rule.
   fn rules(before: State, after: State, edit tx: saved_state.Tx) {
     // A new table won't compile until it's listed here. Give it a rule, or write `name: _`.
-    State { names, lots, letters, jobs, filings, time_zone: _ } = after
+    State { names, lots, letters, jobs, declines: _, filings, time_zone: _ } = after
 
     is_agent = tx.role >= Role.agent.rank()
 
@@ -136,6 +147,17 @@ pub State is saved_state.Stored {
       jobs.all_changes(before.jobs, (key, _, _) => before.lots.get(key.0)?.owner == tx.user_id)
     kept_only_own_jobs = tx.keeps_rule("only a lot's own agent can plan its filings", only_own_jobs)
     proved require kept_only_own_jobs
+
+    not_declined = allowed_changes.requests_leave_out_noes(before, after)
+    tx.guard_rule("nobody is asked about a filing that they've declined", not_declined)
+
+    only_own_noes = allowed_changes.only_owners_change_noes(before, after, tx.user_id)
+    kept_only_own_noes = tx.keeps_rule("only its owner can give or take back a no", only_own_noes)
+    proved require kept_only_own_noes
+
+    as_given = allowed_changes.new_noes_are_true(before, after, tx.now)
+    kept_as_given = tx.keeps_rule("a no is from a present owner, to their agent", as_given)
+    proved require kept_as_given
 
     authorized = allowed_changes.new_filings_are_authorized(before, after, tx.user_id)
     kept_authorized =

@@ -1,6 +1,7 @@
 // These tests break each rule in `State.rules` on purpose. The mutations never do, so nothing else
 // would notice if a rule were weakened or removed.
 import ../share/fraction { share }
+import ../share/kinds { FilingKind }
 import ./helpers { day, job_of, work }
 import ./letter { letter_from }
 import ./ownership { owned_by, person }
@@ -221,6 +222,70 @@ test "only a lot's own agent can plan its filings" {
   job = job_of([(:zoning, "1970-01-01")])
   expect is_allowed("rita", :agent, db => db.jobs.put(("lot", "next"), job))
   expect not is_allowed(each("ann", "sam"), :admin, db => db.jobs.put(("lot", "next"), job))
+}
+
+fn anns_no() -> Decline {
+  Decline {
+    owner_id: "ann",
+    tenure: 0,
+    agent_id: "rita",
+    kind: :zoning,
+    reason: "",
+    declined_at: Moment.epoch(),
+  }
+}
+
+fn put_no(edit db: State, no: Decline, row_owner: Str = "ann") {
+  db.declines.put(("lot", "new", "ann", "zoning"), Private(row_owner, no))
+}
+
+fn with_no(no: Decline) -> State {
+  var db = sample_state()
+  put_no(edit db, no)
+  db
+}
+
+test "only its owner can give or take back a no" {
+  (user_id, before) = (each("ann", "bo", "rita"), with_no(anns_no()))
+  is_hers = user_id == "ann"
+  expect is_hers == is_allowed(user_id, :admin, db => put_no(edit db, anns_no()))
+  expect is_hers == is_allowed(user_id, :admin, before: before, db => {
+    put_no(edit db, Decline { ..anns_no(), reason: "Too noisy" })
+  })
+
+  expect is_hers == is_allowed(user_id, :admin, before: before, db => {
+    db.declines.remove(("lot", "new", "ann", "zoning"))
+  })
+
+  expect (user_id == "rita")
+    == is_allowed(user_id, :admin, before: before, db => db.remove_job("lot", "new"))
+}
+
+test "a no is from a present owner, to their agent" {
+  no = each(
+    Decline { ..anns_no(), owner_id: "bo" },
+    Decline { ..anns_no(), tenure: 2 },
+    Decline { ..anns_no(), agent_id: "sam" },
+    Decline { ..anns_no(), kind: :plumbing },
+    Decline { ..anns_no(), declined_at: Moment.epoch() - 1s },
+  )
+  expect not is_allowed("ann", :owner, db => put_no(edit db, no))
+  expect not is_allowed("ann", :owner, db => put_no(edit db, anns_no(), row_owner: "bo"))
+}
+
+fn may_ask(before: State, owner_id: Str, kind: FilingKind) -> Bool {
+  is_allowed("rita", :agent, before: before, db => {
+    _ = db.jobs.update(("lot", "new"), job => {
+      job.note_request(owner_id, [work(kind, "1970-01-01")], day("1970-01-01"))
+    })
+  })
+}
+
+test "nobody is asked about a filing that they've declined" {
+  before = with_no(anns_no())
+  expect not may_ask(before, "ann", :zoning)
+  expect may_ask(before, "ann", :plumbing) and may_ask(before, "bo", :zoning)
+  expect may_ask(with_no(Decline { ..anns_no(), tenure: 1 }), "ann", :zoning)
 }
 
 fn may_file(filing: Filing, by: Str = "rita", id: Str = "new") -> Bool {

@@ -2,6 +2,7 @@
 import locale
 import ../../src/letters { Wording }
 import ../../src/properties { OwnProperty, Request }
+import ./decline_dialog { DeclineDialog }
 import ./grant_dialog { GrantDialog }
 
 pub view Requests(own: OwnProperty) {
@@ -14,6 +15,7 @@ pub view Requests(own: OwnProperty) {
 
 view RequestCard(own: OwnProperty, wording: Wording, request: Request) {
   var is_granting = false
+  var is_declining = false
 
   <div class="card row request">
     <div>
@@ -25,14 +27,18 @@ view RequestCard(own: OwnProperty, wording: Wording, request: Request) {
         </p>
       }
     </div>
+    <button class="end" aria-label="Say no to {request.title}" on.click={@is_declining = true}>"Say no"</button>
     <button
-      class="primary end"
+      class="primary"
       aria-label="Review the letter for {request.title}"
       on.click={@is_granting = true}
     >
       "Review the letter"
     </button>
   </div>
+  if @is_declining {
+    <DeclineDialog lot_id={own.id} agent_name={wording.agent_name} request={request} on.close={@is_declining = false}/>
+  }
   if @is_granting {
     <GrantDialog own={own} wording={wording} request={request} on.close={@is_granting = false}/>
   }

@@ -1,0 +1,75 @@
+// Saying no to some of a job's filings.
+import calls
+import server/backend { Tx, User }
+import server/private_rows { Private }
+import ../share/kinds { FilingKind }
+import ./access { AskedJob, OwnedLot }
+import ./asking
+import ./decline { Decline, Reason }
+import ./notices
+import ./state { State }
+
+// A job that they haven't been asked about is refused just as one that doesn't exist.
+export mutation add(
+  user: User,
+  edit db: State,
+  edit tx: Tx,
+  lot_id: Text,
+  job_id: Text,
+  declined: List<FilingKind>,
+  reason: Reason,
+) {
+  owned = access.owned_lot(db, user, lot_id)
+  if declined.is_empty() {
+    fail calls.invalid("Choose at least one filing.", field: "declined")
+  }
+
+  job = access.find_asked_job(db, owned, job_id) else fail not_on_card()
+  on_card = asking.worth_asking(
+    job.works,
+    owned.holding,
+    access.own_letters(db, user, lot_id),
+    access.declines_of(db, user, lot_id, job_id, user.id),
+    db.today(tx.now),
+  )
+
+  if not declined.all(kind => on_card.any(work => work.kind == kind)) { fail not_on_card() }
+
+  chosen = on_card.map(work => work.kind).filter(kind => declined.has(kind))
+  for kind in chosen {
+    db.declines.put((lot_id, job_id, user.id, kind.name), Private(user.id, Decline {
+      owner_id: user.id,
+      tenure: owned.holding.tenure,
+      agent_id: owned.agent_id,
+      kind,
+      reason,
+      declined_at: tx.now,
+    }))
+  }
+
+  tell_agent(edit tx, owned, job, "has said no", chosen, reason)
+}
+
+fn not_on_card() -> calls.CallError {
+  calls.invalid("You can only say no to a filing that you're being asked about.")
+}
+
+fn tell_agent(
+  edit tx: Tx,
+  owned: OwnedLot,
+  job: AskedJob,
+  done: Str,
+  about: [FilingKind],
+  reason: Str,
+) {
+  if not access.agent_may_read(tx, owned.agent_id) { return }
+
+  var text = """
+    {owned.holding.owner.name}, an owner of {owned.lot.property.address}, {done}.
+
+    Work: {job.title}
+    Kinds of filing: {kinds.labels(about)}
+    """
+  if not reason.is_blank() { text.add("\nReason: {reason}") }
+  notices.send(edit tx, owned.agent_id, "An owner {done}", text)
+}

@@ -1,0 +1,144 @@
+import calls { Seen }
+import test_tabs { css }
+import server/scenarios { checkpoint, stored_rows, wait }
+import ./account { signed_in }
+import ./corrections
+import ./helpers {
+  MillLane, all_three, ask_all, cards, grant, mail_to, mill_lane, owner_id, plan, rear_extension,
+  recording, replan, requests_to, say_no, says, sell, shown_job, shown_lot, totals,
+}
+import ./jobs
+import ./main { play }
+import ./people { id_of }
+import ./properties
+import ./requests
+
+with scenarios
+
+// Everyone has been asked about the rear extension. Returns its id too.
+fn all_asked() -> (MillLane, Text) {
+  mill = mill_lane()
+  id = rear_extension(mill)
+  expect ask_all(mill, id) == 3
+  wait(1m)  // for the mail
+  (mill, id)
+}
+
+test "an owner declines two filings in one mail, and isn't asked about them again" with test_tabs {
+  play(() => {
+    (mill, id) = all_asked()
+    _ = grant(mill, mill.bo, [:alteration], "2027-06-30")
+    wait(1m)
+    (tab, since) = (mill.bo.open_tab("/"), checkpoint())
+    tab.click("Say no to Rear extension")
+    tab.click("Send my no")
+    expect says(tab, "Choose at least one filing.") and tab.count(css("dialog input")) == 2
+    tab.click("Plumbing")
+    tab.click("Electrical")
+    tab.type("Reason (optional)", "é".repeat(301))
+    tab.click("Send my no")
+    expect says(tab, "Keep the reason to 300 characters.")
+    tab.type("Reason (optional)", "Too noisy")
+    tab.set_network(:lost_reply(1))
+    tab.click("Send my no")
+    wait(45s)
+    expect tab.count(css(".request")) == 0 and totals(mill, id) == "1/3 0 0"
+    expect mail_to("rita", since) is [text]
+      and text.starts_with("bo, an owner of 12 Mill Lane, has said no.")
+      and text.contains("Kinds of filing: Plumbing, Electrical")
+      and text.contains("Reason: Too noisy")
+
+    wait(24h)
+    expect mill.rita.send(Server.requests.ask(mill.id, id, owner_id(mill, "bo"))) fails e
+      and e.message == "There's nothing to ask bo about in this job."
+    expect ask_all(mill, id) == 2
+    expect ["ann", "bo", "cy"].map(name => mail_to(name, since).size) == [1, 0, 1]
+  })
+}
+
+test "a no is for its kind in its job, even if the filing is removed and added again" {
+  play(() => {
+    (mill, id) = all_asked()
+    say_no(mill, mill.bo, id, [:plumbing])
+    kept: List<(FilingKind, Str)> = [(:alteration, "2027-03-15"), (:electrical, "2027-05-10")]
+    replan(mill, id, kept)
+    replan(mill, id, kept + [(:plumbing, "2027-06-01"), (:demolition, "2027-03-20")])
+    expect cards(mill, mill.bo) == ["Alteration, Electrical"]
+    expect say_no(mill, mill.bo, id, [:demolition]) fails e and e.kind is :invalid
+
+    wait(24h)
+    (since, bo_id) = (checkpoint(), owner_id(mill, "bo"))
+    mill.rita.send(Server.requests.ask(mill.id, id, bo_id))
+    expect cards(mill, mill.bo) == ["Alteration, Demolition, Electrical"]
+    mill.rita.send(Server.requests.ask(mill.id, plan(mill, :plumbing, "2027-06-01"), bo_id))
+    expect requests_to("bo", since) == ["Alteration, Demolition, Electrical", "Plumbing"]
+  })
+}
+
+test "a no with too long a reason, or for anything that's not on the card, changes nothing" {
+  play(() => {
+    (mill, id) = all_asked()
+    unasked_id = plan(mill, :plumbing, "2027-04-15")
+    _ = grant(mill, mill.bo, [:alteration], "2027-06-30")
+    say_no(mill, mill.bo, id, [:electrical, :electrical], reason: "é".repeat(300))
+    wait(1m)
+    (saved, since) = (stored_rows(table: "declines"), checkpoint())
+    for (job_id, kind) in [
+      (copy id, FilingKind.alteration),
+      (copy id, FilingKind.electrical),
+      (copy id, FilingKind.zoning),
+      (unasked_id, FilingKind.plumbing),
+      ("no such job", :plumbing),
+    ] {
+      expect say_no(mill, mill.bo, job_id, [:plumbing, kind]) fails e
+        and e.message == "You can only say no to a filing that you're being asked about."
+    }
+
+    body = """
+      \{"lot_id":"{mill.id}","job_id":"{id}","declined":["plumbing"],"reason":"{"x".repeat(301)}"}
+      """
+    expect mill.bo.post("/_calls/declines/add", body).contains("300 characters")
+    expect saved.size == 1 and stored_rows(table: "declines") == saved
+    expect cards(mill, mill.bo) == ["Plumbing"] and mail_to("rita", since).is_empty()
+  })
+}
+
+test "a demoted or disabled agent isn't mailed a no" {
+  play(() => {
+    ((mill, id), admin) = (all_asked(), signed_in("admin"))
+    if each(true, false) {
+      admin.send(Server.people.set_role(id_of(admin, "rita"), :owner))
+    } else {
+      admin.send(Server.people.set_disabled(id_of(admin, "rita"), true))
+    }
+
+    since = checkpoint()
+    say_no(mill, mill.bo, id, all_three)
+    expect mail_to("rita", since).is_empty() and cards(mill, mill.bo).is_empty()
+  })
+}
+
+test "noes are deleted with their job, however it ends" {
+  play(() => {
+    (mill, id) = all_asked()
+    say_no(mill, mill.cy, id, all_three)
+    expect stored_rows(table: "declines").size == 3
+    match each("dropped", "recorded", "lot removed") {
+      "dropped" => mill.rita.send(Server.jobs.drop(mill.id, id, Seen.of(shown_job(mill, id).plan)))
+      "recorded" => {
+        for owner in [copy mill.ann, copy mill.bo] {
+          _ = grant(mill, owner, all_three, "2027-06-30")
+        }
+
+        for kind in all_three {
+          expect stored_rows(table: "declines").size == 3
+          _ = mill.rita.send(recording(mill, id, kind: kind))
+        }
+      }
+      else =>
+        mill.rita.send(Server.corrections.remove_lot(mill.id, Seen.of(shown_lot(mill).property)))
+    }
+
+    expect stored_rows(table: "declines").is_empty()
+  })
+}

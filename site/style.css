@@ -53,6 +53,7 @@ fieldset[name=code] { display: contents }
 .request { border-inline-start: 4px solid var(--primary) }
 .who { margin-inline-end: .5rem }
 .list small { white-space: normal }
+.list small.reason { white-space: pre-line; overflow-wrap: anywhere; font-style: italic }
 .kinds { display: grid; gap: .6rem }
 .kinds span small { display: block; font-weight: normal }
 

@@ -159,18 +159,20 @@ pub fn find_history(user: User, stored: Private<Lot>) -> History? {
   History { property: lot.property, transfers, tenure_ends: own_ends }
 }
 
-// All that an owner may see of a job: its title, and the filings that they've been asked about.
-pub data AskedJob { id: Text, title: Text, works: List<Work> }
+// All that an owner may see of a job: its title, the filings that they've been asked about, and those
+// of their own noes that no sale has ended.
+pub data AskedJob { id: Text, title: Text, works: List<Work>, declines: List<Decline> }
 
 // A job only reaches an owner by a request.
-pub fn asked_about(db: State, owned: OwnedLot) -> List<AskedJob> {
-  db.jobs.all().under(owned.id).keys().filter_map(((_, id)) => find_asked_job(db, owned, id))
+pub fn asked_about(db: State, user: User, owned: OwnedLot) -> List<AskedJob> {
+  db.jobs.all().under(owned.id).keys().filter_map(((_, id)) => find_asked_job(db, user, owned, id))
 }
 
-pub fn find_asked_job(db: State, owned: OwnedLot, id: Str) -> AskedJob? {
+pub fn find_asked_job(db: State, user: User, owned: OwnedLot, id: Str) -> AskedJob? {
   (found, owner_id) = (try db.jobs.get((owned.id, id)), owned.holding.owner.id)
   if not found.last_asked.has(owner_id) { return none }
-  AskedJob { id, title: found.title, works: found.asked_of(owner_id) }
+  own_noes = declines_of(db, user, owned.id, id, owner_id).filter(no => no.speaks_for(owned.holding))
+  AskedJob { id, title: found.title, works: found.asked_of(owner_id), declines: own_noes }
 }
 
 // All that an owner may see of a filing. `share` is their own, as it was then.

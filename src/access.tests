@@ -12,6 +12,7 @@ import ./lot { Property }
 import ./lots
 import ./requests
 import ./corrections
+import ./declines
 import ./filings
 import ./transfers
 
@@ -219,7 +220,8 @@ fn fill_register(name: Str, rita: TestClient, owner: TestClient) {
   _ = rita.send(recording(mill, helpers.plan(mill, :alteration, "2027-04-15")))
   job_id = helpers.rear_extension(mill)
   rita.send(Server.requests.ask(id, job_id, owner_id(mill, "owner-{name}")))
-  helpers.say_no(mill, owner, job_id, [:plumbing])
+  helpers.say_no(mill, owner, job_id, [:plumbing, :electrical])
+  owner.send(Server.declines.take_back(id, job_id, :electrical))
 
   var spare = new_lot("{name} Yard", [("owner-{name}", "1")])
   spare.owners[0].name = "Pat"  // The test would take a name with the customer's in it for an id.

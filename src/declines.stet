@@ -1,4 +1,4 @@
-// Saying no to some of a job's filings.
+// Saying no to some of a job's filings, and taking that back.
 import calls
 import server/backend { Tx, User }
 import server/private_rows { Private }
@@ -24,15 +24,9 @@ export mutation add(
     fail calls.invalid("Choose at least one filing.", field: "declined")
   }
 
-  job = access.find_asked_job(db, owned, job_id) else fail not_on_card()
-  on_card = asking.worth_asking(
-    job.works,
-    owned.holding,
-    access.own_letters(db, user, lot_id),
-    access.declines_of(db, user, lot_id, job_id, user.id),
-    db.today(tx.now),
-  )
-
+  job = access.find_asked_job(db, user, owned, job_id) else fail not_on_card()
+  (letters, today) = (access.own_letters(db, user, lot_id), db.today(tx.now))
+  on_card = asking.worth_asking(job.works, owned.holding, letters, job.declines, today)
   if not declined.all(kind => on_card.any(work => work.kind == kind)) { fail not_on_card() }
 
   chosen = on_card.map(work => work.kind).filter(kind => declined.has(kind))
@@ -53,6 +47,23 @@ export mutation add(
 fn not_on_card() -> calls.CallError {
   calls.invalid("You can only say no to a filing that you're being asked about.")
 }
+
+export mutation take_back(
+  user: User,
+  edit db: State,
+  edit tx: Tx,
+  lot_id: Text,
+  job_id: Text,
+  kind: FilingKind,
+) {
+  owned = access.owned_lot(db, user, lot_id)
+  job = access.find_asked_job(db, user, owned, job_id) else fail not_declined()
+  if not job.declines.any(no => no.kind == kind) { fail not_declined() }
+  db.declines.remove((lot_id, job_id, user.id, kind.name))
+  tell_agent(edit tx, owned, job, "has taken back a no", [kind], "")
+}
+
+fn not_declined() -> calls.CallError { calls.not_found("You haven't declined that filing.") }
 
 fn tell_agent(
   edit tx: Tx,

@@ -1,15 +1,16 @@
 import calls { Seen }
+import tasks
 import test_tabs { css }
 import server/scenarios { checkpoint, stored_rows, wait }
 import ./account { signed_in }
 import ./corrections
 import ./helpers {
-  MillLane, all_three, ask_all, cards, grant, mail_to, mill_lane, owner_id, plan, rear_extension,
-  recording, replan, requests_to, say_no, says, sell, shown_job, shown_lot, totals,
+  MillLane, all_three, ask_all, cards, grant, mail_to, mill_lane, own_noes, owner_id, plan,
+  rear_extension, recording, replan, requests_to, say_no, says, sell, shown_job, shown_lot, totals,
 }
 import ./jobs
 import ./main { play }
-import ./people { id_of }
+import ./people { agent, id_of }
 import ./properties
 import ./requests
 
@@ -48,6 +49,7 @@ test "an owner declines two filings in one mail, and isn't asked about them agai
       and text.contains("Kinds of filing: Plumbing, Electrical")
       and text.contains("Reason: Too noisy")
 
+    tab.close()
     wait(24h)
     expect mill.rita.send(Server.requests.ask(mill.id, id, owner_id(mill, "bo"))) fails e
       and e.message == "There's nothing to ask bo about in this job."
@@ -103,7 +105,7 @@ test "a no with too long a reason, or for anything that's not on the card, chang
   })
 }
 
-test "a demoted or disabled agent isn't mailed a no" {
+test "a demoted or disabled agent isn't mailed a no, or that it's taken back" {
   play(() => {
     ((mill, id), admin) = (all_asked(), signed_in("admin"))
     if each(true, false) {
@@ -114,7 +116,8 @@ test "a demoted or disabled agent isn't mailed a no" {
 
     since = checkpoint()
     say_no(mill, mill.bo, id, all_three)
-    expect mail_to("rita", since).is_empty() and cards(mill, mill.bo).is_empty()
+    mill.bo.send(Server.declines.take_back(mill.id, id, :plumbing))
+    expect mail_to("rita", since).is_empty() and cards(mill, mill.bo) == ["Plumbing"]
   })
 }
 
@@ -139,6 +142,76 @@ test "noes are deleted with their job, however it ends" {
         mill.rita.send(Server.corrections.remove_lot(mill.id, Seen.of(shown_lot(mill).property)))
     }
 
+    expect stored_rows(table: "declines").is_empty()
+  })
+}
+
+test "an owner sees their noes while the job lasts, and takes one back" with test_tabs {
+  play(() => {
+    (mill, id) = all_asked()
+    say_no(mill, mill.ann, id, [:plumbing, :electrical], reason: "Too noisy")
+    _ = grant(mill, mill.ann, [:electrical], "2027-03-31")
+    replan(mill, id, [(:alteration, "2027-03-15"), (:electrical, "2027-05-10")])
+    wait(24h)
+    (tab, since) = (mill.ann.open_tab("/properties/{mill.id}"), checkpoint())
+    expect tab.texts(css(".declines small")) == [
+      "Declined on Mar 1, 2027",
+      "Too noisy",
+      "Your letter still counts for this, through Mar 31, 2027.",
+      "Declined on Mar 1, 2027",
+      "Too noisy",
+    ]
+
+    tab.click("Take back your no to Rear extension, Electrical")
+    expect own_noes(mill, mill.ann) == [:plumbing] and tab.count(css(".request p")) == 2
+    expect mill.ann.send(Server.declines.take_back(mill.id, id, :electrical)) fails e
+      and e.message == "You haven't declined that filing."
+    expect mail_to("rita", since) is [text]
+      and text.contains("has taken back a no")
+      and text.contains("Kinds of filing: Electrical")
+
+    mill.rita.send(Server.jobs.drop(mill.id, id, Seen.of(shown_job(mill, id).plan)))
+    wait(15s)
+    expect not says(tab, "Rear extension")
+  })
+}
+
+test "nobody can decline for an owner, or take back their no" {
+  play(() => {
+    (mill, id) = all_asked()
+    say_no(mill, mill.bo, id, [:plumbing])
+    for other in [copy mill.rita, signed_in("admin"), agent("sam")] {
+      expect say_no(mill, other, id, [:alteration]) fails e and e.kind is :not_found
+    }
+
+    for other in [copy mill.rita, signed_in("admin"), copy mill.cy] {
+      expect other.send(Server.declines.take_back(mill.id, id, :plumbing)) fails e
+        and e.kind is :not_found
+    }
+
+    expect own_noes(mill, mill.bo) == [:plumbing] and own_noes(mill, mill.ann).is_empty()
+  })
+}
+
+test "noes, a request and a drop that race each happen whole, or are refused" {
+  play(() => {
+    (mill, id) = all_asked()
+    say_no(mill, mill.cy, id, [:plumbing])
+    wait(24h)
+    declining = mill.bo.new_call(Server.declines.add(mill.id, id, all_three, ""))
+    racers = [
+      copy declining,
+      declining,
+      mill.cy.new_call(Server.declines.take_back(mill.id, id, :plumbing)),
+      mill.rita.new_call(Server.requests.ask_all(mill.id, id)),
+      mill.rita.new_call(Server.jobs.drop(mill.id, id, Seen.of(shown_job(mill, id).plan))),
+    ]
+    since = checkpoint()
+    statuses = simulate(only: [], () => tasks.map_index(5, i => racers[i].send().status()))
+    expect statuses.all(it => it < 500) and statuses[4] < 300
+    expect statuses[0] >= 400 or statuses[1] >= 400
+    expect mail_to("rita", since).size == statuses[..3].count(it => it < 300)
+    expect requests_to("bo", since).all(it => it == "Alteration, Plumbing, Electrical")
     expect stored_rows(table: "declines").is_empty()
   })
 }

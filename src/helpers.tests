@@ -176,6 +176,11 @@ pub fn say_no(mill: MillLane, owner: TestClient, id: Str, declined: [FilingKind]
   owner.send(Server.declines.add(mill.id, id, declined, reason))
 }
 
+pub fn own_noes(mill: MillLane, owner: TestClient) -> List<FilingKind> {
+  stake = owner.send(Server.properties.one(mill.id)).stake else return []
+  FilingKind.all.filter(kind => stake.declines.any(no => no.kind == kind))
+}
+
 // The kinds on each of their cards for the lot.
 pub fn cards(mill: MillLane, owner: TestClient) -> List<Text> {
   stake = owner.send(Server.properties.one(mill.id)).stake else return []

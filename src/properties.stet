@@ -22,12 +22,15 @@ pub data AskedFiling { key kind: FilingKind, planned_for: Date }
 // `needed_on` is the latest of their days.
 pub data Request { key id: Text, title: Text, filings: List<AskedFiling>, needed_on: Date }
 
+pub data OwnDecline { job_id: Text, title: Text, kind: FilingKind, reason: Text, declined_on: Date }
+
 pub data Stake {
   share: Fraction,
   wording: Wording,
   owners: List<CoOwner>,
   authorized: List<Authorized>,
   requests: List<Request>,
+  declines: List<OwnDecline>,
 }
 
 // `number` counts only their own transfers, since the lot's numbers would give away the others.
@@ -96,7 +99,7 @@ fn own_transfers(db: State, transfers: [Transfer]) -> List<OwnTransfer> {
 }
 
 fn stake_in(db: State, user: User, owned: OwnedLot, own_letters: [Letter], today: Date) -> Stake {
-  ownership = owned.lot.ownership
+  (ownership, asked) = (owned.lot.ownership, access.asked_about(db, user, owned))
   Stake {
     share: ownership.share_of(owned.holding.owner.id),
     wording: Wording(db, owned),
@@ -109,9 +112,8 @@ fn stake_in(db: State, user: User, owned: OwnedLot, own_letters: [Letter], today
       longest = try letter.longest_cover(own_letters, owned.holding, kind, today)
       some(Authorized { kind, until: longest.terms.until })
     }),
-    requests: access.asked_about(db, owned).filter_map(job => {
-      declines = access.declines_of(db, user, owned.id, job.id, user.id)
-      works = asking.worth_asking(job.works, owned.holding, own_letters, declines, today)
+    requests: asked.filter_map(job => {
+      works = asking.worth_asking(job.works, owned.holding, own_letters, job.declines, today)
       some(Request {
         id: job.id,
         title: job.title,
@@ -119,5 +121,12 @@ fn stake_in(db: State, user: User, owned: OwnedLot, own_letters: [Letter], today
         needed_on: try works.map(work => work.counted_on(today)).max(),
       })
     }),
+    declines: asked.flat_map(job => job.declines.map(no => OwnDecline {
+      job_id: job.id,
+      title: job.title,
+      kind: no.kind,
+      reason: no.reason,
+      declined_on: db.today(no.declined_at),
+    })),
   }
 }

@@ -9,6 +9,7 @@ import ../../src/properties { OwnTransfer, Stake }
 import ./grant_dialog { GrantDialog }
 import ./layout { Shell }
 import ./letter_screen { LetterBadge, WithdrawButton }
+import ./owner_declines { OwnDeclines }
 import ./owner_requests { Requests }
 import ./shares { Share }
 import ./tables { Pages }
@@ -29,6 +30,7 @@ view PropertyScreen(id: Text) at "/properties/{id}" in Shell {
   <Requests own={@own}/>
   if @own.stake is some(stake) {
     <div class="columns top"><Authorized stake={stake}/><CoOwners stake={stake}/></div>
+    if not stake.declines.is_empty() { <OwnDeclines lot_id={id} stake={stake}/> }
     if @is_granting {
       <GrantDialog key={id} own={@own} wording={stake.wording} on.close={@is_granting = false}/>
     }

@@ -31,4 +31,5 @@ pub table Readiness | label: Str {
   ready             | "Ready to file"
   file_sooner       | "File sooner"
   short             | "Not enough"
+  out_of_reach      | "Out of reach"
 }

@@ -290,7 +290,12 @@ pub fn visible_decline(user: User, stored: Private<Decline>) -> Decline? {
   }
 }
 
-// One owner's, including any that a sale has ended.
+// A lot's agent gets everyone's. These two include any that a sale has ended.
+pub fn declines(db: State, user: User, lot_id: Str, job_id: Str) -> List<Decline> {
+  rows = db.declines.all().under((lot_id, job_id)).values()
+  rows.filter_map(stored => visible_decline(user, stored))
+}
+
 pub fn declines_of(db: State, user: User, lot_id: Str, job_id: Str, owner_id: Str) -> List<Decline> {
   rows = db.declines.all().under((lot_id, job_id, owner_id)).values()
   rows.filter_map(stored => visible_decline(user, stored))

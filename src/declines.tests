@@ -1,14 +1,17 @@
 import calls { Seen }
 import tasks
 import test_tabs { css }
-import server/scenarios { checkpoint, stored_rows, wait }
+import server/scenarios { checkpoint, move_clock, stored_rows, wait }
 import ./account { signed_in }
 import ./corrections
 import ./helpers {
-  MillLane, all_three, ask_all, cards, grant, mail_to, mill_lane, own_noes, owner_id, plan,
-  rear_extension, recording, replan, requests_to, say_no, says, sell, shown_job, shown_lot, totals,
+  MillLane, accepted, readings, suggested_for, table_rows, all_three, ask_all, cards, grant,
+  mail_to, mill_lane, own_noes, owner_id, plan, rear_extension, recording, replan, requests_to,
+  say_no, says, sell, shown_job, shown_lot, totals,
 }
+import ./filings
 import ./jobs
+import ./letters
 import ./main { play }
 import ./people { agent, id_of }
 import ./properties
@@ -51,6 +54,17 @@ test "an owner declines two filings in one mail, and isn't asked about them agai
 
     tab.close()
     wait(24h)
+    office = mill.rita.open_tab("/filings/{mill.id}/{id}")
+    expect office.texts(css(".declines .who, .declines small")) == [
+      "bo · 1/3",
+      "Electrical: Said no on Mar 1, 2027",
+      "Too noisy",
+      "bo · 1/3",
+      "Plumbing: Said no on Mar 1, 2027",
+      "Too noisy",
+    ]
+    expect office.texts(css(".to-ask .who")) == ["ann · 1/2", "cy · 1/6"]
+    expect suggested_for(mill, id) == "ann cy"
     expect mill.rita.send(Server.requests.ask(mill.id, id, owner_id(mill, "bo"))) fails e
       and e.message == "There's nothing to ask bo about in this job."
     expect ask_all(mill, id) == 2
@@ -213,5 +227,111 @@ test "noes, a request and a drop that race each happen whole, or are refused" {
     expect mail_to("rita", since).size == statuses[..3].count(it => it < 300)
     expect requests_to("bo", since).all(it => it == "Alteration, Plumbing, Electrical")
     expect stored_rows(table: "declines").is_empty()
+  })
+}
+
+// ## Advice
+
+const short: Text = "Not enough"
+const blocked: Text = "Out of reach"
+
+test "a no from exactly half puts a filing out of reach, unless a letter sets it aside"
+    with test_tabs {
+  play(() => {
+    (mill, id) = all_asked()
+    say_no(mill, mill.ann, id, [:electrical])
+    expect readings(mill, id) == [short, short, blocked, blocked]
+    tab = mill.rita.open_tab("/")
+    expect tab.texts(css(".stats dd")) == ["0", "0", "0", "1", "1"]
+    expect table_rows(tab) == [
+      "Rear extension | 12 Mill Lane | Alteration, Plumbing, Electrical | Mar 15, 2027 | 0 | Out of reach",
+    ]
+    tab.click("Rear extension")
+    expect tab.texts(css(".job-status .badge, .verdict .badge")) == [blocked, short, short, blocked]
+    expect says(
+      tab,
+      "The owners of 1/2 of the lot have said no, so you can't reach more than half.",
+    )
+    expect says(tab, "Letters from ann and bo would do it, apart from: Electrical.")
+    expect tab.is_disabled("Record as filed: Electrical")
+
+    letter_id = grant(mill, mill.ann, [:electrical], "2027-06-30")
+    wait(15s)
+    expect totals(mill, id) == "0 0 1/2" and readings(mill, id) == [short, short, short, short]
+    expect tab.texts(css(".declines .badge")) == ["Set aside by their letter"]
+
+    mill.ann.send(Server.letters.withdraw(mill.id, letter_id))
+    wait(15s)
+    expect readings(mill, id) == [short, short, blocked, blocked]
+    expect tab.count(css(".declines li")) == 1 and tab.count(css(".declines .badge")) == 0
+
+    since = checkpoint()
+    mill.ann.send(Server.declines.take_back(mill.id, id, :electrical))
+    expect mail_to("rita", since).size == 1 and readings(mill, id) == [short, short, short, short]
+    expect cards(mill, mill.ann) == ["Alteration, Plumbing, Electrical"]
+    expect tab.count(css(".declines")) == 0
+  })
+}
+
+test "a blocked filing can be filed sooner, on the letter of the owner who said no" with test_tabs {
+  set_time_limit(2m)
+  play(() => {
+    mill = mill_lane()
+    id = rear_extension(mill)
+    anns_letter = grant(mill, mill.ann, [:electrical], "2027-03-31")
+    _ = grant(mill, mill.cy, [:electrical], "2027-03-31")
+    expect ask_all(mill, id) == 3
+    say_no(mill, mill.ann, id, [:electrical])
+    expect totals(mill, id) == "0 0 0"
+      and readings(mill, id) == [short, short, "File sooner", short]
+    tab = mill.rita.open_tab("/filings/{mill.id}/{id}")
+    expect says(
+      tab,
+      "through Mar 31, 2027. File by then, since the owners of 1/2 of the lot have said no.",
+    )
+    tab.close()
+
+    is_in_time = each(true, false)
+    move_clock(24h * if is_in_time { 30 } else { 31 })
+    later = MillLane { ..mill, rita: signed_in("rita") }
+    call = recording(later, id, kind: :electrical)
+    if is_in_time {
+      expect later.rita.send(Server.filings.one(mill.id, later.rita.send(call)))
+          is :recorded(record)
+        and "{record.filed_on} {record.authority.behind}" == "2027-03-31 2/3"
+        and record.authority.owners[0].letter?.id == anns_letter
+      expect says(later.rita.open_tab("/filings/{mill.id}/{id}"), "No longer in the job")
+    } else {
+      expect readings(later, id) == [short, short, blocked, blocked]
+      expect later.rita.send(call) fails e and e.message.contains("total 0,")
+    }
+  })
+}
+
+test "a no speaks for what its owner holds, never passes on, and ends once they've sold it all"
+    with test_tabs {
+  play(() => {
+    (mill, id) = all_asked()
+    say_no(mill, mill.ann, id, all_three, reason: "Too noisy")
+    expect readings(mill, id) == List.filled(4, blocked) and suggested_for(mill, id) == ""
+    since = checkpoint()
+    sell(mill, "ann", "di", "1/4")
+    expect readings(mill, id) == List.filled(4, short) and suggested_for(mill, id) == "bo di"
+    di = accepted("di", since)
+    expect ask_all(mill, id) == 1 and cards(mill, di) == ["Alteration, Plumbing, Electrical"]
+    expect own_noes(mill, di).is_empty() and not says(di.open_tab("/properties/{mill.id}"), "noisy")
+    expect not mail_to("di", since).any(text => text.contains("noisy"))
+
+    sell(mill, "bo", "ann", "1/4")
+    expect readings(mill, id) == List.filled(4, blocked)
+    sell(mill, "ann", "di", "1/2")
+    sell(mill, "di", "ann", "1/4")
+    shown = shown_job(mill, id)
+    expect shown.declines.is_empty() and own_noes(mill, mill.ann).is_empty()
+    expect shown.support.owners.all(owner => owner.to_ask.map(it => it.kind) == all_three)
+    expect mill.ann.send(Server.declines.take_back(mill.id, id, :plumbing)) fails e
+      and e.kind is :not_found
+    say_no(mill, mill.ann, id, [:plumbing])
+    expect own_noes(mill, mill.ann) == [:plumbing]
   })
 }

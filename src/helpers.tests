@@ -170,6 +170,16 @@ pub fn totals(mill: MillLane, id: Str) -> Text {
   shown_job(mill, id).support.filings.map(it => "{it.behind}").join(" ")
 }
 
+// How each filing reads, and then the job.
+pub fn readings(mill: MillLane, id: Str) -> List<Text> {
+  support = shown_job(mill, id).support
+  support.filings.map(it => Text(it.readiness.label)) + [Text(support.readiness.label)]
+}
+
+pub fn suggested_for(mill: MillLane, id: Str) -> Text {
+  shown_job(mill, id).support.owners.filter(it => it.is_suggested).map(it => it.name).join(" ")
+}
+
 pub fn ask_all(mill: MillLane, id: Str) -> Int { mill.rita.send(Server.requests.ask_all(mill.id, id)) }
 
 pub fn say_no(mill: MillLane, owner: TestClient, id: Str, declined: [FilingKind], reason: Reason = "") {

@@ -1,7 +1,7 @@
 import test_tabs { css }
-import server/scenarios
+import server/scenarios { wait }
 import ./account { signed_in }
-import ./helpers { MillLane, says }
+import ./helpers { MillLane, cards, grant, recording, say_no, says, suggested_for }
 import ./main { play_in }
 
 // The last build before jobs saved these, in a scene at 12 Mill Lane. Ann granted zoning and
@@ -30,8 +30,18 @@ test "an old plan is a job of one filing, at its old link and with its request"
     office = mill.rita.open_tab("/filings/{mill.id}/{old_plan_id}")
     expect office.texts(css("h1, .total strong")) == ["Rear extension", "1/2"]
     expect office.is_visible("Asked today") and office.is_visible("Ask cy")
-    expect mill.bo.open_tab("/").texts(css(".request h2")) == ["Rear extension"]
-    expect mill.cy.open_tab("/").count(css(".request")) == 0
+    expect cards(mill, mill.bo) == ["Zoning"] and cards(mill, mill.cy).is_empty()
+    expect suggested_for(mill, old_plan_id) == "bo"
+
+    // Each scene has the same idempotency keys, so a write has to wait for the saved ones to
+    // expire.
+    office.close()
+    wait(48h)
+    say_no(mill, mill.bo, old_plan_id, [:zoning])
+    expect suggested_for(mill, old_plan_id) == "cy"
+
+    _ = grant(mill, mill.cy, [:zoning], "2027-06-30")
+    expect mill.rita.send(recording(mill, old_plan_id)) == old_plan_id
   })
 }
 

@@ -6,6 +6,7 @@ import server/backend { Now, Tx, User }
 import ../share/fraction { Fraction }
 import ../share/kinds { FilingKind, Readiness }
 import ./access { KeptLot }
+import ./decline { Decline }
 import ./filing { Title }
 import ./job { Filings, Job, PlannedFiling }
 import ./filings { Authority, Proposal }
@@ -32,7 +33,8 @@ pub ListedJob is fields.Fields
 pub fn listed(db: State, user: User, kept: KeptLot, today: Date) -> List<ListedJob> {
   (ownership, letters) = (kept.lot.ownership, access.letters(db, user, kept.id))
   access.jobs(db, kept).map(((id, job)) => {
-    Support { readiness, filings, .. } = Support(ownership, letters, job, today)
+    declines = access.declines(db, user, kept.id, id)
+    Support { readiness, filings, .. } = Support(ownership, letters, declines, job, today)
     weakest = filings.min_by(it => it.behind.parts_of(ownership.whole)) else panic("it has one")
     ListedJob {
       id,
@@ -57,6 +59,16 @@ fn Plan.new(job: Job) -> Plan {
   Plan { title: job.title, filings }
 }
 
+// A no is set aside while a letter of its owner's covers the filing's day.
+pub data ShownDecline {
+  owner: Text,
+  share: Fraction,
+  kind: FilingKind,
+  reason: Text,
+  declined_on: Date,
+  is_set_aside: Bool,
+}
+
 pub data ShownJob {
   id: Text,
   lot_id: Text,
@@ -65,25 +77,45 @@ pub data ShownJob {
   today: Date,
   support: Support,
   asked: Map<Text, Date>,
+  declines: List<ShownDecline>,
   proposals: List<Proposal>,
 }
 
 pub fn shown(db: State, user: User, kept: KeptLot, id: Str, today: Date) -> ShownJob {
   (job, letters) = (access.job(db, kept, id), access.letters(db, user, kept.id))
+  declines = access.declines(db, user, kept.id, id).filter(no => no.lasts_in(kept.lot.ownership))
+  support = Support(kept.lot.ownership, letters, declines, job, today)
   ShownJob {
     id,
     lot_id: kept.id,
     property: kept.lot.property,
     plan: Plan(job),
     today,
-    support: Support(kept.lot.ownership, letters, job, today),
+    support,
     asked: job.last_asked,
+    declines: shown_declines(db, declines, support),
     proposals: job.works().map(work => Proposal {
       work,
       day: today,
       authority: Authority(Tally(kept.lot.ownership, letters, work.kind, today)),
     }),
   }
+}
+
+// The oldest is first.
+fn shown_declines(db: State, declines: [Decline], support: Support) -> List<ShownDecline> {
+  owners = Map.of(support.owners, owner => (owner.id, owner))
+  declines.sorted_by(no => no.declined_at).map(no => {
+    owner = owners.get(no.owner_id) else panic("they own a share")
+    ShownDecline {
+      owner: owner.label,
+      share: owner.share,
+      kind: no.kind,
+      reason: no.reason,
+      declined_on: db.today(no.declined_at),
+      is_set_aside: owner.behind.any(it => it.kind == no.kind),
+    }
+  })
 }
 
 export mutation add(user: User, edit db: State, edit tx: Tx, lot_id: Text, plan: Plan) -> Text {

@@ -15,7 +15,7 @@ test "the overview counts and lists the planned filings, soonest first" with tes
     for day in ["2027-05-02", "2027-05-01", "2027-03-01"] { _ = plan(mill, :zoning, day) }
     wait(24h)
     tab = mill.rita.open_tab("/")
-    expect tab.texts(css(".stats dd")) == ["1", "2", "0", "1"]
+    expect tab.texts(css(".stats dd")) == ["1", "2", "0", "0", "1"]
     expect table_rows(tab) == [
       "Rear extension | 12 Mill Lane | Zoning | Mar 1, 2027 (overdue) | 5/6 | Ready to file",
       "Rear extension | 12 Mill Lane | Zoning | May 1, 2027 | 1/2 | File sooner",
@@ -54,7 +54,7 @@ test "a filing that's short is counted as waiting, and drawn to scale" with test
     sell(mill, "ann", "bo", "1/4")
     _ = plan(mill, :zoning, "2027-04-15")
     tab = mill.rita.open_tab("/")
-    expect tab.texts(css(".stats dd")) == ["0", "0", "1", "1"]
+    expect tab.texts(css(".stats dd")) == ["0", "0", "1", "0", "1"]
     expect tab.attribute(css(".meter > span"), "style") == "width: 25%;"
   })
 }

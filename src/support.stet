@@ -2,6 +2,7 @@
 import time { Date }
 import ../share/fraction { Fraction }
 import ../share/kinds { FilingKind, Readiness }
+import ./decline { Decline }
 import ./filing { Work }
 import ./job { Job }
 import ./letter { Letter }
@@ -11,6 +12,7 @@ import ./tally { Tally }
 
 pub type Stance =
   | behind(until: Date)
+  | declined
   | ends_too_soon(until: Date)
   | expired(until: Date)
   | withdrew
@@ -32,12 +34,15 @@ pub data OwnerStance {
   is_enough: Bool,
 }
 
-// `good_through` is the last day on which today's letters make more than half.
+// `against` is held by those whose no stands. `good_through` is the last day on which today's
+// letters make more than half.
 pub data FilingSupport {
   key kind: FilingKind,
   planned_for: Date,
   counted_on: Date,
   behind: Fraction,
+  against: Fraction,
+  is_blocked: Bool,
   readiness: Readiness,
   good_through: Date?,
 }
@@ -45,9 +50,15 @@ pub data FilingSupport {
 // The earliest filing is first, and so is the largest owner.
 pub data Support { readiness: Readiness, filings: List<FilingSupport>, owners: List<OwnerStance> }
 
-pub fn Support.new(ownership: Ownership, letters: [Letter], job: Job, today: Date) -> Support {
+pub fn Support.new(
+  ownership: Ownership,
+  letters: [Letter],
+  declines: [Decline],
+  job: Job,
+  today: Date,
+) -> Support {
   holdings = ownership.largest_first()
-  counts = job.works().map(work => Count(ownership, letters, work, today))
+  counts = job.works().map(work => Count(ownership, letters, declines, work, today))
   worst = counts.map(it => it.shown.readiness).max_by(it => Int(it)) else panic("it has a filing")
   (namesakes, suggested) = (Namesakes(holdings.map(it => it.owner)), suggest(counts, holdings))
   owners = List.filled_by(holdings.size, i => {
@@ -69,25 +80,46 @@ pub fn Support.new(ownership: Ownership, letters: [Letter], job: Job, today: Dat
   Support { readiness: worst, filings: counts.map(count => count.shown), owners }
 }
 
-fn Stance.is_worth_asking(self) -> Bool { self is not :behind(_) }
+fn Stance.is_worth_asking(self) -> Bool { self is not (:behind(_) | :declined) }
 
 // One filing on its day. It has a stance for each owner, from the largest down.
 data Count { shown: FilingSupport, parts_lacking: Int, stances: List<Stance> }
 
-fn Count.new(ownership: Ownership, letters: [Letter], work: Work, today: Date) -> Count {
+fn Count.new(
+  ownership: Ownership,
+  letters: [Letter],
+  declines: [Decline],
+  work: Work,
+  today: Date,
+) -> Count {
   on_the_day = Tally(ownership, letters, work.kind, work.counted_on(today))
   as_of_today = Tally(ownership, letters, work.kind, today)
+  decliners = Set.of(
+    declines.filter(no => no.kind == work.kind and no.lasts_in(ownership)).map(no => no.owner_id)
+  )
   stances = on_the_day.lines.map(line => match line.letter {
     some(found) => Stance.behind(found.terms.until)
+    none if decliners.has(line.holding.owner.id) => :declined
     none => why_not_behind(letters, line.holding, work.kind, today)
   })
 
+  parts_against = on_the_day.lines.sum(line => {
+    if line.letter is none and decliners.has(line.holding.owner.id) {
+      line.holding.parts
+    } else {
+      0
+    }
+  })
+
+  is_blocked = 2 * parts_against >= ownership.whole
   shown = FilingSupport {
     kind: work.kind,
     planned_for: work.planned_for,
     counted_on: work.counted_on(today),
     behind: on_the_day.behind(),
-    readiness: readiness(on_the_day.exceeds_half(), as_of_today.exceeds_half()),
+    against: Fraction(parts_against, ownership.whole),
+    is_blocked,
+    readiness: readiness(on_the_day.exceeds_half(), as_of_today.exceeds_half(), is_blocked),
     good_through: as_of_today.good_through(),
   }
 
@@ -105,7 +137,7 @@ fn suggest(counts: [Count], holdings: [Holding]) -> Set<Text> {
   for place, holding in holdings {
     for i, count in counts {
       gain = count.parts_to_gain(place, holding.parts)
-      if gain > 0 and lacking[i] > 0 {
+      if gain > 0 and lacking[i] > 0 and not count.shown.is_blocked {
         taken.add(holding.owner.id)
         lacking[i] -= gain
       }
@@ -115,10 +147,11 @@ fn suggest(counts: [Count], holdings: [Holding]) -> Set<Text> {
   taken
 }
 
-table readiness(is_enough_on_the_day: Bool, is_enough_today: Bool) -> Readiness {
-  true  | _     => :ready
-  false | true  => :file_sooner
-  false | false => :short
+table readiness(is_enough_on_the_day: Bool, is_enough_today: Bool, is_blocked: Bool) -> Readiness {
+  true  | _     | _     => :ready
+  false | true  | _     => :file_sooner
+  false | false | false => :short
+  false | false | true  => :out_of_reach
 }
 
 fn why_not_behind(letters: [Letter], holding: Holding, kind: FilingKind, today: Date) -> Stance {

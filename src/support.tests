@@ -5,7 +5,7 @@ import ./ownership { owned_by }
 
 fn support_from(letters: [Letter], planned_for: Str) -> Support {
   sixths = owned_by(["ann", "bo", "cy", "di", "ed", "flo"].map(name => (name, "1/6")))
-  Support(sixths, letters, job_of([(:zoning, planned_for)]), day("2027-03-01"))
+  Support(sixths, letters, [], job_of([(:zoning, planned_for)]), day("2027-03-01"))
 }
 
 test "each owner who isn't behind a filing is listed with the reason" {
@@ -48,7 +48,7 @@ fn enough(support: Support) -> Text {
 
 fn at_mill_lane(letters: [Letter], filings: [(FilingKind, Str)]) -> Support {
   owners = owned_by([("cy", "1/6"), ("ann", "1/2"), ("bo", "1/3")])
-  Support(owners, letters, job_of(filings), day("2027-03-01"))
+  Support(owners, letters, [], job_of(filings), day("2027-03-01"))
 }
 
 test "for one filing, the largest owners who aren't yet behind it are suggested" {

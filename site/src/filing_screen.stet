@@ -8,7 +8,7 @@ import ../../src/jobs { ShownJob }
 import ./filing_record { FilingRecord }
 import ./layout { Shell }
 import ./job_dialogs { EditJobDialog }
-import ./job_support { Backers, Verdict, WorthAsking }
+import ./job_support { Backers, Declines, Verdict, WorthAsking }
 import ./shares { ReadinessBadge }
 
 view FilingScreen(lot_id: Text, id: Text) at "/filings/{lot_id}/{id}" in Shell {
@@ -40,6 +40,7 @@ view JobScreen(job: ShownJob) {
     for filing in job.support.filings { <Verdict job={job} filing={filing}/> }
   </div>
   <div class="columns top"><WorthAsking job={job}/><Backers support={job.support}/></div>
+  if not job.declines.is_empty() { <Declines job={job}/> }
   if @is_editing {
     <EditJobDialog job={job} on.close={@is_editing = false}/>
   }

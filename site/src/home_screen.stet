@@ -38,6 +38,9 @@ view Desk(desk: Overview, owned: List<OwnProperty>) {
       <div>
         <dt>"Waiting for letters"</dt><dd>"{desk.jobs.count(it => it.readiness is :short)}"</dd>
       </div>
+      <div>
+        <dt>"Out of reach"</dt><dd>"{desk.jobs.count(it => it.readiness is :out_of_reach)}"</dd>
+      </div>
       <div><dt>"Lots"</dt><dd>"{desk.lot_count}"</dd></div>
     </dl>
     <section>

@@ -3,6 +3,7 @@ import avatar { Avatar }
 import icons { Icon }
 import locale
 import widgets/toasts
+import ../../share/fraction { Fraction }
 import ../../share/kinds { FilingKind }
 import ../../src/jobs { ShownJob }
 import ../../src/requests
@@ -64,13 +65,23 @@ fn advice(filing: FilingSupport) -> Text {
   if filing.readiness is :ready {
     "That's more than half, and the letters keep it so through {last_day}."
   } else {
-    "You have more than half today, but only through {last_day}. File by then, or ask for longer letters."
+    way = if filing.is_blocked {
+      "File by then, since the owners of {share_text(filing.against)} of the lot have said no."
+    } else {
+      "File by then, or ask for longer letters."
+    }
+
+    "You have more than half today, but only through {last_day}. {way}"
   }
 }
 
 fn advice_while_short(filing: FilingSupport) -> Text {
-  if filing.behind.denominator == 2 { "Exactly half isn't enough." } else { "You need more than half." }
+  if filing.is_blocked {
+    "The owners of {share_text(filing.against)} of the lot have said no, so you can't reach more than half."
+  } else if filing.behind.denominator == 2 { "Exactly half isn't enough." } else { "You need more than half." }
 }
+
+fn share_text(share: Fraction) -> Text { if share.denominator == 1 { "all" } else { "{share}" } }
 
 pub view WorthAsking(job: ShownJob) {
   live others = job.support.owners.filter(owner => not owner.to_ask.is_empty())
@@ -116,7 +127,8 @@ fn suggestion(support: Support) -> Text? {
     else => "Letters from the {labels.size} suggested owners"
   }
 
-  "{whose} would do it."
+  blocked = support.filings.filter(it => it.is_blocked).map(it => it.kind)
+  if blocked.is_empty() { "{whose} would do it." } else { "{whose} would do it, apart from: {kinds.labels(blocked)}." }
 }
 
 view AskButton(job: ShownJob, owner: OwnerStance) {
@@ -148,6 +160,28 @@ pub view Backers(support: Support) {
   </section>
 }
 
+pub view Declines(job: ShownJob) {
+  <section class="declines">
+    <h2>"Declined"</h2>
+    <ul class="list">
+      for i, no in job.declines key i {
+        <li>
+          <div>
+            <span class="who">"{no.owner} · " <b>"{no.share}"</b></span>
+            <small>"{no.kind.label}: Said no on {locale.date(no.declined_on)}"</small>
+            if not no.reason.is_blank() { <small class="reason">{no.reason}</small> }
+          </div>
+          if no.is_set_aside {
+            <span class="badge">"Set aside by their letter"</span>
+          } else if not job.plan.filings.any(it => it.kind == no.kind) {
+            <span class="badge">"No longer in the job"</span>
+          }
+        </li>
+      }
+    </ul>
+  </section>
+}
+
 view OwnerLines(owner: OwnerStance, stances: List<KindStance>, children: view()) {
   <Avatar name={owner.name} aria-hidden="true"/>
   <div>
@@ -168,6 +202,7 @@ fn lines_for(stances: [KindStance]) -> List<Text> {
 fn describe(stance: Stance) -> Text {
   match stance {
     :behind(until) => "Letter runs through {locale.date(until)}"
+    :declined => "Declined"
     :ends_too_soon(until) => "Letter ends too soon, on {locale.date(until)}"
     :expired(until) => "Letter ended on {locale.date(until)}"
     :withdrew => "Withdrew their letter"

@@ -1,7 +1,7 @@
 import ../share/fraction { share }
 import ./helpers { day, job_of }
 import ./letter { letter_from }
-import ./ownership { owned_by }
+import ./ownership { Owner, owned_by, person }
 
 fn support_from(letters: [Letter], planned_for: Str) -> Support {
   sixths = owned_by(["ann", "bo", "cy", "di", "ed", "flo"].map(name => (name, "1/6")))
@@ -83,4 +83,57 @@ test "an owner who would only add to a filing that has enough is passed over" {
   )
 
   expect suggested(support) == "ann" and enough(support) == "ann"
+}
+
+// How an owner has answered about one filing. A short letter ends before the filing's day.
+type Cover = no_letter | short_letter | full_letter
+data Answer { cover: Cover, has_declined: Bool }
+type Weight = Int where 1 <= it <= 5
+data Heir { weight: Weight, zoning: Answer, plumbing: Answer }
+type Heirs = List<Heir> where 1 <= it.size <= 6
+
+// As it would be if each of `agreeing` granted all that they're worth asking about.
+fn support_of(heirs: [Heir], agreeing: [OwnerStance]) -> Support {
+  var shares = List<(Owner, Fraction)>(), letters = List<Letter>(), noes = List<Decline>()
+  for i, heir in heirs {
+    shares.push((person("heir{i}"), share("{heir.weight}/{heirs.sum(it => Int(it.weight))}")))
+    for (kind, answer) in [(FilingKind.zoning, heir.zoning), (FilingKind.plumbing, heir.plumbing)] {
+      until = if answer.cover is :full_letter { "2027-04-15" } else { "2027-04-14" }
+      if answer.cover is not :no_letter { letters.push(letter_from("heir{i}", [kind], until)) }
+      if answer.has_declined {
+        noes.push(Decline {
+          owner_id: "heir{i}",
+          tenure: 0,
+          agent_id: "rita",
+          kind,
+          reason: "",
+          declined_at: Moment.epoch(),
+        })
+      }
+    }
+  }
+
+  for owner in agreeing {
+    letters.push(letter_from(owner.name, owner.to_ask.map(it => it.kind), "2027-05-15"))
+  }
+
+  job = job_of([(:zoning, "2027-04-15"), (:plumbing, "2027-04-15")])
+  Support(Ownership(shares), letters, noes, job, day("2027-03-01"))
+}
+
+test "the advice comes true when it's followed, and gives up only on what can't be had" (
+  heirs: Heirs,
+) {
+  support = support_of(heirs, [])
+  with_everyone = support_of(heirs, support.owners)
+  with_suggested = support_of(heirs, support.owners.filter(it => it.is_suggested))
+  for i, filing in support.filings {
+    expect (with_everyone.filings[i].readiness is :ready) != filing.is_blocked
+    expect (with_suggested.filings[i].readiness is :ready) != filing.is_blocked
+  }
+
+  for owner in support.owners {
+    expect owner.is_enough
+      == (support.readiness is not :ready and support_of(heirs, [copy owner]).readiness is :ready)
+  }
 }

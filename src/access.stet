@@ -159,8 +159,8 @@ pub fn find_history(user: User, stored: Private<Lot>) -> History? {
   History { property: lot.property, transfers, tenure_ends: own_ends }
 }
 
-// All that an owner may see of a job: its title, the filings that they've been asked about, and those
-// of their own noes that no sale has ended.
+// All that an owner may see of a job: its title, the filings that they've been asked about, and
+// those of their own noes that no sale has ended.
 pub data AskedJob { id: Text, title: Text, works: List<Work>, declines: List<Decline> }
 
 // A job only reaches an owner by a request.
@@ -171,7 +171,8 @@ pub fn asked_about(db: State, user: User, owned: OwnedLot) -> List<AskedJob> {
 pub fn find_asked_job(db: State, user: User, owned: OwnedLot, id: Str) -> AskedJob? {
   (found, owner_id) = (try db.jobs.get((owned.id, id)), owned.holding.owner.id)
   if not found.last_asked.has(owner_id) { return none }
-  own_noes = declines_of(db, user, owned.id, id, owner_id).filter(no => no.speaks_for(owned.holding))
+  own_noes =
+    declines_of(db, user, owned.id, id, owner_id).filter(no => no.speaks_for(owned.holding))
   AskedJob { id, title: found.title, works: found.asked_of(owner_id), declines: own_noes }
 }
 
@@ -296,7 +297,13 @@ pub fn declines(db: State, user: User, lot_id: Str, job_id: Str) -> List<Decline
   rows.filter_map(stored => visible_decline(user, stored))
 }
 
-pub fn declines_of(db: State, user: User, lot_id: Str, job_id: Str, owner_id: Str) -> List<Decline> {
+pub fn declines_of(
+  db: State,
+  user: User,
+  lot_id: Str,
+  job_id: Str,
+  owner_id: Str,
+) -> List<Decline> {
   rows = db.declines.all().under((lot_id, job_id, owner_id)).values()
   rows.filter_map(stored => visible_decline(user, stored))
 }

@@ -88,6 +88,7 @@ fn pry(mill: MillLane, plan_id: Str, letter_id: Str, outsiders: [TestClient]) {
     expect outsider.send(Server.letters.one(mill.id, letter_id)) fails _
     expect outsider.send(Server.letters.withdraw(mill.id, letter_id)) fails _
     expect outsider.send(Server.filings.one(mill.id, plan_id)) fails _
+    expect outsider.send(Server.declines.take_back(mill.id, plan_id, :zoning)) fails _
     expect outsider.send(filing) fails _
     expect outsider.send(selling) fails _
   }
@@ -116,6 +117,34 @@ test "a co-owner, a former owner or another agent can't tell that an owner has w
     call = Server.letters.withdraw(mill.id, letter_id)
     _ = worlds.secretly(owner: mill.ann, outsiders: outsiders, () => mill.ann.post_call(call))
     _ = grant(mill, mill.bo, [:zoning], "2027-06-30")
+    pry(mill, id, letter_id, outsiders)
+  })
+}
+
+test "a co-owner, a buyer, another agent or an admin can't tell that an owner has said no"
+    with scenarios {
+  set_time_limit(10m)
+  is_taking_back = each(false, true)
+  two_worlds.run(play, worlds => {
+    (mill, di) = (mill_lane(), joined("di"))
+    (id, letter_id) =
+      (helpers.rear_extension(mill), grant(mill, mill.bo, [:alteration], "2027-06-30"))
+    _ = helpers.ask_all(mill, id)
+    outsiders = [copy mill.ann, di, agent("sam"), signed_in("admin")]
+    declining = Server.declines.add(mill.id, id, [:plumbing, :electrical], "Too noisy")
+    taking_back = Server.declines.take_back(mill.id, id, :plumbing)
+    if is_taking_back { mill.bo.send(declining) }
+    _ = worlds.secretly(owner: mill.bo, outsiders: outsiders, () => {
+      mill.bo.post_call(if is_taking_back { taking_back } else { declining })
+    })
+
+    sell(mill, "bo", "di", "1/6")
+    _ = helpers.ask_all(mill, id)
+    for outsider in outsiders {
+      expect outsider.send(taking_back) fails _
+      _ = outsider.post_call(declining)
+    }
+
     pry(mill, id, letter_id, outsiders)
   })
 }
@@ -219,6 +248,7 @@ fn fill_register(name: Str, rita: TestClient, owner: TestClient) {
   _ = grant(mill, owner, [:alteration], "2027-06-30")
   _ = rita.send(recording(mill, helpers.plan(mill, :alteration, "2027-04-15")))
   job_id = helpers.rear_extension(mill)
+  helpers.replan(mill, job_id, [(:plumbing, "2027-04-15"), (:electrical, "2027-05-10")])
   rita.send(Server.requests.ask(id, job_id, owner_id(mill, "owner-{name}")))
   helpers.say_no(mill, owner, job_id, [:plumbing, :electrical])
   owner.send(Server.declines.take_back(id, job_id, :electrical))

@@ -5,12 +5,12 @@ import server/scenarios { checkpoint, move_clock, stored_rows, wait }
 import ./account { signed_in }
 import ./corrections
 import ./helpers {
-  MillLane, accepted, readings, suggested_for, table_rows, all_three, ask_all, cards, grant,
-  mail_to, mill_lane, own_noes, owner_id, plan, rear_extension, recording, replan, requests_to,
-  say_no, says, sell, shown_job, shown_lot, totals,
+  MillLane, plan_of, accepted, readings, suggested_for, table_rows, all_three, ask_all, cards,
+  grant, mail_to, mill_lane, own_noes, owner_id, plan, rear_extension, recording, replan,
+  requests_to, say_no, says, sell, shown_job, shown_lot, totals,
 }
 import ./filings
-import ./jobs
+import ./jobs { Plan }
 import ./letters
 import ./main { play }
 import ./people { agent, id_of }
@@ -69,6 +69,53 @@ test "an owner declines two filings in one mail, and isn't asked about them agai
       and e.message == "There's nothing to ask bo about in this job."
     expect ask_all(mill, id) == 2
     expect ["ann", "bo", "cy"].map(name => mail_to(name, since).size) == [1, 0, 1]
+  })
+}
+
+test "a request's mail and card are the same, whatever the other owners have answered" {
+  play(() => {
+    (mill, id) = all_asked()
+    page = mill.cy.send(Server.properties.one(mill.id))
+    for owner in [copy mill.ann, copy mill.bo] {
+      match each("nothing", "granted", "declined") {
+        "granted" => { _ = grant(mill, owner, all_three, "2027-06-30") }
+        "declined" => say_no(mill, owner, id, all_three, reason: "Too noisy")
+        else => {}
+      }
+    }
+
+    wait(24h)
+    since = checkpoint()
+    _ = ask_all(mill, id)
+    expect mill.cy.send(Server.properties.one(mill.id)).stake == page.stake
+    expect mail_to("cy", since) is [text]
+      and text.lines() == [
+        "rita asks for your letter of authority, as an owner of 12 Mill Lane.",
+        "",
+        "Work: Rear extension",
+        "Alteration filing, planned for 2027-03-15",
+        "Plumbing filing, planned for 2027-04-15",
+        "Electrical filing, planned for 2027-05-10",
+        "",
+        "It's your choice. You can grant a letter, say no to any of these, or do nothing.",
+        "",
+        "Sign in at https://app.example",
+      ]
+  })
+}
+
+test "what's typed in one job's no doesn't turn up in another's" with test_tabs {
+  play(() => {
+    (mill, _) = all_asked()
+    other_plan = Plan { ..plan_of([(:plumbing, "2027-04-15")]), title: "Boiler" }
+    expect ask_all(mill, mill.rita.send(Server.jobs.add(mill.id, other_plan))) == 3
+    tab = mill.bo.open_tab("/")
+    tab.click("Say no to Rear extension")
+    tab.click("Plumbing")
+    tab.type("Reason (optional)", "Too noisy")
+    if each(true, false) { tab.click("Cancel") } else { tab.reload() }
+    tab.click("Say no to Boiler")
+    expect tab.value("Reason (optional)") == "" and not tab.is_checked("Plumbing")
   })
 }
 

@@ -248,7 +248,7 @@ fn fill_register(name: Str, rita: TestClient, owner: TestClient) {
   _ = grant(mill, owner, [:alteration], "2027-06-30")
   _ = rita.send(recording(mill, helpers.plan(mill, :alteration, "2027-04-15")))
   job_id = helpers.rear_extension(mill)
-  helpers.replan(mill, job_id, [(:plumbing, "2027-04-15"), (:electrical, "2027-05-10")])
+  helpers.replan(mill, job_id, FilingKind.all.map(kind => (kind, "2027-04-15")))
   rita.send(Server.requests.ask(id, job_id, owner_id(mill, "owner-{name}")))
   helpers.say_no(mill, owner, job_id, [:plumbing, :electrical])
   owner.send(Server.declines.take_back(id, job_id, :electrical))

@@ -2,6 +2,7 @@
 part tenures
 
 import server/private_rows { Private }
+import ./decline { Decline, DeclineKey }
 import ./filing { Filing }
 import ./letter { Letter }
 import ./lot { Lot }
@@ -139,15 +140,18 @@ pub fn only_owners_change_noes(before: State, after: State, user_id: Str) -> Boo
 
 pub fn new_noes_are_true(before: State, after: State, now: Moment) -> Bool {
   after.declines.all_changes(before.declines, (key, _, new_row) => {
-    stored = new_row else return true
-    no = inside(stored)
-    stored.owner == key.2
-      and no.owner_id == key.2
-      and no.kind.name == key.3
-      and tenure_of(before, key.0, key.2) == no.tenure
-      and before.lots.get(key.0)?.owner == no.agent_id
-      and no.declined_at == now
+    is_true_no(before, key, new_row else return true, now)
   })
+}
+
+pub fn is_true_no(db: State, key: DeclineKey, stored: Private<Decline>, now: Moment) -> Bool {
+  no = inside(stored)
+  stored.owner == key.2
+    and no.owner_id == key.2
+    and no.kind.name == key.3
+    and tenure_of(db, key.0, key.2) == no.tenure
+    and db.lots.get(key.0)?.owner == no.agent_id
+    and no.declined_at == now
 }
 
 pub fn new_filings_are_authorized(before: State, after: State, user_id: Str) -> Bool {

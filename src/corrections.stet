@@ -25,8 +25,8 @@ export mutation set_property(
 export mutation remove_lot(user: User, edit db: State, id: Text, seen: Seen<Property>) {
   seen.check_unchanged(access.kept_lot(db, user, id).lot.property)
   check_has_no_letters(db, id)
-  for (_, job_id) in db.jobs.all().under(id).keys() { db.remove_job(id, job_id) }
-
+  _ = db.declines.remove_range(:under(id))
+  _ = db.jobs.remove_range(:under(id))
   db.lots.remove(id)
 }
 

@@ -4,8 +4,9 @@ import server/backend { Tx, User }
 import server/private_rows { Private }
 import ../share/kinds { FilingKind }
 import ./access { AskedJob, OwnedLot }
+import ./allowed_changes
 import ./asking
-import ./decline { Decline, Reason }
+import ./decline { Decline, DeclineKey, Reason }
 import ./notices
 import ./state { State }
 
@@ -31,6 +32,13 @@ export mutation add(
 
   chosen = on_card.map(work => work.kind).filter(kind => declined.has(kind))
   for kind in chosen {
+    invariant every key: DeclineKey {
+      identical(db.declines.row(key), (old db).declines.row(key))
+        or (key.2 == user.id
+          and db.declines.row(key) is some(stored)
+          and allowed_changes.is_true_no(old db, key, stored, tx.now))
+    }
+
     db.declines.put((lot_id, job_id, user.id, kind.name), Private(user.id, Decline {
       owner_id: user.id,
       tenure: owned.holding.tenure,

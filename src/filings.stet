@@ -79,12 +79,12 @@ export mutation record(
 
   rest = job.without(kind)
   id = if rest is none { job_id } else { tx.new_id() }
-  db.filings.insert((lot_id, id), Private(user.id, filing))
   match rest {
     some(left) => db.jobs.put((lot_id, job_id), left)
     none => db.remove_job(lot_id, job_id)
   }
 
+  db.filings.insert((lot_id, id), Private(user.id, filing))
   tell_backers(edit tx, filing)
   id
 }

@@ -151,7 +151,9 @@ pub fn plan(mill: MillLane, kind: FilingKind, planned_for: Str) -> Text {
 }
 
 pub fn rear_extension(mill: MillLane) -> Text {
-  plan_job(mill, [(:alteration, "2027-03-15"), (:plumbing, "2027-04-15"), (:electrical, "2027-05-10")])
+  plan_job(mill, [
+    (:alteration, "2027-03-15"), (:plumbing, "2027-04-15"), (:electrical, "2027-05-10"),
+  ])
 }
 
 pub const all_three: List<FilingKind> = [:alteration, :plumbing, :electrical]
@@ -180,9 +182,17 @@ pub fn suggested_for(mill: MillLane, id: Str) -> Text {
   shown_job(mill, id).support.owners.filter(it => it.is_suggested).map(it => it.name).join(" ")
 }
 
-pub fn ask_all(mill: MillLane, id: Str) -> Int { mill.rita.send(Server.requests.ask_all(mill.id, id)) }
+pub fn ask_all(mill: MillLane, id: Str) -> Int {
+  mill.rita.send(Server.requests.ask_all(mill.id, id))
+}
 
-pub fn say_no(mill: MillLane, owner: TestClient, id: Str, declined: [FilingKind], reason: Reason = "") {
+pub fn say_no(
+  mill: MillLane,
+  owner: TestClient,
+  id: Str,
+  declined: [FilingKind],
+  reason: Reason = "",
+) {
   owner.send(Server.declines.add(mill.id, id, declined, reason))
 }
 

@@ -7,7 +7,7 @@ import server/private_rows { Private }
 import server/saved_state
 import server/store
 import ./allowed_changes { has_only_past_tenures }
-import ./decline { Decline }
+import ./decline { Decline, DeclineKey }
 import ./filing { Filing }
 import ./job { Job }
 import ./letter { Letter }
@@ -44,8 +44,8 @@ pub type State {
 
   pub jobs: store.Table<(Text, Text), Job> = store.Table(),  // by the lot's id and its own
 
-  // By the ids of the lot, the job and the owner, and the kind's name. A no's row is its owner's.
-  pub declines: store.Table<(Text, Text, Text, Text), Private<Decline>> = store.Table(),
+  // A no's row belongs to the owner who gave it.
+  pub declines: store.Table<DeclineKey, Private<Decline>> = store.Table(),
 
   // By the lot's id and its own. A filing's row belongs to the agent who recorded it.
   pub filings: store.Table<(Text, Text), Private<Filing>> = store.Table(),
@@ -57,8 +57,7 @@ pub State is store.Tables { jobs as "plans" }
 
 // Its noes go with it.
 pub fn State.remove_job(edit self, lot_id: Str, id: Str) {
-  for key in @declines.all().under((lot_id, id)).keys() { @declines.remove(key) }
-
+  _ = @declines.remove_range(:under((lot_id, id)))
   @jobs.remove((lot_id, id))
 }
 

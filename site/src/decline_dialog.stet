@@ -19,7 +19,12 @@ pub view DeclineDialog(lot_id: Str, agent_name: Str, request: Request, on.close)
       <fieldset name="declined" class="kinds" aria-label="Filings to decline">
         for filing in request.filings {
           <label>
-            <input type="checkbox" name="declined" value={filing.kind.name} aria-label={filing.kind.label}/>
+            <input
+              type="checkbox"
+              name="declined"
+              value={filing.kind.name}
+              aria-label={filing.kind.label}
+            />
             <span>
               {filing.kind.label}
               <small class="muted">"Planned for {locale.date(filing.planned_for)}"</small>

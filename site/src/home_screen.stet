@@ -61,10 +61,12 @@ view FirstSteps() {
       <b>"Record a lot. "</b> "Enter its owners and their shares. Each is invited to sign in."
     </li>
     <li>
-      <b>"Plan a job. "</b> "See which owners are behind each of its filings, and ask the others for a letter."
+      <b>"Plan a job. "</b>
+      "See which owners are behind each of its filings, and ask the others for a letter."
     </li>
     <li>
-      <b>"Record each filing. "</b> "Once you have more than half, it keeps that authority for good."
+      <b>"Record each filing. "</b>
+      "Once you have more than half, it keeps that authority for good."
     </li>
   </ol>
 }

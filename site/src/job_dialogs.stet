@@ -67,7 +67,12 @@ view PlanFields(edit plan: Draft<Plan>) {
   for i, filing in @plan.filings {
     label = filing.kind.value()?.label else continue
     <div class="filing-fields">
-      <Field label="{label}: day to file" type="date" value={edit @plan.filings[i].planned_for} required/>
+      <Field
+        label="{label}: day to file"
+        type="date"
+        value={edit @plan.filings[i].planned_for}
+        required
+      />
       <button
         type="button"
         class="ghost icon"

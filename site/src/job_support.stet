@@ -1,4 +1,5 @@
-// Whether each of a job's filings has enough of the owners behind it, and whom to ask if it doesn't.
+// Whether each of a job's filings has enough of the owners behind it, and whom to ask if it
+// doesn't.
 import avatar { Avatar }
 import icons { Icon }
 import locale
@@ -78,10 +79,16 @@ fn advice(filing: FilingSupport) -> Text {
 fn advice_while_short(filing: FilingSupport) -> Text {
   if filing.is_blocked {
     "The owners of {share_text(filing.against)} of the lot have said no, so you can't reach more than half."
-  } else if filing.behind.denominator == 2 { "Exactly half isn't enough." } else { "You need more than half." }
+  } else if filing.behind.denominator == 2 {
+    "Exactly half isn't enough."
+  } else {
+    "You need more than half."
+  }
 }
 
-fn share_text(share: Fraction) -> Text { if share.denominator == 1 { "all" } else { "{share}" } }
+fn share_text(share: Fraction) -> Text {
+  if share.denominator == 1 { "all" } else { "{share}" }
+}
 
 pub view WorthAsking(job: ShownJob) {
   live others = job.support.owners.filter(owner => not owner.to_ask.is_empty())
@@ -128,7 +135,11 @@ fn suggestion(support: Support) -> Text? {
   }
 
   blocked = support.filings.filter(it => it.is_blocked).map(it => it.kind)
-  if blocked.is_empty() { "{whose} would do it." } else { "{whose} would do it, apart from: {kinds.labels(blocked)}." }
+  if blocked.is_empty() {
+    "{whose} would do it."
+  } else {
+    "{whose} would do it, apart from: {kinds.labels(blocked)}."
+  }
 }
 
 view AskButton(job: ShownJob, owner: OwnerStance) {
@@ -155,7 +166,9 @@ pub view Backers(support: Support) {
     <h2>"Behind you"</h2>
     if @backers.is_empty() { <p class="muted">"No letter covers any of this job yet."</p> }
     <ul class="list">
-      for owner in @backers { <li><OwnerLines owner={owner} stances={owner.behind}/></li> }
+      for owner in @backers {
+        <li><OwnerLines owner={owner} stances={owner.behind}/></li>
+      }
     </ul>
   </section>
 }
@@ -194,7 +207,9 @@ view OwnerLines(owner: OwnerStance, stances: List<KindStance>, children: view())
 // Filings on which an owner stands alike share a line.
 fn lines_for(stances: [KindStance]) -> List<Text> {
   var alike = Map<Text, List<FilingKind>>()
-  for item in stances { alike.get_or_insert(describe(item.stance), []).push(item.kind) }
+  for item in stances {
+    alike.get_or_insert(describe(item.stance), []).push(item.kind)
+  }
 
   alike.map((reason, named) => "{kinds.labels(named)}: {reason}")
 }

@@ -27,7 +27,9 @@ view RequestCard(own: OwnProperty, wording: Wording, request: Request) {
         </p>
       }
     </div>
-    <button class="end" aria-label="Say no to {request.title}" on.click={@is_declining = true}>"Say no"</button>
+    <button class="end" aria-label="Say no to {request.title}" on.click={@is_declining = true}>
+      "Say no"
+    </button>
     <button
       class="primary"
       aria-label="Review the letter for {request.title}"
@@ -37,9 +39,20 @@ view RequestCard(own: OwnProperty, wording: Wording, request: Request) {
     </button>
   </div>
   if @is_declining {
-    <DeclineDialog lot_id={own.id} agent_name={wording.agent_name} request={request} on.close={@is_declining = false}/>
+    <DeclineDialog
+      lot_id={own.id}
+      agent_name={wording.agent_name}
+      request={request}
+      on.close={@is_declining = false}
+    />
   }
   if @is_granting {
-    <GrantDialog own={own} wording={wording} request={request} on.close={@is_granting = false}/>
+    <GrantDialog
+      key={request.id}
+      own={own}
+      wording={wording}
+      request={copy request}
+      on.close={@is_granting = false}
+    />
   }
 }

@@ -17,7 +17,9 @@ pub view RecordDialog(job: ShownJob, proposal: Proposal, on.close) {
   <dialog.Dialog aria-label="Record this filing" on.close={on.close()}>
     <form
       on.submit={
-        _ = await Server.filings.record(job.lot_id, job.id, proposal.work.kind, @decision.seen, form)
+        _ = await Server.filings.record(
+          job.lot_id, job.id, proposal.work.kind, @decision.seen, form,
+        )
         toasts.show("The {@kind} filing is recorded.", kind: :success)
       }
     >

@@ -43,7 +43,12 @@ pub view Meter(behind: Fraction) {
 }
 
 pub view ReadinessBadge(readiness: Readiness) {
-  <span class="badge" class.success={readiness is :ready} class.warning={readiness is :file_sooner} class.danger={readiness is :out_of_reach}>
+  <span
+    class="badge"
+    class.success={readiness is :ready}
+    class.warning={readiness is :file_sooner}
+    class.danger={readiness is :out_of_reach}
+  >
     {readiness.label}
   </span>
 }

@@ -1,5 +1,6 @@
 #!/usr/bin/env python3
-"""Gives the built server a busy agent's register: 300 lots, one with 300 owners, and one with 300 transfers."""
+"""Gives the built server a busy agent's register: 300 lots, one with 300 owners, one with 300 transfers,
+and a job of six filings that 300 owners are asked about."""
 import http.cookiejar, json, os, socket, subprocess, tempfile, time, urllib.request
 
 with socket.socket() as probe:
@@ -72,6 +73,30 @@ def pass_a_lot_to_and_fro():
     assert [letter["status"] for letter in own["letters"]] == ["sold"] * 150
 
 
+def work_a_whole_job():
+    """The admin owns half, declines everything at full length, and then sets that aside."""
+    kinds = ["alteration", "new_building", "demolition", "electrical", "plumbing", "zoning"]
+    owners = [{"row": i, "name": f"Heir {i}", "email": f"heir{i}@example.com", "share": "1/598"} for i in range(299)]
+    owners.append({"row": 299, "name": "admin", "email": "admin@example.com", "share": "1/2"})
+    lot_id = call("lots/add", new_lot={"property": {"address": "Long Court", "parcel": "302"}, "owners": owners})
+    plan = {"title": "é" * 200, "filings": [{"kind": kind, "planned_for": "9999-12-31"} for kind in kinds]}
+    job_id = call("jobs/add", lot_id=lot_id, plan=plan)
+    assert call("requests/ask_all", lot_id=lot_id, id=job_id) == 300
+
+    def read_job():
+        [row] = call("lots/one", id=lot_id)["jobs"]
+        return row["readiness"], row["behind"]
+
+    call("declines/add", lot_id=lot_id, job_id=job_id, declined=kinds, reason="é" * 300)
+    assert read_job() == ("out_of_reach", "0")
+    call("declines/take_back", lot_id=lot_id, job_id=job_id, kind="zoning")
+    stake = call("properties/one", id=lot_id)["stake"]
+    assert len(stake["declines"]) == 5 and [len(card["filings"]) for card in stake["requests"]] == [1]
+    call("letters/grant", lot_id=lot_id, seen=stake["wording"], terms={"kinds": kinds, "until": "9999-12-31"})
+    assert read_job() == ("short", "1/2")
+    call("jobs/drop", lot_id=lot_id, id=job_id, seen=plan)
+
+
 with tempfile.TemporaryDirectory() as folder:
     settings = {
         "PORT": str(port), "DATA": f"{folder}/data", "SMTP": "log",
@@ -82,6 +107,7 @@ with tempfile.TemporaryDirectory() as folder:
         wait_until_serving()
         fill_and_read_back()
         pass_a_lot_to_and_fro()
+        work_a_whole_job()
     finally:
         server.kill()
         server.wait()

@@ -1,8 +1,7 @@
 # Notes
 
 ## Open questions
-- If a filing is removed from a job, or recorded, and its kind is then added again, have the owners been asked about the new one? The ticket only says that a no stays. For now they haven't, so it's off their cards until the agent asks again.
-- A job has a total for each filing, and the ticket gives its row in a list none. For now the row keeps its meter, which shows the lowest of them.
+- If a mistaken transfer took all of its seller's share, should undoing it bring back their letters and noes? The ticket wants each job as it would have been, but rules 5 and 10 say that those never come back, and it doesn't name them. The seller was told that their letters had ended, and couldn't withdraw them, and an undo can come at any time after. So for now the share comes back and they don't: the seller starts afresh, like anyone who buys in again, and the agent is told so before she confirms.
 
 ## Rules that must always hold
 1. A lot's shares are exact fractions, and always total one.
@@ -16,14 +15,16 @@
 9. An owner sees only the transfers that they were party to, and nothing in them or their mail gives away another person's email address or letters.
 10. Only an owner can give or take back their no. Nobody else but their agent sees it. It never passes to a buyer, or comes back to someone who buys in again.
 11. Nobody is asked about a filing that they've declined, and a request gives away nothing of another owner's letters or answers.
-12. Each person sees and does only this:
+12. An undo moves back exactly the share that the mistake moved, once, and nobody else's share changes.
+13. Only the lot's agent can undo a transfer. A refused undo changes nothing and mails nobody.
+14. Each person sees and does only this:
 
 | Who | Sees | Does |
 |-|-|-|
 | A visitor | The sign-in form | Joins or signs in |
 | An owner | The lots that they hold a share of, with their co-owners' names and shares. Their own letters and transfers, the requests sent to them, their own noes, and the filings that relied on their letters. Never a co-owner's letters, noes or email address | Grants and withdraws their own letters. Declines a filing, and takes that back |
 | A former owner | The lot's address and parcel number, their own letters and transfers, and the filings that relied on those letters. Nothing of who owns it now | Nothing more |
-| An agent | All about the lots that she recorded, and nothing about another agent's | Records lots and transfers, plans jobs, asks owners and records filings |
+| An agent | All about the lots that she recorded, and nothing about another agent's | Records lots, records and undoes transfers, plans jobs, asks owners and records filings |
 | An admin | What an agent does, and the list of accounts | What an agent does. Also invites people, gives roles and disables accounts |
 
 ## Other rules
@@ -35,11 +36,15 @@
 - An agent can't record the same parcel number twice.
 - A lot can't move to another agent, since its letters name the first. The new agent records it afresh, and asks for her own letters.
 - The lots of an agent who has been demoted or disabled stand still. Their owners still see her requests, can still grant her letters or say no, and aren't told that she has gone. Her letters count again if she's given the role back.
-- A transfer is a sale, a gift, an inheritance or a correction, which all work alike. Its share is of the whole lot, and its deed can't be dated in the future. A mistaken one is put right by another.
+- A transfer is a sale, a gift, an inheritance or a correction, which all work alike. Its share is of the whole lot, and its deed can't be dated in the future. A mistaken one is put right by another, which the agent enters by hand or by undoing it.
+- Only a lot's latest transfer can be undone, however old it is, and not if it's itself an undoing. The agent confirms first, and is refused if another has been recorded since her screen showed the button.
+- An undo records a correction of the same share, from the buyer back to the seller, with the mistaken deed's date and their names as the lot now has them. It's mailed as any transfer is. The mistake stays in the agent's list and both of theirs, marked "Undone".
+- After an undo, the lot has the owners and shares that it had, and each job has the totals and advice that it would have had, apart from the open question above. Whatever was granted, withdrawn or declined meanwhile stands, unless it's from a buyer who is left with nothing.
+- An undo is refused while the seller's account is disabled, since it would give them a share.
 - A transfer's mail gives the property, the agent, the kind, both names, the share, the deed's date and what its reader now holds. A buyer who has a letter in force is told that it now speaks for the larger share. The mail is tried until the relay takes it.
 - An owner's page for a lot lists their own transfers, newest first, with the kind, both names as they were recorded, the share, the deed's date and the office's day of recording.
 - An invitation lasts a week. A seller or buyer who has never signed in gets one fresh one with each transfer's mail.
-- A transfer counts from when it's recorded, whatever its deed's date. A filing's record keeps its authority, but warns of any transfer that's recorded after it and dated on or before its day.
+- A transfer counts from when it's recorded, whatever its deed's date. A filing's record keeps its authority, but warns of any transfer that's recorded after it and dated on or before its day. It ignores a mistake and its undoing if both were recorded after it.
 - A letter counts from when it's granted until the end of its last day, in the office's time zone. It speaks for whatever its owner holds on the day, be that more or less than when they granted it.
 - An owner is stopped if their name, the agent's or the property changes as they read a new letter. A change to the job doesn't touch the terms that they were offered.
 - An owner can have any number of letters, and each stays on record for good. One that adds nothing to those in force is refused, so to authorize less, they withdraw first.
@@ -47,10 +52,11 @@
 - A letter reads "Ended by transfer" only if the transfer of the last of its owner's share was recorded on or before its last day, in the office's time zone. If that came later, it reads "Expired".
 - A job has a title and one to six planned filings of different kinds, each with its own day. Its agent can retitle or drop it, and add, redate or remove its filings, leaving at least one. A filing can't be added for a day that has passed, or moved to one.
 - A job's filings are totalled and recorded each on its own, in any order. Recording takes one off the job, and its kind can then be added again. The job ends with the last, and its link then opens that one's record.
+- Nobody has been asked about a filing that's removed or recorded and then added again, so it's off their cards until the agent asks again.
 - A plan from before there were jobs is a job of one filing, with the same link and requests.
 - A planned filing is totalled for its day, which is today once the planned day has passed. If it has more than half today but won't on its day, it reads "File sooner", and can be recorded now.
 - A filing is blocked if the owners whose no stands hold half or more. It then reads "Out of reach", or "File sooner" while it can be recorded today.
-- A job reads as its worst filing: "Out of reach", then "Not enough", "File sooner" and "Ready to file". A list has one row for each job, with that, its kinds, its earliest day and its lowest total. The overview counts jobs by how they read.
+- A job reads as its worst filing: "Out of reach", then "Not enough", "File sooner" and "Ready to file". A list has one row for each job, with that, its kinds, its earliest day and its lowest total. A row that reads "Not enough" or "Out of reach" also names any of its filings that can be recorded today. The overview counts jobs by how they read.
 - A filing is dated the day that it's recorded, and needs its majority then, so an agent can't reach back past a withdrawal.
 - An owner whose letter backed a filing is told so, and so knows that enough of the others did. Among few owners, that can say who.
 - An owner is worth asking about each filing that they haven't declined, and that no letter of theirs covers on its day, even if they've withdrawn one. A job's screen lists them largest first, with those filings. Once the job is ready, they're listed as not needed.

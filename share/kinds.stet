@@ -33,3 +33,5 @@ pub table Readiness | label: Str {
   short             | "Not enough"
   out_of_reach      | "Out of reach"
 }
+
+pub fn Readiness.is_enough_today(self) -> Bool { self is :ready | :file_sooner }

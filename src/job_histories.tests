@@ -5,7 +5,7 @@ import ../share/kinds { FilingKind }
 import ./declines
 import ./helpers {
   MillLane, ask_all, cards, grant, mail_to, mill_lane, own_noes, owner_id, plan_job, readings,
-  recording, replan, requests_to, say_no, sell, shown_job, suggested_for, totals,
+  recording, replan, requests_to, say_no, sell, shown_job, shown_lot, suggested_for, totals,
 }
 import ./letters
 import ./main { play }
@@ -240,6 +240,10 @@ fn Model.compare(self, mill: MillLane) {
   worst_first: List<Text> = ["Out of reach", "Not enough", "File sooner", "Ready to file"]
   expect readings(mill, @id) == each_reads + worst_first.filter(it => each_reads.has(it))[..1]
   expect suggested_for(mill, @id) == @suggested()
+
+  hides_some = each_reads.has("Out of reach") or each_reads.has("Not enough")
+  expect kinds.labels(shown_lot(mill).jobs[0].recordable)
+    == named(@kinds().filter(kind => hides_some and @behind(kind, @today) > 3))
 
   shown = shown_job(mill, @id)
   expect shown.support.owners.filter(it => not it.to_ask.is_empty()).map(it => {

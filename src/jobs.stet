@@ -15,7 +15,8 @@ import ./state { State }
 import ./support { Support }
 import ./tally { Tally }
 
-// `planned_for` is its earliest day, and `behind` is its lowest total.
+// `planned_for` is its earliest day, and `behind` is its lowest total. `recordable` has the filings
+// that can be recorded today, if `readiness` would hide that.
 pub data ListedJob {
   key id: Text,
   lot_id: Text,
@@ -26,6 +27,7 @@ pub data ListedJob {
   is_overdue: Bool,
   behind: Fraction,
   readiness: Readiness,
+  recordable: List<FilingKind>,
 }
 
 pub ListedJob is fields.Fields
@@ -36,6 +38,7 @@ pub fn listed(db: State, user: User, kept: KeptLot, today: Date) -> List<ListedJ
     declines = access.declines(db, user, kept.id, id)
     Support { readiness, filings, .. } = Support(ownership, letters, declines, job, today)
     weakest = filings.min_by(it => it.behind.parts_of(ownership.whole)) else panic("it has one")
+    recordable = filings.filter(it => it.readiness.is_enough_today()).map(it => it.kind)
     ListedJob {
       id,
       lot_id: kept.id,
@@ -46,6 +49,7 @@ pub fn listed(db: State, user: User, kept: KeptLot, today: Date) -> List<ListedJ
       is_overdue: filings[0].planned_for < today,
       behind: weakest.behind,
       readiness,
+      recordable: if readiness.is_enough_today() { [] } else { recordable },
     }
   })
 }

@@ -1,6 +1,9 @@
 import test_tabs { css }
 import server/scenarios { wait }
-import ./helpers { grant, mill_lane, new_lot, plan, says, sell, table_rows }
+import ./helpers {
+  ask_all, grant, mill_lane, new_lot, plan, readings, rear_extension, replan, say_no, says, sell,
+  table_rows,
+}
 import ./lots
 import ./main { play }
 import ./people { agent }
@@ -56,5 +59,44 @@ test "a filing that's short is counted as waiting, and drawn to scale" with test
     tab = mill.rita.open_tab("/")
     expect tab.texts(css(".stats dd")) == ["0", "0", "1", "0", "1"]
     expect tab.attribute(css(".meter > span"), "style") == "width: 25%;"
+  })
+}
+
+test "a row that's short names the filing that can be recorded today, while it can" with test_tabs {
+  play(() => {
+    mill = mill_lane()
+    replan(mill, plan(mill, :zoning, "2027-04-15"), [
+      (:zoning, "2027-04-15"), (:alteration, "2027-03-15"),
+    ])
+    _ = grant(mill, mill.ann, [:alteration], "2027-06-30")
+    cys_letter = grant(mill, mill.cy, [:alteration], "2027-06-30")
+    (overview, lots_jobs) =
+      (mill.rita.open_tab("/"), mill.rita.open_tab("/lots/{mill.id}?tab=planned"))
+    facts = "Alteration, Zoning | Mar 15, 2027 | 0 | Not enough"
+    news = "Alteration can be recorded today"
+    expect table_rows(overview) == ["Rear extension | 12 Mill Lane | {facts} {news}"]
+    expect table_rows(lots_jobs) == ["Rear extension | {facts} {news}"]
+
+    mill.cy.send(Server.letters.withdraw(mill.id, cys_letter))
+    wait(15s)
+    expect table_rows(overview) == ["Rear extension | 12 Mill Lane | {facts}"]
+    expect table_rows(lots_jobs) == ["Rear extension | {facts}"]
+  })
+}
+
+test "a row that's out of reach names a filing that's ready, and one to file sooner"
+    with test_tabs {
+  play(() => {
+    mill = mill_lane()
+    id = rear_extension(mill)
+    _ = ask_all(mill, id)
+    say_no(mill, mill.ann, id, [:electrical])
+    for owner in [copy mill.ann, copy mill.cy] {
+      _ = grant(mill, owner, [:alteration, :plumbing], "2027-03-31")
+    }
+
+    expect readings(mill, id) == ["Ready to file", "File sooner", "Out of reach", "Out of reach"]
+    expect table_rows(mill.rita.open_tab("/"))[0]
+      .ends_with("| 0 | Out of reach Alteration, Plumbing can be recorded today")
   })
 }

@@ -1,6 +1,7 @@
 // Planned jobs, with the soonest first.
 import locale
 import extra/data_table
+import ../../share/kinds
 import ../../src/jobs { ListedJob }
 import ./shares { Meter, ReadinessBadge }
 import ./tables { Pages }
@@ -12,7 +13,7 @@ pub view JobsTable(jobs: List<ListedJob>, shows_lot: Bool) {
     data_table.column("kinds", "Filings", cell_class: "wrap"),
     data_table.column("planned_for", "Earliest day"),
     data_table.column("behind", "Lowest total", sortable: false),
-    data_table.column("readiness", "Status"),
+    data_table.column("readiness", "Status", cell_class: "wrap"),
   ]
   live table = data_table.table(jobs, job => job.id, @columns, default_sort: "planned_for")
 
@@ -25,7 +26,13 @@ pub view JobsTable(jobs: List<ListedJob>, shows_lot: Bool) {
         </span>
         "planned_for" => "{locale.date(job.planned_for)}"
         "behind" => <Meter behind={job.behind}/>
-        "readiness" => <ReadinessBadge readiness={job.readiness}/>
+        "readiness" => <div>
+          <ReadinessBadge readiness={job.readiness}/>
+          if not job.recordable.is_empty() {
+            " "
+            <small class="hint success">"{kinds.labels(job.recordable)} can be recorded today"</small>
+          }
+        </div>
         else => "{@table.cell_text(job, field)}"
       }
     }

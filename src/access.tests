@@ -91,6 +91,7 @@ fn pry(mill: MillLane, plan_id: Str, letter_id: Str, outsiders: [TestClient]) {
     expect outsider.send(Server.declines.take_back(mill.id, plan_id, :zoning)) fails _
     expect outsider.send(filing) fails _
     expect outsider.send(selling) fails _
+    expect outsider.send(Server.transfers.undo(mill.id, seen)) fails _
   }
 }
 
@@ -243,6 +244,8 @@ fn fill_register(name: Str, rita: TestClient, owner: TestClient) {
     (name, "1/8"),
   ])))
   mill = MillLane { id, rita, ann: owner, bo: owner, cy: owner }
+  sell(mill, "owner-{name}", "buyer-{name}", "1/4")
+  helpers.undo(mill)
   sell(mill, "owner-{name}", "buyer-{name}", "1/8")
   owner.send(Server.letters.withdraw(id, grant(mill, owner, FilingKind.all, "2027-06-30")))
   _ = grant(mill, owner, [:alteration], "2027-06-30")

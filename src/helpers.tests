@@ -102,6 +102,13 @@ pub fn sell(mill: MillLane, seller: Str, buyer: Str, sold: Str) {
   record_deed(mill, sale(mill, seller, buyer, sold))
 }
 
+// The call that Rita's screen would send, if she opened it now.
+pub fn undoing(mill: MillLane) -> ExportCall<()> {
+  Server.transfers.undo(mill.id, Seen.of(Int(shown_lot(mill).transfers.size)))
+}
+
+pub fn undo(mill: MillLane) { mill.rita.send(undoing(mill)) }
+
 // The call that this person's screen would send, if they owned a share under their account's name.
 pub fn granting(
   mill: MillLane,

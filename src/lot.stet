@@ -15,7 +15,7 @@ pub type Parcel = Text
 pub data Property { address: Address, parcel: Parcel }
 
 // Seller and buyer stand for the two sides of a gift or an inheritance too. `share` is of the whole
-// lot, and `dated` is the date on the deed.
+// lot, and `dated` is the date on the deed. `is_undoing` says that it undoes the one before it.
 pub data Transfer {
   kind: TransferKind,
   seller: Owner,
@@ -23,6 +23,7 @@ pub data Transfer {
   share: Fraction,
   dated: Date,
   recorded_at: Moment,
+  is_undoing: Bool = false,
 }
 
 // The transfers are in the order that they were recorded, and are numbered from 1.
@@ -46,6 +47,26 @@ pub fn Lot.after(self, transfer: Transfer) -> Lot {
   Transfer { seller, buyer, share, .. } = transfer
   ownership = @ownership.after_transfer(seller.id, buyer, share, @transfers.size + 1)
   Lot { property: @property, ownership, transfers: @transfers + [transfer] }
+}
+
+// Only the latest transfer can be undone, and an undoing can't.
+pub fn Lot.undoable(self) -> Transfer? {
+  latest = try @transfers.last()
+  if latest.is_undoing { none } else { latest }
+}
+
+// The correction that would undo the latest transfer. A name may have been corrected since.
+pub fn Lot.undoing(self, now: Moment) -> Transfer? {
+  Transfer { seller, buyer, share, dated, .. } = try @undoable()
+  Transfer {
+    kind: :correction,
+    seller: @ownership.holdings.get(buyer.id)?.owner else buyer,
+    buyer: @ownership.holdings.get(seller.id)?.owner else seller,
+    share,
+    dated,
+    recorded_at: now,
+    is_undoing: true,
+  }
 }
 
 // One transfer has been added to the record, and the shares have moved just as it says.

@@ -85,7 +85,7 @@ fn own_property(db: State, user: User, id: Str, today: Date) -> OwnProperty {
 
 fn own_transfers(db: State, transfers: [Transfer]) -> List<OwnTransfer> {
   List.filled_by(transfers.size, i => {
-    Transfer { kind, seller, buyer, share, dated, recorded_at } = transfers[i]
+    Transfer { kind, seller, buyer, share, dated, recorded_at, .. } = transfers[i]
     OwnTransfer {
       number: i + 1,
       kind: kind.label,

@@ -1,4 +1,4 @@
-// Recording that a share has changed hands.
+// Recording that a share has changed hands, and undoing that.
 import calls { Seen }
 import email { Email }
 import time { Date }
@@ -36,10 +36,18 @@ export mutation record(
 ) -> After<Recording, ()> {
   access.check_agent(user)
   account_mail.check_can_send()
-  After(Recording { lot_id, seen_count, deed })
+  After(Recording { lot_id, seen_count, entry: :deed(deed) })
 }
 
-data Recording { lot_id: Text, seen_count: Seen<Int>, deed: Deed }
+// `seen_count` is as above, and so is the number of the transfer that she means to undo.
+export mutation undo(user: User, lot_id: Text, seen_count: Seen<Int>) -> After<Recording, ()> {
+  access.check_agent(user)
+  account_mail.check_can_send()
+  After(Recording { lot_id, seen_count, entry: :undoing })
+}
+
+type Entry = deed(Deed) | undoing
+data Recording { lot_id: Text, seen_count: Seen<Int>, entry: Entry }
 
 Recording is backend.Change {
   fn save(self, user: User, edit db: State, edit tx: Tx) {
@@ -61,24 +69,12 @@ Recording is backend.Change {
       "Another transfer has just been recorded. Check the shares, and try again.",
     )
 
-    Deed { kind, seller_id, buyer_name, buyer_email, share, dated } = @deed
-    if dated > db.today(tx.now) {
-      fail calls.invalid("Record a transfer once it has happened.", field: "dated")
+    transfer = match @entry {
+      :deed(deed) => from_deed(edit db, edit tx, lot, deed)
+      :undoing => undoing_in(db, edit tx, lot)
     }
 
-    seller = lot.ownership.holdings.get(seller_id)?.owner
-      else fail calls.invalid("They don't own any of this lot.", field: "seller_id")
-
-    // This comes first, or a buyer who is new would be invited twice.
-    if tx.members.by_name("{buyer_email}") is some(known) {
-      owner_accounts.renew_invitation(edit tx, known.id)
-    }
-
-    owner_accounts.renew_invitation(edit tx, seller.id)
-    buyer = owner_accounts.find_or_invite(edit db, edit tx, buyer_name, buyer_email)
-    check_address_is_theirs(lot, buyer)
-
-    transfer = Transfer { kind, seller, buyer, share, dated, recorded_at: tx.now }
+    Transfer { seller, buyer, .. } = transfer
     sold = lot.after(transfer) catch refusal { fail calls.invalid(refusal.sentence()) }
     (to_seller, to_buyer) = mail_texts(db, user, @lot_id, sold, transfer)
     notices.send_without_fail(
@@ -97,9 +93,44 @@ Recording is backend.Change {
   }
 }
 
+// This and the next also invite each side that has never signed in.
+fn from_deed(edit db: State, edit tx: Tx, lot: Lot, deed: Deed) -> Transfer {
+  Deed { kind, seller_id, buyer_name, buyer_email, share, dated } = deed
+  if dated > db.today(tx.now) {
+    fail calls.invalid("Record a transfer once it has happened.", field: "dated")
+  }
+
+  seller = lot.ownership.holdings.get(seller_id)?.owner
+    else fail calls.invalid("They don't own any of this lot.", field: "seller_id")
+
+  // This comes first, or a buyer who is new would be invited twice.
+  if tx.members.by_name("{buyer_email}") is some(known) {
+    owner_accounts.renew_invitation(edit tx, known.id)
+  }
+
+  owner_accounts.renew_invitation(edit tx, seller.id)
+  buyer = owner_accounts.find_or_invite(edit db, edit tx, buyer_name, buyer_email)
+  check_address_is_theirs(lot, buyer)
+  Transfer { kind, seller, buyer, share, dated, recorded_at: tx.now }
+}
+
+fn undoing_in(db: State, edit tx: Tx, lot: Lot) -> Transfer {
+  undoing = lot.undoing(tx.now) else fail calls.invalid("There's no transfer that can be undone.")
+
+  // The office may have moved to a time zone where it's still the day before.
+  if undoing.dated > db.today(tx.now) {
+    fail calls.invalid("That deed's date hasn't come yet in the office's time zone.")
+  }
+
+  owner_accounts.check_can_own(tx, undoing.buyer)
+  owner_accounts.renew_invitation(edit tx, undoing.buyer.id)
+  owner_accounts.renew_invitation(edit tx, undoing.seller.id)
+  undoing
+}
+
 // The seller's and the buyer's. `sold` is the lot after the transfer.
 fn mail_texts(db: State, agent: User, lot_id: Str, sold: Lot, transfer: Transfer) -> (Text, Text) {
-  Transfer { kind, seller, buyer, share, dated, recorded_at } = transfer
+  Transfer { kind, seller, buyer, share, dated, recorded_at, .. } = transfer
   agent_name = account.name_of(db, agent.id)
   facts = """
     {agent_name} has recorded a transfer of a share of {sold.property.address} ({sold.property.parcel}).

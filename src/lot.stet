@@ -55,6 +55,12 @@ pub fn Lot.undoable(self) -> Transfer? {
   if latest.is_undoing { none } else { latest }
 }
 
+// An undoing comes right after its mistake and is between the same two, so this works on the lot's
+// list, and on one owner's part of it.
+pub fn is_undone(transfers: [Transfer], place: Int) -> Bool {
+  transfers.get(place + 1)?.is_undoing == true
+}
+
 // The correction that would undo the latest transfer. A name may have been corrected since.
 pub fn Lot.undoing(self, now: Moment) -> Transfer? {
   Transfer { seller, buyer, share, dated, .. } = try @undoable()

@@ -13,7 +13,7 @@ import ./account_mail
 import ./filings { ListedFiling }
 import ./letter { Letter }
 import ./letters { ShownLetter }
-import ./lot { Lot, Property, Transfer }
+import ./lot { Lot, Property, Transfer, is_undone }
 import ./namesakes { Namesakes }
 import ./owner_accounts
 import ./ownership { Name, Owner, Ownership }
@@ -43,6 +43,8 @@ pub data ListedTransfer {
   buyer: Text,
   share: Fraction,
   dated: Date,
+  is_undone: Bool,
+  can_undo: Bool,
 }
 
 pub ListedTransfer is fields.Fields
@@ -108,6 +110,8 @@ fn listed_transfers(lot: Lot) -> List<ListedTransfer> {
       buyer: namesakes.label(buyer),
       share,
       dated,
+      is_undone: is_undone(lot.transfers, i),
+      can_undo: i + 1 == lot.transfers.size and lot.undoable() is not none,
     }
   })
 }

@@ -39,8 +39,8 @@ test "an agent can tell a father from a son on a plan's screen and in the list o
 
     tab.visit("/lots/{mill.id}?tab=transfers")
     expect table_rows(tab) == [
-      "Gift | ann | John Smith (jr@example.com) | 1/8 | Mar 1, 2027",
-      "Gift | ann | John Smith (john@example.com) | 1/4 | Mar 1, 2027",
+      "Gift | ann | John Smith (jr@example.com) | 1/8 | Mar 1, 2027 | Undo",
+      "Gift | ann | John Smith (john@example.com) | 1/4 | Mar 1, 2027 | ",
     ]
 
     anns = mill.ann.open_tab("/properties/{mill.id}")
@@ -112,6 +112,6 @@ test "a buyer is told apart from an owner of the same name who is in no transfer
     mill = mill_lane()
     give(mill, "cy", "jr", "1/4")
     expect table_rows(mill.rita.open_tab("/lots/{mill.id}?tab=transfers"))
-      == ["Gift | ann | cy (jr@example.com) | 1/4 | Mar 1, 2027"]
+      == ["Gift | ann | cy (jr@example.com) | 1/4 | Mar 1, 2027 | Undo"]
   })
 }

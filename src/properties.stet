@@ -8,7 +8,7 @@ import ./access { OwnedLot, Reliance }
 import ./asking
 import ./letter { Letter }
 import ./letters { ShownLetter, Wording }
-import ./lot { Property, Transfer }
+import ./lot { Property, Transfer, is_undone }
 import ./state { State }
 
 pub data CoOwner { name: Text, share: Fraction, is_me: Bool }
@@ -42,6 +42,7 @@ pub data OwnTransfer {
   share: Fraction,
   dated: Date,
   recorded_on: Date,
+  is_undone: Bool,
 }
 
 pub OwnTransfer is fields.Fields
@@ -94,6 +95,7 @@ fn own_transfers(db: State, transfers: [Transfer]) -> List<OwnTransfer> {
       share,
       dated,
       recorded_on: db.today(recorded_at),
+      is_undone: is_undone(transfers, i),
     }
   })
 }

@@ -40,7 +40,7 @@ test "an agent records a sale to a newcomer, and a gift to a co-owner" with test
     expect tab.texts(css("td b")) == ["ann", "2/3", "bo", "4/21", "di", "1/7"]
     tab.click("Transfers")
     expect table_rows(tab)
-      == ["Gift | cy | ann | 1/6 | Mar 1, 2027", "Sale | bo | di | 1/7 | Feb 10, 2027"]
+      == ["Gift | cy | ann | 1/6 | Mar 1, 2027 | Undo", "Sale | bo | di | 1/7 | Feb 10, 2027 | "]
   })
 }
 

@@ -1,14 +1,16 @@
 // Undoing a lot's latest transfer.
 import calls { Edit, Seen }
 import tasks
-import server/scenarios { checkpoint, kill, start, wait }
+import test_tabs { BrowserTab, css }
+import server/scenarios { TestClient, checkpoint, kill, start, wait }
 import ./account { signed_in }
 import ./corrections
 import ./helpers {
-  MillLane, ask_all, day, grant, mail_to, mill_lane, owner_id, plan, readings, record_deed, sale,
-  say_no, sell, shares, shown_lot, totals, undo, undoing,
+  MillLane, accepted, says, suggested_for, table_rows, ask_all, day, grant, mail_to, mill_lane,
+  owner_id, plan, readings, record_deed, sale, say_no, sell, shares, shown_lot, totals, undo,
+  undoing,
 }
-import ./main { play }
+import ./main { play, play_in }
 import ./ownership { Name }
 import ./people
 import ./people { agent }
@@ -163,5 +165,141 @@ test "an undo waits for the deed's day, if the office has moved to where that ha
     wait(1h)
     undo(mill)
     expect shares(mill) == first_shares
+  })
+}
+
+// ## The screens
+
+fn transfers_tab(mill: MillLane) -> BrowserTab {
+  mill.rita.open_tab("/lots/{mill.id}?tab=transfers")
+}
+
+fn own_page(mill: MillLane, owner: TestClient) -> BrowserTab {
+  owner.open_tab("/properties/{mill.id}")
+}
+
+const undone_rows: List<Text> = [
+  "Correction | bo | ann | 1/4 | Feb 20, 2027 | ",
+  "Sale Undone | ann | bo | 1/4 | Feb 20, 2027 | ",
+]
+
+test "the agent confirms an undo, and the mistake is marked in her list and both of theirs"
+    with test_tabs {
+  play(() => {
+    mill = mill_lane()
+    make_the_mistake(mill)
+    tab = transfers_tab(mill)
+    tab.click("Undo")
+    expect says(tab, "Undo the transfer of 1/4 from ann to bo?")
+    tab.click("Cancel")
+    expect table_rows(tab) == ["Sale | ann | bo | 1/4 | Feb 20, 2027 | Undo"]
+
+    tab.click("Undo")
+    tab.click("Undo transfer")
+    expect says(tab, "The transfer is undone.")
+    expect table_rows(tab) == undone_rows and shares(mill) == first_shares
+    for owner in [copy mill.ann, copy mill.bo] {
+      expect table_rows(own_page(mill, owner)) == undone_rows.map(row => "{row}Mar 1, 2027")
+    }
+
+    expect says(own_page(mill, mill.cy), "No share has been transferred to or from you.")
+  })
+}
+
+test "a newcomer whose purchase is undone owns nothing, and can read both transfers"
+    with test_tabs {
+  play(() => {
+    (mill, id) = with_zoning_job()
+    since = checkpoint()
+    sell(mill, "ann", "di", "1/4")
+    di = accepted("di", since)
+    _ = grant(mill, di, [:zoning], "2027-06-30")
+    expect totals(mill, id) == "1/4"
+
+    undo(mill)
+    expect shares(mill) == first_shares and totals(mill, id) == "0"
+    expect suggested_for(mill, id) == "ann bo"
+    tab = own_page(mill, di)
+    expect says(tab, "You no longer own a share of this lot.")
+    expect tab.texts(css(".letters .badge")) == ["Ended by transfer"]
+    expect table_rows(tab) == [
+      "Correction | di | ann | 1/4 | Mar 1, 2027 | Mar 1, 2027",
+      "Sale Undone | ann | di | 1/4 | Mar 1, 2027 | Mar 1, 2027",
+    ]
+  })
+}
+
+test "only the latest transfer has the button, and none does after an undo" with test_tabs {
+  play(() => {
+    mill = mill_lane()
+    make_the_mistake(mill)
+    record_deed(mill, Deed { ..sale(mill, "cy", "bo", "1/12"), kind: :gift })
+    (tab, mistake) = (transfers_tab(mill), "Sale | ann | bo | 1/4 | Feb 20, 2027 | ")
+    expect table_rows(tab) == ["Gift | cy | bo | 1/12 | Mar 1, 2027 | Undo", mistake]
+    tab.click("Undo")
+    tab.click("Undo transfer")
+    expect table_rows(tab) == [
+      "Correction | bo | cy | 1/12 | Mar 1, 2027 | ",
+      "Gift Undone | cy | bo | 1/12 | Mar 1, 2027 | ",
+      mistake,
+    ]
+    expect table_rows(own_page(mill, mill.ann)) == ["{mistake}Mar 1, 2027"]
+  })
+}
+
+test "a transfer that's recorded while she's confirming stops the undo" with test_tabs {
+  is_sent_first = each(false, true)
+  play(() => {
+    mill = mill_lane()
+    make_the_mistake(mill)
+    tab = transfers_tab(mill)
+    tab.click("Undo")
+    if is_sent_first {
+      tab.set_network(:late_request(5s))
+      tab.click("Undo transfer")
+    }
+
+    sell(mill, "cy", "bo", "1/12")
+    wait(8s)
+    expect not tab.is_visible("Undo transfer")
+    expect says(
+      tab,
+      if is_sent_first {
+        "Another transfer has just been recorded."
+      } else {
+        "This page changed before you could answer"
+      },
+    )
+    expect shares(mill) == "bo 2/3, ann 1/4, cy 1/12"
+  })
+}
+
+// The last build before undoing saved these, in a scene that made the mistake and nothing else.
+const old_journal: [u8] = embed "before_undo/state.0"
+const old_spare_journal: [u8] = embed "before_undo/state.1"
+const old_lot_id = "0668a13e0befe8b4d87bc0078897fee0"
+
+test "a mistake that an earlier build saved can be undone, and stays so after a restart"
+    with test_tabs {
+  files: [(Str, [u8])] = [("data/state.0", old_journal), ("data/state.1", old_spare_journal)]
+  play_in("UTC", files: files, () => {
+    // Each scene has the same idempotency keys, so a write has to wait for the saved ones to
+    // expire.
+    wait(48h)
+    mill = MillLane {
+      id: old_lot_id,
+      rita: signed_in("rita"),
+      ann: signed_in("ann"),
+      bo: signed_in("bo"),
+      cy: signed_in("cy"),
+    }
+
+    tab = transfers_tab(mill)
+    tab.click("Undo")
+    tab.click("Undo transfer")
+    tab.close()
+    kill()
+    start([])
+    expect shares(mill) == first_shares and table_rows(transfers_tab(mill)) == undone_rows
   })
 }

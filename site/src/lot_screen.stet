@@ -53,7 +53,7 @@ view LotScreen(id: Text, edit tab: Tab = :owners) at "/lots/{id}" in Shell {
       :letters => <LettersTable lot_id={id} granted={@lot.letters}/>
       :planned => <JobsTable jobs={@lot.jobs} shows_lot={false}/>
       :recorded => <FilingsTable recorded={@lot.filings} shows_lot={false}/>
-      :transfers => <TransfersTable transfers={@lot.transfers}/>
+      :transfers => <TransfersTable lot_id={id} transfers={@lot.transfers}/>
     }
   </tabs.Panel>
   if @is_correcting {

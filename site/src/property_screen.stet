@@ -9,6 +9,7 @@ import ../../src/properties { OwnTransfer, Stake }
 import ./grant_dialog { GrantDialog }
 import ./layout { Shell }
 import ./letter_screen { LetterBadge, WithdrawButton }
+import ./lot_transfers { KindOfTransfer }
 import ./owner_declines { OwnDeclines }
 import ./owner_requests { Requests }
 import ./shares { Share }
@@ -140,6 +141,7 @@ view OwnTransfers(transfers: List<OwnTransfer>) {
       <data_table.Table table={@table} label="Your transfers">
         view cell(transfer, field) {
           match field {
+            "kind" => <KindOfTransfer kind={transfer.kind} is_undone={transfer.is_undone}/>
             "dated" => "{locale.date(transfer.dated)}"
             "recorded_on" => "{locale.date(transfer.recorded_on)}"
             else => "{@table.cell_text(transfer, field)}"

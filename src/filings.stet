@@ -9,7 +9,7 @@ import ../share/kinds { FilingKind }
 import ./access
 import ./account
 import ./filing { Filing, Reference, Work }
-import ./lot { Lot, Property }
+import ./lot { Lot, Property, Transfer, is_undone }
 import ./namesakes { Namesakes }
 import ./notices
 import ./jobs { ShownJob }
@@ -127,8 +127,19 @@ fn Record.new(filing: Filing, lot: Lot) -> Record {
     agent_name,
     filed_on,
     authority: Authority(authority),
-    has_late_transfer: lot.transfers[transfer_count..].any(transfer => transfer.dated <= filed_on),
+    has_late_transfer: has_late(lot.transfers[transfer_count..], filed_on),
   }
+}
+
+// `later` were recorded after the filing. A mistake and its undoing cancel out if both are among
+// them, so an undoing only counts if it's the first.
+fn has_late(later: [Transfer], filed_on: Date) -> Bool {
+  for place, transfer in later {
+    is_canceled = is_undone(later, place) or (transfer.is_undoing and place > 0)
+    if transfer.dated <= filed_on and not is_canceled { return true }
+  }
+
+  false
 }
 
 // The record of a job's last filing takes over its id, so a screen that shows the job follows

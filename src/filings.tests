@@ -3,7 +3,7 @@ import test_tabs { css }
 import server/scenarios { kill, start, wait }
 import ./helpers {
   MillLane, day, grant, granting, mill_lane, new_lot, plan, record_deed, recording, sale, says,
-  sell, shown_lot, table_rows,
+  sell, shown_lot, table_rows, undo,
 }
 import ./letters
 import ./main { play }
@@ -376,6 +376,29 @@ test "a record warns just if it missed a deed that may have been signed before i
 
     // Only a deed from a later day was surely signed after the filing.
     expect record_of(mill, id)?.has_late_transfer == (not missed.all(days => days >= 1))
+  })
+}
+
+type UndoneDeeds = List<(DaysAfter, Bool)> where it.size <= 4
+
+test "a record's warning ignores just the mistakes that were both made and undone after it" (
+  undoes_counted: Bool,
+  missed: UndoneDeeds,
+) {
+  set_time_limit(5m)
+  play(() => {
+    mill = mill_lane()
+    id = ready_filing(mill).0
+    sell_by_deed_of(mill, 0)
+    _ = mill.rita.send(recording(mill, id))
+    wait(48h)
+    if undoes_counted { undo(mill) }
+    var is_late = undoes_counted
+    for (days, is_mistake) in missed {
+      sell_by_deed_of(mill, days)
+      if is_mistake { undo(mill) } else if days <= 0 { is_late = true }
+      expect record_of(mill, id)?.has_late_transfer == is_late
+    }
   })
 }
 

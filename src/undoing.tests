@@ -6,9 +6,9 @@ import server/scenarios { TestClient, checkpoint, kill, start, wait }
 import ./account { signed_in }
 import ./corrections
 import ./helpers {
-  MillLane, accepted, says, suggested_for, table_rows, ask_all, day, grant, mail_to, mill_lane,
-  owner_id, plan, readings, record_deed, sale, say_no, sell, shares, shown_lot, totals, undo,
-  undoing,
+  MillLane, recording, accepted, says, suggested_for, table_rows, ask_all, day, grant, mail_to,
+  mill_lane, owner_id, plan, readings, record_deed, sale, say_no, sell, shares, shown_lot, totals,
+  undo, undoing,
 }
 import ./main { play, play_in }
 import ./ownership { Name }
@@ -271,6 +271,37 @@ test "a transfer that's recorded while she's confirming stops the undo" with tes
       },
     )
     expect shares(mill) == "bo 2/3, ann 1/4, cy 1/12"
+  })
+}
+
+// The record's total, and whether it warns of a late transfer.
+fn record_reads(mill: MillLane, id: Str) -> (Text, Bool) {
+  tab = mill.rita.open_tab("/filings/{mill.id}/{id}")
+  (tab.texts(css(".sum b")).join(" "), says(tab, "was only recorded after it"))
+}
+
+test "a record stops warning of a mistake that's made and undone after it" with test_tabs {
+  play(() => {
+    (mill, id) = with_zoning_job()
+    for owner in [copy mill.ann, copy mill.cy] { _ = grant(mill, owner, [:zoning], "2027-06-30") }
+    _ = mill.rita.send(recording(mill, id))
+    make_the_mistake(mill)
+    expect record_reads(mill, id) == ("2/3", true)
+    undo(mill)
+    expect record_reads(mill, id) == ("2/3", false)
+  })
+}
+
+test "a record that counted a mistake keeps its total, and warns of the undoing" with test_tabs {
+  play(() => {
+    (mill, id) = with_zoning_job()
+    _ = grant(mill, mill.bo, [:zoning], "2027-06-30")
+    make_the_mistake(mill)
+    _ = mill.rita.send(recording(mill, id))
+    expect record_reads(mill, id) == ("7/12", false)
+    undo(mill)
+    expect record_reads(mill, id) == ("7/12", true)
+    expect totals(mill, plan(mill, :zoning, "2027-04-15")) == "1/3"
   })
 }
 

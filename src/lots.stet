@@ -36,6 +36,7 @@ export query list(user: User, db: State) -> List<ListedLot> {
 pub data ListedOwner { key id: Text, name: Name, email: Text, share: Fraction, parts: Int }
 pub ListedOwner is fields.Fields
 
+// `has_seller_left` says that they own none of the lot now.
 pub data ListedTransfer {
   number: Int,
   kind: Text,
@@ -45,6 +46,7 @@ pub data ListedTransfer {
   dated: Date,
   is_undone: Bool,
   can_undo: Bool,
+  has_seller_left: Bool,
 }
 
 pub ListedTransfer is fields.Fields
@@ -112,6 +114,7 @@ fn listed_transfers(lot: Lot) -> List<ListedTransfer> {
       dated,
       is_undone: is_undone(lot.transfers, i),
       can_undo: i + 1 == lot.transfers.size and lot.undoable() is not none,
+      has_seller_left: not lot.ownership.holdings.has(seller.id),
     }
   })
 }

@@ -6,9 +6,9 @@ import server/scenarios { TestClient, checkpoint, kill, start, wait }
 import ./account { signed_in }
 import ./corrections
 import ./helpers {
-  MillLane, recording, accepted, says, suggested_for, table_rows, ask_all, day, grant, mail_to,
-  mill_lane, owner_id, plan, readings, record_deed, sale, say_no, sell, shares, shown_lot, totals,
-  undo, undoing,
+  MillLane, own_noes, recording, accepted, says, suggested_for, table_rows, ask_all, day, grant,
+  mail_to, mill_lane, owner_id, plan, readings, record_deed, sale, say_no, sell, shares, shown_lot,
+  totals, undo, undoing,
 }
 import ./main { play, play_in }
 import ./ownership { Name }
@@ -191,6 +191,7 @@ test "the agent confirms an undo, and the mistake is marked in her list and both
     tab = transfers_tab(mill)
     tab.click("Undo")
     expect says(tab, "Undo the transfer of 1/4 from ann to bo?")
+    expect not says(tab, "was left with no share")
     tab.click("Cancel")
     expect table_rows(tab) == ["Sale | ann | bo | 1/4 | Feb 20, 2027 | Undo"]
 
@@ -272,6 +273,35 @@ test "a transfer that's recorded while she's confirming stops the undo" with tes
     )
     expect shares(mill) == "bo 2/3, ann 1/4, cy 1/12"
   })
+}
+
+// Rules 5 and 10 in NOTES.md outrank the ticket here.
+test "a seller who was left with nothing gets back their share, and not their letters or noes"
+    with test_tabs {
+  play(() => {
+    (mill, id) = with_zoning_job()
+    _ = plan(mill, :plumbing, "2027-04-15")
+    _ = ask_all(mill, id)
+    say_no(mill, mill.ann, id, [:zoning])
+    for owner in [copy mill.ann, copy mill.cy] { _ = grant(mill, owner, [:plumbing], "2027-06-30") }
+    expect job_rows(mill) == ["0 Out of reach", "2/3 Ready to file"]
+    sell(mill, "ann", "bo", "1/2")
+
+    tab = transfers_tab(mill)
+    tab.click("Undo")
+    expect says(tab, "ann was left with no share, which ended any letter or no of theirs for good")
+    tab.click("Undo transfer")
+    expect shares(mill) == first_shares and own_noes(mill, mill.ann).is_empty()
+    expect job_rows(mill) == ["0 Not enough", "1/6 Not enough"]
+    expect own_page(mill, mill.ann).texts(css(".letters .badge")) == ["Ended by transfer"]
+
+    _ = grant(mill, mill.ann, [:plumbing], "2027-06-30")
+    expect job_rows(mill) == ["0 Not enough", "2/3 Ready to file"]
+  })
+}
+
+fn job_rows(mill: MillLane) -> List<Text> {
+  shown_lot(mill).jobs.map(job => "{job.behind} {job.readiness.label}")
 }
 
 // The record's total, and whether it warns of a late transfer.

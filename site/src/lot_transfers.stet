@@ -25,7 +25,7 @@ pub view TransfersTable(lot_id: Str, transfers: List<ListedTransfer>) {
 
     if await dialog.confirm(
       "Undo the transfer of {mistake.share} from {mistake.seller} to {mistake.buyer}?",
-      detail: "A correction will pass the share back, and both will be mailed. That can't itself be undone.",
+      detail: effects_of_undoing(mistake),
       accept: "Undo transfer",
       is_destructive: true,
     ) {
@@ -45,6 +45,12 @@ pub view TransfersTable(lot_id: Str, transfers: List<ListedTransfer>) {
     }
   </data_table.Table>
   <Pages table={@table}/>
+}
+
+fn effects_of_undoing(mistake: ListedTransfer) -> Text {
+  usual = "A correction will pass the share back, and both will be mailed. That can't itself be undone."
+  if not mistake.has_seller_left { return usual }
+  "{usual} {mistake.seller} was left with no share, which ended any letter or no of theirs for good, so you'll need to ask them again."
 }
 
 pub view KindOfTransfer(kind: Str, is_undone: Bool) {

@@ -62,6 +62,7 @@
 - An owner is worth asking about each filing that they haven't declined, and that no letter of theirs covers on its day, even if they've withdrawn one. A job's screen lists them largest first, with those filings. Once the job is ready, they're listed as not needed.
 - To suggest whom to ask, the app goes down that list, supposing that each one taken agrees. It takes each who would add to an unblocked filing that still lacks more than half on its day.
 - While a job isn't ready, "Would be enough" marks anyone who would make it so, by granting all that they're worth asking about.
+- Owners with equal shares are listed by name, and then by email address, so that an undo can't change whom to ask.
 - A job's screen and the lot's list of transfers show the agent the email address of anyone who has the same name as another person there, whatever its capitals and spaces. The list counts the lot's present owners too.
 - An agent's overview warns of each letter that ends within 30 days, unless its owner has renewed it.
 - An agent can ask each owner about a job once a day, even if she changes its filings. A request is one mail, which names just the filings that they're worth asking about, whatever other owners have done. With none to name, it's refused. It renews their invitation if they've never signed in.

@@ -97,8 +97,9 @@ pub fn Ownership.parts_of(self, owner_id: Str) -> Parts { @holdings.get(owner_id
 pub fn Ownership.tenure_of(self, owner_id: Str) -> Int? { @holdings.get(owner_id)?.tenure }
 pub fn Ownership.share_of(self, owner_id: Str) -> Fraction { Fraction(@parts_of(owner_id), @whole) }
 
+// A transfer and its undoing can reorder `holdings`, so even namesakes don't go by that order.
 pub fn Ownership.largest_first(self) -> List<Holding> {
-  @holdings.values().sorted_by(holding => (-holding.parts, holding.owner.name[..]))
+  @holdings.values().sorted_by(holding => (-holding.parts, holding.owner.name[..], holding.owner.email[..]))
 }
 
 pub fn Ownership.with_name(self, owner_id: Str, name: Name) -> Ownership {

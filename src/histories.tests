@@ -1,11 +1,11 @@
 // Plays drawn histories of one lot, and compares what each person is told with a plain model.
 import test_tabs
-import server/scenarios { TestClient, checkpoint, wait }
+import server/scenarios { Checkpoint, TestClient, checkpoint, wait }
 import ../share/fraction { Fraction }
-import ../share/kinds { LetterStatus }
+import ../share/kinds { LetterStatus, TransferKind }
 import ./helpers {
   MillLane, day, email_of, grant, mail_to, mill_lane, owner_id, record_deed, says, shown_lot,
-  table_rows,
+  table_rows, undo,
 }
 import ./letters
 import ./main { play }
@@ -23,6 +23,7 @@ type Days = Int where 0 <= it <= 2
 type Step =
   | sell(Person, Person, Twelfths)
   | sell_all(Person, Person)
+  | undo
   | grant(Member, Days)
   | withdraw_newest(Member)
   | next_day
@@ -38,7 +39,15 @@ data ModelLetter {
   sold_on: Int? = none,
 }
 
-data ModelTransfer { seller: Person, buyer: Person, twelfths: Int, recorded_on: Int }
+// Only an undo makes a correction here.
+data ModelTransfer {
+  kind: TransferKind,
+  seller: Person,
+  buyer: Person,
+  twelfths: Int,
+  recorded_on: Int,
+  is_undone: Bool = false,
+}
 
 data Model {
   twelfths: List<Int> = [6, 4, 2, 0],
@@ -62,6 +71,7 @@ fn Model.follow(edit self, mill: MillLane, step: Step) {
   match step {
     :sell(seller, buyer, twelfths) => @sell(mill, seller, buyer, twelfths)
     :sell_all(seller, buyer) => @sell(mill, seller, buyer, @twelfths[Int(seller)])
+    :undo => @undo(mill)
     :grant(owner, days) => {
       last_day = @today + days
       if @twelfths[Int(owner)] == 0 { return }
@@ -95,32 +105,63 @@ fn Model.sell(edit self, mill: MillLane, seller: Person, buyer: Person, twelfths
   }
 
   since = checkpoint()
-  is_refused = seller == buyer or twelfths > held
-  if is_refused {
+  if seller == buyer or twelfths > held {
     expect record_deed(mill, deed) fails e and e.kind is :invalid
+    check_no_mail(since)
   } else {
     record_deed(mill, deed)
-    @transfers.push(ModelTransfer { seller, buyer, twelfths, recorded_on: @today })
-    @twelfths[Int(seller)] -= twelfths
-    @twelfths[Int(buyer)] += twelfths
-    for edit letter in @letters {
-      if letter.owner == seller and twelfths == held and letter.sold_on is none {
-        letter.sold_on = @today
-      }
-    }
+    @pass_share(ModelTransfer { kind: :gift, seller, buyer, twelfths, recorded_on: @today }, since)
+  }
+}
+
+fn Model.undo(edit self, mill: MillLane) {
+  since = checkpoint()
+  if @transfers.last()?.kind != TransferKind.gift {
+    expect undo(mill) fails e and e.kind is :invalid
+    check_no_mail(since)
+    return
+  }
+
+  undo(mill)
+  @transfers[@transfers.size - 1].is_undone = true
+  ModelTransfer { seller, buyer, twelfths, .. } = copy @transfers[@transfers.size - 1]
+  back = ModelTransfer {
+    kind: :correction,
+    seller: buyer,
+    buyer: seller,
+    twelfths,
+    recorded_on: @today,
+  }
+
+  @pass_share(back, since)
+}
+
+fn check_no_mail(since: Checkpoint) {
+  for reader in Person.all { expect mail_to(reader.name, since).is_empty() }
+}
+
+fn Model.pass_share(edit self, transfer: ModelTransfer, since: Checkpoint) {
+  ModelTransfer { seller, buyer, twelfths, .. } = transfer
+  @transfers.push(transfer)
+  @twelfths[Int(seller)] -= twelfths
+  @twelfths[Int(buyer)] += twelfths
+  has_left = @twelfths[Int(seller)] == 0
+  for edit letter in @letters {
+    if letter.owner == seller and has_left and letter.sold_on is none { letter.sold_on = @today }
   }
 
   for reader in Person.all {
     mails = mail_to(reader.name, since)
-    if is_refused or (reader != seller and reader != buyer) {
+    if reader != seller and reader != buyer {
       expect mails.is_empty()
     } else {
-      @check_mail(mails, reader, seller, deed)
+      @check_mail(mails, reader, transfer)
     }
   }
 }
 
-fn Model.check_mail(self, mails: [Text], reader: Person, seller: Person, deed: Deed) {
+fn Model.check_mail(self, mails: [Text], reader: Person, transfer: ModelTransfer) {
+  ModelTransfer { kind, seller, buyer, twelfths, .. } = transfer
   expect mails.count(it => it.contains("/reset#")) == if reader is :di { 1 } else { 0 }
   notices = mails.filter(it => not it.contains("/reset#"))
   expect notices.size == 1
@@ -137,10 +178,10 @@ fn Model.check_mail(self, mails: [Text], reader: Person, seller: Person, deed: D
   for fact in [
     "rita has recorded",
     "12 Mill Lane",
-    ": Gift\n",
+    ": {kind.label}\n",
     "From: {seller.name}\n",
-    "To: {deed.buyer_name}\n",
-    ": {deed.share}\n",
+    "To: {buyer.name}\n",
+    ": {Fraction(twelfths, 12)}\n",
     ": 2027-02-10\n",
     "You now hold {holding} of the lot.",
   ] {
@@ -183,7 +224,8 @@ fn Model.check_letters(self, mill: MillLane) {
 fn Model.check_page(self, mill: MillLane, reader: Member) {
   rows = @transfers.reversed().filter(it => it.seller == reader or it.buyer == reader).map(it => {
     share = Fraction(it.twelfths, 12)
-    "Gift | {it.seller.name} | {it.buyer.name} | {share} | Feb 10, 2027 | Mar {it.recorded_on}, 2027"
+    mark = if it.is_undone { " Undone" } else { "" }
+    "{it.kind.label}{mark} | {it.seller.name} | {it.buyer.name} | {share} | Feb 10, 2027 | Mar {it.recorded_on}, 2027"
   })
 
   tab = client_of(mill, reader).open_tab("/")
@@ -238,5 +280,24 @@ test "each letter goes by the sale that ended its own tenure, and not by another
     :sell_all(:cy, :ann),
     :sell_all(:di, :cy),
     :grant(:cy, 0),
+  ])
+}
+
+test "an undo is told of as any transfer is, whether it ends an owner's tenure or starts one" {
+  compare_with_model([
+    :undo,
+    :grant(:ann, 2),
+    :grant(:cy, 1),
+    :sell(:ann, :di, 2),
+    :undo,
+    :undo,
+    :sell_all(:cy, :bo),
+    :next_day,
+    :undo,
+    :grant(:cy, 0),
+    :sell_all(:bo, :di),
+    :sell(:ann, :bo, 1),
+    :grant(:bo, 1),
+    :undo,
   ])
 }

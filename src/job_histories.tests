@@ -5,7 +5,7 @@ import ../share/kinds { FilingKind }
 import ./declines
 import ./helpers {
   MillLane, ask_all, cards, grant, mail_to, mill_lane, own_noes, owner_id, plan_job, readings,
-  recording, replan, requests_to, say_no, sell, shown_job, shown_lot, suggested_for, totals,
+  recording, replan, requests_to, say_no, sell, shown_job, shown_lot, suggested_for, totals, undo,
 }
 import ./letters
 import ./main { play }
@@ -21,6 +21,7 @@ type Days = Int where 0 <= it <= 2
 type Step =
   | sell_a_sixth(Person, Person)
   | sell_all(Person, Person)
+  | undo
   | grant(Person, Kinds, Days)
   | withdraw_newest(Person)
   | ask(Person)
@@ -49,8 +50,15 @@ data Owner {
   requests: List<Text> = [],
 }
 
-// Days are counted in March.
-data Model { id: Text, owners: List<Owner>, days: Map<Kind, Int>, today: Int = 1, answers: Int = 0 }
+// Days are counted in March. `earlier_sixths` are from before the latest sale, until it's undone.
+data Model {
+  id: Text,
+  owners: List<Owner>,
+  days: Map<Kind, Int>,
+  today: Int = 1,
+  answers: Int = 0,
+  earlier_sixths: List<Int>? = none,
+}
 
 fn Kinds.list(self) -> List<Kind> {
   match self {
@@ -146,11 +154,25 @@ fn Model.ask(edit self, i: Int) -> Bool {
 fn Model.sell(edit self, mill: MillLane, seller: Int, buyer: Int, sixths: Int) {
   if seller == buyer or @owners[seller].sixths == 0 { return }
   sell(mill, @owners[seller].name, @owners[buyer].name, "{sixths}/6")
+  @earlier_sixths = @owners.map(it => it.sixths)
   @owners[seller].sixths -= sixths
   @owners[buyer].sixths += sixths
-  if @owners[seller].sixths == 0 {
-    @owners[seller].letters = []
-    @owners[seller].noes = []
+  @owners[seller].forget_if_gone()
+}
+
+fn Owner.forget_if_gone(edit self) {
+  if @sixths == 0 {
+    @letters = []
+    @noes = []
+  }
+}
+
+fn Model.undo(edit self, mill: MillLane) {
+  earlier = @earlier_sixths.take() else return
+  undo(mill)
+  for i, edit owner in @owners {
+    owner.sixths = earlier[i]
+    owner.forget_if_gone()
   }
 }
 
@@ -166,6 +188,7 @@ fn Model.follow(edit self, mill: MillLane, step: Step) {
   match step {
     :sell_a_sixth(seller, buyer) => @sell(mill, Int(seller), Int(buyer), 1)
     :sell_all(seller, buyer) => @sell(mill, Int(seller), Int(buyer), @owners[Int(seller)].sixths)
+    :undo => @undo(mill)
     :grant(who, chosen, days) => {
       granted = chosen.list()
       (owner, last_day) = (copy @owners[Int(who)], @today + days)
@@ -319,5 +342,24 @@ test "a no outlasts its filing's being recorded, and isn't set aside once that's
     :take_back(:ann, :alteration),
     :sell_all(:ann, :bo),
     :sell_a_sixth(:bo, :ann),
+  ]))
+}
+
+test "an undo keeps the answers of whoever has owned a share throughout, and nobody else's" {
+  play(() => compare_with_model([
+    :ask_all,
+    :decline(:ann, :one(:plumbing)),
+    :grant(:ann, :one(:alteration), 2),
+    :sell_a_sixth(:ann, :bo),
+    :grant(:bo, :all, 2),
+    :undo,
+    :sell_all(:ann, :cy),
+    :undo,
+    :sell_all(:cy, :bo),
+    :sell_a_sixth(:bo, :cy),
+    :decline(:cy, :one(:electrical)),
+    :grant(:cy, :one(:plumbing), 2),
+    :undo,
+    :sell_a_sixth(:bo, :cy),
   ]))
 }

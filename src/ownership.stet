@@ -99,7 +99,8 @@ pub fn Ownership.share_of(self, owner_id: Str) -> Fraction { Fraction(@parts_of(
 
 // A transfer and its undoing can reorder `holdings`, so even namesakes don't go by that order.
 pub fn Ownership.largest_first(self) -> List<Holding> {
-  @holdings.values().sorted_by(holding => (-holding.parts, holding.owner.name[..], holding.owner.email[..]))
+  @holdings.values()
+    .sorted_by(holding => (-holding.parts, holding.owner.name[..], holding.owner.email[..]))
 }
 
 pub fn Ownership.with_name(self, owner_id: Str, name: Name) -> Ownership {

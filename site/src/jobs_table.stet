@@ -30,7 +30,9 @@ pub view JobsTable(jobs: List<ListedJob>, shows_lot: Bool) {
           <ReadinessBadge readiness={job.readiness}/>
           if not job.recordable.is_empty() {
             " "
-            <small class="hint success">"{kinds.labels(job.recordable)} can be recorded today"</small>
+            <small class="hint success">
+              "{kinds.labels(job.recordable)} can be recorded today"
+            </small>
           }
         </div>
         else => "{@table.cell_text(job, field)}"

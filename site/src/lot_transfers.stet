@@ -1,9 +1,9 @@
 // How a lot's shares have changed hands.
 import calls { Seen }
 import locale
+import extra/data_table
 import widgets/dialog
 import widgets/toasts
-import extra/data_table
 import ../../src/lots { ListedTransfer }
 import ../../src/transfers
 import ./tables { Pages }
@@ -19,7 +19,6 @@ pub view TransfersTable(lot_id: Str, transfers: List<ListedTransfer>) {
   ]
   live table = data_table.table(transfers.reversed(), row => "{row.number}", @columns)
 
-  // It sends the number of the transfer that she was asked about, whatever is the latest by then.
   action undo(mistake: ListedTransfer) {
     skip if running
 
@@ -29,6 +28,7 @@ pub view TransfersTable(lot_id: Str, transfers: List<ListedTransfer>) {
       accept: "Undo transfer",
       is_destructive: true,
     ) {
+      // allow(unchecked-edit): it's the transfer that she was asked about, and no refresh changes it.
       await Server.transfers.undo(lot_id, Seen.of(mistake.number))
       toasts.show("The transfer is undone.", kind: :success)
     }
@@ -39,7 +39,9 @@ pub view TransfersTable(lot_id: Str, transfers: List<ListedTransfer>) {
       match field {
         "kind" => <KindOfTransfer kind={transfer.kind} is_undone={transfer.is_undone}/>
         "dated" => "{locale.date(transfer.dated)}"
-        "actions" => if transfer.can_undo { <button class="small" on.click={undo(transfer)}>"Undo"</button> }
+        "actions" => if transfer.can_undo {
+          <button class="small" on.click={undo(transfer)}>"Undo"</button>
+        }
         else => "{@table.cell_text(transfer, field)}"
       }
     }
@@ -48,7 +50,8 @@ pub view TransfersTable(lot_id: Str, transfers: List<ListedTransfer>) {
 }
 
 fn effects_of_undoing(mistake: ListedTransfer) -> Text {
-  usual = "A correction will pass the share back, and both will be mailed. That can't itself be undone."
+  usual =
+    "A correction will pass the share back, and both will be mailed. That can't itself be undone."
   if not mistake.has_seller_left { return usual }
   "{usual} {mistake.seller} was left with no share, which ended any letter or no of theirs for good, so you'll need to ask them again."
 }

@@ -70,6 +70,15 @@ pub fn new_transfers_are_truly_dated(before: State, after: State, now: Moment) -
   })
 }
 
+pub fn undoings_reverse_the_latest(before: State, after: State) -> Bool {
+  after.lots.all_changes(before.lots, (_, old_row, new_row) => {
+    (some(old_stored), some(new_stored)) = (old_row, new_row) else return true
+    earlier = inside(old_stored).transfers
+    transfer = inside(new_stored).transfers.get(earlier.size) else return true
+    not transfer.is_undoing or (earlier.last() is some(mistake) and transfer.reverses(mistake))
+  })
+}
+
 pub fn lots_with_letters_stay(before: State, after: State) -> Bool {
   after.lots.all_changes(before.lots, (id, old_row, new_row) => {
     was = old_row else return true

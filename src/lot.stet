@@ -26,6 +26,16 @@ pub data Transfer {
   is_undoing: Bool = false,
 }
 
+// What `State.rules` asks of an undoing. It's kept apart from `Lot.undoing`, which it checks.
+pub fn Transfer.reverses(self, mistake: Transfer) -> Bool {
+  not mistake.is_undoing
+    and @kind is :correction
+    and @seller.id == mistake.buyer.id
+    and @buyer.id == mistake.seller.id
+    and @share == mistake.share
+    and @dated == mistake.dated
+}
+
 // The transfers are in the order that they were recorded, and are numbered from 1.
 pub data Lot { property: Property, ownership: Ownership, transfers: List<Transfer> = [] }
 
@@ -63,6 +73,14 @@ pub fn is_undone(transfers: [Transfer], place: Int) -> Bool {
 
 // The correction that would undo the latest transfer. A name may have been corrected since.
 pub fn Lot.undoing(self, now: Moment) -> Transfer? {
+  claim (result is not none) == (@transfers.last()?.is_undoing == false)
+  claim if result is some(made) {
+    made.is_undoing
+      and made.recorded_at == now
+      and @transfers.last() is some(mistake)
+      and made.reverses(mistake)
+  }
+
   Transfer { seller, buyer, share, dated, .. } = try @undoable()
   Transfer {
     kind: :correction,
@@ -84,6 +102,30 @@ pub spec fn Lot.is_one_transfer_after(self, was: Lot) -> Bool {
   @transfers == was.transfers + [transfer]
     and ownership.moves_exactly(@ownership, was.ownership, seller.id, buyer.id, share)
     and ownership.keeps_tenures(@ownership, was.ownership, buyer, @transfers.size)
+}
+
+// After a mistake and its undoing, everyone has the share that they had before. Anyone who owned
+// one throughout has the same tenure too, so their letters and noes speak for it as they did.
+pub proof fn undoing_leaves_nobody_worse_off(was: Lot, mistaken: Lot, undone: Lot) {
+  require mistaken.is_one_transfer_after(was) and undone.is_one_transfer_after(mistaken)
+  require mistaken.transfers.last() is some(mistake)
+    and undone.transfers.last() is some(undoing)
+    and undoing.reverses(mistake)
+  require mistaken.transfers.last() is some(sale) and sale.seller.id != sale.buyer.id
+
+  (first, last) = (was.ownership, undone.ownership)
+  claim every id: Text {
+    last.parts_of(id) * first.whole == first.parts_of(id) * last.whole
+  }
+
+  claim every id: Text {
+    if first.holdings.has(id) and mistaken.ownership.holdings.has(id) {
+      last.tenure_of(id) == first.tenure_of(id)
+    }
+  }
+
+  Transfer { seller, buyer, share, .. } = mistaken.transfers[was.transfers.size]
+  ownership.moving_back_restores(first, mistaken.ownership, last, seller.id, buyer.id, share)
 }
 
 // When the transfer was recorded that took the last of an owner's share, by their id and tenure.

@@ -59,6 +59,57 @@ pub spec fn moves_exactly(
   }
 }
 
+// Passing a share to someone else and back again leaves everyone with the share that they had.
+pub proof fn moving_back_restores(
+  first: Ownership,
+  between: Ownership,
+  last: Ownership,
+  seller_id: Str,
+  buyer_id: Str,
+  share: Fraction,
+) {
+  require seller_id != buyer_id and moves_exactly(between, first, seller_id, buyer_id, share)
+  require moves_exactly(last, between, buyer_id, seller_id, share)
+  claim every id: Text {
+    last.parts_of(id) * first.whole == first.parts_of(id) * last.whole
+  }
+
+  prove every id: Text {
+    last.parts_of(id) * first.whole == first.parts_of(id) * last.whole
+  } by {
+    cancels_out(
+      first.parts_of(id),
+      first.whole,
+      between.parts_of(id),
+      between.whole,
+      last.parts_of(id),
+      last.whole,
+      direction(id, seller_id, buyer_id) * share.numerator,
+      share.denominator,
+    )
+  }
+}
+
+proof fn cancels_out(
+  first: Int,
+  first_whole: Int,
+  between: Int,
+  between_whole: Int,
+  last: Int,
+  last_whole: Int,
+  gain: Int,
+  denominator: Int,
+) {
+  require between_whole > 0 and denominator > 0
+  require between * first_whole * denominator
+    == (first * denominator + gain * first_whole) * between_whole
+  require last * between_whole * denominator
+    == (between * denominator - gain * between_whole) * last_whole
+  claim last * first_whole == first * last_whole
+
+  prove (last * first_whole - first * last_whole) * between_whole * denominator == 0
+}
+
 // Those who stay keep their tenure, and a newcomer holds in their own name, with a new one.
 pub spec fn keeps_tenures(after: Ownership, before: Ownership, buyer: Owner, number: Int) -> Bool {
   every id, holding in after.holdings {

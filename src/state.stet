@@ -122,6 +122,10 @@ pub State is saved_state.Stored {
       tx.keeps_rule("a transfer has already happened, and says when it was recorded", truly_dated)
     proved require kept_truly_dated
 
+    reversing = allowed_changes.undoings_reverse_the_latest(before, after)
+    kept_reversing = tx.keeps_rule("an undoing just reverses the latest transfer, once", reversing)
+    proved require kept_reversing
+
     lots_stay = allowed_changes.lots_with_letters_stay(before, after)
     kept_lots_stay =
       tx.keeps_rule("a lot that has had a letter keeps its address, and isn't removed", lots_stay)

@@ -142,6 +142,34 @@ test "a transfer has already happened, and says when it was recorded" {
   expect not may_save_lot(was.after(lot.Transfer { ..sold, recorded_at: Moment.epoch() - 1s }))
 }
 
+test "an undoing just reverses the latest transfer, once" {
+  was = sample_lot().after(sale("ann", "bo", "1/12"))
+  undoing = lot.Transfer { ..sale("bo", "ann", "1/12"), kind: :correction, is_undoing: true }
+  expect may_add(was, undoing)
+  expect not may_add(
+    was,
+    each(
+      lot.Transfer { ..undoing, kind: :sale },
+      lot.Transfer { ..undoing, seller: person("cy") },
+      lot.Transfer { ..undoing, buyer: person("cy") },
+      lot.Transfer { ..undoing, share: share("1/6") },
+      lot.Transfer { ..undoing, dated: day("1969-12-31") },
+      lot.Transfer { ..undoing, seller: person("cy"), buyer: person("bo"), share: share("1/6") },
+    ),
+  )
+
+  undone = was.after(undoing)
+  expect not may_add(new_lot(), undoing) and not may_add(undone, undoing)
+  expect not may_add(undone, lot.Transfer { ..undoing, seller: person("ann"), buyer: person("bo") })
+}
+
+fn may_add(was: Lot, transfer: lot.Transfer) -> Bool {
+  var before = sample_state()
+  before.lots.put("spare", Private("rita", was))
+  added = was.after(transfer)
+  is_allowed("rita", :agent, before: before, db => db.lots.put("spare", Private("rita", added)))
+}
+
 test "a lot that has had a letter keeps its address, and isn't removed" {
   moved = Lot { ..sample_lot(), property: elm_row }
   expect is_allowed("rita", :agent, db => db.lots.put("spare", Private("rita", moved)))

@@ -53,11 +53,13 @@ def fill_and_read_back():
     })
     shares = [owner["share"] for owner in call("lots/one", id=lot_id)["owners"]]
     assert shares == ["1/300"] * 299 + ["1/301", "1/90300"], shares
+    call("transfers/undo", lot_id=lot_id, seen_count=1)
+    assert [owner["share"] for owner in call("lots/one", id=lot_id)["owners"]] == ["1/300"] * 300
     assert len(call("overview/mine")["jobs"]) == len(call("lots/list")) == 301
 
 
 def pass_a_lot_to_and_fro():
-    """The admin grants a letter each time she owns the lot, and ends as a former owner."""
+    """The admin grants a letter each time she owns the lot, and is a former owner until the last is undone."""
     lot_id = add_lot(301, 1)
     for count in range(300):
         name = "heir0" if count % 2 else "admin"
@@ -70,6 +72,12 @@ def pass_a_lot_to_and_fro():
         })
     [own] = call("properties/list")
     assert own.get("stake") is None and len(own["transfers"]) == 300
+    assert [letter["status"] for letter in own["letters"]] == ["sold"] * 150
+
+    call("transfers/undo", lot_id=lot_id, seen_count=300)
+    [own] = call("properties/list")
+    assert own["stake"]["share"] == "1"
+    assert [transfer["number"] for transfer in own["transfers"] if transfer["is_undone"]] == [300]
     assert [letter["status"] for letter in own["letters"]] == ["sold"] * 150
 
 

@@ -40,7 +40,7 @@
 - Only a lot's latest transfer can be undone, however old it is, and not if it's itself an undoing. The agent confirms first, and is refused if another has been recorded since her screen showed the button.
 - An undo records a correction of the same share, from the buyer back to the seller, with the mistaken deed's date and their names as the lot now has them. It's mailed as any transfer is. The mistake stays in the agent's list and both of theirs, marked "Undone".
 - After an undo, the lot has the owners and shares that it had, and each job has the totals and advice that it would have had, apart from the open question above. Whatever was granted, withdrawn or declined meanwhile stands, unless it's from a buyer who is left with nothing.
-- An undo is refused while the seller's account is disabled, since it would give them a share.
+- An undo is refused while the seller's account is disabled, since it would give them a share, and while the deed's date is in the future, as it can be once the office's time zone has changed.
 - A transfer's mail gives the property, the agent, the kind, both names, the share, the deed's date and what its reader now holds. A buyer who has a letter in force is told that it now speaks for the larger share. The mail is tried until the relay takes it.
 - An owner's page for a lot lists their own transfers, newest first, with the kind, both names as they were recorded, the share, the deed's date and the office's day of recording.
 - An invitation lasts a week. A seller or buyer who has never signed in gets one fresh one with each transfer's mail.

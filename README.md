@@ -2,7 +2,7 @@
 
 A register that tells a permit agent whether enough of a property's owners have authorized a filing, as shares change hands.
 
-The agent records each lot's owners, their exact shares and any sales. Both sides of a sale are mailed, and can read it on their page for the lot. Owners sign in to grant or withdraw letters, for certain kinds of filing until a date. The agent plans a job of up to six filings, and sees the shares behind each, whether they exceed half, and whom to ask. She asks each owner about the whole job at once, and they can say no to any of it. Once a filing has more than half, she records it, and it keeps that authority for good. NOTES.md has the rules.
+The agent records each lot's owners, their exact shares and any sales. Both sides of a sale are mailed, and can read it on their page for the lot. She can undo the latest, if it was a mistake. Owners sign in to grant or withdraw letters, for certain kinds of filing until a date. The agent plans a job of up to six filings, and sees the shares behind each, whether they exceed half, and whom to ask. She asks each owner about the whole job at once, and they can say no to any of it. Once a filing has more than half, she records it, and it keeps that authority for good. NOTES.md has the rules.
 
 ## Starting it
 It's written in Stet. Its tests and `--watch` need Node 22.15 or later.
@@ -19,26 +19,28 @@ Proved of every change that the server can make, and checked again as each is sa
 - Only its owner can grant or withdraw a letter, and only while they own a share. It's never reworded, deleted or restored, and can't be withdrawn once its owner has sold everything, even if they buy back in.
 - A new letter has the true moment of granting, and its owner's name, its agent and its property as they stand. That it says just what its owner read and chose is only tested.
 - A new lot has no transfers. Its shares then only change by a transfer that stays on record, and exactly as that says. A transfer has the true moment of recording, and its deed isn't dated in the future.
+- A transfer that's saved as an undoing is a correction of the one just before it, with the same share and date, from its buyer back to its seller. That one is never itself an undoing, so nothing is undone twice. That it's the one which the agent saw, and that a refused undo changes nothing, are only tested.
 - A filing is only recorded by the lot's agent, on its shares as they stand. The letters that it cites are the lot's own, as they're saved, are in force that day for its kind, and cover more than half.
 - A new filing has that day's date, its job's title, a kind and day that the job had planned, its agent's name, and the lot's address and count of transfers. It's never changed or removed, whatever becomes of the job.
 - Only its owner can give or change a no, or remove it while its job lasts. A new one is from a present owner to the lot's agent, and has the true moment. That it's for a filing on their card, and that it goes with its job, are only tested.
-- Only a lot's own agent can change it or its jobs. Once it has had a letter, it keeps its address and isn't removed. Until then, it can be removed with its transfers.
+- Only a lot's own agent can change it or its jobs, and so undo a transfer. Once it has had a letter, it keeps its address and isn't removed. Until then, it can be removed with its transfers.
 
 Proved of every change, and not checked again:
-- A letter only ever counts for the share of the account that granted it. Once it's been withdrawn, or its owner has sold everything, it never counts again, even if they buy back in.
+- A letter only ever counts for the share of the account that granted it. Once it's been withdrawn, or its owner has sold everything, it never counts again, even if they buy back in or that sale is undone.
 
 Those proofs are about this build's changes. Of rows that another build saved, a start checks what the last one rests on, and each lot is checked as it's read: its shares total one, and each is kept under its own owner.
 
 Proved of the functions that do the sums:
 - A lot's first owners get exactly the shares that were entered, and nobody else gets any. They're accepted just when they total one over their common denominator, none is empty and nobody is listed twice. That a common denominator is found whenever there's one of up to 10^15 is only tested.
 - A transfer takes exactly its share from the seller and gives it to the buyer. Nobody else's share changes, and they still total one. It's accepted just when it passes something that the seller has to someone else, and needs the lot's present parts cut into no more than 10^15. That a lot is kept in as few parts as can be is only tested.
+- After a transfer and its undoing, everyone has the share that they had before. Anyone who owned some throughout still counts as never having left, which is what keeps their letters and noes. That's proved with no other change between the two. That an undo is never refused as too fine, and that a job's totals and advice come back, are only tested.
 - Given a lot's letters and a day, the total is that of the present owners who have a letter of their own in force for that kind of filing, each counted once. Exactly half isn't enough. The letters that are fetched are all the lot's own, and include each one that the caller may see. Which day it is in the office is only tested, and so are the total and the "Ready to file" that a screen shows.
 
 Proved of the functions behind a request:
 - Given a job's filings and an owner's letters and noes, those picked for a request or a card are just the ones that they haven't declined, and that no letter of theirs covers on its day. Other owners' letters and noes make no difference to which are picked. Fetching the noes, the mail's words and the list on the agent's screen are only tested.
 - A transfer never makes an earlier no speak for anyone but its owner, or for them if it had ended. That's proved of one transfer, and that the screens follow it is only tested.
 
-Proved of the function that records a transfer:
+Proved of the function that records a transfer or an undoing:
 - Whenever it moves a share, it calls for a mail to the seller and one to the buyer, and for no such mail to anyone else. What they say, that they arrive and that a refused transfer sends none are only tested.
 
 Proved of who can see what:
@@ -52,15 +54,15 @@ Checked on every call:
 
 Only tested:
 - That the other replies keep secrets. Scenes are played twice, varying whether an owner has granted, withdrawn, said no or taken that back, a letter's terms, an email address, a later sale, a request or a filing, and those whom it's kept from have to be sent the same. They include co-owners, a former owner and another agent, and for a no, a buyer and an admin. Timing and mail aren't compared, but mail about a letter is tested to go to just those who can open it, a request's to be the same whatever others have answered, and a transfer's to have no address and nothing of the other side's letters. An owner whose letter backed a filing can still work out that enough of the others did.
-- That the server accepts a valid request, and saves what was asked for. Generated histories of sales, letters and filings are compared with plain models, for the totals, each transfer's mail and invitations, each owner's list of transfers and what each letter's status reads. Histories of requests, noes and changes to a job are too, for its advice, cards and mail.
+- That the server accepts a valid request, and saves what was asked for. Generated histories of sales, letters and filings are compared with plain models for the totals. So are those of sales, undos and letters, for each transfer's mail and invitations, each owner's list of transfers and what each letter's status reads. Histories of requests, noes, undos and changes to a job are too, for its advice, cards and mail, and the filings that its row names.
 - That the advice comes true: the suggested owners' letters make each unblocked filing ready, and nobody who's left to ask can rescue a blocked one.
-- That data from before there were jobs still opens. src/before_jobs/ has some that the last such build saved.
+- That data from before there were jobs, or undos, still opens. src/before_jobs/ and src/before_undo/ have some that the last such builds saved.
 - How a record is shown and its warning about a late sale, whom to ask, telling namesakes apart, how long a majority lasts, reading a typed share, the mail, the accounts and everything on the page.
 
 ## Reading the code
 - share/fraction.stet, and ownership, lot, letter, tally, filing, job and decline in src/, are the data and the sums. src/asking.stet says what to ask an owner, and src/support.stet advises the agent.
 - src/state.stet has the tables and the rules for every change, and src/access.stet says who may see what. src/tenures.stet proves that a letter never passes on, and src/privacy.stet that opening one gives nothing away.
-- The files that src/routes.stet lists have the queries and mutations, and the .tests beside them have the scenes. src/histories.tests follows transfers and letters as each person is told of them, and src/job_histories.tests follows a job.
+- The files that src/routes.stet lists have the queries and mutations, and the .tests beside them have the scenes. src/histories.tests follows transfers and letters as each person is told of them, src/job_histories.tests follows a job, and src/undoing.tests has the scenes for an undo.
 - site/src/app.stet lists the screens.
 
 The page uses Stet's look, data_table, dialog, tabs, menus, toasts, tooltips, avatar and icons. It leaves out combobox, since each choice is among a few kinds or one lot's owners, and an owner should see every kind, with its meaning, before ticking it.

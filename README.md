@@ -15,42 +15,47 @@ Open http://127.0.0.1:8081 and sign in as that admin, who is also an agent. Give
     stet accept    # after a saved type has changed
 
 ## What's proved, and what's only tested
+The proofs rely on three things that are only tested: who is signed in, which day it is in the office, and reading what's typed into a form. What a screen or a mail says is only tested too, including a total or "Ready to file". So is that the server accepts a valid change, even a withdrawal.
+
 Proved of every change that the server can make, and checked again as each is saved:
-- Only its owner can grant or withdraw a letter, and only while they own a share. It's never reworded, deleted or restored, and can't be withdrawn once its owner has sold everything, even if they buy back in.
+- Only its owner can grant or withdraw a letter, and only while they own a share. It's never reworded, deleted or restored. It can't be withdrawn once its owner has sold everything, even if they buy back in.
 - A new letter has the true moment of granting, and its owner's name, its agent and its property as they stand. That it says just what its owner read and chose is only tested.
 - A new lot has no transfers. Its shares then only change by a transfer that stays on record, and exactly as that says. A transfer has the true moment of recording, and its deed isn't dated in the future.
-- A transfer that's saved as an undoing is a correction of the one just before it, with the same share and date, from its buyer back to its seller. That one is never itself an undoing, so nothing is undone twice. That it's the one which the agent saw, and that a refused undo changes nothing, are only tested.
-- A filing is only recorded by the lot's agent, on its shares as they stand. The letters that it cites are the lot's own, as they're saved, are in force that day for its kind, and cover more than half.
-- A new filing has that day's date, its job's title, a kind and day that the job had planned, its agent's name, and the lot's address and count of transfers. It's never changed or removed, whatever becomes of the job.
-- Only its owner can give or change a no, or remove it while its job lasts. A new one is from a present owner to the lot's agent, and has the true moment. That it's for a filing on their card, and that it goes with its job, are only tested.
-- Only a lot's own agent can change it or its jobs, and so undo a transfer. Once it has had a letter, it keeps its address and isn't removed. Until then, it can be removed with its transfers.
+- A transfer that's saved as an undo is a correction of the one just before it, with the same share and date, from its buyer back to its seller. An undo can't itself be undone. That it undoes the transfer which the agent saw, and that a refused undo changes nothing, are only tested.
+- A filing is only recorded by the lot's agent, on its shares as they stand. The letters that it cites are the lot's own, are in force that day for its kind, and cover more than half.
+- A new filing is dated that day, is one that its job had planned, and has its agent's name and the lot's address as they stand. It's never changed or removed, whatever becomes of the job.
+- Only its owner can give or change a no, or remove it while its job lasts. A new one is from a present owner to the lot's agent, and has the true moment. That it's for a filing on their card, and that it's deleted with its job, are only tested.
+- Only a lot's own agent can change it or its jobs, or undo a transfer. A demoted agent can't change her lots, but it isn't proved that she can't plan a job or record a filing.
+- Once a lot has had a letter, it keeps its address and isn't removed. Until then, it can be removed with its transfers.
 
 Proved of every change, and not checked again:
 - A letter only ever counts for the share of the account that granted it. Once it's been withdrawn, or its owner has sold everything, it never counts again, even if they buy back in or that sale is undone.
 
-Those proofs are about this build's changes. Of rows that another build saved, a start checks what the last one rests on, and each lot is checked as it's read: its shares total one, and each is kept under its own owner.
+Those proofs don't cover what another release saved. Of that data, the server checks that each lot's shares total one, that each share is kept under its own owner, and that no letter could pass to a buyer or come back.
 
 Proved of the functions that do the sums:
-- A lot's first owners get exactly the shares that were entered, and nobody else gets any. They're accepted just when they total one over their common denominator, none is empty and nobody is listed twice. That a common denominator is found whenever there's one of up to 10^15 is only tested.
-- A transfer takes exactly its share from the seller and gives it to the buyer. Nobody else's share changes, and they still total one. It's accepted just when it passes something that the seller has to someone else, and needs the lot's present parts cut into no more than 10^15. That a lot is kept in as few parts as can be is only tested.
-- After a transfer and its undoing, everyone has the share that they had before. Anyone who owned some throughout still counts as never having left, which is what keeps their letters and noes. That's proved with no other change between the two. That an undo is never refused as too fine, and that a job's totals and advice come back, are only tested.
-- Given a lot's letters and a day, the total is that of the present owners who have a letter of their own in force for that kind of filing, each counted once. Exactly half isn't enough. The letters that are fetched are all the lot's own, and include each one that the caller may see. Which day it is in the office is only tested, and so are the total and the "Ready to file" that a screen shows.
+- A lot's first owners get exactly the shares that they're given, and nobody else gets any. The shares have to total one, with none empty and nobody listed twice. Shares like that are only refused if no common denominator is found. That one is found whenever there's one of up to 10^15 is only tested.
+- A transfer takes exactly its share from the seller and gives it to the buyer. Nobody else's share changes, and they still total one. The sums allow any share that the seller has to pass to anyone else, unless the lot's present parts would have to be cut into more than 10^15. That a lot is kept in as few parts as can be is only tested.
+- After a transfer and its undo, with no other change between them, everyone has the share that they had before. Anyone who owned some throughout keeps their letters and noes. A seller who was left with nothing loses theirs. That an undo is never refused as too fine, and that a job's totals and advice otherwise come back, are only tested.
+- A filing's total is the shares of the present owners who have a letter of their own in force that day for its kind, each counted once. Exactly half isn't enough. Fetching a lot's letters misses none that the caller may see, and adds none of another lot's.
 
-Proved of the functions behind a request:
-- Given a job's filings and an owner's letters and noes, those picked for a request or a card are just the ones that they haven't declined, and that no letter of theirs covers on its day. Other owners' letters and noes make no difference to which are picked. Fetching the noes, the mail's words and the list on the agent's screen are only tested.
-- A transfer never makes an earlier no speak for anyone but its owner, or for them if it had ended. That's proved of one transfer, and that the screens follow it is only tested.
+Proved of how a request's filings are picked. That a request, a card and the agent's list follow that choice is only tested:
+- An owner is worth asking about just those filings that they haven't declined, and that no letter of theirs covers on the day. Other owners' letters and noes make no difference to that.
+- A transfer never passes a no to a buyer, or brings back one that had ended. That's proved of a single transfer, and only tested of longer histories.
 
-Proved of the function that records a transfer or an undoing:
-- Whenever it moves a share, it calls for a mail to the seller and one to the buyer, and for no such mail to anyone else. What they say, that they arrive and that a refused transfer sends none are only tested.
+Proved of the function that records a transfer or an undo:
+- Whenever it moves a share, it asks for a mail to the seller and one to the buyer, and for no such mail to anyone else. That they're then queued and sent, and that a refused transfer sends none, are only tested.
 
 Proved of who can see what:
-- The function that picks someone's transfers from a lot gives each one in which they were seller or buyer, whatever they own now, and none in which they weren't. It gives nothing to someone who neither owns a share nor was in a transfer. That the lot is in their list, and that the page gets those transfers without anyone's address, are only tested.
-- Whichever letter someone opens, they get the same reply or refusal whether or not a letter exists of which they're neither the owner nor the agent. That covers the one query, and not how long it takes.
-- Lots, letters, noes and filings are private rows, and the compiler checks that only the rules, the check at a start and six functions in src/access.stet can look inside one. Those give a lot only to its agent and present owners, its address and their own transfers to a former owner, a letter or a no only to its owner and agent, and a filing only to its agent, with a summary for those whose letters it cites. This doesn't cover jobs, or the indexes of who owns each lot and who ever has, or whose row a letter is, or a no's key, which says who declined which kind. Any query could read those.
+- The function that picks someone's transfers from a lot gives just those in which they were seller or buyer, whatever they own now. It gives nothing to someone who neither owns a share nor was in a transfer.
+- Someone who is neither a letter's owner nor its agent can't tell that it exists by trying to open it, or any other letter. That covers the reply to opening a letter, and not other screens or how long it takes.
+- Queries and mutations can only look inside a lot, a letter, a no or a filing through six functions in src/access.stet. Those give a letter or a no only to its owner and agent. They give a filing only to its agent, with a summary for those whose letters it cites. They give a whole lot only to its agent and present owners.
+
+What a reply or a mail then passes on is only tested. In particular, the code that answers a present owner holds the whole lot, so it's only tested that they're never shown a co-owner's email address or other people's transfers. It's also only tested that nobody else is shown a job, who owns or once owned a lot, who has granted a letter, or who has declined which kind, since any query could read those.
 
 Checked on every call:
-- No request is saved that names a filing which its owner has declined.
-- The one function by which an agent invites someone only invites them as an owner. The compiler checks that no other code gives itself permission over accounts.
+- An owner is never saved as newly asked about a filing while their no to it stands. That the request's mail leaves it out too is only tested.
+- An agent's invitation only ever invites someone as an owner. The compiler checks that no other code gives itself permission over accounts.
 
 Only tested:
 - That the other replies keep secrets. Scenes are played twice, varying whether an owner has granted, withdrawn, said no or taken that back, a letter's terms, an email address, a later sale, a request or a filing, and those whom it's kept from have to be sent the same. They include co-owners, a former owner and another agent, and for a no, a buyer and an admin. Timing and mail aren't compared, but mail about a letter is tested to go to just those who can open it, a request's to be the same whatever others have answered, and a transfer's to have no address and nothing of the other side's letters. An owner whose letter backed a filing can still work out that enough of the others did.

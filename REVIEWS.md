@@ -34,3 +34,47 @@ These are gaps that NOTES.md or README.md allows, and that could hurt someone.
 - Odd shares, email addresses and names, such as ones with line breaks or a NUL, and dates in 1899 and 9999.
 - On the page: a sale, a letter, a recording, a change of job or midnight while a form is open, a lost reply to a transfer or an undo, and a table of 25 and of 26 rows.
 - A lot of 3,000 owners, and one with 960 letters and 20 jobs. No call took half a second.
+
+## 2027-01-08, again, of 1889a86
+This one looked mostly at the built page in Chromium, and at accounts and settings. It found four more bugs, all on the page. None changes what's saved. The code is as it was, so the three above are still open.
+
+### Bugs, worst first
+**1. The "Overview" link does nothing.**
+- Input: Rita opens Lots, Filings, a lot or her account, and clicks "Overview" at the top, or at the bottom on a phone.
+- Right answer: the overview opens. It's her only list of all her jobs, and of the letters that end soon.
+- What happened: the screen stayed as it was, with no message. The link has no address, and each click throws "this link has data that doesn't fit in its address, such as an empty part of its path". Clicking the app's name does get her there.
+
+**2. Read in another time zone, a filing seems to rely on a letter that was withdrawn, or not yet granted.**
+- Input: the office is in Sydney, where it's early on January 9. Ann and Cy grant zoning, Rita records the filing, and Ann then withdraws. Ann reads her pages in New York.
+- Right answer: dates that agree with one another, or that name their zone. Rule 4 in NOTES.md has a letter say truly when it was granted, and a letter's days and a filing's are the office's. The letter and the record are both made to be printed.
+- What happened: her letter says "Withdrawn on Jan 8, 2027, 11:41 AM", and her page lists the filing under "Filed with your letters" as "Filed Jan 9, 2027". Neither names a zone, so it reads as if Rita had filed the day after the withdrawal.
+- Likewise, with the office in New York and the reader in Tokyo, the record of a filing "on January 8, 2027" cites a "Letter of Jan 9, 2027, through Jan 8, 2027".
+
+**3. A lot's totals lose their last digits behind the next bar.**
+- Input: Ann owns 33.334%, and Bo and Cy 33.333% each. Ann and Bo grant alterations, and Rita opens the lot.
+- Right answer: "Behind you today" shows 66667/100000.
+- What happened: the bar for "New building" covers the end of it. What's left reads 66667/1000 in a window 1,200 pixels wide, and 66667/100 on a phone. With longer fractions, two totals are printed over each other. "Good to" and "Not enough" are still right.
+
+**4. A table can hide rows, with no sign of it and no way to turn the page.**
+- Input: Rita's overview has 26 jobs, and she chooses 10 rows per page. While it's open, one job's last filing is recorded from elsewhere, as from a second tab.
+- Right answer: she can reach all 25.
+- What happened: it shows 10, and the page buttons, the table's count and "Rows per page" have all gone.
+
+### For the owner to decide
+NOTES.md allows each of these. Some are rules that you've already chosen.
+1. **Namesakes still look alike wherever their letters are shown.** Two John Smiths own 1/3 and 1/6, and both grant zoning. The lot's Letters tab and "Letters that end soon" each show two rows that read the same. When one withdraws, Rita's mail says only "John Smith has withdrawn". A filing's record gives their shares, but no addresses.
+2. **A first owner who is recorded under someone else's address can be spoken for, and nobody is told.** Rita records a new lot with Dora's 2/3 under Cy's address, and its other owner has an account too. No mail goes out. Cy grants a demolition, which then has 2/3. The letter says "I, Dora" and "Granted by Dora", and doesn't show whose account granted it.
+3. **Owners go on authorizing an agent who has been disabled.** After an admin disables Rita, Ann's card still says "Rita asks for your letter". Ann grants it, and reads "You authorize Rita".
+4. **With no mail settings, "Ask all" still succeeds.** A transfer is refused then, with "This site can't send email yet". But "Ask all" reports everyone as asked, and ends the invitations of those who have never signed in. The requests and new invitations only went once the settings were back.
+
+### Tried, with nothing found
+- The other links on an agent's, an owner's and a visitor's screens. Joining, resetting and changing a password, correcting, undoing, dropping and removing, all by the page. Sorting and searching the tables.
+- The new-lot form's total in the browser, with denominators at and over 10^15, and with a row removed from the middle.
+- Double clicks, two tabs changing one job, a second person signing in on the same browser, Back after signing out, and a demotion or a sale while a screen is open.
+- A screen left open over midnight or a restart, a lost reply to a grant, and a withdrawal while offline, which says that it failed.
+- An owner's open page is sent nothing when a co-owner grants or declines. The log had no address, password or link in it.
+- Forty races of a withdrawal against a recording, and forty of two admins demoting each other.
+- ADMIN_EMAIL set to an invited owner's address, a bad TIME_ZONE, DATA_THERE with no data, and a second server on the same data. A data file that's cut short is refused after a clean stop. After a kill, the server logs that it's dropping the torn end, and starts.
+- One agent with 2,000 lots and jobs, whose first screen opened in under two seconds, and 400 invitations at once, which all arrived.
+
+Backups and `stet release` weren't tried.

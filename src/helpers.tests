@@ -230,6 +230,40 @@ pub fn recording(mill: MillLane, id: Str, kind: FilingKind? = none) -> ExportCal
   Server.filings.record(mill.id, id, proposal.work.kind, Seen.of(proposal), "B-1042")
 }
 
+// Leaves something in each list: Ann and Bo grant every kind and Rita files on that, Bo withdraws,
+// Cy sells Bo this share, and Cy says no to part of a job that he and Bo have been asked about.
+pub fn fill_every_list(mill: MillLane, sold: Str) {
+  _ = grant(mill, mill.ann, FilingKind.all, "2027-03-31")
+  bos_letter = grant(mill, mill.bo, FilingKind.all, "2027-06-30")
+  _ = mill.rita.send(recording(mill, plan(mill, :zoning, "2027-03-15")))
+  mill.bo.send(Server.letters.withdraw(mill.id, bos_letter))
+  sell(mill, "cy", "bo", sold)
+  id = rear_extension(mill)
+  _ = ask_all(mill, id)
+  say_no(mill, mill.cy, id, [:plumbing])
+}
+
+// The address of each screen that shows this lot, with someone who can open it.
+pub fn every_screen(mill: MillLane) -> List<(TestClient, Text)> {
+  lot = shown_lot(mill)
+  var agents: List<Text> = ["/", "/lots", "/filings"]
+  for tab in ["owners", "letters", "planned", "recorded", "transfers"] {
+    agents.push("/lots/{mill.id}?tab={tab}")
+  }
+
+  for job in lot.jobs { agents.push("/filings/{mill.id}/{job.id}") }
+  for filed in lot.filings { agents.push("/filings/{mill.id}/{filed.id}") }
+  for letter in lot.letters { agents.push("/letters/{mill.id}/{letter.id}") }
+
+  var screens = agents.map(address => (copy mill.rita, copy address))
+  for owner in [copy mill.ann, copy mill.bo, copy mill.cy] {
+    screens.push((owner, "/"))
+    screens.push((owner, "/properties/{mill.id}"))
+  }
+
+  screens
+}
+
 // Each row of the screen's one table, with a bar between its cells.
 pub fn table_rows(tab: BrowserTab) -> List<Text> {
   tab.texts(css("tbody td")).chunks(tab.count(css("thead th"))).map(cells => cells.join(" | "))

@@ -35,11 +35,11 @@ pub view Shell(children: view()) in Layout {
       <a class="brand" href="/"><Icon name={icons.stamp}/>"Letters of Authority"</a>
       if @me.is_agent {
         <nav>
-          <NavLink section=""><Icon name={icons.gauge}/>"Overview"</NavLink>
-          <NavLink section="lots"><Icon name={icons.land_plot}/>"Lots"</NavLink>
-          <NavLink section="filings"><Icon name={icons.archive}/>"Filings"</NavLink>
+          <NavLink to="/"><Icon name={icons.gauge}/>"Overview"</NavLink>
+          <NavLink to="/lots"><Icon name={icons.land_plot}/>"Lots"</NavLink>
+          <NavLink to="/filings"><Icon name={icons.archive}/>"Filings"</NavLink>
           if @me.has_properties {
-            <NavLink section="properties"><Icon name={icons.house}/>"Your properties"</NavLink>
+            <NavLink to="/properties"><Icon name={icons.house}/>"Your properties"</NavLink>
           }
         </nav>
       }
@@ -49,10 +49,10 @@ pub view Shell(children: view()) in Layout {
   </div>
 }
 
-view NavLink(section: Str, children: view()) {
-  live is_current = (router.segments().first() else "") == section
+view NavLink(to: Href, children: view()) {
+  live is_current = "/{router.segments().first() else ""}" == "{to}"
 
-  <a href="/{section}" aria-current={if @is_current { "page" }}>
+  <a href={to} aria-current={if @is_current { "page" }}>
     children()
   </a>
 }

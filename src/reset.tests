@@ -1,7 +1,11 @@
-import test_tabs { open_tab }
-import server/scenarios { anonymous, checkpoint }
-import ./account { joined, mailed_code, sign_in_by_form }
+import test_tabs { BrowserTab, open_tab }
+import server/scenarios { anonymous, checkpoint, wait }
+import ./account { join_by_form, joined, mailed_code, sign_in_by_form, signed_in }
+import ./helpers { MillLane, mail_to, mill_lane, new_lot, says, sell, table_rows }
+import ./lots
 import ./main { play }
+import ./people
+import ./people { id_of }
 
 test "a mailed link replaces a forgotten password, and works once" with scenarios, test_tabs {
   play(() => {
@@ -20,5 +24,106 @@ test "a mailed link replaces a forgotten password, and works once" with scenario
     expect tab.is_visible("Change password")
     expect old_session.send(Server.account.me()) fails e and e.kind is :signed_out
     expect anonymous().send(Server.reset.set_password(code, "a-third-password")) fails _
+  })
+}
+
+// ## An invitation that has expired
+
+// Ann, Di and Ed own a third each, until Di sells hers to Ann. Di and Ed have never signed in.
+// Returns the code in Di's invitation.
+fn sell_oak_row() -> Text {
+  mill = mill_lane()
+  lot = new_lot("3 Oak Row", [("ann", "1/3"), ("di", "1/3"), ("ed", "1/3")])
+  oak = MillLane { ..mill, id: mill.rita.send(Server.lots.add(lot)) }
+  wait(1m)
+  since = checkpoint()
+  sell(oak, "di", "ann", "1/3")
+  mailed_code("di", since)
+}
+
+fn choose_password(tab: BrowserTab, code: Str) {
+  tab.visit("/reset#{code}")
+  tab.type("Password", "a-password")
+  tab.click("Set password")
+}
+
+// Returns their page for 3 Oak Row.
+fn get_in_by_form(name: Str) -> BrowserTab {
+  (tab, since) = (open_tab("/", browser: name), checkpoint())
+  tab.click("Forgot your password?")
+  tab.type("Email", "{name}@example.com")
+  tab.click("Send a link")
+  expect mail_to(name, since).size == 1
+
+  choose_password(tab, mailed_code(name, since))
+  tab.click("Sign in with it")
+  sign_in_by_form(tab, name, "a-password")
+  tab.click("3 Oak Row")
+  tab
+}
+
+test "a seller and an owner who missed their invitations get in by the form"
+    with scenarios, test_tabs {
+  play(() => {
+    code = sell_oak_row()
+    wait(192h)
+    expect anonymous().send(Server.reset.set_password(code, "a-password")) fails e
+      and e.message.contains("has expired")
+
+    dis = get_in_by_form("di")
+    expect table_rows(dis) == ["Sale | di | ann | 1/3 | Mar 1, 2027 | Mar 1, 2027"]
+    expect not dis.is_visible("Who owns it")
+
+    eds = get_in_by_form("ed")
+    expect eds.is_visible("Who owns it")
+    eds.click("Grant a letter")
+    eds.click("Zoning")
+    eds.click("Grant letter")
+    expect says(eds, "Your letter is in force.")
+  })
+}
+
+test "the form answers everyone alike, and renews only an owner's invitation, once" with scenarios {
+  play(() => {
+    (_, admin) = (sell_oak_row(), signed_in("admin"))
+    admin.send(Server.people.set_disabled(id_of(admin, "di"), true))
+    admin.send(Server.people.invite("flo", "flo@example.com", :agent))
+    wait(192h)
+    since = checkpoint()
+    replies = ["di", "flo", "nobody", "ed", "ed"].map(name => {
+      wait(30s)
+      reply = anonymous().post_call(Server.reset.send_link("{name}@example.com"))
+      (reply.status(), reply.body)
+    })
+
+    expect replies[0].0 == 200 and replies.all(reply => reply == replies[0])
+    expect ["di", "flo", "nobody", "ed"].map(name => mail_to(name, since).size) == [0, 0, 0, 1]
+  })
+}
+
+test "each message about an expired invitation sends an owner to the form"
+    with scenarios, test_tabs {
+  play(() => {
+    since = checkpoint()
+    code = sell_oak_row()
+    advice = "If you own a share, or once did, \"Forgot your password?\" will mail you a new link."
+    expect mail_to("ed", since) is [invitation] and invitation.contains(advice)
+
+    wait(192h)
+    tab = open_tab("/")
+    join_by_form(tab, "di")
+    expect says(tab, advice)
+    tab.click("Forgot your password?")
+    expect tab.address() == "/forgot-password"
+
+    choose_password(tab, code)
+    expect says(tab, "This link has been used or has expired.") and says(tab, advice)
+    tab.click("Forgot your password?")
+    tab.type("Email", "di@example.com")
+    tab.click("Send a link")
+    expect says(
+      tab,
+      "If you own a share, or once did, that works even if your invitation has expired.",
+    )
   })
 }

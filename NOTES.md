@@ -2,6 +2,7 @@
 
 ## Open questions
 - If a mistaken transfer took all of its seller's share, should undoing it bring back their letters and noes? The ticket wants each job as it would have been, but rules 5 and 10 say that those never come back, and it doesn't name them. The seller was told that their letters had ended, and couldn't withdraw them, and an undo can come at any time after. So for now the share comes back and they don't: the seller starts afresh, like anyone who buys in again, and the agent is told so before she confirms.
+- Should "Forgot your password?" renew the invitation of someone whose only lot has been removed? They once owned a share, but the register no longer says so, and has nothing to show them. So for now it doesn't, until an agent records another share of theirs.
 
 ## Rules that must always hold
 1. A lot's shares are exact fractions, and always total one.
@@ -17,7 +18,8 @@
 11. Nobody is asked about a filing that they've declined, and a request gives away nothing of another owner's letters or answers.
 12. An undo moves back exactly the share that the mistake moved, once, and nobody else's share changes.
 13. Only the lot's agent can undo a transfer. A refused undo changes nothing and mails nobody.
-14. Each person sees and does only this:
+14. Anyone who owns or once owned a share, and was invited as an owner, can get in by their own mail alone, unless they're disabled. Nobody else gains a way in.
+15. Each person sees and does only this:
 
 | Who | Sees | Does |
 |-|-|-|
@@ -44,6 +46,7 @@
 - A transfer's mail gives the property, the agent, the kind, both names, the share, the deed's date and what its reader now holds. A buyer who has a letter in force is told that it now speaks for the larger share. The mail is tried until the relay takes it.
 - An owner's page for a lot lists their own transfers, newest first, with the kind, both names as they were recorded, the share, the deed's date and the office's day of recording.
 - An invitation lasts a week. A seller or buyer who has never signed in gets one fresh one with each transfer's mail.
+- "Forgot your password?" gives a present or former owner who has never signed in a fresh invitation, which ends the one before. It mails nobody a link within ten minutes of their last, counting invitations, and its reply is the same for every address. Anyone else's invitation is only sent again while it lasts.
 - A transfer counts from when it's recorded, whatever its deed's date. A filing's record keeps its authority, but warns of any transfer that's recorded after it and dated on or before its day. It ignores a mistake and its undoing if both were recorded after it.
 - A letter counts from when it's granted until the end of its last day, in the office's time zone. It speaks for whatever its owner holds on the day, be that more or less than when they granted it.
 - An owner is stopped if their name, the agent's or the property changes as they read a new letter. A change to the job doesn't touch the terms that they were offered.
@@ -72,7 +75,7 @@
 - A no changes no total and ends no letter. While a letter of theirs covers the filing's day, it counts and the no is set aside.
 - A no is for that kind in that job alone, and stays if the filing is redated, or is removed or recorded and then added again. It speaks for whatever its owner holds, and ends for good once they've sold everything. Neither they nor the agent sees it after that.
 - While the job lasts, an owner sees each no of theirs on their page for the lot, even if its filing has left the job, and can take it back. It's deleted with the job.
-- Only an admin can renew an invitation to be an agent or an admin, even for someone who owns a share.
+- Only an admin can renew an invitation to be an agent or an admin, even for someone who owns a share, or was invited as an owner and then given the role.
 - The agent is mailed once when a letter is granted or withdrawn, when an owner declines some filings and when they take back a no, unless she has been demoted or disabled, and an owner is mailed when a filing relies on theirs.
 - Until a lot has had a letter, its agent can correct its address and parcel number, or remove it with its transfers and jobs. She can always correct the spelling of an owner's name, which leaves letters and records as they read.
 - An account can't be disabled or deleted while it owns a share, even if it's been stolen, so an owner is always able to withdraw. Nor can a disabled one be given a share. So an agent can keep her own account open by recording a share for herself, but an admin can still demote her.

@@ -10,6 +10,8 @@ import server/members
 import server/password_reset
 import ./mail_settings { Mailer }
 
+pub const invitation_lifetime = 168h
+
 // Keeps someone from waiting for a mail that can't come.
 pub fn check_can_send() {
   _ = read_settings() catch _ { fail calls.forbidden("This site can't send email yet.") }
@@ -48,6 +50,7 @@ pub fn send_links<D: members.Database>(database: D) {
       database,
       code => link_text(site_url, code, "an hour"),
       subject: "Reset your password",
+      invitation_lifetime: invitation_lifetime,
       invitation_text: code => link_text(site_url, code, "a week of being invited") + about,
       invitation_subject: "You're invited to Letters of Authority",
     )

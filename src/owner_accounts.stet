@@ -11,7 +11,7 @@ import ./state { database, State }
 
 // Invites them if they have no account. An invitation that they already have is left to work.
 pub fn find_or_invite(edit db: State, edit tx: Tx, name: Name, address: Email) -> Owner {
-  member = tx.members.by_name("{address}") else invite_owner(edit tx, "{address}")
+  member = tx.members.by_name("{address}") else invite_owner(edit db, edit tx, "{address}")
   if member.disabled { fail disabled("{address}") }
   if not db.names.has(member.id) { db.names.insert(member.id, name) }
   Owner { id: member.id, name, email: "{address}" }
@@ -29,10 +29,10 @@ fn disabled(address: Str) -> calls.CallError {
 }
 
 // An invitation only lasts a week, and an owner may have no reason to use it for months.
-pub fn renew_invitation(edit tx: Tx, owner_id: Str) {
+pub fn renew_invitation(edit db: State, edit tx: Tx, owner_id: Str) {
   member = tx.members.get(owner_id) else return
   if member.invited and not member.disabled and member.role == Role.owner.rank() {
-    _ = invite_owner(edit tx, member.name)
+    _ = invite_owner(edit db, edit tx, member.name)
   }
 }
 
@@ -40,6 +40,8 @@ pub fn renew_invitation(edit tx: Tx, owner_id: Str) {
 // one.
 pub type InvitedOwner = members.Member where it.role == Role.owner.rank()
 
-pub fn invite_owner(edit tx: Tx, address: Str) -> InvitedOwner {
-  password_reset.invite(edit tx, address, members.allowed_by_app(), database)
+pub fn invite_owner(edit db: State, edit tx: Tx, address: Str) -> InvitedOwner {
+  member = password_reset.invite(edit tx, address, members.allowed_by_app(), database)
+  db.last_invited.put(member.id, tx.now)
+  member
 }

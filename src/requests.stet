@@ -36,7 +36,8 @@ export mutation ask(
   }
 
   job.note_request(owner_id, named, today)
-  send(edit tx, owner_id, mail_text(account.name_of(db, user.id), kept.lot.property, job, named))
+  text = mail_text(account.name_of(db, user.id), kept.lot.property, job, named)
+  send(edit db, edit tx, owner_id, text)
   db.jobs.put((lot_id, id), job)
 }
 
@@ -50,7 +51,8 @@ export mutation ask_all(user: User, edit db: State, edit tx: Tx, lot_id: Text, i
     named = asking.worth_asking(works, holding, letters, declines, today)
     if named.is_empty() or job.last_asked.get(owner_id) == today { continue }
     job.note_request(owner_id, named, today)
-    send(edit tx, owner_id, mail_text(account.name_of(db, user.id), kept.lot.property, job, named))
+    text = mail_text(account.name_of(db, user.id), kept.lot.property, job, named)
+    send(edit db, edit tx, owner_id, text)
     count += 1
   }
 
@@ -58,8 +60,8 @@ export mutation ask_all(user: User, edit db: State, edit tx: Tx, lot_id: Text, i
   count
 }
 
-fn send(edit tx: Tx, owner_id: Str, text: Str) {
-  owner_accounts.renew_invitation(edit tx, owner_id)
+fn send(edit db: State, edit tx: Tx, owner_id: Str, text: Str) {
+  owner_accounts.renew_invitation(edit db, edit tx, owner_id)
   notices.send(edit tx, owner_id, "A request for your letter of authority", text)
 }
 

@@ -1,3 +1,4 @@
+import tasks
 import test_tabs { BrowserTab, open_tab }
 import server/scenarios { anonymous, checkpoint, wait }
 import ./account { join_by_form, joined, mailed_code, sign_in_by_form, signed_in }
@@ -125,5 +126,34 @@ test "each message about an expired invitation sends an owner to the form"
       tab,
       "If you own a share, or once did, that works even if your invitation has expired.",
     )
+  })
+}
+
+test "an owner who asks from several places at once gets one link, however it's typed"
+    with scenarios {
+  play(() => {
+    _ = sell_oak_row()
+    wait(each(1h, 168h - 1m, 192h))
+    since = checkpoint()
+    _ = tasks.map_index(4, _ => anonymous().post_call(Server.reset.send_link(" DI@Example.com ")))
+    expect mail_to("di", since).size == 1
+    wait(24h)
+    anonymous().send(Server.reset.set_password(mailed_code("di", since), "a-password"))
+  })
+}
+
+test "a caller who has asked too often is refused alike for any address" with scenarios {
+  play(() => {
+    _ = sell_oak_row()
+    wait(192h)
+    for _ in 0..60 { anonymous().send(Server.reset.send_link("di@example.com")) }
+
+    since = checkpoint()
+    for name in ["ed", "ann", "nobody"] {
+      expect anonymous().send(Server.reset.send_link("{name}@example.com")) fails e
+        and e.message.contains("too many attempts")
+    }
+
+    expect mail_to("ed", since).is_empty()
   })
 }

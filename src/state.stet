@@ -37,6 +37,10 @@ pub LotIndexes is store.Indexes<Text, Private<Lot>> {
 pub type State {
   // By user id. Show these to others, and not email addresses.
   pub names: store.Table<Text, Name> = store.Table(),
+
+  // By user id, the last time that their invitation may have been mailed.
+  pub last_invited: store.Table<Text, Moment> = store.Table(),
+
   pub lots: store.Table<Text, Private<Lot>, store.InMemory, LotIndexes> = store.Table(),
 
   // By the lot's id and its own. A letter's row belongs to the owner who granted it.
@@ -91,7 +95,7 @@ pub State is saved_state.Stored {
   // rule.
   fn rules(before: State, after: State, edit tx: saved_state.Tx) {
     // A new table won't compile until it's listed here. Give it a rule, or write `name: _`.
-    State { names, lots, letters, jobs, declines: _, filings, time_zone: _ } = after
+    State { names, last_invited: _, lots, letters, jobs, declines: _, filings, time_zone: _ } = after
 
     is_agent = tx.role >= Role.agent.rank()
 

@@ -71,7 +71,7 @@ Recording is backend.Change {
 
     transfer = match @entry {
       :deed(deed) => from_deed(edit db, edit tx, lot, deed)
-      :undoing => undoing_in(db, edit tx, lot)
+      :undoing => undoing_in(edit db, edit tx, lot)
     }
 
     Transfer { seller, buyer, .. } = transfer
@@ -105,16 +105,16 @@ fn from_deed(edit db: State, edit tx: Tx, lot: Lot, deed: Deed) -> Transfer {
 
   // This comes first, or a buyer who is new would be invited twice.
   if tx.members.by_name("{buyer_email}") is some(known) {
-    owner_accounts.renew_invitation(edit tx, known.id)
+    owner_accounts.renew_invitation(edit db, edit tx, known.id)
   }
 
-  owner_accounts.renew_invitation(edit tx, seller.id)
+  owner_accounts.renew_invitation(edit db, edit tx, seller.id)
   buyer = owner_accounts.find_or_invite(edit db, edit tx, buyer_name, buyer_email)
   check_address_is_theirs(lot, buyer)
   Transfer { kind, seller, buyer, share, dated, recorded_at: tx.now }
 }
 
-fn undoing_in(db: State, edit tx: Tx, lot: Lot) -> Transfer {
+fn undoing_in(edit db: State, edit tx: Tx, lot: Lot) -> Transfer {
   undoing = lot.undoing(tx.now) else fail calls.invalid("There's no transfer that can be undone.")
 
   // The office may have moved to a time zone where it's still the day before.
@@ -123,8 +123,8 @@ fn undoing_in(db: State, edit tx: Tx, lot: Lot) -> Transfer {
   }
 
   owner_accounts.check_can_own(tx, undoing.buyer)
-  owner_accounts.renew_invitation(edit tx, undoing.buyer.id)
-  owner_accounts.renew_invitation(edit tx, undoing.seller.id)
+  owner_accounts.renew_invitation(edit db, edit tx, undoing.buyer.id)
+  owner_accounts.renew_invitation(edit db, edit tx, undoing.seller.id)
   undoing
 }
 

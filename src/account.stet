@@ -48,8 +48,13 @@ export mutation join(
   account_mail.check_can_send()
   backend.sign_up_with_code(edit session, email, password, code, database, (draft, user) => {
     draft.state.names.insert(user.id, name)
-  })
+  }) catch calls.CallError(refusal) {
+    if refusal.code != "invited" { fail refusal }
+    fail calls.CallError { ..refusal, message: already_invited }
+  }
 }
+
+const already_invited = "You've already been invited. To choose a password, open the link in your invitation. Is it lost, or has it expired? {account_mail.way_in} Otherwise, ask an admin to invite you again."
 
 export mutation sign_in(edit session: Session, email: Text, password: Password) by anyone {
   safe to repeat

@@ -51,10 +51,16 @@ pub fn send_links<D: members.Database>(database: D) {
       code => link_text(site_url, code, "an hour"),
       subject: "Reset your password",
       invitation_lifetime: invitation_lifetime,
-      invitation_text: code => link_text(site_url, code, "a week of being invited") + about,
+      invitation_text: code => invitation_text(site_url, code),
       invitation_subject: "You're invited to Letters of Authority",
     )
   }
+}
+
+fn invitation_text(site_url: Href, code: Str) -> Text {
+  form: Href = "{site_url}/forgot-password"
+  link = link_text(site_url, code, "a week of being invited")
+  "{link}\nHas it expired? {way_in} It's at {form}\n{about}"
 }
 
 // A browser doesn't send what follows the # to any server, so the code stays out of access logs.
@@ -64,6 +70,10 @@ fn link_text(site_url: Href, code: Str, limit: Str) -> Text {
 }
 
 const closing = "If you didn't expect this email, ignore it.\n"
+
+// Each message about an invitation that may have expired has this.
+pub const way_in =
+  `If you own a share, or once did, "Forgot your password?" will mail you a new link.`
 
 const about =
   "\nLetters of Authority is where a property's owners say what their permit agent may file.\n"

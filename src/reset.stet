@@ -1,4 +1,5 @@
 // Choosing a password by a mailed link, for someone who has forgotten theirs or has been invited.
+import calls
 import server/backend { Password, Session, Tx }
 import server/backend_password_reset
 import server/members { Member }
@@ -44,5 +45,14 @@ fn note_resending(edit db: State, now: Moment, member: Member) {
 
 // A link works once. This signs the member out everywhere, and doesn't sign them in.
 export mutation set_password(edit session: Session, code: Text, password: Password) by anyone {
-  backend_password_reset.finish(session, code, password, database, (_, _) => {})
+  backend_password_reset.finish(
+    session,
+    code,
+    password,
+    database,
+    (_, _) => {},
+  ) catch calls.CallError(refusal) {
+    if refusal.code != "bad-link" { fail refusal }
+    fail calls.CallError { ..refusal, message: "{refusal.message} {account_mail.way_in}" }
+  }
 }

@@ -108,7 +108,9 @@ test "each message about an expired invitation sends an owner to the form"
     since = checkpoint()
     code = sell_oak_row()
     advice = "If you own a share, or once did, \"Forgot your password?\" will mail you a new link."
-    expect mail_to("ed", since) is [invitation] and invitation.contains(advice)
+    expect mail_to("ed", since) is [invitation]
+      and invitation.contains(advice)
+      and invitation.contains("https://app.example/forgot-password\n")
 
     wait(192h)
     tab = open_tab("/")
@@ -119,7 +121,7 @@ test "each message about an expired invitation sends an owner to the form"
 
     choose_password(tab, code)
     expect says(tab, "This link has been used or has expired.") and says(tab, advice)
-    tab.click("Forgot your password?")
+    tab.click("Get a new link")
     tab.type("Email", "di@example.com")
     tab.click("Send a link")
     expect says(

@@ -22,7 +22,7 @@ view ForgotPassword() at "/forgot-password" in Narrow {
     <button class="primary">"Send a link"</button>
     <p role="status">
       if @is_sent {
-        "If that address has an account, a link is on its way. We send at most one every ten minutes. If your invitation has expired, ask to be invited again."
+        "If that address has an account, a link is on its way. We send at most one every ten minutes. If you own a share, or once did, that works even if your invitation has expired. Any other invitation that has expired needs an admin to renew it."
       }
     </p>
     <a href="/">"Back"</a>

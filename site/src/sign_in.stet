@@ -39,8 +39,7 @@ view SignInForm() {
           autocomplete="current-password"
         />
         <button class="primary">"Sign in"</button>
-        // This loads a new page, so that SignInAgain doesn't stay over it.
-        <a href="/forgot-password" rel="external">"Forgot your password?"</a>
+        <ForgotLink/>
       </form>
     }
     if anyone_may_join {
@@ -50,6 +49,9 @@ view SignInForm() {
     }
   </div>
 }
+
+// This loads a new page, so that SignInAgain doesn't stay over it.
+view ForgotLink() { <a href="/forgot-password" rel="external">"Forgot your password?"</a> }
 
 // The server first answers by mailing a code. The form is then sent again with that.
 view JoinForm() {
@@ -88,6 +90,7 @@ view JoinForm() {
       }
     </fieldset>
     <button class="primary">"Join"</button>
+    <ForgotLink/>
   </form>
 }
 

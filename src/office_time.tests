@@ -1,0 +1,60 @@
+// Dates and times are the office's, wherever they're read.
+import test_tabs { BrowserTab, css, open_blank_tab }
+import server/scenarios { TestClient, wait }
+import ./helpers { grant, mill_lane, plan, recording, says, table_rows }
+import ./letters
+import ./main { play_in }
+
+with scenarios, test_tabs
+
+fn open_in(zone: Str, reader: TestClient, address: Str) -> BrowserTab {
+  browser = "{reader.name} in {zone}"
+  open_blank_tab(browser: browser).set_time_zone(zone)
+  reader.open_tab(address, browser: browser)
+}
+
+test "a letter that's withdrawn just after a filing reads so, wherever it's read" {
+  zone = each("Europe/London", "America/New_York", "Australia/Sydney")
+  play_in("Australia/Sydney", () => {
+    mill = mill_lane()
+    wait(7h)  // It's then just after 03:00 on March 2 there.
+    id = grant(mill, mill.ann, [:zoning], "2027-06-30")
+    _ = grant(mill, mill.cy, [:zoning], "2027-06-30")
+    _ = mill.rita.send(recording(mill, plan(mill, :zoning, "2027-03-02")))
+    mill.ann.send(Server.letters.withdraw(mill.id, id))
+
+    tab = open_in(zone, mill.ann, "/letters/{mill.id}/{id}")
+    expect tab.texts(css(".paper footer p")) == [
+      "Granted by ann on Mar 2, 2027, 3:00 AM AEDT (Australia/Sydney).",
+      "Withdrawn on Mar 2, 2027, 3:00 AM AEDT (Australia/Sydney).",
+    ]
+
+    tab.visit("/properties/{mill.id}")
+    expect says(tab, "Granted Mar 2, 2027, through Jun 30, 2027")
+    expect says(tab, "Zoning · Filed Mar 2, 2027")
+  })
+}
+
+test "a record doesn't cite a letter from after its own day, wherever it's read" {
+  play_in("America/New_York", () => {
+    mill = mill_lane()
+    wait(16h)  // It's then just after 20:00 on March 1 there.
+    _ = grant(mill, mill.ann, [:zoning], "2027-03-01")
+    _ = grant(mill, mill.cy, [:zoning], "2027-06-30")
+    id = mill.rita.send(recording(mill, plan(mill, :zoning, "2027-03-01")))
+
+    tab = open_in("Asia/Tokyo", mill.rita, "/filings/{mill.id}/{id}")
+    expect says(tab, "on March 1, 2027, with letters")
+    expect tab.texts(css("dt small")) == [
+      "Letter of Mar 1, 2027, through Mar 1, 2027",
+      "Letter of Mar 1, 2027, through Jun 30, 2027",
+      "Not counted",
+    ]
+
+    tab.visit("/lots/{mill.id}?tab=letters")
+    expect table_rows(tab) == [
+      "cy | Zoning | Mar 1, 2027 | Jun 30, 2027 | In force",
+      "ann | Zoning | Mar 1, 2027 | Mar 1, 2027 | In force",
+    ]
+  })
+}

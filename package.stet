@@ -12,6 +12,8 @@ limits src/main.stet
 // The sites that the page may load from or send to. It checks each address against this as it runs (stet doc NEEDS, Pages).
 limits site
   may connect to self
+  // These go by the reader's time zone. The server sends each day and time as the office has it.
+  nobody may use locale.date_time, locale.moment_date, locale.moment_time, locale.local_date, locale.moment_at, locale.utc_offset, locale.zone_name
 
 ui site/
 shared share/  // Both the server and the page may import these files, so anyone can read them.

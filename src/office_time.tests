@@ -1,7 +1,9 @@
 // Dates and times are the office's, wherever they're read.
 import test_tabs { BrowserTab, css, open_blank_tab }
 import server/scenarios { TestClient, wait }
-import ./helpers { grant, mill_lane, plan, recording, says, table_rows }
+import ./helpers {
+  every_screen, fill_every_list, grant, mill_lane, plan, recording, says, table_rows,
+}
 import ./letters
 import ./main { play_in }
 
@@ -9,7 +11,9 @@ with scenarios, test_tabs
 
 fn open_in(zone: Str, reader: TestClient, address: Str) -> BrowserTab {
   browser = "{reader.name} in {zone}"
-  open_blank_tab(browser: browser).set_time_zone(zone)
+  blank = open_blank_tab(browser: browser)
+  blank.set_time_zone(zone)
+  blank.close()
   reader.open_tab(address, browser: browser)
 }
 
@@ -56,5 +60,37 @@ test "a record doesn't cite a letter from after its own day, wherever it's read"
       "cy | Zoning | Mar 1, 2027 | Jun 30, 2027 | In force",
       "ann | Zoning | Mar 1, 2027 | Mar 1, 2027 | In force",
     ]
+  })
+}
+
+// At any hour, the first two are on different days.
+table Place  | zone: Str {
+  kiritimati | "Pacific/Kiritimati"
+  pago_pago  | "Pacific/Pago_Pago"
+  kathmandu  | "Asia/Kathmandu"
+  new_york   | "America/New_York"
+}
+
+fn read_in(place: Place, reader: TestClient, address: Str) -> Text {
+  tab = open_in(place.zone, reader, address)
+  shown = tab.screen()
+  tab.close()
+  shown
+}
+
+type Hours = Int where 0 <= it <= 23
+
+test "wherever the office is, and at any hour, each screen reads the same around the world" (
+  office: Place,
+  hours: Hours,
+) {
+  set_time_limit(5m)
+  play_in(office.zone, () => {
+    mill = mill_lane()
+    wait(1h * hours)
+    fill_every_list(mill, "1/12")
+    screens = every_screen(mill)
+    east = screens.map(((reader, address)) => read_in(:kiritimati, reader, address))
+    for i, (reader, address) in screens { expect read_in(:pago_pago, reader, address) == east[i] }
   })
 }

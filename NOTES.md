@@ -19,7 +19,8 @@
 12. An undo moves back exactly the share that the mistake moved, once, and nobody else's share changes.
 13. Only the lot's agent can undo a transfer. A refused undo changes nothing and mails nobody.
 14. Anyone who owns or once owned a share, and was invited as an owner, can get in by their own mail alone, unless they're disabled. Nobody else gains a way in.
-15. Each person sees and does only this:
+15. A letter or a filing's record gives the same dates to every reader.
+16. Each person sees and does only this:
 
 | Who | Sees | Does |
 |-|-|-|
@@ -48,6 +49,7 @@
 - An invitation lasts a week. A seller or buyer who has never signed in gets one fresh one with each transfer's mail.
 - "Forgot your password?" gives a present or former owner who has never signed in a fresh invitation, which ends the one before. It mails nobody a link within ten minutes of their last, counting invitations, and its reply is the same for every address. Anyone else's invitation is only sent again while it lasts.
 - A transfer counts from when it's recorded, whatever its deed's date. A filing's record keeps its authority, but warns of any transfer that's recorded after it and dated on or before its day. It ignores a mistake and its undoing if both were recorded after it.
+- Every date and time, on screen, in print or in a mail, is in the office's present time zone. A time of day names it, as in "3:00 AM AEDT (Australia/Sydney)".
 - A letter counts from when it's granted until the end of its last day, in the office's time zone. It speaks for whatever its owner holds on the day, be that more or less than when they granted it.
 - An owner is stopped if their name, the agent's or the property changes as they read a new letter. A change to the job doesn't touch the terms that they were offered.
 - An owner can have any number of letters, and each stays on record for good. One that adds nothing to those in force is refused, so to authorize less, they withdraw first.

@@ -80,5 +80,5 @@ For a hosting service, run `stet release --verify --target x86_64-linux-gnu` and
 - STET_BEHIND_PROXY=https says that a proxy in front of it handles TLS. With no proxy, as on a local network, set it to `none`. Passwords and cookies then travel unencrypted.
 - DATA is the folder that it saves in, which has to be on a disk that lasts. After the first start, set DATA_THERE=1, so that it won't start empty if that disk is missing. Back it up with `out/backup --from FOLDER --to NEW_FOLDER`, and never with cp.
 - ADMIN_EMAIL and ADMIN_PASSWORD add an admin. Use an address that's yours, since its mail can reset the password. If no admin can sign in, a new address adds another.
-- TIME_ZONE is the office's, such as America/New_York, and decides when a letter's last day ends. It's UTC until it's first set, and is then remembered.
+- TIME_ZONE is the office's, such as America/New_York, and decides when a letter's last day ends. Every date and time is shown in it, wherever it's read. It's UTC until it's first set, and is then remembered. If you change it, the moments of granting, withdrawing, declining and transferring are all shown in the new zone, but days that were saved stay as they are: a filing's, a deed's and a letter's last. So an older filing can then seem to be from the day before its letter was granted, or the day after it was withdrawn.
 - SMTP is the mail relay's HOST:PORT, and SMTP_LOGIN is user:password@HOST if it needs a login. MAIL_FROM is the sender's address, and SITE_URL is where a mail's links lead. Owners can't get in without mail, so until it's set up, recording a lot or a transfer is refused. A transfer's mail is tried until the relay takes it, so one to an address that the relay refuses goes on being tried. To try a built server, SMTP=log prints each mail.

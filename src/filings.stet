@@ -16,11 +16,11 @@ import ./jobs { ShownJob }
 import ./state { State }
 import ./tally { Tally }
 
-pub data CitedLetter { id: Text, signed_as: Text, granted_at: Moment, until: Date }
+pub data CitedLetter { id: Text, signed_as: Text, granted_on: Date, until: Date }
 pub data CountedOwner { name: Text, label: Text, share: Fraction, letter: CitedLetter? }
 pub data Authority { behind: Fraction, owners: List<CountedOwner> }
 
-pub fn Authority.new(tally: Tally) -> Authority {
+pub fn Authority.new(db: State, tally: Tally) -> Authority {
   namesakes = Namesakes(tally.lines.map(line => line.holding.owner))
   owners = tally.lines.map(line => CountedOwner {
     name: line.holding.owner.name,
@@ -29,7 +29,7 @@ pub fn Authority.new(tally: Tally) -> Authority {
     letter: line.letter.map(it => CitedLetter {
       id: it.id,
       signed_as: it.owner_name,
-      granted_at: it.granted_at,
+      granted_on: db.today(it.granted_at),
       until: it.terms.until,
     }),
   })
@@ -65,7 +65,7 @@ export mutation record(
     )
   }
 
-  seen.check_unchanged(Proposal { work, day: today, authority: Authority(tally) })
+  seen.check_unchanged(Proposal { work, day: today, authority: Authority(db, tally) })
   filing = Filing {
     work,
     reference,
@@ -117,7 +117,7 @@ pub data Record {
   has_late_transfer: Bool,
 }
 
-fn Record.new(filing: Filing, lot: Lot) -> Record {
+fn Record.new(db: State, filing: Filing, lot: Lot) -> Record {
   Filing { work, reference, property, agent_name, filed_on, transfer_count, authority, .. } = filing
   Record {
     title: work.title,
@@ -126,7 +126,7 @@ fn Record.new(filing: Filing, lot: Lot) -> Record {
     property,
     agent_name,
     filed_on,
-    authority: Authority(authority),
+    authority: Authority(db, authority),
     has_late_transfer: has_late(lot.transfers[transfer_count..], filed_on),
   }
 }
@@ -149,7 +149,7 @@ pub type ShownFiling = planned(ShownJob) | recorded(Record)
 export query one(user: User, db: State, now: Now, lot_id: Text, id: Text) -> ShownFiling {
   kept = access.kept_lot(db, user, lot_id)
   match access.find_filing(db, user, lot_id, id) {
-    some(filing) => :recorded(Record(filing, kept.lot))
+    some(filing) => :recorded(Record(db, filing, kept.lot))
     none => :planned(jobs.shown(db, user, kept, id, db.today(now)))
   }
 }

@@ -237,7 +237,7 @@ pub fn fill_every_list(mill: MillLane, sold: Str) {
   bos_letter = grant(mill, mill.bo, FilingKind.all, "2027-06-30")
   _ = mill.rita.send(recording(mill, plan(mill, :zoning, "2027-03-15")))
   mill.bo.send(Server.letters.withdraw(mill.id, bos_letter))
-  sell(mill, "cy", "bo", sold)
+  record_deed(mill, Deed { ..sale(mill, "cy", "bo", sold), dated: day("2027-02-20") })
   id = rear_extension(mill)
   _ = ask_all(mill, id)
   say_no(mill, mill.cy, id, [:plumbing])

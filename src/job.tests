@@ -13,9 +13,9 @@ const old_lot_id = "0668a13e0befe8b4d87bc0078897fee0"
 const old_plan_id = "0668a13e0fd7e8a2f03030ad5f312e7e"
 const old_filing_id = "0668a13e0f8db0e7dfeaea92b8fb7fec"
 
-fn play_on_old_data(scene: fn(MillLane)) {
+fn play_on_old_data(time_zone: Str = "UTC", scene: fn(MillLane)) {
   files: [(Str, [u8])] = [("data/state.0", old_journal), ("data/state.1", old_spare_journal)]
-  play_in("UTC", files: files, () => scene(MillLane {
+  play_in(time_zone, files: files, () => scene(MillLane {
     id: old_lot_id,
     rita: signed_in("rita"),
     ann: signed_in("ann"),
@@ -51,5 +51,17 @@ test "an old record reads as it did, at its old link" with scenarios, test_tabs 
     expect says(tab, "Plumbing filing · No. B-1042")
     expect says(tab, "rita filed this for 12 Mill Lane (Parcel of 12 Mill Lane) on March 1, 2027")
     expect tab.texts(css("dd b")) == ["1/2", "1/6", "1/3", "2/3"]
+  })
+}
+
+test "once the office has changed zone, times are in the new one, and saved days stay"
+    with scenarios, test_tabs {
+  // They were saved just after 09:00 on March 1, with the office on UTC.
+  play_on_old_data(time_zone: "Pacific/Pago_Pago", mill => {
+    tab = mill.rita.open_tab("/filings/{mill.id}/{old_filing_id}")
+    expect says(tab, "on March 1, 2027, with letters")
+    expect says(tab, "Letter of Feb 28, 2027, through Jun 30, 2027")
+    tab.click(css("dl > :first-child a"))
+    expect says(tab, "Granted by ann on Feb 28, 2027, 10:00 PM SST (Pacific/Pago_Pago).")
   })
 }

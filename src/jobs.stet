@@ -101,7 +101,7 @@ pub fn shown(db: State, user: User, kept: KeptLot, id: Str, today: Date) -> Show
     proposals: job.works().map(work => Proposal {
       work,
       day: today,
-      authority: Authority(Tally(kept.lot.ownership, letters, work.kind, today)),
+      authority: Authority(db, Tally(kept.lot.ownership, letters, work.kind, today)),
     }),
   }
 }

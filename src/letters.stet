@@ -10,6 +10,7 @@ import ./account
 import ./letter { Letter, Terms }
 import ./lot { Property, TenureEnds }
 import ./notices
+import ./office_time { OfficeTime }
 import ./ownership { Holding, Name }
 import ./state { State }
 
@@ -19,15 +20,17 @@ pub data ShownLetter {
   agent_name: Text,
   property: Property,
   terms: Terms,
-  granted_at: Moment,
-  withdrawn_at: Moment?,
+  granted_at: OfficeTime,
+  withdrawn_at: OfficeTime?,
   status: LetterStatus,
 }
 
 pub ShownLetter is fields.Fields
 
-pub fn shown(letter: Letter, status: LetterStatus) -> ShownLetter {
-  Letter { id, owner_name, agent_name, property, terms, granted_at, withdrawn_at, .. } = letter
+pub fn shown(db: State, letter: Letter, status: LetterStatus) -> ShownLetter {
+  Letter { id, owner_name, agent_name, property, terms, .. } = letter
+  granted_at = OfficeTime(db, letter.granted_at)
+  withdrawn_at = letter.withdrawn_at.map(moment => OfficeTime(db, moment))
   ShownLetter { id, owner_name, agent_name, property, terms, granted_at, withdrawn_at, status }
 }
 
@@ -37,7 +40,7 @@ pub fn status_of(db: State, letter: Letter, ends: TenureEnds, today: Date) -> Le
 
 export query one(user: User, db: State, now: Now, lot_id: Text, id: Text) -> ShownLetter {
   letter = access.letter(db, user, lot_id, id)
-  shown(letter, status_of(db, letter, access.tenure_ends(db, user, lot_id), db.today(now)))
+  shown(db, letter, status_of(db, letter, access.tenure_ends(db, user, lot_id), db.today(now)))
 }
 
 // What a new letter says besides its terms. The agent can change each of these.

@@ -77,7 +77,7 @@ export query one(user: User, db: State, now: Now, id: Text) -> ShownLot {
     owners: listed_owners(lot),
     transfers: listed_transfers(lot),
     standings: standings(lot.ownership, granted, today),
-    letters: granted.map(it => letters.shown(it, letters.status_of(db, it, ends, today))),
+    letters: granted.map(it => letters.shown(db, it, letters.status_of(db, it, ends, today))),
     jobs: jobs.listed(db, user, kept, today),
     filings: filings.listed(db, user, id),
   }

@@ -1,10 +1,11 @@
-// A letter lasts until the end of a day in the office's time zone. That's saved, since the rules
-// need it too.
+// Every day and time is the office's, and a letter lasts until the end of a day there. Its time
+// zone is saved, since the rules need it too.
 import settings
+import time { Date, TimeOfDay }
 import tzdata
 import server/config
 import server/rules
-import ./state { database }
+import ./state { database, State }
 
 pub fn save_zone_from_settings() {
   name: Text = "{settings.text("TIME_ZONE") else return}"
@@ -13,4 +14,20 @@ pub fn save_zone_from_settings() {
   }
 
   database.change(rules.no_caller(), (db, _) => db.time_zone = name)
+}
+
+// A moment as the office's clock showed it. `moment` is there to sort by.
+pub data OfficeTime { date: Date, time: TimeOfDay, zone: Text, moment: Moment }
+
+// The zone reads as "EST (America/New_York)". The first part tells apart the two 1:30s of the night
+// when the clocks go back.
+pub fn OfficeTime.new(db: State, moment: Moment) -> OfficeTime {
+  zone = tzdata.load(db.time_zone) else panic("the zone was checked before it was saved")
+  (local, short_name) = (zone.to_local(moment), zone.offset_at(moment).name)
+  OfficeTime {
+    date: local.date,
+    time: local.time,
+    zone: if short_name == db.time_zone { short_name } else { "{short_name} ({db.time_zone})" },
+    moment,
+  }
 }

@@ -36,7 +36,7 @@ fn ending_letters(db: State, user: User, kept: KeptLot, today: Date) -> List<End
     days_left = letter.terms.until.day_number() - today.day_number()
     if not letter.is_in_force(holding.tenure, today) or days_left > days_of_warning { return none }
     if is_renewed(letter, holding, granted) { return none }
-    some(EndingLetter { lot_id: kept.id, letter: letters.shown(letter, :in_force) })
+    some(EndingLetter { lot_id: kept.id, letter: letters.shown(db, letter, :in_force) })
   })
 }
 

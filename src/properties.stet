@@ -78,7 +78,7 @@ fn own_property(db: State, user: User, id: Str, today: Date) -> OwnProperty {
     today,
     stake: owned.map(lot => stake_in(db, user, lot, own_letters, today)),
     letters: own_letters.reversed()
-      .map(own => letters.shown(own, letters.status_of(db, own, history.tenure_ends, today))),
+      .map(own => letters.shown(db, own, letters.status_of(db, own, history.tenure_ends, today))),
     filings: access.reliances(db, user, id).sorted_by(filing => filing.filed_on).reversed(),
     transfers: own_transfers(db, history.transfers).reversed(),
   }

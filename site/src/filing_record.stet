@@ -60,7 +60,7 @@ view OwnerLine(lot_id: Str, owner: CountedOwner) {
       <small>
         if owner.letter is some(letter) {
           <a href="/letters/{lot_id}/{letter.id}">
-            "Letter of {locale.moment_date(letter.granted_at)}"
+            "Letter of {locale.date(letter.granted_on)}"
           </a>
           ", through {locale.date(letter.until)}"
           if letter.signed_as != owner.name { ", granted as {letter.signed_as}" }

@@ -5,6 +5,7 @@ import widgets/dialog
 import widgets/toasts
 import ../../share/kinds { LetterStatus }
 import ../../src/letters { ShownLetter }
+import ../../src/office_time { OfficeTime }
 import ./layout { Shell }
 
 view LetterScreen(lot_id: Text, id: Text) at "/letters/{lot_id}/{id}" in Shell {
@@ -29,14 +30,16 @@ view LetterScreen(lot_id: Text, id: Text) at "/letters/{lot_id}/{id}" in Shell {
       "This letter speaks for whatever share I hold on the day of a filing. It doesn't pass to a buyer, and I may withdraw it at any time."
     </p>
     <footer>
-      <p>"Granted by {@letter.owner_name} on {locale.date_time(@letter.granted_at)}."</p>
-      if @letter.withdrawn_at is some(moment) {
-        <p class="danger">"Withdrawn on {locale.date_time(moment)}."</p>
+      <p>"Granted by {@letter.owner_name} on {day_and_time(@letter.granted_at)}."</p>
+      if @letter.withdrawn_at is some(withdrawn_at) {
+        <p class="danger">"Withdrawn on {day_and_time(withdrawn_at)}."</p>
       }
     </footer>
   </article>
   <PrintButton/>
 }
+
+fn day_and_time(at: OfficeTime) -> Text { "{locale.date(at.date)}, {locale.time(at.time)} {at.zone}" }
 
 pub view PrintButton() {
   <div class="paper-actions">

@@ -31,7 +31,7 @@ pub view LettersTable(lot_id: Str, granted: List<ShownLetter>) {
   live columns = [
     data_table.column("owner_name", "From"),
     data_table.column("kinds", "Authorizes", cell_class: "wrap", has_data: false),
-    data_table.column("granted_at", "Granted"),
+    data_table.column("granted_at.moment", "Granted"),
     data_table.column("terms.until", "Last day"),
     data_table.column("status", "Status"),
   ]
@@ -44,7 +44,7 @@ pub view LettersTable(lot_id: Str, granted: List<ShownLetter>) {
           {letter.owner_name}
         </a>
         "kinds" => "{kinds.labels(letter.terms.kinds)}"
-        "granted_at" => "{locale.moment_date(letter.granted_at)}"
+        "granted_at.moment" => "{locale.date(letter.granted_at.date)}"
         "terms.until" => "{locale.date(letter.terms.until)}"
         else => <LetterBadge status={letter.status}/>
       }

@@ -94,7 +94,7 @@ view LetterRow(lot_id: Str, letter: ShownLetter) {
     <div>
       <a href="/letters/{lot_id}/{letter.id}">{kinds.labels(letter.terms.kinds)}</a>
       <small>
-        "Granted {locale.moment_date(letter.granted_at)}, through {locale.date(letter.terms.until)}"
+        "Granted {locale.date(letter.granted_at.date)}, through {locale.date(letter.terms.until)}"
       </small>
     </div>
     <LetterBadge status={letter.status}/>

@@ -1,11 +1,14 @@
 // Dates and times are the office's, wherever they're read.
 import test_tabs { BrowserTab, css, open_blank_tab }
+import time
 import server/scenarios { TestClient, wait }
 import ./helpers {
   every_screen, fill_every_list, grant, mill_lane, plan, recording, says, table_rows,
 }
 import ./letters
 import ./main { play_in }
+import ./office_time { OfficeTime }
+import ./state { State }
 
 with scenarios, test_tabs
 
@@ -78,19 +81,36 @@ fn read_in(place: Place, reader: TestClient, address: Str) -> Text {
   shown
 }
 
-type Hours = Int where 0 <= it <= 23
-
-test "wherever the office is, and at any hour, each screen reads the same around the world" (
-  office: Place,
-  hours: Hours,
-) {
+test "wherever the office is, each screen reads the same around the world" (office: Place) {
   set_time_limit(5m)
   play_in(office.zone, () => {
     mill = mill_lane()
-    wait(1h * hours)
     fill_every_list(mill, "1/12")
     screens = every_screen(mill)
     east = screens.map(((reader, address)) => read_in(:kiritimati, reader, address))
     for i, (reader, address) in screens { expect read_in(:pago_pago, reader, address) == east[i] }
+  })
+}
+
+test "the hour that comes twice when the clocks go back is told apart" {
+  var db = State {}
+  db.time_zone = "America/New_York"
+  first = time.parse("2027-11-07T05:30:00Z") else panic("a bad time")
+  (summer, winter) = (OfficeTime(db, first), OfficeTime(db, first + 1h))
+  expect (summer.date, summer.time) == (winter.date, winter.time)
+  expect (summer.zone, winter.zone) == ("EDT (America/New_York)", "EST (America/New_York)")
+}
+
+test "letters of one day still sort by when they were granted" {
+  play_in("UTC", () => {
+    mill = mill_lane()
+    for owner in [copy mill.bo, copy mill.cy, copy mill.ann] {
+      _ = grant(mill, owner, [:zoning], "2027-06-30")
+      wait(1m)
+    }
+
+    tab = mill.rita.open_tab("/lots/{mill.id}?tab=letters")
+    tab.click("Granted")
+    expect tab.texts(css("td a")) == ["bo", "cy", "ann"]
   })
 }

@@ -1,7 +1,6 @@
 # Notes
 
 ## Open questions
-- If a mistaken transfer took all of its seller's share, should undoing it bring back their letters and noes? The ticket wants each job as it would have been, but rules 5 and 10 say that those never come back, and it doesn't name them. The seller was told that their letters had ended, and couldn't withdraw them, and an undo can come at any time after. So for now the share comes back and they don't: the seller starts afresh, like anyone who buys in again, and the agent is told so before she confirms.
 - Should "Forgot your password?" renew the invitation of someone whose only lot has been removed? They once owned a share, but the register no longer says so, and has nothing to show them. So for now it doesn't, until an agent records another share of theirs.
 
 ## Rules that must always hold
@@ -20,7 +19,8 @@
 13. Only the lot's agent can undo a transfer. A refused undo changes nothing and mails nobody.
 14. Anyone who owns or once owned a share, and was invited as an owner, can get in by their own mail alone, unless they're disabled. Nobody else gains a way in.
 15. A letter or a filing's record gives the same dates to every reader.
-16. Each person sees and does only this:
+16. What a mail says about a share is true whenever it arrives.
+17. Each person sees and does only this:
 
 | Who | Sees | Does |
 |-|-|-|
@@ -42,9 +42,11 @@
 - A transfer is a sale, a gift, an inheritance or a correction, which all work alike. Its share is of the whole lot, and its deed can't be dated in the future. A mistaken one is put right by another, which the agent enters by hand or by undoing it.
 - Only a lot's latest transfer can be undone, however old it is, and not if it's itself an undoing. The agent confirms first, and is refused if another has been recorded since her screen showed the button.
 - An undo records a correction of the same share, from the buyer back to the seller, with the mistaken deed's date and their names as the lot now has them. It's mailed as any transfer is. The mistake stays in the agent's list and both of theirs, marked "Undone".
-- After an undo, the lot has the owners and shares that it had, and each job has the totals and advice that it would have had, apart from the open question above. Whatever was granted, withdrawn or declined meanwhile stands, unless it's from a buyer who is left with nothing.
+- After an undo, the lot has the owners and shares that it had, and each job has the totals and advice that it would have had, except that an undo never brings back a letter or a no that had ended. So a seller who was left with nothing starts afresh, and the agent is told so before she confirms. Whatever was granted, withdrawn or declined meanwhile stands, unless it's from a buyer who is left with nothing.
 - An undo is refused while the seller's account is disabled, since it would give them a share, and while the deed's date is in the future, as it can be once the office's time zone has changed.
-- A transfer's mail gives the property, the agent, the kind, both names, the share, the deed's date and what its reader now holds. A buyer who has a letter in force is told that it now speaks for the larger share. The mail is tried until the relay takes it.
+- A transfer's mail gives the property, the agent, the kind, both names, the share, the deed's date and what its reader held just after it. A buyer who had a letter in force is told that it then spoke for the larger share. The mail is tried until the relay takes it.
+- Mail can arrive in any order, so one about a transfer, a letter granted or withdrawn, or a no given or taken back says when that happened, to the second.
+- An undo's mail says that it undoes a transfer, and when that one was recorded. If that had left its reader with nothing, it adds that any letters and noes of theirs stay ended.
 - An owner's page for a lot lists their own transfers, newest first, with the kind, both names as they were recorded, the share, the deed's date and the office's day of recording.
 - An invitation lasts a week. A seller or buyer who has never signed in gets one fresh one with each transfer's mail.
 - "Forgot your password?" gives a present or former owner who has never signed in a fresh invitation, which ends the one before. It mails nobody a link within ten minutes of their last, counting invitations, and its reply is the same for every address. Anyone else's invitation is only sent again while it lasts.

@@ -8,6 +8,7 @@ import ./allowed_changes
 import ./asking
 import ./decline { Decline, DeclineKey, Reason }
 import ./notices
+import ./office_time
 import ./state { State }
 
 // A job that they haven't been asked about is refused just as one that doesn't exist.
@@ -49,7 +50,7 @@ export mutation add(
     }))
   }
 
-  tell_agent(edit tx, owned, job, "has said no", chosen, reason)
+  tell_agent(db, edit tx, owned, job, "has said no", chosen, reason)
 }
 
 fn not_on_card() -> calls.CallError {
@@ -68,12 +69,13 @@ export mutation take_back(
   job = access.find_asked_job(db, user, owned, job_id) else fail not_declined()
   if not job.declines.any(no => no.kind == kind) { fail not_declined() }
   db.declines.remove((lot_id, job_id, user.id, kind.name))
-  tell_agent(edit tx, owned, job, "has taken back a no", [kind], "")
+  tell_agent(db, edit tx, owned, job, "has taken back a no", [kind], "")
 }
 
 fn not_declined() -> calls.CallError { calls.not_found("You haven't declined that filing.") }
 
 fn tell_agent(
+  db: State,
   edit tx: Tx,
   owned: OwnedLot,
   job: AskedJob,
@@ -88,6 +90,7 @@ fn tell_agent(
 
     Work: {job.title}
     Kinds of filing: {kinds.labels(about)}
+    When: {office_time.for_mail(db, tx.now)}
     """
   if not reason.is_blank() { text.add("\nReason: {reason}") }
   notices.send(edit tx, owned.agent_id, "An owner {done}", text)

@@ -183,13 +183,16 @@ fn Model.check_mail(self, mails: [Text], reader: Person, transfer: ModelTransfer
     "To: {buyer.name}\n",
     ": {Fraction(twelfths, 12)}\n",
     ": 2027-02-10\n",
-    "You now hold {holding} of the lot.",
+    "Just after this transfer, you held {holding} of the lot.",
   ] {
     expect text.contains(fact)
   }
 
   has_letter = @letters.any(it => it.owner == reader and it.lasts_to(@today))
-  expect text.contains("letter") == (reader != seller and has_letter)
+  had_left = kind is :correction and reader == buyer and held == twelfths
+  expect text.contains("letter of authority") == (reader != seller and has_letter)
+  expect text.contains("stay ended") == had_left
+  expect text.contains("letter") == (had_left or (reader != seller and has_letter))
   expect not text.contains("@")
 }
 

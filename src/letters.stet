@@ -81,7 +81,7 @@ export mutation grant(
   }
 
   db.letters.insert((lot_id, letter.id), Private(user.id, letter))
-  tell_agent(edit tx, letter, "granted")
+  tell_agent(db, edit tx, letter, "granted")
   letter.id
 }
 
@@ -120,10 +120,10 @@ export mutation withdraw(user: User, edit db: State, edit tx: Tx, lot_id: Text, 
   }
 
   db.letters.put((lot_id, id), Private(user.id, Letter { ..letter, withdrawn_at: tx.now }))
-  tell_agent(edit tx, letter, "withdrawn")
+  tell_agent(db, edit tx, letter, "withdrawn")
 }
 
-fn tell_agent(edit tx: Tx, letter: Letter, done: Str) {
+fn tell_agent(db: State, edit tx: Tx, letter: Letter, done: Str) {
   if not access.agent_may_read(tx, letter.agent_id) { return }
 
   text = """
@@ -131,6 +131,7 @@ fn tell_agent(edit tx: Tx, letter: Letter, done: Str) {
 
     Kinds of filing: {kinds.labels(letter.terms.kinds)}
     Last day: {letter.terms.until}
+    When: {office_time.for_mail(db, tx.now)}
     """
   notices.send(edit tx, letter.agent_id, "A letter has been {done}", text)
 }

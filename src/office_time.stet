@@ -31,3 +31,10 @@ pub fn OfficeTime.new(db: State, moment: Moment) -> OfficeTime {
     moment,
   }
 }
+
+// Mail can arrive in any order, so this is to the second.
+pub fn for_mail(db: State, moment: Moment) -> Text {
+  at = OfficeTime(db, moment)
+  clock = [at.time.hour, at.time.minute, at.time.second].map(it => it.zero_pad(2)).join(":")
+  "{at.date} at {clock} {at.zone}"
+}

@@ -13,6 +13,7 @@ import ./account_mail
 import ./allowed_changes
 import ./lot { Lot, Transfer }
 import ./notices
+import ./office_time
 import ./owner_accounts
 import ./ownership { Name, Owner }
 import ./state { State }
@@ -76,7 +77,7 @@ Recording is backend.Change {
 
     Transfer { seller, buyer, .. } = transfer
     sold = lot.after(transfer) catch refusal { fail calls.invalid(refusal.sentence()) }
-    (to_seller, to_buyer) = mail_texts(db, user, @lot_id, sold, transfer)
+    (to_seller, to_buyer) = mail_texts(db, user, @lot_id, lot, sold, transfer)
     notices.send_without_fail(
       edit tx,
       seller.id,
@@ -128,37 +129,61 @@ fn undoing_in(edit db: State, edit tx: Tx, lot: Lot) -> Transfer {
   undoing
 }
 
-// The seller's and the buyer's. `sold` is the lot after the transfer.
-fn mail_texts(db: State, agent: User, lot_id: Str, sold: Lot, transfer: Transfer) -> (Text, Text) {
-  Transfer { kind, seller, buyer, share, dated, recorded_at, .. } = transfer
-  agent_name = account.name_of(db, agent.id)
+// The seller's and the buyer's. `was` and `sold` are the lot before and after the transfer. These
+// may be read after the mail about a later one, so they say nothing of how the lot stands now.
+fn mail_texts(
+  db: State,
+  agent: User,
+  lot_id: Str,
+  was: Lot,
+  sold: Lot,
+  transfer: Transfer,
+) -> (Text, Text) {
+  Transfer { kind, seller, buyer, share, dated, recorded_at, is_undoing } = transfer
+  var opening: Text = "{account.name_of(db, agent.id)} has recorded a transfer of a share of {sold.property.address} ({sold.property.parcel})."
+  if is_undoing and was.transfers.last() is some(mistake) {
+    opening.add(
+      " It undoes the transfer that was recorded on {office_time.for_mail(db, mistake.recorded_at)}."
+    )
+  }
+
   facts = """
-    {agent_name} has recorded a transfer of a share of {sold.property.address} ({sold.property.parcel}).
+    {opening}
 
     Kind of transfer: {kind.label}
     From: {seller.name}
     To: {buyer.name}
     Share of the whole lot: {share}
     Date of the deed: {dated}
+    Recorded: {office_time.for_mail(db, recorded_at)}
     """
   to_seller = "{facts}\n\n{holding_sentence(sold.ownership.share_of(seller.id))}"
   var to_buyer = "{facts}\n\n{holding_sentence(sold.ownership.share_of(buyer.id))}"
   (tenure, today) = (sold.ownership.tenure_of(buyer.id), db.today(recorded_at))
   buyers_letters = access.letters(db, agent, lot_id).filter(it => it.owner_id == buyer.id)
   if buyers_letters.any(it => it.is_in_force(tenure, today)) {
-    to_buyer.add(" Your letter of authority now speaks for this larger share.")
+    to_buyer.add(" Your letter of authority then spoke for this larger share.")
+  }
+
+  if is_undoing and not was.ownership.holdings.has(buyer.id) {
+    to_buyer.add(
+      " The undone transfer had left you with none of it, so any letters and noes of yours from before then stay ended."
+    )
   }
 
   (to_seller, to_buyer)
 }
 
 fn holding_sentence(held: Fraction) -> Text {
-  if held.numerator == 0 { return "You now hold none of the lot." }
-  if held.denominator == 1 {
-    "You now hold all of the lot."
+  amount: Text = if held.numerator == 0 {
+    "none"
+  } else if held.denominator == 1 {
+    "all"
   } else {
-    "You now hold {held} of the lot."
+    "{held}"
   }
+
+  "Just after this transfer, you held {amount} of the lot."
 }
 
 // A couple may share an inbox, and the buyer's share would then join the other's, under their

@@ -139,9 +139,9 @@ fn borrow_a_majority(mill: MillLane) {
   sell(mill, "rita", "bo", "1/5")
 }
 
-// What each mail says that its reader holds.
+// What each mail says that its reader held.
 fn holdings_in(mails: [Text]) -> List<Text> {
-  mails.filter_map(text => some(Text(try text.cut_text("You now hold ").1?.cut(' ').0)))
+  mails.filter_map(text => some(Text(try text.cut_text("you held ").1?.cut(' ').0)))
 }
 
 test "an agent can't borrow a majority without its owners being mailed" {
@@ -169,16 +169,19 @@ test "a buyer is told that their letter speaks for more, and the seller isn't" {
       To: cy
       Share of the whole lot: 1/3
       Date of the deed: 2027-02-10
+      Recorded: 2027-03-01 at 09:00:00 UTC
       """
     news = if has_granted {
-      " Your letter of authority now speaks for this larger share."
+      " Your letter of authority then spoke for this larger share."
     } else {
       ""
     }
 
     closing = "Sign in at https://app.example"
-    expect mail_to("cy", since) == ["{facts}\n\nYou now hold 1/2 of the lot.{news}\n\n{closing}\n"]
-    expect mail_to("bo", since) == ["{facts}\n\nYou now hold none of the lot.\n\n{closing}\n"]
+    expect mail_to("cy", since)
+      == ["{facts}\n\nJust after this transfer, you held 1/2 of the lot.{news}\n\n{closing}\n"]
+    expect mail_to("bo", since)
+      == ["{facts}\n\nJust after this transfer, you held none of the lot.\n\n{closing}\n"]
   })
 }
 

@@ -46,19 +46,21 @@ test "an undo puts the shares and the job back, and both sides are mailed" {
     undo(mill)
     expect shares(mill) == first_shares and standing(mill, id) == "2/3 Ready to file"
     facts = """
-      rita has recorded a transfer of a share of 12 Mill Lane (Parcel of 12 Mill Lane).
+      rita has recorded a transfer of a share of 12 Mill Lane (Parcel of 12 Mill Lane). It undoes the transfer that was recorded on 2027-03-01 at 09:00:00 UTC.
 
       Kind of transfer: Correction
       From: bo
       To: ann
       Share of the whole lot: 1/4
       Date of the deed: 2027-02-20
+      Recorded: 2027-03-01 at 09:00:30 UTC
       """
-    news = "Your letter of authority now speaks for this larger share."
+    news = "Your letter of authority then spoke for this larger share."
     closing = "Sign in at https://app.example"
     expect mail_to("ann", since)
-      == ["{facts}\n\nYou now hold 1/2 of the lot. {news}\n\n{closing}\n"]
-    expect mail_to("bo", since) == ["{facts}\n\nYou now hold 1/3 of the lot.\n\n{closing}\n"]
+      == ["{facts}\n\nJust after this transfer, you held 1/2 of the lot. {news}\n\n{closing}\n"]
+    expect mail_to("bo", since)
+      == ["{facts}\n\nJust after this transfer, you held 1/3 of the lot.\n\n{closing}\n"]
     expect mail_to("cy", since).is_empty()
   })
 }

@@ -41,8 +41,8 @@ pub fn ever_owned_a_share(db: State, _admin: Staff, account_id: Str) -> Bool {
   db.lots.count_by(it => it.ever_owners, account_id) > 0
 }
 
-// Whether a visitor who gives this member's address can have their invitation renewed. Only an admin
-// can renew one to be an agent or an admin.
+// Whether a visitor who gives this member's address can have their invitation renewed. Only an
+// admin can renew one to be an agent or an admin.
 pub fn is_invited_owner(db: State, member: Member) -> Bool {
   member.invited
     and not member.disabled

@@ -95,7 +95,8 @@ pub State is saved_state.Stored {
   // rule.
   fn rules(before: State, after: State, edit tx: saved_state.Tx) {
     // A new table won't compile until it's listed here. Give it a rule, or write `name: _`.
-    State { names, last_invited: _, lots, letters, jobs, declines: _, filings, time_zone: _ } = after
+    State { names, last_invited: _, lots, letters, jobs, declines: _, filings, time_zone: _ } =
+      after
 
     is_agent = tx.role >= Role.agent.rank()
 

@@ -7,7 +7,6 @@ import ./lots
 import ./main { play }
 import ./people
 import ./people { id_of }
-import ./properties
 import ./reset
 import ./roles { Role }
 

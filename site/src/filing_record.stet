@@ -59,9 +59,7 @@ view OwnerLine(lot_id: Str, owner: CountedOwner) {
       {owner.name}
       <small>
         if owner.letter is some(letter) {
-          <a href="/letters/{lot_id}/{letter.id}">
-            "Letter of {locale.date(letter.granted_on)}"
-          </a>
+          <a href="/letters/{lot_id}/{letter.id}">"Letter of {locale.date(letter.granted_on)}"</a>
           ", through {locale.date(letter.until)}"
           if letter.signed_as != owner.name { ", granted as {letter.signed_as}" }
         } else {

@@ -39,7 +39,9 @@ view LetterScreen(lot_id: Text, id: Text) at "/letters/{lot_id}/{id}" in Shell {
   <PrintButton/>
 }
 
-fn day_and_time(at: OfficeTime) -> Text { "{locale.date(at.date)}, {locale.time(at.time)} {at.zone}" }
+fn day_and_time(at: OfficeTime) -> Text {
+  "{locale.date(at.date)}, {locale.time(at.time)} {at.zone}"
+}
 
 pub view PrintButton() {
   <div class="paper-actions">

@@ -51,7 +51,9 @@ view SignInForm() {
 }
 
 // This loads a new page, so that SignInAgain doesn't stay over it.
-view ForgotLink() { <a href="/forgot-password" rel="external">"Forgot your password?"</a> }
+view ForgotLink() {
+  <a href="/forgot-password" rel="external">"Forgot your password?"</a>
+}
 
 // The server first answers by mailing a code. The form is then sent again with that.
 view JoinForm() {

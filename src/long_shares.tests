@@ -2,28 +2,34 @@
 import test_tabs { BrowserTab, css }
 import server/scenarios { checkpoint }
 import ../share/kinds { FilingKind }
-import ./helpers { MillLane, accepted, grant, new_lot, plan, recording }
+import ./helpers {
+  MillLane, accepted, every_screen, fill_every_list, grant, new_lot, plan, recording, says, sell,
+  shown_lot,
+}
 import ./lots
 import ./main { play }
 import ./people { agent }
 
 with scenarios, test_tabs
 
-// Ann, Bo and Cy own these shares of 12 Mill Lane. If there are only two, Bo stands in for Cy.
-fn lot_of(shares: [(Str, Str)]) -> MillLane {
+// Ann, Bo and Cy own these shares. If there are only two, Bo stands in for Cy.
+fn lot_of(shares: [(Str, Str)], address: Str = "12 Mill Lane") -> MillLane {
   (rita, since) = (agent("rita"), checkpoint())
-  id = rita.send(Server.lots.add(new_lot("12 Mill Lane", shares)))
+  id = rita.send(Server.lots.add(new_lot(address, shares)))
   owners = shares.map(((name, _)) => accepted(name, since))
   MillLane { id, rita, ann: owners[0], bo: owners[1], cy: owners[owners.size - 1] }
 }
 
 // Whatever shows this text is in the window, and no part of it is cut off or spills over its
-// neighbors.
+// neighbors. A table's rows hang into the margin by design, so those go by their cells.
 fn check_fits(tab: BrowserTab, text: Str) {
   expect not tab.overflows_horizontally(css("html"))
-  if tab.count(css("body"), showing: text) > 0 {
-    expect not tab.overflows_horizontally(css("body *", showing: text))
-  }
+  showing = css("body :not(:has(td), option)", showing: text)
+  if tab.texts(showing).is_empty() { return }
+
+  window = tab.bounding_box(css("html"))
+  expect not tab.overflows_horizontally(showing)
+  expect tab.bounding_boxes(showing).all(box => box.x >= 0.0 and box.x + box.width <= window.width)
 }
 
 test "a long total can be read in full, with nothing over it" {
@@ -62,4 +68,84 @@ test "a long total can be read in full, with nothing over it" {
       tab.close()
     }
   })
+}
+
+// A lot that's cut into 100 or more parts, with something in each list. Its address and
+// one owner's name are long enough to crowd a table. Only a share has a slash there.
+fn lot_in_powers_of_ten(zeros: Int) -> MillLane {
+  whole = 10.pow(zeros)
+  (anns, bos) = (whole / 2 + 1, whole / 3)
+  mill = lot_of(
+    [("ann", "{anns}/{whole}"), ("bo", "{bos}/{whole}"), ("cy", "{whole - anns - bos}/{whole}")],
+    address: "1200 North Commonwealth Avenue, Upper Millbrook",
+  )
+  fill_every_list(mill, "{whole / 100 * 6 + 1}/{whole}")
+  sell(mill, "cy", "maximiliana-featherstonehaugh-cholmondeley", "{whole / 100 + 1}/{whole}")
+  _ = plan(mill, :demolition, "2027-03-20")
+  mill
+}
+
+// Tables turn into cards between the middle two.
+const widths = [390, 650, 770, 1200]
+
+fn check_every_width(tab: BrowserTab) {
+  for width in widths {
+    tab.resize(width, 800)
+    check_fits(tab, "/")
+  }
+}
+
+test "no share or total is cut off or spills over, on any screen" {
+  set_time_limit(10m)
+  zeros = each(2, 5, 15)
+  play(() => {
+    for (reader, address) in every_screen(lot_in_powers_of_ten(zeros)) {
+      tab = reader.open_tab(address)
+      check_every_width(tab)
+      tab.close()
+    }
+  })
+}
+
+test "nor is one in a dialog, a refusal or a printed record" {
+  set_time_limit(5m)
+  play(() => {
+    mill = lot_in_powers_of_ten(15)
+    lot = shown_lot(mill)
+    tab = mill.rita.open_tab("/filings/{mill.id}/{lot.jobs[1].id}")
+    tab.click("Record as filed: Demolition")
+    check_every_width(tab)
+
+    tab.visit("/lots/{mill.id}?tab=transfers")
+    tab.click("Undo")
+    check_every_width(tab)
+    tab.click("Cancel")
+    tab.click("Record a transfer")
+    tab.type("From", "ann, ann@example.com (500000000000001/1000000000000000)")
+    tab.type("To", "bo, bo@example.com")
+    check_every_width(tab)
+    check_field_fits(tab, "From")
+    check_field_fits(tab, "Share that changes hands")
+    tab.type("Share that changes hands", "1")
+    tab.click("Record transfer")
+    expect says(tab, "which is 500000000000001/1000000000000000 of the lot.")
+    check_every_width(tab)
+
+    tab.visit("/lots/new")
+    tab.type("Share of owner 1", "500000000000001/1000000000000000")
+    expect says(tab, "leave 499999999999999/1000000000000000 of the lot")
+    check_every_width(tab)
+    check_field_fits(tab, "Share of owner 1")
+
+    tab.visit("/filings/{mill.id}/{lot.filings[0].id}")
+    tab.set_printing(true)
+    check_every_width(tab)
+  })
+}
+
+fn check_field_fits(tab: BrowserTab, label: Str) {
+  for width in widths {
+    tab.resize(width, 800)
+    expect not tab.overflows_horizontally(label)
+  }
 }

@@ -32,6 +32,7 @@
 
 ## Other rules
 - A share is typed as a fraction or a percentage, and is taken exactly, so three of 33.33% don't total one. Zeros at the end of a percentage's decimals count for nothing. Shares whose common denominator is over 10^15 are refused, and never rounded.
+- Every share and total can be read in full on a screen that's 390 pixels wide or more, and a long one breaks after its slash. A bar leaves out a share that its segment has no room for, since the list below has it.
 - The new-lot form totals the shares as they're typed, leaving out any that's blank. While one can't be read, it says so and gives no total.
 - The agent checks the deeds. The app takes her word for who owns what, and for each owner's email address.
 - Recording someone who has no account sends them an invitation.

@@ -19,9 +19,9 @@ view FilingsScreen() at "/filings" in Shell {
 pub view FilingsTable(recorded: List<ListedFiling>, shows_lot: Bool) {
   live columns = [
     data_table.column("title", "Work", cell_class: "wrap"),
-    data_table.column("address", "Lot", hidden: not shows_lot),
+    data_table.column("address", "Lot", hidden: not shows_lot, cell_class: "wrap"),
     data_table.column("kind", "Kind"),
-    data_table.column("reference", "Number"),
+    data_table.column("reference", "Number", cell_class: "wrap"),
     data_table.column("filed_on", "Filed"),
     data_table.column("behind", "Authority", sortable: false),
   ]

@@ -10,7 +10,7 @@ import ../../src/jobs { ShownJob }
 import ../../src/requests
 import ../../src/support { FilingSupport, KindStance, OwnerStance, Stance, Support }
 import ./record_dialog { RecordDialog }
-import ./shares { ReadinessBadge, Segment, ShareBar }
+import ./shares { Exact, ReadinessBadge, Segment, ShareBar }
 
 pub view Verdict(job: ShownJob, filing: FilingSupport) {
   var is_recording = false
@@ -48,7 +48,8 @@ pub view Verdict(job: ShownJob, filing: FilingSupport) {
         } else if @behind.denominator == 1 {
           <strong>"All"</strong> " of the lot is behind you {@day}"
         } else {
-          <strong>"{@behind}"</strong> " of the lot ({@behind.percent_text()}) is behind you {@day}"
+          <strong><Exact share={@behind}/></strong>
+          " of the lot ({@behind.percent_text()}) is behind you {@day}"
         }
       </p>
       <span class="end"><ReadinessBadge readiness={filing.readiness}/></span>
@@ -180,7 +181,7 @@ pub view Declines(job: ShownJob) {
       for i, no in job.declines key i {
         <li>
           <div>
-            <span class="who">"{no.owner} · " <b>"{no.share}"</b></span>
+            <span class="who">"{no.owner} · " <b><Exact share={no.share}/></b></span>
             <small>"{no.kind.label}: Said no on {locale.date(no.declined_on)}"</small>
             if not no.reason.is_blank() { <small class="reason">{no.reason}</small> }
           </div>
@@ -198,7 +199,7 @@ pub view Declines(job: ShownJob) {
 view OwnerLines(owner: OwnerStance, stances: List<KindStance>, children: view()) {
   <Avatar name={owner.name} aria-hidden="true"/>
   <div>
-    <span class="who">"{owner.label} · " <b>"{owner.share}"</b></span>
+    <span class="who">"{owner.label} · " <b><Exact share={owner.share}/></b></span>
     children()
     for line in lines_for(stances) { <small>{line}</small> }
   </div>

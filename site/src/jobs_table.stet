@@ -9,7 +9,7 @@ import ./tables { Pages }
 pub view JobsTable(jobs: List<ListedJob>, shows_lot: Bool) {
   live columns = [
     data_table.column("title", "Work", cell_class: "wrap"),
-    data_table.column("address", "Lot", hidden: not shows_lot),
+    data_table.column("address", "Lot", hidden: not shows_lot, cell_class: "wrap"),
     data_table.column("kinds", "Filings", cell_class: "wrap"),
     data_table.column("planned_for", "Earliest day"),
     data_table.column("behind", "Lowest total", sortable: false),

@@ -10,8 +10,8 @@ import ./tables { Pages }
 pub view OwnersTable(lot_id: Str, owners: List<ListedOwner>) {
   var correcting_id: Text? = none
   live columns = [
-    data_table.column("name", "Owner"),
-    data_table.column("email", "Email"),
+    data_table.column("name", "Owner", cell_class: "wrap"),
+    data_table.column("email", "Email", cell_class: "wrap"),
     data_table.column("parts", "Share"),
     data_table.actions_column("Correct a name"),
   ]

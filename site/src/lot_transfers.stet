@@ -6,6 +6,7 @@ import widgets/dialog
 import widgets/toasts
 import ../../src/lots { ListedTransfer }
 import ../../src/transfers
+import ./shares { Exact }
 import ./tables { Pages }
 
 pub view TransfersTable(lot_id: Str, transfers: List<ListedTransfer>) {
@@ -38,6 +39,7 @@ pub view TransfersTable(lot_id: Str, transfers: List<ListedTransfer>) {
     view cell(transfer, field) {
       match field {
         "kind" => <KindOfTransfer kind={transfer.kind} is_undone={transfer.is_undone}/>
+        "share" => <Exact share={transfer.share}/>
         "dated" => "{locale.date(transfer.dated)}"
         "actions" => if transfer.can_undo {
           <button class="small" on.click={undo(transfer)}>"Undo"</button>

@@ -4,6 +4,7 @@ import ../../share/kinds
 import ../../src/properties { OwnProperty }
 import ./layout { Shell }
 import ./owner_requests { Requests }
+import ./shares { Exact }
 
 view PropertiesScreen() at "/properties" in Shell {
   live owned = await Server.properties.list()
@@ -37,7 +38,7 @@ view PropertyCard(own: OwnProperty) {
       <p>{own.property.parcel}</p>
     </hgroup>
     if own.stake is some(stake) {
-      <p>"Your share is " <b>"{stake.share}"</b> " ({stake.share.percent_text()})."</p>
+      <p>"Your share is " <b><Exact share={stake.share}/></b> " ({stake.share.percent_text()})."</p>
       if stake.authorized.is_empty() {
         <p class="muted">"{stake.wording.agent_name} has no letter in force from you."</p>
       } else {

@@ -12,7 +12,7 @@ import ./letter_screen { LetterBadge, WithdrawButton }
 import ./lot_transfers { KindOfTransfer }
 import ./owner_declines { OwnDeclines }
 import ./owner_requests { Requests }
-import ./shares { Share }
+import ./shares { Exact, Share }
 import ./tables { Pages }
 
 view PropertyScreen(id: Text) at "/properties/{id}" in Shell {
@@ -115,7 +115,7 @@ view Reliances(filings: List<Reliance>) {
               if not filing.reference.is_blank() { " · No. {filing.reference}" }
             </small>
           </div>
-          <span class="muted">"Your share then: {filing.share}"</span>
+          <span class="muted">"Your share then: " <Exact share={filing.share}/></span>
         </li>
       }
     </ul>
@@ -125,8 +125,8 @@ view Reliances(filings: List<Reliance>) {
 view OwnTransfers(transfers: List<OwnTransfer>) {
   live columns = [
     data_table.column("kind", "Transfer"),
-    data_table.column("seller", "From"),
-    data_table.column("buyer", "To"),
+    data_table.column("seller", "From", cell_class: "wrap"),
+    data_table.column("buyer", "To", cell_class: "wrap"),
     data_table.column("share", "Share", sortable: false),
     data_table.column("dated", "Deed dated"),
     data_table.column("recorded_on", "Recorded"),
@@ -142,6 +142,7 @@ view OwnTransfers(transfers: List<OwnTransfer>) {
         view cell(transfer, field) {
           match field {
             "kind" => <KindOfTransfer kind={transfer.kind} is_undone={transfer.is_undone}/>
+            "share" => <Exact share={transfer.share}/>
             "dated" => "{locale.date(transfer.dated)}"
             "recorded_on" => "{locale.date(transfer.recorded_on)}"
             else => "{@table.cell_text(transfer, field)}"

@@ -2,9 +2,24 @@
 import ../../share/fraction { Fraction }
 import ../../share/kinds { Readiness }
 
+// A share in full. A long one can break after its slash.
+pub view Exact(share: Fraction) {
+  <span class="exact">
+    for i, part in parts_of(share) key i {
+      if i > 0 { <wbr/> }
+      {part}
+    }
+  </span>
+}
+
+fn parts_of(share: Fraction) -> List<Text> {
+  text: Text = "{share}"
+  if text.size <= 8 { [text] } else { ["{share.numerator}/", "{share.denominator}"] }
+}
+
 pub view Share(share: Fraction) {
   <span class="share">
-    <b>"{share}"</b> " " <small class="muted">{share.percent_text()}</small>
+    <b><Exact share={share}/></b> " " <small class="muted">{share.percent_text()}</small>
   </span>
 }
 
@@ -27,7 +42,11 @@ pub view ShareBar(segments: List<Segment>) {
         data-tip="{segment.name}, {segment.share}"
       >
         if segment.share.percent() >= 8.0 {
-          <span><b>"{segment.share}"</b> " " <small>{segment.name}</small></span>
+          longest = parts_of(segment.share).map(part => part.size).max() else 0
+          <span>
+            <b class="up-to-{longest.ceil_div(4) * 4}"><Exact share={segment.share}/></b> " "
+            <small>{segment.name}</small>
+          </span>
         }
       </span>
     }
@@ -38,7 +57,7 @@ pub view ShareBar(segments: List<Segment>) {
 pub view Meter(behind: Fraction) {
   <span class="metered">
     <span class="meter" aria-hidden="true"><span style.width="{behind.percent()}%"></span></span>
-    <b>"{behind}"</b>
+    <b><Exact share={behind}/></b>
   </span>
 }
 

@@ -77,6 +77,12 @@ Recording is backend.Change {
 
     Transfer { seller, buyer, .. } = transfer
     sold = lot.after(transfer) catch refusal { fail calls.invalid(refusal.sentence()) }
+
+    // Without these two steps, the search for a proof of `State.rules` may not find one.
+    prove allowed_changes.has_lot(old db, @lot_id, lot)
+    db.lots.put(@lot_id, Private(user.id, sold))
+    prove allowed_changes.has_lot(db, @lot_id, sold)
+
     (to_seller, to_buyer) = mail_texts(db, user, @lot_id, lot, sold, transfer)
     notices.send_without_fail(
       edit tx,
@@ -85,12 +91,6 @@ Recording is backend.Change {
       to_seller,
     )
     notices.send_without_fail(edit tx, buyer.id, "A share has been transferred to you", to_buyer)
-
-    // Without these two steps, the search for a proof of `State.rules` may not find one.
-    prove allowed_changes.has_lot(old db, @lot_id, lot)
-    spec saved = sold
-    db.lots.put(@lot_id, Private(user.id, sold))
-    prove allowed_changes.has_lot(db, @lot_id, saved)
   }
 }
 
@@ -139,16 +139,10 @@ fn mail_texts(
   sold: Lot,
   transfer: Transfer,
 ) -> (Text, Text) {
-  Transfer { kind, seller, buyer, share, dated, recorded_at, is_undoing } = transfer
-  var opening: Text = "{account.name_of(db, agent.id)} has recorded a transfer of a share of {sold.property.address} ({sold.property.parcel})."
-  if is_undoing and was.transfers.last() is some(mistake) {
-    opening.add(
-      " It undoes the transfer that was recorded on {office_time.for_mail(db, mistake.recorded_at)}."
-    )
-  }
-
+  Transfer { kind, seller, buyer, share, dated, recorded_at, .. } = transfer
+  agent_name = account.name_of(db, agent.id)
   facts = """
-    {opening}
+    {agent_name} has recorded a transfer of a share of {sold.property.address} ({sold.property.parcel}).{undoing_sentence(db, was, transfer)}
 
     Kind of transfer: {kind.label}
     From: {seller.name}
@@ -157,21 +151,29 @@ fn mail_texts(
     Date of the deed: {dated}
     Recorded: {office_time.for_mail(db, recorded_at)}
     """
-  to_seller = "{facts}\n\n{holding_sentence(sold.ownership.share_of(seller.id))}"
-  var to_buyer = "{facts}\n\n{holding_sentence(sold.ownership.share_of(buyer.id))}"
   (tenure, today) = (sold.ownership.tenure_of(buyer.id), db.today(recorded_at))
   buyers_letters = access.letters(db, agent, lot_id).filter(it => it.owner_id == buyer.id)
-  if buyers_letters.any(it => it.is_in_force(tenure, today)) {
-    to_buyer.add(" Your letter of authority then spoke for this larger share.")
-  }
+  news = letters_sentence(was, transfer, buyers_letters.any(it => it.is_in_force(tenure, today)))
+  (
+    "{facts}\n\n{holding_sentence(sold.ownership.share_of(seller.id))}",
+    "{facts}\n\n{holding_sentence(sold.ownership.share_of(buyer.id))}{news}",
+  )
+}
 
-  if is_undoing and not was.ownership.holdings.has(buyer.id) {
-    to_buyer.add(
-      " The undone transfer had left you with none of it, so any letters and noes of yours from before then stay ended."
-    )
-  }
+fn undoing_sentence(db: State, was: Lot, transfer: Transfer) -> Text {
+  (true, some(mistake)) = (transfer.is_undoing, was.transfers.last()) else return ""
+  " It undoes the transfer that was recorded on {office_time.for_mail(db, mistake.recorded_at)}."
+}
 
-  (to_seller, to_buyer)
+// What the buyer is told of their letters.
+fn letters_sentence(was: Lot, transfer: Transfer, has_one_in_force: Bool) -> Text {
+  if has_one_in_force {
+    " Your letter of authority then spoke for this larger share."
+  } else if transfer.is_undoing and not was.ownership.holdings.has(transfer.buyer.id) {
+    " The undone transfer had left you with none of it, so any letters and noes of yours from before then stay ended."
+  } else {
+    ""
+  }
 }
 
 fn holding_sentence(held: Fraction) -> Text {

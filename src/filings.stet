@@ -12,6 +12,7 @@ import ./filing { Filing, Reference, Work }
 import ./lot { Lot, Property, Transfer, is_undone }
 import ./namesakes { Namesakes }
 import ./notices
+import ./office_time
 import ./jobs { ShownJob }
 import ./state { State }
 import ./tally { Tally }
@@ -22,6 +23,7 @@ pub data Authority { behind: Fraction, owners: List<CountedOwner> }
 
 pub fn Authority.new(db: State, tally: Tally) -> Authority {
   namesakes = Namesakes(tally.lines.map(line => line.holding.owner))
+  office = office_time.zone_of(db)
   owners = tally.lines.map(line => CountedOwner {
     name: line.holding.owner.name,
     label: namesakes.label(line.holding.owner),
@@ -29,7 +31,7 @@ pub fn Authority.new(db: State, tally: Tally) -> Authority {
     letter: line.letter.map(it => CitedLetter {
       id: it.id,
       signed_as: it.owner_name,
-      granted_on: db.today(it.granted_at),
+      granted_on: office.to_local(it.granted_at).date,
       until: it.terms.until,
     }),
   })

@@ -2,6 +2,7 @@
 import calls { Seen }
 import fields
 import time { Date }
+import zone { Zone }
 import server/backend { Now, Tx, User }
 import server/private_rows { Private }
 import ../share/kinds { FilingKind, LetterStatus }
@@ -27,10 +28,10 @@ pub data ShownLetter {
 
 pub ShownLetter is fields.Fields
 
-pub fn shown(db: State, letter: Letter, status: LetterStatus) -> ShownLetter {
+pub fn shown(office: Zone, letter: Letter, status: LetterStatus) -> ShownLetter {
   Letter { id, owner_name, agent_name, property, terms, .. } = letter
-  granted_at = OfficeTime(db, letter.granted_at)
-  withdrawn_at = letter.withdrawn_at.map(moment => OfficeTime(db, moment))
+  granted_at = OfficeTime(office, letter.granted_at)
+  withdrawn_at = letter.withdrawn_at.map(moment => OfficeTime(office, moment))
   ShownLetter { id, owner_name, agent_name, property, terms, granted_at, withdrawn_at, status }
 }
 
@@ -40,7 +41,8 @@ pub fn status_of(db: State, letter: Letter, ends: TenureEnds, today: Date) -> Le
 
 export query one(user: User, db: State, now: Now, lot_id: Text, id: Text) -> ShownLetter {
   letter = access.letter(db, user, lot_id, id)
-  shown(db, letter, status_of(db, letter, access.tenure_ends(db, user, lot_id), db.today(now)))
+  status = status_of(db, letter, access.tenure_ends(db, user, lot_id), db.today(now))
+  shown(office_time.zone_of(db), letter, status)
 }
 
 // What a new letter says besides its terms. The agent can change each of these.

@@ -15,6 +15,7 @@ import ./letter { Letter }
 import ./letters { ShownLetter }
 import ./lot { Lot, Property, Transfer, is_undone }
 import ./namesakes { Namesakes }
+import ./office_time
 import ./owner_accounts
 import ./ownership { Name, Owner, Ownership }
 import ./jobs { ListedJob }
@@ -68,7 +69,7 @@ pub data ShownLot {
 
 export query one(user: User, db: State, now: Now, id: Text) -> ShownLot {
   kept = access.kept_lot(db, user, id)
-  (lot, today) = (kept.lot, db.today(now))
+  (lot, today, office) = (kept.lot, db.today(now), office_time.zone_of(db))
   (granted, ends) = (access.letters(db, user, id), lot.tenure_ends())
   ShownLot {
     id,
@@ -77,7 +78,7 @@ export query one(user: User, db: State, now: Now, id: Text) -> ShownLot {
     owners: listed_owners(lot),
     transfers: listed_transfers(lot),
     standings: standings(lot.ownership, granted, today),
-    letters: granted.map(it => letters.shown(db, it, letters.status_of(db, it, ends, today))),
+    letters: granted.map(it => letters.shown(office, it, letters.status_of(db, it, ends, today))),
     jobs: jobs.listed(db, user, kept, today),
     filings: filings.listed(db, user, id),
   }

@@ -1,9 +1,11 @@
 // What needs an agent's attention, across all of her lots.
 import time { Date }
+import zone { Zone }
 import server/backend { Now, User }
 import ./access { KeptLot }
 import ./letter { Letter }
 import ./letters { ShownLetter }
+import ./office_time
 import ./ownership { Holding }
 import ./jobs { ListedJob }
 import ./state { State }
@@ -18,25 +20,31 @@ const days_of_warning = 30
 export query mine(user: User, db: State, now: Now) -> Overview? {
   if not access.is_agent(user) { return none }
 
-  (lots, today) = (access.kept_lots(db, user), db.today(now))
+  (lots, today, office) = (access.kept_lots(db, user), db.today(now), office_time.zone_of(db))
   Overview {
     today,
     lot_count: lots.size,
     jobs: lots.flat_map(kept => jobs.listed(db, user, kept, today)),
     ending: lots
-      .flat_map(kept => ending_letters(db, user, kept, today))
+      .flat_map(kept => ending_letters(db, user, kept, today, office))
       .sorted_by(it => it.letter.terms.until),
   }
 }
 
-fn ending_letters(db: State, user: User, kept: KeptLot, today: Date) -> List<EndingLetter> {
+fn ending_letters(
+  db: State,
+  user: User,
+  kept: KeptLot,
+  today: Date,
+  office: Zone,
+) -> List<EndingLetter> {
   granted = access.letters(db, user, kept.id)
   granted.filter_map(letter => {
     holding = try kept.lot.ownership.holdings.get(letter.owner_id)
     days_left = letter.terms.until.day_number() - today.day_number()
     if not letter.is_in_force(holding.tenure, today) or days_left > days_of_warning { return none }
     if is_renewed(letter, holding, granted) { return none }
-    some(EndingLetter { lot_id: kept.id, letter: letters.shown(db, letter, :in_force) })
+    some(EndingLetter { lot_id: kept.id, letter: letters.shown(office, letter, :in_force) })
   })
 }
 

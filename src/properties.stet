@@ -9,6 +9,7 @@ import ./asking
 import ./letter { Letter }
 import ./letters { ShownLetter, Wording }
 import ./lot { Property, Transfer, is_undone }
+import ./office_time
 import ./state { State }
 
 pub data CoOwner { name: Text, share: Fraction, is_me: Bool }
@@ -71,14 +72,15 @@ export query one(user: User, db: State, now: Now, id: Text) -> OwnProperty {
 fn own_property(db: State, user: User, id: Str, today: Date) -> OwnProperty {
   history = access.history(db, user, id)
   owned = access.find_owned_lot(db, user, id)
-  own_letters = access.own_letters(db, user, id)
+  (own_letters, office) = (access.own_letters(db, user, id), office_time.zone_of(db))
   OwnProperty {
     id,
     property: history.property,
     today,
     stake: owned.map(lot => stake_in(db, user, lot, own_letters, today)),
-    letters: own_letters.reversed()
-      .map(own => letters.shown(db, own, letters.status_of(db, own, history.tenure_ends, today))),
+    letters: own_letters.reversed().map(
+      own => letters.shown(office, own, letters.status_of(db, own, history.tenure_ends, today))
+    ),
     filings: access.reliances(db, user, id).sorted_by(filing => filing.filed_on).reversed(),
     transfers: own_transfers(db, history.transfers).reversed(),
   }

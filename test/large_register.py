@@ -55,6 +55,8 @@ def fill_and_read_back():
     assert shares == ["1/300"] * 299 + ["1/301", "1/90300"], shares
     call("transfers/undo", lot_id=lot_id, seen_count=1)
     assert [owner["share"] for owner in call("lots/one", id=lot_id)["owners"]] == ["1/300"] * 300
+    for email in ["heir0@example.com", "di@example.com", "nobody@example.com", "é" * 5000]:
+        assert call("reset/send_link", email=email) is None
     assert len(call("overview/mine")["jobs"]) == len(call("lots/list")) == 301
 
 
@@ -73,6 +75,7 @@ def pass_a_lot_to_and_fro():
     [own] = call("properties/list")
     assert own.get("stake") is None and len(own["transfers"]) == 300
     assert [letter["status"] for letter in own["letters"]] == ["sold"] * 150
+    assert {letter["granted_at"]["zone"] for letter in own["letters"]} == {"JST (Asia/Tokyo)"}
 
     call("transfers/undo", lot_id=lot_id, seen_count=300)
     [own] = call("properties/list")
@@ -107,7 +110,7 @@ def work_a_whole_job():
 
 with tempfile.TemporaryDirectory() as folder:
     settings = {
-        "PORT": str(port), "DATA": f"{folder}/data", "SMTP": "log",
+        "PORT": str(port), "DATA": f"{folder}/data", "SMTP": "log", "TIME_ZONE": "Asia/Tokyo",
         "ADMIN_EMAIL": "admin@example.com", "ADMIN_PASSWORD": "a-password",
     }
     server = subprocess.Popen([os.environ["PROGRAM"]], env=os.environ | settings, stdout=subprocess.DEVNULL, stderr=subprocess.DEVNULL)

@@ -69,7 +69,7 @@ fieldset[name=code] { display: contents }
 .share-bar::before { content: "Half"; position: absolute; bottom: calc(100% + .4rem); left: 50%; translate: -50%; font-size: .75rem; font-weight: 600 }
 .share-bar::after, .meter::after { content: ""; position: absolute; inset: -.35rem auto -.35rem 50%; width: 2px; translate: -50%; background: var(--foreground) }
 .share-bar::after { inset-block: -.4rem; background: linear-gradient(var(--foreground) .8rem, #8885 0 calc(100% - .8rem), var(--foreground) 0) }
-.segment { container-type: inline-size; display: grid; min-width: 0; overflow: hidden; align-items: center; background: var(--muted); box-shadow: inset 0 0 0 1px var(--border) }
+.segment { display: grid; min-width: 0; overflow: hidden; align-items: center; background: var(--muted); box-shadow: inset 0 0 0 1px var(--border) }
 .segment.behind { background: var(--behind); color: white; box-shadow: inset -1px 0 #fff8 }
 .segment > span { display: grid; padding-inline: .6rem; line-height: 1.25 }
 .segment small { overflow: hidden; color: inherit; text-overflow: ellipsis; white-space: nowrap }
@@ -86,15 +86,9 @@ fieldset[name=code] { display: contents }
 :is(.share, .metered):has(wbr), .standings .metered, .ledger .share { flex-wrap: wrap }
 .ledger .share { justify-content: end; text-align: end }
 td.wrap { min-width: 5rem; overflow-wrap: anywhere }
-dialog h2 { overflow-wrap: anywhere }
+dialog h2, .segment b { overflow-wrap: anywhere }
 select[name=seller_id] { height: auto; white-space: normal; overflow-wrap: anywhere }
 @media (min-width: 48rem) { td .share { justify-content: end } }
-
-/* A segment leaves out a share that it has no room for, by its longest line. The list below has them all. */
-@container (width < 6ch) { .segment .up-to-4 { display: none } }
-@container (width < 11ch) { .segment .up-to-8 { display: none } }
-@container (width < 15ch) { .segment .up-to-12 { display: none } }
-@container (width < 19ch) { .segment .up-to-16 { display: none } }
 
 /* Letters and records, which are made to be printed */
 .paper { width: 100%; max-width: 48rem; margin-inline: auto; padding: clamp(1.25rem, 5vw, 3rem); border-top: 4px solid var(--primary) }

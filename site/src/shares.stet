@@ -4,12 +4,12 @@ import ../../share/kinds { Readiness }
 
 // A share in full. A long one can break after its slash.
 pub view Exact(share: Fraction) {
-  <span class="exact">
+  <bdi class="exact">
     for i, part in parts_of(share) key i {
       if i > 0 { <wbr/> }
       {part}
     }
-  </span>
+  </bdi>
 }
 
 fn parts_of(share: Fraction) -> List<Text> {
@@ -42,9 +42,12 @@ pub view ShareBar(segments: List<Segment>) {
         data-tip="{segment.name}, {segment.share}"
       >
         if segment.share.percent() >= 8.0 {
-          longest = parts_of(segment.share).map(part => part.size).max() else 0
           <span>
-            <b class="up-to-{longest.ceil_div(4) * 4}"><Exact share={segment.share}/></b> " "
+            if has_room(segment.share, wide_bar) {
+              <b class.wide-only={not has_room(segment.share, phone_bar)}>
+                <Exact share={segment.share}/>
+              </b> " "
+            }
             <small>{segment.name}</small>
           </span>
         }
@@ -53,7 +56,17 @@ pub view ShareBar(segments: List<Segment>) {
   </div>
 }
 
-// The same in little, for a table's row.
+// The least width of a bar, in pixels.
+const phone_bar = 315.0
+const wide_bar = 610.0
+
+// A segment leaves out a share that it has no room for, since the list below has them all. If this
+// guess at its width is too low, it wraps.
+fn has_room(share: Fraction, bar_width: F64) -> Bool {
+  parts_of(share).all(part => 8.5 * F64(part.size) + 16.0 <= bar_width * share.percent() / 100.0)
+}
+
+// A bar in little, for a table's row.
 pub view Meter(behind: Fraction) {
   <span class="metered">
     <span class="meter" aria-hidden="true"><span style.width="{behind.percent()}%"></span></span>

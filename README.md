@@ -5,11 +5,11 @@ A register that tells a permit agent whether enough of a property's owners have 
 The agent records each lot's owners, their exact shares and any sales. Both sides of a sale are mailed, and can read it on their page for the lot. She can undo the latest, if it was a mistake. Owners sign in to grant or withdraw letters, for certain kinds of filing until a date. The agent plans a job of up to six filings, and sees the shares behind each, whether they exceed half, and whom to ask. She asks each owner about the whole job at once, and they can say no to any of it. Once a filing has more than half, she records it, and it keeps that authority for good. NOTES.md has the rules.
 
 ## Starting it
-It's written in Stet. Its tests and `--watch` need Node 22.15 or later.
+It's written in Stet. Its tests and `--watch` need Node 22.15 or later, and the tests of layout need Chromium.
 
     ADMIN_EMAIL=you@example.com ADMIN_PASSWORD=… TIME_ZONE=America/New_York stet run --watch
 
-Open http://127.0.0.1:8081 and sign in as that admin, who is also an agent. Give your name under Your account, and record a lot. Its owners are invited by mail, which `stet run` prints. Admins add other agents under People, and can demote or disable each other. With no settings the server starts too, but has no agent.
+Open http://127.0.0.1:8081 and sign in as that admin, who is also an agent. Give your name under Your account, and record a lot. Its owners are invited by mail, which `stet run` prints. One who misses the invitation gets another from "Forgot your password?". Admins add other agents under People, and can demote or disable each other. With no settings the server starts too, but has no agent.
 
     stet prove --thorough && stet test --thorough --scripts
     stet accept    # after a saved type has changed
@@ -55,11 +55,17 @@ What a reply or a mail then passes on is only tested. In particular, the code th
 
 Checked on every call:
 - An owner is never saved as newly asked about a filing while their no to it stands. That the request's mail leaves it out too is only tested.
-- An agent's invitation only ever invites someone as an owner. The compiler checks that no other code gives itself permission over accounts.
+- An agent's invitation, or one that "Forgot your password?" renews, only ever invites someone as an owner. The compiler checks that no other code gives itself permission over accounts.
+
+Checked by the compiler:
+- The page's own code calls none of the `locale` functions that go by the reader's time zone. That the days and times which it's sent are the office's is only tested.
 
 Only tested:
 - That the other replies keep secrets. Scenes are played twice, varying whether an owner has granted, withdrawn, said no or taken that back, a letter's terms, an email address, a later sale, a request or a filing, and those whom it's kept from have to be sent the same. They include co-owners, a former owner and another agent, and for a no, a buyer and an admin. Timing and mail aren't compared, but mail about a letter is tested to go to just those who can open it, a request's to be the same whatever others have answered, and a transfer's to have no address and nothing of the other side's letters. An owner whose letter backed a filing can still work out that enough of the others did.
 - That the server accepts a valid request, and saves what was asked for. Generated histories of sales, letters and filings are compared with plain models for the totals. So are those of sales, undos and letters, for each transfer's mail and invitations, each owner's list of transfers and what each letter's status reads. Histories of requests, noes, undos and changes to a job are too, for its advice, cards and mail, and the filings that its row names.
+- That a present or former owner can get in by their mail alone, that nobody else gains a way in, and that the form mails at most one link in ten minutes. Generated histories of an account are compared with a plain model. The form's replies are compared, but not how long they take.
+- That each mail about a transfer, a letter or a no says when it happened and what was true then, in generated histories with mail outages.
+- That the screens which show a lot read the same in two time zones that are 25 hours apart, and that their links lead somewhere. No share on them is cut off, at four widths from 390 to 1,200 pixels, in Chromium.
 - That the advice comes true: the suggested owners' letters make each unblocked filing ready, and nobody who's left to ask can rescue a blocked one.
 - That data from before there were jobs, or undos, still opens. src/before_jobs/ and src/before_undo/ have some that the last such builds saved.
 - How a record is shown and its warning about a late sale, whom to ask, telling namesakes apart, how long a majority lasts, reading a typed share, the mail, the accounts and everything on the page.
@@ -67,7 +73,7 @@ Only tested:
 ## Reading the code
 - share/fraction.stet, and ownership, lot, letter, tally, filing, job and decline in src/, are the data and the sums. src/asking.stet says what to ask an owner, and src/support.stet advises the agent.
 - src/state.stet has the tables and the rules for every change, and src/access.stet says who may see what. src/tenures.stet proves that a letter never passes on, and src/privacy.stet that opening one gives nothing away.
-- The files that src/routes.stet lists have the queries and mutations, and the .tests beside them have the scenes. src/histories.tests follows transfers and letters as each person is told of them, src/job_histories.tests follows a job, and src/undoing.tests has the scenes for an undo.
+- The files that src/routes.stet lists have the queries and mutations, and the .tests beside them have the scenes. src/histories.tests follows transfers and letters as each person is told of them, src/job_histories.tests follows a job, and src/undoing.tests has the scenes for an undo. ways_in, late_mail, time_zones, navigation and long_shares in src/ each test one rule across the app.
 - site/src/app.stet lists the screens.
 
 The page uses Stet's look, data_table, dialog, tabs, menus, toasts, tooltips, avatar and icons. It leaves out combobox, since each choice is among a few kinds or one lot's owners, and an owner should see every kind, with its meaning, before ticking it.

@@ -9,8 +9,7 @@ import server/mail
 import server/members
 import server/password_reset
 import ./mail_settings { Mailer }
-
-pub const invitation_lifetime = 168h
+import ./state { invitation_lifetime }
 
 // Keeps someone from waiting for a mail that can't come.
 pub fn check_can_send() {

@@ -42,6 +42,6 @@ pub type InvitedOwner = members.Member where it.role == Role.owner.rank()
 
 pub fn invite_owner(edit db: State, edit tx: Tx, address: Str) -> InvitedOwner {
   member = password_reset.invite(edit tx, address, members.allowed_by_app(), database)
-  db.last_invited.put(member.id, tx.now)
+  db.note_invitation(member.id, tx.now)
   member
 }

@@ -64,7 +64,7 @@ Invitation is backend.Change {
     member = password_reset.invite(edit tx, @email, members.as_staff(staff), database)
     members.set_role(edit tx, member.id, @role.rank(), members.as_staff(staff), database)
     db.names.put(member.id, @name)
-    db.last_invited.put(member.id, tx.now)
+    db.note_invitation(member.id, tx.now)
   }
 }
 
@@ -77,7 +77,7 @@ export mutation withdraw(staff: Staff, edit db: State, edit tx: Tx, id: Text) {
 
   members.withdraw_invitation(edit tx, id, members.as_staff(staff), database)
   db.names.remove(id)
-  db.last_invited.remove(id)
+  db.invitations.remove(id)
 }
 
 export mutation set_role(staff: Staff, edit _db: State, edit tx: Tx, id: Text, role: Role) {
@@ -95,6 +95,7 @@ export mutation set_disabled(
   if is_disabled {
     check_owns_nothing(db, staff, id)
     members.disable(edit tx, id, members.as_staff(staff), database)
+    _ = db.invitations.update(id, times => { times.ends_at = tx.now })
   } else {
     members.enable(edit tx, id, members.as_staff(staff), database)
   }

@@ -1,13 +1,12 @@
 // Choosing a password by a mailed link, for someone who has forgotten theirs or has been invited.
 import calls
-import server/backend { Password, Session, Tx }
+import server/backend { Password, Session }
 import server/backend_password_reset
-import server/members { Member }
 import server/rules
 import ./access
 import ./account_mail
 import ./owner_accounts
-import ./state { database, State }
+import ./state { database, InvitationTimes }
 
 const min_interval = 10m
 
@@ -23,24 +22,15 @@ export mutation send_link(edit session: Session, email: Text) by anyone {
   backend_password_reset.request(session, name, database, min_interval: min_interval)
   database.change(rules.no_caller(), (db, tx) => {
     member = tx.members.by_name(email) else return
-    if is_owner { renew(edit db, edit tx, member) } else { note_resending(edit db, tx.now, member) }
+    last = db.invitations.get(member.id)
+    if last is some(times) and tx.now - times.mailed_at < min_interval { return }
+    if is_owner and access.is_invited_owner(db, member) {
+      _ = owner_accounts.invite_owner(edit db, edit tx, member.name)
+    } else if last is some(times) and member.invited and tx.now < times.ends_at {
+      // The library has mailed it again, which counts if they now become an owner.
+      db.invitations.put(member.id, InvitationTimes { ..times, mailed_at: tx.now })
+    }
   })
-}
-
-fn renew(edit db: State, edit tx: Tx, member: Member) {
-  if db.last_invited.get(member.id) is some(last) and tx.now - last < min_interval { return }
-  if access.is_invited_owner(db, member) {
-    _ = owner_accounts.invite_owner(edit db, edit tx, member.name)
-  }
-}
-
-// The library may have just mailed their invitation again, if it hasn't expired. That counts toward
-// `min_interval` if they now become an owner.
-fn note_resending(edit db: State, now: Moment, member: Member) {
-  last = db.last_invited.get(member.id) else return
-  if member.invited and not member.disabled and now - last < account_mail.invitation_lifetime {
-    db.last_invited.put(member.id, now)
-  }
 }
 
 // A link works once. This signs the member out everywhere, and doesn't sign them in.

@@ -34,13 +34,16 @@ pub LotIndexes is store.Indexes<Text, Private<Lot>> {
   }
 }
 
+pub const invitation_lifetime = 168h
+
+// When someone's latest invitation ends, and when a link for it was last queued.
+// The library knows both, but doesn't say.
+pub data InvitationTimes { ends_at: Moment, mailed_at: Moment }
+
 pub type State {
   // By user id. Show these to others, and not email addresses.
   pub names: store.Table<Text, Name> = store.Table(),
-
-  // By user id, the last time that their invitation may have been mailed.
-  pub last_invited: store.Table<Text, Moment> = store.Table(),
-
+  pub invitations: store.Table<Text, InvitationTimes> = store.Table(),  // by user id
   pub lots: store.Table<Text, Private<Lot>, store.InMemory, LotIndexes> = store.Table(),
 
   // By the lot's id and its own. A letter's row belongs to the owner who granted it.
@@ -58,6 +61,10 @@ pub type State {
 }
 
 pub State is store.Tables { jobs as "plans" }
+
+pub fn State.note_invitation(edit self, user_id: Str, now: Moment) {
+  @invitations.put(user_id, InvitationTimes { ends_at: now + invitation_lifetime, mailed_at: now })
+}
 
 // Its noes go with it.
 pub fn State.remove_job(edit self, lot_id: Str, id: Str) {
@@ -95,8 +102,7 @@ pub State is saved_state.Stored {
   // rule.
   fn rules(before: State, after: State, edit tx: saved_state.Tx) {
     // A new table won't compile until it's listed here. Give it a rule, or write `name: _`.
-    State { names, last_invited: _, lots, letters, jobs, declines: _, filings, time_zone: _ } =
-      after
+    State { names, invitations: _, lots, letters, jobs, declines: _, filings, time_zone: _ } = after
 
     is_agent = tx.role >= Role.agent.rank()
 

@@ -149,3 +149,17 @@ test "someone who was mailed nothing gets a link as soon as they may have one" {
   )
   compare_with_model(barring + [:wait_days, :wait_days, :ask_for_link, allowing, :ask_for_link])
 }
+
+test "a request that mailed nothing doesn't put off an owner's link" {
+  steps: List<Step> = each(
+    [:invite(:agent), :record_lot, :wait_days, :set_role(:admin), :ask_for_link, :set_role(:owner)],
+    [:invite(:owner), :wait_minutes, :ask_for_link, :wait_minutes, :record_lot, :ask_for_link],
+    [:invite(:owner), :wait_days, :ask_for_link, :wait_days, :ask_for_link, :record_lot],
+    [:invite(:owner), :set_disabled(true), :set_disabled(false), :ask_for_link, :record_lot],
+    [
+      :invite(:owner), :wait_days, :set_disabled(true), :set_disabled(false), :ask_for_link,
+      :record_lot,
+    ],
+  )
+  compare_with_model(steps + [:ask_for_link])
+}

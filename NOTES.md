@@ -50,7 +50,7 @@
 - An undo's mail says that it undoes a transfer, and when that one was recorded. If that had left its reader with nothing, it adds that any letters and noes of theirs stay ended.
 - An owner's page for a lot lists their own transfers, newest first, with the kind, both names as they were recorded, the share, the deed's date and the office's day of recording.
 - An invitation lasts a week. A seller or buyer who has never signed in gets one fresh one with each transfer's mail.
-- "Forgot your password?" gives a present or former owner who has never signed in a fresh invitation, which ends the one before. It mails nobody a link within ten minutes of their last, counting invitations, and its reply is the same for every address. Anyone else's invitation is only sent again while it lasts.
+- "Forgot your password?" gives a present or former owner who has never signed in a fresh invitation, which ends the one before. It mails nobody a link within ten minutes of one that they haven't used, counting invitations, and its reply is the same for every address. Anyone else's invitation is only sent again while it lasts.
 - A transfer counts from when it's recorded, whatever its deed's date. A filing's record keeps its authority, but warns of any transfer that's recorded after it and dated on or before its day. It ignores a mistake and its undoing if both were recorded after it.
 - Every date and time, on screen, in print or in a mail, is in the office's present time zone. A time of day names it, as in "3:00 AM AEDT (Australia/Sydney)".
 - A letter counts from when it's granted until the end of its last day, in the office's time zone. It speaks for whatever its owner holds on the day, be that more or less than when they granted it.

@@ -277,7 +277,7 @@ test "a transfer that's recorded while she's confirming stops the undo" with tes
   })
 }
 
-// Rules 5 and 10 in NOTES.md outrank the ticket here.
+// An undo is no exception to the rule that a letter or a no never comes back.
 test "a seller who was left with nothing gets back their share, and not their letters or noes"
     with test_tabs {
   play(() => {

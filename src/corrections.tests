@@ -1,8 +1,12 @@
 import test_tabs { css }
 import server/scenarios
-import ./helpers { grant, granting, mill_lane, owner_id, plan, recording, says, shares, shown_lot }
+import ./helpers {
+  another_lot, grant, granting, mill_lane, new_lot, owner_id, plan, recording, says, shares,
+  shown_lot,
+}
 import ./letters
 import ./main { play }
+import ./people { agent }
 import ./properties
 
 with scenarios
@@ -22,6 +26,21 @@ test "an agent corrects a lot that has no letters, and then removes it" with tes
     tab.click("Remove")
     tab.click("Remove lot")
     expect tab.is_visible("No lots yet") and mill.ann.send(Server.properties.list()).is_empty()
+  })
+}
+
+test "a parcel number can't be corrected to another of hers, though another agent can record it" {
+  play(() => {
+    mill = mill_lane()
+    oak = another_lot(mill, "3 Oak Row", [("di", "1")])
+    property = shown_lot(oak).property
+    change = Edit.of(property, Property { ..property, parcel: "parcel of 12 mill lane" })
+    expect mill.rita.send(Server.corrections.set_property(oak.id, change)) fails e
+      and e.message == "You've already recorded that parcel, as 12 Mill Lane."
+    expect shown_lot(oak).property == property
+
+    _ = agent("sam").send(Server.lots.add(new_lot("12 Mill Lane", [("ann", "1")])))
+    expect mill.ann.send(Server.properties.list()).size == 2
   })
 }
 

@@ -72,6 +72,11 @@ pub fn mill_lane() -> MillLane {
   }
 }
 
+// Rita records another lot. The same people come with it, whether or not they own any of it.
+pub fn another_lot(mill: MillLane, address: Str, shares: [(Str, Str)]) -> MillLane {
+  MillLane { ..mill, id: mill.rita.send(Server.lots.add(new_lot(address, shares))) }
+}
+
 pub fn shown_lot(mill: MillLane) -> lots.ShownLot { mill.rita.send(Server.lots.one(mill.id)) }
 
 pub fn shares(mill: MillLane) -> Text {

@@ -1,8 +1,8 @@
 import test_tabs { BrowserTab, css }
 import server/scenarios { wait }
 import ./helpers {
-  all_three, grant, mill_lane, plan, plan_job, plan_of, rear_extension, recording, replan, says,
-  sell, shown_job, shown_lot, table_rows, totals,
+  all_three, another_lot, ask_all, grant, mill_lane, plan, plan_job, plan_of, rear_extension,
+  recording, replan, say_no, says, sell, shown_job, shown_lot, suggested_for, table_rows, totals,
 }
 import ./filings
 import ./letters
@@ -138,6 +138,46 @@ test "the total, the bar and the owners to ask follow each letter and sale" with
     expect tab.texts(css(".segment small")) == ["ann", "cy", "bo", "di"]
     expect tab.texts(css(".segment.behind b")) == ["1/4", "1/6"]
     expect tab.attribute(css(".segment:first-child"), "style") == "width: 25%;"
+  })
+}
+
+test "once all of the owners have granted, or all have said no, there's nobody left to ask"
+    with test_tabs {
+  all_agree = each(true, false)
+  play(() => {
+    mill = mill_lane()
+    id = plan(mill, :zoning, "2027-04-15")
+    if not all_agree { _ = ask_all(mill, id) }
+    for owner in [copy mill.ann, copy mill.bo, copy mill.cy] {
+      if all_agree {
+        _ = grant(mill, owner, [:zoning], "2027-06-30")
+      } else {
+        say_no(mill, owner, id, [:zoning])
+      }
+    }
+
+    tab = mill.rita.open_tab("/filings/{mill.id}/{id}")
+    if all_agree {
+      expect verdict(tab)[..2] == ["All of the lot is behind you on Apr 15, 2027", "Ready to file"]
+    } else {
+      expect verdict(tab)[1..] == [
+        "Out of reach",
+        "The owners of all of the lot have said no, so you can't reach more than half.",
+      ]
+    }
+
+    expect says(tab, "There's nobody left to ask.") and tab.is_disabled("Ask all")
+  })
+}
+
+test "of five equal owners, the first three by name are suggested" with test_tabs {
+  play(() => {
+    fifths = ["ed", "di", "cy", "bo", "ann"].map(name => (name, "1/5"))
+    oak = another_lot(mill_lane(), "3 Oak Row", fifths)
+    id = plan(oak, :zoning, "2027-04-15")
+    expect suggested_for(oak, id) == "ann bo cy"
+    tab = oak.rita.open_tab("/filings/{oak.id}/{id}")
+    expect tab.texts(css(".suggestion")) == ["Letters from the 3 suggested owners would do it."]
   })
 }
 

@@ -39,6 +39,18 @@ test "the overview warns of a letter that ends within 30 days, unless it's renew
   })
 }
 
+test "a letter only counts as renewed once each of its kinds is" with test_tabs {
+  play(() => {
+    mill = mill_lane()
+    _ = grant(mill, mill.ann, [:plumbing, :zoning], "2027-03-20")
+    _ = grant(mill, mill.ann, [:zoning], "2027-06-30")
+    expect mill.rita.open_tab("/").texts(css(".ending small, .ending .badge"))
+      == ["12 Mill Lane · Plumbing, Zoning", "Ends Mar 20, 2027"]
+    _ = grant(mill, mill.ann, [:plumbing], "2027-06-30")
+    expect not says(mill.rita.open_tab("/"), "Letters that end soon")
+  })
+}
+
 test "a new agent is shown how to begin, and can be an owner too" with test_tabs {
   play(() => {
     (rita, sam) = (agent("rita"), agent("sam"))

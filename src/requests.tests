@@ -213,6 +213,24 @@ test "Ask all sends each owner one mail, and gives them one card and one letter"
   })
 }
 
+test "the next day everyone can be asked again, and Ask all leaves out whoever has been"
+    with test_tabs {
+  play(() => {
+    mill = mill_lane()
+    tab = mill.rita.open_tab("/filings/{mill.id}/{plan(mill, :zoning, "2027-04-15")}")
+    tab.click("Ask all")
+    wait(24h)
+    tab.reload()
+    (since, asking) = (checkpoint(), css(".to-ask li > :last-child"))
+    expect tab.texts(asking) == ["Ask again", "Ask again", "Ask again"]
+    tab.click("Ask bo")
+    expect tab.texts(asking) == ["Ask again", "Asked today", "Ask again"]
+    tab.click("Ask all")
+    expect says(tab, "You've asked 2 owners.")
+    for name in ["ann", "bo", "cy"] { expect requests_to(name, since) == ["Zoning"] }
+  })
+}
+
 test "a request names a filing that others have made ready, and a card only what was asked" {
   play(() => {
     mill = mill_lane()

@@ -1,8 +1,12 @@
+import calls { Seen }
 import tasks
 import test_tabs { BrowserTab, open_tab }
 import server/scenarios { anonymous, checkpoint, wait }
 import ./account { join_by_form, joined, mailed_code, sign_in_by_form, signed_in }
-import ./helpers { MillLane, mail_to, mill_lane, new_lot, says, sell, table_rows }
+import ./corrections
+import ./helpers {
+  MillLane, another_lot, mail_to, mill_lane, new_lot, says, sell, shown_lot, table_rows,
+}
 import ./lots
 import ./main { play }
 import ./people
@@ -25,6 +29,22 @@ test "a mailed link replaces a forgotten password, and works once" with scenario
     expect tab.is_visible("Change password")
     expect old_session.send(Server.account.me()) fails e and e.kind is :signed_out
     expect anonymous().send(Server.reset.set_password(code, "a-third-password")) fails _
+  })
+}
+
+test "asking twice in a minute mails one link, which only lasts an hour" with scenarios {
+  play(() => {
+    (_, since) = (mill_lane(), checkpoint())
+    for _ in 0..2 {
+      anonymous().send(Server.reset.send_link("ann@example.com"))
+      wait(1m)
+    }
+
+    expect mail_to("ann", since) is [text] and text.contains("open that link within an hour.")
+    wait(1h)
+    choosing = Server.reset.set_password(mailed_code("ann", since), "another-password")
+    expect anonymous().send(choosing) fails e and e.code == "bad-link"
+    expect signed_in("ann").send(Server.account.me()).name == "ann"
   })
 }
 
@@ -100,6 +120,25 @@ test "the form answers everyone alike, and renews only an owner's invitation, on
     expect replies[0].0 == 200 and replies.all(reply => reply == replies[0])
     expect ["di", "flo", "nobody", "ed"].map(name => mail_to(name, since).size) == [0, 0, 0, 1]
   })
+}
+
+test "someone whose only lot has been removed gets no link, until they have another share"
+    with scenarios {
+  play(() => {
+    mill = mill_lane()
+    oak = another_lot(mill, "3 Oak Row", [("di", "1")])
+    mill.rita.send(Server.corrections.remove_lot(oak.id, Seen.of(shown_lot(oak).property)))
+    expect mail_from_form_after(192h, "di").is_empty()
+    sell(mill, "ann", "di", "1/4")
+    expect mail_from_form_after(192h, "di") is [text] and text.contains("/reset#")
+  })
+}
+
+fn mail_from_form_after(delay: Duration, name: Str) -> List<Text> {
+  wait(delay)
+  since = checkpoint()
+  anonymous().send(Server.reset.send_link("{name}@example.com"))
+  mail_to(name, since)
 }
 
 test "each message about an expired invitation sends an owner to the form"

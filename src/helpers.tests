@@ -269,6 +269,10 @@ pub fn every_screen(mill: MillLane) -> List<(TestClient, Text)> {
   screens
 }
 
+pub fn transfers_tab(mill: MillLane) -> BrowserTab {
+  mill.rita.open_tab("/lots/{mill.id}?tab=transfers")
+}
+
 // Each row of the screen's one table, with a bar between its cells.
 pub fn table_rows(tab: BrowserTab) -> List<Text> {
   tab.texts(css("tbody td")).chunks(tab.count(css("thead th"))).map(cells => cells.join(" | "))

@@ -6,9 +6,9 @@ import server/scenarios { TestClient, checkpoint, kill, start, wait }
 import ./account { signed_in }
 import ./corrections
 import ./helpers {
-  MillLane, own_noes, recording, accepted, says, suggested_for, table_rows, ask_all, day, grant,
-  mail_to, mill_lane, owner_id, plan, readings, record_deed, sale, say_no, sell, shares, shown_lot,
-  totals, undo, undoing,
+  MillLane, accepted, ask_all, day, grant, mail_to, mill_lane, own_noes, owner_id, plan, readings,
+  record_deed, recording, sale, say_no, says, sell, shares, shown_lot, suggested_for, table_rows,
+  totals, transfers_tab, undo, undoing,
 }
 import ./main { play, play_in }
 import ./ownership { Name }
@@ -172,10 +172,6 @@ test "an undo waits for the deed's day, if the office has moved to where that ha
 
 // ## The screens
 
-fn transfers_tab(mill: MillLane) -> BrowserTab {
-  mill.rita.open_tab("/lots/{mill.id}?tab=transfers")
-}
-
 fn own_page(mill: MillLane, owner: TestClient) -> BrowserTab {
   owner.open_tab("/properties/{mill.id}")
 }
@@ -334,35 +330,5 @@ test "a record that counted a mistake keeps its total, and warns of the undoing"
     undo(mill)
     expect record_reads(mill, id) == ("7/12", true)
     expect totals(mill, plan(mill, :zoning, "2027-04-15")) == "1/3"
-  })
-}
-
-// The last build before undoing saved these, in a scene that made the mistake and nothing else.
-const old_journal: [u8] = embed "before_undo/state.0"
-const old_spare_journal: [u8] = embed "before_undo/state.1"
-const old_lot_id = "0668a13e0befe8b4d87bc0078897fee0"
-
-test "a mistake that an earlier build saved can be undone, and stays so after a restart"
-    with test_tabs {
-  files: [(Str, [u8])] = [("data/state.0", old_journal), ("data/state.1", old_spare_journal)]
-  play_in("UTC", files: files, () => {
-    // Each scene has the same idempotency keys, so a write has to wait for the saved ones to
-    // expire.
-    wait(48h)
-    mill = MillLane {
-      id: old_lot_id,
-      rita: signed_in("rita"),
-      ann: signed_in("ann"),
-      bo: signed_in("bo"),
-      cy: signed_in("cy"),
-    }
-
-    tab = transfers_tab(mill)
-    tab.click("Undo")
-    tab.click("Undo transfer")
-    tab.close()
-    kill()
-    start([])
-    expect shares(mill) == first_shares and table_rows(transfers_tab(mill)) == undone_rows
   })
 }

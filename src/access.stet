@@ -3,7 +3,6 @@
 import calls
 import time { Date }
 import server/backend { Staff, Tx, User }
-import server/members { Member }
 import server/private_rows { Private }
 import ../share/fraction { Fraction }
 import ../share/kinds { FilingKind }
@@ -38,16 +37,7 @@ pub fn owns_a_share(db: State, _admin: Staff, account_id: Str) -> Bool {
 }
 
 pub fn ever_owned_a_share(db: State, _admin: Staff, account_id: Str) -> Bool {
-  db.lots.count_by(it => it.ever_owners, account_id) > 0
-}
-
-// Whether a visitor who gives this member's address can have their invitation renewed. Only an
-// admin can renew one to be an agent or an admin.
-pub fn is_invited_owner(db: State, member: Member) -> Bool {
-  member.invited
-    and not member.disabled
-    and member.role == Role.owner.rank()
-    and db.lots.count_by(it => it.ever_owners, member.id) > 0
+  db.has_ever_owned_a_share(account_id)
 }
 
 // ## Agents

@@ -8,8 +8,8 @@ import server/jobs
 import server/mail
 import server/members
 import server/password_reset
+import ./invitations
 import ./mail_settings { Mailer }
-import ./state { invitation_lifetime }
 
 // Keeps someone from waiting for a mail that can't come.
 pub fn check_can_send() {
@@ -49,7 +49,7 @@ pub fn send_links<D: members.Database>(database: D) {
       database,
       code => link_text(site_url, code, "an hour"),
       subject: "Reset your password",
-      invitation_lifetime: invitation_lifetime,
+      invitation_lifetime: invitations.lifetime,
       invitation_text: code => invitation_text(site_url, code),
       invitation_subject: "You're invited to Letters of Authority",
     )

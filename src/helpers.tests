@@ -50,6 +50,11 @@ pub fn mail_to(name: Str, since: Checkpoint) -> List<Text> {
   List.filled_by(sent.size, i => Text(last_as_reply(sent[..i + 1]).body))
 }
 
+// What each mail says that its reader held.
+pub fn holdings_in(mails: [Text]) -> List<Text> {
+  mails.filter_map(text => some(Text(try text.cut_text("you held ").1?.cut(' ').0)))
+}
+
 pub type MillLane {
   pub id: Text,
   pub rita: TestClient,

@@ -14,8 +14,8 @@ import server/members
 import server/private_rows
 import server/saved_state
 import ./access
+import ./invitations
 import ./office_time
-import ./owner_accounts
 import ./people
 import ./privacy
 import ./routes
@@ -34,7 +34,7 @@ claim never uses private_rows.read_as except [
 ]
 
 // This permission covers every account and role, so only inviting an owner may use it.
-claim never uses members.allowed_by_app except [owner_accounts.invite_owner]
+claim never uses members.allowed_by_app except [invitations.invite_owner]
 
 fn main() {
   system.private_file_modes()  // so that this machine's other users can't read what it saves

@@ -6,11 +6,11 @@
 import calls
 import server/backend { After, Staff, Tx }
 import server/members
-import server/password_reset
 import ./access
 import ./account
 import ./account { UserName }
 import ./account_mail
+import ./invitations
 import ./roles
 import ./roles { Role }
 import ./state { database, State }
@@ -61,10 +61,8 @@ data Invitation { name: UserName, email: Text, role: Role }
 
 Invitation is backend.Change {
   fn save(self, staff: Staff, edit db: State, edit tx: Tx) {
-    member = password_reset.invite(edit tx, @email, members.as_staff(staff), database)
-    members.set_role(edit tx, member.id, @role.rank(), members.as_staff(staff), database)
+    member = invitations.invite(edit db, edit tx, staff, @email, @role)
     db.names.put(member.id, @name)
-    db.note_invitation(member.id, tx.now)
   }
 }
 
@@ -75,9 +73,8 @@ export mutation withdraw(staff: Staff, edit db: State, edit tx: Tx, id: Text) {
     fail calls.invalid("They once owned a share, so they need their account to read its transfers.")
   }
 
-  members.withdraw_invitation(edit tx, id, members.as_staff(staff), database)
+  invitations.withdraw(edit db, edit tx, staff, id)
   db.names.remove(id)
-  db.invitations.remove(id)
 }
 
 export mutation set_role(staff: Staff, edit _db: State, edit tx: Tx, id: Text, role: Role) {
@@ -95,7 +92,7 @@ export mutation set_disabled(
   if is_disabled {
     check_owns_nothing(db, staff, id)
     members.disable(edit tx, id, members.as_staff(staff), database)
-    _ = db.invitations.update(id, times => { times.ends_at = tx.now })
+    invitations.note_disabled(edit db, id, tx.now)
   } else {
     members.enable(edit tx, id, members.as_staff(staff), database)
   }

@@ -5,10 +5,10 @@ import ./access
 import ./account
 import ./asking
 import ./filing { Work }
+import ./invitations
 import ./job { Job }
 import ./lot { Property }
 import ./notices
-import ./owner_accounts
 import ./state { State }
 
 export mutation ask(
@@ -61,7 +61,7 @@ export mutation ask_all(user: User, edit db: State, edit tx: Tx, lot_id: Text, i
 }
 
 fn send(edit db: State, edit tx: Tx, owner_id: Str, text: Str) {
-  owner_accounts.renew_invitation(edit db, edit tx, owner_id)
+  invitations.renew(edit db, edit tx, owner_id)
   notices.send(edit tx, owner_id, "A request for your letter of authority", text)
 }
 

@@ -89,34 +89,6 @@ test "only the lot's agent can ask, once a day, and only an owner who isn't yet 
   })
 }
 
-test "asking an owner who has never signed in sends them a fresh invitation" {
-  play(() => {
-    mill = mill_lane()
-    sell(mill, "bo", "di", "1/3")
-    wait(1h)
-    since = checkpoint()
-    mill.rita.send(
-      Server.requests.ask(mill.id, plan(mill, :zoning, "2027-04-15"), owner_id(mill, "di"))
-    )
-    expect mail_to("di", since).count(text => text.contains("/reset#")) == 1
-  })
-}
-
-test "an agent can't bring back an invitation to be an agent or an admin" {
-  play(() => {
-    (mill, role) = (mill_lane(), each(Role.agent, Role.admin))
-    signed_in("admin").send(Server.people.invite("eve", "eve@example.com", role))
-    wait(200h)
-    since = checkpoint()
-    sell(mill, "bo", "eve", "1/3")
-    expect mail_to("eve", since) is [news] and news.starts_with("rita has recorded a transfer")
-    mill.rita.send(
-      Server.requests.ask(mill.id, plan(mill, :zoning, "2027-04-15"), owner_id(mill, "eve"))
-    )
-    expect mail_to("eve", since) is [_, text] and text.starts_with("rita asks for your letter")
-  })
-}
-
 test "owners hear of a filing that relied on them, and the agent hears of a withdrawal" {
   play(() => {
     mill = mill_lane()

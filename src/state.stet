@@ -34,10 +34,8 @@ pub LotIndexes is store.Indexes<Text, Private<Lot>> {
   }
 }
 
-pub const invitation_lifetime = 168h
-
-// When someone's latest invitation ends, and when a link for it was last queued.
-// The library knows both, but doesn't say.
+// When someone's latest invitation ends, and when a link for it was last queued. The library knows
+// both, but doesn't say, so invitations.stet keeps these.
 pub data InvitationTimes { ends_at: Moment, mailed_at: Moment }
 
 pub type State {
@@ -62,8 +60,9 @@ pub type State {
 
 pub State is store.Tables { jobs as "plans" }
 
-pub fn State.note_invitation(edit self, user_id: Str, now: Moment) {
-  @invitations.put(user_id, InvitationTimes { ends_at: now + invitation_lifetime, mailed_at: now })
+// A lot that has been removed doesn't count.
+pub fn State.has_ever_owned_a_share(self, user_id: Str) -> Bool {
+  @lots.count_by(it => it.ever_owners, user_id) > 0
 }
 
 // Its noes go with it.

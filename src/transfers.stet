@@ -11,6 +11,7 @@ import ./access
 import ./account
 import ./account_mail
 import ./allowed_changes
+import ./invitations
 import ./lot { Lot, Transfer }
 import ./notices
 import ./office_time
@@ -94,7 +95,6 @@ Recording is backend.Change {
   }
 }
 
-// This and the next also invite each side that has never signed in.
 fn from_deed(edit db: State, edit tx: Tx, lot: Lot, deed: Deed) -> Transfer {
   Deed { kind, seller_id, buyer_name, buyer_email, share, dated } = deed
   if dated > db.today(tx.now) {
@@ -104,12 +104,7 @@ fn from_deed(edit db: State, edit tx: Tx, lot: Lot, deed: Deed) -> Transfer {
   seller = lot.ownership.holdings.get(seller_id)?.owner
     else fail calls.invalid("They don't own any of this lot.", field: "seller_id")
 
-  // This comes first, or a buyer who is new would be invited twice.
-  if tx.members.by_name("{buyer_email}") is some(known) {
-    owner_accounts.renew_invitation(edit db, edit tx, known.id)
-  }
-
-  owner_accounts.renew_invitation(edit db, edit tx, seller.id)
+  invitations.send_for_transfer(edit db, edit tx, seller.id, "{buyer_email}")
   buyer = owner_accounts.find_or_invite(edit db, edit tx, buyer_name, buyer_email)
   check_address_is_theirs(lot, buyer)
   Transfer { kind, seller, buyer, share, dated, recorded_at: tx.now }
@@ -124,8 +119,7 @@ fn undoing_in(edit db: State, edit tx: Tx, lot: Lot) -> Transfer {
   }
 
   owner_accounts.check_can_own(tx, undoing.buyer)
-  owner_accounts.renew_invitation(edit db, edit tx, undoing.buyer.id)
-  owner_accounts.renew_invitation(edit db, edit tx, undoing.seller.id)
+  invitations.send_for_transfer(edit db, edit tx, undoing.seller.id, undoing.buyer.email)
   undoing
 }
 

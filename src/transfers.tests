@@ -1,10 +1,9 @@
 import tasks
 import test_tabs { BrowserTab, css }
 import server/scenarios { TestClient, checkpoint, kill, set_peer, start, wait }
-import ./account { signed_in }
 import ./helpers {
-  MillLane, accepted, day, grant, mail_to, mill_lane, new_lot, owner_id, plan, record_deed,
-  recording, sale, says, sell, shares, shown_lot, table_rows,
+  MillLane, accepted, day, grant, holdings_in, mail_to, mill_lane, new_lot, owner_id, plan,
+  record_deed, recording, sale, says, sell, shares, shown_lot, table_rows,
 }
 import ./corrections
 import ./lots
@@ -12,7 +11,6 @@ import ./properties
 import ./main { play, play_in }
 import ./people
 import ./people { agent }
-import ./roles { Role }
 
 with scenarios
 
@@ -139,11 +137,6 @@ fn borrow_a_majority(mill: MillLane) {
   sell(mill, "rita", "bo", "1/5")
 }
 
-// What each mail says that its reader held.
-fn holdings_in(mails: [Text]) -> List<Text> {
-  mails.filter_map(text => some(Text(try text.cut_text("you held ").1?.cut(' ').0)))
-}
-
 test "an agent can't borrow a majority without its owners being mailed" {
   play(() => {
     (mill, since) = (mill_lane(), checkpoint())
@@ -182,39 +175,6 @@ test "a buyer is told that their letter speaks for more, and the seller isn't" {
       == ["{facts}\n\nJust after this transfer, you held 1/2 of the lot.{news}\n\n{closing}\n"]
     expect mail_to("bo", since)
       == ["{facts}\n\nJust after this transfer, you held none of the lot.\n\n{closing}\n"]
-  })
-}
-
-test "a seller whose invitation has expired gets a fresh one with the mail" with test_tabs {
-  play(() => {
-    mill = mill_lane()
-    record_deed(mill, Deed { ..sale(mill, "ann", "ed", "1/4"), kind: :gift })
-    wait(216h)
-    since = checkpoint()
-    sell(mill, "ed", "bo", "1/8")
-    mails = mail_to("ed", since)
-    expect mails.size == 2 and holdings_in(mails) == ["1/8"]
-    tab = accepted("ed", since).open_tab("/")
-    expect says(tab, "Your share is 1/8")
-    tab.click("12 Mill Lane")
-    expect table_rows(tab) == [
-      "Sale | ed | bo | 1/8 | Mar 1, 2027 | Mar 10, 2027",
-      "Gift | ann | ed | 1/4 | Mar 1, 2027 | Mar 1, 2027",
-    ]
-  })
-}
-
-test "a transfer doesn't renew an invitation to be an agent or an admin, for either side" {
-  role = each(Role.agent, Role.admin)
-  play(() => {
-    mill = mill_lane()
-    signed_in("admin").send(Server.people.invite("ed", "ed@example.com", role))
-    wait(216h)
-    since = checkpoint()
-    sell(mill, "ann", "ed", "1/4")
-    sell(mill, "ed", "bo", "1/8")
-    mails = mail_to("ed", since)
-    expect mails.size == 2 and holdings_in(mails) == ["1/4", "1/8"]
   })
 }
 

@@ -6,6 +6,7 @@ import ./decline { Decline, DeclineKey }
 import ./filing { Filing }
 import ./letter { Letter }
 import ./lot { Lot }
+import ./office_time { OfficeClock }
 import ./ownership { Ownership }
 import ./state { State }
 
@@ -66,7 +67,7 @@ pub fn new_transfers_are_truly_dated(before: State, after: State, now: Moment) -
   after.lots.all_changes(before.lots, (_, old_row, new_row) => {
     (some(old_stored), some(new_stored)) = (old_row, new_row) else return true
     transfer = inside(new_stored).transfers.get(inside(old_stored).transfers.size) else return true
-    transfer.recorded_at == now and transfer.dated <= before.today(now)
+    transfer.recorded_at == now and transfer.dated <= OfficeClock(before, now).today
   })
 }
 
@@ -215,6 +216,6 @@ pub fn new_filings_are_dated_today(before: State, after: State, now: Moment) -> 
   after.filings.all_new_values(
     before.filings,
     stored => inside(stored).filed_on,
-    day => day == before.today(now),
+    day => day == OfficeClock(before, now).today,
   )
 }

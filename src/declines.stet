@@ -8,7 +8,7 @@ import ./allowed_changes
 import ./asking
 import ./decline { Decline, DeclineKey, Reason }
 import ./notices
-import ./office_time
+import ./office_time { OfficeClock }
 import ./state { State }
 
 // A job that they haven't been asked about is refused just as one that doesn't exist.
@@ -27,8 +27,8 @@ export mutation add(
   }
 
   job = access.find_asked_job(db, user, owned, job_id) else fail not_on_card()
-  (letters, today) = (access.own_letters(db, user, lot_id), db.today(tx.now))
-  on_card = asking.worth_asking(job.works, owned.holding, letters, job.declines, today)
+  (letters, clock) = (access.own_letters(db, user, lot_id), OfficeClock(db, tx.now))
+  on_card = asking.worth_asking(job.works, owned.holding, letters, job.declines, clock.today)
   if not declined.all(kind => on_card.any(work => work.kind == kind)) { fail not_on_card() }
 
   chosen = on_card.map(work => work.kind).filter(kind => declined.has(kind))
@@ -50,7 +50,7 @@ export mutation add(
     }))
   }
 
-  tell_agent(db, edit tx, owned, job, "has said no", chosen, reason)
+  tell_agent(edit tx, clock, owned, job, "has said no", chosen, reason)
 }
 
 fn not_on_card() -> calls.CallError {
@@ -69,14 +69,14 @@ export mutation take_back(
   job = access.find_asked_job(db, user, owned, job_id) else fail not_declined()
   if not job.declines.any(no => no.kind == kind) { fail not_declined() }
   db.declines.remove((lot_id, job_id, user.id, kind.name))
-  tell_agent(db, edit tx, owned, job, "has taken back a no", [kind], "")
+  tell_agent(edit tx, OfficeClock(db, tx.now), owned, job, "has taken back a no", [kind], "")
 }
 
 fn not_declined() -> calls.CallError { calls.not_found("You haven't declined that filing.") }
 
 fn tell_agent(
-  db: State,
   edit tx: Tx,
+  clock: OfficeClock,
   owned: OwnedLot,
   job: AskedJob,
   done: Str,
@@ -90,7 +90,7 @@ fn tell_agent(
 
     Work: {job.title}
     Kinds of filing: {kinds.labels(about)}
-    When: {office_time.for_mail(db, tx.now)}
+    When: {clock.for_mail(tx.now)}
     """
   if not reason.is_blank() { text.add("\nReason: {reason}") }
   notices.send(edit tx, owned.agent_id, "An owner {done}", text)

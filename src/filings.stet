@@ -12,7 +12,7 @@ import ./filing { Filing, Reference, Work }
 import ./lot { Lot, Property, Transfer, is_undone }
 import ./namesakes { Namesakes }
 import ./notices
-import ./office_time
+import ./office_time { OfficeClock }
 import ./jobs { ShownJob }
 import ./state { State }
 import ./tally { Tally }
@@ -21,9 +21,8 @@ pub data CitedLetter { id: Text, signed_as: Text, granted_on: Date, until: Date 
 pub data CountedOwner { name: Text, label: Text, share: Fraction, letter: CitedLetter? }
 pub data Authority { behind: Fraction, owners: List<CountedOwner> }
 
-pub fn Authority.new(db: State, tally: Tally) -> Authority {
+pub fn Authority.new(tally: Tally, clock: OfficeClock) -> Authority {
   namesakes = Namesakes(tally.lines.map(line => line.holding.owner))
-  office = office_time.zone_of(db)
   owners = tally.lines.map(line => CountedOwner {
     name: line.holding.owner.name,
     label: namesakes.label(line.holding.owner),
@@ -31,7 +30,7 @@ pub fn Authority.new(db: State, tally: Tally) -> Authority {
     letter: line.letter.map(it => CitedLetter {
       id: it.id,
       signed_as: it.owner_name,
-      granted_on: office.to_local(it.granted_at).date,
+      granted_on: clock.day_of(it.granted_at),
       until: it.terms.until,
     }),
   })
@@ -58,22 +57,22 @@ export mutation record(
     fail calls.invalid("That filing has already been recorded.")
   }
 
-  (job, today) = (access.job(db, kept, job_id), db.today(tx.now))
+  (job, clock) = (access.job(db, kept, job_id), OfficeClock(db, tx.now))
   work = job.work(kind) else fail calls.not_found("That filing is no longer planned.")
-  tally = Tally(kept.lot.ownership, access.letters(db, user, lot_id), work.kind, today)
+  tally = Tally(kept.lot.ownership, access.letters(db, user, lot_id), work.kind, clock.today)
   if not tally.exceeds_half() {
     fail calls.invalid(
       "The shares behind you today total {tally.behind()}, and you need more than half."
     )
   }
 
-  seen.check_unchanged(Proposal { work, day: today, authority: Authority(db, tally) })
+  seen.check_unchanged(Proposal { work, day: clock.today, authority: Authority(tally, clock) })
   filing = Filing {
     work,
     reference,
     property: kept.lot.property,
     agent_name: account.name_of(db, user.id),
-    filed_on: today,
+    filed_on: clock.today,
     transfer_count: kept.lot.transfers.size,
     authority: tally,
     job_id,
@@ -119,7 +118,7 @@ pub data Record {
   has_late_transfer: Bool,
 }
 
-fn Record.new(db: State, filing: Filing, lot: Lot) -> Record {
+fn Record.new(filing: Filing, lot: Lot, clock: OfficeClock) -> Record {
   Filing { work, reference, property, agent_name, filed_on, transfer_count, authority, .. } = filing
   Record {
     title: work.title,
@@ -128,7 +127,7 @@ fn Record.new(db: State, filing: Filing, lot: Lot) -> Record {
     property,
     agent_name,
     filed_on,
-    authority: Authority(db, authority),
+    authority: Authority(authority, clock),
     has_late_transfer: has_late(lot.transfers[transfer_count..], filed_on),
   }
 }
@@ -149,10 +148,10 @@ fn has_late(later: [Transfer], filed_on: Date) -> Bool {
 pub type ShownFiling = planned(ShownJob) | recorded(Record)
 
 export query one(user: User, db: State, now: Now, lot_id: Text, id: Text) -> ShownFiling {
-  kept = access.kept_lot(db, user, lot_id)
+  (kept, clock) = (access.kept_lot(db, user, lot_id), OfficeClock(db, now))
   match access.find_filing(db, user, lot_id, id) {
-    some(filing) => :recorded(Record(db, filing, kept.lot))
-    none => :planned(jobs.shown(db, user, kept, id, db.today(now)))
+    some(filing) => :recorded(Record(filing, kept.lot, clock))
+    none => :planned(jobs.shown(db, user, kept, id, clock))
   }
 }
 

@@ -11,6 +11,7 @@ import ./filing { Title }
 import ./job { Filings, Job, PlannedFiling }
 import ./filings { Authority, Proposal }
 import ./lot { Property }
+import ./office_time { OfficeClock }
 import ./state { State }
 import ./support { Support }
 import ./tally { Tally }
@@ -85,8 +86,8 @@ pub data ShownJob {
   proposals: List<Proposal>,
 }
 
-pub fn shown(db: State, user: User, kept: KeptLot, id: Str, today: Date) -> ShownJob {
-  (job, letters) = (access.job(db, kept, id), access.letters(db, user, kept.id))
+pub fn shown(db: State, user: User, kept: KeptLot, id: Str, clock: OfficeClock) -> ShownJob {
+  (job, letters, today) = (access.job(db, kept, id), access.letters(db, user, kept.id), clock.today)
   declines = access.declines(db, user, kept.id, id).filter(no => no.lasts_in(kept.lot.ownership))
   support = Support(kept.lot.ownership, letters, declines, job, today)
   ShownJob {
@@ -97,17 +98,17 @@ pub fn shown(db: State, user: User, kept: KeptLot, id: Str, today: Date) -> Show
     today,
     support,
     asked: job.last_asked,
-    declines: shown_declines(db, declines, support),
+    declines: shown_declines(declines, support, clock),
     proposals: job.works().map(work => Proposal {
       work,
       day: today,
-      authority: Authority(db, Tally(kept.lot.ownership, letters, work.kind, today)),
+      authority: Authority(Tally(kept.lot.ownership, letters, work.kind, today), clock),
     }),
   }
 }
 
 // The oldest is first.
-fn shown_declines(db: State, declines: [Decline], support: Support) -> List<ShownDecline> {
+fn shown_declines(declines: [Decline], support: Support, clock: OfficeClock) -> List<ShownDecline> {
   owners = Map.of(support.owners, owner => (owner.id, owner))
   declines.sorted_by(no => no.declined_at).map(no => {
     owner = owners.get(no.owner_id) else panic("they own a share")
@@ -116,7 +117,7 @@ fn shown_declines(db: State, declines: [Decline], support: Support) -> List<Show
       share: owner.share,
       kind: no.kind,
       reason: no.reason,
-      declined_on: db.today(no.declined_at),
+      declined_on: clock.day_of(no.declined_at),
       is_set_aside: owner.behind.any(it => it.kind == no.kind),
     }
   })
@@ -124,7 +125,8 @@ fn shown_declines(db: State, declines: [Decline], support: Support) -> List<Show
 
 export mutation add(user: User, edit db: State, edit tx: Tx, lot_id: Text, plan: Plan) -> Text {
   kept = access.kept_lot(db, user, lot_id)
-  job = Job { title: plan.title, filings: planned_filings(plan, Map(), db.today(tx.now)) }
+  today = OfficeClock(db, tx.now).today
+  job = Job { title: plan.title, filings: planned_filings(plan, Map(), today) }
   id = tx.new_id()
   db.jobs.insert((kept.id, id), job)
   id
@@ -139,8 +141,8 @@ export mutation update(
   change: Edit<Plan>,
 ) -> Plan {
   was = access.job(db, access.kept_lot(db, user, lot_id), id)
-  plan = change.over(Plan(was))
-  job = Job { ..was, title: plan.title, filings: planned_filings(plan, was.filings, db.today(now)) }
+  (plan, today) = (change.over(Plan(was)), OfficeClock(db, now).today)
+  job = Job { ..was, title: plan.title, filings: planned_filings(plan, was.filings, today) }
   db.jobs.put((lot_id, id), job)
   Plan(job)
 }

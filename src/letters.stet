@@ -2,7 +2,6 @@
 import calls { Seen }
 import fields
 import time { Date }
-import zone { Zone }
 import server/backend { Now, Tx, User }
 import server/private_rows { Private }
 import ../share/kinds { FilingKind, LetterStatus }
@@ -11,7 +10,7 @@ import ./account
 import ./letter { Letter, Terms }
 import ./lot { Property, TenureEnds }
 import ./notices
-import ./office_time { OfficeTime }
+import ./office_time { OfficeClock, OfficeTime }
 import ./ownership { Holding, Name }
 import ./state { State }
 
@@ -28,21 +27,22 @@ pub data ShownLetter {
 
 pub ShownLetter is fields.Fields
 
-pub fn shown(office: Zone, letter: Letter, status: LetterStatus) -> ShownLetter {
+pub fn ShownLetter.new(letter: Letter, status: LetterStatus, clock: OfficeClock) -> ShownLetter {
   Letter { id, owner_name, agent_name, property, terms, .. } = letter
-  granted_at = OfficeTime(office, letter.granted_at)
-  withdrawn_at = letter.withdrawn_at.map(moment => OfficeTime(office, moment))
+  granted_at = clock.time_of(letter.granted_at)
+  withdrawn_at = letter.withdrawn_at.map(moment => clock.time_of(moment))
   ShownLetter { id, owner_name, agent_name, property, terms, granted_at, withdrawn_at, status }
 }
 
-pub fn status_of(db: State, letter: Letter, ends: TenureEnds, today: Date) -> LetterStatus {
-  letter.status(ends.get((letter.owner_id, letter.tenure)).map(moment => db.today(moment)), today)
+// The letter as it reads today. `ends` has to include its owner's tenures.
+pub fn shown(letter: Letter, ends: TenureEnds, clock: OfficeClock) -> ShownLetter {
+  sold_on = ends.get((letter.owner_id, letter.tenure)).map(moment => clock.day_of(moment))
+  ShownLetter(letter, letter.status(sold_on, clock.today), clock)
 }
 
 export query one(user: User, db: State, now: Now, lot_id: Text, id: Text) -> ShownLetter {
   letter = access.letter(db, user, lot_id, id)
-  status = status_of(db, letter, access.tenure_ends(db, user, lot_id), db.today(now))
-  shown(office_time.zone_of(db), letter, status)
+  shown(letter, access.tenure_ends(db, user, lot_id), OfficeClock(db, now))
 }
 
 // What a new letter says besides its terms. The agent can change each of these.
@@ -67,7 +67,8 @@ export mutation grant(
   owned = access.owned_lot(db, user, lot_id)
   wording = Wording(db, owned)
   seen.check_unchanged(wording)
-  check_terms(terms, db.today(tx.now))
+  clock = OfficeClock(db, tx.now)
+  check_terms(terms, clock.today)
   check_adds_something(terms, owned.holding, access.own_letters(db, user, lot_id))
 
   letter = Letter {
@@ -83,7 +84,7 @@ export mutation grant(
   }
 
   db.letters.insert((lot_id, letter.id), Private(user.id, letter))
-  tell_agent(db, edit tx, letter, "granted")
+  tell_agent(edit tx, clock, letter, "granted")
   letter.id
 }
 
@@ -110,8 +111,9 @@ fn check_adds_something(terms: Terms, holding: Holding, letters: [Letter]) {
 export mutation withdraw(user: User, edit db: State, edit tx: Tx, lot_id: Text, id: Text) {
   letter = access.own_letter(db, user, lot_id, id)
   if letter.withdrawn_at is not none { return }
+  clock = OfficeClock(db, tx.now)
   if access.find_owned_lot(db, user, lot_id)?.holding.tenure != letter.tenure {
-    status = status_of(db, letter, access.tenure_ends(db, user, lot_id), db.today(tx.now))
+    status = shown(letter, access.tenure_ends(db, user, lot_id), clock).status
     fail calls.invalid(
       if status is :expired {
         "That letter had expired before all of your share was transferred."
@@ -122,10 +124,10 @@ export mutation withdraw(user: User, edit db: State, edit tx: Tx, lot_id: Text, 
   }
 
   db.letters.put((lot_id, id), Private(user.id, Letter { ..letter, withdrawn_at: tx.now }))
-  tell_agent(db, edit tx, letter, "withdrawn")
+  tell_agent(edit tx, clock, letter, "withdrawn")
 }
 
-fn tell_agent(db: State, edit tx: Tx, letter: Letter, done: Str) {
+fn tell_agent(edit tx: Tx, clock: OfficeClock, letter: Letter, done: Str) {
   if not access.agent_may_read(tx, letter.agent_id) { return }
 
   text = """
@@ -133,7 +135,7 @@ fn tell_agent(db: State, edit tx: Tx, letter: Letter, done: Str) {
 
     Kinds of filing: {kinds.labels(letter.terms.kinds)}
     Last day: {letter.terms.until}
-    When: {office_time.for_mail(db, tx.now)}
+    When: {clock.for_mail(tx.now)}
     """
   notices.send(edit tx, letter.agent_id, "A letter has been {done}", text)
 }

@@ -15,7 +15,7 @@ import ./letter { Letter }
 import ./letters { ShownLetter }
 import ./lot { Lot, Property, Transfer, is_undone }
 import ./namesakes { Namesakes }
-import ./office_time
+import ./office_time { OfficeClock }
 import ./owner_accounts
 import ./ownership { Name, Owner, Ownership }
 import ./jobs { ListedJob }
@@ -69,17 +69,17 @@ pub data ShownLot {
 
 export query one(user: User, db: State, now: Now, id: Text) -> ShownLot {
   kept = access.kept_lot(db, user, id)
-  (lot, today, office) = (kept.lot, db.today(now), office_time.zone_of(db))
+  (lot, clock) = (kept.lot, OfficeClock(db, now))
   (granted, ends) = (access.letters(db, user, id), lot.tenure_ends())
   ShownLot {
     id,
     property: lot.property,
-    today,
+    today: clock.today,
     owners: listed_owners(lot),
     transfers: listed_transfers(lot),
-    standings: standings(lot.ownership, granted, today),
-    letters: granted.map(it => letters.shown(office, it, letters.status_of(db, it, ends, today))),
-    jobs: jobs.listed(db, user, kept, today),
+    standings: standings(lot.ownership, granted, clock.today),
+    letters: granted.map(it => letters.shown(it, ends, clock)),
+    jobs: jobs.listed(db, user, kept, clock.today),
     filings: filings.listed(db, user, id),
   }
 }

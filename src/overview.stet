@@ -1,11 +1,10 @@
 // What needs an agent's attention, across all of her lots.
 import time { Date }
-import zone { Zone }
 import server/backend { Now, User }
 import ./access { KeptLot }
 import ./letter { Letter }
 import ./letters { ShownLetter }
-import ./office_time
+import ./office_time { OfficeClock }
 import ./ownership { Holding }
 import ./jobs { ListedJob }
 import ./state { State }
@@ -20,31 +19,25 @@ const days_of_warning = 30
 export query mine(user: User, db: State, now: Now) -> Overview? {
   if not access.is_agent(user) { return none }
 
-  (lots, today, office) = (access.kept_lots(db, user), db.today(now), office_time.zone_of(db))
+  (lots, clock) = (access.kept_lots(db, user), OfficeClock(db, now))
   Overview {
-    today,
+    today: clock.today,
     lot_count: lots.size,
-    jobs: lots.flat_map(kept => jobs.listed(db, user, kept, today)),
+    jobs: lots.flat_map(kept => jobs.listed(db, user, kept, clock.today)),
     ending: lots
-      .flat_map(kept => ending_letters(db, user, kept, today, office))
+      .flat_map(kept => ending_letters(db, user, kept, clock))
       .sorted_by(it => it.letter.terms.until),
   }
 }
 
-fn ending_letters(
-  db: State,
-  user: User,
-  kept: KeptLot,
-  today: Date,
-  office: Zone,
-) -> List<EndingLetter> {
-  granted = access.letters(db, user, kept.id)
+fn ending_letters(db: State, user: User, kept: KeptLot, clock: OfficeClock) -> List<EndingLetter> {
+  (granted, today) = (access.letters(db, user, kept.id), clock.today)
   granted.filter_map(letter => {
     holding = try kept.lot.ownership.holdings.get(letter.owner_id)
     days_left = letter.terms.until.day_number() - today.day_number()
     if not letter.is_in_force(holding.tenure, today) or days_left > days_of_warning { return none }
     if is_renewed(letter, holding, granted) { return none }
-    some(EndingLetter { lot_id: kept.id, letter: letters.shown(office, letter, :in_force) })
+    some(EndingLetter { lot_id: kept.id, letter: ShownLetter(letter, :in_force, clock) })
   })
 }
 

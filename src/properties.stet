@@ -9,7 +9,7 @@ import ./asking
 import ./letter { Letter }
 import ./letters { ShownLetter, Wording }
 import ./lot { Property, Transfer, is_undone }
-import ./office_time
+import ./office_time { OfficeClock }
 import ./state { State }
 
 pub data CoOwner { name: Text, share: Fraction, is_me: Bool }
@@ -60,33 +60,35 @@ pub data OwnProperty {
 }
 
 export query list(user: User, db: State, now: Now) -> List<OwnProperty> {
-  access.property_ids(db, user)
-    .map(id => own_property(db, user, id, db.today(now)))
+  ids = access.property_ids(db, user)
+  if ids.is_empty() { return [] }  // Every agent's first screen asks, and most need no clock.
+
+  clock = OfficeClock(db, now)
+  ids
+    .map(id => own_property(db, user, id, clock))
     .sorted_by(own => (own.stake is none, own.property.address[..]))
 }
 
 export query one(user: User, db: State, now: Now, id: Text) -> OwnProperty {
-  own_property(db, user, id, db.today(now))
+  own_property(db, user, id, OfficeClock(db, now))
 }
 
-fn own_property(db: State, user: User, id: Str, today: Date) -> OwnProperty {
+fn own_property(db: State, user: User, id: Str, clock: OfficeClock) -> OwnProperty {
   history = access.history(db, user, id)
   owned = access.find_owned_lot(db, user, id)
-  (own_letters, office) = (access.own_letters(db, user, id), office_time.zone_of(db))
+  own_letters = access.own_letters(db, user, id)
   OwnProperty {
     id,
     property: history.property,
-    today,
-    stake: owned.map(lot => stake_in(db, user, lot, own_letters, today)),
-    letters: own_letters.reversed().map(
-      own => letters.shown(office, own, letters.status_of(db, own, history.tenure_ends, today))
-    ),
+    today: clock.today,
+    stake: owned.map(lot => stake_in(db, user, lot, own_letters, clock)),
+    letters: own_letters.reversed().map(own => letters.shown(own, history.tenure_ends, clock)),
     filings: access.reliances(db, user, id).sorted_by(filing => filing.filed_on).reversed(),
-    transfers: own_transfers(db, history.transfers).reversed(),
+    transfers: own_transfers(history.transfers, clock).reversed(),
   }
 }
 
-fn own_transfers(db: State, transfers: [Transfer]) -> List<OwnTransfer> {
+fn own_transfers(transfers: [Transfer], clock: OfficeClock) -> List<OwnTransfer> {
   List.filled_by(transfers.size, i => {
     Transfer { kind, seller, buyer, share, dated, recorded_at, .. } = transfers[i]
     OwnTransfer {
@@ -96,14 +98,21 @@ fn own_transfers(db: State, transfers: [Transfer]) -> List<OwnTransfer> {
       buyer: buyer.name,
       share,
       dated,
-      recorded_on: db.today(recorded_at),
+      recorded_on: clock.day_of(recorded_at),
       is_undone: is_undone(transfers, i),
     }
   })
 }
 
-fn stake_in(db: State, user: User, owned: OwnedLot, own_letters: [Letter], today: Date) -> Stake {
-  (ownership, asked) = (owned.lot.ownership, access.asked_about(db, user, owned))
+fn stake_in(
+  db: State,
+  user: User,
+  owned: OwnedLot,
+  own_letters: [Letter],
+  clock: OfficeClock,
+) -> Stake {
+  (ownership, today) = (owned.lot.ownership, clock.today)
+  asked = access.asked_about(db, user, owned)
   Stake {
     share: ownership.share_of(owned.holding.owner.id),
     wording: Wording(db, owned),
@@ -130,7 +139,7 @@ fn stake_in(db: State, user: User, owned: OwnedLot, own_letters: [Letter], today
       title: job.title,
       kind: no.kind,
       reason: no.reason,
-      declined_on: db.today(no.declined_at),
+      declined_on: clock.day_of(no.declined_at),
     })),
   }
 }

@@ -9,6 +9,7 @@ import ./invitations
 import ./job { Job }
 import ./lot { Property }
 import ./notices
+import ./office_time { OfficeClock }
 import ./state { State }
 
 export mutation ask(
@@ -24,7 +25,7 @@ export mutation ask(
   holding = kept.lot.ownership.holdings.get(owner_id)
     else fail calls.invalid("They no longer own a share of this lot.")
 
-  (today, letters) = (db.today(tx.now), access.letters(db, user, lot_id))
+  (today, letters) = (OfficeClock(db, tx.now).today, access.letters(db, user, lot_id))
   declines = access.declines_of(db, user, lot_id, id, owner_id)
   named = asking.worth_asking(job.works(), holding, letters, declines, today)
   if named.is_empty() {
@@ -45,7 +46,8 @@ export mutation ask(
 export mutation ask_all(user: User, edit db: State, edit tx: Tx, lot_id: Text, id: Text) -> Int {
   kept = access.kept_lot(db, user, lot_id)
   var job = access.job(db, kept, id), count = 0
-  (works, today, letters) = (job.works(), db.today(tx.now), access.letters(db, user, lot_id))
+  (works, today, letters) =
+    (job.works(), OfficeClock(db, tx.now).today, access.letters(db, user, lot_id))
   for owner_id, holding in kept.lot.ownership.holdings {
     declines = access.declines_of(db, user, lot_id, id, owner_id)
     named = asking.worth_asking(works, holding, letters, declines, today)

@@ -1,7 +1,5 @@
 // What the server saves, and the rules that it follows. Rows are held in memory, and each change is
 // synced to a log on disk before the reply is sent.
-import time { Date }
-import tzdata
 import server/members
 import server/private_rows { Private }
 import server/saved_state
@@ -69,13 +67,6 @@ pub fn State.has_ever_owned_a_share(self, user_id: Str) -> Bool {
 pub fn State.remove_job(edit self, lot_id: Str, id: Str) {
   _ = @declines.remove_range(:under((lot_id, id)))
   @jobs.remove((lot_id, id))
-}
-
-pub fn State.today(self, now: Moment) -> Date { date_in(@time_zone, now) }
-
-fn date_in(zone_name: Str, moment: Moment) -> Date {
-  zone = tzdata.load(zone_name) else panic("the zone was checked before it was saved")
-  zone.to_local(moment).date
 }
 
 pub const database = saved_state.Database<State>.new()

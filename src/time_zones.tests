@@ -1,14 +1,14 @@
 // Dates and times are the office's, wherever they're read.
 import test_tabs { BrowserTab, css, open_blank_tab }
 import time
-import tzdata
 import server/scenarios { TestClient, wait }
 import ./helpers {
   every_screen, fill_every_list, grant, mill_lane, plan, recording, says, table_rows,
 }
 import ./letters
 import ./main { play_in }
-import ./office_time { OfficeTime }
+import ./office_time { OfficeClock }
+import ./state { State }
 
 with scenarios, test_tabs
 
@@ -93,9 +93,9 @@ test "wherever the office is, each screen reads the same around the world" (offi
 }
 
 test "the hour that comes twice when the clocks go back is told apart" {
-  office = tzdata.load("America/New_York") else panic("a bad zone")
   first = time.parse("2027-11-07T05:30:00Z") else panic("a bad time")
-  (summer, winter) = (OfficeTime(office, first), OfficeTime(office, first + 1h))
+  clock = OfficeClock(State { time_zone: "America/New_York" }, first)
+  (summer, winter) = (clock.time_of(first), clock.time_of(first + 1h))
   expect (summer.date, summer.time) == (winter.date, winter.time)
   expect (summer.zone, winter.zone) == ("EDT (America/New_York)", "EST (America/New_York)")
 }

@@ -14,7 +14,7 @@ import ./allowed_changes
 import ./invitations
 import ./lot { Lot, Transfer }
 import ./notices
-import ./office_time
+import ./office_time { OfficeClock }
 import ./owner_accounts
 import ./ownership { Name, Owner }
 import ./state { State }
@@ -71,9 +71,10 @@ Recording is backend.Change {
       "Another transfer has just been recorded. Check the shares, and try again.",
     )
 
+    clock = OfficeClock(db, tx.now)
     transfer = match @entry {
-      :deed(deed) => from_deed(edit db, edit tx, lot, deed)
-      :undoing => undoing_in(edit db, edit tx, lot)
+      :deed(deed) => from_deed(edit db, edit tx, lot, deed, clock.today)
+      :undoing => undoing_in(edit db, edit tx, lot, clock.today)
     }
 
     Transfer { seller, buyer, .. } = transfer
@@ -84,7 +85,7 @@ Recording is backend.Change {
     db.lots.put(@lot_id, Private(user.id, sold))
     prove allowed_changes.has_lot(db, @lot_id, sold)
 
-    (to_seller, to_buyer) = mail_texts(db, user, @lot_id, lot, sold, transfer)
+    (to_seller, to_buyer) = mail_texts(db, user, @lot_id, lot, sold, transfer, clock)
     notices.send_without_fail(
       edit tx,
       seller.id,
@@ -95,9 +96,9 @@ Recording is backend.Change {
   }
 }
 
-fn from_deed(edit db: State, edit tx: Tx, lot: Lot, deed: Deed) -> Transfer {
+fn from_deed(edit db: State, edit tx: Tx, lot: Lot, deed: Deed, today: Date) -> Transfer {
   Deed { kind, seller_id, buyer_name, buyer_email, share, dated } = deed
-  if dated > db.today(tx.now) {
+  if dated > today {
     fail calls.invalid("Record a transfer once it has happened.", field: "dated")
   }
 
@@ -110,11 +111,11 @@ fn from_deed(edit db: State, edit tx: Tx, lot: Lot, deed: Deed) -> Transfer {
   Transfer { kind, seller, buyer, share, dated, recorded_at: tx.now }
 }
 
-fn undoing_in(edit db: State, edit tx: Tx, lot: Lot) -> Transfer {
+fn undoing_in(edit db: State, edit tx: Tx, lot: Lot, today: Date) -> Transfer {
   undoing = lot.undoing(tx.now) else fail calls.invalid("There's no transfer that can be undone.")
 
   // The office may have moved to a time zone where it's still the day before.
-  if undoing.dated > db.today(tx.now) {
+  if undoing.dated > today {
     fail calls.invalid("That deed's date hasn't come yet in the office's time zone.")
   }
 
@@ -132,20 +133,21 @@ fn mail_texts(
   was: Lot,
   sold: Lot,
   transfer: Transfer,
+  clock: OfficeClock,
 ) -> (Text, Text) {
   Transfer { kind, seller, buyer, share, dated, recorded_at, .. } = transfer
   agent_name = account.name_of(db, agent.id)
   facts = """
-    {agent_name} has recorded a transfer of a share of {sold.property.address} ({sold.property.parcel}).{undoing_sentence(db, was, transfer)}
+    {agent_name} has recorded a transfer of a share of {sold.property.address} ({sold.property.parcel}).{undoing_sentence(was, transfer, clock)}
 
     Kind of transfer: {kind.label}
     From: {seller.name}
     To: {buyer.name}
     Share of the whole lot: {share}
     Date of the deed: {dated}
-    Recorded: {office_time.for_mail(db, recorded_at)}
+    Recorded: {clock.for_mail(recorded_at)}
     """
-  (tenure, today) = (sold.ownership.tenure_of(buyer.id), db.today(recorded_at))
+  (tenure, today) = (sold.ownership.tenure_of(buyer.id), clock.today)
   buyers_letters = access.letters(db, agent, lot_id).filter(it => it.owner_id == buyer.id)
   news = letters_sentence(was, transfer, buyers_letters.any(it => it.is_in_force(tenure, today)))
   (
@@ -154,9 +156,9 @@ fn mail_texts(
   )
 }
 
-fn undoing_sentence(db: State, was: Lot, transfer: Transfer) -> Text {
+fn undoing_sentence(was: Lot, transfer: Transfer, clock: OfficeClock) -> Text {
   (true, some(mistake)) = (transfer.is_undoing, was.transfers.last()) else return ""
-  " It undoes the transfer that was recorded on {office_time.for_mail(db, mistake.recorded_at)}."
+  " It undoes the transfer that was recorded on {clock.for_mail(mistake.recorded_at)}."
 }
 
 // What the buyer is told of their letters.

@@ -8,7 +8,6 @@ import server/private_rows { Private }
 import ../share/fraction { Fraction }
 import ../share/kinds { TransferKind }
 import ./access
-import ./account
 import ./account_mail
 import ./allowed_changes
 import ./invitations
@@ -18,6 +17,7 @@ import ./office_time { OfficeClock }
 import ./owner_accounts
 import ./ownership { Name, Owner }
 import ./state { State }
+import ./transfer_mail
 
 pub data Deed {
   kind: TransferKind,
@@ -65,34 +65,35 @@ Recording is backend.Change {
       }
     }
 
-    lot = access.kept_lot(db, user, @lot_id).lot
+    lot_before = access.kept_lot(db, user, @lot_id).lot
     @seen_count.check_unchanged(
-      lot.transfers.size,
+      lot_before.transfers.size,
       "Another transfer has just been recorded. Check the shares, and try again.",
     )
 
     clock = OfficeClock(db, tx.now)
     transfer = match @entry {
-      :deed(deed) => from_deed(edit db, edit tx, lot, deed, clock.today)
-      :undoing => undoing_in(edit db, edit tx, lot, clock.today)
+      :deed(deed) => from_deed(edit db, edit tx, lot_before, deed, clock.today)
+      :undoing => undoing_in(edit db, edit tx, lot_before, clock.today)
     }
 
-    Transfer { seller, buyer, .. } = transfer
-    sold = lot.after(transfer) catch refusal { fail calls.invalid(refusal.sentence()) }
+    lot_after = lot_before.after(transfer) catch refusal { fail calls.invalid(refusal.sentence()) }
 
     // Without these two steps, the search for a proof of `State.rules` may not find one.
-    prove allowed_changes.has_lot(old db, @lot_id, lot)
-    db.lots.put(@lot_id, Private(user.id, sold))
-    prove allowed_changes.has_lot(db, @lot_id, sold)
+    prove allowed_changes.has_lot(old db, @lot_id, lot_before)
+    db.lots.put(@lot_id, Private(user.id, lot_after))
+    prove allowed_changes.has_lot(db, @lot_id, lot_after)
 
-    (to_seller, to_buyer) = mail_texts(db, user, @lot_id, lot, sold, transfer, clock)
-    notices.send_without_fail(
+    transfer_mail.tell_both_sides(
+      db,
       edit tx,
-      seller.id,
-      "A share has been transferred from you",
-      to_seller,
+      clock,
+      user,
+      @lot_id,
+      lot_before,
+      lot_after,
+      transfer,
     )
-    notices.send_without_fail(edit tx, buyer.id, "A share has been transferred to you", to_buyer)
   }
 }
 
@@ -122,66 +123,6 @@ fn undoing_in(edit db: State, edit tx: Tx, lot: Lot, today: Date) -> Transfer {
   owner_accounts.check_can_own(tx, undoing.buyer)
   invitations.send_for_transfer(edit db, edit tx, undoing.seller.id, undoing.buyer.email)
   undoing
-}
-
-// The seller's and the buyer's. `was` and `sold` are the lot before and after the transfer. These
-// may be read after the mail about a later one, so they say nothing of how the lot stands now.
-fn mail_texts(
-  db: State,
-  agent: User,
-  lot_id: Str,
-  was: Lot,
-  sold: Lot,
-  transfer: Transfer,
-  clock: OfficeClock,
-) -> (Text, Text) {
-  Transfer { kind, seller, buyer, share, dated, recorded_at, .. } = transfer
-  agent_name = account.name_of(db, agent.id)
-  facts = """
-    {agent_name} has recorded a transfer of a share of {sold.property.address} ({sold.property.parcel}).{undoing_sentence(was, transfer, clock)}
-
-    Kind of transfer: {kind.label}
-    From: {seller.name}
-    To: {buyer.name}
-    Share of the whole lot: {share}
-    Date of the deed: {dated}
-    Recorded: {clock.for_mail(recorded_at)}
-    """
-  (tenure, today) = (sold.ownership.tenure_of(buyer.id), clock.today)
-  buyers_letters = access.letters(db, agent, lot_id).filter(it => it.owner_id == buyer.id)
-  news = letters_sentence(was, transfer, buyers_letters.any(it => it.is_in_force(tenure, today)))
-  (
-    "{facts}\n\n{holding_sentence(sold.ownership.share_of(seller.id))}",
-    "{facts}\n\n{holding_sentence(sold.ownership.share_of(buyer.id))}{news}",
-  )
-}
-
-fn undoing_sentence(was: Lot, transfer: Transfer, clock: OfficeClock) -> Text {
-  (true, some(mistake)) = (transfer.is_undoing, was.transfers.last()) else return ""
-  " It undoes the transfer that was recorded on {clock.for_mail(mistake.recorded_at)}."
-}
-
-// What the buyer is told of their letters.
-fn letters_sentence(was: Lot, transfer: Transfer, has_one_in_force: Bool) -> Text {
-  if has_one_in_force {
-    " Your letter of authority then spoke for this larger share."
-  } else if transfer.is_undoing and not was.ownership.holdings.has(transfer.buyer.id) {
-    " The undone transfer had left you with none of it, so any letters and noes of yours from before then stay ended."
-  } else {
-    ""
-  }
-}
-
-fn holding_sentence(held: Fraction) -> Text {
-  amount: Text = if held.numerator == 0 {
-    "none"
-  } else if held.denominator == 1 {
-    "all"
-  } else {
-    "{held}"
-  }
-
-  "Just after this transfer, you held {amount} of the lot."
 }
 
 // A couple may share an inbox, and the buyer's share would then join the other's, under their

@@ -1,15 +1,18 @@
 // Asking owners for the letters that a job needs.
 import calls
+import time { Date }
 import server/backend { Tx, User }
-import ./access
+import ./access { KeptLot }
 import ./account
 import ./asking
 import ./filing { Work }
 import ./invitations
 import ./job { Job }
+import ./letter { Letter }
 import ./lot { Property }
 import ./notices
 import ./office_time { OfficeClock }
+import ./ownership { Holding }
 import ./state { State }
 
 export mutation ask(
@@ -21,50 +24,69 @@ export mutation ask(
   owner_id: Text,
 ) {
   kept = access.kept_lot(db, user, lot_id)
-  var job = access.job(db, kept, id)
+  var round = Round(db, user, kept, id, tx.now)
   holding = kept.lot.ownership.holdings.get(owner_id)
     else fail calls.invalid("They no longer own a share of this lot.")
 
-  (today, letters) = (OfficeClock(db, tx.now).today, access.letters(db, user, lot_id))
-  declines = access.declines_of(db, user, lot_id, id, owner_id)
-  named = asking.worth_asking(job.works(), holding, letters, declines, today)
-  if named.is_empty() {
-    fail calls.invalid("There's nothing to ask {holding.owner.name} about in this job.")
+  match round.ask(edit db, edit tx, user, holding) {
+    :asked => db.jobs.put((lot_id, id), round.job)
+    :nothing_to_ask =>
+      fail calls.invalid("There's nothing to ask {holding.owner.name} about in this job.")
+    :already_asked => fail calls.invalid("You've already asked {holding.owner.name} today.")
   }
-
-  if job.last_asked.get(owner_id) == today {
-    fail calls.invalid("You've already asked {holding.owner.name} today.")
-  }
-
-  job.note_request(owner_id, named, today)
-  text = mail_text(account.name_of(db, user.id), kept.lot.property, job, named)
-  send(edit db, edit tx, owner_id, text)
-  db.jobs.put((lot_id, id), job)
 }
 
 // Returns how many were asked.
 export mutation ask_all(user: User, edit db: State, edit tx: Tx, lot_id: Text, id: Text) -> Int {
   kept = access.kept_lot(db, user, lot_id)
-  var job = access.job(db, kept, id), count = 0
-  (works, today, letters) =
-    (job.works(), OfficeClock(db, tx.now).today, access.letters(db, user, lot_id))
-  for owner_id, holding in kept.lot.ownership.holdings {
-    declines = access.declines_of(db, user, lot_id, id, owner_id)
-    named = asking.worth_asking(works, holding, letters, declines, today)
-    if named.is_empty() or job.last_asked.get(owner_id) == today { continue }
-    job.note_request(owner_id, named, today)
-    text = mail_text(account.name_of(db, user.id), kept.lot.property, job, named)
-    send(edit db, edit tx, owner_id, text)
-    count += 1
+  var round = Round(db, user, kept, id, tx.now), count = 0
+  for _, holding in kept.lot.ownership.holdings {
+    if round.ask(edit db, edit tx, user, holding) is :asked { count += 1 }
   }
 
-  db.jobs.put((lot_id, id), job)
+  db.jobs.put((lot_id, id), round.job)
   count
 }
 
-fn send(edit db: State, edit tx: Tx, owner_id: Str, text: Str) {
+// A round of requests about one job. `job` notes who has been asked, and is saved at the end.
+type Round {
+  lot_id: Text,
+  property: Property,
+  letters: List<Letter>,
+  job_id: Text,
+  job: Job,
+  works: List<Work>,
+  today: Date,
+}
+
+fn Round.new(db: State, agent: User, kept: KeptLot, job_id: Str, now: Moment) -> Round {
+  job = access.job(db, kept, job_id)
+  works = job.works()
+  Round {
+    lot_id: kept.id,
+    property: kept.lot.property,
+    letters: access.letters(db, agent, kept.id),
+    job_id,
+    job,
+    works,
+    today: OfficeClock(db, now).today,
+  }
+}
+
+type Outcome = asked | nothing_to_ask | already_asked
+
+fn Round.ask(edit self, edit db: State, edit tx: Tx, agent: User, holding: Holding) -> Outcome {
+  owner_id = holding.owner.id
+  declines = access.declines_of(db, agent, @lot_id, @job_id, owner_id)
+  named = asking.worth_asking(@works, holding, @letters, declines, @today)
+  if named.is_empty() { return :nothing_to_ask }
+  if @job.last_asked.get(owner_id) == @today { return :already_asked }
+
+  @job.note_request(owner_id, named, @today)
   invitations.renew(edit db, edit tx, owner_id)
+  text = mail_text(account.name_of(db, agent.id), @property, @job, named)
   notices.send(edit tx, owner_id, "A request for your letter of authority", text)
+  :asked
 }
 
 fn mail_text(agent_name: Str, property: Property, job: Job, named: [Work]) -> Text {

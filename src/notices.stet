@@ -6,6 +6,7 @@ import smtp
 import server/backend { Tx }
 import server/jobs
 import server/mail
+import server/members { Member }
 import ./account_mail
 import ./mail_settings { Mailer }
 import ./state { database }
@@ -13,6 +14,7 @@ import ./state { database }
 data Notice { to: Text, subject: Text, text: Text }
 Notice is Json { is_saved = true }
 
+// A queue's name is saved with the mail that's waiting in it, so it mustn't change.
 data Outbox {}
 
 Outbox is jobs.Queue {
@@ -27,34 +29,31 @@ LastingOutbox is jobs.Queue {
   Value = Notice
 }
 
+// This is given up after three days, or once the relay refuses it.
 pub fn send(edit tx: Tx, user_id: Str, subject: Str, text: Str) {
   member = tx.members.get(user_id) else return
-  if not member.disabled {
-    Outbox {}.add(edit tx, user_id, Notice { to: member.name, subject, text })
-  }
+  if not member.disabled { add_to(Outbox {}, edit tx, member, subject, text) }
 }
 
-// `send` gives up after three days, or once the relay refuses. This is for mail that has to arrive.
+// This is for mail that has to arrive, and is tried until the relay takes it.
 pub fn send_without_fail(edit tx: Tx, user_id: Str, subject: Str, text: Str) {
   member = tx.members.get(user_id) else panic("they have an account")
-  LastingOutbox {}.add(edit tx, user_id, Notice { to: member.name, subject, text })
+  add_to(LastingOutbox {}, edit tx, member, subject, text)
 }
 
-// These two run until the server stops.
-pub fn send_queued() {
-  (mailer, site_url) = account_mail.read_settings() catch _ { return }
-  Outbox {}.run_calls(database, :one_peer, job => deliver(mailer, site_url, job))
+fn add_to<Q: jobs.Queue of Notice>(queue: Q, edit tx: Tx, reader: Member, subject: Str, text: Str) {
+  queue.add(edit tx, reader.id, Notice { to: reader.name, subject, text })
 }
 
-pub fn send_lasting() {
+// Each queue has a worker, which delivers its mail until the server stops.
+pub fn add_workers(edit router: backend.Router) {
+  router.background(() => run_worker(Outbox {}, jobs.Options {}))
+  router.background(() => run_worker(LastingOutbox {}, jobs.Options { give_up: :not_ever }))
+}
+
+fn run_worker<Q: jobs.Queue of Notice>(queue: Q, options: jobs.Options) {
   (mailer, site_url) = account_mail.read_settings() catch _ { return }
-  options = jobs.Options { give_up: :not_ever }
-  LastingOutbox {}.run_calls(
-    database,
-    :one_peer,
-    job => deliver(mailer, site_url, job),
-    options: options,
-  )
+  queue.run_calls(database, :one_peer, job => deliver(mailer, site_url, job), options: options)
 }
 
 fn deliver(mailer: Mailer, site_url: Href, job: jobs.Job<Notice>) {

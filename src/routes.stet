@@ -43,8 +43,7 @@ pub fn add(edit router: backend.Router) {
   backend.add_sign_out(edit router, database)
   router.background(() => account_mail.send_codes(database))
   router.background(() => account_mail.send_links(database))
-  router.background(() => notices.send_queued())
-  router.background(() => notices.send_lasting())
+  notices.add_workers(edit router)
 }
 
 // Says who sent each request.

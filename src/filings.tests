@@ -2,14 +2,13 @@ import tasks
 import test_tabs { css }
 import server/scenarios { kill, start, wait }
 import ./helpers {
-  MillLane, day, grant, granting, mill_lane, new_lot, plan, record_deed, recording, sale, says,
-  sell, shown_lot, table_rows, undo,
+  Days, Member, MillLane, another_lot, client_of, day, grant, granting, march, members, mill_lane,
+  new_lot, plan, record_deed, recording, sale, says, sell, shown_lot, table_rows, undo,
 }
 import ./letters
 import ./main { play }
 import ./people { agent }
 import ./transfers { Deed }
-import ./lots
 
 with scenarios
 
@@ -82,11 +81,7 @@ test "letters for one lot do nothing for another with the same owners" {
   play(() => {
     mill = mill_lane()
     _ = ready_filing(mill)
-    elm = MillLane {
-      ..mill,
-      id: mill.rita.send(Server.lots.add(new_lot("Elm Row", [("ann", "1")]))),
-    }
-
+    elm = another_lot(mill, "Elm Row", [("ann", "1")])
     expect mill.rita.send(recording(elm, plan(elm, :zoning, "2027-03-01"))) fails e
       and e.message.contains("total 0,")
   })
@@ -135,53 +130,50 @@ test "a filing is recorded once, even if the server crashes or its disk fails" {
 
 // ## Against a plain model
 
-type Person = ann | bo | cy
 type Kind = FilingKind where it is :zoning | :plumbing
 type Sixths = Int where 1 <= it <= 3
-type Days = Int where 0 <= it <= 2
 
 type Step =
-  | sell(Person, Person, Sixths)
-  | sell_all(Person, Person)
-  | grant(Person, Kind, Days)
-  | withdraw_newest(Person)
+  | sell(Member, Member, Sixths)
+  | sell_all(Member, Member)
+  | grant(Member, Kind, Days)
+  | withdraw_newest(Member)
   | next_day
 
 type Steps = List<Step> where it.size <= 14
 
-data ModelLetter { id: Text, owner: Person, kind: Kind, last_day: Int, has_ended: Bool = false }
+data ModelLetter { id: Text, owner: Member, kind: Kind, last_day: Int, has_ended: Bool = false }
 
 // It knows nothing of tenures, and just ends a person's letters when they've sold everything.
 data Model { sixths: List<Int> = [3, 2, 1], letters: List<ModelLetter> = [], today: Int = 1 }
 
-fn Model.authorizes(self, person: Person, kind: Kind, on_day: Int) -> Bool {
+fn Model.authorizes(self, person: Member, kind: Kind, on_day: Int) -> Bool {
   @letters.any(
     it => it.owner == person and it.kind == kind and on_day <= it.last_day and not it.has_ended
   )
 }
 
 fn Model.sixths_behind(self, kind: Kind) -> Int {
-  Person.all.sum(person => if @authorizes(person, kind, @today) { @sixths[Int(person)] } else { 0 })
+  members.sum(person => if @authorizes(person, kind, @today) { @sixths[Int(person)] } else { 0 })
 }
 
 // Takes the step on the server too.
 fn Model.follow(edit self, mill: MillLane, step: Step) {
-  clients = [copy mill.ann, copy mill.bo, copy mill.cy]
   match step {
     :sell(seller, buyer, sixths) => @sell(mill, seller, buyer, sixths)
     :sell_all(seller, buyer) => @sell(mill, seller, buyer, @sixths[Int(seller)])
     :grant(owner, kind, days) => {
       last_day = @today + days
-      call = granting(mill, clients[Int(owner)], [kind], "2027-03-{last_day.zero_pad(2)}")
+      call = granting(mill, client_of(mill, owner), [kind], march(last_day))
       if @sixths[Int(owner)] == 0 or @authorizes(owner, kind, last_day) {
-        expect clients[Int(owner)].send(call) fails e and e.kind is :invalid | :not_found
+        expect client_of(mill, owner).send(call) fails e and e.kind is :invalid | :not_found
       } else {
-        @letters.push(ModelLetter { id: clients[Int(owner)].send(call), owner, kind, last_day })
+        @letters.push(ModelLetter { id: client_of(mill, owner).send(call), owner, kind, last_day })
       }
     }
     :withdraw_newest(owner) => {
       at = @letters.find_last_where(it => it.owner == owner and not it.has_ended) else return
-      clients[Int(owner)].send(Server.letters.withdraw(mill.id, @letters[at].id))
+      client_of(mill, owner).send(Server.letters.withdraw(mill.id, @letters[at].id))
       @letters[at].has_ended = true
     }
     :next_day => {
@@ -191,7 +183,7 @@ fn Model.follow(edit self, mill: MillLane, step: Step) {
   }
 }
 
-fn Model.sell(edit self, mill: MillLane, seller: Person, buyer: Person, sixths: Int) {
+fn Model.sell(edit self, mill: MillLane, seller: Member, buyer: Member, sixths: Int) {
   held = @sixths[Int(seller)]
   if held == 0 { return }
   if seller == buyer or sixths > held {

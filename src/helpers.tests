@@ -26,6 +26,10 @@ import ./transfers { Deed }
 // A scene starts on 2027-03-01.
 pub fn day(text: Str) -> Date { Date.parse(text) else panic("a bad date") }
 
+// Drawn histories count in days of March, and look at most this far ahead.
+pub fn march(number: Int) -> Text { "2027-03-{number.zero_pad(2)}" }
+pub type Days = Int where 0 <= it <= 2
+
 pub fn email_of(name: Str) -> Email { Email.read("{name}@example.com") else panic("a bad name") }
 
 pub fn new_lot(address: Str, shares: [(Str, Str)]) -> NewLot {
@@ -63,18 +67,26 @@ pub type MillLane {
   pub cy: TestClient,
 }
 
-// Rita is the agent for a lot of which Ann owns a half, Bo a third and Cy a sixth.
-pub fn mill_lane() -> MillLane {
+// Rita is the agent for a lot of which Ann owns a half, Bo a third and Cy a sixth, unless it's
+// given other shares. Each owner has signed in. Without a share for Cy, Bo stands in for him.
+pub fn mill_lane(
+  shares: [(Str, Str)] = [("cy", "1/6"), ("ann", "1/2"), ("bo", "1/3")],
+  address: Str = "12 Mill Lane",
+) -> MillLane {
   (rita, since) = (agent("rita"), checkpoint())
-  lot = new_lot("12 Mill Lane", [("cy", "1/6"), ("ann", "1/2"), ("bo", "1/3")])
-  id = rita.send(Server.lots.add(lot))
-  MillLane {
-    id,
-    rita,
-    ann: accepted("ann", since),
-    bo: accepted("bo", since),
-    cy: accepted("cy", since),
-  }
+  id = rita.send(Server.lots.add(new_lot(address, shares)))
+  (ann, bo) = (accepted("ann", since), accepted("bo", since))
+  cy = if shares.any(it => it.0 == "cy") { accepted("cy", since) } else { copy bo }
+  MillLane { id, rita, ann, bo, cy }
+}
+
+// The people whom a test can draw. Di has no account at first, so only a member has a client.
+pub type Person = ann | bo | cy | di
+pub type Member = Person where it is not :di
+pub const members: List<Member> = [:ann, :bo, :cy]
+
+pub fn client_of(mill: MillLane, member: Member) -> TestClient {
+  [copy mill.ann, copy mill.bo, copy mill.cy][Int(member)]
 }
 
 // Rita records another lot. The same people come with it, whether or not they own any of it.
@@ -272,6 +284,10 @@ pub fn every_screen(mill: MillLane) -> List<(TestClient, Text)> {
   }
 
   screens
+}
+
+pub fn own_page(mill: MillLane, owner: TestClient) -> BrowserTab {
+  owner.open_tab("/properties/{mill.id}")
 }
 
 pub fn transfers_tab(mill: MillLane) -> BrowserTab {

@@ -4,8 +4,8 @@ import server/scenarios { Checkpoint, TestClient, checkpoint, wait }
 import ../share/fraction { Fraction }
 import ../share/kinds { LetterStatus, TransferKind }
 import ./helpers {
-  MillLane, day, email_of, grant, mail_to, mill_lane, owner_id, record_deed, says, shown_lot,
-  table_rows, undo,
+  Days, Member, MillLane, Person, client_of, day, email_of, grant, mail_to, march, members,
+  mill_lane, owner_id, record_deed, says, shown_lot, table_rows, undo,
 }
 import ./letters
 import ./main { play }
@@ -14,12 +14,9 @@ import ./transfers { Deed }
 
 with scenarios, test_tabs
 
-// Di starts with no account, and never signs in.
-type Person = ann | bo | cy | di
-type Member = Person where it is not :di
 type Twelfths = Int where 1 <= it <= 5
-type Days = Int where 0 <= it <= 2
 
+// Di never signs in.
 type Step =
   | sell(Person, Person, Twelfths)
   | sell_all(Person, Person)
@@ -55,12 +52,6 @@ data Model {
   transfers: List<ModelTransfer> = [],
   today: Int = 1,
 }
-
-fn client_of(mill: MillLane, member: Member) -> TestClient {
-  [copy mill.ann, copy mill.bo, copy mill.cy][Int(member)]
-}
-
-fn march(number: Int) -> Text { "2027-03-{number.zero_pad(2)}" }
 
 fn ModelLetter.lasts_to(self, on_day: Int) -> Bool {
   not @is_withdrawn and @sold_on is none and on_day <= @last_day
@@ -247,7 +238,7 @@ fn compare_with_model(steps: [Step]) {
       model.check_letters(mill)
     }
 
-    for reader in [Person.ann, :bo, :cy] { model.check_page(mill, reader) }
+    for reader in members { model.check_page(mill, reader) }
   })
 }
 

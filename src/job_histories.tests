@@ -4,8 +4,9 @@ import ../share/fraction { Fraction }
 import ../share/kinds { FilingKind }
 import ./declines
 import ./helpers {
-  MillLane, ask_all, cards, grant, mail_to, mill_lane, own_noes, owner_id, plan_job, readings,
-  recording, replan, requests_to, say_no, sell, shown_job, shown_lot, suggested_for, totals, undo,
+  Days, Member, MillLane, ask_all, cards, client_of, grant, mail_to, march, members, mill_lane,
+  own_noes, owner_id, plan_job, readings, recording, replan, requests_to, say_no, sell, shown_job,
+  shown_lot, suggested_for, totals, undo,
 }
 import ./letters
 import ./main { play }
@@ -13,21 +14,19 @@ import ./requests
 
 with scenarios
 
-type Person = ann | bo | cy
 type Kind = FilingKind where it is :alteration | :electrical | :plumbing
 type Kinds = one(Kind) | two(Kind, Kind) | all
-type Days = Int where 0 <= it <= 2
 
 type Step =
-  | sell_a_sixth(Person, Person)
-  | sell_all(Person, Person)
+  | sell_a_sixth(Member, Member)
+  | sell_all(Member, Member)
   | undo
-  | grant(Person, Kinds, Days)
-  | withdraw_newest(Person)
-  | ask(Person)
+  | grant(Member, Kinds, Days)
+  | withdraw_newest(Member)
+  | ask(Member)
   | ask_all
-  | decline(Person, Kinds)
-  | take_back(Person, Kind)
+  | decline(Member, Kinds)
+  | take_back(Member, Kind)
   | plan_for(Kind, Days)
   | remove(Kind)
   | record(Kind)
@@ -39,9 +38,8 @@ data ModelLetter { id: Text, kinds: List<Kind>, last_day: Int }
 
 // It knows nothing of tenures, and just forgets the letters and noes of someone who has sold up.
 data Owner {
-  name: Text,
+  who: Member,
   id: Text,
-  client: TestClient,
   sixths: Int,
   letters: List<ModelLetter> = [],
   noes: List<Kind> = [],
@@ -68,7 +66,6 @@ fn Kinds.list(self) -> List<Kind> {
   }
 }
 
-fn march(day: Int) -> Text { "2027-03-{day.zero_pad(2)}" }
 fn named(listed: [Kind]) -> Text { listed.map(kind => Text(kind.label)).join(", ") }
 
 fn Owner.covers(self, kind: Kind, day: Int) -> Bool {
@@ -132,7 +129,7 @@ fn Model.suggested(self) -> Text {
     })
 
     if would_add {
-      names.push(@owners[i].name)
+      names.push(@owners[i].who.name)
       supposed = supposed.if_agreed(i)
     }
   }
@@ -153,7 +150,7 @@ fn Model.ask(edit self, i: Int) -> Bool {
 
 fn Model.sell(edit self, mill: MillLane, seller: Int, buyer: Int, sixths: Int) {
   if seller == buyer or @owners[seller].sixths == 0 { return }
-  sell(mill, @owners[seller].name, @owners[buyer].name, "{sixths}/6")
+  sell(mill, @owners[seller].who.name, @owners[buyer].who.name, "{sixths}/6")
   @earlier_sixths = @owners.map(it => it.sixths)
   @owners[seller].sixths -= sixths
   @owners[buyer].sixths += sixths
@@ -193,12 +190,12 @@ fn Model.follow(edit self, mill: MillLane, step: Step) {
       granted = chosen.list()
       (owner, last_day) = (copy @owners[Int(who)], @today + days)
       if owner.sixths == 0 or granted.all(kind => owner.covers(kind, last_day)) { return }
-      id = grant(mill, owner.client, granted.map(it => it), march(last_day))
+      id = grant(mill, client_of(mill, who), granted.map(it => it), march(last_day))
       @owners[Int(who)].letters.push(ModelLetter { id, kinds: granted, last_day })
     }
     :withdraw_newest(who) => {
       newest = @owners[Int(who)].letters.pop() else return
-      @owners[Int(who)].client.send(Server.letters.withdraw(mill.id, newest.id))
+      client_of(mill, who).send(Server.letters.withdraw(mill.id, newest.id))
     }
     :ask(who) => {
       reply = mill.rita.post_call(Server.requests.ask(mill.id, @id, @owners[Int(who)].id))
@@ -216,7 +213,7 @@ fn Model.follow(edit self, mill: MillLane, step: Step) {
       (owner, declined) = (copy @owners[Int(who)], chosen.list())
       is_allowed = declined.all(kind => @card(owner).has(kind))
       call = Server.declines.add(mill.id, @id, declined.map(it => it), "")
-      expect outcome(owner.client.post_call(call)) == is_allowed
+      expect outcome(client_of(mill, who).post_call(call)) == is_allowed
       if is_allowed {
         @owners[Int(who)].noes.extend(declined)
         @answers += 1
@@ -225,7 +222,7 @@ fn Model.follow(edit self, mill: MillLane, step: Step) {
     :take_back(who, kind) => {
       edit owner = @owners[Int(who)]
       had_declined = owner.noes.has(kind)
-      expect outcome(owner.client.post_call(Server.declines.take_back(mill.id, @id, kind)))
+      expect outcome(client_of(mill, who).post_call(Server.declines.take_back(mill.id, @id, kind)))
         == had_declined
       owner.noes.retain(it => it != kind)
       if had_declined { @answers += 1 }
@@ -274,14 +271,15 @@ fn Model.compare(self, mill: MillLane) {
   })
     == @listed().map(i => {
       is_enough = not @is_ready() and @if_agreed(i).is_ready()
-      "{@owners[i].name}: {named(@worth_asking(@owners[i]))}, {is_enough}"
+      "{@owners[i].who.name}: {named(@worth_asking(@owners[i]))}, {is_enough}"
     })
 
   for owner in @owners {
-    expect cards(mill, owner.client) == [named(@card(owner))].filter(it => not it.is_empty())
+    client = client_of(mill, owner.who)
+    expect cards(mill, client) == [named(@card(owner))].filter(it => not it.is_empty())
     noes = Set.of(owner.noes).keys().sorted_by(kind => Int(kind))
-    expect kinds.labels(own_noes(mill, owner.client)) == named(noes)
-    theirs = shown.declines.filter(it => it.owner == owner.name).sorted_by(it => Int(it.kind))
+    expect kinds.labels(own_noes(mill, client)) == named(noes)
+    theirs = shown.declines.filter(it => it.owner == owner.who.name).sorted_by(it => Int(it.kind))
     expect theirs.map(it => "{it.kind.label} {it.is_set_aside}")
       == noes.map(it => "{it.label} {@days.has(it) and owner.covers(it, @day_of(it))}")
   }
@@ -293,9 +291,11 @@ fn compare_with_model(steps: [Step]) {
     id: plan_job(mill, [
       (:alteration, "2027-03-01"), (:plumbing, "2027-03-02"), (:electrical, "2027-03-03"),
     ]),
-    owners: [("ann", copy mill.ann, 3), ("bo", copy mill.bo, 2), ("cy", copy mill.cy, 1)].map(
-      ((name, client, sixths)) => Owner { name, id: owner_id(mill, name), client, sixths }
-    ),
+    owners: members.map(who => Owner {
+      who,
+      id: owner_id(mill, who.name),
+      sixths: [3, 2, 1][Int(who)],
+    }),
     days: Map(),
   }
 
@@ -308,7 +308,7 @@ fn compare_with_model(steps: [Step]) {
     model.compare(mill)
   }
 
-  for owner in model.owners { expect requests_to(owner.name, since) == owner.requests }
+  for owner in model.owners { expect requests_to(owner.who.name, since) == owner.requests }
   expect mail_to("rita", since).count(text => text.contains(", an owner of ")) == model.answers
 }
 

@@ -4,7 +4,8 @@ import server/scenarios { TestClient, checkpoint, set_peer, wait }
 import ../share/fraction { Fraction }
 import ./declines
 import ./helpers {
-  MillLane, ask_all, grant, mail_to, mill_lane, own_noes, plan, say_no, sell, shown_lot, undo,
+  Member, MillLane, ask_all, client_of, grant, mail_to, mill_lane, own_noes, plan, say_no, sell,
+  shown_lot, undo,
 }
 import ./letters
 import ./main { play, play_in }
@@ -96,21 +97,20 @@ test "the mail about a letter's granting, and that about its withdrawal, each sa
 
 // ## Any history, with any outages
 
-type Person = ann | bo | cy
 type Relay = works | defers | is_down
 
 type Step =
-  | sell(seller: Person, buyer: Person, is_all: Bool)
+  | sell(seller: Member, buyer: Member, is_all: Bool)
   | undo
-  | grant_or_withdraw(Person)
-  | say_no_or_take_back(Person)
+  | grant_or_withdraw(Member)
+  | say_no_or_take_back(Member)
 
 type Steps = List<(Relay, Step)> where it.size <= 8
 
 // What a mail has to say. It's known by `time`, since no two steps share one.
 data Told { reader: Text, time: Text, facts: List<Text>, has_ended_letters: Bool = false }
 
-data Sale { seller: Person, buyer: Person, twelfths: Int, time: Text }
+data Sale { seller: Member, buyer: Member, twelfths: Int, time: Text }
 
 data Model { twelfths: List<Int> = [6, 4, 2], undoable: Sale? = none, told: List<Told> = [] }
 
@@ -118,10 +118,6 @@ data Model { twelfths: List<Int> = [6, 4, 2], undoable: Sale? = none, told: List
 fn wait_for_next_step() -> Text {
   at = Moment.epoch() + Duration.from_ms(wait_for_round(7s))
   "{zone.format("%Y-%m-%d at %H:%M:%S", at + 345m)} +0545 (Asia/Kathmandu)"
-}
-
-fn client_of(mill: MillLane, person: Person) -> TestClient {
-  [copy mill.ann, copy mill.bo, copy mill.cy][Int(person)]
 }
 
 // Takes the step on the server too.

@@ -3,22 +3,12 @@ import test_tabs { BrowserTab, css }
 import server/scenarios { checkpoint }
 import ../share/kinds { FilingKind }
 import ./helpers {
-  MillLane, accepted, every_screen, fill_every_list, grant, new_lot, plan, recording, says, sell,
-  shown_lot,
+  MillLane, accepted, every_screen, fill_every_list, grant, mill_lane, new_lot, plan, recording,
+  says, sell, shown_lot,
 }
-import ./lots
 import ./main { play }
-import ./people { agent }
 
 with scenarios, test_tabs
-
-// Ann, Bo and Cy own these shares. If there are only two, Bo stands in for Cy.
-fn lot_of(shares: [(Str, Str)], address: Str = "12 Mill Lane") -> MillLane {
-  (rita, since) = (agent("rita"), checkpoint())
-  id = rita.send(Server.lots.add(new_lot(address, shares)))
-  owners = shares.map(((name, _)) => accepted(name, since))
-  MillLane { id, rita, ann: owners[0], bo: owners[1], cy: owners[owners.size - 1] }
-}
 
 // Whatever shows this text is in the window, and no part of it is cut off or spills over its
 // neighbors. A table's rows hang into the margin by design, so those go by their cells.
@@ -42,7 +32,7 @@ test "a long total can be read in full, with nothing over it" {
     ),
   )
   play(() => {
-    mill = lot_of(shares)
+    mill = mill_lane(shares: shares)
     _ = grant(mill, mill.ann, FilingKind.all, "2027-06-30")
     if shares.size == 3 { _ = grant(mill, mill.bo, FilingKind.all, "2027-06-30") }
     record_id = mill.rita.send(recording(mill, plan(mill, :zoning, "2027-03-01")))
@@ -75,8 +65,12 @@ test "a long total can be read in full, with nothing over it" {
 fn lot_in_powers_of_ten(zeros: Int) -> MillLane {
   whole = 10.pow(zeros)
   (anns, bos) = (whole / 2 + 1, whole / 3)
-  mill = lot_of(
-    [("ann", "{anns}/{whole}"), ("bo", "{bos}/{whole}"), ("cy", "{whole - anns - bos}/{whole}")],
+  mill = mill_lane(
+    shares: [
+      ("ann", "{anns}/{whole}"),
+      ("bo", "{bos}/{whole}"),
+      ("cy", "{whole - anns - bos}/{whole}"),
+    ],
     address: "1200 North Commonwealth Avenue, Upper Millbrook",
   )
   fill_every_list(mill, "{whole / 100 * 6 + 1}/{whole}")

@@ -1,10 +1,9 @@
-import ./helpers { day, job_of }
+import ./helpers { Member, day, job_of }
 import ./ownership { owned_by, person }
 import ./support { Support }
 
-type Person = ann | bo | cy
 type Portion = Int where 1 <= it <= 7
-data Sale { seller: Person, buyer: Person, one_in: Portion }
+data Sale { seller: Member, buyer: Member, one_in: Portion }
 
 // The odd portions make shares that are as fine as a lot can keep.
 test "a lot's record gives the end of each tenure, as it was seen at the time" (

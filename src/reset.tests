@@ -7,7 +7,6 @@ import ./corrections
 import ./helpers {
   MillLane, another_lot, mail_to, mill_lane, new_lot, says, sell, shown_lot, table_rows,
 }
-import ./lots
 import ./main { play }
 import ./people
 import ./people { id_of }
@@ -53,9 +52,7 @@ test "asking twice in a minute mails one link, which only lasts an hour" with sc
 // Ann, Di and Ed own a third each, until Di sells hers to Ann. Di and Ed have never signed in.
 // Returns the code in Di's invitation.
 fn sell_oak_row() -> Text {
-  mill = mill_lane()
-  lot = new_lot("3 Oak Row", [("ann", "1/3"), ("di", "1/3"), ("ed", "1/3")])
-  oak = MillLane { ..mill, id: mill.rita.send(Server.lots.add(lot)) }
+  oak = another_lot(mill_lane(), "3 Oak Row", [("ann", "1/3"), ("di", "1/3"), ("ed", "1/3")])
   wait(1m)
   since = checkpoint()
   sell(oak, "di", "ann", "1/3")

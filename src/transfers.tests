@@ -2,8 +2,8 @@ import tasks
 import test_tabs { BrowserTab, css }
 import server/scenarios { TestClient, checkpoint, kill, set_peer, start, wait }
 import ./helpers {
-  MillLane, accepted, day, grant, holdings_in, mail_to, mill_lane, new_lot, owner_id, plan,
-  record_deed, recording, sale, says, sell, shares, shown_lot, table_rows,
+  Member, MillLane, accepted, day, grant, holdings_in, mail_to, mill_lane, new_lot, own_page,
+  owner_id, plan, record_deed, recording, sale, says, sell, shares, shown_lot, table_rows,
 }
 import ./corrections
 import ./lots
@@ -61,12 +61,11 @@ test "an agent can tell a father from a son of the same name" with test_tabs {
 }
 
 type Namesake = john | jo
-type Heir = ann | bo | cy
 
 test "whatever the owners are called, a share passes between the two whose addresses are chosen" (
   called: (Namesake, Namesake, Namesake),
-  seller: Heir,
-  buyer: Heir,
+  seller: Member,
+  buyer: Member,
 ) with test_tabs {
   set_time_limit(5m)
   if seller == buyer { return }
@@ -126,10 +125,6 @@ test "a deed that can't be right is refused, with the reason" {
 }
 
 // ## An owner's own transfers
-
-fn own_page(mill: MillLane, owner: TestClient) -> BrowserTab {
-  owner.open_tab("/properties/{mill.id}")
-}
 
 // Rita takes a majority, files on her own letter, and gives it back.
 pub fn borrow_a_majority(mill: MillLane) {

@@ -6,9 +6,9 @@ import server/scenarios { TestClient, checkpoint, kill, start, wait }
 import ./account { signed_in }
 import ./corrections
 import ./helpers {
-  MillLane, accepted, ask_all, day, grant, mail_to, mill_lane, own_noes, owner_id, plan, readings,
-  record_deed, recording, sale, say_no, says, sell, shares, shown_lot, suggested_for, table_rows,
-  totals, transfers_tab, undo, undoing,
+  MillLane, accepted, ask_all, day, grant, mail_to, mill_lane, own_noes, own_page, owner_id, plan,
+  readings, record_deed, recording, sale, say_no, says, sell, shares, shown_lot, suggested_for,
+  table_rows, totals, transfers_tab, undo, undoing,
 }
 import ./main { play, play_in }
 import ./ownership { Name }
@@ -171,10 +171,6 @@ test "an undo waits for the deed's day, if the office has moved to where that ha
 }
 
 // ## The screens
-
-fn own_page(mill: MillLane, owner: TestClient) -> BrowserTab {
-  owner.open_tab("/properties/{mill.id}")
-}
 
 const undone_rows: List<Text> = [
   "Correction | bo | ann | 1/4 | Feb 20, 2027 | ",

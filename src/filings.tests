@@ -1,9 +1,9 @@
 import tasks
 import test_tabs { css }
-import server/scenarios { kill, start, wait }
+import server/scenarios { checkpoint, kill, start, wait }
 import ./helpers {
-  Days, Member, MillLane, another_lot, client_of, day, grant, granting, march, members, mill_lane,
-  new_lot, plan, record_deed, recording, sale, says, sell, shown_lot, table_rows, undo,
+  Days, Member, MillLane, another_lot, client_of, day, grant, granting, mail_to, march, members,
+  mill_lane, new_lot, plan, record_deed, recording, sale, says, sell, shown_lot, table_rows, undo,
 }
 import ./letters
 import ./main { play }
@@ -95,6 +95,19 @@ test "only the lot's agent can record a filing, and only once" {
     expect agent("sam").send(call) fails e and e.kind is :not_found
     _ = mill.rita.send(call)
     expect mill.rita.send(call) fails e and e.message == "That filing has already been recorded."
+  })
+}
+
+test "just the owners whose letters it relied on hear of a filing" {
+  play(() => {
+    mill = mill_lane()
+    (id, since) = (ready_filing(mill).0, checkpoint())
+    _ = mill.rita.send(recording(mill, id))
+    for name in ["ann", "cy"] {
+      expect mail_to(name, since) is [text] and text.contains("Work: Rear extension")
+    }
+
+    expect mail_to("bo", since).is_empty()
   })
 }
 

@@ -1,9 +1,15 @@
 import tasks
 import test_tabs { css }
-import server/scenarios { TestClient, kill, start, wait }
+import server/scenarios { TestClient, checkpoint, kill, start, wait }
 import ./account { joined, signed_in }
-import ./helpers { MillLane, day, grant, granting, mill_lane, record_deed, sale, sell, shown_lot }
+import ./helpers {
+  MillLane, day, grant, granting, mail_to, mill_lane, plan, record_deed, recording, sale, sell,
+  shown_lot,
+}
 import ./main { play, play_in }
+import ./people
+import ./people { agent, id_of }
+import ./roles { Role }
 import ./transfers { Deed }
 
 with scenarios
@@ -161,5 +167,53 @@ test "a sale is on a letter's last day until midnight in the office's time zone"
     sell(mill, "ann", "bo", "1/2")
     wait(48h)
     expect status(mill, mill.ann, id) == expected
+  })
+}
+
+// ## Mail
+
+test "the agent hears of a withdrawal, even of a letter that a filing has relied on" {
+  play(() => {
+    mill = mill_lane()
+    _ = grant(mill, mill.ann, [:zoning], "2027-06-30")
+    cys_letter = grant(mill, mill.cy, [:zoning], "2027-06-30")
+    _ = mill.rita.send(recording(mill, plan(mill, :zoning, "2027-03-01")))
+    wait(1m)  // for the mail so far
+    since = checkpoint()
+    mill.cy.send(Server.letters.withdraw(mill.id, cys_letter))
+    expect mail_to("rita", since) is [text] and text.contains("cy has withdrawn")
+    expect mail_to("cy", since).is_empty() and mail_to("bo", since).is_empty()
+  })
+}
+
+test "a demoted agent isn't mailed a co-owner's letter" {
+  play(() => {
+    (mill, admin) = (mill_lane(), signed_in("admin"))
+    sell(mill, "cy", "rita", "1/6")
+    wait(1m)  // for the transfer's own mail
+    (call, since) = (granting(mill, mill.ann, [:zoning], "2027-06-30"), checkpoint())
+    admin.send(Server.people.set_role(id_of(admin, "rita"), :owner))
+    _ = mill.ann.send(call)
+    expect mail_to("rita", since).is_empty()
+  })
+}
+
+test "mail about a letter goes to just those others who can open it" {
+  (role, is_disabled) = (each(Role.owner, Role.agent, Role.admin), each(false, true))
+  play(() => {
+    (mill, sam, admin) = (mill_lane(), agent("sam"), signed_in("admin"))
+    call = granting(mill, mill.ann, [:zoning], "2027-06-30")
+    admin.send(Server.people.set_role(id_of(admin, "rita"), role))
+    if is_disabled {
+      admin.send(Server.people.set_disabled(id_of(admin, "rita"), true))
+    }
+
+    since = checkpoint()
+    id = mill.ann.send(call)
+    mill.ann.send(Server.letters.withdraw(mill.id, id))
+    for (name, other) in [("rita", mill.rita), ("bo", mill.bo), ("sam", sam), ("admin", admin)] {
+      can_open = other.post_call(Server.letters.one(mill.id, id)).status() == 200
+      expect mail_to(name, since).size == if can_open { 2 } else { 0 }
+    }
   })
 }

@@ -89,51 +89,6 @@ test "only the lot's agent can ask, once a day, and only an owner who isn't yet 
   })
 }
 
-test "owners hear of a filing that relied on them, and the agent hears of a withdrawal" {
-  play(() => {
-    mill = mill_lane()
-    _ = grant(mill, mill.ann, [:zoning], "2027-06-30")
-    (cys_letter, since) = (grant(mill, mill.cy, [:zoning], "2027-06-30"), checkpoint())
-    _ = mill.rita.send(recording(mill, plan(mill, :zoning, "2027-03-01")))
-    mill.cy.send(Server.letters.withdraw(mill.id, cys_letter))
-    expect mail_to("cy", since) is [text] and text.contains("Work: Rear extension")
-    expect mail_to("bo", since).is_empty()
-    expect mail_to("rita", since).any(it => it.contains("cy has withdrawn"))
-  })
-}
-
-test "a demoted agent isn't mailed a co-owner's letter" {
-  play(() => {
-    (mill, admin) = (mill_lane(), signed_in("admin"))
-    sell(mill, "cy", "rita", "1/6")
-    wait(1m)  // for the transfer's own mail
-    (call, since) = (granting(mill, mill.ann, [:zoning], "2027-06-30"), checkpoint())
-    admin.send(Server.people.set_role(id_of(admin, "rita"), :owner))
-    _ = mill.ann.send(call)
-    expect mail_to("rita", since).is_empty()
-  })
-}
-
-test "mail about a letter goes to just those others who can open it" {
-  (role, is_disabled) = (each(Role.owner, Role.agent, Role.admin), each(false, true))
-  play(() => {
-    (mill, sam, admin) = (mill_lane(), agent("sam"), signed_in("admin"))
-    call = granting(mill, mill.ann, [:zoning], "2027-06-30")
-    admin.send(Server.people.set_role(id_of(admin, "rita"), role))
-    if is_disabled {
-      admin.send(Server.people.set_disabled(id_of(admin, "rita"), true))
-    }
-
-    since = checkpoint()
-    id = mill.ann.send(call)
-    mill.ann.send(Server.letters.withdraw(mill.id, id))
-    for (name, other) in [("rita", mill.rita), ("bo", mill.bo), ("sam", sam), ("admin", admin)] {
-      can_open = other.post_call(Server.letters.one(mill.id, id)).status() == 200
-      expect mail_to(name, since).size == if can_open { 2 } else { 0 }
-    }
-  })
-}
-
 test "a request goes when its filing is replaced by one of another kind" {
   play(() => {
     mill = mill_lane()

@@ -1,4 +1,5 @@
-// Plays drawn histories of one lot, and compares what each person is told with a plain model.
+// Plays drawn histories of a lot's transfers and letters, and compares what each person is told
+// with a plain model.
 import test_tabs
 import server/scenarios { Checkpoint, TestClient, checkpoint, wait }
 import ../share/fraction { Fraction }

@@ -1,7 +1,7 @@
 // The record of a filing, to read or print.
 import locale
 import ../../src/filings { CountedOwner, Record }
-import ./letter_screen { PrintButton }
+import ./print_button { PrintButton }
 import ./shares { Segment, Share, ShareBar }
 
 pub view FilingRecord(lot_id: Str, record: Record) {

@@ -5,11 +5,11 @@ import router
 import widgets/dialog
 import ../../src/filings
 import ../../src/jobs { ShownJob }
+import ./badges { ReadinessBadge }
 import ./filing_record { FilingRecord }
 import ./layout { Shell }
 import ./job_dialogs { EditJobDialog }
 import ./job_support { Backers, Declines, Verdict, WorthAsking }
-import ./shares { ReadinessBadge }
 
 view FilingScreen(lot_id: Text, id: Text) at "/filings/{lot_id}/{id}" in Shell {
   live filing = await Server.filings.one(lot_id, id)

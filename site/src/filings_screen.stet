@@ -1,10 +1,7 @@
 // The filings that an agent has recorded.
-import locale
-import extra/data_table
-import ../../src/filings { ListedFiling }
+import ../../src/filings
+import ./filings_table { FilingsTable }
 import ./layout { Shell }
-import ./shares { Meter }
-import ./tables { Pages }
 
 view FilingsScreen() at "/filings" in Shell {
   live recorded = await Server.filings.list()
@@ -14,31 +11,4 @@ view FilingsScreen() at "/filings" in Shell {
     <h1>"Recorded filings"</h1><p>"Each keeps the authority that it had on the day."</p>
   </hgroup>
   <FilingsTable recorded={@recorded} shows_lot={true}/>
-}
-
-pub view FilingsTable(recorded: List<ListedFiling>, shows_lot: Bool) {
-  live columns = [
-    data_table.column("title", "Work", cell_class: "wrap"),
-    data_table.column("address", "Lot", hidden: not shows_lot, cell_class: "wrap"),
-    data_table.column("kind", "Kind"),
-    data_table.column("reference", "Number", cell_class: "wrap"),
-    data_table.column("filed_on", "Filed"),
-    data_table.column("behind", "Authority", sortable: false),
-  ]
-  live table = data_table.table(recorded, filing => filing.id, @columns, default_sort: "-filed_on")
-
-  if shows_lot and not recorded.is_empty() { <data_table.Search table={@table}/> }
-  <data_table.Table table={@table} label="Recorded filings" empty="No filing has been recorded.">
-    view cell(filing, field) {
-      match field {
-        "title" => <a class="row-link" href="/filings/{filing.lot_id}/{filing.id}">
-          {filing.title}
-        </a>
-        "filed_on" => "{locale.date(filing.filed_on)}"
-        "behind" => <Meter behind={filing.behind}/>
-        else => "{@table.cell_text(filing, field)}"
-      }
-    }
-  </data_table.Table>
-  <Pages table={@table}/>
 }

@@ -7,7 +7,7 @@ import ../../src/properties { OwnProperty }
 import ./layout { Shell }
 import ./owner_requests { Requests }
 import ./jobs_table { JobsTable }
-import ./properties_screen { PropertyList }
+import ./property_list { PropertyList }
 
 view HomeScreen() at "/" in Shell {
   live desk = await Server.overview.mine()

@@ -9,8 +9,9 @@ import ../../share/kinds { FilingKind }
 import ../../src/jobs { ShownJob }
 import ../../src/requests
 import ../../src/support { FilingSupport, KindStance, OwnerStance, Stance, Support }
+import ./badges { ReadinessBadge }
 import ./record_dialog { RecordDialog }
-import ./shares { Exact, ReadinessBadge, Segment, ShareBar }
+import ./shares { Exact, Segment, ShareBar }
 
 pub view Verdict(job: ShownJob, filing: FilingSupport) {
   var is_recording = false

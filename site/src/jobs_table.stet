@@ -3,7 +3,8 @@ import locale
 import extra/data_table
 import ../../share/kinds
 import ../../src/jobs { ListedJob }
-import ./shares { Meter, ReadinessBadge }
+import ./badges { ReadinessBadge }
+import ./shares { Meter }
 import ./tables { Pages }
 
 pub view JobsTable(jobs: List<ListedJob>, shows_lot: Bool) {

@@ -1,12 +1,10 @@
 // A letter in full, to read or print.
-import icons { Icon }
 import locale
-import widgets/dialog
-import widgets/toasts
-import ../../share/kinds { LetterStatus }
-import ../../src/letters { ShownLetter }
+import ../../src/letters
 import ../../src/office_time { OfficeTime }
+import ./badges { LetterBadge }
 import ./layout { Shell }
+import ./print_button { PrintButton }
 
 view LetterScreen(lot_id: Text, id: Text) at "/letters/{lot_id}/{id}" in Shell {
   live letter = await Server.letters.one(lot_id, id)
@@ -41,36 +39,4 @@ view LetterScreen(lot_id: Text, id: Text) at "/letters/{lot_id}/{id}" in Shell {
 
 fn day_and_time(at: OfficeTime) -> Text {
   "{locale.date(at.date)}, {locale.time(at.time)} {at.zone}"
-}
-
-pub view PrintButton() {
-  <div class="paper-actions">
-    <button on.click={Window.print()}><Icon name={icons.printer}/>"Print"</button>
-  </div>
-}
-
-pub view LetterBadge(status: LetterStatus) {
-  <span class="badge" class.success={status is :in_force} class.danger={status is :withdrawn}>
-    {status.label}
-  </span>
-}
-
-pub view WithdrawButton(lot_id: Str, letter: ShownLetter) {
-  <button
-    aria-label="Withdraw {kinds.labels(letter.terms.kinds)}, through {locale.date(letter.terms.until)}"
-    on.click={
-      detail = "It stops counting at once. Your other letters stay in force, and filings that have been recorded keep their authority."
-      if await dialog.confirm(
-        "Withdraw this letter?",
-        detail: detail,
-        accept: "Withdraw letter",
-        is_destructive: true,
-      ) {
-        await Server.letters.withdraw(lot_id, letter.id)
-        toasts.show("Your letter is withdrawn.")
-      }
-    }
-  >
-    "Withdraw"
-  </button>
 }

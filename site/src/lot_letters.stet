@@ -4,7 +4,7 @@ import extra/data_table
 import ../../share/kinds
 import ../../src/letters { ShownLetter }
 import ../../src/lots { Standing }
-import ./letter_screen { LetterBadge }
+import ./badges { LetterBadge }
 import ./shares { Meter }
 import ./tables { Pages }
 

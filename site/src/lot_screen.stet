@@ -3,7 +3,7 @@ import icons { Icon }
 import widgets/tabs
 import ../../src/lots
 import ./correction_dialogs { PropertyDialog, RemoveLotButton }
-import ./filings_screen { FilingsTable }
+import ./filings_table { FilingsTable }
 import ./layout { Shell }
 import ./lot_letters { LettersTable, Standings }
 import ./lot_owners { OwnersTable }

@@ -2,13 +2,15 @@
 import icons { Icon }
 import locale
 import extra/data_table
+import widgets/dialog
+import widgets/toasts
 import ../../share/kinds { FilingKind }
 import ../../src/access { Reliance }
 import ../../src/letters { ShownLetter }
 import ../../src/properties { OwnTransfer, Stake }
+import ./badges { LetterBadge }
 import ./grant_dialog { GrantDialog }
 import ./layout { Shell }
-import ./letter_screen { LetterBadge, WithdrawButton }
 import ./lot_transfers { KindOfTransfer }
 import ./owner_declines { OwnDeclines }
 import ./owner_requests { Requests }
@@ -100,6 +102,26 @@ view LetterRow(lot_id: Str, letter: ShownLetter) {
     <LetterBadge status={letter.status}/>
     if letter.status is :in_force { <WithdrawButton lot_id={lot_id} letter={letter}/> }
   </li>
+}
+
+view WithdrawButton(lot_id: Str, letter: ShownLetter) {
+  <button
+    aria-label="Withdraw {kinds.labels(letter.terms.kinds)}, through {locale.date(letter.terms.until)}"
+    on.click={
+      detail = "It stops counting at once. Your other letters stay in force, and filings that have been recorded keep their authority."
+      if await dialog.confirm(
+        "Withdraw this letter?",
+        detail: detail,
+        accept: "Withdraw letter",
+        is_destructive: true,
+      ) {
+        await Server.letters.withdraw(lot_id, letter.id)
+        toasts.show("Your letter is withdrawn.")
+      }
+    }
+  >
+    "Withdraw"
+  </button>
 }
 
 view Reliances(filings: List<Reliance>) {

@@ -1,6 +1,5 @@
 // How shares are drawn.
 import ../../share/fraction { Fraction }
-import ../../share/kinds { Readiness }
 
 // A share in full. A long one can break after its slash.
 pub view Exact(share: Fraction) {
@@ -71,16 +70,5 @@ pub view Meter(behind: Fraction) {
   <span class="metered">
     <span class="meter" aria-hidden="true"><span style.width="{behind.percent()}%"></span></span>
     <b><Exact share={behind}/></b>
-  </span>
-}
-
-pub view ReadinessBadge(readiness: Readiness) {
-  <span
-    class="badge"
-    class.success={readiness is :ready}
-    class.warning={readiness is :file_sooner}
-    class.danger={readiness is :out_of_reach}
-  >
-    {readiness.label}
   </span>
 }

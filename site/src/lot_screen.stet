@@ -7,7 +7,7 @@ import ./filings_table { FilingsTable }
 import ./layout { Shell }
 import ./lot_letters { LettersTable, Standings }
 import ./lot_owners { OwnersTable }
-import ./lot_transfers { TransfersTable }
+import ./lot_transfers { LotTransfers }
 import ./job_dialogs { NewJobDialog }
 import ./jobs_table { JobsTable }
 import ./transfer_dialog { TransferDialog }
@@ -53,7 +53,7 @@ view LotScreen(id: Text, edit tab: Tab = :owners) at "/lots/{id}" in Shell {
       :letters => <LettersTable lot_id={id} granted={@lot.letters}/>
       :planned => <JobsTable jobs={@lot.jobs} shows_lot={false}/>
       :recorded => <FilingsTable recorded={@lot.filings} shows_lot={false}/>
-      :transfers => <TransfersTable lot_id={id} transfers={@lot.transfers}/>
+      :transfers => <LotTransfers lot_id={id} transfers={@lot.transfers}/>
     }
   </tabs.Panel>
   if @is_correcting {

@@ -1,25 +1,13 @@
 // How a lot's shares have changed hands.
 import calls { Seen }
-import locale
 import extra/data_table
 import widgets/dialog
 import widgets/toasts
 import ../../src/lots { ListedTransfer }
 import ../../src/transfers
-import ./shares { Exact }
-import ./tables { Pages }
+import ./transfers_table { TransfersTable }
 
-pub view TransfersTable(lot_id: Str, transfers: List<ListedTransfer>) {
-  live columns = [
-    data_table.column("kind", "Transfer"),
-    data_table.column("seller", "From", cell_class: "wrap"),
-    data_table.column("buyer", "To", cell_class: "wrap"),
-    data_table.column("share", "Share", sortable: false),
-    data_table.column("dated", "Deed dated"),
-    data_table.actions_column("Undo a mistake", width: 88),
-  ]
-  live table = data_table.table(transfers.reversed(), row => "{row.number}", @columns)
-
+pub view LotTransfers(lot_id: Str, transfers: List<ListedTransfer>) {
   action undo(mistake: ListedTransfer) {
     skip if running
 
@@ -35,20 +23,17 @@ pub view TransfersTable(lot_id: Str, transfers: List<ListedTransfer>) {
     }
   }
 
-  <data_table.Table table={@table} label="Transfers" empty="No share has changed hands.">
-    view cell(transfer, field) {
-      match field {
-        "kind" => <KindOfTransfer kind={transfer.kind} is_undone={transfer.is_undone}/>
-        "share" => <Exact share={transfer.share}/>
-        "dated" => "{locale.date(transfer.dated)}"
-        "actions" => if transfer.can_undo {
-          <button class="small" on.click={undo(transfer)}>"Undo"</button>
-        }
-        else => "{@table.cell_text(transfer, field)}"
+  <TransfersTable
+    transfers={transfers.reversed()}
+    label="Transfers"
+    last_column={data_table.actions_column("Undo a mistake", width: 88)}
+  >
+    view last_cell(transfer) {
+      if transfer.can_undo {
+        <button class="small" on.click={undo(transfer)}>"Undo"</button>
       }
     }
-  </data_table.Table>
-  <Pages table={@table}/>
+  </TransfersTable>
 }
 
 fn effects_of_undoing(mistake: ListedTransfer) -> Text {
@@ -56,11 +41,4 @@ fn effects_of_undoing(mistake: ListedTransfer) -> Text {
     "A correction will pass the share back, and both will be mailed. That can't itself be undone."
   if not mistake.has_seller_left { return usual }
   "{usual} {mistake.seller} was left with no share, which ended any letter or no of theirs for good, so you'll need to ask them again."
-}
-
-pub view KindOfTransfer(kind: Str, is_undone: Bool) {
-  <span>
-    {kind}
-    if is_undone { " " <span class="badge warning">"Undone"</span> }
-  </span>
 }

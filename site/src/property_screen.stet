@@ -11,11 +11,10 @@ import ../../src/properties { OwnTransfer, Stake }
 import ./badges { LetterBadge }
 import ./grant_dialog { GrantDialog }
 import ./layout { Shell }
-import ./lot_transfers { KindOfTransfer }
 import ./owner_declines { OwnDeclines }
 import ./owner_requests { Requests }
 import ./shares { Exact, Share }
-import ./tables { Pages }
+import ./transfers_table { TransfersTable }
 
 view PropertyScreen(id: Text) at "/properties/{id}" in Shell {
   live own = await Server.properties.one(id)
@@ -145,33 +144,18 @@ view Reliances(filings: List<Reliance>) {
 }
 
 view OwnTransfers(transfers: List<OwnTransfer>) {
-  live columns = [
-    data_table.column("kind", "Transfer"),
-    data_table.column("seller", "From", cell_class: "wrap"),
-    data_table.column("buyer", "To", cell_class: "wrap"),
-    data_table.column("share", "Share", sortable: false),
-    data_table.column("dated", "Deed dated"),
-    data_table.column("recorded_on", "Recorded"),
-  ]
-  live table = data_table.table(transfers, row => "{row.number}", @columns)
-
   <section>
     <h2>"Your transfers"</h2>
     if transfers.is_empty() {
       <p class="muted">"No share has been transferred to or from you."</p>
     } else {
-      <data_table.Table table={@table} label="Your transfers">
-        view cell(transfer, field) {
-          match field {
-            "kind" => <KindOfTransfer kind={transfer.kind} is_undone={transfer.is_undone}/>
-            "share" => <Exact share={transfer.share}/>
-            "dated" => "{locale.date(transfer.dated)}"
-            "recorded_on" => "{locale.date(transfer.recorded_on)}"
-            else => "{@table.cell_text(transfer, field)}"
-          }
-        }
-      </data_table.Table>
-      <Pages table={@table}/>
+      <TransfersTable
+        transfers={transfers}
+        label="Your transfers"
+        last_column={data_table.column("recorded_on", "Recorded")}
+      >
+        view last_cell(transfer) { "{locale.date(transfer.recorded_on)}" }
+      </TransfersTable>
     }
   </section>
 }

@@ -9,7 +9,8 @@ import ./badges { ReadinessBadge }
 import ./filing_record { FilingRecord }
 import ./layout { Shell }
 import ./job_dialogs { EditJobDialog }
-import ./job_support { Backers, Declines, Verdict, WorthAsking }
+import ./job_owners { Backers, Declines, WorthAsking }
+import ./job_verdict { Verdict }
 
 view FilingScreen(lot_id: Text, id: Text) at "/filings/{lot_id}/{id}" in Shell {
   live filing = await Server.filings.one(lot_id, id)

@@ -68,7 +68,7 @@ test "a co-owner or another agent can't tell what an owner's letter says" with s
 }
 
 // Cy's letter backed a filing, and he has since sold his share to Ann, whose letters now decide
-// alone. Another filing is planned, which Bo has been asked about. Returns that one's id too.
+// alone. A job is planned, which Bo has been asked about. Returns its id too.
 fn after_cy_has_left() -> (MillLane, Text) {
   mill = mill_lane()
   for owner in [copy mill.ann, copy mill.cy] { _ = grant(mill, owner, [:plumbing], "2027-06-30") }
@@ -80,15 +80,15 @@ fn after_cy_has_left() -> (MillLane, Text) {
 }
 
 // Sends what two_worlds can't make up. These refusals could name a letter, a total or a share.
-fn pry(mill: MillLane, plan_id: Str, letter_id: Str, outsiders: [TestClient]) {
-  filing = recording(mill, plan_id)
+fn pry(mill: MillLane, job_id: Str, letter_id: Str, outsiders: [TestClient]) {
+  filing = recording(mill, job_id)
   seen = Seen.of(Int(helpers.shown_lot(mill).transfers.size))
   selling = Server.transfers.record(mill.id, seen, sale(mill, "ann", "bo", "1"))
   for outsider in outsiders {
     expect outsider.send(Server.letters.one(mill.id, letter_id)) fails _
     expect outsider.send(Server.letters.withdraw(mill.id, letter_id)) fails _
-    expect outsider.send(Server.filings.one(mill.id, plan_id)) fails _
-    expect outsider.send(Server.declines.take_back(mill.id, plan_id, :zoning)) fails _
+    expect outsider.send(Server.filings.one(mill.id, job_id)) fails _
+    expect outsider.send(Server.declines.take_back(mill.id, job_id, :zoning)) fails _
     expect outsider.send(filing) fails _
     expect outsider.send(selling) fails _
     expect outsider.send(Server.transfers.undo(mill.id, seen)) fails _
@@ -216,7 +216,7 @@ test "an owner can't tell a co-owner's email address, nor a seller their buyer's
 }
 
 // This is called for each of two users, on one server. If the test can't make an export work, it
-// prints a line to add here, and a release waits for that.
+// prints a line to add here.
 fn set_up_users(name: Str) -> Customer {
   (user, signed_out, admin) = (agent(name), joined("old-{name}"), signed_in("admin"))
   expect signed_out.post("/_calls/sign_out", "").status() == 204

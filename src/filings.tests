@@ -12,7 +12,8 @@ import ./transfers { Deed }
 
 with scenarios
 
-// Ann and Cy, with two thirds between them, are behind a filing. Returns its id and Cy's letter's.
+// Ann and Cy, with two thirds between them, are behind a filing. Returns the ids of its job and
+// Cy's letter.
 fn ready_filing(mill: MillLane) -> (Text, Text) {
   _ = grant(mill, mill.ann, [:zoning], "2027-06-30")
   (plan(mill, :zoning, "2027-03-01"), grant(mill, mill.cy, [:zoning], "2027-03-01"))

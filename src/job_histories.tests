@@ -1,4 +1,4 @@
-// Compares a job with a plain model of the ticket's rules, through any history.
+// Compares a job with a plain model of the rules in NOTES.md, through any history.
 import server/scenarios { TestClient, checkpoint, wait }
 import ../share/fraction { Fraction }
 import ../share/kinds { FilingKind }

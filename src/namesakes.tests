@@ -19,7 +19,7 @@ fn give(mill: MillLane, name: Name, mailbox: Str, given: Str) {
   record_deed(mill, Deed { ..sale(mill, "ann", mailbox, given), kind: :gift, buyer_name: name })
 }
 
-test "an agent can tell a father from a son on a plan's screen and in the list of transfers" {
+test "an agent can tell a father from a son on a job's screen and in the list of transfers" {
   play(() => {
     mill = mill_lane()
     give(mill, "John Smith", "john", "1/4")

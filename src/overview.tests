@@ -10,7 +10,7 @@ import ./people { agent }
 
 with scenarios
 
-test "the overview counts and lists the planned filings, soonest first" with test_tabs {
+test "the overview counts and lists the jobs, soonest first" with test_tabs {
   play(() => {
     mill = mill_lane()
     _ = grant(mill, mill.ann, [:zoning, :plumbing], "2027-06-30")

@@ -71,7 +71,7 @@ test "a letter is granted once, whatever the network does" with test_tabs {
   })
 }
 
-// Bo has been asked about a filing, and is reading the letter for it. Returns the filing's id too.
+// Bo has been asked about a filing, and is reading the letter for it. Returns the job's id too.
 fn reviewing(mill: MillLane) -> (BrowserTab, Text) {
   id = plan(mill, :zoning, "2027-04-15")
   mill.rita.send(Server.requests.ask(mill.id, id, owner_id(mill, "bo")))
@@ -107,8 +107,8 @@ test "an owner is stopped if the agent changes her name as they read" with test_
 type Meddling = address | parcel | agent_name | owner_name | planned_day | planned_kind
 type Meddlings = List<Meddling> where it.size <= 3
 
-fn meddle(mill: MillLane, plan_id: Str, bo_id: Str, meddling: Meddling) {
-  shown = shown_job(mill, plan_id)
+fn meddle(mill: MillLane, job_id: Str, bo_id: Str, meddling: Meddling) {
+  shown = shown_job(mill, job_id)
   (property, planned) = (shown.property, shown.plan.filings[0])
   match meddling {
     :address | :parcel => {
@@ -128,11 +128,11 @@ fn meddle(mill: MillLane, plan_id: Str, bo_id: Str, meddling: Meddling) {
       name = shown_lot(mill).owners.first_where(it => it.id == bo_id)?.name else panic("he owns")
       _ = mill.rita.send(Server.corrections.set_owner_name(mill.id, bo_id, Edit.of(name, "Zed")))
     }
-    :planned_day => replan(mill, plan_id, [(planned.kind, "2037-04-15")])
+    :planned_day => replan(mill, job_id, [(planned.kind, "2037-04-15")])
     :planned_kind => {
       if planned.kind is :demolition { return }
-      replan(mill, plan_id, [(:demolition, "{planned.planned_for}")])
-      mill.rita.send(Server.requests.ask(mill.id, plan_id, bo_id))
+      replan(mill, job_id, [(:demolition, "{planned.planned_for}")])
+      mill.rita.send(Server.requests.ask(mill.id, job_id, bo_id))
     }
   }
 }

@@ -3,7 +3,7 @@
 
 pub type Role = owner | agent | admin
 
-// The gap is for roles that you add later, since a saved rank can't change its meaning.
+// A saved rank can't change its meaning, so the gap leaves room for other roles.
 pub table Role.rank(self) -> Int {
   :owner => 0
   :agent => 1

@@ -37,7 +37,7 @@ pub LotIndexes is store.Indexes<Text, Private<Lot>> {
 pub data InvitationTimes { ends_at: Moment, mailed_at: Moment }
 
 pub type State {
-  // By user id. Show these to others, and not email addresses.
+  // By user id. Others are shown these, and not email addresses.
   pub names: store.Table<Text, Name> = store.Table(),
   pub invitations: store.Table<Text, InvitationTimes> = store.Table(),  // by user id
   pub lots: store.Table<Text, Private<Lot>, store.InMemory, LotIndexes> = store.Table(),
@@ -76,8 +76,7 @@ pub const store_options: saved_state.Options = saved_state.Options {
   members: members.Options {
     token_transport: :cookie,
     names: :confirmed_emails,
-    // So that an admin who leaves can be removed by another. Any admin can then demote or disable
-    // the rest, so say that in your README.
+    // Any admin can demote or disable another, so that one who leaves can be removed.
     top_role: Role.admin.rank(),
   },
 }

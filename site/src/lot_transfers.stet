@@ -5,9 +5,13 @@ import widgets/dialog
 import widgets/toasts
 import ../../src/lots { ListedTransfer }
 import ../../src/transfers
-import ./transfers_table { TransfersTable }
+import ./tables { Pages }
+import ./transfer_columns { TransferCell, columns_ending_in }
 
 pub view LotTransfers(lot_id: Str, transfers: List<ListedTransfer>) {
+  live columns = columns_ending_in(data_table.actions_column("Undo a mistake", width: 88))
+  live table = data_table.table(transfers.reversed(), row => "{row.number}", @columns)
+
   action undo(mistake: ListedTransfer) {
     skip if running
 
@@ -23,17 +27,22 @@ pub view LotTransfers(lot_id: Str, transfers: List<ListedTransfer>) {
     }
   }
 
-  <TransfersTable
-    transfers={transfers.reversed()}
-    label="Transfers"
-    last_column={data_table.actions_column("Undo a mistake", width: 88)}
-  >
-    view last_cell(transfer) {
-      if transfer.can_undo {
+  <data_table.Table table={@table} label="Transfers" empty="No share has changed hands.">
+    view cell(transfer, field) {
+      if field != "actions" {
+        <TransferCell
+          field={field}
+          text={@table.cell_text(transfer, field)}
+          share={transfer.share}
+          dated={transfer.dated}
+          is_undone={transfer.is_undone}
+        />
+      } else if transfer.can_undo {
         <button class="small" on.click={undo(transfer)}>"Undo"</button>
       }
     }
-  </TransfersTable>
+  </data_table.Table>
+  <Pages table={@table}/>
 }
 
 fn effects_of_undoing(mistake: ListedTransfer) -> Text {

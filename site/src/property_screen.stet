@@ -14,7 +14,8 @@ import ./layout { Shell }
 import ./owner_declines { OwnDeclines }
 import ./owner_requests { Requests }
 import ./shares { Exact, Share }
-import ./transfers_table { TransfersTable }
+import ./tables { Pages }
+import ./transfer_columns { TransferCell, columns_ending_in }
 
 view PropertyScreen(id: Text) at "/properties/{id}" in Shell {
   live own = await Server.properties.one(id)
@@ -144,18 +145,30 @@ view Reliances(filings: List<Reliance>) {
 }
 
 view OwnTransfers(transfers: List<OwnTransfer>) {
+  live columns = columns_ending_in(data_table.column("recorded_on", "Recorded"))
+  live table = data_table.table(transfers, row => "{row.number}", @columns)
+
   <section>
     <h2>"Your transfers"</h2>
     if transfers.is_empty() {
       <p class="muted">"No share has been transferred to or from you."</p>
     } else {
-      <TransfersTable
-        transfers={transfers}
-        label="Your transfers"
-        last_column={data_table.column("recorded_on", "Recorded")}
-      >
-        view last_cell(transfer) { "{locale.date(transfer.recorded_on)}" }
-      </TransfersTable>
+      <data_table.Table table={@table} label="Your transfers">
+        view cell(transfer, field) {
+          if field == "recorded_on" {
+            "{locale.date(transfer.recorded_on)}"
+          } else {
+            <TransferCell
+              field={field}
+              text={@table.cell_text(transfer, field)}
+              share={transfer.share}
+              dated={transfer.dated}
+              is_undone={transfer.is_undone}
+            />
+          }
+        }
+      </data_table.Table>
+      <Pages table={@table}/>
     }
   </section>
 }

@@ -1,80 +1,87 @@
 # Owners' Letters of Authority
 
-A register that tells a permit agent whether enough of a property's owners have authorized a filing, as shares change hands.
+This is a web app for a permit agent, who files building paperwork for properties that have several owners. It tells her whether enough of the owners have authorized a filing, even as their shares change hands.
 
-The agent records each lot's owners, their exact shares and any sales. Both sides of a sale are mailed, and can read it on their page for the lot. She can undo the latest, if it was a mistake. Owners sign in to grant or withdraw letters, for certain kinds of filing until a date. The agent plans a job of up to six filings, and sees the shares behind each, whether they exceed half, and whom to ask. She asks each owner about the whole job at once, and they can say no to any of it. Once a filing has more than half, she records it, and it keeps that authority for good. NOTES.md has the rules.
+The agent records each lot's owners, their exact shares and any sales. She plans a job of up to six filings, and the app shows how much of the lot is behind each one, and whom to ask. Owners sign in to grant or withdraw letters, which authorize certain kinds of filing until a date, or to say no. Once the owners of more than half of the lot are behind a filing, she records it, and it keeps that authority whatever is sold or withdrawn later. NOTES.md has the rules in full.
 
-## Starting it
-It's written in Stet. Its tests and `--watch` need Node 22.15 or later, and the tests of layout need Chromium.
+## Trying it
+The app is written in Stet. Run this in the project's folder, and wait for it to print `ready 8080`.
 
-    ADMIN_EMAIL=you@example.com ADMIN_PASSWORD=… TIME_ZONE=America/New_York stet run --watch
+    ADMIN_EMAIL=rita@example.com ADMIN_PASSWORD=try-it-at-home TIME_ZONE=America/New_York stet run
 
-Open http://127.0.0.1:8081 and sign in as that admin, who is also an agent. Give your name under Your account, and record a lot. Its owners are invited by mail, which `stet run` prints. One who misses the invitation gets another from "Forgot your password?". Admins add other agents under People, and can demote or disable each other. With no settings the server starts too, but has no agent.
+It saves its data in data/, and prints each mail instead of sending it.
+
+1. **Sign in as the agent.** Open http://127.0.0.1:8080, and sign in with `rita@example.com` and `try-it-at-home`. This first account is an admin, who is also an agent. Choose "Your account" from the menu at the top right, change the name to `Rita`, and click "Save name".
+2. **Record a lot.** Click "Overview", and then "Record a lot". Enter the address `12 Mill Lane` and the parcel number `40-7`. Its owners are `Ann`, at `ann@example.com`, with `2/3`, and `Bo`, at `bo@example.com`, with `1/3`. Click "Record lot".
+3. **Plan a job.** Click "Plan a job", enter `Rear extension` as the work, and click "Plan job". The job has one filing, an alteration for today, which reads "Not enough". Click "Ask all".
+4. **Sign in as an owner.** In the terminal, find the latest mail to ann@example.com that has a link with `/reset#` in it. Open that link in a private window, so that Rita stays signed in. Enter the password `anns-own-password`, click "Set password" and then "Sign in with it", and sign in as Ann.
+5. **Grant a letter.** Ann's first screen has Rita's request. Click "Review the letter", and then "Grant letter".
+6. **Record the filing.** In Rita's window, the job now has 2/3 and reads "Ready to file". Click "Record as filed", and then "Record filing". The record that opens shows that it rests on Ann's letter.
+
+An admin adds other agents under "People", and can demote or disable anyone else, even another admin. An owner who misses their invitation gets another from "Forgot your password?".
+
+## What's proved, and what's only tested
+
+### Proved
+These hold for every change that the server can make:
+- A lot's shares total one. They only change by a recorded transfer, and exactly as it says. An undo reverses just the transfer before it, once.
+- Only its owner can grant or withdraw a letter, or give or take back a no while its job lasts. A letter is never reworded or deleted.
+- A letter only counts for the share of the account that granted it. Once it's withdrawn, or its owner has sold everything, it never counts again.
+- A filing is only recorded by the lot's agent, under that day's date, on the shares as they stand. The letters that it cites are the lot's own, are in force for its kind, and cover more than half. It's never changed or removed.
+- Only a lot's own agent can change the lot or its jobs. Once it has had a letter, it keeps its address and isn't removed.
+
+These hold for the functions that work out the answers:
+- A filing's total is the shares of the present owners who have a letter in force for its kind and day, each counted once. Exactly half isn't enough.
+- An owner is worth asking about just the filings that they haven't declined, and that no letter of theirs covers.
+- No single transfer passes a no to a buyer, or brings back one that had ended.
+- Recording a transfer asks for a mail to the seller and one to the buyer.
+- A letter or a no is only fetched for its owner or their agent, and a whole lot for its agent or a present owner. The list of someone's transfers has just those in which they were seller or buyer.
+- The reply to opening a letter doesn't tell anyone but its owner and its agent whether it exists.
+
+### Checked, though not proved
+Two rules are checked on every call: an owner is never saved as newly asked about a filing while their no to it stands, and only an admin can invite someone as more than an owner. At each start, the server checks that saved shares total one, and that no saved letter could pass to a buyer or come back. The proofs don't cover what another release saved.
+
+### Only tested
+- The proofs take for granted who is signed in, which day it is in the office, and how a form is read.
+- They don't show that a valid request is accepted, even a withdrawal, or that what's saved is what was asked for. Generated histories of sales, undos, letters, requests, noes and filings are compared with plain models for that.
+- What a screen or a mail says is only tested, including a total, "Ready to file" and whom to ask. So is that mail is sent.
+- So is that a reply passes on no secret, such as a co-owner's address, letter or no. Scenes are played twice with one secret changed, and outsiders have to be sent the same. Timing isn't compared.
+- So are the accounts and invitations, that a demoted agent can't plan or record a filing, and that older data still opens.
+- Screens are compared across time zones, and their layout is measured in Chromium alone.
+
+## Limits
+
+### What can be entered
+- The app takes the agent's word for who owns what, and for each owner's email address. If she records a first owner under someone else's address, that person can grant letters in the owner's name. The letter doesn't show whose account granted it, and nobody is mailed if that account already existed.
+- A share has to be a fraction such as "1/3" or a percentage such as "12.5%", so "33 1/3%" and "0.5" are refused. It's taken exactly, so three of 33.33% don't total one. Shares whose common denominator is over 10^15 are refused, and never rounded.
+- A deed may be dated before its seller acquired the share.
+- One parcel can be recorded twice if its number is typed with different inner spaces. The two lots then look alike, but a sale on one leaves the seller's letter counting on the other.
+- A lot can't move to another agent, since its letters name the first. The new agent has to record it afresh, and ask for her own letters.
+
+### What can mislead
+- Undoing the sale of someone's whole share doesn't bring back their letters or noes. So an agent can clear a no with a sale and an undo, though the owner is mailed about both.
+- A filing that only had its majority through a mistaken transfer keeps that total once the mistake is undone. Its record warns of a late transfer, but the agent's lists and the owner's page have no mark.
+- Two owners with one name look alike in a lot's letters, in "Letters that end soon", in the mail about a letter and in a filing's record.
+- Owners aren't told that their agent has been demoted or disabled. They still see her requests, and can still grant her letters or say no.
+- An owner whose letter backed a filing is told so, and so knows that enough of the others did. Among few owners, that can say who.
+- If a table is showing 10 rows to a page and shrinks to 25 rows or fewer, its page buttons go, which hides the other rows until it's reloaded.
+
+### Mail
+- Nobody tells the agent that the relay has refused a mail. A transfer's is tried until the relay takes it, but a request or any other notice is given up at a refusal, or after three days.
+- Without the mail settings, "Ask" and "Ask all" still succeed, and end the invitations of owners who have never signed in. The requests and the new invitations wait until the settings are back.
+
+## Working on it
+`stet run --watch` rebuilds the app as you edit it, and serves it at http://127.0.0.1:8081. That and the tests need Node 22.15 or later, and the tests of layout need Chromium.
 
     stet prove --thorough && stet test --thorough --scripts
     stet accept    # after a saved type has changed
 
-## What's proved, and what's only tested
-The proofs rely on three things that are only tested: who is signed in, which day it is in the office, and reading what's typed into a form. What a screen or a mail says is only tested too, including a total or "Ready to file". So is that the server accepts a valid change, even a withdrawal.
-
-Proved of every change that the server can make, and checked again as each is saved:
-- Only its owner can grant or withdraw a letter, and only while they own a share. It's never reworded, deleted or restored. It can't be withdrawn once its owner has sold everything, even if they buy back in.
-- A new letter has the true moment of granting, and its owner's name, its agent and its property as they stand. That it says just what its owner read and chose is only tested.
-- A new lot has no transfers. Its shares then only change by a transfer that stays on record, and exactly as that says. A transfer has the true moment of recording, and its deed isn't dated in the future.
-- A transfer that's saved as an undo is a correction of the one just before it, with the same share and date, from its buyer back to its seller. An undo can't itself be undone. That it undoes the transfer which the agent saw, and that a refused undo changes nothing, are only tested.
-- A filing is only recorded by the lot's agent, on its shares as they stand. The letters that it cites are the lot's own, are in force that day for its kind, and cover more than half.
-- A new filing is dated that day, is one that its job had planned, and has its agent's name and the lot's address as they stand. It's never changed or removed, whatever becomes of the job.
-- Only its owner can give or change a no, or remove it while its job lasts. A new one is from a present owner to the lot's agent, and has the true moment. That it's for a filing on their card, and that it's deleted with its job, are only tested.
-- Only a lot's own agent can change it or its jobs, or undo a transfer. A demoted agent can't change her lots, but it isn't proved that she can't plan a job or record a filing.
-- Once a lot has had a letter, it keeps its address and isn't removed. Until then, it can be removed with its transfers.
-
-Proved of every change, and not checked again:
-- A letter only ever counts for the share of the account that granted it. Once it's been withdrawn, or its owner has sold everything, it never counts again, even if they buy back in or that sale is undone.
-
-Those proofs don't cover what another release saved. Of that data, the server checks that each lot's shares total one, that each share is kept under its own owner, and that no letter could pass to a buyer or come back.
-
-Proved of the functions that do the sums:
-- A lot's first owners get exactly the shares that they're given, and nobody else gets any. The shares have to total one, with none empty and nobody listed twice. Shares like that are only refused if no common denominator is found. That one is found whenever there's one of up to 10^15 is only tested.
-- A transfer takes exactly its share from the seller and gives it to the buyer. Nobody else's share changes, and they still total one. The sums allow any share that the seller has to pass to anyone else, unless the lot's present parts would have to be cut into more than 10^15. That a lot is kept in as few parts as can be is only tested.
-- After a transfer and its undo, with no other change between them, everyone has the share that they had before. Anyone who owned some throughout keeps their letters and noes. A seller who was left with nothing loses theirs. That an undo is never refused as too fine, and that a job's totals and advice otherwise come back, are only tested.
-- A filing's total is the shares of the present owners who have a letter of their own in force that day for its kind, each counted once. Exactly half isn't enough. Fetching a lot's letters misses none that the caller may see, and adds none of another lot's.
-
-Proved of how a request's filings are picked. That a request, a card and the agent's list follow that choice is only tested:
-- An owner is worth asking about just those filings that they haven't declined, and that no letter of theirs covers on the day. Other owners' letters and noes make no difference to that.
-- A transfer never passes a no to a buyer, or brings back one that had ended. That's proved of a single transfer, and only tested of longer histories.
-
-Proved of the function that records a transfer or an undo:
-- Whenever it moves a share, it asks for a mail to the seller and one to the buyer, and for no such mail to anyone else. That they're then queued and sent, and that a refused transfer sends none, are only tested.
-
-Proved of who can see what:
-- The function that picks someone's transfers from a lot gives just those in which they were seller or buyer, whatever they own now. It gives nothing to someone who neither owns a share nor was in a transfer.
-- Someone who is neither a letter's owner nor its agent can't tell that it exists by trying to open it, or any other letter. That covers the reply to opening a letter, and not other screens or how long it takes.
-- Queries and mutations can only look inside a lot, a letter, a no or a filing through six functions in src/access.stet. Those give a letter or a no only to its owner and agent. They give a filing only to its agent, with a summary for those whose letters it cites. They give a whole lot only to its agent and present owners.
-
-What a reply or a mail then passes on is only tested. In particular, the code that answers a present owner holds the whole lot, so it's only tested that they're never shown a co-owner's email address or other people's transfers. It's also only tested that nobody else is shown a job, who owns or once owned a lot, who has granted a letter, or who has declined which kind, since any query could read those.
-
-Checked on every call:
-- An owner is never saved as newly asked about a filing while their no to it stands. That the request's mail leaves it out too is only tested.
-- An agent's invitation, or one that "Forgot your password?" renews, only ever invites someone as an owner. The compiler checks that no other code gives itself permission over accounts.
-
-Checked by the compiler:
-- The page's own code calls none of the `locale` functions that go by the reader's time zone. That the days and times which it's sent are the office's is only tested.
-
-Only tested:
-- That the other replies keep secrets. Scenes are played twice, varying whether an owner has granted, withdrawn, said no or taken that back, a letter's terms, an email address, a later sale, a request or a filing, and those whom it's kept from have to be sent the same. They include co-owners, a former owner and another agent, and for a no, a buyer and an admin. Timing and mail aren't compared, but mail about a letter is tested to go to just those who can open it, a request's to be the same whatever others have answered, and a transfer's to have no address and nothing of the other side's letters. An owner whose letter backed a filing can still work out that enough of the others did.
-- That the server accepts a valid request, and saves what was asked for. Generated histories of sales, letters and filings are compared with plain models for the totals. So are those of sales, undos and letters, for each transfer's mail and invitations, each owner's list of transfers and what each letter's status reads. Histories of requests, noes, undos and changes to a job are too, for its advice, cards and mail, and the filings that its row names.
-- That a present or former owner can get in by their mail alone, that nobody else gains a way in, and that the form mails at most one link in ten minutes. Generated histories of an account are compared with a plain model. The form's replies are compared, but not how long they take.
-- That each mail about a transfer, a letter or a no says when it happened and what was true then, in generated histories with mail outages.
-- That the screens which show a lot read the same in two time zones that are 25 hours apart, and that their links lead somewhere. No share on them is cut off, at four widths from 390 to 1,200 pixels, in Chromium.
-- That the advice comes true: the suggested owners' letters make each unblocked filing ready, and nobody who's left to ask can rescue a blocked one.
-- That data from before there were jobs, or undos, still opens. src/before_jobs/ and src/before_undo/ have some that the last such builds saved.
-- How a record is shown and its warning about a late sale, whom to ask, telling namesakes apart, how long a majority lasts, reading a typed share, the mail, the accounts and everything on the page.
-
-## Reading the code
-- share/fraction.stet, and ownership, lot, letter, tally, filing, job and decline in src/, are the data and the sums. src/asking.stet says what to ask an owner, and src/support.stet advises the agent.
-- src/state.stet has the tables and the rules for every change, and src/access.stet says who may see what. src/tenures.stet proves that a letter never passes on, and src/privacy.stet that opening one gives nothing away.
-- The files that src/routes.stet lists have the queries and mutations, and the .tests beside them have the scenes. src/histories.tests follows transfers and letters as each person is told of them, src/job_histories.tests follows a job, and src/undoing.tests has the scenes for an undo. ways_in, late_mail, time_zones, navigation and long_shares in src/ each test one rule across the app.
-- site/src/app.stet lists the screens.
+- The data and the sums are in share/fraction.stet, and in ownership, lot, letter, tally, filing, job and decline in src/. src/asking.stet says what to ask an owner, and src/support.stet advises the agent.
+- src/state.stet has the tables, and with src/allowed_changes.stet the rules for every change. src/access.stet says who may see what. src/tenures.stet proves that a letter never passes on, and src/privacy.stet that opening one gives nothing away.
+- The files that src/routes.stet lists have the queries and mutations.
+- src/invitations.stet says who is mailed a link, and when. src/office_time.stet has the office's clock. src/notices.stet queues and delivers the mail about what others have done, and src/transfer_mail.stet words a transfer's.
+- A file's tests are beside it, and src/helpers.tests has what they share. transfer_histories, job_histories, ways_in and late_mail compare generated histories with plain models, as filings.tests does too. undoing, old_data, time_zones, navigation and long_shares each test one thing across the app.
+- site/src/app.stet lists the screens. The page's other files have their parts, and no screen imports another.
 
 The page uses Stet's look, data_table, dialog, tabs, menus, toasts, tooltips, avatar and icons. It leaves out combobox, since each choice is among a few kinds or one lot's owners, and an owner should see every kind, with its meaning, before ticking it.
 

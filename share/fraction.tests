@@ -9,6 +9,7 @@ test "a share is read exactly, and shown in its lowest terms" {
 
 test "what isn't a share of a lot is refused" {
   expect Fraction.read(each("", "%", "half", "1/0", "3/2", "-1/2", "2", "101%", "1/2/3")) is none
+  expect Fraction.read(each("33 1/3%", "0.5")) is none
   expect Fraction.read(each("1/1000000000000001", "0.000000000000000000001%")) is none
 }
 
